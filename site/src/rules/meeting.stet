@@ -1,0 +1,102 @@
+// Replays the notes, to find how things stood after each of them.
+import ./clock { Minute, Span }
+import ./notes { Event, ItemNumber, Note, Person }
+import ./plain
+
+// How things stood from one note until the next.
+pub data Scene {
+  item: ItemNumber? = none,
+  is_recess: Bool = false,
+  present: Set<Person> = Set(),
+  speaker: Person? = none,
+}
+
+// The item whose time is running, which is none during a recess.
+pub fn Scene.item_heard(self) -> ItemNumber? {
+  if @is_recess { none } else { @item }
+}
+
+// There's a scene for each note, at the same position. That position is called a moment.
+pub type Meeting {
+  pub readonly member_count: Size,
+  pub readonly notes: List<Note>,
+  pub readonly scenes: List<Scene>,
+}
+  claim @scenes.size == @notes.size
+  claim every moment in 1..@notes.size { @notes[moment - 1].at <= @notes[moment].at }
+  claim every moment, scene in @scenes { is_true_to(scene, @notes, moment) }
+
+spec fn is_true_to(scene: Scene, notes: [Note], moment: Int) -> Bool {
+  scene.item == plain.item_at(notes, moment)
+    and scene.is_recess == plain.is_recess_at(notes, moment)
+    and every person: Person {
+      scene.present.has(person) == plain.is_present_at(notes, moment, person)
+    }
+}
+
+// Notes go in order of time. Those in the same minute stay in the order that they were written.
+pub fn Meeting.new(member_count: Size, written: [Note]) -> Meeting {
+  claim result.member_count == member_count and is_permutation(result.notes, written)
+
+  notes = written.sorted_by(note => note.at)
+  Meeting { member_count, scenes: replay(notes), notes }
+}
+
+fn replay(notes: [Note]) -> List<Scene> {
+  claim result.size == notes.size
+  claim every moment, scene in result { is_true_to(scene, notes, moment) }
+
+  var scenes = List<Scene>(), scene = Scene {}
+  for moment, note in notes {
+    invariant scenes.size == moment and is_true_to(scene, notes, moment - 1)
+    invariant every earlier, past in scenes { is_true_to(past, notes, earlier) }
+
+    scene.follow(note.event)
+    scenes.push(scene)
+  }
+
+  scenes
+}
+
+fn Scene.follow(edit self, event: Event) {
+  match event {
+    :calls_item(number) => (@item, @is_recess) = (number, false)
+    :ends_item => @item = none
+    :close => (@item, @is_recess) = (none, false)
+    :recess => @is_recess = true
+    :resume => @is_recess = false
+    :arrives(person) => _ = @present.add(person)
+    :leaves(person) => _ = @present.swap_remove(person)
+    else => {}
+  }
+
+  @speaker = if @is_recess { none } else { speaker_after(event, @speaker) }
+}
+
+// A speech goes on through what happens around it, and ends with the next piece of business. So
+// does one that's followed by a line that can't be read, which may well be another speech.
+fn speaker_after(event: Event, speaker: Person?) -> Person? {
+  match event {
+    :speaks(person) | :moves(person) | :amends(person) => person
+    :finishes(person) | :leaves(person) => if speaker == person { none } else { speaker }
+    :arrives(_) | :declares(_, _) | :stands_aside(_, _) | :seconds(_) | :remark => speaker
+    else => none
+  }
+}
+
+// A scene lasts until the next note, and the last one has no length.
+pub fn Meeting.span_of(self, moment: Size) -> Span {
+  require moment < @notes.size
+
+  Span { from: @notes[moment].at, to: @notes[min(moment + 1, @notes.size - 1)].at }
+}
+
+// From the first note to the last, or none if there are no notes.
+pub fn Meeting.whole_span(self) -> Span? {
+  Span { from: (try @notes.first()).at, to: (try @notes.last()).at }
+}
+
+// The moment after the last note of a minute, or the first moment if the minute is too early.
+pub fn Meeting.moment_at(self, minute: Int) -> Size {
+  max(@notes.partition_point(note => note.at <= minute), 1) - 1
+}

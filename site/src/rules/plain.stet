@@ -1,0 +1,31 @@
+// What the notes mean, said as plainly as possible. None of this runs in the page. The claims in
+// the other files are stated in these terms, so this is the file to check against the brief.
+//
+// A moment is the time just after a note, and is known by that note's position.
+import ./notes { ItemNumber, Note, Person }
+
+// The item that was last called, unless it has ended since. A recess doesn't end it.
+pub spec fn item_at(notes: [Note], moment: Int) -> ItemNumber? {
+  if not (0 <= moment < notes.size) { return none }
+  match notes[moment].event {
+    :calls_item(number) => some(number)
+    :ends_item | :close => none
+    else => item_at(notes, moment - 1)
+  }
+}
+
+pub spec fn is_recess_at(notes: [Note], moment: Int) -> Bool {
+  if not (0 <= moment < notes.size) { return false }
+  match notes[moment].event {
+    :recess => true
+    :resume | :calls_item(_) | :close => false
+    else => is_recess_at(notes, moment - 1)
+  }
+}
+
+// Someone is present if they've arrived, and haven't left since.
+pub spec fn is_present_at(notes: [Note], moment: Int, person: Person) -> Bool {
+  if not (0 <= moment < notes.size) { return false }
+  if notes[moment].event == :arrives(person) { return true }
+  notes[moment].event != :leaves(person) and is_present_at(notes, moment - 1, person)
+}
