@@ -21,10 +21,12 @@ pub type Meeting {
   pub readonly member_count: Size,
   pub readonly notes: List<Note>,
   pub readonly scenes: List<Scene>,
+  asides: Set<(Person, ItemNumber)>,
 }
   claim @scenes.size == @notes.size
   claim every moment in 1..@notes.size { @notes[moment - 1].at <= @notes[moment].at }
   claim every moment, scene in @scenes { is_true_to(scene, @notes, moment) }
+  claim lists_every_aside(@asides, @notes)
 
 spec fn is_true_to(scene: Scene, notes: [Note], moment: Int) -> Bool {
   scene.item == plain.item_at(notes, moment)
@@ -34,12 +36,21 @@ spec fn is_true_to(scene: Scene, notes: [Note], moment: Int) -> Bool {
     }
 }
 
+spec fn lists_every_aside(asides: Set<(Person, ItemNumber)>, notes: [Note]) -> Bool {
+  every person: Person {
+    every item: ItemNumber {
+      asides.has((person, item)) == plain.stood_aside(notes, person, item)
+    }
+  }
+}
+
 // Notes go in order of time. Those in the same minute stay in the order that they were written.
 pub fn Meeting.new(member_count: Size, written: [Note]) -> Meeting {
   claim result.member_count == member_count and is_permutation(result.notes, written)
 
   notes = written.sorted_by(note => note.at)
-  Meeting { member_count, scenes: replay(notes), notes }
+  scenes = replay(notes)
+  Meeting { member_count, asides: find_asides(notes, scenes), scenes, notes }
 }
 
 fn replay(notes: [Note]) -> List<Scene> {
@@ -82,6 +93,31 @@ fn speaker_after(event: Event, speaker: Person?) -> Person? {
     :arrives(_) | :declares(_, _) | :stands_aside(_, _) | :seconds(_) | :remark => speaker
     else => none
   }
+}
+
+// The item that an interest is in, given the one that its note names, if any.
+pub fn item_meant(named: ItemNumber?, scene: Scene) -> ItemNumber? {
+  if named is none { scene.item } else { named }
+}
+
+fn find_asides(notes: [Note], scenes: [Scene]) -> Set<(Person, ItemNumber)> {
+  proved require scenes.size == notes.size
+  proved require every moment, scene in scenes { scene.item == plain.item_at(notes, moment) }
+  claim lists_every_aside(result, notes)
+
+  var asides = Set<(Person, ItemNumber)>()
+  for moment, note in notes {
+    :stands_aside(person, named) = note.event else continue
+    if item_meant(named, scenes[moment]) is some(item) { _ = asides.add((person, item)) }
+  }
+
+  asides
+}
+
+pub fn Meeting.has_stood_aside(self, person: Person, item: ItemNumber?) -> Bool {
+  claim result == (item is some(number) and plain.stood_aside(@notes, person, number))
+
+  item is some(number) and @asides.has((person, number))
 }
 
 // A scene lasts until the next note, and the last one has no length.

@@ -1,6 +1,4 @@
-fn meeting_of(events: [(Minute, Event)]) -> Meeting {
-  Meeting(3, events.map(((at, event)) => Note { at, event }))
-}
+import ./helpers { meeting_of }
 
 test "notes are put in order of time, and those of one minute stay as they were written" {
   meeting = meeting_of([(5, :leaves(0)), (5, :arrives(0)), (1, :arrives(0))])

@@ -29,3 +29,20 @@ pub spec fn is_present_at(notes: [Note], moment: Int, person: Person) -> Bool {
   if notes[moment].event == :arrives(person) { return true }
   notes[moment].event != :leaves(person) and is_present_at(notes, moment - 1, person)
 }
+
+// Standing aside covers the whole of an item, whenever in the meeting it was noted.
+pub spec fn stood_aside(notes: [Note], person: Person, item: ItemNumber) -> Bool {
+  any moment, note in notes {
+    note.event == :stands_aside(person, item)
+      or (note.event == :stands_aside(person, none) and item_at(notes, moment) == item)
+  }
+}
+
+pub spec fn is_eligible_at(notes: [Note], moment: Int, member: Person) -> Bool {
+  is_present_at(notes, moment, member)
+    and not (item_at(notes, moment) is some(item) and stood_aside(notes, member, item))
+}
+
+pub spec fn eligible_count(notes: [Note], member_count: Size, moment: Int) -> Int {
+  range_list(0, member_count).count(member => is_eligible_at(notes, moment, member))
+}

@@ -1,0 +1,79 @@
+// Checks each vote against the members who were entitled to take part in it.
+import ./meeting { Meeting }
+import ./notes { Poll }
+import ./plain
+import ./quorum { Quorum }
+
+pub data Vote {
+  moment: Size,
+  poll: Poll,
+  eligible: Int,
+  has_too_many_ballots: Bool,
+  lacks_quorum: Bool,
+}
+
+pub fn Vote.is_flagged(self) -> Bool { @has_too_many_ballots or @lacks_quorum }
+
+// Gives the vote that was taken at a moment, if one was.
+pub fn vote_at(meeting: Meeting, moment: Size, needed: Quorum?) -> Vote? {
+  require moment < meeting.notes.size
+  claim (result is not none) == (meeting.notes[moment].event is :vote(_))
+  claim if result is some(vote) {
+    vote.moment == moment and is_judged_rightly(vote, meeting, needed)
+  }
+
+  :vote(poll) = meeting.notes[moment].event else return none
+  eligible = quorum.eligible_count(meeting, moment)
+  Vote {
+    moment,
+    poll,
+    eligible,
+    has_too_many_ballots: poll is :counted(tally) and tally.ballots() > eligible,
+    lacks_quorum: quorum.is_short(meeting, moment, needed),
+  }
+}
+
+spec fn is_judged_rightly(vote: Vote, meeting: Meeting, needed: Quorum?) -> Bool {
+  eligible = plain.eligible_count(meeting.notes, meeting.member_count, vote.moment)
+  is_over = vote.poll is :counted(tally) and tally.ayes + tally.noes + tally.abstentions > eligible
+
+  vote.moment < meeting.notes.size
+    and meeting.notes[vote.moment].event == :vote(vote.poll)
+    and vote.eligible == eligible
+    and vote.has_too_many_ballots == is_over
+    and vote.lacks_quorum == (needed is some(least) and eligible < least)
+}
+
+// No vote is left out, even one that's taken in a recess or with no motion before the meeting.
+pub fn all_votes(meeting: Meeting, needed: Quorum?) -> List<Vote> {
+  claim every vote in result { is_judged_rightly(vote, meeting, needed) }
+  claim every moment, note in meeting.notes {
+    if note.event is :vote(_) {
+      any vote in result { vote.moment == moment }
+    }
+  }
+
+  var votes = List<Vote>()
+  for moment in 0..meeting.notes.size {
+    if vote_at(meeting, moment, needed) is some(vote) { votes.push(vote) }
+  }
+
+  votes
+}
+
+pub table Result | label: Str {
+  carried        | "Carried"
+  lost           | "Lost"
+  tied           | "Tied"
+}
+
+pub fn result_of(poll: Poll) -> Result {
+  decision = match poll {
+    :uncounted(decision) => decision
+    :counted(tally) if tally.ayes > tally.noes => :carried
+    :counted(tally) if tally.ayes < tally.noes => :lost
+    :counted(tally) => tally.casting else return :tied
+  }
+
+  if decision == :carried { :carried } else { :lost }
+}
