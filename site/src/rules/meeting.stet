@@ -127,6 +127,12 @@ pub fn Meeting.span_of(self, moment: Size) -> Span {
   Span { from: @notes[moment].at, to: @notes[min(moment + 1, @notes.size - 1)].at }
 }
 
+pub fn Meeting.moments(self) -> List<Size> {
+  claim result == range_list(0, @notes.size)
+
+  List.filled_by(@notes.size, moment => moment)
+}
+
 // From the first note to the last, or none if there are no notes.
 pub fn Meeting.whole_span(self) -> Span? {
   Span { from: (try @notes.first()).at, to: (try @notes.last()).at }

@@ -46,3 +46,22 @@ pub spec fn is_eligible_at(notes: [Note], moment: Int, member: Person) -> Bool {
 pub spec fn eligible_count(notes: [Note], member_count: Size, moment: Int) -> Int {
   range_list(0, member_count).count(member => is_eligible_at(notes, moment, member))
 }
+
+// The minutes from one note to the next.
+pub spec fn minutes_after(notes: [Note], moment: Int) -> Int {
+  if 0 <= moment < notes.size - 1 { notes[moment + 1].at - notes[moment].at } else { 0 }
+}
+
+// These two add up the first `count` moments.
+pub spec fn item_minutes(notes: [Note], count: Int, item: ItemNumber) -> Int {
+  range_list(0, count).sum(moment => {
+    is_own = item_at(notes, moment) == item and not is_recess_at(notes, moment)
+    if is_own { minutes_after(notes, moment) } else { 0 }
+  })
+}
+
+pub spec fn recess_minutes(notes: [Note], count: Int) -> Int {
+  range_list(0, count).sum(moment => {
+    if is_recess_at(notes, moment) { minutes_after(notes, moment) } else { 0 }
+  })
+}
