@@ -1,0 +1,71 @@
+// The people that the notes may name.
+import ../rules/notes { Person }
+import ./wording { simplified, unreadable }
+
+const titles: List<Text> = [
+  "cllr", "cllrs", "councillor", "councilor", "dr", "mr", "mrs", "ms", "the",
+]
+
+pub data Entry { name: Text, role: Text = "" }
+
+// Reads "Amara Okafor" or "Amara Okafor (Chair)".
+pub fn read_entry(text: Str) -> Entry {
+  (name, role) = text.trim_suffix(".").cut('(')
+  Entry { name: name.trim(), role: (role else "").trim().trim_suffix(")") }
+}
+
+// The first `member_count` people are members. The rest, such as officers, may speak but not vote.
+pub type Roll { pub readonly people: List<Entry> = [], pub readonly member_count: Size = 0 }
+
+pub fn Roll.new() -> Roll { Roll {} }
+
+pub fn Roll.add(edit self, entry: Entry, is_member: Bool) {
+  if entry.name.is_empty() { fail unreadable("“({entry.role})” needs a name before it.") }
+  if @people.any(other => simplified(other.name) == simplified(entry.name)) {
+    fail unreadable("{entry.name} is listed twice, and is counted once.")
+  }
+
+  @people.insert(if is_member { @member_count } else { @people.size }, entry)
+  if is_member { @member_count += 1 }
+}
+
+pub fn Roll.name(self, person: Person) -> Str { @people[person].name }
+
+pub fn Roll.is_member(self, person: Person) -> Bool { person < @member_count }
+
+// Finds someone by their whole name, or else by part of it or by their role. It never guesses
+// between two people, since a wrong guess would change who was entitled to vote.
+pub fn Roll.find(self, typed: Str) -> Person {
+  wanted = simplified(typed)
+  if @people.find_where(entry => simplified(entry.name) == wanted) is some(person) { return person }
+
+  wanted_words = name_words(typed)
+  everyone = List.filled_by(@people.size, person => Person(person))
+  match everyone.filter(person => answers_to(@people[person], wanted_words)) {
+    [person] => person
+    [] => fail unreadable("“{typed}” isn’t on the Members or Others line.")
+    [one, other, ..] => fail unreadable("“{typed}” could be {@name(one)} or {@name(other)}.")
+  }
+}
+
+fn answers_to(entry: Entry, wanted: [Text]) -> Bool {
+  own = name_words(entry.name)
+  not wanted.is_empty() and (wanted.all(word => own.has(word)) or wanted == name_words(entry.role))
+}
+
+fn name_words(name: Str) -> List<Text> {
+  words =
+    simplified(name.replace(".", " ").replace("’", "'")).words().list().map(word => Text(word))
+  words.filter(word => not titles.has(word))
+}
+
+// The first letters of someone's first and last names.
+pub fn Entry.initials(self) -> Text {
+  all_words = @name.words().list()
+  words = all_words.filter(word => not titles.has(simplified(word)))
+  match words {
+    [] => @name.first_chars(2)
+    [only] => only.first_chars(2)
+    [first, ..] => "{first.first_chars(1)}{words[words.size - 1].first_chars(1)}"
+  }
+}

@@ -1,0 +1,36 @@
+// What every part of the reader shares.
+import unicode
+
+// Says what's wrong with a line, in a sentence for the clerk.
+pub data Unreadable { why: Text }
+
+pub fn unreadable(why: Str) -> Unreadable { Unreadable { why } }
+
+// Lower case, with one space between words and no full stop at the end.
+pub fn simplified(text: Str) -> Text {
+  unicode.name_key(text).trim_suffix(".").words().list().join(" ")
+}
+
+// Splits "A, B (Parks and Gardens) and C" into three, leaving alone what's in parentheses.
+pub fn split_list(text: Str) -> List<Text> {
+  var parts = List<Text>(), part = "", depth = 0
+  for word in text.replace(",", ", ").replace(";", "; ").words() {
+    depth += word.count("(") - word.count(")")
+    is_joining = depth <= 0 and word.lower_ascii() is "and" | "&"
+    is_ending = depth <= 0 and (word.ends_with(",") or word.ends_with(";"))
+    if not is_joining {
+      part.add(" {if is_ending { word[..word.size - 1] } else { word }}")
+    }
+
+    if is_joining or is_ending { parts.push(replace(edit part, "")) }
+  }
+
+  parts.push(part)
+  parts.map(each_part => Text(each_part.trim())).filter(each_part => not each_part.is_empty())
+}
+
+expect split_list("Ann,Bo (Parks, Trees and Paths), and Cy; Di ")
+  == ["Ann", "Bo (Parks, Trees and Paths)", "Cy", "Di"]
+
+expect split_list(" , ").is_empty()
+expect simplified(" Stands   ASIDE.") == "stands aside"
