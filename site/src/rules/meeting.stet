@@ -72,7 +72,7 @@ fn replay(notes: [Note]) -> List<Scene> {
 fn Scene.follow(edit self, event: Event) {
   match event {
     :calls_item(number) => (@item, @is_recess) = (number, false)
-    :ends_item => @item = none
+    :ends_item(named) if named is none or named == @item => @item = none
     :close => (@item, @is_recess) = (none, false)
     :recess => @is_recess = true
     :resume => @is_recess = false
@@ -90,7 +90,8 @@ fn speaker_after(event: Event, speaker: Person?) -> Person? {
   match event {
     :speaks(person) | :moves(person) | :amends(person) => person
     :finishes(person) | :leaves(person) => if speaker == person { none } else { speaker }
-    :arrives(_) | :declares(_, _) | :stands_aside(_, _) | :seconds(_) | :remark => speaker
+    :arrives(_) | :apologises(_) | :seconds(_) | :remark => speaker
+    :declares(_, _) | :stands_aside(_, _) => speaker
     else => none
   }
 }

@@ -21,9 +21,20 @@ test "a speech outlasts other people's comings and goings, but not the speaker's
 }
 
 test "business ends a speech" {
-  event =
-    each(Event.recess, :close, :ends_item, :calls_item("2"), :vote(:uncounted(:lost)), :finishes(0))
+  event = each(
+    Event.recess,
+    :close,
+    :ends_item(none),
+    :calls_item("2"),
+    :vote(:uncounted(:lost)),
+    :finishes(0),
+  )
   expect meeting_of([(0, :moves(0)), (1, event)]).scenes.map(scene => scene.speaker) == [0, none]
 }
 
 test "a meeting with no notes has no span" { expect meeting_of([]).whole_span() is none }
+
+test "putting off another item doesn't end the one that's under way" {
+  meeting = meeting_of([(0, :calls_item("1")), (1, :ends_item("2")), (2, :ends_item("1"))])
+  expect meeting.scenes.map(scene => scene.item else "-") == ["1", "1", "-"]
+}

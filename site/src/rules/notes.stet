@@ -19,15 +19,16 @@ pub fn Tally.ballots(self) -> Int { @ayes + @noes + @abstentions }
 // A vote may be taken on the nod, with no count.
 pub type Poll = counted(Tally) | uncounted(Decision)
 
-// An interest that names no item is in the one that's before the meeting.
+// An interest or an ending that names no item is about the one that's before the meeting.
 pub type Event =
   | calls_item(ItemNumber)
-  | ends_item
+  | ends_item(ItemNumber?)
   | recess
   | resume
   | close
   | arrives(Person)
   | leaves(Person)
+  | apologises(Person)
   | declares(Person, ItemNumber?)
   | stands_aside(Person, ItemNumber?)
   | speaks(Person)

@@ -9,7 +9,8 @@ pub spec fn item_at(notes: [Note], moment: Int) -> ItemNumber? {
   if not (0 <= moment < notes.size) { return none }
   match notes[moment].event {
     :calls_item(number) => some(number)
-    :ends_item | :close => none
+    :ends_item(none) | :close => none
+    :ends_item(named) if named == item_at(notes, moment - 1) => none
     else => item_at(notes, moment - 1)
   }
 }

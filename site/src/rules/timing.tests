@@ -27,7 +27,7 @@ fn event_for(step: Step) -> Event {
   match step {
     :first_item => :calls_item("1")
     :second_item => :calls_item("2")
-    :end_item => :ends_item
+    :end_item => :ends_item(none)
     :recess => :recess
     :resume => :resume
     :speech => :speaks(0)

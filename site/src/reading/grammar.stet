@@ -1,0 +1,160 @@
+// Reads what a timed line says. Its head, before the colon, says what happened, and its words
+// follow.
+import ../rules/notes { Event, ItemNumber, Person }
+import ./polls { read_poll }
+import ./roll { Roll }
+import ./wording { simplified, split_list, unreadable }
+
+pub fn read_events(head: Str, words: Str, roll: Roll) -> List<Event> {
+  phrase = simplified(head)
+  if procedure(phrase.trim_prefix("meeting ")) is some(event) { return [event] }
+  if phrase.strip_prefix("item ") is some(rest) { return [read_item(rest)] }
+
+  match phrase {
+    "vote" => [:vote(read_poll(words))]
+    "present" => read_present(words, roll).map(person => Event.arrives(person))
+    "apologies" => read_names(words, roll).map(person => Event.apologises(person))
+    else => read_deeds(head, words, roll)
+  }
+}
+
+table procedure(phrase: Str) -> Event? {
+  "recess" or "break"                     => :recess
+  "resume" or "resumes" or "resumed"      => :resume
+  "close" or "closes" or "closed"         => :close
+  "withdrawn"                             => :withdrawal
+  "note" or "open" or "opens" or "opened" => :remark
+  else                                    => none
+}
+
+// Reads what follows "Item", such as "4", "4 resumed" or "adjourned".
+fn read_item(rest: Str) -> Event {
+  (first, after) = rest.cut(' ')
+  number = item_number(first)
+  match if number is none { rest } else { after else "" } {
+    "ends" | "ended" | "adjourned" | "deferred" => :ends_item(number)
+    "" | "resumes" | "resumed" | "continued" if number is some(called) => :calls_item(called)
+    else =>
+      fail unreadable("Write an item as “Item 4: Its title”, “Item 4 resumed” or “Item 4 ends”.")
+  }
+}
+
+fn item_number(word: Str) -> ItemNumber? {
+  if (try word.get(0)).is_digit() and not word.has(' ') { word } else { none }
+}
+
+// Reads a list of names, "all", or "all except" and a list.
+fn read_present(words: Str, roll: Roll) -> List<Person> {
+  phrase = simplified(words)
+  missing = if phrase == "all" {
+    List<Person>()
+  } else {
+    read_names(phrase.strip_prefix("all except ") else return read_names(words, roll), roll)
+  }
+
+  List
+    .filled_by(roll.member_count, member => Person(member))
+    .filter(member => not missing.has(member))
+}
+
+fn read_names(text: Str, roll: Roll) -> List<Person> {
+  people = split_list(text).map(name => roll.find(name.cut('(').0.trim()))
+  if people.is_empty() { fail unreadable("This line needs a name.") }
+  people
+}
+
+type Verb =
+  | arrives
+  | leaves
+  | declares
+  | stands_aside
+  | speaks
+  | finishes
+  | moves
+  | amends
+  | seconds
+
+table verb_named(phrase: Str) -> Verb? {
+  "arrives" or "arrive" or "arrived" or "returns" or "return" or "returned" => :arrives
+  "leaves" or "leave" or "left" or "leaves the room" or "left the room" => :leaves
+  "declares an interest" or "declare an interest" or "declared an interest" => :declares
+  "stands aside" or "stand aside" or "stood aside" => :stands_aside
+  "speaks" or "spoke"      => :speaks
+  "finishes" or "finished" => :finishes
+  "moves" or "moved" or "proposes" or "proposed" => :moves
+  "amends" or "amended" or "moves an amendment" or "moved an amendment" => :amends
+  "seconds" or "seconded"  => :seconds
+  else                     => none
+}
+
+fn Verb.done_by(self, person: Person, items: [ItemNumber?]) -> List<Event> {
+  match self {
+    :arrives => [:arrives(person)]
+    :leaves => [:leaves(person)]
+    :declares => items.map(item => Event.declares(person, item))
+    :stands_aside => items.map(item => Event.stands_aside(person, item))
+    :speaks => [:speaks(person)]
+    :finishes => [:finishes(person)]
+    :moves => [:moves(person)]
+    :amends => [:amends(person)]
+    :seconds => [:seconds(person)]
+  }
+}
+
+// What follows the names in "Hale stands aside for items 5 and 6 and leaves".
+data Predicate { verbs: List<Verb> = [], items: List<ItemNumber?> = [] }
+
+fn read_predicate(text: Str) -> Predicate? {
+  var predicate = Predicate {}
+  for clause in split_list(simplified(text)) {
+    if not predicate.items.is_empty() and item_number(clause) is some(number) {
+      predicate.items.push(number)
+      continue
+    }
+
+    (phrase, number) = cut_item(clause)
+    predicate.verbs.push(try verb_named(phrase))
+    if number is none { continue }
+
+    // The items apply to the whole line, so a second list of them would be misread.
+    if not predicate.items.is_empty() { return none }
+    predicate.items.push(number)
+  }
+
+  if predicate.items.is_empty() { predicate.items.push(none) }
+  if predicate.verbs.is_empty() { none } else { predicate }
+}
+
+// Takes "for item 5" or "in items 5" off the end of a clause.
+fn cut_item(clause: Str) -> (Text, ItemNumber?) {
+  words = clause.words().list()
+  if words.size > 3 and words[words.size - 3..] is ["for" | "in" | "on", "item" | "items", last] {
+    if item_number(last) is some(number) { return (words[..words.size - 3].join(" "), number) }
+  }
+
+  (clause, none)
+}
+
+// Reads names and then what those people did. A name with only words after it is a speech.
+fn read_deeds(head: Str, words: Str, roll: Roll) -> List<Event> {
+  head_words = head.words().list()
+  for split in 1..head_words.size {
+    predicate = read_predicate(head_words[split..].join(" ")) else continue
+    people = read_names(head_words[..split].join(" "), roll)
+    if people.size > 1 and predicate.verbs.any(verb => verb is :speaks | :moves | :amends) {
+      fail unreadable("Only one person can have the floor. Give each a line of their own.")
+    }
+
+    return people.flat_map(
+      person => predicate.verbs.flat_map(verb => verb.done_by(person, predicate.items))
+    )
+  }
+
+  if words.is_empty() {
+    fail unreadable(
+      "This isn’t one of the things that a note can say. For a remark, begin with “Note:”."
+    )
+  }
+
+  [:speaks(roll.find(head))]
+}

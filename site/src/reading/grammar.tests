@@ -1,0 +1,58 @@
+import ./roll { read_entry }
+import ./wording { Unreadable }
+
+fn read(line: Str) -> List<Event> {
+  var people = Roll()
+  for name in ["Ann Ash", "Bo Birch", "Cy Cole"] { people.add(read_entry(name), true) }
+  people.add(read_entry("Di Dale (Clerk)"), false)
+  (head, words) = line.cut(':')
+  read_events(head, (words else "").trim(), people)
+}
+
+test "items are called, resumed and ended" {
+  expect read(each("Item 4b: Dues", "ITEM 4B resumed", "Item 4b.")) == [:calls_item("4b")]
+  expect read("Item 4 adjourned") == [:ends_item("4")] and read("Item ends") == [:ends_item(none)]
+  expect read("Meeting closed.") == [:close] and read("Recess: tea") == [:recess]
+}
+
+test "those present are named, or are all the members but some" {
+  expect read(each("Present: Ash and Cole", "Present: all except Bo")) == [:arrives(0), :arrives(2)]
+  expect read("Present: All").size == 3
+  expect read("Apologies: Birch (unwell)") == [:apologises(1)]
+}
+
+test "a line can have several people, deeds and items" {
+  expect read("Ash, Bo Birch and Cole leave") == [:leaves(0), :leaves(1), :leaves(2)]
+  expect read("Ash stands aside and leaves: owns it") == [:stands_aside(0, none), :leaves(0)]
+  expect read("Ash stands aside for items 5 and 6")
+    == [:stands_aside(0, "5"), :stands_aside(0, "6")]
+  expect read("Ash declares an interest in item 5 and stands aside")
+    == [:declares(0, "5"), :stands_aside(0, "5")]
+}
+
+test "speeches, motions and amendments" {
+  expect read(each("Clerk: the figures: all of them", "Dale speaks")) == [:speaks(3)]
+  expect read("Ash moves: That we sell") == [:moves(0)]
+  expect read("Birch moves an amendment: Add “not”") == [:amends(1)]
+}
+
+test "what could be misread is refused" {
+  line = each(
+    "",
+    "Ash",
+    "Ash levaes",
+    "Asch leaves",
+    "leaves",
+    "Item",
+    "Item resumed",
+    "Item 4 postponed",
+    "Present:",
+    "Present: Ash, Nobody",
+    "Ash and Cole speak: hello",
+    "Ash and Cole moved: this",
+    "Ash stands aside for item five",
+    "Ash stands asside: owns it",
+    "Ash stands aside for item 5 and declares an interest in item 6",
+  )
+  expect read(line) fails Unreadable { .. }
+}
