@@ -52,9 +52,10 @@ fn read_present(words: Str, roll: Roll) -> List<Person> {
     read_names(phrase.strip_prefix("all except ") else return read_names(words, roll), roll)
   }
 
-  List
-    .filled_by(roll.member_count, member => Person(member))
-    .filter(member => not missing.has(member))
+  members = List.filled_by(roll.member_count, member => Person(member))
+  present = members.filter(member => not missing.has(member))
+  if present.is_empty() { fail unreadable("That leaves nobody from the Members line.") }
+  present
 }
 
 fn read_names(text: Str, roll: Roll) -> List<Person> {

@@ -47,6 +47,7 @@ test "what could be misread is refused" {
     "Item resumed",
     "Item 4 postponed",
     "Present:",
+    "Present: all except Ash, Birch and Cole",
     "Present: Ash, Nobody",
     "Ash and Cole speak: hello",
     "Ash and Cole moved: this",

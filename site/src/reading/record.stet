@@ -1,0 +1,144 @@
+// Turns the whole text of the notes into a meeting. No line is passed over in silence: each is
+// either understood, or listed as a problem.
+import unicode
+import ../rules/clock { Minute, TimeOfDay, place_in_meeting, read_time, time_text }
+import ../rules/meeting { Meeting }
+import ../rules/notes { Event, Note }
+import ../rules/quorum { Quorum }
+import ./grammar { read_events }
+import ./roll { Roll, read_entry }
+import ./wording { simplified, split_list }
+
+// A longer silence than this is more likely a mistyped time, or a missing "pm".
+const longest_likely_gap = 3 * 60
+
+// Lines count from 1.
+pub data Problem { line: Size, why: Text }
+
+pub data Heading {
+  title: Text? = none,
+  date: Text? = none,
+  quorum: Quorum? = none,
+  roll: Roll = Roll(),
+}
+
+pub data Record {
+  heading: Heading,
+  meeting: Meeting,
+  // What each timed line says after its time, by the line's number.
+  wording: Map<Size, Text>,
+  problems: List<Problem>,
+}
+
+pub fn Record.name(self, person: notes.Person) -> Str { @heading.roll.name(person) }
+
+pub fn Record.wording_at(self, moment: Size) -> Str { @wording[@meeting.notes[moment].line] }
+
+data TimedLine { number: Size, time: TimeOfDay, text: Text }
+
+// The heading's lines may be anywhere, so they're all read before any timed line.
+pub fn read_record(text: Str) -> Record {
+  var heading = Heading {}, timed = List<TimedLine>(), problems = List<Problem>()
+  for index, raw in text.lines() {
+    line = tidied(raw)
+    if line.is_empty() or line.starts_with("#") { continue }
+    if cut_time(line) is some((time, rest)) {
+      timed.push(TimedLine { number: index + 1, time, text: rest })
+    } else {
+      for why in heading.read_line(line) { problems.push(Problem { line: index + 1, why }) }
+    }
+  }
+
+  written = read_notes(timed, heading.roll, edit problems)
+  Record {
+    meeting: Meeting(heading.roll.member_count, written),
+    heading,
+    wording: Map.of(timed, line => (line.number, line.text)),
+    problems: problems.sorted_by(problem => problem.line),
+  }
+}
+
+// Text from a word processor may have a byte order mark, and spaces that don't break.
+fn tidied(line: Str) -> Text {
+  unicode.trim(line.replace("\u{feff}", "").replace("\u{a0}", " "))
+}
+
+// Takes the time off the front of a line, along with any brackets round it or dash after it.
+fn cut_time(line: Str) -> (TimeOfDay, Text)? {
+  words = line.words().list()
+  first = try words.first()
+  stamp = first.trim_prefix("[").trim_suffix("]").trim_suffix(":")
+  suffix = (words.get(1) else "").lower_ascii()
+  has_suffix = suffix is "am" | "pm" and read_time("{stamp}{suffix}") is not none
+  time = try read_time(if has_suffix { "{stamp}{suffix}" } else { Text(stamp) })
+
+  rest = words[if has_suffix { 2 } else { 1 }..]
+  (time, rest[if rest is ["-" | "–" | "—", ..] { 1 } else { 0 }..].join(" "))
+}
+
+// Returns what's wrong with the line. One bad name doesn't spoil the rest of a list.
+fn Heading.read_line(edit self, line: Str) -> List<Text> {
+  (label, after) = line.cut(':')
+  value = (after else "").trim()
+  var faults = List<Text>()
+  match simplified(label)[..] {
+    "meeting" if @title is none => @title = value
+    "date" if @date is none => @date = value
+    "quorum" if @quorum is none => {
+      @quorum = Quorum.of(value.trim_suffix(".").to_int() else 0)
+      if @quorum is none { faults.push("The quorum is a whole number from 1 to 9999.") }
+    }
+    "meeting" | "date" | "quorum" => faults.push("This was given above, and the first one stands.")
+    "members" | "others" => {
+      for name in split_list(value) {
+        @roll.add(read_entry(name), simplified(label) == "members") catch e { faults.push(e.why) }
+      }
+    }
+    else => faults.push("This line is left out, as it doesn’t begin with a time such as 18:05.")
+  }
+
+  faults
+}
+
+// A line that can't be read still becomes a note, so that it shows on the timeline.
+fn read_notes(lines: [TimedLine], roll: Roll, edit problems: List<Problem>) -> List<Note> {
+  var written = List<Note>()
+  for line in lines {
+    at = place_in_meeting(line.time, lines[0].time)
+    if written.last() is some(previous) and doubt_about(at, previous.at) is some(why) {
+      problems.push(Problem { line: line.number, why })
+    }
+
+    (head, after) = line.text.cut(':')
+    words = (after else "").trim()
+    events = read_events(head, words, roll) catch e {
+      problems.push(Problem { line: line.number, why: e.why })
+      [Event.unreadable]
+    }
+
+    for event in events { written.push(Note { at, event, line: line.number, words }) }
+  }
+
+  written
+}
+
+fn doubt_about(at: Minute, previous: Minute) -> Text? {
+  if at < previous {
+    return "{time_text(at)} is earlier than the line above, so the two were put in order of time."
+  }
+
+  if at - previous <= longest_likely_gap { return none }
+  "{time_text(at)} comes {clock.duration_text(at - previous)} after the line above. Is it right?"
+}
+
+// The quorum is kept in the notes and nowhere else, so to change it is to rewrite its line.
+pub fn with_quorum(text: Str, needed: Quorum) -> Text {
+  var lines = text.split('\n').list().map(line => Text(line))
+  line = "Quorum: {needed}"
+  match lines.find_where(other => simplified(tidied(other).cut(':').0) == "quorum") {
+    some(index) => lines[index] = line
+    none => lines.insert(0, line)
+  }
+
+  lines.join("\n")
+}
