@@ -1,0 +1,48 @@
+// The items of business, as the notes called them.
+import ../rules/clock { Span }
+import ../rules/meeting { Meeting }
+import ../rules/notes { ItemNumber }
+import ../rules/timing
+
+pub data Item {
+  key number: ItemNumber,
+  title: Text,
+  // Its place among the items, in the order that they were first called.
+  position: Size,
+  called: Size,
+  minutes: Int,
+  sittings: List<Span>,
+}
+
+pub fn Item.label(self) -> Text {
+  if @title.is_empty() { "Item {@number}" } else { "Item {@number}: {@title}" }
+}
+
+// From when it was first called until it was last left, with any interruptions.
+pub fn Item.whole_span(self) -> Span {
+  Span { from: @sittings[0].from, to: @sittings[@sittings.size - 1].to }
+}
+
+// An item keeps the first title that it's given.
+pub fn items(meeting: Meeting) -> List<Item> {
+  var found = Map<ItemNumber, Item>()
+  for moment, note in meeting.notes {
+    :calls_item(number) = note.event else continue
+    if edit found.get(number) is some(item) {
+      if item.title.is_empty() { item.title = note.words }
+      continue
+    }
+
+    position = found.size
+    found[number] = Item {
+      number,
+      title: note.words,
+      position,
+      called: moment,
+      minutes: timing.item_minutes(meeting, number),
+      sittings: timing.sittings(meeting, number),
+    }
+  }
+
+  found.values()
+}

@@ -1,0 +1,41 @@
+// Wording that the page and the minutes share.
+import ../rules/notes { Poll }
+import ../rules/votes { Vote }
+
+// Gives "A", "A and B" or "A, B and C".
+pub fn in_a_list(parts: [Text]) -> Text {
+  if parts.size < 2 { return parts.join("") }
+  "{parts[..parts.size - 1].join(", ")} and {parts[parts.size - 1]}"
+}
+
+pub fn poll_text(poll: Poll) -> Text {
+  result = votes.result_of(poll).label
+  :counted(tally) = poll else return "{result} without a count"
+
+  abstentions = if tally.abstentions > 0 { ", {tally.abstentions} abstaining" } else { "" }
+  casting = if tally.ayes == tally.noes and tally.casting is not none {
+    " on the casting vote"
+  } else {
+    ""
+  }
+
+  "{result}{casting}: {tally.ayes} for, {tally.noes} against{abstentions}"
+}
+
+// Says why a vote is flagged, in a sentence for each reason.
+pub fn flag_texts(vote: Vote) -> List<Text> {
+  claim result.is_empty() == not vote.is_flagged()
+
+  var reasons = List<Text>()
+  eligible = vote.eligible.with_noun("eligible member", "eligible members")
+  if vote.has_too_many_ballots {
+    ballots = if vote.poll is :counted(tally) { tally.ballots() } else { 0 }
+    reasons.push("{ballots.with_noun("ballot", "ballots")} from {eligible} present.")
+  }
+
+  if vote.lacks_quorum {
+    reasons.push("Taken without a quorum, with {eligible} present.")
+  }
+
+  reasons
+}
