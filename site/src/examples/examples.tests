@@ -1,0 +1,23 @@
+import ../reading/record { read_record }
+import ../report/agenda
+import ../report/checks
+import ../rules/motions
+
+fn checks_of(text: Str) -> List<Text> {
+  record = read_record(text)
+  checks.all_checks(record, motions.questions(record.meeting)).map(check => check.why)
+}
+
+test "the examples have only the faults that were put there" {
+  expect checks_of(council) == [
+    "11 ballots from 10 eligible members present.",
+    "Taken without a quorum, with 7 eligible members present.",
+  ]
+  expect checks_of(allotments) == ["5 ballots from 4 eligible members present."]
+}
+
+test "the council's items and its 32 minutes of recess fill six hours" {
+  minutes = agenda.items(read_record(council).meeting).map(item => item.minutes)
+  expect minutes == [8, 17, 68 + 31 + 12, 36, 37, 24 + 11, 56, 25, 3]
+  expect minutes.sum() + 32 == 360
+}

@@ -1,0 +1,157 @@
+// Everything that the clerk should look at before she signs off the minutes.
+import ../reading/record { Record }
+import ../rules/meeting { item_meant }
+import ../rules/motions { Question }
+import ../rules/notes { Event }
+import ../rules/votes
+import ./phrases { flag_texts }
+
+pub table Kind | label: Str {
+  flagged_vote | "Flagged vote"
+  bad_line     | "Check this line"
+  missing      | "Missing"
+  doubt        | "Query"
+}
+
+// A check that has a moment can be shown on the timeline, and one that has a line can be edited.
+pub data Check { kind: Kind, why: Text, line: Size? = none, moment: Size? = none }
+
+// The most serious come first.
+pub fn all_checks(record: Record, questions: [Question]) -> List<Check> {
+  bad_lines =
+    record.problems.map(problem => Check { kind: :bad_line, why: problem.why, line: problem.line })
+  flagged_votes(record) + bad_lines + omissions(record) + doubts(record, questions)
+}
+
+pub fn flagged_votes(record: Record) -> List<Check> {
+  flagged = votes.all_votes(record.meeting, record.heading.quorum).filter(vote => vote.is_flagged())
+  flagged.map(vote => check_at(record, vote.moment, :flagged_vote, flag_texts(vote).join(" ")))
+}
+
+fn check_at(record: Record, moment: Size, kind: Kind, why: Str) -> Check {
+  Check { kind, why, line: record.meeting.notes[moment].line, moment }
+}
+
+fn omissions(record: Record) -> List<Check> {
+  var reasons = List<Text>()
+  last = record.meeting.scenes.last() else return []
+  if record.meeting.member_count == 0 { reasons.push("Name the members on a “Members:” line.") }
+  if record.heading.quorum is none {
+    reasons.push("Give a quorum, or attendance can’t be checked against it.")
+  }
+
+  if last.item is some(number) {
+    reasons.push("Item {number} is timed only as far as the last note. End with a “Close” line.")
+  }
+
+  reasons.map(why => Check { kind: :missing, why })
+}
+
+fn doubts(record: Record, questions: [Question]) -> List<Check> {
+  var found = List<Check>()
+  for moment in record.meeting.moments() {
+    reasons = [
+      presence_doubt(record, moment),
+      interest_doubt(record, moment),
+      timing_doubt(record, moment),
+      question_doubt(record.meeting.notes[moment].event, moment, questions),
+    ]
+    for reason in reasons {
+      if reason is some(why) { found.push(check_at(record, moment, :doubt, why)) }
+    }
+  }
+
+  found
+}
+
+fn presence_doubt(record: Record, moment: Size) -> Text? {
+  meeting = record.meeting
+  event = meeting.notes[moment].event
+  (:arrives(person)
+    | :leaves(person)
+    | :speaks(person)
+    | :moves(person)
+    | :amends(person)
+    | :seconds(person)) = event else return none
+
+  name = record.name(person)
+  if not record.heading.roll.is_member(person) {
+    return if event is :moves(_) | :amends(_) | :seconds(_) {
+      "{name} isn’t a member, so can’t move or second."
+    } else {
+      none
+    }
+  }
+
+  was_present = moment > 0 and meeting.scenes[moment - 1].present.has(person)
+  match event {
+    :arrives(_) if was_present => "{name} is already present. Was a departure missed?"
+    :arrives(_) => none
+    _ if not was_present => "{name} isn’t noted as present. Was an arrival missed?"
+    :leaves(_) => none
+    _ if meeting.has_stood_aside(person, meeting.scenes[moment].item) =>
+      "{name} takes part in an item that they stood aside for."
+    else => none
+  }
+}
+
+// An interest that's put against the wrong item lets its member count where they shouldn't.
+fn interest_doubt(record: Record, moment: Size) -> Text? {
+  meeting = record.meeting
+  note = meeting.notes[moment]
+  (:declares(person, named) | :stands_aside(person, named)) = note.event else return none
+  item = item_meant(named, meeting.scenes[moment])
+    else return "No item is under way. Name one, as in “stands aside for item 5”."
+
+  if not meeting.notes.any(other => other.event == :calls_item(item)) {
+    return "Item {item} is never called."
+  }
+
+  if named is none and is_between_items(record, moment) {
+    return "This is taken to be about item {item}. If it’s about the next one, name that."
+  }
+
+  if note.words.contains("aside") and not meeting.has_stood_aside(person, item) {
+    return "{record.name(person)} is still counted. To change that, write “stands aside” before the colon."
+  }
+
+  none
+}
+
+fn is_between_items(record: Record, moment: Size) -> Bool {
+  notes = record.meeting.notes
+  minute_ends = record.meeting.moment_at(notes[moment].at)
+  record.meeting.scenes[moment].is_recess
+    or notes[moment..=minute_ends].any(note => note.event is :calls_item(_))
+}
+
+fn timing_doubt(record: Record, moment: Size) -> Text? {
+  scene = record.meeting.scenes[moment]
+  match record.meeting.notes[moment].event {
+    :speaks(_) | :moves(_) | :amends(_) | :vote(_) if scene.is_recess =>
+      "The meeting is still in recess. Was a “Resume” line missed?"
+    :moves(_) | :amends(_) | :vote(_) if scene.item is none =>
+      "This is outside any item, so nobody is taken to have stood aside."
+    :ends_item(some(number)) if scene.item is not none =>
+      "Item {number} isn’t under way, so this ends nothing."
+    else => none
+  }
+}
+
+fn question_doubt(event: Event, moment: Size, questions: [Question]) -> Text? {
+  if questions.first_where(question => question.moved == moment) is some(question) {
+    if question.is_amendment and question.parent is none {
+      return "There’s no motion for this to amend."
+    }
+
+    return if question.settled is none { "This is never voted on or withdrawn." } else { none }
+  }
+
+  // A vote on the nod often has no formal motion, as when the last minutes are approved.
+  needs_a_question = event is :withdrawal | :vote(:counted(_))
+  if needs_a_question and not questions.any(question => question.settled == moment) {
+    return "No motion is before the meeting."
+  }
+
+  none
+}
