@@ -1,0 +1,4 @@
+// The notes that are open.
+import ../examples/examples
+
+pub live text: Text = examples.council

@@ -1,0 +1,26 @@
+// All that follows from the open notes. Each value is worked out again when they change.
+import ../reading/record { read_record }
+import ../report/agenda
+import ../rules/clock { Span }
+import ../rules/notes { ItemNumber }
+import ../rules/runs { spans_where }
+import ./desk
+
+const tone_count = 6
+
+pub live record = read_record(desk.text)
+pub live meeting = @record.meeting
+pub live roll = @record.heading.roll
+pub live needed = @record.heading.quorum
+pub live whole_span = @meeting.whole_span() else Span { from: 0, to: 0 }
+pub live items = agenda.items(@meeting)
+pub live recesses = spans_where(@meeting, moment => @meeting.scenes[moment].is_recess)
+
+pub fn item_numbered(number: ItemNumber?) -> agenda.Item? {
+  @items.first_where(item => item.number == number)
+}
+
+// Everything that belongs to an item is drawn in its tone. Tone 0 is for what's outside any item.
+pub fn tone_of(number: ItemNumber?) -> Int {
+  if item_numbered(number) is some(item) { item.position % tone_count + 1 } else { 0 }
+}

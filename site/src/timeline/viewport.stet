@@ -1,0 +1,50 @@
+// The part of the meeting that's in view, and where things fall within it.
+import ../rules/clock { Span }
+
+// The closest zoom shows this many minutes.
+pub const fewest_minutes = 3.0
+
+const steps = [1, 2, 5, 10, 15, 30, 60, 120, 240, 480]
+
+// In minutes, like the notes' times.
+pub data Viewport { from: F64, length: F64 }
+
+// Where something is drawn, in percent of the timeline's width.
+pub data Place { left: F64, width: F64 }
+
+// A view of a span, with a little room on each side.
+pub fn around(span: Span) -> Viewport {
+  minutes = F64(span.minutes())
+  length = max(minutes * 1.04, fewest_minutes)
+  Viewport { from: F64(span.from) - (length - minutes) / 2.0, length }
+}
+
+pub fn Viewport.to(self) -> F64 { @from + @length }
+
+pub fn Viewport.percent(self, minute: F64) -> F64 { (minute - @from) / @length * 100.0 }
+
+pub fn Viewport.shows(self, minute: F64) -> Bool { @from <= minute <= @to() }
+
+// A span is cut off at the edges, so that its label stays in sight. It's none if it's out of view.
+pub fn Viewport.place(self, span: Span) -> Place? {
+  left = max(@percent(F64(span.from)), 0.0)
+  right = min(@percent(F64(span.to)), 100.0)
+  if left > right or (left == right and span.minutes() > 0) { return none }
+  Place { left, width: right - left }
+}
+
+// The smallest round number of minutes that's at least `pixels` wide, on a timeline of `width`.
+pub fn Viewport.step(self, pixels: F64, width: F64) -> Int {
+  steps.first_where(step => F64(step) / @length * width >= pixels) else steps[steps.size - 1]
+}
+
+// The multiples of `step`, from the last one before the view to the last one in it.
+pub fn Viewport.ticks(self, step: Int) -> List<Int> {
+  first = whole_minute(@from).floor_div(step)
+  last = whole_minute(@to()).floor_div(step)
+  List.filled_by(last - first + 1, index => (first + index) * step)
+}
+
+pub fn whole_minute(minute: F64) -> Int {
+  minute.floor().to_int() else panic("a time isn't finite")
+}

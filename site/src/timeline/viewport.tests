@@ -1,0 +1,17 @@
+const evening = Viewport { from: 1080.0, length: 200.0 }
+
+test "a span is placed by its times, and cut off at the edges" {
+  expect evening.place(Span { from: 1130, to: 1180 }) == Place { left: 25.0, width: 25.0 }
+  expect evening.place(Span { from: 1000, to: 1180 }) == Place { left: 0.0, width: 50.0 }
+  expect evening.place(Span { from: 1130, to: 1130 }) == Place { left: 25.0, width: 0.0 }
+  expect evening.place(each(Span { from: 1000, to: 1080 }, Span { from: 1290, to: 1290 })) is none
+}
+
+test "ticks fall on round times, and are never crowded" {
+  expect evening.step(70.0, 800.0) == 30 and evening.step(70.0, 200.0) == 120
+  expect Viewport { from: 1095.5, length: 70.0 }.ticks(30) == [1080, 1110, 1140]
+}
+
+test "a meeting of a single note can still be drawn" {
+  expect around(Span { from: 60, to: 60 }) == Viewport { from: 58.5, length: 3.0 }
+}
