@@ -1,4 +1,5 @@
 // Lays out a committee meeting from its clerk's notes.
+import widgets/tooltips { Tooltips }
 import ./state/findings
 import ./timeline/timeline { Timeline }
 
@@ -11,5 +12,6 @@ view Page() {
       </hgroup>
     </header>
     <main><Timeline/></main>
+    <Tooltips/>
   </div>
 }

@@ -1,8 +1,49 @@
 import test_tabs { css, open_tab }
+import ./page_helpers { spans_drawn, times_drawn }
 
-test "the page opens on the invented council, with a bar for each sitting" with test_tabs {
+with test_tabs
+
+test "the page opens on the invented council, with a bar for each sitting" {
   tab = open_tab("/")
   expect tab.texts(css("h1")) == ["Saltmarsh Town Council"]
   expect tab.count(css(".sitting")) == 12
+  expect spans_drawn(tab, ".sitting")[2..6]
+    == ["18:25-19:33", "20:24-20:55", "21:03-21:15", "19:33-20:09"]
+  expect spans_drawn(tab, ".recess") == ["20:09-20:24", "20:55-21:03", "22:16-22:25"]
+}
+
+test "attendance is drawn against the quorum" {
+  tab = open_tab("/")
+  expect spans_drawn(tab, ".step.short") == ["22:07-22:16", "23:47-23:58"]
   expect tab.texts(css(".step.short")) == ["7", "7"]
+
+  // Nine are eligible at the start, so the line for a quorum of 8 is a ninth of the way down.
+  first = tab.bounding_boxes(css(".step-eligible"))[0]
+  line = tab.bounding_box(css(".quorum-line"))
+  expect (line.y + line.height - first.y - first.height / 9.0).abs() < 1.0
+}
+
+test "an amendment is drawn inside what it amends, and each vote where it was taken" {
+  tab = open_tab("/")
+  expect spans_drawn(tab, ".proposal")[..6]
+    == ["18:36-19:33", "20:24-20:55", "21:03-21:12", "18:59-19:33", "20:24-20:44", "19:12-19:24"]
+
+  boxes = tab.bounding_boxes(css(".proposal"))
+  for (outer, inner) in [(boxes[0], boxes[3]), (boxes[3], boxes[5])] {
+    expect outer.y < inner.y and inner.y + inner.height < outer.y + outer.height
+  }
+
+  expect tab.count(css(".vote-mark")) == 12
+  expect times_drawn(tab, ".flagged .vote-mark") == ["21:12", "23:55"]
+}
+
+test "a member's lane shows when she was eligible, stood aside and spoke" {
+  tab = open_tab("/")
+  hale = "[aria-label='Gwen Hale']"
+  expect spans_drawn(tab, "{hale} [data-standing=eligible]")
+    == ["18:00-18:25", "19:33-20:14", "21:15-23:32"]
+  expect spans_drawn(tab, "{hale} [data-standing=aside_in_room]") == ["18:25-18:27", "21:06-21:15"]
+  expect spans_drawn(tab, "{hale} [data-standing=aside_outside]") == ["18:27-19:33", "20:24-21:06"]
+  expect spans_drawn(tab, "{hale} .speech") == ["19:52-19:55", "21:26-21:30"]
+  expect times_drawn(tab, "{hale} .interest") == ["18:05"]
 }

@@ -57,3 +57,58 @@
 .step.short { --eligible: var(--alarm); --eligible-soft: var(--alarm-soft) }
 .step.idle { opacity: 0.45 }
 @container (width < 14px) { .step-eligible span { visibility: hidden } }
+
+/* Motions and votes */
+.motion-lane { --level: 1.15rem; height: calc((var(--deepest) + 1) * (var(--level) + 3px) + 10px); border-bottom: 0 }
+.proposal {
+  top: calc(5px + var(--depth) * var(--level));
+  bottom: calc(2px + var(--depth) * 3px);
+  border-radius: 4px;
+  background: var(--tint);
+  box-shadow: inset 0 0 0 1px var(--ink);
+  color: var(--ink);
+}
+.proposal.amendment { background: color-mix(in oklab, var(--sheet) 70%, var(--tint)) }
+.proposal.fallen { outline: 1px dashed var(--ink); outline-offset: -1px; box-shadow: none }
+.proposal p, .speech p { margin: 0; padding: 0 4px; overflow: hidden; font-size: 0.7rem; text-overflow: ellipsis; white-space: nowrap }
+.proposal p { line-height: var(--level) }
+@container (width < 28px) { .proposal p { display: none } }
+
+.vote-lane { height: 2.5rem }
+.vote-lane .pin { border-left: 1px solid var(--input); bottom: 50% }
+.vote-lane .pin.lower { bottom: 20% }
+.vote-lane .pin.flagged { z-index: 1; border-color: var(--alarm) }
+.vote-mark {
+  position: absolute;
+  top: 3px;
+  left: -0.5px;
+  display: grid;
+  place-items: center;
+  width: 17px;
+  height: 17px;
+  padding: 0;
+  translate: -50%;
+  border: 1px solid var(--foreground);
+  border-radius: 50%;
+  background: var(--sheet);
+}
+.vote-mark svg { width: 11px; height: 11px; stroke-width: 3 }
+.vote-mark[data-result=carried] { background: var(--foreground); color: var(--sheet) }
+.lower .vote-mark { top: 20px }
+.flagged .vote-mark { border-color: var(--alarm); background: var(--alarm); color: var(--sheet); box-shadow: 0 0 0 3px var(--alarm-soft) }
+.flagged .vote-mark svg { fill: currentColor }
+
+/* People */
+.people { padding: 4px 0; border-bottom: 1px solid var(--border) }
+.person { height: 1.15rem; border: 0 }
+.person .lane-name { overflow: hidden; font-weight: 400; text-overflow: ellipsis; white-space: nowrap }
+.person.other .lane-name { color: var(--muted-foreground); font-style: italic }
+.person:not(.other) + .other { margin-top: 6px }
+.stay, .speech { top: 2px; bottom: 2px }
+[data-standing=eligible] { background: var(--eligible-soft) }
+[data-standing=aside_in_room] { background: var(--hatch-aside) }
+[data-standing=aside_outside] { outline: 1px dashed var(--aside); outline-offset: -1px }
+.speech { border-radius: 2px; background: var(--ink); color: var(--sheet) }
+.speech p { line-height: calc(1.15rem - 4px) }
+@container (width < 48px) { .speech p { display: none } }
+.interest { top: 50%; width: 8px; height: 8px; translate: -50% -50%; rotate: 45deg; background: var(--aside); box-shadow: 0 0 0 1px var(--sheet) }

@@ -1,9 +1,13 @@
 // All that follows from the open notes. Each value is worked out again when they change.
 import ../reading/record { read_record }
 import ../report/agenda
+import ../report/proposals { describe }
 import ../rules/clock { Span }
+import ../rules/motions
 import ../rules/notes { ItemNumber }
 import ../rules/runs { spans_where }
+import ../rules/timing
+import ../rules/votes { all_votes }
 import ./desk
 
 const tone_count = 6
@@ -14,6 +18,10 @@ pub live roll = @record.heading.roll
 pub live needed = @record.heading.quorum
 pub live whole_span = @meeting.whole_span() else Span { from: 0, to: 0 }
 pub live items = agenda.items(@meeting)
+pub live questions = motions.questions(@meeting)
+pub live proposals = @questions.map(question => describe(@record, question))
+pub live votes = all_votes(@meeting, @needed)
+pub live speeches = timing.speeches(@meeting)
 pub live recesses = spans_where(@meeting, moment => @meeting.scenes[moment].is_recess)
 
 pub fn item_numbered(number: ItemNumber?) -> agenda.Item? {

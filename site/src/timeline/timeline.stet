@@ -4,7 +4,9 @@ import ../rules/clock { time_text }
 import ../state/camera
 import ../state/findings
 import ./agenda_lane { AgendaLane }
+import ./motion_lanes { MotionLane, VoteLane }
 import ./parts { Bar, Lane, Pin }
+import ./people_lanes { PeopleLanes }
 import ./quorum_lane { QuorumLane }
 
 const least_tick_pixels = 64.0
@@ -25,7 +27,10 @@ pub view Timeline() {
         for tick in @ticks { <Pin minute={F64(tick)}>{time_text(tick)}</Pin> }
       </Lane>
       <AgendaLane/>
+      <MotionLane/>
+      <VoteLane/>
       <QuorumLane/>
+      <PeopleLanes/>
     </div>
   </section>
 }

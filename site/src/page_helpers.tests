@@ -1,0 +1,20 @@
+// Reads the drawing back as times, by measuring it against the labels on its own axis.
+import test_tabs { BrowserTab, css }
+import ./rules/clock { read_time, time_text }
+
+fn time_at(tab: BrowserTab, x: F64) -> Text {
+  labels = tab.texts(css(".axis .pin")).map(label => F64(read_time(label) else panic("not a time")))
+  middles = tab.bounding_boxes(css(".axis .pin")).map(box => box.x + box.width / 2.0)
+  minute = labels[0] + (x - middles[0]) * (labels[1] - labels[0]) / (middles[1] - middles[0])
+  time_text(minute.round().to_int() else panic("not finite"))
+}
+
+// Gives each bar as "18:00-18:08".
+pub fn spans_drawn(tab: BrowserTab, selector: Str) -> List<Text> {
+  boxes = tab.bounding_boxes(css(selector))
+  boxes.map(box => "{time_at(tab, box.x)}-{time_at(tab, box.x + box.width)}")
+}
+
+pub fn times_drawn(tab: BrowserTab, selector: Str) -> List<Text> {
+  tab.bounding_boxes(css(selector)).map(box => time_at(tab, box.x + box.width / 2.0))
+}

@@ -1,0 +1,91 @@
+// Motions with their amendments inside them, and under those the votes.
+import icons { Icon }
+import ../report/phrases { flag_texts, poll_text }
+import ../report/proposals { Proposal }
+import ../rules/clock { time_text }
+import ../rules/votes { Vote }
+import ../state/camera
+import ../state/findings
+import ./parts { Bar, Lane, Pin }
+
+const vote_pixels = 22.0
+
+pub view MotionLane() {
+  live deepest = findings.proposals.map(proposal => proposal.question.depth).max() else 0
+
+  <Lane label="Motions" class="motion-lane" style.--deepest={@deepest}>
+    for proposal in findings.proposals key proposal.question.moved {
+      <ProposalBars proposal={proposal}/>
+    }
+  </Lane>
+}
+
+view ProposalBars(proposal: Proposal) {
+  live spans = proposal.question.spans(findings.meeting)
+
+  for index, span in @spans key index {
+    <Bar
+      span={span}
+      class="proposal tone-{findings.tone_of(proposal.question.item)}"
+      class.amendment={proposal.question.is_amendment}
+      class.fallen={not proposal.is_carried}
+      style.--depth={proposal.question.depth}
+      data-tip="{proposal.heading}. {proposal.words} {proposal.outcome}."
+    >
+      <p><b>{proposal.kind}</b>" {proposal.words}"</p>
+    </Bar>
+  }
+}
+
+pub view VoteLane() {
+  live rows = stagger(findings.votes.map(vote => F64(findings.meeting.notes[vote.moment].at)))
+
+  <Lane label="Votes" class="vote-lane">
+    for index, vote in findings.votes key vote.moment {
+      <Pin
+        minute={F64(findings.meeting.notes[vote.moment].at)}
+        class.lower={@rows[index]}
+        class.flagged={vote.is_flagged()}
+      >
+        <VoteMark vote={vote}/>
+      </Pin>
+    }
+  </Lane>
+}
+
+// Says which marks go in the lower row, so as not to cover the one before.
+fn stagger(minutes: [F64]) -> List<Bool> {
+  crowded = vote_pixels / camera.width * camera.shown.length
+  var is_lower = List<Bool>()
+  for index, minute in minutes {
+    is_lower.push(index > 0 and not is_lower[index - 1] and minute - minutes[index - 1] < crowded)
+  }
+
+  is_lower
+}
+
+view VoteMark(vote: Vote) {
+  name = "{if vote.is_flagged() { "Flagged vote" } else { "Vote" }} at {time_text(findings.meeting.notes[vote.moment].at)}"
+  result = votes.result_of(vote.poll)
+
+  <button
+    class="vote-mark plain"
+    data-result={result.name}
+    aria-label={name}
+    data-tip="{poll_text(vote.poll)}. {flag_texts(vote).join(" ")}"
+  >
+    <Icon
+      name={
+        if vote.is_flagged() {
+          icons.flag
+        } else if result == :carried {
+          icons.check
+        } else if result == :lost {
+          icons.x
+        } else {
+          icons.equal
+        }
+      }
+    />
+  </button>
+}
