@@ -1,5 +1,6 @@
 @import "stet/look";
 @import "./styles/frame.css";
 @import "./styles/timeline.css";
+@import "./styles/zooming.css";
 
 @palette { color: #17594d; gray: warm }

@@ -1,5 +1,5 @@
-import test_tabs { css, open_tab }
-import ./page_helpers { spans_drawn, times_drawn }
+import test_tabs { css, open_tab, wait }
+import ./page_helpers { in_view, spans_drawn, times_drawn }
 
 with test_tabs
 
@@ -46,4 +46,43 @@ test "a member's lane shows when she was eligible, stood aside and spoke" {
   expect spans_drawn(tab, "{hale} [data-standing=aside_outside]") == ["18:27-19:33", "20:24-21:06"]
   expect spans_drawn(tab, "{hale} .speech") == ["19:52-19:55", "21:26-21:30"]
   expect times_drawn(tab, "{hale} .interest") == ["18:05"]
+}
+
+test "zooming in reaches the notes themselves, and Show all goes back" {
+  tab = open_tab("/")
+  expect tab.count(css(".note-column")) == 0 and tab.is_disabled("Zoom out")
+  tab.click("Zoom in to read the notes")
+  wait(1s)
+  expect tab.texts(css(".note-column li")).has("20:55 Recess: to clear the gallery")
+  expect spans_drawn(tab, ".recess").has("20:55-21:03")
+  tab.click("Show all")
+  wait(1s)
+  expect in_view(tab) == "18:00 to 00:00"
+}
+
+test "quick presses of Zoom in all count, as far as the closest zoom" {
+  tab = open_tab("/")
+  for _ in 0..2 { tab.click("Zoom in") }
+  wait(1s)
+  expect in_view(tab) == "20:13 to 21:47"
+  for _ in 0..5 { tab.click("Zoom in") }
+  wait(1s)
+  expect tab.is_disabled("Zoom in")
+}
+
+test "a drag moves the timeline with the pointer, and a canceled touch lets go" {
+  tab = open_tab("/")
+  for _ in 0..2 { tab.click("Zoom in") }
+  wait(1s)
+  half_hour = tab.bounding_box(css(".backdrop")).width * 30.0 / 93.6
+  tab.finger_down(css(".people"), 200.0, 20.0)
+  tab.finger_move(css(".people"), 200.0 + half_hour, 20.0)
+  tab.cancel_touch()
+  expect in_view(tab) == "19:43 to 21:17"
+  tab.point_at(css(".people"), 300.0, 20.0)
+  expect in_view(tab) == "19:43 to 21:17"
+  tab.point_at(css(".overview"), 1.0, 5.0)
+  tab.pointer_down()
+  tab.pointer_up()
+  expect in_view(tab) == "18:00 to 19:26"
 }

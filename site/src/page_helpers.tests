@@ -18,3 +18,5 @@ pub fn spans_drawn(tab: BrowserTab, selector: Str) -> List<Text> {
 pub fn times_drawn(tab: BrowserTab, selector: Str) -> List<Text> {
   tab.bounding_boxes(css(selector)).map(box => time_at(tab, box.x + box.width / 2.0))
 }
+
+pub fn in_view(tab: BrowserTab) -> Text { tab.texts(css(".in-view"))[0] }

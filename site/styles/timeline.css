@@ -1,6 +1,19 @@
 /* Lanes, and the bars and pins that are placed along them. */
 .timeline { --gutter: 8.5rem; display: flex; flex-direction: column; height: 100%; background: var(--sheet) }
-.lanes { position: relative; isolation: isolate; font-size: 0.75rem; user-select: none }
+.scroller { flex: 1; min-height: 0; overflow-y: auto }
+.lanes {
+  position: relative;
+  isolation: isolate;
+  display: flex;
+  flex-direction: column;
+  min-height: 100%;
+  font-size: 0.75rem;
+  outline-offset: -2px;
+  touch-action: pan-y;
+  user-select: none;
+}
+.lanes > * { flex: none }
+.lanes.zoomed { cursor: grab }
 
 .lane { display: grid; grid-template-columns: var(--gutter) 1fr; border-bottom: 1px solid var(--border) }
 .lane-name { align-self: center; padding: 0 0.5rem 0 1.25rem; font-weight: 600 }
@@ -9,7 +22,7 @@
 .bar { position: absolute; top: 0; bottom: 0; min-width: 2px; container-type: inline-size }
 .pin { position: absolute; top: 0; bottom: 0 }
 
-.axis { height: 1.6rem; color: var(--muted-foreground); font-variant-numeric: tabular-nums }
+.axis { position: sticky; top: 0; z-index: 3; background: var(--sheet); height: 1.6rem; color: var(--muted-foreground); font-variant-numeric: tabular-nums }
 .axis .pin { translate: -50%; line-height: 1.6rem }
 
 .backdrop { position: absolute; inset: 1.6rem 0 0 var(--gutter); z-index: -1; overflow: clip }
@@ -77,7 +90,8 @@
 .vote-lane { height: 2.5rem }
 .vote-lane .pin { border-left: 1px solid var(--input); bottom: 50% }
 .vote-lane .pin.lower { bottom: 20% }
-.vote-lane .pin.flagged { z-index: 1; border-color: var(--alarm) }
+.vote-lane .pin:not(.lower, .flagged) { z-index: 1 }
+.vote-lane .pin.flagged { z-index: 2; border-color: var(--alarm) }
 .vote-mark {
   position: absolute;
   top: 3px;

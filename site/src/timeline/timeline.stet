@@ -1,38 +1,55 @@
 // The timeline: lanes that share one axis of time.
-import page
 import ../rules/clock { time_text }
 import ../state/camera
 import ../state/findings
 import ./agenda_lane { AgendaLane }
 import ./motion_lanes { MotionLane, VoteLane }
+import ./notes_lane { NotesLane }
 import ./parts { Bar, Lane, Pin }
 import ./people_lanes { PeopleLanes }
 import ./quorum_lane { QuorumLane }
+import ./stage { Stage }
+import ./toolbar { Toolbar }
 
 const least_tick_pixels = 64.0
 
 live ticks = camera.shown.ticks(camera.shown.step(least_tick_pixels, camera.width))
 
 pub view Timeline() {
-  task measure {
-    await page.watch_rect(".backdrop", box => if box is some(found) {
-      camera.set_width(found.width)
-    })
-  }
-
   <section class="timeline" aria-label="Timeline">
-    <div class="lanes">
-      <Backdrop/>
-      <Lane label="" class="axis">
-        for tick in @ticks { <Pin minute={F64(tick)}>{time_text(tick)}</Pin> }
-      </Lane>
-      <AgendaLane/>
-      <MotionLane/>
-      <VoteLane/>
-      <QuorumLane/>
-      <PeopleLanes/>
+    <Toolbar/>
+    <div class="scroller">
+      <Stage>
+        <Backdrop/>
+        <Axis/>
+        <AgendaLane/>
+        <MotionLane/>
+        <VoteLane/>
+        <QuorumLane/>
+        <PeopleLanes/>
+        <NotesLane/>
+      </Stage>
     </div>
+    <Legend/>
   </section>
+}
+
+view Axis() {
+  <Lane label="" class="axis">
+    for tick in @ticks { <Pin minute={F64(tick)}>{time_text(tick)}</Pin> }
+  </Lane>
+}
+
+view Legend() {
+  <ul class="legend" aria-label="Key">
+    <li><i data-standing="eligible"></i>"Eligible"</li>
+    <li><i class="key-speech"></i>"Speaking"</li>
+    <li><i data-standing="aside_in_room"></i>"Stood aside"</li>
+    <li><i data-standing="aside_outside"></i>"Stood aside and out"</li>
+    <li><i class="key-interest"></i>"Interest"</li>
+    <li><i class="key-recess"></i>"Recess"</li>
+    <li><i class="key-short"></i>"No quorum"</li>
+  </ul>
 }
 
 // What runs down behind all the lanes.

@@ -15,15 +15,41 @@ pub data Place { left: F64, width: F64 }
 // A view of a span, with a little room on each side.
 pub fn around(span: Span) -> Viewport {
   minutes = F64(span.minutes())
-  length = max(minutes * 1.04, fewest_minutes)
-  Viewport { from: F64(span.from) - (length - minutes) / 2.0, length }
+  centered(F64(span.from) + minutes / 2.0, max(minutes * 1.04, fewest_minutes))
+}
+
+pub fn centered(minute: F64, length: F64) -> Viewport {
+  Viewport { from: minute - length / 2.0, length }
 }
 
 pub fn Viewport.to(self) -> F64 { @from + @length }
 
+pub fn Viewport.minute_at(self, fraction: F64) -> F64 { @from + fraction * @length }
+
+pub fn Viewport.middle(self) -> F64 { @minute_at(0.5) }
+
 pub fn Viewport.percent(self, minute: F64) -> F64 { (minute - @from) / @length * 100.0 }
 
 pub fn Viewport.shows(self, minute: F64) -> Bool { @from <= minute <= @to() }
+
+// The nearest view that stays inside `whole`.
+pub fn Viewport.within(self, whole: Viewport) -> Viewport {
+  length = @length.clamp(fewest_minutes, whole.length)
+  Viewport { from: @from.clamp(whole.from, whole.from + (whole.length - length)), length }
+}
+
+// Takes the time that's at one fraction of the width to another, and magnifies about it.
+pub fn Viewport.moved(self, was_at: F64, now_at: F64, scale: F64, whole: Viewport) -> Viewport {
+  length = (@length / scale).clamp(fewest_minutes, whole.length)
+  Viewport { from: @minute_at(was_at) - now_at * length, length }.within(whole)
+}
+
+pub fn Viewport.toward(self, other: Viewport, progress: F64) -> Viewport {
+  Viewport {
+    from: @from + (other.from - @from) * progress,
+    length: @length + (other.length - @length) * progress,
+  }
+}
 
 // A span is cut off at the edges, so that its label stays in sight. It's none if it's out of view.
 pub fn Viewport.place(self, span: Span) -> Place? {

@@ -15,3 +15,18 @@ test "ticks fall on round times, and are never crowded" {
 test "a meeting of a single note can still be drawn" {
   expect around(Span { from: 60, to: 60 }) == Viewport { from: 58.5, length: 3.0 }
 }
+
+test "zooming keeps the time under the pointer where it was" {
+  closer = evening.moved(0.25, 0.25, 4.0, evening)
+  expect closer == Viewport { from: 1117.5, length: 50.0 }
+  expect closer.moved(0.5, 0.0, 1.0, evening) == Viewport { from: 1142.5, length: 50.0 }
+}
+
+test "no run of gestures loses the meeting" (gestures: List<(i8, i8, u8)>) {
+  var shown = evening
+  for (from, to, spread) in gestures {
+    shown = shown.moved(F64(from) / 16.0, F64(to) / 16.0, F64(spread) / 16.0, evening)
+    expect fewest_minutes <= shown.length <= evening.length
+    expect evening.from <= shown.from and shown.to() <= evening.to() + 1e-9
+  }
+}
