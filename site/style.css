@@ -2,5 +2,6 @@
 @import "./styles/frame.css";
 @import "./styles/timeline.css";
 @import "./styles/zooming.css";
+@import "./styles/panels.css";
 
 @palette { color: #17594d; gray: warm }

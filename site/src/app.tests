@@ -86,3 +86,62 @@ test "a drag moves the timeline with the pointer, and a canceled touch lets go" 
   tab.pointer_up()
   expect in_view(tab) == "18:00 to 19:26"
 }
+
+test "the agenda gives each item's own time, and the meeting's totals" {
+  tab = open_tab("/")
+  expect tab.texts(css(".figures dd")) == ["6 h", "32 min", "67", "12"]
+  expect tab.has_text(css("[role=treeitem]", showing: "Ropewalk"), "1 h 51 min")
+  tab.click(css("[role=treeitem]", showing: "Harbour dues"))
+  expect tab.texts(css(".item-panel h2")) == ["Item 4: Harbour dues"]
+  expect tab.texts(css(".speaking tbody td")) == [
+    "Sam Ashby", "2", "11", "Jonah Castell", "2", "8", "Owen Pryce", "1", "6", "Ivy Shaw", "1", "4",
+    "Gwen Hale", "1", "3",
+  ]
+}
+
+test "selecting any part of an item gives its time, its motions and a paragraph to copy" {
+  tab = open_tab("/")
+  tab.click("Item 3: Sale of the Ropewalk car park, part 2")
+  expect tab.texts(css(".figures dd")) == ["1 h 51 min", "59 min", "22", "9–10"]
+  expect spans_drawn(tab, ".selected-band") == ["18:25-19:33", "20:24-20:55", "21:03-21:15"]
+  expect tab.texts(css(".proposals .proposals .proposals .outcome")) == ["Lost: 4 for, 6 against"]
+  expect tab.texts(css(".proposals .flag"))
+    == ["Flagged. 11 ballots from 10 eligible members present."]
+
+  tab.click("Copy paragraph")
+  expect tab.copied() == tab.texts(css(".paragraph"))[0]
+  expect tab.copied()
+    == [
+      "Item 3 (Sale of the Ropewalk car park) was considered from 18:25 to 19:33, from 20:24 to 20:55",
+      "and from 21:03 to 21:15, for 111 minutes in all. Present throughout: Amara Okafor, Tom Reyes,",
+      "Ivy Shaw, Dev Banerjee, Fiona Lindqvist, Owen Pryce, Maud Whitlock, Jonah Castell and Kit",
+      "Yardley. Present for part: Nadia Farouk (from 18:47). Absent: Len Dunmore (apologies). Gwen",
+      "Hale stood aside (her brother is bidding for the site), was in the room until 18:27 and from",
+      "21:06, and was not counted toward the quorum. Between 9 and 10 members were eligible to vote,",
+      "and the quorum of 8 was met throughout. The vote at 21:12 is flagged. 11 ballots from 10",
+      "eligible members present.",
+    ].join(" ")
+}
+
+test "the panel steps through the items, zooms to one and goes back to them all" {
+  tab = open_tab("/")
+  tab.click("Item 1: Minutes and interests")
+  expect tab.is_disabled("Previous item")
+  tab.click("Next item")
+  tab.click("Zoom to item")
+  wait(1s)
+  expect in_view(tab) == "18:08 to 18:25"
+  tab.click("All items")
+  expect tab.count(css(".item-panel, .selected-band")) == 0
+}
+
+test "a drag that starts on an item doesn't select it, but the next press of a key does" {
+  tab = open_tab("/")
+  tab.point_at("Item 4: Harbour dues", 10.0, 10.0)
+  tab.pointer_down()
+  tab.point_at("Item 4: Harbour dues", 40.0, 10.0)
+  tab.pointer_up()
+  expect tab.count(css(".item-panel")) == 0
+  tab.press_in("Item 4: Harbour dues", "enter")
+  expect tab.count(css(".item-panel")) == 1
+}

@@ -44,8 +44,14 @@
   border-radius: 2px 2px 4px 4px;
   background: var(--tint);
   color: var(--ink);
+  font-size: inherit;
   line-height: 1.3;
+  text-align: start;
+  outline-offset: -2px;
 }
+.sitting-label:hover { background: color-mix(in oklab, var(--tint) 85%, var(--ink)) }
+.sitting-label[aria-pressed=true] { background: var(--ink); color: var(--sheet) }
+.selected-band { background: color-mix(in oklab, var(--tint) 45%, transparent) }
 .sitting-label b { display: block; font-size: 0.9rem }
 .sitting-label span { display: block; overflow: hidden; text-overflow: ellipsis; white-space: nowrap }
 @container (width < 36px) { .sitting-label span { display: none } }

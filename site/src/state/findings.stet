@@ -28,6 +28,15 @@ pub fn item_numbered(number: ItemNumber?) -> agenda.Item? {
   @items.first_where(item => item.number == number)
 }
 
+// The positions in `proposals` of what amends the one at `parent`, or with none of an item's
+// motions.
+pub fn proposals_under(item: ItemNumber, parent: Size?) -> List<Size> {
+  positions = List.filled_by(@questions.size, position => Size(position))
+  positions.filter(
+    position => @questions[position].item == item and @questions[position].parent == parent
+  )
+}
+
 // Everything that belongs to an item is drawn in its tone. Tone 0 is for what's outside any item.
 pub fn tone_of(number: ItemNumber?) -> Int {
   if item_numbered(number) is some(item) { item.position % tone_count + 1 } else { 0 }

@@ -5,6 +5,7 @@ import ../state/camera
 
 var pointers = gestures.Pointers.new()
 var taps = gestures.Taps.new()
+var was_dragged = false
 
 pub view Stage(children: view()) {
   task measure {
@@ -19,7 +20,7 @@ pub view Stage(children: view()) {
     role="group"
     aria-label="Lanes. Plus and minus zoom, and the left and right arrows move."
     tabindex="0"
-    on.pointerdown={if event.button == 0 { @pointers.press(event) }}
+    on.pointerdown={press(event)}
     on.pointermove={move(event)}
     on.pointerup={lift(event)}
     on.pointercancel={@pointers.cancel(event)}
@@ -30,6 +31,20 @@ pub view Stage(children: view()) {
   </div>
 }
 
+// A button that a drag can start on. Its empty handlers keep the pointer from being taken over by
+// the stage, which would lose the click. A press by the keyboard has no count of clicks.
+pub view StageButton(children: view(), on.press, ...button) {
+  <button
+    class="plain"
+    on.pointerdown={}
+    on.pointermove={}
+    on.click={if event.click_count == 0 or not @was_dragged { on.press() }}
+    ...
+  >
+    children()
+  </button>
+}
+
 // The tracks reach the stage's right edge, and the lanes' names take up the rest.
 fn track_x(x: F64, event: PointerEvent) -> F64 { x - (event.width - camera.width) }
 
@@ -37,8 +52,16 @@ fn follow(motion: Motion, event: PointerEvent) {
   camera.follow(track_x(motion.x, event), motion.dx, motion.scale)
 }
 
+fn press(event: PointerEvent) {
+  if event.button != 0 { return }
+  @was_dragged = false
+  @pointers.press(event)
+}
+
 fn move(event: PointerEvent) {
-  if @pointers.move(event) is some(motion) { follow(motion, event) }
+  motion = @pointers.move(event) else return
+  @was_dragged = true
+  follow(motion, event)
 }
 
 fn lift(event: PointerEvent) {

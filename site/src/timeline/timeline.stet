@@ -2,6 +2,7 @@
 import ../rules/clock { time_text }
 import ../state/camera
 import ../state/findings
+import ../state/selection
 import ./agenda_lane { AgendaLane }
 import ./motion_lanes { MotionLane, VoteLane }
 import ./notes_lane { NotesLane }
@@ -56,6 +57,11 @@ view Legend() {
 view Backdrop() {
   <div class="backdrop" aria-hidden="true">
     for tick in @ticks { <Pin minute={F64(tick)} class="gridline"/> }
+    if selection.item is some(item) {
+      for index, sitting in item.sittings key index {
+        <Bar span={sitting} class="selected-band tone-{findings.tone_of(item.number)}"/>
+      }
+    }
     for index, recess in findings.recesses key index {
       <Bar span={recess} class="recess"><span>"Recess"</span></Bar>
     }

@@ -1,0 +1,12 @@
+// What goes beside the timeline.
+import ../state/selection
+import ./agenda_panel { AgendaPanel }
+import ./item_panel { ItemPanel }
+
+pub view SidePanel() {
+  <aside class="side-panel">
+    <div class="details" tabindex="-1">
+      if selection.item is some(item) { <ItemPanel item={item}/> } else { <AgendaPanel/> }
+    </div>
+  </aside>
+}
