@@ -3,5 +3,6 @@
 @import "./styles/timeline.css";
 @import "./styles/zooming.css";
 @import "./styles/panels.css";
+@import "./styles/chamber.css";
 
 @palette { color: #17594d; gray: warm }

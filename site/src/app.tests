@@ -64,7 +64,7 @@ test "quick presses of Zoom in all count, as far as the closest zoom" {
   tab = open_tab("/")
   for _ in 0..2 { tab.click("Zoom in") }
   wait(1s)
-  expect in_view(tab) == "20:13 to 21:47"
+  expect in_view(tab) == "20:22 to 21:56"  // A quarter of the meeting, about the cursor at 21:12.
   for _ in 0..5 { tab.click("Zoom in") }
   wait(1s)
   expect tab.is_disabled("Zoom in")
@@ -74,13 +74,13 @@ test "a drag moves the timeline with the pointer, and a canceled touch lets go" 
   tab = open_tab("/")
   for _ in 0..2 { tab.click("Zoom in") }
   wait(1s)
-  half_hour = tab.bounding_box(css(".backdrop")).width * 30.0 / 93.6
+  half_hour = tab.bounding_box(css(".backdrop")).width * 30.0 / 94.5
   tab.finger_down(css(".people"), 200.0, 20.0)
   tab.finger_move(css(".people"), 200.0 + half_hour, 20.0)
   tab.cancel_touch()
-  expect in_view(tab) == "19:43 to 21:17"
+  expect in_view(tab) == "19:52 to 21:26"
   tab.point_at(css(".people"), 300.0, 20.0)
-  expect in_view(tab) == "19:43 to 21:17"
+  expect in_view(tab) == "19:52 to 21:26"
   tab.point_at(css(".overview"), 1.0, 5.0)
   tab.pointer_down()
   tab.pointer_up()
@@ -144,4 +144,46 @@ test "a drag that starts on an item doesn't select it, but the next press of a k
   expect tab.count(css(".item-panel")) == 0
   tab.press_in("Item 4: Harbour dues", "enter")
   expect tab.count(css(".item-panel")) == 1
+}
+
+// The time, the number eligible, who stood aside and who wasn't there.
+fn chamber(tab: test_tabs.BrowserTab) -> List<Text> {
+  tab.texts(css(".chamber > header time, .eligible-count, .exceptions dd"))
+}
+
+test "the chamber opens on the first flagged vote, and follows the pointer only while it's there" {
+  tab = open_tab("/")
+  expect chamber(tab) == ["21:12", "10", "Gwen Hale", "Len Dunmore"]
+  expect tab.texts(css(".latest-note .flag")) == ["11 ballots from 10 eligible members present."]
+  expect tab.count(css("[data-seat=eligible]")) == 10
+  expect tab.name_of(css("[data-seat=aside_in_room]")) == "Gwen Hale: stood aside, in the room"
+
+  tab.hover(css("[aria-label='Maud Whitlock'] .speech.tone-6"))
+  expect chamber(tab)[1..]
+    == ["7", "Tom Reyes, Kit Yardley", "Owen Pryce, Jonah Castell, Len Dunmore"]
+  expect tab.texts(css(".verdict")) == ["short of 8"]
+  expect tab.name_of(css(".has-floor")) == "Maud Whitlock: eligible"
+  tab.hover(css("h1"))
+  expect chamber(tab)[0] == "21:12"
+}
+
+test "any part of a vote's mark pins that vote, and the buttons step on a line at a time" {
+  tab = open_tab("/")
+  tab.point_at("Vote at 21:49", 15.0, 8.0)
+  expect chamber(tab)[0] == "21:49"
+  tab.pointer_down()
+  tab.pointer_up()
+  tab.hover(css("h1"))
+  expect times_drawn(tab, ".cursor-line") == ["21:49"]
+  tab.click("Next note")
+  tab.click("Next note")
+  expect tab.texts(css(".latest-note"))
+    == ["21:52 Reyes and Yardley stand aside: trustees of the club"]
+  expect chamber(tab)[1] == "8"
+}
+
+test "selecting an item from the agenda takes the chamber to its start" {
+  tab = open_tab("/")
+  tab.click(css("[role=treeitem]", showing: "Harbour dues"))
+  expect chamber(tab) == ["19:33", "11", "Nobody", "Len Dunmore"]
 }

@@ -27,6 +27,7 @@
 .tone-5 { --hue: 205 }
 .tone-6 { --hue: 295 }
 
+h2, h3 { font-family: var(--font-heading) }
 body { background: var(--paper) }
 
 .app { display: flex; flex-direction: column; height: 100dvh }

@@ -119,8 +119,8 @@
 .flagged .vote-mark svg { fill: currentColor }
 
 /* People */
-.people { padding: 4px 0; border-bottom: 1px solid var(--border) }
-.person { height: 1.15rem; border: 0 }
+.lanes > .people { display: flex; flex: 1 0 auto; flex-direction: column; padding: 4px 0; border-bottom: 1px solid var(--border) }
+.person { flex: 1 0 1.15rem; max-height: 2.1rem; border: 0 }
 .person .lane-name { overflow: hidden; font-weight: 400; text-overflow: ellipsis; white-space: nowrap }
 .person.other .lane-name { color: var(--muted-foreground); font-style: italic }
 .person:not(.other) + .other { margin-top: 6px }
@@ -129,6 +129,6 @@
 [data-standing=aside_in_room] { background: var(--hatch-aside) }
 [data-standing=aside_outside] { outline: 1px dashed var(--aside); outline-offset: -1px }
 .speech { border-radius: 2px; background: var(--ink); color: var(--sheet) }
-.speech p { line-height: calc(1.15rem - 4px) }
+.speech p { position: relative; top: 50%; translate: 0 -50%; line-height: 1.2 }
 @container (width < 48px) { .speech p { display: none } }
 .interest { top: 50%; width: 8px; height: 8px; translate: -50% -50%; rotate: 45deg; background: var(--aside); box-shadow: 0 0 0 1px var(--sheet) }

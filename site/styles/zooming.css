@@ -16,7 +16,7 @@
   position: sticky;
   bottom: 0;
   z-index: 3;
-  flex: 1 0 11.5rem;
+  flex: 3 0 11.5rem;
   border-top: 1px solid var(--border);
   background: var(--paper);
   box-shadow: 0 -6px 12px -8px #0004;
@@ -33,7 +33,9 @@
   scrollbar-width: thin;
   touch-action: pan-y;
 }
-.note-column li { margin: 0; padding: 0.15rem 0.5rem; line-height: 1.3; overflow-wrap: anywhere }
+.note-column li { margin: 0 }
+.note-column button { display: block; width: 100%; padding: 0.15rem 0.5rem; font-size: inherit; line-height: 1.3; text-align: start; overflow-wrap: anywhere; outline-offset: -2px }
+.note-column [aria-current=true] { background: var(--tint) }
 .note-column time { color: var(--ink); font-weight: 700 }
 
 .legend {

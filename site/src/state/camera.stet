@@ -39,6 +39,11 @@ pub fn show_whole() { glide_to(@whole) }
 
 pub fn show_around(minute: F64, length: F64) { glide_to(viewport.centered(minute, length)) }
 
+pub fn bring_into_view(minute: F64) {
+  heading_for = @destination else @shown
+  if not heading_for.shows(minute) { show_around(minute, heading_for.length) }
+}
+
 pub fn center_on(minute: F64) { jump_to(viewport.centered(minute, @shown.length)) }
 
 fn jump_to(target: Viewport) {

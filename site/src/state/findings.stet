@@ -24,6 +24,11 @@ pub live votes = all_votes(@meeting, @needed)
 pub live speeches = timing.speeches(@meeting)
 pub live recesses = spans_where(@meeting, moment => @meeting.scenes[moment].is_recess)
 
+// A line that gave several notes is shown once, at the last of them.
+pub live line_ends = @meeting.moments().filter(moment => {
+  @meeting.notes.get(moment + 1)?.line != @meeting.notes[moment].line
+})
+
 pub fn item_numbered(number: ItemNumber?) -> agenda.Item? {
   @items.first_where(item => item.number == number)
 }

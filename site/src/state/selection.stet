@@ -1,5 +1,7 @@
 // The item that the clerk is looking at.
+import ../report/attendance { moments_that_count }
 import ../rules/notes { ItemNumber }
+import ./cursor
 import ./findings
 
 var number: ItemNumber? = none
@@ -7,7 +9,13 @@ var number: ItemNumber? = none
 // This is none if the item has since been edited out of the notes.
 pub live item = findings.item_numbered(@number)
 
-pub fn select_item(chosen: ItemNumber?) { @number = chosen }
+// The chamber goes to the item's start, unless it's showing that item already.
+pub fn select_item(chosen: ItemNumber?) {
+  @number = chosen
+  selected = @item else return
+  if cursor.moment is some(moment) and findings.meeting.scenes[moment].item == chosen { return }
+  cursor.go_to(moments_that_count(findings.meeting, selected)[0])
+}
 
 // With no item selected, a step either way starts from that end of the agenda.
 pub fn neighbor(step: Int) -> ItemNumber? {

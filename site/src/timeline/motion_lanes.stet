@@ -7,6 +7,7 @@ import ../rules/votes { Vote }
 import ../state/camera
 import ../state/findings
 import ./parts { Bar, Lane, Pin }
+import ./stage { StageButton }
 
 const vote_pixels = 22.0
 
@@ -68,8 +69,9 @@ view VoteMark(vote: Vote) {
   name = "{if vote.is_flagged() { "Flagged vote" } else { "Vote" }} at {time_text(findings.meeting.notes[vote.moment].at)}"
   result = votes.result_of(vote.poll)
 
-  <button
-    class="vote-mark plain"
+  <StageButton
+    moment={vote.moment}
+    class="vote-mark"
     data-result={result.name}
     aria-label={name}
     data-tip="{poll_text(vote.poll)}. {flag_texts(vote).join(" ")}"
@@ -87,5 +89,5 @@ view VoteMark(vote: Vote) {
         }
       }
     />
-  </button>
+  </StageButton>
 }

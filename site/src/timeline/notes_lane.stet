@@ -2,8 +2,10 @@
 import icons { Icon }
 import ../rules/clock { time_text }
 import ../state/camera
+import ../state/cursor
 import ../state/findings
 import ./parts { Lane, Pin }
+import ./stage { StageButton }
 
 const least_column_pixels = 150.0
 const most_column_minutes = 10
@@ -11,17 +13,12 @@ const most_column_minutes = 10
 // The notes of a round number of minutes. Columns can't overlap, however many notes a minute has.
 data Column { key from: Int, moments: List<Size> }
 
-// A line that gave several notes is shown once, at the last of them.
-live line_ends = findings.meeting.moments().filter(moment => {
-  findings.meeting.notes.get(moment + 1)?.line != findings.meeting.notes[moment].line
-})
-
 live column_minutes = camera.shown.step(least_column_pixels, camera.width)
 live column_starts = camera.shown.ticks(@column_minutes)
 
 live columns = @column_starts.map(from => Column {
   from,
-  moments: @line_ends.filter(
+  moments: findings.line_ends.filter(
     moment => from <= findings.meeting.notes[moment].at < from + @column_minutes
   ),
 })
@@ -37,13 +34,13 @@ pub view NotesLane() {
 
 view Ticks() {
   <Lane label="Notes" class="notes-lane">
-    for moment in @line_ends {
+    for moment in findings.line_ends {
       <Pin minute={F64(findings.meeting.notes[moment].at)} class="note-tick"/>
     }
     <button
       class="small read-notes"
       on.pointerdown={event.stop_propagation()}
-      on.click={camera.show_around(camera.shown.middle(), readable_length())}
+      on.click={camera.show_around(cursor.focus, readable_length())}
     >
       <Icon name={icons.zoom_in}/>"Zoom in to read the notes"
     </button>
@@ -66,7 +63,9 @@ view WrittenOut() {
 
 view WrittenNote(moment: Size) {
   <li class="tone-{findings.tone_of(findings.meeting.scenes[moment].item)}">
-    <time>{time_text(findings.meeting.notes[moment].at)}</time>
-    " {findings.record.wording_at(moment)}"
+    <StageButton moment={moment} aria-current={cursor.moment == moment}>
+      <time>{time_text(findings.meeting.notes[moment].at)}</time>
+      " {findings.record.wording_at(moment)}"
+    </StageButton>
   </li>
 }

@@ -2,10 +2,14 @@
 import page
 import extra/gestures { Motion }
 import ../state/camera
+import ../state/cursor { Cursor }
 
 var pointers = gestures.Pointers.new()
 var taps = gestures.Taps.new()
 var was_dragged = false
+
+// The moment of the button that a pointer's event has just bubbled up through, if it has one.
+var moment_passed: Size? = none
 
 pub view Stage(children: view()) {
   task measure {
@@ -24,6 +28,7 @@ pub view Stage(children: view()) {
     on.pointermove={move(event)}
     on.pointerup={lift(event)}
     on.pointercancel={@pointers.cancel(event)}
+    on.pointerleave={cursor.hover(none)}
     on.wheel={turn_wheel(event)}
     on.keydown={press_key(event)}
   >
@@ -31,14 +36,21 @@ pub view Stage(children: view()) {
   </div>
 }
 
-// A button that a drag can start on. Its empty handlers keep the pointer from being taken over by
-// the stage, which would lose the click. A press by the keyboard has no count of clicks.
-pub view StageButton(children: view(), on.press, ...button) {
+// A button that a drag can start on. If it stands for a moment, the cursor snaps to that. Hearing
+// both the press and the move keeps the stage from taking the pointer, which would lose the click.
+pub view StageButton(children: view(), on.press, moment: Size? = none, ...button) {
+  fn click(event: PointerEvent) {
+    is_from_keyboard = event.click_count == 0
+    if @was_dragged and not is_from_keyboard { return }
+    if moment is some(own) { cursor.go_to(own) }
+    on.press()
+  }
+
   <button
     class="plain"
     on.pointerdown={}
-    on.pointermove={}
-    on.click={if event.click_count == 0 or not @was_dragged { on.press() }}
+    on.pointermove={@moment_passed = moment}
+    on.click={click(event)}
     ...
   >
     children()
@@ -59,15 +71,28 @@ fn press(event: PointerEvent) {
 }
 
 fn move(event: PointerEvent) {
-  motion = @pointers.move(event) else return
-  @was_dragged = true
-  follow(motion, event)
+  if @pointers.move(event) is some(motion) {
+    @was_dragged = true
+    follow(motion, event)
+  }
+
+  if @moment_passed.take() is some(moment) {
+    cursor.hover(cursor.at_moment(moment))
+  } else {
+    cursor.hover(if event.touch { none } else { cursor_under(event) })
+  }
 }
 
 fn lift(event: PointerEvent) {
   if not @pointers.lift(event) { return }
-  minute = camera.shown.minute_at(track_x(event.x, event) / camera.width)
-  if @taps.is_double(event) { camera.zoom(3.0, minute) }
+  tapped = cursor_under(event) else return
+  cursor.pin(tapped)
+  if @taps.is_double(event) { camera.zoom(3.0, tapped.minute) }
+}
+
+fn cursor_under(event: PointerEvent) -> Cursor? {
+  x = track_x(event.x, event)
+  if x < 0.0 { none } else { cursor.at_minute(camera.shown.minute_at(x / camera.width)) }
 }
 
 // An ordinary turn of the wheel is left to scroll the lanes.

@@ -1,6 +1,7 @@
 // The timeline: lanes that share one axis of time.
 import ../rules/clock { time_text }
 import ../state/camera
+import ../state/cursor
 import ../state/findings
 import ../state/selection
 import ./agenda_lane { AgendaLane }
@@ -11,6 +12,7 @@ import ./people_lanes { PeopleLanes }
 import ./quorum_lane { QuorumLane }
 import ./stage { Stage }
 import ./toolbar { Toolbar }
+import ./viewport { whole_minute }
 
 const least_tick_pixels = 64.0
 
@@ -29,6 +31,7 @@ pub view Timeline() {
         <QuorumLane/>
         <PeopleLanes/>
         <NotesLane/>
+        <CursorLine/>
       </Stage>
     </div>
     <Legend/>
@@ -38,7 +41,18 @@ pub view Timeline() {
 view Axis() {
   <Lane label="" class="axis">
     for tick in @ticks { <Pin minute={F64(tick)}>{time_text(tick)}</Pin> }
+    if cursor.shown is some(shown) and camera.shown.shows(shown.minute) {
+      <span class="cursor-time" style.left="{camera.shown.percent(shown.minute).round_to(3)}%">
+        {time_text(whole_minute(shown.minute))}
+      </span>
+    }
   </Lane>
+}
+
+view CursorLine() {
+  <div class="cursor-layer">
+    if cursor.shown is some(shown) { <Pin minute={shown.minute} class="cursor-line"/> }
+  </div>
 }
 
 view Legend() {

@@ -2,6 +2,7 @@
 import icons { Icon }
 import ../rules/clock { time_text }
 import ../state/camera
+import ../state/cursor
 import ../state/findings
 import ./viewport { whole_minute }
 
@@ -18,7 +19,7 @@ pub view Toolbar() {
         aria-label="Zoom out"
         data-tip="Zoom out"
         disabled={not camera.can_zoom_out}
-        on.click={camera.zoom(0.5, camera.shown.middle())}
+        on.click={camera.zoom(0.5, cursor.focus)}
       >
         <Icon name={icons.minus}/>
       </button>
@@ -27,7 +28,7 @@ pub view Toolbar() {
         aria-label="Zoom in"
         data-tip="Zoom in"
         disabled={not camera.can_zoom_in}
-        on.click={camera.zoom(2.0, camera.shown.middle())}
+        on.click={camera.zoom(2.0, cursor.focus)}
       >
         <Icon name={icons.plus}/>
       </button>

@@ -15,7 +15,7 @@ pub data Place { left: F64, width: F64 }
 // A view of a span, with a little room on each side.
 pub fn around(span: Span) -> Viewport {
   minutes = F64(span.minutes())
-  centered(F64(span.from) + minutes / 2.0, max(minutes * 1.04, fewest_minutes))
+  centered(F64(span.from) + minutes / 2.0, max(minutes * 1.05, fewest_minutes))
 }
 
 pub fn centered(minute: F64, length: F64) -> Viewport {

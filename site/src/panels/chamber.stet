@@ -1,0 +1,126 @@
+// The chamber at one moment: who is in their seat, who may vote, and what the notes say.
+import icons { Icon }
+import ../report/phrases { flag_texts }
+import ../rules/clock { time_text }
+import ../rules/quorum { Standing }
+import ../rules/votes { vote_at }
+import ../state/cursor
+import ../state/findings
+import ../timeline/viewport { whole_minute }
+import ./seating { seats }
+
+table describe(standing: Standing) -> Str {
+  :eligible      => "eligible"
+  :aside_in_room => "stood aside, in the room"
+  :aside_outside => "stood aside, out of the room"
+  :absent        => "not present"
+}
+
+pub view Chamber() {
+  shown = cursor.shown else return
+  scene = findings.meeting.scenes[shown.moment]
+  business = findings.item_numbered(scene.item)?.label() else "No item under way"
+
+  <section class="chamber" aria-label="The chamber">
+    <header>
+      <time>{time_text(whole_minute(shown.minute))}</time>
+      <span>
+        if scene.is_recess { "Recess" } else { {business} }
+      </span>
+      <StepButton label="Previous note" step={-1}><Icon name={icons.step_back}/></StepButton>
+      <StepButton label="Next note" step={1}><Icon name={icons.step_forward}/></StepButton>
+    </header>
+    <Seats moment={shown.moment}/>
+    <Exceptions moment={shown.moment}/>
+    <LatestNote moment={shown.moment}/>
+  </section>
+}
+
+view StepButton(label: Str, step: Int, children: view()) {
+  <button
+    class="ghost small icon"
+    aria-label={label}
+    data-tip={label}
+    disabled={cursor.neighbor(step) is none}
+    on.click={cursor.step_by(step)}
+  >
+    children()
+  </button>
+}
+
+view Seats(moment: Size) {
+  live laid = seats(findings.meeting.member_count)
+  scene = findings.meeting.scenes[moment]
+  is_short = quorum.is_short(findings.meeting, moment, findings.needed)
+
+  <svg
+    class="seats tone-{findings.tone_of(scene.item)}"
+    class.short={is_short}
+    viewBox="0 0 200 136"
+    role="group"
+    aria-label="Seats"
+  >
+    for member, seat in @laid key member {
+      entry = findings.roll.people[member]
+      standing = quorum.standing(findings.meeting, moment, member)
+      label = "{entry.name}: {describe(standing)}"
+      <g
+        class="seat"
+        class.has-floor={scene.speaker == member}
+        data-seat={standing.name}
+        role="img"
+        aria-label={label}
+        data-tip={label}
+      >
+        <circle cx={seat.x} cy={seat.y} r={seat.radius}/>
+        if seat.radius > 8.0 {
+          <text x={seat.x} y={seat.y} font-size={seat.radius * 0.82}>{entry.initials()}</text>
+        }
+      </g>
+    }
+    <text class="eligible-count" x="100" y="84">
+      {quorum.eligible_count(findings.meeting, moment)}
+    </text>
+    <text class="caption" x="100" y="107">"eligible"</text>
+    if findings.needed is some(needed) {
+      <text class="caption verdict" x="100" y="122">
+        if is_short { "short of {needed}" } else { "quorum is {needed}" }
+      </text>
+    }
+  </svg>
+}
+
+fn names_standing(moment: Size, standings: [Standing]) -> List<Text> {
+  members = quorum.members(findings.meeting)
+    .filter(member => standings.has(quorum.standing(findings.meeting, moment, member)))
+  members.map(member => Text(findings.roll.name(member)))
+}
+
+// Most members can vote most of the time, so it's those who can't that are named.
+view Exceptions(moment: Size) {
+  aside = names_standing(moment, [:aside_in_room, :aside_outside])
+  absent = names_standing(moment, [:absent])
+
+  <dl class="exceptions">
+    <dt>"Stood aside"</dt>
+    <dd>
+      if aside.is_empty() { "Nobody" } else { {aside.join(", ")} }
+    </dd>
+    <dt>"Not present"</dt>
+    <dd>
+      if absent.is_empty() { "Nobody" } else { {absent.join(", ")} }
+    </dd>
+  </dl>
+}
+
+view LatestNote(moment: Size) {
+  flags = vote_at(findings.meeting, moment, findings.needed).map(vote => flag_texts(vote)) else []
+
+  <div class="latest-note" class.flagged={not flags.is_empty()}>
+    <p>
+      <time>{time_text(findings.meeting.notes[moment].at)}</time>
+      " {findings.record.wording_at(moment)}"
+    </p>
+    if not flags.is_empty() { <p class="flag">{flags.join(" ")}</p> }
+  </div>
+}

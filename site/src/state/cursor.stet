@@ -1,0 +1,72 @@
+// The moment that the chamber shows. It follows the pointer, and goes back to where it was pinned.
+import ../timeline/viewport { whole_minute }
+import ./camera
+import ./findings
+
+// A minute can hold several moments, and a moment can last several minutes, so both are kept.
+pub data Cursor { moment: Size, minute: F64 }
+
+var pinned: Cursor? = none
+var hovered: Cursor? = none
+
+// Until one is chosen, it's the first flagged vote, or else the end of the first minute.
+live opening = at_moment(
+  findings.votes.first_where(vote => vote.is_flagged())?.moment
+    else findings.meeting.moment_at(findings.whole_span.from)
+)
+
+// A cursor that an edit has left pointing at the wrong time is passed over.
+pub live shown: Cursor? = if fits(@hovered) {
+  @hovered
+} else if fits(@pinned) {
+  @pinned
+} else {
+  @opening
+}
+
+pub live moment = @shown?.moment
+
+// Buttons zoom about the cursor if it's in view, so that what the clerk is looking at stays there.
+pub live focus = if @shown is some(cursor) and camera.shown.shows(cursor.minute) {
+  cursor.minute
+} else {
+  camera.shown.middle()
+}
+
+fn fits(cursor: Cursor?) -> Bool {
+  found = cursor else return false
+  if found.moment >= findings.meeting.notes.size { return false }
+  span = findings.meeting.span_of(found.moment)
+  F64(span.from) <= found.minute <= F64(span.to)
+}
+
+pub fn at_moment(moment: Size) -> Cursor? {
+  Cursor { moment, minute: F64((try findings.meeting.notes.get(moment)).at) }
+}
+
+pub fn at_minute(pointed_at: F64) -> Cursor {
+  minute = pointed_at.clamp(F64(findings.whole_span.from), F64(findings.whole_span.to))
+  Cursor { moment: findings.meeting.moment_at(whole_minute(minute)), minute }
+}
+
+pub fn hover(cursor: Cursor?) { @hovered = cursor }
+
+pub fn pin(cursor: Cursor?) { (@pinned, @hovered) = (cursor, none) }
+
+// Pins a moment, and brings it into view.
+pub fn go_to(moment: Size) {
+  cursor = at_moment(moment) else return
+  pin(cursor)
+  camera.bring_into_view(cursor.minute)
+}
+
+// The moment of the line that's next in the notes, or with a step of -1 the one before.
+pub fn neighbor(step: Int) -> Size? {
+  now = try @moment
+  position = try findings.line_ends.find_where(end => end >= now)
+  findings.line_ends.get(position + step)
+}
+
+pub fn step_by(step: Int) {
+  if neighbor(step) is some(moment) { go_to(moment) }
+}

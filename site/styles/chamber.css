@@ -1,0 +1,51 @@
+/* The chamber keeps one height, so that what's below it stays still while the pointer moves. */
+.chamber {
+  display: grid;
+  flex: none;
+  grid-template: auto 8.2rem 3.1rem / 12.1rem minmax(0, 1fr);
+  gap: 0.35rem 0.9rem;
+  padding: 0.35rem 1.1rem 0.6rem;
+}
+.chamber > header { display: flex; grid-column: 1 / -1; align-items: center; margin-right: -0.5rem }
+.chamber > header time { font-family: var(--font-heading); font-size: 1.25rem; font-variant-numeric: tabular-nums; font-weight: 700 }
+.chamber > header span { flex: 1; margin-left: 0.6rem; overflow: hidden; color: var(--muted-foreground); font-size: 0.8rem; text-overflow: ellipsis; white-space: nowrap }
+
+.seats { width: 100%; height: 100%; overflow: visible }
+.seats text { fill: currentColor; text-anchor: middle; dominant-baseline: central }
+.eligible-count { color: var(--eligible); font-family: var(--font-heading); font-size: 34px; font-weight: 700 }
+.caption { color: var(--muted-foreground); font-size: 12px }
+.seats.short :is(.eligible-count, .verdict) { color: var(--alarm); font-weight: 700 }
+
+.seat { color: var(--muted-foreground); font-weight: 600; cursor: default }
+.seat circle { fill: transparent; stroke: var(--input); stroke-dasharray: 2 2; transition: fill 0.15s }
+[data-seat=eligible] { color: var(--sheet) }
+[data-seat=eligible] circle { fill: var(--eligible); stroke: none }
+[data-seat^=aside] { color: var(--foreground) }
+[data-seat^=aside] circle { stroke: var(--aside); stroke-width: 1.5 }
+[data-seat=aside_in_room] circle { fill: var(--aside-soft); stroke-dasharray: none }
+.seat.has-floor circle { stroke: var(--foreground); stroke-width: 3; stroke-dasharray: none }
+
+.exceptions { display: block; margin: 0; overflow-y: auto; font-size: 0.8rem; line-height: 1.3 }
+.exceptions dt { color: var(--muted-foreground); font-size: 0.75rem; font-weight: 400 }
+.exceptions dd { margin: 0 0 0.4rem }
+
+.latest-note { grid-column: 1 / -1; padding: 0.4rem 0.6rem; overflow-y: auto; border-radius: 6px; background: var(--secondary) }
+.latest-note.flagged { background: var(--alarm-soft) }
+.latest-note p { margin: 0; font-size: 0.8rem; line-height: 1.4 }
+.latest-note time { font-weight: 700 }
+
+/* The cursor on the timeline */
+.cursor-layer { position: absolute; inset: 0 0 0 var(--gutter); overflow: clip; pointer-events: none }
+.cursor-line { border-left: 1px solid var(--foreground) }
+.cursor-time {
+  position: absolute;
+  top: 0.2rem;
+  padding: 0 0.35rem;
+  translate: -50%;
+  border-radius: 4px;
+  background: var(--foreground);
+  box-shadow: 0 0 4px 6px var(--sheet);
+  color: var(--sheet);
+  font-weight: 600;
+  line-height: 1.2rem;
+}
