@@ -4,5 +4,6 @@
 @import "./styles/zooming.css";
 @import "./styles/panels.css";
 @import "./styles/chamber.css";
+@import "./styles/screens.css";
 
 @palette { color: #17594d; gray: warm }

@@ -1,32 +1,37 @@
 // Lays out a committee meeting from its clerk's notes.
-import extra/panes { Pane, Panes }
+import widgets/tabs
 import widgets/toasts { ToastList }
 import widgets/tooltips { Tooltips }
-import ./panels/side_panel { SidePanel }
+import ./screens/masthead { Masthead }
+import ./screens/notes_screen { NotesScreen }
+import ./screens/timeline_screen { TimelineScreen }
 import ./state/findings
-import ./timeline/timeline { Timeline }
-
-const layout = [
-  Pane { label: "Timeline", least: 420 },
-  Pane { label: "Details", size: 390, least: 340 },
-]
+import ./state/navigation
 
 view Page() {
   <div class="app">
-    <header class="masthead">
-      <hgroup>
-        <h1>{findings.record.heading.title else "Untitled meeting"}</h1>
-        <p>{findings.record.heading.date else ""}</p>
-      </hgroup>
-    </header>
+    <Masthead/>
     <main>
-      <Panes panes={layout}>
-        view pane(index) {
-          if index == 0 { <Timeline/> } else { <SidePanel/> }
+      <tabs.Panel id="screens">
+        match navigation.screen {
+          :notes => <NotesScreen/>
+          _ if findings.meeting.notes.is_empty() => <NothingYet/>
+          :timeline => <TimelineScreen/>
         }
-      </Panes>
+      </tabs.Panel>
     </main>
     <ToastList/>
     <Tooltips/>
+  </div>
+}
+
+view NothingYet() {
+  <div class="nothing-yet">
+    <h2>"No timed notes yet"</h2>
+    <p>"Each line that begins with a time, such as “18:05 Ash arrives”, takes its place here."</p>
+    <div class="row">
+      <button class="primary" on.click={navigation.edit_line(1)}>"Write the notes"</button>
+      <button on.click={navigation.open_meeting(:council)}>"Open an invented meeting"</button>
+    </div>
   </div>
 }

@@ -20,3 +20,20 @@ pub fn times_drawn(tab: BrowserTab, selector: Str) -> List<Text> {
 }
 
 pub fn in_view(tab: BrowserTab) -> Text { tab.texts(css(".in-view"))[0] }
+
+pub const notes_field = "The meeting’s notes"
+
+// Opens the page, and pastes some notes into it as the clerk's own.
+pub fn open_with_notes(text: Str) -> BrowserTab {
+  tab = test_tabs.open_tab("/")
+  tab.click("Paste your notes")
+  tab.paste(notes_field, text)
+  tab
+}
+
+pub fn choose_from_menu(tab: BrowserTab, label: Str) {
+  tab.click("Meetings")
+  tab.click(label)
+}
+
+pub fn checks_listed(tab: BrowserTab) -> List<Text> { tab.texts(css(".checks p")) }

@@ -32,6 +32,7 @@ body { background: var(--paper) }
 
 .app { display: flex; flex-direction: column; height: 100dvh }
 .app > main { flex: 1; min-height: 0 }
+.app > main > [role=tabpanel] { height: 100%; margin: 0; padding: 0 }
 
 .masthead {
   display: flex;
@@ -45,3 +46,8 @@ body { background: var(--paper) }
 .masthead hgroup { flex: 1 1 14rem; min-width: 0; gap: 0 }
 .masthead h1 { font-size: 1.45rem; line-height: 1.2; overflow-wrap: anywhere }
 .masthead p { margin: 0; color: var(--muted-foreground); font-size: 0.8rem }
+.masthead .badge { margin-right: 0.5rem }
+.masthead > [role=tablist] { border: 0; box-shadow: none }
+.masthead-tools { display: flex; flex: 1 1 14rem; align-items: center; justify-content: end; gap: 0.5rem; white-space: nowrap }
+.quorum-field { display: flex; align-items: center; gap: 0.5rem }
+.quorum-field input { width: 4.2rem }

@@ -2,7 +2,7 @@
 
 const center = 100.0
 const outer_row = 86.0
-const inner_row = 50.0
+const inner_row = 60.0
 const sweep = 3.66  // This is 210 degrees, in radians.
 const straight_up = 1.5708
 

@@ -82,6 +82,7 @@ fn Heading.read_line(edit self, line: Str) -> List<Text> {
   value = (after else "").trim()
   var faults = List<Text>()
   match simplified(label)[..] {
+    "meeting" | "date" if value.is_empty() => {}
     "meeting" if @title is none => @title = value
     "date" if @date is none => @date = value
     "quorum" if @quorum is none => {

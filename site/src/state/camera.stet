@@ -46,6 +46,8 @@ pub fn bring_into_view(minute: F64) {
 
 pub fn center_on(minute: F64) { jump_to(viewport.centered(minute, @shown.length)) }
 
+pub fn reset() { jump_to(@whole) }
+
 fn jump_to(target: Viewport) {
   glide_to.stop()
   @destination = none

@@ -1,6 +1,7 @@
 // All that follows from the open notes. Each value is worked out again when they change.
 import ../reading/record { read_record }
 import ../report/agenda
+import ../report/checks { all_checks }
 import ../report/proposals { describe }
 import ../rules/clock { Span }
 import ../rules/motions
@@ -14,6 +15,7 @@ const tone_count = 6
 
 pub live record = read_record(desk.text)
 pub live meeting = @record.meeting
+pub live title = @record.heading.title else "Untitled meeting"
 pub live roll = @record.heading.roll
 pub live needed = @record.heading.quorum
 pub live whole_span = @meeting.whole_span() else Span { from: 0, to: 0 }
@@ -22,6 +24,7 @@ pub live questions = motions.questions(@meeting)
 pub live proposals = @questions.map(question => describe(@record, question))
 pub live votes = all_votes(@meeting, @needed)
 pub live speeches = timing.speeches(@meeting)
+pub live checks = all_checks(@record, @questions)
 pub live recesses = spans_where(@meeting, moment => @meeting.scenes[moment].is_recess)
 
 // A line that gave several notes is shown once, at the last of them.

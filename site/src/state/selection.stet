@@ -1,17 +1,22 @@
-// The item that the clerk is looking at.
+// The item that the clerk is looking at, and what the panel beside the timeline shows.
 import ../report/attendance { moments_that_count }
 import ../rules/notes { ItemNumber }
 import ./cursor
 import ./findings
 
+pub type Details = agenda | checks
+
+pub var details = Details.agenda
 var number: ItemNumber? = none
 
 // This is none if the item has since been edited out of the notes.
 pub live item = findings.item_numbered(@number)
 
+pub fn show_details(wanted: Details) { @details = wanted }
+
 // The chamber goes to the item's start, unless it's showing that item already.
 pub fn select_item(chosen: ItemNumber?) {
-  @number = chosen
+  (@number, @details) = (chosen, :agenda)
   selected = @item else return
   if cursor.moment is some(moment) and findings.meeting.scenes[moment].item == chosen { return }
   cursor.go_to(moments_that_count(findings.meeting, selected)[0])

@@ -1,0 +1,121 @@
+import test_tabs { css, open_tab, role, wait }
+import ./app
+import ./page_helpers {
+  checks_listed, choose_from_menu, in_view, notes_field, open_with_notes, spans_drawn,
+}
+
+with test_tabs
+
+const pond = """
+  Meeting: Pond Committee
+  Quorum: 2
+  Members: Ann Ash, Bo Birch, Cy Cole
+  23:30 Present: all
+  23:30 Item 1: Ducks
+  23:35 Ash moves: More ducks
+  23:40 Cole stands aside: sells ducks
+  00:10 Vote: 2 for, 1 against
+  00:20 Close
+  """
+
+test "pasted notes are checked and drawn, and are still there on the next visit" {
+  tab = open_with_notes(pond)
+  expect tab.is_visible("3 members, 1 item, 6 timed notes")
+  expect checks_listed(tab) == ["3 ballots from 2 eligible members present."]
+  tab.click("Show 00:10")
+  expect tab.texts(css(".eligible-count")) == ["2"]
+  tab.close()
+
+  later = open_tab("/")
+  expect later.texts(css("h1")) == ["Pond Committee"]
+  expect spans_drawn(later, ".sitting") == ["23:30-00:20"]
+}
+
+test "a line that can't be read is listed until it's mended" {
+  tab = open_with_notes(pond.replace("Cole stands", "Coal stands"))
+  expect checks_listed(tab) == ["“Coal” isn’t on the Members or Others line."]
+  tab.click("Edit line 7")
+  expect tab.is_focused(notes_field)
+  tab.type(notes_field, pond.replace("1 against", "0 against"))
+  expect tab.is_visible("Nothing to check.")
+}
+
+test "Edit line brings that line into sight, and what's typed there is saved" {
+  tab = open_tab("/")
+  tab.click(role(:tab, "Notes"))
+  tab.click("Edit line 78")
+  wait(1s)
+  (field, box) = (tab.bounding_box(notes_field), tab.bounding_box(css("#notes-box")))
+  expect box.y < field.y + field.height * 78.0 / 147.0 < box.y + box.height
+  for key in ["x", "enter", "tab"] { tab.press(key) }
+  tab.reload()
+  tab.click(role(:tab, "Notes"))
+  expect tab.value(notes_field).contains("21:12 Vote: 6 for, 4 against, 1 abstainingx\n  \n")
+}
+
+test "the quorum's field rewrites the notes, and ignores what isn't a quorum" {
+  tab = open_with_notes(pond)
+  tab.type("Quorum", "3")
+  tab.press("enter")
+  expect tab.value(notes_field) == pond.replace("Quorum: 2", "Quorum: 3")
+  expect checks_listed(tab)[0].ends_with("Taken without a quorum, with 2 eligible members present.")
+  tab.type("Quorum", each("0", "", "2.5"))
+  tab.press("enter")
+  expect tab.value(notes_field).contains("Quorum: 3\n")
+}
+
+test "an invented meeting opens afresh, and leaves the clerk's own notes alone" {
+  tab = open_with_notes(pond)
+  tab.click(role(:tab, "Timeline"))
+  tab.click("Item 1: Ducks")
+  tab.click("Zoom in")
+  choose_from_menu(tab, "Allotments committee, 40 minutes")
+  wait(1s)
+  expect in_view(tab) == "10:00 to 10:40" and tab.count(css(".item-panel")) == 0
+  tab.click(role(:tab, "Notes"))
+  tab.type(notes_field, "10:00 Close")
+  tab.click("Back to my notes")
+  expect tab.value(notes_field) == pond
+}
+
+test "cutting the notes short leaves nothing pointing at what has gone" {
+  tab = open_tab("/")
+  tab.click("Item 8: Gulls")
+  tab.click("Zoom to item")
+  wait(1s)
+  tab.click(role(:tab, "Notes"))
+  tab.type(notes_field, "Members: Ash\n09:00 Ash arrives")
+  tab.click(role(:tab, "Timeline"))
+  expect in_view(tab) == "09:00 to 09:00" and tab.texts(css(".eligible-count")) == ["1"]
+  expect tab.count(css(".item-panel")) == 0
+}
+
+test "empty notes offer a template, which is the guide's examples and has no faults" {
+  tab = open_with_notes("")
+  tab.click(role(:tab, "Timeline"))
+  tab.click("Write the notes")
+  tab.click("Start from a template")
+  expect tab.is_visible("4 members, 2 items, 20 timed notes")
+    and tab.is_visible("Nothing to check.")
+}
+
+test "two tabs share the notes, even while one is drawing them" {
+  first = open_with_notes(pond)
+  second = open_tab("/")
+  second.click("Item 1: Ducks")
+  first.type(notes_field, "Meeting: Emptied\n10:00 Item 1")
+  expect second.texts(css("h1, .item-panel h2")) == ["Emptied", "Item 1"]
+  second.type("Quorum", "4")
+  second.press("enter")
+  expect first.value(notes_field) == "Quorum: 4\nMeeting: Emptied\n10:00 Item 1"
+}
+
+test "the page still works when the browser can't save" {
+  tab = open_tab("/")
+  tab.set_storage_full(true)
+  tab.click("Paste your notes")
+  tab.paste(notes_field, pond)
+  expect tab.count(role(:alert)) == 1
+  tab.click(role(:tab, "Timeline"))
+  expect tab.is_visible("Item 1: Ducks")
+}

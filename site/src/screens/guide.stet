@@ -1,0 +1,51 @@
+// How to write the notes. A test reads every example here, so the guide can't drift from the
+// reader.
+
+data Entry { example: Str, meaning: Str }
+
+const entries = [
+  Entry {
+    example: "Meeting: Parks Committee\nDate: 4 May 2027\nQuorum: 2",
+    meaning: "The quorum is the fewest eligible members who must be present.",
+  },
+  Entry {
+    example: "Members: Ann Ash (Chair), Bo Birch\nMembers: Cy Cole, Di Dale\nOthers: Ed Elm (Ranger)",
+    meaning: "Others may speak but not vote. After this, any part of a name will do, or a role.",
+  },
+  Entry {
+    example: "18:00 Present: Ash, Birch, Cole\n18:00 Apologies: Dale",
+    meaning: "Every other line begins with its time. “Present: all” and “all except Dale” work too.",
+  },
+  Entry {
+    example: "18:00 Item 1: The bandstand\n18:01 Elm: It needs a roof.\n18:04 Elm finishes",
+    meaning: "A speech runs until the next speech or piece of business, unless you note that it finishes.",
+  },
+  Entry {
+    example: "18:05 Ash and Cole leave\n18:06 Ash and Cole return",
+    meaning: "For a latecomer, write “arrives”. Notes in the same minute count in the order that you write them.",
+  },
+  Entry {
+    example: "18:06 Birch declares an interest: tuba\n18:06 Cole stands aside for item 2: owns it",
+    meaning: "Declaring keeps a member’s vote. Standing aside loses it for the whole item, which is the current one unless you name another.",
+  },
+  Entry {
+    example: "18:07 Ash moves: That we mend it.\n18:08 Birch seconds\n18:09 Cole amends: Add “in oak”.\n18:11 Withdrawn\n18:12 Vote: 2 for, 0 against, 1 abstaining",
+    meaning: "Each is about the latest question still open. A vote can also be “2-0-1” or “agreed”, and a tie can end “, casting vote for”.",
+  },
+  Entry {
+    example: "18:13 Item 2: The kiosk\n18:15 Recess\n18:25 Resume\n18:28 Item 1 resumed\n18:29 Note: Anything else.\n18:30 Close",
+    meaning: "An item runs until another is called, or until “Item ends”. Recesses never count toward it.",
+  },
+]
+
+// The examples in order make a small meeting, to start from.
+pub fn template() -> Text { "{entries.map(entry => entry.example).join("\n")}\n" }
+
+pub view Guide() {
+  <dl class="guide">
+    for index, entry in entries key index {
+      <dt><pre>{entry.example}</pre></dt>
+      <dd>{entry.meaning}</dd>
+    }
+  </dl>
+}
