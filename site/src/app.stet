@@ -1,4 +1,5 @@
 // Lays out a committee meeting from its clerk's notes.
+import widgets/dialog { ConfirmDialog }
 import widgets/tabs
 import widgets/toasts { ToastList }
 import widgets/tooltips { Tooltips }
@@ -20,6 +21,7 @@ view Page() {
         }
       </tabs.Panel>
     </main>
+    <ConfirmDialog/>
     <ToastList/>
     <Tooltips/>
   </div>

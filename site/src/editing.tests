@@ -119,3 +119,34 @@ test "the page still works when the browser can't save" {
   tab.click(role(:tab, "Timeline"))
   expect tab.is_visible("Item 1: Ducks")
 }
+
+test "a file replaces the clerk's notes only once she agrees, and they can be downloaded" {
+  tab = open_with_notes(pond)
+  tab.add_file("parks.txt", "text/plain", "Meeting: Parks\r\n10:00 Close".bytes)
+  tab.drop_files(css(".editor"), ["parks.txt"])
+  tab.click("Cancel")
+  tab.click("Download")
+  expect tab.downloads().map(file => (file.name, file.text()))
+    == [("Pond Committee notes.txt", pond)]
+  tab.drop_files(css(".editor"), ["parks.txt"])
+  tab.click("Replace")
+  expect tab.value(notes_field) == "Meeting: Parks\n10:00 Close"
+}
+
+test "a file that isn't text is refused" {
+  tab = open_with_notes(pond)
+  tab.add_file("notes.docx", "application/zip", [0x50, 0x4b, 0xff, 0xfe])
+  tab.drop_files(css(".editor"), ["notes.docx"])
+  expect tab.is_visible("That file isn’t plain text. Paste its words in instead.")
+  expect tab.value(notes_field) == pond
+}
+
+test "an invented meeting that was changed can be put back" {
+  tab = open_tab("/")
+  tab.click(role(:tab, "Notes"))
+  expect not tab.is_visible("Restore the original")
+  tab.type(notes_field, "")
+  tab.click("Restore the original")
+  tab.click("Undo changes")
+  expect tab.is_visible("12 members, 9 items, 129 timed notes")
+}

@@ -11,8 +11,8 @@
 .notes-box { --code-min-height: 100cqh; --code-max-height: none; flex: 1; min-height: 0; container-type: size; overflow-y: auto; border: 1px solid var(--input); border-radius: var(--radius) }
 .notes-box:focus-within { border-color: var(--ring); box-shadow: 0 0 0 1px var(--ring) }
 .notes-box > * { border: 0; outline: none }
-.editor > header { display: flex; align-items: center; justify-content: space-between; gap: 1rem; min-height: 3rem }
-.editor > header p { margin: 0; color: var(--muted-foreground) }
+.editor > header { display: flex; align-items: center; flex-wrap: wrap; gap: 0.25rem; padding-block: 0.6rem }
+.editor > header p { margin: 0 auto 0 0; color: var(--muted-foreground) }
 
 .guide { display: block; margin: 0 }
 .guide pre { margin: 0; padding: 0.4rem 0.6rem; color: var(--foreground); font-size: 0.75rem; font-weight: 400; line-height: 1.45; white-space: pre-wrap }

@@ -1,21 +1,19 @@
 // The notes as text, beside what's wrong with them and how to write them.
+import icons { Icon }
+import uploads { DropZone, FileButton }
 import extra/code_view { CodeField, Mark }
 import ../panels/check_list { CheckCount, CheckList }
 import ../state/desk
+import ../state/files
 import ../state/findings
 import ./guide { Guide, template }
 
 pub view NotesScreen() {
   <div class="notes-screen">
-    <section class="editor">
-      <header>
-        <p role="status">{summary()}</p>
-        if desk.text.is_blank() {
-          <button class="small" on.click={desk.write(template())}>"Start from a template"</button>
-        }
-      </header>
+    <DropZone class="editor" on.files={open_first(value)}>
+      <header><p role="status">{summary()}</p><Buttons/></header>
       <div id="notes-box" class="notes-box"><Field key={desk.source}/></div>
-    </section>
+    </DropZone>
     <aside>
       if not desk.text.is_blank() {
         <h2>"To check " <CheckCount/></h2>
@@ -25,6 +23,31 @@ pub view NotesScreen() {
       <Guide/>
     </aside>
   </div>
+}
+
+fn open_first(chosen: [File]) {
+  if chosen.first() is some(file) { files.open_file(file) }
+}
+
+view Buttons() {
+  if desk.source != :own and desk.text != desk.source.original {
+    <button class="ghost small" on.click={files.restore_example()}>"Restore the original"</button>
+  }
+  <FileButton
+    class="ghost small"
+    accept=".txt,text/plain"
+    multiple={false}
+    on.files={open_first(value)}
+  >
+    <Icon name={icons.folder_open}/>"Open a file"
+  </FileButton>
+  if desk.text.is_blank() {
+    <button class="small" on.click={desk.write(template())}>"Start from a template"</button>
+  } else {
+    <button class="ghost small" on.click={files.download(desk.text, "notes")}>
+      <Icon name={icons.download}/>"Download"
+    </button>
+  }
 }
 
 fn summary() -> Text {
