@@ -5,5 +5,6 @@
 @import "./styles/panels.css";
 @import "./styles/chamber.css";
 @import "./styles/screens.css";
+@import "./styles/minutes.css";
 
 @palette { color: #17594d; gray: warm }

@@ -4,6 +4,7 @@ import widgets/tabs
 import widgets/toasts { ToastList }
 import widgets/tooltips { Tooltips }
 import ./screens/masthead { Masthead }
+import ./screens/minutes_screen { MinutesScreen }
 import ./screens/notes_screen { NotesScreen }
 import ./screens/timeline_screen { TimelineScreen }
 import ./state/findings
@@ -18,6 +19,7 @@ view Page() {
           :notes => <NotesScreen/>
           _ if findings.meeting.notes.is_empty() => <NothingYet/>
           :timeline => <TimelineScreen/>
+          :minutes => <MinutesScreen/>
         }
       </tabs.Panel>
     </main>

@@ -20,6 +20,8 @@
 .paragraph { margin: 0; font-family: var(--font-heading); line-height: 1.5; overflow-wrap: anywhere }
 .item-panel .paragraph { padding: 0.6rem 0.8rem; border: 1px solid var(--border); border-radius: 6px; background: var(--sheet); font-size: 0.9rem }
 
+.item-panel .alert { margin: 0 0 0.5rem }
+
 .speaking td, .speaking th { height: auto; padding-block: 0.25rem; white-space: nowrap }
 .share { display: inline-block; width: 4.5rem; vertical-align: middle }
 .share i { display: block; height: 0.55rem; border-radius: 2px; background: var(--ink) }

@@ -30,6 +30,20 @@ pub view CheckCount() {
   <span class="badge" class.danger={not findings.checks.is_empty()}>{findings.checks.size}</span>
 }
 
+// A departure that couldn't be read makes a paragraph wrong, so this goes wherever one is offered.
+pub view BadLineWarning() {
+  live count = Set.of(findings.record.problems.map(problem => problem.line)).size
+
+  if findings.record.problems.first() is some(first) {
+    <p class="alert warning">
+      <span>
+        "{@count.with_noun("line of the notes needs", "lines of the notes need")} checking, so this may be wrong. "
+        <button class="link" on.click={navigation.edit_line(first.line)}>"Go to line {first.line}"</button>
+      </span>
+    </p>
+  }
+}
+
 view Row(check: Check) {
   <li data-kind={check.kind.name}>
     <div class="check-heading">

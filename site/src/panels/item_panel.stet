@@ -6,6 +6,7 @@ import ../rules/clock { duration_text }
 import ../state/camera
 import ../state/findings
 import ../state/selection
+import ./check_list { BadLineWarning }
 import ./copying { CopyButton }
 import ./proposal_list { ProposalList }
 import ./speaking_table { SpeakingTable }
@@ -19,6 +20,7 @@ pub view ItemPanel(item: Item) {
     <h2>{item.label()}</h2>
     <Figures item={item} speech_count={@speeches.size}/>
     <header><h3>"Attendance"</h3><CopyButton label="Copy paragraph" text={@paragraph}/></header>
+    <BadLineWarning/>
     <p class="paragraph">{@paragraph}</p>
     <h3>"Speaking times"</h3>
     <SpeakingTable speeches={@speeches}/>

@@ -1,0 +1,69 @@
+import test_tabs { css, open_tab, role }
+import ./app
+import ./page_helpers { choose_from_menu, open_with_notes }
+
+with test_tabs
+
+test "the minutes have each item's paragraph and decisions, on the sheet and in the copy" {
+  tab = open_tab("/")
+  choose_from_menu(tab, "Allotments committee, 40 minutes")
+  tab.click(role(:tab, "Minutes"))
+  trough = [
+    "Item 1 (The water trough) was considered from 10:00 to 10:11, from 10:24 to 10:27 and from",
+    "10:37 to 10:40, for 17 minutes in all. Present throughout: Ada Finch, Bill Okoro and Cora Voss.",
+    "Present for part: Dan Mehta (until 10:27) and Elsie Tran (from 10:08). Between 4 and 5 members",
+    "were eligible to vote, and the quorum of 3 was met throughout.",
+  ].join(" ")
+  bees = [
+    "Item 2 (Bees on plot 14) was considered from 10:11 to 10:24, for 13 minutes. Present throughout:",
+    "Ada Finch, Bill Okoro, Dan Mehta and Elsie Tran. Cora Voss stood aside (plot 14 is hers),",
+    "remained in the room, and was not counted toward the quorum. 4 members were eligible to vote,",
+    "and the quorum of 3 was met throughout. The vote at 10:23 is flagged. 5 ballots from 4 eligible",
+    "members present.",
+  ].join(" ")
+  expect tab.texts(css(".paragraph")) == [trough, bees]
+  expect tab.texts(css(".speaking tbody td"))[..6]
+    == ["Hugh Platt", "1", "7", "Bill Okoro", "2", "6"]
+
+  tab.click("Copy the minutes")
+  tab.click("Download")
+  expect tab.downloads()[0].text() == tab.copied()
+  expect tab.copied() == """
+    Mill Lane Allotments Committee
+    Saturday 6 March 2027
+
+    Item 1: The water trough
+
+    {trough}
+
+    Motion by Bill Okoro, seconded by Cora Voss: That we buy a new trough.
+    Carried: 4 for, 0 against.
+
+        Amendment by Dan Mehta: Replace “a new” with “a second-hand”.
+        Carried: 3 for, 2 against.
+
+    Item 2: Bees on plot 14
+
+    {bees}
+
+    Motion by Elsie Tran, seconded by Bill Okoro: That two hives be allowed on plot 14.
+    Carried: 4 for, 1 against. Flagged. 5 ballots from 4 eligible members present.
+
+    """
+}
+
+test "a vote outside any item is flagged in the minutes, and a bad line is warned of" {
+  tab = open_with_notes(
+    "Members: Ash\n10:00 Ash arrives\n10:01 Vote: 2-0\n10:02 Item 1\n10:03 Ash levaes"
+  )
+  warning = "1 line of the notes needs checking, so this may be wrong."
+  tab.click(role(:tab, "Minutes"))
+  flag =
+    "The vote at 10:01, outside any item, is flagged. 2 ballots from 1 eligible member present."
+  expect tab.is_visible(flag) and tab.has_text(css(".alert"), warning)
+  tab.click("Copy the minutes")
+  expect (tab.copied() else "").contains(flag)
+  tab.click(role(:tab, "Timeline"))
+  tab.click("Item 1")
+  expect tab.has_text(css(".item-panel .alert"), warning)
+}

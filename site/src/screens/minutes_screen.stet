@@ -1,0 +1,44 @@
+// Every item's paragraph and decisions on one sheet, to copy or to print.
+import icons { Icon }
+import ../panels/check_list { BadLineWarning }
+import ../panels/copying { CopyButton }
+import ../panels/proposal_list { ProposalList }
+import ../panels/speaking_table { SpeakingTable }
+import ../report/agenda { Item }
+import ../report/attendance
+import ../report/minutes
+import ../state/files
+import ../state/findings
+
+pub view MinutesScreen() {
+  live text = minutes.minutes_text(findings.record, findings.items, findings.proposals)
+
+  <div class="minutes-screen">
+    <div class="minutes-buttons">
+      <CopyButton label="Copy the minutes" text={@text}/>
+      <button class="ghost small" on.click={files.download(@text, "minutes")}><Icon name={icons.download}/>"Download"</button>
+      <button class="ghost small" on.click={Window.print()}><Icon name={icons.printer}/>"Print"</button>
+    </div>
+    <article class="minutes">
+      <header>
+        <h2>{findings.title}</h2>
+        <p>"Attendance and decisions" if findings.record.heading.date is some(date) { " · {date}" }</p>
+      </header>
+      <BadLineWarning/>
+      for item in findings.items { <Section item={item}/> }
+      for index, flag in minutes.stray_flags(findings.record) key index { <p class="flag">{flag}</p> }
+    </article>
+    <aside class="tone-3">
+      <h2>"Speaking times, all items"</h2>
+      <SpeakingTable speeches={findings.speeches}/>
+    </aside>
+  </div>
+}
+
+view Section(item: Item) {
+  <section class="tone-{findings.tone_of(item.number)}">
+    <h3>{item.label()}</h3>
+    <p class="paragraph">{attendance.paragraph(findings.record, item)}</p>
+    <ProposalList item={item.number}/>
+  </section>
+}
