@@ -115,7 +115,7 @@ test "selecting any part of an item gives its time, its motions and a paragraph 
       "Item 3 (Sale of the Ropewalk car park) was considered from 18:25 to 19:33, from 20:24 to 20:55",
       "and from 21:03 to 21:15, for 111 minutes in all. Present throughout: Amara Okafor, Tom Reyes,",
       "Ivy Shaw, Dev Banerjee, Fiona Lindqvist, Owen Pryce, Maud Whitlock, Jonah Castell and Kit",
-      "Yardley. Present for part: Nadia Farouk (from 18:47). Absent: Len Dunmore (apologies). Gwen",
+      "Yardley. Present for part: Nadia Farouk (from 18:47). Apologies: Len Dunmore. Gwen",
       "Hale stood aside (her brother is bidding for the site), was in the room until 18:27 and from",
       "21:06, and was not counted toward the quorum. Between 9 and 10 members were eligible to vote,",
       "and the quorum of 8 was met throughout. The vote at 21:12 is flagged. 11 ballots from 10",

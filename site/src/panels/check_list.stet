@@ -38,7 +38,9 @@ pub view BadLineWarning() {
     <p class="alert warning">
       <span>
         "{@count.with_noun("line of the notes needs", "lines of the notes need")} checking, so this may be wrong. "
-        <button class="link" on.click={navigation.edit_line(first.line)}>"Go to line {first.line}"</button>
+        <button class="link" on.click={navigation.edit_line(first.line)}>
+          "Go to line {first.line}"
+        </button>
       </span>
     </p>
   }

@@ -70,7 +70,8 @@ fn stay_text(stay: Run<Bool>, first: Size, last: Size) -> Text {
 
 // A member who stood aside is left out of these lists, and has a sentence of their own.
 fn presence_sentences(record: Record, item: Item, moments: [Size]) -> List<Text> {
-  var throughout = List<Text>(), partly = List<Text>(), absent = List<Text>()
+  var throughout = List<Text>(), partly = List<Text>()
+  var excused = List<Text>(), absent = List<Text>()
   for member in quorum.members(record.meeting) {
     if record.meeting.has_stood_aside(member, item.number) { continue }
     name = record.name(member)
@@ -78,14 +79,19 @@ fn presence_sentences(record: Record, item: Item, moments: [Size]) -> List<Text>
     match presence(record.meeting, member, moments) {
       :throughout => throughout.push(name)
       :partly(times) => partly.push("{name} ({times})")
-      :not_at_all => absent.push(if has_apologised { "{name} (apologies)" } else { Text(name) })
+      :not_at_all if has_apologised => excused.push(name)
+      :not_at_all => absent.push(name)
     }
   }
 
-  lists = [("Present throughout", throughout), ("Present for part", partly), ("Absent", absent)]
-  lists
-    .filter(((_, names)) => not names.is_empty())
-    .map(((label, names)) => "{label}: {in_a_list(names)}.")
+  listing("Present throughout", throughout)
+    + listing("Present for part", partly)
+    + listing("Absent", absent)
+    + listing("Apologies", excused)
+}
+
+fn listing(label: Str, names: [Text]) -> List<Text> {
+  if names.is_empty() { [] } else { ["{label}: {in_a_list(names)}."] }
 }
 
 fn interest_sentences(record: Record, item: Item, moments: [Size]) -> List<Text> {

@@ -28,7 +28,7 @@ test "the paragraph says who was there for which part of an interrupted item" {
       "Item 1 (Dues) was considered from 10:00 to 10:10 and from 10:20 to 10:25, for 15 minutes in all.",
       "Present throughout: Ash.",
       "Present for part: Birch (until 10:08 and from 10:20) and Cole (from 10:05).",
-      "Absent: Dale (apologies).",
+      "Apologies: Dale.",
       "Between 2 and 3 members were eligible to vote, and the quorum of 2 was met throughout.",
     ].join(" ")
 }

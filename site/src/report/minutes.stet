@@ -14,6 +14,7 @@ pub fn minutes_text(record: Record, items: [Item], proposals: [Proposal]) -> Tex
     parts = [item.label(), attendance.paragraph(record, item)] + decisions(proposals, item.number)
     parts.join("\n\n")
   })
+
   parts = [heading] + sections + stray_flags(record)
   "{parts.filter(part => not part.is_empty()).join("\n\n")}\n"
 }
@@ -29,7 +30,11 @@ fn decisions(proposals: [Proposal], item: ItemNumber) -> List<Text> {
 }
 
 fn nesting(proposals: [Proposal], proposal: Proposal) -> Int {
-  if proposal.question.parent is some(parent) { 1 + nesting(proposals, proposals[parent]) } else { 0 }
+  if proposal.question.parent is some(parent) {
+    1 + nesting(proposals, proposals[parent])
+  } else {
+    0
+  }
 }
 
 // A vote outside any item is in no item's paragraph, and its flag mustn't be lost for that.

@@ -16,17 +16,25 @@ pub view MinutesScreen() {
   <div class="minutes-screen">
     <div class="minutes-buttons">
       <CopyButton label="Copy the minutes" text={@text}/>
-      <button class="ghost small" on.click={files.download(@text, "minutes")}><Icon name={icons.download}/>"Download"</button>
-      <button class="ghost small" on.click={Window.print()}><Icon name={icons.printer}/>"Print"</button>
+      <button class="ghost small" on.click={files.download(@text, "minutes")}>
+        <Icon name={icons.download}/>"Download"
+      </button>
+      <button class="ghost small" on.click={Window.print()}>
+        <Icon name={icons.printer}/>"Print"
+      </button>
     </div>
     <article class="minutes">
       <header>
         <h2>{findings.title}</h2>
-        <p>"Attendance and decisions" if findings.record.heading.date is some(date) { " · {date}" }</p>
+        <p>
+          "Attendance and decisions" if findings.record.heading.date is some(date) { " · {date}" }
+        </p>
       </header>
       <BadLineWarning/>
       for item in findings.items { <Section item={item}/> }
-      for index, flag in minutes.stray_flags(findings.record) key index { <p class="flag">{flag}</p> }
+      for index, flag in minutes.stray_flags(findings.record) key index {
+        <p class="flag">{flag}</p>
+      }
     </article>
     <aside class="tone-3">
       <h2>"Speaking times, all items"</h2>

@@ -8,7 +8,7 @@ import ./selection
 pub table Screen | label: Str {
   timeline       | "Timeline"
   notes          | "Notes"
-  minutes | "Minutes"
+  minutes        | "Minutes"
 }
 
 pub var screen = Screen.timeline
