@@ -9,9 +9,10 @@ import ./screens/notes_screen { NotesScreen }
 import ./screens/timeline_screen { TimelineScreen }
 import ./state/findings
 import ./state/navigation
+import ./timeline/keys
 
 view Page() {
-  <div class="app">
+  <div class="app" on.keydown={keys.press(event)}>
     <Masthead/>
     <main>
       <tabs.Panel id="screens">
@@ -23,6 +24,7 @@ view Page() {
         }
       </tabs.Panel>
     </main>
+    <keys.Help/>
     <ConfirmDialog/>
     <ToastList/>
     <Tooltips/>

@@ -187,3 +187,20 @@ test "selecting an item from the agenda takes the chamber to its start" {
   tab.click(css("[role=treeitem]", showing: "Harbour dues"))
   expect chamber(tab) == ["19:33", "11", "Nobody", "Len Dunmore"]
 }
+
+test "the keys go round the flagged votes, and step through the items and the notes" {
+  tab = open_tab("/")
+  for expected in ["23:55", "21:12"] {
+    tab.press("f")
+    expect chamber(tab)[0] == expected
+  }
+
+  for key in ["k", "j", "k", "z", "n", "n", "p"] { tab.press(key) }
+  wait(1s)
+  expect tab.texts(css(".item-panel h2")) == ["Item 8: Gulls"] and in_view(tab) == "23:31 to 23:58"
+  expect tab.texts(css(".note-column [aria-current=true]"))[0].starts_with("23:33 Yardley moves")
+  tab.press_in(css(".lanes"), "0")
+  expect in_view(tab) == "18:00 to 00:00"
+  tab.press("?")
+  expect tab.is_visible("Next flagged vote")
+}

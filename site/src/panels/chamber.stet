@@ -7,6 +7,7 @@ import ../rules/votes { vote_at }
 import ../state/cursor
 import ../state/findings
 import ../timeline/viewport { whole_minute }
+import ./buttons { IconButton }
 import ./seating { seats }
 
 table describe(standing: Standing) -> Str {
@@ -37,15 +38,13 @@ pub view Chamber() {
 }
 
 view StepButton(label: Str, step: Int, children: view()) {
-  <button
-    class="ghost small icon"
-    aria-label={label}
-    data-tip={label}
+  <IconButton
+    label={label}
     disabled={cursor.neighbor(step) is none}
     on.click={cursor.step_by(step)}
   >
     children()
-  </button>
+  </IconButton>
 }
 
 view Seats(moment: Size) {

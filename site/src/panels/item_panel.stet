@@ -7,7 +7,7 @@ import ../state/camera
 import ../state/findings
 import ../state/selection
 import ./check_list { BadLineWarning }
-import ./copying { CopyButton }
+import ./buttons { CopyButton, IconButton }
 import ./proposal_list { ProposalList }
 import ./speaking_table { SpeakingTable }
 
@@ -45,15 +45,13 @@ view Buttons(item: Item) {
 }
 
 view StepButton(label: Str, step: Int, children: view()) {
-  <button
-    class="ghost small icon"
-    aria-label={label}
-    data-tip={label}
+  <IconButton
+    label={label}
     disabled={selection.neighbor(step) is none}
-    on.click={selection.select_item(selection.neighbor(step))}
+    on.click={selection.step_by(step)}
   >
     children()
-  </button>
+  </IconButton>
 }
 
 view Figures(item: Item, speech_count: Int) {

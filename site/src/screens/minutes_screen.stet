@@ -1,7 +1,7 @@
 // Every item's paragraph and decisions on one sheet, to copy or to print.
 import icons { Icon }
 import ../panels/check_list { BadLineWarning }
-import ../panels/copying { CopyButton }
+import ../panels/buttons { CopyButton }
 import ../panels/proposal_list { ProposalList }
 import ../panels/speaking_table { SpeakingTable }
 import ../report/agenda { Item }

@@ -70,3 +70,10 @@ pub fn neighbor(step: Int) -> Size? {
 pub fn step_by(step: Int) {
   if neighbor(step) is some(moment) { go_to(moment) }
 }
+
+// After the last flagged vote comes the first again.
+pub fn go_to_next_flag() {
+  now = @moment else return
+  flagged = findings.votes.filter(vote => vote.is_flagged()).map(vote => vote.moment)
+  if flagged.min_by(moment => (moment <= now, moment)) is some(next) { go_to(next) }
+}

@@ -34,3 +34,7 @@ pub fn neighbor(step: Int) -> ItemNumber? {
 
   findings.items.get(position)?.number
 }
+
+pub fn step_by(step: Int) {
+  if neighbor(step) is some(next) { select_item(next) }
+}

@@ -1,4 +1,5 @@
 // The timeline: lanes that share one axis of time.
+import icons { Icon }
 import ../rules/clock { time_text }
 import ../state/camera
 import ../state/cursor
@@ -64,6 +65,7 @@ view Legend() {
     <li><i class="key-interest"></i>"Interest"</li>
     <li><i class="key-recess"></i>"Recess"</li>
     <li><i class="key-short"></i>"No quorum"</li>
+    <li><Icon name={icons.flag}/>"Flagged vote"</li>
   </ul>
 }
 

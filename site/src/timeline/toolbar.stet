@@ -1,9 +1,11 @@
 // The zoom buttons, and a strip of the whole meeting that shows which part is in view.
 import icons { Icon }
+import ../panels/buttons { IconButton }
 import ../rules/clock { time_text }
 import ../state/camera
 import ../state/cursor
 import ../state/findings
+import ./keys
 import ./viewport { whole_minute }
 
 pub view Toolbar() {
@@ -14,27 +16,26 @@ pub view Toolbar() {
     <span class="in-view">"{time_text(from)} to {time_text(to)}"</span>
     <Overview/>
     <div class="zoom-buttons">
-      <button
-        class="icon ghost small"
-        aria-label="Zoom out"
-        data-tip="Zoom out"
+      <IconButton
+        label="Zoom out"
         disabled={not camera.can_zoom_out}
         on.click={camera.zoom(0.5, cursor.focus)}
       >
         <Icon name={icons.minus}/>
-      </button>
-      <button
-        class="icon ghost small"
-        aria-label="Zoom in"
-        data-tip="Zoom in"
+      </IconButton>
+      <IconButton
+        label="Zoom in"
         disabled={not camera.can_zoom_in}
         on.click={camera.zoom(2.0, cursor.focus)}
       >
         <Icon name={icons.plus}/>
-      </button>
+      </IconButton>
       <button class="ghost small" disabled={not camera.can_zoom_out} on.click={camera.show_whole()}>
         "Show all"
       </button>
+      <IconButton label="Help" on.click={keys.open_help()}>
+        <Icon name={icons.circle_question_mark}/>
+      </IconButton>
     </div>
   </div>
 }

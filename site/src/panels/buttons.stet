@@ -1,5 +1,11 @@
+// Buttons that several parts of the page use.
 import icons { Icon }
 import widgets/toasts
+
+// Its label is its tooltip too.
+pub view IconButton(label: Str, children: view(), ...button) {
+  <button class="ghost small icon" aria-label={label} data-tip={label} ...>children()</button>
+}
 
 pub view CopyButton(label: Str, text: Str) {
   <button class="small" on.click={copy_text(text)}><Icon name={icons.clipboard}/>{label}</button>
