@@ -6,5 +6,6 @@
 @import "./styles/chamber.css";
 @import "./styles/screens.css";
 @import "./styles/minutes.css";
+@import "./styles/narrow.css";
 
 @palette { color: #17594d; gray: warm }

@@ -204,3 +204,26 @@ test "the keys go round the flagged votes, and step through the items and the no
   tab.press("?")
   expect tab.is_visible("Next flagged vote")
 }
+
+test "every screen fits a phone, where a tap on an item brings its details into sight" {
+  tab = test_tabs.open_blank_tab()
+  tab.add_touch_screen()
+  tab.resize(360, 700)
+  tab.visit("/")
+  tab.tap("Item 3: Sale of the Ropewalk car park")
+  wait(1s)
+  expect 0.0 < tab.bounding_box(css(".item-panel h2")).y < 400.0
+  for screen in ["Timeline", "Notes", "Minutes"] {
+    tab.tap(test_tabs.role(:tab, screen))
+    expect not tab.overflows_horizontally(css("html"))
+  }
+}
+
+test "two fingers zoom the timeline" {
+  tab = open_tab("/")
+  tab.finger_down(css(".people"), 400.0, 20.0)
+  tab.finger_down(css(".people"), 500.0, 20.0, finger: 2)
+  tab.finger_move(css(".people"), 600.0, 20.0, finger: 2)
+  window = tab.bounding_box(css(".overview-window")).width
+  expect (window / tab.bounding_box(css(".overview")).width - 0.5).abs() < 0.01
+}

@@ -17,7 +17,7 @@ pub view ItemPanel(item: Item) {
 
   <article class="item-panel tone-{findings.tone_of(item.number)}">
     <Buttons item={item}/>
-    <h2>{item.label()}</h2>
+    <h2 id="item-title">{item.label()}</h2>
     <Figures item={item} speech_count={@speeches.size}/>
     <header><h3>"Attendance"</h3><CopyButton label="Copy paragraph" text={@paragraph}/></header>
     <BadLineWarning/>

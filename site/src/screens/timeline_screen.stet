@@ -1,17 +1,46 @@
-// The timeline, with its details beside it.
+// The timeline, with its details beside it, or on a phone below it.
 import extra/panes { Pane, Panes }
 import ../panels/side_panel { SidePanel }
+import ../state/selection
 import ../timeline/timeline { Timeline }
 
+// narrow.css changes at the same width.
+const narrow_screen = "(width < 860px)"
+
 const layout = [
-  Pane { label: "Lanes", least: 420 },
-  Pane { label: "Chamber and details", size: 390, least: 340 },
+  Pane { label: "Lanes", least: 480 },
+  Pane { label: "Chamber and details", size: 390, least: 360 },
 ]
 
 pub view TimelineScreen() {
-  <Panes panes={layout}>
-    view pane(index) {
-      if index == 0 { <Timeline/> } else { <SidePanel/> }
+  var is_narrow = Window.matches_media(narrow_screen)
+
+  task follow_the_window {
+    loop {
+      await Window.wait_for(["resize"])
+      @is_narrow = Window.matches_media(narrow_screen)
     }
-  </Panes>
+  }
+
+  if @is_narrow {
+    <Stacked/>
+  } else {
+    <Panes panes={layout}>
+      view pane(index) {
+        if index == 0 { <Timeline/> } else { <SidePanel/> }
+      }
+    </Panes>
+  }
+}
+
+view Stacked() {
+  // The details are below the fold, so selecting an item would otherwise seem to do nothing.
+  task reveal_item {
+    restart on selection.item?.number
+
+    if selection.item is not none { Window.scroll_into_view("item-title") }
+  }
+
+  <Timeline/>
+  <SidePanel/>
 }

@@ -20,7 +20,7 @@ view PersonLane(person: Person, entry: Entry) {
 
   <div class="lane person" class.other={not @is_member} role="group" aria-label={entry.name}>
     <div class="lane-name" data-tip={if entry.role.is_empty() { none } else { some(entry.role) }}>
-      {entry.name}
+      <Name name={entry.name}/>
     </div>
     <div class="track">
       if @is_member { <Presence member={person}/> }
@@ -32,6 +32,13 @@ view PersonLane(person: Person, entry: Entry) {
       <Interests person={person}/>
     </div>
   </div>
+}
+
+// A phone has room for only the last name.
+view Name(name: Str) {
+  (given, last) = name.cut_last(' ')
+
+  if last is some(family) { <span class="given-names">"{given} "</span>{family} } else { {name} }
 }
 
 view Presence(member: Person) {
