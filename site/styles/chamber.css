@@ -44,7 +44,6 @@
   translate: -50%;
   border-radius: 4px;
   background: var(--foreground);
-  box-shadow: 0 0 4px 6px var(--sheet);
   color: var(--sheet);
   font-weight: 600;
   line-height: 1.2rem;

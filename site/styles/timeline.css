@@ -2,6 +2,7 @@
 .timeline { --gutter: 8.5rem; display: flex; flex-direction: column; height: 100%; background: var(--sheet) }
 .scroller { flex: 1; min-height: 0; overflow-y: auto }
 .lanes {
+  overflow-x: clip;
   position: relative;
   isolation: isolate;
   display: flex;
@@ -23,6 +24,7 @@
 .pin { position: absolute; top: 0; bottom: 0 }
 
 .axis { position: sticky; top: 0; z-index: 3; background: var(--sheet); height: 1.6rem; color: var(--muted-foreground); font-variant-numeric: tabular-nums }
+.axis .track { overflow: visible; clip-path: inset(0 0 0 -2rem) }
 .axis .pin { translate: -50%; line-height: 1.6rem }
 
 .backdrop { position: absolute; inset: 1.6rem 0 0 var(--gutter); z-index: -1; overflow: clip }

@@ -22,17 +22,8 @@
   box-shadow: 0 -6px 12px -8px #0004;
 }
 .written-out .lane-name { align-self: start; padding-top: 0.5rem }
-.note-column {
-  position: absolute;
-  inset-block: 0;
-  margin: 0;
-  padding: 0.3rem 0;
-  overflow-y: auto;
-  border-left: 1px solid var(--border);
-  list-style: none;
-  scrollbar-width: thin;
-  touch-action: pan-y;
-}
+.note-column { overflow-y: auto; border-left: 1px solid var(--border); scrollbar-width: thin; touch-action: pan-y }
+.note-column ol { margin: 0; padding: 0.3rem 0; list-style: none }
 .note-column li { margin: 0 }
 .note-column button { display: block; width: 100%; padding: 0.15rem 0.5rem; font-size: inherit; line-height: 1.3; text-align: start; overflow-wrap: anywhere; outline-offset: -2px }
 .note-column [aria-current=true] { background: var(--tint) }

@@ -1,30 +1,23 @@
 // The notes themselves. From afar each is a tick, and close up they're written out in columns.
 import icons { Icon }
-import ../rules/clock { time_text }
+import ../rules/clock { Span, time_text }
 import ../state/camera
 import ../state/cursor
 import ../state/findings
-import ./parts { Lane, Pin }
+import ./parts { Bar, Lane, Pin }
 import ./stage { StageButton }
 
 const least_column_pixels = 150.0
 const most_column_minutes = 10
 
-// The notes of a round number of minutes. Columns can't overlap, however many notes a minute has.
-data Column { key from: Int, moments: List<Size> }
-
 live column_minutes = camera.shown.step(least_column_pixels, camera.width)
-live column_starts = camera.shown.ticks(@column_minutes)
 
-live columns = @column_starts.map(from => Column {
-  from,
-  moments: findings.line_ends.filter(
-    moment => from <= findings.meeting.notes[moment].at < from + @column_minutes
-  ),
-})
+fn moments_in(column: Span) -> List<Size> {
+  findings.line_ends.filter(moment => column.from <= findings.meeting.notes[moment].at < column.to)
+}
 
 // A view that's just short enough for the notes to be written out.
-pub fn readable_length() -> F64 {
+fn readable_length() -> F64 {
   0.9 * F64(most_column_minutes) * camera.width / least_column_pixels
 }
 
@@ -47,16 +40,17 @@ view Ticks() {
   </Lane>
 }
 
+// Columns can't overlap, however many notes a minute has.
 view WrittenOut() {
+  live columns = camera.shown.columns(@column_minutes, 0.7 * least_column_pixels / camera.width)
+
   <Lane label="Notes" class="notes-lane written-out">
-    for column in @columns {
-      <ol
-        class="note-column"
-        style.left="{camera.shown.percent(F64(column.from)).round_to(3)}%"
-        style.width="{(F64(@column_minutes) / camera.shown.length * 100.0).round_to(3)}%"
-      >
-        for moment in column.moments { <WrittenNote moment={moment}/> }
-      </ol>
+    for column in @columns key column.from {
+      <Bar span={column} class="note-column">
+        <ol>
+          for moment in moments_in(column) { <WrittenNote moment={moment}/> }
+        </ol>
+      </Bar>
     }
   </Lane>
 }

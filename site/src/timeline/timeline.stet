@@ -41,13 +41,23 @@ pub view Timeline() {
 
 view Axis() {
   <Lane label="" class="axis">
-    for tick in @ticks { <Pin minute={F64(tick)}>{time_text(tick)}</Pin> }
+    for tick in @ticks {
+      if has_room(F64(tick)) { <Pin minute={F64(tick)}>{time_text(tick)}</Pin> }
+    }
     if cursor.shown is some(shown) and camera.shown.shows(shown.minute) {
       <span class="cursor-time" style.left="{camera.shown.percent(shown.minute).round_to(3)}%">
         {time_text(whole_minute(shown.minute))}
       </span>
     }
   </Lane>
+}
+
+// Half a time reads as another time, so a label gives way to the right edge and to the cursor's.
+fn has_room(tick: F64) -> Bool {
+  pixels_a_minute = camera.width / camera.shown.length
+  is_at_cursor =
+    cursor.shown is some(shown) and (shown.minute - tick).abs() * pixels_a_minute < 40.0
+  not is_at_cursor and (camera.shown.to() - tick) * pixels_a_minute > 16.0
 }
 
 view CursorLine() {

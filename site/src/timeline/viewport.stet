@@ -71,6 +71,14 @@ pub fn Viewport.ticks(self, step: Int) -> List<Int> {
   List.filled_by(last - first + 1, index => (first + index) * step)
 }
 
+// Cuts the view into columns at the multiples of `step`. One at an edge that would be narrower than
+// `least`, as a fraction of the view, is joined to its neighbor.
+pub fn Viewport.columns(self, step: Int, least: F64) -> List<Span> {
+  cuts = @ticks(step).filter(tick => @minute_at(least) <= F64(tick) <= @minute_at(1.0 - least))
+  edges = [whole_minute(@from)] + cuts + [whole_minute(@to()) + 1]
+  List.filled_by(edges.size - 1, index => Span { from: edges[index], to: edges[index + 1] })
+}
+
 pub fn whole_minute(minute: F64) -> Int {
   minute.floor().to_int() else panic("a time isn't finite")
 }

@@ -12,6 +12,12 @@ test "ticks fall on round times, and are never crowded" {
   expect Viewport { from: 1095.5, length: 70.0 }.ticks(30) == [1080, 1110, 1140]
 }
 
+test "a sliver of a column at either edge is joined to its neighbor" {
+  columns = Viewport { from: 1088.5, length: 43.0 }.columns(10, 0.15)
+  expect columns.map(column => (column.from, column.to))
+    == [(1088, 1100), (1100, 1110), (1110, 1120), (1120, 1132)]
+}
+
 test "a meeting of a single note can still be drawn" {
   expect around(Span { from: 60, to: 60 }) == Viewport { from: 58.5, length: 3.0 }
 }
