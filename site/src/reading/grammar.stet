@@ -157,5 +157,9 @@ fn read_deeds(head: Str, words: Str, roll: Roll) -> List<Event> {
     )
   }
 
+  if read_predicate(words) is not none {
+    fail unreadable("Leave out the colon, as in “{head} {words}”.")
+  }
+
   [:speaks(roll.find(head))]
 }

@@ -41,6 +41,7 @@ test "what could be misread is refused" {
     "",
     "Ash",
     "Ash levaes",
+    "Ash: leaves",
     "Asch leaves",
     "leaves",
     "Item",

@@ -2,9 +2,12 @@
 import ../reading/record { Record }
 import ../rules/meeting { item_meant }
 import ../rules/motions { Question }
-import ../rules/notes { Event }
+import ../rules/notes { Event, Person }
+import ../rules/plain
 import ../rules/votes
 import ./phrases { flag_texts }
+
+const ways_to_stand_aside = ["stand aside", "stands aside", "standing aside", "stood aside"]
 
 pub table Kind | label: Str {
   flagged_vote | "Flagged vote"
@@ -18,12 +21,22 @@ pub data Check { kind: Kind, why: Text, line: Size? = none, moment: Size? = none
 
 // The most serious come first.
 pub fn all_checks(record: Record, questions: [Question]) -> List<Check> {
+  // The harm to rule out is minutes signed off with an impossible vote in them.
+  spec meeting = record.meeting
+  claim every moment, note in meeting.notes {
+    eligible = plain.eligible_count(meeting.notes, meeting.member_count, moment)
+    if note.event is :vote(:counted(tally))
+        and tally.ayes + tally.noes + tally.abstentions > eligible {
+      any check in result { check.kind == :flagged_vote and check.moment == moment }
+    }
+  }
+
   bad_lines =
     record.problems.map(problem => Check { kind: :bad_line, why: problem.why, line: problem.line })
   flagged_votes(record) + bad_lines + omissions(record) + doubts(record, questions)
 }
 
-pub fn flagged_votes(record: Record) -> List<Check> {
+fn flagged_votes(record: Record) -> List<Check> {
   flagged = votes.all_votes(record.meeting, record.heading.quorum).filter(vote => vote.is_flagged())
   flagged.map(vote => check_at(record, vote.moment, :flagged_vote, flag_texts(vote).join(" ")))
 }
@@ -53,6 +66,7 @@ fn doubts(record: Record, questions: [Question]) -> List<Check> {
     reasons = [
       presence_doubt(record, moment),
       interest_doubt(record, moment),
+      buried_aside_doubt(record, moment),
       timing_doubt(record, moment),
       question_doubt(record.meeting.notes[moment].event, moment, questions),
     ]
@@ -64,23 +78,23 @@ fn doubts(record: Record, questions: [Question]) -> List<Check> {
   found
 }
 
+// Whoever did something that needs them to be in the room.
+fn doer(event: Event) -> Person? {
+  match event {
+    :arrives(person) | :leaves(person) | :speaks(person) => person
+    :moves(person) | :amends(person) | :seconds(person) => person
+    else => none
+  }
+}
+
 fn presence_doubt(record: Record, moment: Size) -> Text? {
   meeting = record.meeting
   event = meeting.notes[moment].event
-  (:arrives(person)
-    | :leaves(person)
-    | :speaks(person)
-    | :moves(person)
-    | :amends(person)
-    | :seconds(person)) = event else return none
-
+  person = try doer(event)
   name = record.name(person)
   if not record.heading.roll.is_member(person) {
-    return if event is :moves(_) | :amends(_) | :seconds(_) {
-      "{name} isn’t a member, so can’t move or second."
-    } else {
-      none
-    }
+    if event is not (:moves(_) | :amends(_) | :seconds(_)) { return none }
+    return "{name} isn’t a member, so can’t move or second."
   }
 
   was_present = moment > 0 and meeting.scenes[moment - 1].present.has(person)
@@ -99,7 +113,7 @@ fn presence_doubt(record: Record, moment: Size) -> Text? {
 fn interest_doubt(record: Record, moment: Size) -> Text? {
   meeting = record.meeting
   note = meeting.notes[moment]
-  (:declares(person, named) | :stands_aside(person, named)) = note.event else return none
+  (:declares(_, named) | :stands_aside(_, named)) = note.event else return none
   item = item_meant(named, meeting.scenes[moment])
     else return "No item is under way. Name one, as in “stands aside for item 5”."
 
@@ -107,15 +121,29 @@ fn interest_doubt(record: Record, moment: Size) -> Text? {
     return "Item {item} is never called."
   }
 
-  if named is none and is_between_items(record, moment) {
-    return "This is taken to be about item {item}. If it’s about the next one, name that."
+  is_unclear = is_between_items(record, moment) or note.words.lower_ascii().contains("item ")
+  if named is not none or not is_unclear { return none }
+  "This is taken to be about item {item}. If it isn’t, name the item before the colon."
+}
+
+// Words after the colon are never acted on, which matters most for these ones.
+fn buried_aside_doubt(record: Record, moment: Size) -> Text? {
+  meeting = record.meeting
+  note = meeting.notes[moment]
+  if not ways_to_stand_aside.any(phrase => note.words.lower_ascii().contains(phrase)) {
+    return none
   }
 
-  if note.words.contains("aside") and not meeting.has_stood_aside(person, item) {
-    return "{record.name(person)} is still counted. To change that, write “stands aside” before the colon."
+  scene = meeting.scenes[moment]
+  is_noted = match note.event {
+    :stands_aside(_, _) => true
+    :declares(person, named) => meeting.has_stood_aside(person, item_meant(named, scene))
+    :speaks(person) | :leaves(person) => meeting.has_stood_aside(person, scene.item)
+    else => false
   }
 
-  none
+  if is_noted { return none }
+  "This doesn’t make anyone stand aside. For that, write “stands aside” before the colon."
 }
 
 fn is_between_items(record: Record, moment: Size) -> Bool {
@@ -134,6 +162,8 @@ fn timing_doubt(record: Record, moment: Size) -> Text? {
       "This is outside any item, so nobody is taken to have stood aside."
     :ends_item(some(number)) if scene.item is not none =>
       "Item {number} isn’t under way, so this ends nothing."
+    :resume if moment == 0 or not record.meeting.scenes[moment - 1].is_recess =>
+      "There’s no recess to end. Was a “Recess” line missed?"
     else => none
   }
 }

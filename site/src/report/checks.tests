@@ -35,11 +35,11 @@ test "each slip of the pen is queried" {
     ),
     (
       "10:01 Ash stands aside\n10:01 Item 2",
-      "This is taken to be about item 1. If it’s about the next one, name that.",
+      "This is taken to be about item 1. If it isn’t, name the item before the colon.",
     ),
     (
       "10:01 Ash declares an interest: will stand aside",
-      "Ash is still counted. To change that, write “stands aside” before the colon.",
+      "This doesn’t make anyone stand aside. For that, write “stands aside” before the colon.",
     ),
     (
       "10:01 Recess\n10:09 Ash: hello",
@@ -51,6 +51,15 @@ test "each slip of the pen is queried" {
     ),
     ("10:01 Item 2 deferred", "Item 2 isn’t under way, so this ends nothing."),
     ("10:01 Ash amends\n10:02 Vote: lost", "There’s no motion for this to amend."),
+    (
+      "10:01 Ash stands aside: for item 2",
+      "This is taken to be about item 1. If it isn’t, name the item before the colon.",
+    ),
+    (
+      "10:01 Ash: Stands aside as a trustee",
+      "This doesn’t make anyone stand aside. For that, write “stands aside” before the colon.",
+    ),
+    ("10:01 Resume", "There’s no recess to end. Was a “Recess” line missed?"),
     ("10:01 Ash moves", "This is never voted on or withdrawn."),
     ("10:01 Vote: 2-0", "No motion is before the meeting."),
   )
