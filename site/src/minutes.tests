@@ -67,3 +67,13 @@ test "a vote outside any item is flagged in the minutes, and a bad line is warne
   tab.click("Item 1")
   expect tab.has_text(css(".item-panel .alert"), warning)
 }
+
+test "a vote that had no motion is still among the decisions" {
+  tab = open_tab("/")
+  vote = "Vote at 18:07, with no motion. Carried without a count."
+  tab.click("Item 1: Minutes and interests")
+  expect tab.texts(css(".other-vote")) == [vote]
+  tab.click(role(:tab, "Minutes"))
+  tab.click("Copy the minutes")
+  expect tab.texts(css(".other-vote")) == [vote] and (tab.copied() else "").contains(vote)
+}

@@ -32,5 +32,6 @@
 .proposals .proposals li { border-color: color-mix(in oklab, var(--ink) 40%, transparent) }
 .proposals p { margin: 0; font-size: 0.8rem; overflow-wrap: anywhere }
 .proposals .wording { font-family: var(--font-heading); font-size: 0.95rem }
+.other-vote { margin: 0.6rem 0 0; font-size: 0.8rem }
 .outcome { font-weight: 600 }
 .flag { color: var(--alarm); font-weight: 600 }

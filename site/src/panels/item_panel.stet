@@ -6,14 +6,16 @@ import ../rules/clock { duration_text }
 import ../state/camera
 import ../state/findings
 import ../state/selection
-import ./check_list { BadLineWarning }
 import ./buttons { CopyButton, IconButton }
-import ./proposal_list { ProposalList }
+import ./check_list { BadLineWarning }
+import ./decisions { Decisions }
 import ./speaking_table { SpeakingTable }
 
 pub view ItemPanel(item: Item) {
   live paragraph = attendance.paragraph(findings.record, item)
   live speeches = findings.speeches.filter(speech => speech.item == item.number)
+  live has_decisions = findings.questions.any(question => question.item == item.number)
+    or findings.votes.any(vote => findings.meeting.scenes[vote.moment].item == item.number)
 
   <article class="item-panel tone-{findings.tone_of(item.number)}">
     <Buttons item={item}/>
@@ -24,9 +26,9 @@ pub view ItemPanel(item: Item) {
     <p class="paragraph">{@paragraph}</p>
     <h3>"Speaking times"</h3>
     <SpeakingTable speeches={@speeches}/>
-    if not findings.proposals_under(item.number, none).is_empty() {
-      <h3>"Motions"</h3>
-      <ProposalList item={item.number}/>
+    if @has_decisions {
+      <h3>"Motions and votes"</h3>
+      <Decisions item={item.number}/>
     }
   </article>
 }

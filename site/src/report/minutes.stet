@@ -6,12 +6,13 @@ import ../rules/votes
 import ./agenda { Item }
 import ./attendance
 import ./phrases { flag_texts }
-import ./proposals { Proposal }
+import ./proposals { Proposal, other_votes }
 
 pub fn minutes_text(record: Record, items: [Item], proposals: [Proposal]) -> Text {
   heading = [record.heading.title, record.heading.date].filter_map(line => line).join("\n")
   sections = items.map(item => {
-    parts = [item.label(), attendance.paragraph(record, item)] + decisions(proposals, item.number)
+    decided = decisions(proposals, item.number) + other_votes(record, proposals, item.number)
+    parts = [item.label(), attendance.paragraph(record, item)] + decided
     parts.join("\n\n")
   })
 

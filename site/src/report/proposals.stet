@@ -1,6 +1,8 @@
 // Motions and amendments, in the words that the page and the minutes use for them.
 import ../reading/record { Record }
+import ../rules/clock { time_text }
 import ../rules/motions { Question }
+import ../rules/notes { ItemNumber }
 import ../rules/votes
 import ./phrases { poll_text }
 
@@ -40,4 +42,15 @@ pub fn describe(record: Record, question: Question) -> Proposal {
     is_carried: vote is some(taken) and votes.result_of(taken.poll) == :carried,
     flags: vote.map(taken => phrases.flag_texts(taken)) else [],
   }
+}
+
+// An item's votes that had no formal motion, such as one to approve the last minutes.
+pub fn other_votes(record: Record, proposals: [Proposal], item: ItemNumber) -> List<Text> {
+  meeting = record.meeting
+  meeting.moments().filter_map(moment => {
+    :vote(poll) = meeting.notes[moment].event else return none
+    has_motion = proposals.any(proposal => proposal.question.settled == moment)
+    if has_motion or meeting.scenes[moment].item != item { return none }
+    some("Vote at {time_text(meeting.notes[moment].at)}, with no motion. {poll_text(poll)}.")
+  })
 }

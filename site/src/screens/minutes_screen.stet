@@ -2,7 +2,7 @@
 import icons { Icon }
 import ../panels/check_list { BadLineWarning }
 import ../panels/buttons { CopyButton }
-import ../panels/proposal_list { ProposalList }
+import ../panels/decisions { Decisions }
 import ../panels/speaking_table { SpeakingTable }
 import ../report/agenda { Item }
 import ../report/attendance
@@ -47,6 +47,6 @@ view Section(item: Item) {
   <section class="tone-{findings.tone_of(item.number)}">
     <h3>{item.label()}</h3>
     <p class="paragraph">{attendance.paragraph(findings.record, item)}</p>
-    <ProposalList item={item.number}/>
+    <Decisions item={item.number}/>
   </section>
 }

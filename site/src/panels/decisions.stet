@@ -1,10 +1,17 @@
-// An item's motions, each with its amendments inside it.
-import ../report/proposals { Proposal }
+// What an item decided: its motions, each with its amendments inside it, and any other votes.
+import ../report/proposals { Proposal, other_votes }
 import ../rules/notes { ItemNumber }
 import ../state/findings
 
+pub view Decisions(item: ItemNumber) {
+  live others = other_votes(findings.record, findings.proposals, item)
+
+  <ProposalList item={item}/>
+  for index, vote in @others key index { <p class="other-vote">{vote}</p> }
+}
+
 // Lists what amends the question at position `parent`, or with none the item's own motions.
-pub view ProposalList(item: ItemNumber, parent: Size? = none) {
+view ProposalList(item: ItemNumber, parent: Size? = none) {
   live positions = findings.proposals_under(item, parent)
 
   if not @positions.is_empty() {
