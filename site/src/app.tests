@@ -227,3 +227,19 @@ test "two fingers zoom the timeline" {
   window = tab.bounding_box(css(".overview-window")).width
   expect (window / tab.bounding_box(css(".overview")).width - 0.5).abs() < 0.01
 }
+
+test "a double click zooms in, and then the wheel moves along only when it's turned sideways" {
+  tab = open_tab("/")
+  tab.double_click(css(".quorum-lane .track"))
+  wait(1s)
+  expect in_view(tab) == "19:57 to 22:03"
+  tab.scroll_by(css(".quorum-lane"), 0.0, 100.0)
+  expect in_view(tab) == "19:57 to 22:03"
+  tab.scroll_by(css(".quorum-lane"), tab.bounding_box(css(".backdrop")).width / 3.0, 0.0)
+  expect in_view(tab) == "20:39 to 22:45"
+}
+
+test "clicking and typing at random never breaks the page" {
+  set_time_limit(120s)
+  open_tab("/").run_random_steps(80)
+}

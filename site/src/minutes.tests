@@ -77,3 +77,12 @@ test "a vote that had no motion is still among the decisions" {
   tab.click("Copy the minutes")
   expect tab.texts(css(".other-vote")) == [vote] and (tab.copied() else "").contains(vote)
 }
+
+test "on paper the minutes run on past one screen, without the page's controls" {
+  tab = open_tab("/")
+  tab.click(role(:tab, "Minutes"))
+  expect tab.is_visible("Print")
+  tab.set_printing(true)
+  expect not tab.is_visible("Print") and not tab.is_visible("Meetings")
+  expect tab.bounding_box(css(".app")).height >= tab.bounding_box(css(".minutes")).height > 1000.0
+}
