@@ -57,6 +57,7 @@
 .sitting-label b { display: block; font-size: 0.9rem }
 .sitting-label span { display: block; overflow: hidden; text-overflow: ellipsis; white-space: nowrap }
 @container (width < 36px) { .sitting-label span { display: none } }
+@container (width < 21px) { .sitting-label .long { display: none } }
 @container (width < 11px) { .sitting-label b { display: none } }
 
 /* Attendance against the quorum */

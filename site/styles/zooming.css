@@ -10,7 +10,7 @@
 
 .notes-lane { height: 2.5rem }
 .note-tick { top: 0.7rem; bottom: 0.7rem; border-left: 1px solid var(--input) }
-.read-notes { position: absolute; top: 50%; left: 50%; translate: -50% -50%; background: var(--sheet); font-size: inherit; white-space: nowrap }
+.read-notes { position: absolute; z-index: 1; box-shadow: 0 0 0 1px var(--border); top: 50%; left: 50%; translate: -50% -50%; background: var(--sheet); font-size: inherit; white-space: nowrap }
 
 .lanes > .written-out {
   position: sticky;

@@ -12,6 +12,9 @@ const layout = [
   Pane { label: "Chamber and details", size: 390, least: 360 },
 ]
 
+// The panes keep their sizes while another screen is showing.
+var sizes: List<Int> = []
+
 pub view TimelineScreen() {
   var is_narrow = Window.matches_media(narrow_screen)
 
@@ -25,7 +28,7 @@ pub view TimelineScreen() {
   if @is_narrow {
     <Stacked/>
   } else {
-    <Panes panes={layout}>
+    <Panes panes={layout} sizes={edit @sizes}>
       view pane(index) {
         if index == 0 { <Timeline/> } else { <SidePanel/> }
       }

@@ -28,7 +28,7 @@ view Sitting(item: Item, index: Size) {
     data-tip="{item.label()} ({duration_text(item.minutes)})"
     on.press={selection.select_item(item.number)}
   >
-    <b>{item.number}</b>
+    <b class.long={item.number.size > 1}>{item.number}</b>
     <span>
       if index > 0 { "Resumed: " } {item.title}
     </span>

@@ -66,28 +66,21 @@ fn stagger(minutes: [F64]) -> List<Bool> {
 }
 
 view VoteMark(vote: Vote) {
-  name = "{if vote.is_flagged() { "Flagged vote" } else { "Vote" }} at {time_text(findings.meeting.notes[vote.moment].at)}"
+  kind = if vote.is_flagged() { "Flagged vote" } else { "Vote" }
   result = votes.result_of(vote.poll)
 
   <StageButton
     moment={vote.moment}
     class="vote-mark"
     data-result={result.name}
-    aria-label={name}
+    aria-label="{kind} at {time_text(findings.meeting.notes[vote.moment].at)}"
     data-tip="{poll_text(vote.poll)}. {flag_texts(vote).join(" ")}"
   >
-    <Icon
-      name={
-        if vote.is_flagged() {
-          icons.flag
-        } else if result == :carried {
-          icons.check
-        } else if result == :lost {
-          icons.x
-        } else {
-          icons.equal
-        }
-      }
-    />
+    match result {
+      _ if vote.is_flagged() => <Icon name={icons.flag}/>
+      :carried => <Icon name={icons.check}/>
+      :lost => <Icon name={icons.x}/>
+      :tied => <Icon name={icons.equal}/>
+    }
   </StageButton>
 }

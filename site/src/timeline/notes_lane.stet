@@ -26,10 +26,10 @@ pub view NotesLane() {
 }
 
 view Ticks() {
+  live minutes = Set.of(findings.meeting.notes.map(note => note.at))
+
   <Lane label="Notes" class="notes-lane">
-    for moment in findings.line_ends {
-      <Pin minute={F64(findings.meeting.notes[moment].at)} class="note-tick"/>
-    }
+    for minute in @minutes { <Pin minute={F64(minute)} class="note-tick"/> }
     <button
       class="small read-notes"
       on.pointerdown={event.stop_propagation()}
