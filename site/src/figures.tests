@@ -1,0 +1,57 @@
+// Reads back the smaller figures and marks, against answers worked out by hand from the examples.
+import test_tabs { css, open_tab }
+import ./app
+import ./examples/examples
+import ./page_helpers { choose_from_menu, spans_drawn, times_drawn }
+
+with test_tabs
+
+test "the chart counts only the eligible, with those who stood aside in the room on top" {
+  tab = open_tab("/")
+  choose_from_menu(tab, "Allotments committee, 40 minutes")
+  expect spans_drawn(tab, ".step") == [
+    "10:00-10:08", "10:08-10:11", "10:11-10:24", "10:24-10:27", "10:27-10:34", "10:34-10:37",
+    "10:37-10:40",
+  ]
+  expect tab.texts(css(".step")) == ["4", "5", "4", "5", "5", "4", "4"]
+  expect spans_drawn(tab, ".step-aside") == ["10:11-10:24"]
+
+  four = tab.bounding_boxes(css(".step-eligible"))[2]
+  expect (four.height - 4.0 * tab.bounding_box(css(".step-aside")).height).abs() < 1.0
+}
+
+test "what wasn't carried is marked so, and each outcome is put in words" {
+  tab = open_tab("/")
+  expect spans_drawn(tab, ".proposal.fallen") == ["19:12-19:24", "21:30-21:37", "22:59-23:17"]
+  expect times_drawn(tab, "[data-result=lost]") == ["19:24", "23:17"]
+  tab.click("Item 5: Library opening hours")
+  expect tab.texts(css(".outcome"))
+    == ["Carried on the casting vote: 5 for, 5 against", "Withdrawn"]
+}
+
+test "a speaker's bar is in proportion to their minutes" {
+  tab = open_tab("/")
+  tab.click("Item 4: Harbour dues")
+  widths = tab.bounding_boxes(css(".share i")).map(box => box.width)
+  for index, minutes in [11.0, 8.0, 6.0, 4.0, 3.0] {
+    expect (widths[index] - widths[0] * minutes / 11.0).abs() < 1.0
+  }
+}
+
+test "close up, every timed line is written out once, and one can be chosen" {
+  tab = open_tab("/")
+  choose_from_menu(tab, "Allotments committee, 40 minutes")
+  timed = examples.allotments.lines().filter(line => line.starts_with("10:"))
+  expect tab.texts(css(".note-column li")) == timed.map(line => Text(line))
+  tab.click("10:34 Mehta leaves")
+  expect tab.texts(css(".chamber > header span, .exceptions dd"))
+    == ["Recess", "Nobody", "Dan Mehta"]
+}
+
+test "a meeting that's opened again starts from its first flagged vote" {
+  tab = open_tab("/")
+  tab.click("Vote at 19:24")
+  choose_from_menu(tab, "Allotments committee, 40 minutes")
+  choose_from_menu(tab, "Town council, six hours")
+  expect tab.texts(css(".chamber > header time")) == ["21:12"]
+}
