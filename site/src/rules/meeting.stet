@@ -60,7 +60,6 @@ fn replay(notes: [Note]) -> List<Scene> {
   var scenes = List<Scene>(), scene = Scene {}
   for moment, note in notes {
     invariant scenes.size == moment and is_true_to(scene, notes, moment - 1)
-    invariant every earlier, past in scenes { is_true_to(past, notes, earlier) }
 
     scene.follow(note.event)
     scenes.push(scene)

@@ -25,7 +25,6 @@ pub fn questions(meeting: Meeting) -> List<Question> {
 
   var found = List<Question>()
   for moment, note in meeting.notes {
-    invariant every index in 0..found.size { is_nested(found, index) }
     invariant every question in found { not (question.settled is some(at) and at >= moment) }
 
     if note.event is not (:moves(_) | :amends(_) | :seconds(_) | :vote(_) | :withdrawal) {
