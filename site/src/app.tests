@@ -60,6 +60,14 @@ test "zooming in reaches the notes themselves, and Show all goes back" {
   expect in_view(tab) == "18:00 to 00:00"
 }
 
+test "zooming to the notes goes to the pinned moment, wherever the button is" {
+  tab = open_tab("/")
+  tab.click("Vote at 19:24")
+  tab.click("Zoom in to read the notes")
+  wait(1s)
+  expect tab.texts(css(".note-column li")).has("19:24 Vote: 4 for, 6 against")
+}
+
 test "quick presses of Zoom in all count, as far as the closest zoom" {
   tab = open_tab("/")
   for _ in 0..2 { tab.click("Zoom in") }

@@ -16,18 +16,13 @@ live opening = at_moment(
 )
 
 // A cursor that an edit has left pointing at the wrong time is passed over.
-pub live shown: Cursor? = if fits(@hovered) {
-  @hovered
-} else if fits(@pinned) {
-  @pinned
-} else {
-  @opening
-}
-
+live resting: Cursor? = if fits(@pinned) { @pinned } else { @opening }
+pub live shown: Cursor? = if fits(@hovered) { @hovered } else { @resting }
 pub live moment = @shown?.moment
 
-// Buttons zoom about the cursor if it's in view, so that what the clerk is looking at stays there.
-pub live focus = if @shown is some(cursor) and camera.shown.shows(cursor.minute) {
+// Buttons zoom about the pinned moment if it's in view, and not about where the pointer happens to
+// be, which is on the button.
+pub live focus = if @resting is some(cursor) and camera.shown.shows(cursor.minute) {
   cursor.minute
 } else {
   camera.shown.middle()
