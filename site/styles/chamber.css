@@ -16,6 +16,7 @@
 .caption { color: var(--muted-foreground); font-size: 12px }
 .seats.short :is(.eligible-count, .verdict) { color: var(--alarm); font-weight: 700 }
 
+.bench { fill: none; stroke: var(--secondary); stroke-linecap: round; stroke-width: 29 }
 .seat { color: var(--muted-foreground); font-weight: 600; cursor: default }
 .seat circle { fill: transparent; stroke: var(--input); stroke-dasharray: 2 2; transition: fill 0.15s }
 [data-seat=eligible] { color: var(--sheet) }

@@ -59,6 +59,8 @@ view Seats(moment: Size) {
     role="group"
     aria-label="Seats"
   >
+    // A bench under the outer row keeps the horseshoe's shape when there are only a few seats.
+    <path class="bench" d="M 16.9 122.3 A 86 86 0 1 1 183.1 122.3"/>
     for member, seat in @laid key member {
       entry = findings.roll.people[member]
       standing = quorum.standing(findings.meeting, moment, member)
