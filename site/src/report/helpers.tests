@@ -1,0 +1,25 @@
+// Reads a short meeting of four members and an officer, whose lines are separated by " / ".
+import ../reading/record { Record, read_record }
+import ../rules/motions
+import ./agenda
+import ./attendance
+import ./checks { all_checks }
+
+const heading =
+  "Quorum: 3\nMembers: Ann Ash (Chair), Bo Birch, Cy Cole, Di Dale\nOthers: Ed Elm (Ranger)"
+
+pub fn record_of(lines: Str) -> Record { read_record("{heading}\n{lines.replace(" / ", "\n")}") }
+
+// A paragraph for each item.
+pub fn paragraphs_of(lines: Str) -> List<Text> {
+  record = record_of(lines)
+  agenda.items(record.meeting).map(item => attendance.paragraph(record, item))
+}
+
+// Each thing to check, after the number of its line. The first line after the heading is 1.
+pub fn listed_for(lines: Str) -> List<Text> {
+  record = record_of(lines)
+  all_checks(record, motions.questions(record.meeting)).map(check => {
+    if check.line is some(line) { "{line - heading.lines().size}: {check.why}" } else { check.why }
+  })
+}

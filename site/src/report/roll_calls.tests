@@ -1,0 +1,70 @@
+// What Present lines do to the minutes and to the list of things to check.
+import ../rules/timing
+import ./helpers { listed_for, paragraphs_of, record_of }
+
+fn taken_out(line: Int, name: Str) -> Text {
+  "{line}: {name} was present, but isn’t in this roll call. Was a departure missed?"
+}
+
+test "a second roll call takes out the members that it doesn't give" {
+  present = each("all except Cole and Dale", "Ash, Birch")
+  lines = [
+    "18:00 Present: all / 18:00 Item 1 / 18:10 Recess / 18:20 Resume / 18:20 Present: {present}",
+    "18:21 Ash moves: Paint it. / 18:25 Vote: 4 for / 18:30 Close",
+  ].join(" / ")
+  flag = "4 ballots from 2 eligible members present. Taken without a quorum, with 2 eligible members present."
+  expect listed_for(lines) == ["7: {flag}", taken_out(5, "Cy Cole"), taken_out(5, "Di Dale")]
+  expect paragraphs_of(lines)[0]
+    == [
+      "Item 1 was considered from 18:00 to 18:10 and from 18:20 to 18:30, for 20 minutes in all.",
+      "Present throughout: Ann Ash and Bo Birch.",
+      "Present for part: Cy Cole (until 18:10) and Di Dale (until 18:10).",
+      "Between 2 and 4 members were eligible to vote, and the quorum of 3 was not met",
+      "from 18:20 to 18:30. The vote at 18:25 is flagged. {flag}",
+    ].join(" ")
+}
+
+test "a roll call can be split, and one that gives no member takes nobody out" {
+  lines = "18:00 Present: Ash, Birch / 18:00 Present: Cole / 18:00 Item 1 / 18:05 Present: Elm / 18:10 Close"
+  expect listed_for(lines).is_empty()
+  expect paragraphs_of(lines)[0]
+    .contains("Present throughout: Ann Ash, Bo Birch and Cy Cole. Absent: Di Dale.")
+}
+
+test "a roll call brings back a member who stood aside, but not their vote" {
+  lines = [
+    "18:00 Present: all / 18:00 Item 1 / 18:01 Cole stands aside and leaves / 18:05 Present: all",
+    "18:06 Ash moves: Paint it. / 18:07 Vote: 4 for / 18:10 Close",
+  ].join(" / ")
+  expect listed_for(lines) == ["6: 4 ballots from 3 eligible members present."]
+  expect paragraphs_of(lines)[0].contains(
+    "Cy Cole stood aside, was in the room until 18:01 and from 18:05, and was not counted toward the quorum."
+  )
+}
+
+test "Present lines are one roll call only if they follow one another in the same minute" {
+  start = "18:00 Present: all / 18:05 Present: Ash, Birch, Cole"
+  expect listed_for("{start} / # And / 18:05 Present: Dale").is_empty()
+  expect listed_for("{start} / 18:05 Present: Elm") == [taken_out(3, "Di Dale")]
+  expect listed_for("{start} / 18:06 Present: Birch, Cole, Dale")
+    == [taken_out(2, "Di Dale"), taken_out(3, "Ann Ash")]
+  expect listed_for("{start} / 18:05 Note: Again / 18:05 Present: Birch, Cole, Dale")
+    == [taken_out(2, "Di Dale"), taken_out(4, "Ann Ash")]
+}
+
+test "a Present line that can't be read doesn't cut its roll call in two" {
+  expect listed_for("18:00 Present: Ash / 18:00 Present: Brich / 18:00 Present: Cole")
+    == ["2: “Brich” isn’t on the Members or Others line."]
+}
+
+test "a roll call ends a speech only if it takes the speaker out, or can't be read" {
+  (speaker, roll_call, minutes) = each(
+    ("Cole", "Present: Ash", 5),
+    ("Cole", "Present: Coal", 5),
+    ("Cole", "Present: Ash / 18:05 Present: Cole", 10),
+    ("Elm", "Present: Ash", 10),
+  )
+  record =
+    record_of("18:00 Present: all / 18:00 {speaker} speaks / 18:05 {roll_call} / 18:10 Close")
+  expect timing.speeches(record.meeting).map(speech => speech.span.minutes()) == [minutes]
+}
