@@ -1,6 +1,6 @@
 // Reads what a timed line says. Its head, before the colon, says what happened, and its words
 // follow.
-import ../rules/notes { Event, ItemNumber, Person }
+import ../rules/notes { Event, ItemNumber, Listing, Person }
 import ./polls { read_poll }
 import ./roll { Roll }
 import ./wording { simplified, split_list, unreadable }
@@ -12,10 +12,15 @@ pub fn read_events(head: Str, words: Str, roll: Roll) -> List<Event> {
 
   match phrase {
     "vote" => [:vote(read_poll(words))]
-    "present" => read_present(words, roll).map(person => Event.arrives(person))
+    "present" => [:present(read_present(words, roll))]
     "apologies" => read_names(words, roll).map(person => Event.apologises(person))
     else => read_deeds(head, words, roll)
   }
+}
+
+// What stands in for a line that can't be read.
+pub fn unreadable_event(head: Str) -> Event {
+  if simplified(head) == "present" { :present(:unreadable) } else { :unreadable }
 }
 
 table procedure(phrase: Str) -> Event? {
@@ -44,18 +49,20 @@ fn item_number(word: Str) -> ItemNumber? {
 }
 
 // Reads a list of names, "all", or "all except" and a list.
-fn read_present(words: Str, roll: Roll) -> List<Person> {
+fn read_present(words: Str, roll: Roll) -> Listing {
   phrase = simplified(words)
   missing = if phrase == "all" {
     List<Person>()
   } else {
-    read_names(phrase.strip_prefix("all except ") else return read_names(words, roll), roll)
+    read_names(phrase.strip_prefix("all except ") else return :named(read_names(words, roll)), roll)
   }
 
   members = List.filled_by(roll.member_count, member => Person(member))
-  present = members.filter(member => not missing.has(member))
-  if present.is_empty() { fail unreadable("That leaves nobody from the Members line.") }
-  present
+  if members.all(member => missing.has(member)) {
+    fail unreadable("That leaves nobody from the Members line.")
+  }
+
+  :all_except(missing)
 }
 
 fn read_names(text: Str, roll: Roll) -> List<Person> {

@@ -3,9 +3,9 @@
 import unicode
 import ../rules/clock { Minute, TimeOfDay, place_in_meeting, read_time, time_text }
 import ../rules/meeting { Meeting }
-import ../rules/notes { Event, Note }
+import ../rules/notes { Note }
 import ../rules/quorum { Quorum }
-import ./grammar { read_events }
+import ./grammar { read_events, unreadable_event }
 import ./roll { Roll, read_entry }
 import ./wording { simplified, split_list }
 
@@ -114,7 +114,7 @@ fn read_notes(lines: [TimedLine], roll: Roll, edit problems: List<Problem>) -> L
     words = (after else "").trim()
     events = read_events(head, words, roll) catch e {
       problems.push(Problem { line: line.number, why: e.why })
-      [Event.unreadable]
+      [unreadable_event(head)]
     }
 
     for event in events { written.push(Note { at, event, line: line.number, words }) }

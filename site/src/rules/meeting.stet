@@ -1,6 +1,6 @@
 // Replays the notes, to find how things stood after each of them.
 import ./clock { Minute, Span }
-import ./notes { Event, ItemNumber, Note, Person }
+import ./notes { Event, ItemNumber, Listing, Note, Person }
 import ./plain
 
 // How things stood from one note until the next.
@@ -25,14 +25,14 @@ pub type Meeting {
 }
   claim @scenes.size == @notes.size
   claim every moment in 1..@notes.size { @notes[moment - 1].at <= @notes[moment].at }
-  claim every moment, scene in @scenes { is_true_to(scene, @notes, moment) }
+  claim every moment, scene in @scenes { is_true_to(scene, @notes, @member_count, moment) }
   claim lists_every_aside(@asides, @notes)
 
-spec fn is_true_to(scene: Scene, notes: [Note], moment: Int) -> Bool {
+spec fn is_true_to(scene: Scene, notes: [Note], member_count: Size, moment: Int) -> Bool {
   scene.item == plain.item_at(notes, moment)
     and scene.is_recess == plain.is_recess_at(notes, moment)
     and every person: Person {
-      scene.present.has(person) == plain.is_present_at(notes, moment, person)
+      scene.present.has(person) == plain.is_present_at(notes, member_count, moment, person)
     }
 }
 
@@ -49,23 +49,34 @@ pub fn Meeting.new(member_count: Size, written: [Note]) -> Meeting {
   claim result.member_count == member_count and is_permutation(result.notes, written)
 
   notes = written.sorted_by(note => note.at)
-  scenes = replay(notes)
+  scenes = replay(notes, member_count)
   Meeting { member_count, asides: find_asides(notes, scenes), scenes, notes }
 }
 
-fn replay(notes: [Note]) -> List<Scene> {
+fn replay(notes: [Note], member_count: Size) -> List<Scene> {
   claim result.size == notes.size
-  claim every moment, scene in result { is_true_to(scene, notes, moment) }
+  claim every moment, scene in result { is_true_to(scene, notes, member_count, moment) }
 
   var scenes = List<Scene>(), scene = Scene {}
   for moment, note in notes {
-    invariant scenes.size == moment and is_true_to(scene, notes, moment - 1)
+    invariant scenes.size == moment and is_true_to(scene, notes, member_count, moment - 1)
 
+    if note.event is :present(listing) { scene.present.extend(people_given(listing, member_count)) }
     scene.follow(note.event)
     scenes.push(scene)
   }
 
   scenes
+}
+
+fn people_given(listing: Listing, member_count: Size) -> List<Person> {
+  match listing {
+    :named(people) => people
+    :all_except(missing) => List
+      .filled_by(member_count, member => Person(member))
+      .filter(member => not missing.has(member))
+    :unreadable => []
+  }
 }
 
 fn Scene.follow(edit self, event: Event) {
@@ -91,6 +102,7 @@ fn speaker_after(event: Event, speaker: Person?) -> Person? {
     :finishes(person) | :leaves(person) => if speaker == person { none } else { speaker }
     :arrives(_) | :apologises(_) | :seconds(_) | :remark => speaker
     :declares(_, _) | :stands_aside(_, _) => speaker
+    :present(:named(_) | :all_except(_)) => speaker
     else => none
   }
 }
@@ -141,4 +153,12 @@ pub fn Meeting.whole_span(self) -> Span? {
 // The moment after the last note of a minute, or the first moment if the minute is too early.
 pub fn Meeting.moment_at(self, minute: Int) -> Size {
   max(@notes.partition_point(note => note.at <= minute), 1) - 1
+}
+
+// The harm to rule out is a member who's counted though a roll call left them out, or the reverse.
+pub proof fn a_roll_call_is_exact(meeting: Meeting, moment: Size, member: Person) {
+  require moment < meeting.notes.size and member < meeting.member_count
+  require plain.ends_call_of_members(meeting.notes, meeting.member_count, moment)
+  claim meeting.scenes[moment].present.has(member)
+    == plain.is_given(meeting.notes, meeting.member_count, moment, member)
 }

@@ -19,6 +19,10 @@ pub fn Tally.ballots(self) -> Int { @ayes + @noes + @abstentions }
 // A vote may be taken on the nod, with no count.
 pub type Poll = counted(Tally) | uncounted(Decision)
 
+// Whom a Present line gives. "All" is `all_except([])`. A line that can't be read gives nobody, but
+// doesn't cut its roll call in two.
+pub type Listing = named(List<Person>) | all_except(List<Person>) | unreadable
+
 // An interest or an ending that names no item is about the one that's before the meeting.
 pub type Event =
   | calls_item(ItemNumber)
@@ -26,6 +30,7 @@ pub type Event =
   | recess
   | resume
   | close
+  | present(Listing)
   | arrives(Person)
   | leaves(Person)
   | apologises(Person)
@@ -41,6 +46,6 @@ pub type Event =
   | remark
   | unreadable
 
-// A line that names several people or items gives a note for each. `words` is what followed the
-// line's colon, such as an item's title or the gist of a speech.
+// Any line but a Present line gives a note for each person or item that it names. `words` is what
+// followed the line's colon, such as an item's title or the gist of a speech.
 pub data Note { at: Minute, event: Event, line: Size = 0, words: Text = "" }

@@ -24,11 +24,42 @@ pub spec fn is_recess_at(notes: [Note], moment: Int) -> Bool {
   }
 }
 
-// Someone is present if they've arrived, and haven't left since.
-pub spec fn is_present_at(notes: [Note], moment: Int, person: Person) -> Bool {
+// Someone is present if they've arrived or been given by a roll call, and haven't since left or
+// been left out of one. Only a member can be left out.
+pub spec fn is_present_at(notes: [Note], member_count: Size, moment: Int, person: Person) -> Bool {
   if not (0 <= moment < notes.size) { return false }
   if notes[moment].event == :arrives(person) { return true }
-  notes[moment].event != :leaves(person) and is_present_at(notes, moment - 1, person)
+  if notes[moment].event == :leaves(person) { return false }
+  if is_given(notes, member_count, moment, person) { return true }
+  if person < member_count and ends_call_of_members(notes, member_count, moment) { return false }
+  is_present_at(notes, member_count, moment - 1, person)
+}
+
+// Present lines that follow one another in the same minute are one roll call.
+pub spec fn continues_roll_call(notes: [Note], moment: Int) -> Bool {
+  0 < moment < notes.size
+    and notes[moment - 1].event is :present(_)
+    and notes[moment].event is :present(_)
+    and notes[moment - 1].at == notes[moment].at
+}
+
+// Whether a roll call has given someone, in this line or in an earlier one.
+pub spec fn is_given(notes: [Note], member_count: Size, moment: Int, person: Person) -> Bool {
+  if not (0 <= moment < notes.size) { return false }
+  is_in_line = match notes[moment].event {
+    :present(:named(people)) => people.has(person)
+    :present(:all_except(missing)) => person < member_count and not missing.has(person)
+    else => false
+  }
+
+  is_in_line
+    or (continues_roll_call(notes, moment) and is_given(notes, member_count, moment - 1, person))
+}
+
+// Whether this is the last line of a roll call that gives at least one member.
+pub spec fn ends_call_of_members(notes: [Note], member_count: Size, moment: Int) -> Bool {
+  not continues_roll_call(notes, moment + 1)
+    and any member in 0..member_count { is_given(notes, member_count, moment, member) }
 }
 
 // Standing aside covers the whole of an item, whenever in the meeting it was noted.
@@ -39,13 +70,13 @@ pub spec fn stood_aside(notes: [Note], person: Person, item: ItemNumber) -> Bool
   }
 }
 
-pub spec fn is_eligible_at(notes: [Note], moment: Int, member: Person) -> Bool {
-  is_present_at(notes, moment, member)
+pub spec fn is_eligible_at(notes: [Note], member_count: Size, moment: Int, member: Person) -> Bool {
+  is_present_at(notes, member_count, moment, member)
     and not (item_at(notes, moment) is some(item) and stood_aside(notes, member, item))
 }
 
 pub spec fn eligible_count(notes: [Note], member_count: Size, moment: Int) -> Int {
-  range_list(0, member_count).count(member => is_eligible_at(notes, moment, member))
+  range_list(0, member_count).count(member => is_eligible_at(notes, member_count, moment, member))
 }
 
 // The minutes from one note to the next.

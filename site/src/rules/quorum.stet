@@ -10,7 +10,8 @@ pub type Standing = eligible | aside_in_room | aside_outside | absent
 
 pub fn standing(meeting: Meeting, moment: Size, member: Person) -> Standing {
   require moment < meeting.notes.size
-  claim (result == :eligible) == plain.is_eligible_at(meeting.notes, moment, member)
+  claim (result == :eligible)
+    == plain.is_eligible_at(meeting.notes, meeting.member_count, moment, member)
 
   scene = meeting.scenes[moment]
   match (scene.present.has(member), meeting.has_stood_aside(member, scene.item)) {
