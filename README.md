@@ -34,6 +34,14 @@ The notes have to use the page's phrases. A line that it can't read is listed, a
 
 Here the second vote is flagged, since only two members could take part.
 
+### Who is counted
+
+- **A Present line is a roll call.** From that line on, the members in the room are exactly those
+  that it gives. Present lines that follow one another in the same minute make one roll call, so a
+  long list can be split. A roll call that gives no member changes no member's attendance, and none
+  removes anyone on the Others line. Each member that it takes out of the room gets one query,
+  asking whether a departure was missed. Those who were already present get none.
+
 ## The rules that it keeps
 
 The proofs are about the notes once they've been read. They're stated in the terms of
@@ -44,15 +52,16 @@ The proofs are about the notes once they've been read. They're stated in the ter
 | A member who stood aside for an item never counts toward its quorum | The number eligible is exactly the members who are present and haven't stood aside for the current item, and the quorum is checked against that. Someone who stands aside isn't eligible at any moment of the item, even before saying so or after it's resumed |
 | A vote with more ballots than eligible members present is always flagged | Every vote is judged. It's marked as having too many ballots exactly when it has, and is then in the list of things to check. It's marked as lacking a quorum exactly when it does |
 | An interrupted item totals only its own minutes, without recesses | An item's total is exactly the time for which it was the current item and the meeting wasn't in recess. No two items and the recesses add up to more than the meeting |
+| Straight after a roll call of members, those counted present are exactly those that it gives | After the last line of a roll call that gives a member, each member is present exactly when one of its lines gives them. Any other roll call takes nobody out, and none takes out anyone on the Others line |
 
 It's also proved that an amendment is never put under a motion of another item, and that a motion is
 never settled before an amendment that's under it.
 
 **Only tested:** reading the text into notes, the order of notes within a minute, speaking times,
 which motion an amendment or a vote belongs to, whether a vote was carried, the other queries, the
-wording of the paragraphs and minutes, saving, and everything that's drawn. Item totals and flags
-are also compared with simple models on generated meetings, and page tests measure the drawing
-against its own axis.
+wording of the paragraphs and minutes, saving, and everything that's drawn. Attendance, item totals
+and flags are also compared with simple models on generated meetings, and page tests measure the
+drawing against its own axis.
 
 ## What was decided where the brief is silent
 
@@ -63,8 +72,11 @@ against its own axis.
 - Times are whole minutes, and notes in the same minute count in the order written. A meeting can
   pass midnight, and can run for up to 20 hours from its first line. A line that's out of order is
   put in its place, and queried.
-- A speech runs until the next speech or piece of business, or until the speaker leaves or finishes.
-  Moving a motion or an amendment is a speech.
+- A split roll call gives everyone that any of its lines gives, so a list of exceptions has to be on
+  one line. It takes members out at its last line, which is where they're queried. A Present line
+  that can't be read gives nobody and doesn't end the roll call, but any other timed line does.
+- A speech runs until the next speech or piece of business, or until the speaker leaves, finishes or
+  is taken out by a roll call. Moving a motion or an amendment is a speech.
 - A vote decides the latest question that's still open in its item.
 - The browser keeps one meeting of your own, so download it before you start the next.
 

@@ -70,8 +70,8 @@ fn doubts(record: Record, questions: [Question]) -> List<Check> {
       timing_doubt(record, moment),
       question_doubt(record.meeting.notes[moment].event, moment, questions),
     ]
-    for reason in reasons {
-      if reason is some(why) { found.push(check_at(record, moment, :doubt, why)) }
+    for why in reasons.filter_map(reason => reason) + roll_call_doubts(record, moment) {
+      found.push(check_at(record, moment, :doubt, why))
     }
   }
 
@@ -107,6 +107,17 @@ fn presence_doubt(record: Record, moment: Size) -> Text? {
       "{name} takes part in an item that they stood aside for."
     else => none
   }
+}
+
+// There's one for each member that a roll call takes out of the room.
+fn roll_call_doubts(record: Record, moment: Size) -> List<Text> {
+  meeting = record.meeting
+  if moment == 0 or meeting.notes[moment].event is not :present(_) { return [] }
+
+  taken_out = meeting.scenes[moment - 1].present.difference(meeting.scenes[moment].present)
+  taken_out.keys().sorted().map(member => {
+    "{record.name(member)} was present, but isn’t in this roll call. Was a departure missed?"
+  })
 }
 
 // An interest that's put against the wrong item lets its member count where they shouldn't.

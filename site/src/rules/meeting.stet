@@ -1,7 +1,8 @@
 // Replays the notes, to find how things stood after each of them.
 import ./clock { Minute, Span }
-import ./notes { Event, ItemNumber, Listing, Note, Person }
+import ./notes { Event, ItemNumber, Note, Person }
 import ./plain
+import ./roll_call { RollCall }
 
 // How things stood from one note until the next.
 pub data Scene {
@@ -57,11 +58,14 @@ fn replay(notes: [Note], member_count: Size) -> List<Scene> {
   claim result.size == notes.size
   claim every moment, scene in result { is_true_to(scene, notes, member_count, moment) }
 
-  var scenes = List<Scene>(), scene = Scene {}
+  var scenes = List<Scene>(), scene = Scene {}, call = RollCall {}
   for moment, note in notes {
     invariant scenes.size == moment and is_true_to(scene, notes, member_count, moment - 1)
+    invariant every earlier, past in scenes { is_true_to(past, notes, member_count, earlier) }
+    invariant call.is_true_to(notes, member_count, moment - 1)
 
-    if note.event is :present(listing) { scene.present.extend(people_given(listing, member_count)) }
+    call.follow(notes, member_count, moment)
+    scene.answer(call, member_count)
     scene.follow(note.event)
     scenes.push(scene)
   }
@@ -69,14 +73,19 @@ fn replay(notes: [Note], member_count: Size) -> List<Scene> {
   scenes
 }
 
-fn people_given(listing: Listing, member_count: Size) -> List<Person> {
-  match listing {
-    :named(people) => people
-    :all_except(missing) => List
-      .filled_by(member_count, member => Person(member))
-      .filter(member => not missing.has(member))
-    :unreadable => []
+fn Scene.answer(edit self, call: RollCall, member_count: Size) {
+  claim @item == old @item and @is_recess == old @is_recess
+  claim every person: Person {
+    stays = old @present.has(person) and not (call.takes_out_the_rest and person < member_count)
+    @present.has(person) == (call.given.has(person) or stays)
   }
+
+  @present.add_all(call.given)
+  if not call.takes_out_the_rest { return }
+
+  left_out = @present.filter(person => person < member_count and not call.given.has(person))
+  @present.remove_all(left_out)
+  if @speaker is some(person) and left_out.has(person) { @speaker = none }
 }
 
 fn Scene.follow(edit self, event: Event) {

@@ -13,8 +13,12 @@ const entries = [
     meaning: "Others may speak but not vote. After this, any part of a name will do, or a role.",
   },
   Entry {
-    example: "18:00 Present: Ash, Birch, Cole\n18:00 Apologies: Dale",
-    meaning: "Every other line begins with its time. “Present: all” and “all except Dale” work too.",
+    example: "18:00 Present: Ash, Birch, Cole",
+    meaning: "Every other line begins with its time. This is a roll call: from here on, the members in the room are exactly these, and any that it takes out are queried. Present lines that follow one another in the same minute are one roll call. It never takes out Others, and takes out nobody if it gives no member.",
+  },
+  Entry {
+    example: "18:00 Apologies: Dale",
+    meaning: "“Present: all” and “all except Dale” work too.",
   },
   Entry {
     example: "18:00 Item 1: The bandstand\n18:01 Elm: It needs a roof.\n18:04 Elm finishes",
