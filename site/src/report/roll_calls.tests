@@ -68,3 +68,32 @@ test "a roll call ends a speech only if it takes the speaker out, or can't be re
     record_of("18:00 Present: all / 18:00 {speaker} speaks / 18:05 {roll_call} / 18:10 Close")
   expect timing.speeches(record.meeting).map(speech => speech.span.minutes()) == [minutes]
 }
+
+fn with_apologies(before_the_vote: Str) -> Text {
+  [
+    "18:00 Present: all / 18:00 Item 1 / 18:02 Apologies: Dale / 18:03 Ash moves: Paint it.",
+    before_the_vote,
+    "18:05 Vote: 4 for / 18:10 Close",
+  ].join(" / ")
+}
+
+test "all doesn't bring in a member who sent apologies, even on a later line" {
+  expect listed_for(with_apologies("")) == ["6: 4 ballots from 3 eligible members present."]
+  expect paragraphs_of(with_apologies(""))[0]
+    .contains("Present throughout: Ann Ash, Bo Birch and Cy Cole. Apologies: Di Dale.")
+  expect paragraphs_of("17:00 Apologies: Dale / 18:00 Present: all except Cole / 18:00 Item 1")[0]
+    .contains("Present throughout: Ann Ash and Bo Birch. Absent: Cy Cole. Apologies: Di Dale.")
+}
+
+test "a member who sent apologies comes in by name, and all then keeps her there" {
+  by_name = each("Dale arrives", "Present: Ash, Birch, Cole, Dale")
+  lines = with_apologies("18:04 {by_name} / 18:05 Present: all")
+  expect listed_for(lines).is_empty()
+  expect paragraphs_of(lines)[0].contains("Present for part: Di Dale (from 18:04).")
+}
+
+test "once she has gone again, all doesn't bring her back" {
+  gone = each("Dale leaves", "Present: all except Dale")
+  lines = with_apologies("18:03 Dale arrives / 18:04 {gone} / 18:05 Present: all")
+  expect paragraphs_of(lines)[0].contains("Present for part: Di Dale (from 18:03 to 18:04).")
+}
