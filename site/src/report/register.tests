@@ -14,7 +14,14 @@ const members: List<Who> = [:ash, :birch, :cole, :dale]
 
 type Names = List<Who> where 1 <= it.size <= 3
 
-type Line = listing(Names) | everyone | all_except(Names) | misspelt | arrives(Who) | leaves(Who)
+type Line =
+  | listing(Names)
+  | everyone
+  | all_except(Names)
+  | misspelt
+  | apologies(Who)
+  | arrives(Who)
+  | leaves(Who)
 
 fn Line.wording(self) -> Text {
   match self {
@@ -22,6 +29,7 @@ fn Line.wording(self) -> Text {
     :everyone => "Present: all"
     :all_except(names) => "Present: all except {names.map(who => Text(who.name)).join(" and ")}"
     :misspelt => "Present: Ash, Brich"
+    :apologies(who) => "Apologies: {who.name}"
     :arrives(who) => "{who.name} arrives"
     :leaves(who) => "{who.name} leaves"
   }
@@ -50,11 +58,12 @@ fn entries_of(steps: [(Line, Bool)]) -> List<Entry> {
   entries
 }
 
-fn room_after(entry: Entry, room: [Who]) -> List<Who> {
+fn room_after(entry: Entry, room: [Who], all_lines: [Line]) -> List<Who> {
+  expected = members.filter(who => room.has(who) or not all_lines.has(:apologies(who)))
   given = entry.lines.flat_map(line => match line {
     :listing(names) => names.map(who => who)
-    :everyone => members
-    :all_except(names) => members.filter(who => not names.has(who))
+    :everyone => expected
+    :all_except(names) => expected.filter(who => not names.has(who))
     :arrives(who) => [who]
     else => []
   })
@@ -75,7 +84,7 @@ test "the room and the queries on roll calls agree with the register" (steps: Li
   var room = List<Who>(), lines_read = 0
   for entry in entries {
     (before, first_line) = (room, lines_read + 1)
-    room = room_after(entry, before)
+    room = room_after(entry, before, steps.map(((line, _)) => line))
     lines_read += entry.lines.size
 
     last_line = meeting.notes[0].line + lines_read - 1

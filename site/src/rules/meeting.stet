@@ -171,3 +171,21 @@ pub proof fn a_roll_call_is_exact(meeting: Meeting, moment: Size, member: Person
   claim meeting.scenes[moment].present.has(member)
     == plain.is_given(meeting.notes, meeting.member_count, moment, member)
 }
+
+// The harm to rule out is a member who's counted though she said that she wouldn't come. If she's
+// counted, a line has brought her in by name, and none has said since that she left.
+pub proof fn apologies_hold_until_named(meeting: Meeting, moment: Size, member: Person) {
+  require moment < meeting.notes.size and plain.sent_apologies(meeting.notes, member)
+  claim if meeting.scenes[moment].present.has(member) {
+    any named in 0..=moment {
+      brings_in_by_name(meeting.notes[named].event, member)
+        and every later in named..=moment { meeting.notes[later].event != :leaves(member) }
+    }
+  }
+
+  if moment > 0 { apologies_hold_until_named(meeting, moment - 1, member) }
+}
+
+spec fn brings_in_by_name(event: Event, person: Person) -> Bool {
+  event == :arrives(person) or (event is :present(:named(people)) and people.has(person))
+}

@@ -27,6 +27,8 @@ pub spec fn is_recess_at(notes: [Note], moment: Int) -> Bool {
 // Someone is present if they've arrived or been given by a roll call, and haven't since left or
 // been left out of one. Only a member can be left out.
 pub spec fn is_present_at(notes: [Note], member_count: Size, moment: Int, person: Person) -> Bool {
+  decreases (max(moment + 1, 0), 2)
+
   if not (0 <= moment < notes.size) { return false }
   if notes[moment].event == :arrives(person) { return true }
   if notes[moment].event == :leaves(person) { return false }
@@ -43,12 +45,16 @@ pub spec fn continues_roll_call(notes: [Note], moment: Int) -> Bool {
     and notes[moment - 1].at == notes[moment].at
 }
 
-// Whether a roll call has given someone, in this line or in an earlier one.
+// Whether a roll call has given someone, in this line or in an earlier one. "All" gives a member
+// who sent apologies only while she's in the room.
 pub spec fn is_given(notes: [Note], member_count: Size, moment: Int, person: Person) -> Bool {
+  decreases (max(moment + 1, 0), 0)
+
   if not (0 <= moment < notes.size) { return false }
   is_in_line = match notes[moment].event {
     :present(:named(people)) => people.has(person)
     :present(:all_except(missing)) => person < member_count and not missing.has(person)
+      and (not sent_apologies(notes, person) or is_present_at(notes, member_count, moment - 1, person))
     else => false
   }
 
@@ -58,8 +64,14 @@ pub spec fn is_given(notes: [Note], member_count: Size, moment: Int, person: Per
 
 // Whether this is the last line of a roll call that gives at least one member.
 pub spec fn ends_call_of_members(notes: [Note], member_count: Size, moment: Int) -> Bool {
+  decreases (max(moment + 1, 0), 1)
+
   not continues_roll_call(notes, moment + 1)
     and any member in 0..member_count { is_given(notes, member_count, moment, member) }
+}
+
+pub spec fn sent_apologies(notes: [Note], person: Person) -> Bool {
+  any note in notes { note.event == :apologises(person) }
 }
 
 // Standing aside covers the whole of an item, whenever in the meeting it was noted.
