@@ -41,6 +41,9 @@ Here the second vote is flagged, since only two members could take part.
   long list can be split. A roll call that gives no member changes no member's attendance, and none
   removes anyone on the Others line. Each member that it takes out of the room gets one query,
   asking whether a departure was missed. Those who were already present get none.
+- **"All" and "all except" never bring in a member who is on an Apologies line** anywhere in the
+  notes. She comes in only by name: by arriving, or by being listed on a Present line. While she is
+  in the room, "all" keeps her there.
 
 ## The rules that it keeps
 
@@ -53,6 +56,7 @@ The proofs are about the notes once they've been read. They're stated in the ter
 | A vote with more ballots than eligible members present is always flagged | Every vote is judged. It's marked as having too many ballots exactly when it has, and is then in the list of things to check. It's marked as lacking a quorum exactly when it does |
 | An interrupted item totals only its own minutes, without recesses | An item's total is exactly the time for which it was the current item and the meeting wasn't in recess. No two items and the recesses add up to more than the meeting |
 | Straight after a roll call of members, those counted present are exactly those that it gives | After the last line of a roll call that gives a member, each member is present exactly when one of its lines gives them. Any other roll call takes nobody out, and none takes out anyone on the Others line |
+| A member who sent apologies is never counted present unless a line brings her in by name | Whenever she is counted, she has arrived or been listed by name, and hasn't left since. "All" gives every other member that it doesn't except, and gives her only while she's in the room |
 
 It's also proved that an amendment is never put under a motion of another item, and that a motion is
 never settled before an amendment that's under it.

@@ -58,13 +58,13 @@ fn replay(notes: [Note], member_count: Size) -> List<Scene> {
   claim result.size == notes.size
   claim every moment, scene in result { is_true_to(scene, notes, member_count, moment) }
 
-  var scenes = List<Scene>(), scene = Scene {}, call = RollCall {}
+  var scenes = List<Scene>(), scene = Scene {}, call = RollCall(notes)
   for moment, note in notes {
     invariant scenes.size == moment and is_true_to(scene, notes, member_count, moment - 1)
     invariant every earlier, past in scenes { is_true_to(past, notes, member_count, earlier) }
     invariant call.is_true_to(notes, member_count, moment - 1)
 
-    call.follow(notes, member_count, moment)
+    call.follow(notes, member_count, moment, scene.present)
     scene.answer(call, member_count)
     scene.follow(note.event)
     scenes.push(scene)

@@ -53,8 +53,10 @@ pub spec fn is_given(notes: [Note], member_count: Size, moment: Int, person: Per
   if not (0 <= moment < notes.size) { return false }
   is_in_line = match notes[moment].event {
     :present(:named(people)) => people.has(person)
-    :present(:all_except(missing)) => person < member_count and not missing.has(person)
-      and (not sent_apologies(notes, person) or is_present_at(notes, member_count, moment - 1, person))
+    :present(:all_except(missing)) => person < member_count
+      and not missing.has(person)
+      and (not sent_apologies(notes, person)
+        or is_present_at(notes, member_count, moment - 1, person))
     else => false
   }
 

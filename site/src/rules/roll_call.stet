@@ -4,6 +4,8 @@ import ./plain
 
 // The roll call as far as one note. At any note but a Present line, it gives nobody.
 pub data RollCall {
+  // Those who are on an Apologies line anywhere in the notes.
+  apologies: Set<Person>,
   given: Set<Person> = Set(),
   // Members only go out at the last line, since that may be the one that gives them, and only if
   // the roll call has given a member.
@@ -14,15 +16,39 @@ pub spec fn RollCall.is_true_to(self, notes: [Note], member_count: Size, moment:
   @takes_out_the_rest == plain.ends_call_of_members(notes, member_count, moment)
     and every person: Person {
       @given.has(person) == plain.is_given(notes, member_count, moment, person)
+        and @apologies.has(person) == plain.sent_apologies(notes, person)
     }
 }
 
-pub fn RollCall.follow(edit self, notes: [Note], member_count: Size, moment: Size) {
+pub fn RollCall.new(notes: [Note]) -> RollCall {
+  var apologies = Set<Person>()
+  for note in notes {
+    if note.event is :apologises(person) { apologies.add(person) }
+  }
+
+  RollCall { apologies }
+}
+
+// `room` is who was present just before this note.
+pub fn RollCall.follow(
+  edit self,
+  notes: [Note],
+  member_count: Size,
+  moment: Size,
+  room: Set<Person>,
+) {
   proved require moment < notes.size and @is_true_to(notes, member_count, moment - 1)
+  proved require every person: Person {
+    room.has(person) == plain.is_present_at(notes, member_count, moment - 1, person)
+  }
+
   claim @is_true_to(notes, member_count, moment)
 
   if not continues(notes, moment) { @given.clear() }
-  if notes[moment].event is :present(listing) { @given.extend(people_in(listing, member_count)) }
+  if notes[moment].event is :present(listing) {
+    @given.extend(@people_in(listing, member_count, room))
+  }
+
   prove every person: Person {
     @given.has(person) == plain.is_given(notes, member_count, moment, person)
   }
@@ -42,11 +68,18 @@ fn continues(notes: [Note], moment: Int) -> Bool {
   before.event is :present(_) and note.event is :present(_) and before.at == note.at
 }
 
-fn people_in(listing: Listing, member_count: Size) -> List<Person> {
+fn RollCall.people_in(
+  self,
+  listing: Listing,
+  member_count: Size,
+  room: Set<Person>,
+) -> List<Person> {
   members = List.filled_by(member_count, member => Person(member))
   match listing {
     :named(people) => people
-    :all_except(missing) => members.filter(member => not missing.has(member))
+    :all_except(missing) => members.filter(member => {
+      not missing.has(member) and (room.has(member) or not @apologies.has(member))
+    })
     :unreadable => []
   }
 }

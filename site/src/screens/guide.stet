@@ -18,7 +18,7 @@ const entries = [
   },
   Entry {
     example: "18:00 Apologies: Dale",
-    meaning: "“Present: all” and “all except Dale” work too.",
+    meaning: "“Present: all” and “all except Cole” work too, but never bring in a member who is on an Apologies line anywhere in the notes. She comes in by arriving, or by being listed on a Present line, and “all” then keeps her there.",
   },
   Entry {
     example: "18:00 Item 1: The bandstand\n18:01 Elm: It needs a roof.\n18:04 Elm finishes",
