@@ -1,0 +1,69 @@
+// What the minutes and the list of things to check say of a member who has an interest and leaves.
+import ./helpers { listed_for, paragraphs_of }
+
+fn walking_out(lines: Str) -> Text {
+  [
+    "18:00 Present: all / 18:00 Item 1",
+    lines,
+    "18:03 Ash moves: Paint it. / 18:04 Cole returns / 18:05 Vote: 4 for / 18:10 Close",
+  ].join(" / ")
+}
+
+fn query(line: Int) -> Text {
+  "{line}: Cy Cole declared an interest in item 1 and leaves during it, but isn’t noted as having stood aside. Did they stand aside?"
+}
+
+test "declaring an interest and leaving on one line is standing aside" {
+  lines = walking_out("18:02 Cole declares an interest and leaves: owns it")
+  expect paragraphs_of(lines)[0].contains(
+    "Cy Cole stood aside (owns it), was in the room until 18:02 and from 18:04, and was not counted toward the quorum."
+  )
+  expect listed_for(lines) == ["6: 4 ballots from 3 eligible members present."]
+}
+
+test "on separate lines it stays a declaration, and the leaving is queried" {
+  lines = walking_out("18:02 Cole declares an interest: owns it / 18:02 Cole leaves")
+  expect paragraphs_of(lines)[0]
+    == [
+      "Item 1 was considered from 18:00 to 18:10, for 10 minutes.",
+      "Present throughout: Ann Ash, Bo Birch and Di Dale.",
+      "Present for part: Cy Cole (until 18:02 and from 18:04).",
+      "Cy Cole declared an interest (owns it) and did not stand aside.",
+      "Between 3 and 4 members were eligible to vote, and the quorum of 3 was met throughout.",
+    ].join(" ")
+  expect listed_for(lines) == [query(4)]
+}
+
+fn listed_in_two_items(lines: Str) -> List<Text> {
+  listed_for(
+    "18:00 Present: all / 18:00 Item 2 / 18:01 {lines.replace(" / ", " / 18:02 ")} / 18:10 Close"
+  )
+}
+
+test "leaving is queried whenever it's during an item that the member has declared an interest in" {
+  lines = each(
+    "Cole declares an interest in item 1 / Item 1 / Note: Rain / Cole leaves",
+    "Item 1 / Cole declares an interest / Recess / Cole and Dale leave",
+    "Item 1 / Cole declares an interest / Ash stands aside / Cole leaves",
+    "Item 1 / Cole declares an interest / Note: Rain / Cole stands aside for item 2 and leaves",
+  )
+  expect listed_in_two_items(lines) == [query(6)]
+}
+
+test "no other leaving is queried for an interest" {
+  lines = each(
+    "Item 1 / Cole leaves / Cole declares an interest",
+    "Item 1 / Ash declares an interest / Cole leaves",
+    "Item 1 / Elm declares an interest / Elm leaves",
+    "Cole declares an interest / Item 1 / Cole leaves",
+    "Cole declares an interest / Item ends / Cole leaves",
+    "Item 1 / Cole declares an interest / Cole stands aside / Cole leaves",
+    "Item 1 / Cole declares an interest / Cole leaves / Cole stands aside",
+  )
+  expect listed_in_two_items(lines).is_empty()
+}
+
+test "a member with an interest who is taken out by a roll call gets only the roll call's query" {
+  expect listed_in_two_items("Cole declares an interest / Present: all except Cole")
+    == ["4: Cy Cole was present, but isn’t in this roll call. Was a departure missed?"]
+}
