@@ -6,6 +6,11 @@ import ./roll { Roll }
 import ./wording { simplified, split_list, unreadable }
 
 pub fn read_events(head: Str, words: Str, roll: Roll) -> List<Event> {
+  // The harm to rule out is a member who walks out being minuted as having only declared.
+  claim if succeeds {
+    every event in result { not (event is :declares(person, _) and result.has(:leaves(person))) }
+  }
+
   phrase = simplified(head)
   if procedure(phrase.trim_prefix("meeting ")) is some(event) { return [event] }
   if phrase.strip_prefix("item ") is some(rest) { return [read_item(rest)] }

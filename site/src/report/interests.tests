@@ -67,3 +67,37 @@ test "a member with an interest who is taken out by a roll call gets only the ro
   expect listed_in_two_items("Cole declares an interest / Present: all except Cole")
     == ["4: Cy Cole was present, but isn’t in this roll call. Was a departure missed?"]
 }
+
+table Deed     | wording: Str {
+  declares     | "declares an interest"
+  declared     | "declared an interest"
+  leaves       | "leaves"
+  left         | "left the room"
+  stands_aside | "stands aside"
+  returns      | "returns"
+  finishes     | "finishes"
+}
+
+type Deeds = List<Deed> where 1 <= it.size <= 4
+
+test "whatever else a line says, the minutes tell who stood aside from who only declared" (
+  deeds: Deeds,
+) {
+  (names, people) = each(("Cole", 1), ("Cole and Dale", 2))
+  (named, is_meant) =
+    each(("", [true, false]), (" in item 2", [false, true]), (" for items 1 and 2", [true, true]))
+  clauses = [deeds[0].wording + named] + deeds[1..].map(deed => Text(deed.wording))
+  paragraphs = paragraphs_of(
+    "18:00 Present: all / 18:00 Item 1 / 18:02 {names} {clauses.join(" and ")} / 18:05 Item 2"
+  )
+
+  has_declared = deeds.any(deed => deed is :declares | :declared)
+  has_left = deeds.any(deed => deed is :leaves | :left)
+  is_aside = deeds.has(:stands_aside) or (has_declared and has_left)
+  for position in 0..2 {
+    concerned = if is_meant[position] { people } else { 0 }
+    expect paragraphs[position].count("stood aside") == if is_aside { concerned } else { 0 }
+    expect paragraphs[position].count("did not stand aside")
+      == if has_declared and not is_aside { concerned } else { 0 }
+  }
+}
