@@ -44,10 +44,14 @@ Here the second vote is flagged, since only two members could take part.
 - **"All" and "all except" never bring in a member who is on an Apologies line** anywhere in the
   notes. She comes in only by name: by arriving, or by being listed on a Present line. While she is
   in the room, "all" keeps her there.
+- **One line that both declares an interest and leaves is standing aside,** for the items that it
+  names, or else the current one. On separate lines it stays a declaration. But if a member who has
+  declared an interest in an item, and hasn't stood aside for it, then has a line saying that they
+  leave during it, that line is queried.
 
 ## The rules that it keeps
 
-The proofs are about the notes once they've been read. They're stated in the terms of
+The proofs in this table are about the notes once they've been read. They're stated in the terms of
 [plain.stet](site/src/rules/plain.stet), which says briefly what the notes mean.
 
 | The rule | What's proved |
@@ -61,6 +65,11 @@ The proofs are about the notes once they've been read. They're stated in the ter
 It's also proved that an amendment is never put under a motion of another item, and that a motion is
 never settled before an amendment that's under it.
 
+The minutes never say "did not stand aside" of a member who declared an interest in that item and
+left on the same line. It's proved that no line is read as both a bare declaration and a departure by
+one person. That it's read as standing aside, and what the minutes then say, is only tested, on
+generated lines.
+
 **Only tested:** reading the text into notes, the order of notes within a minute, speaking times,
 which motion an amendment or a vote belongs to, whether a vote was carried, the other queries, the
 wording of the paragraphs and minutes, saving, and everything that's drawn. Attendance, item totals
@@ -70,7 +79,9 @@ drawing against its own axis.
 ## What was decided where the brief is silent
 
 - Standing aside covers the whole item. So noting it late can flag an earlier vote in that item.
-  Declaring an interest without standing aside keeps the member's vote.
+  Declaring an interest without standing aside keeps the member's vote. Leaving in one of the item's
+  recesses counts as leaving during it, and is queried. Only what's before a line's colon is acted
+  on, so "and leaves" has to go there.
 - Abstentions are ballots. A chair's casting vote isn't, and decides only a tie. A vote with no
   count, such as "agreed", is checked only for a quorum.
 - Times are whole minutes, and notes in the same minute count in the order written. A meeting can

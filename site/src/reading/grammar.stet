@@ -6,10 +6,7 @@ import ./roll { Roll }
 import ./wording { simplified, split_list, unreadable }
 
 pub fn read_events(head: Str, words: Str, roll: Roll) -> List<Event> {
-  // The harm to rule out is a member who walks out being minuted as having only declared.
-  claim if succeeds {
-    every event in result { not (event is :declares(person, _) and result.has(:leaves(person))) }
-  }
+  claim if succeeds { nobody_only_declares_and_leaves(result) }
 
   phrase = simplified(head)
   if procedure(phrase.trim_prefix("meeting ")) is some(event) { return [event] }
@@ -20,6 +17,13 @@ pub fn read_events(head: Str, words: Str, roll: Roll) -> List<Event> {
     "present" => [:present(read_present(words, roll))]
     "apologies" => read_names(words, roll).map(person => Event.apologises(person))
     else => read_deeds(head, words, roll)
+  }
+}
+
+// The harm to rule out is a member who walks out being minuted as having only declared.
+spec fn nobody_only_declares_and_leaves(events: [Event]) -> Bool {
+  every event in events {
+    not (event is :declares(person, _) and events.has(:leaves(person)))
   }
 }
 
@@ -117,6 +121,15 @@ fn Verb.done_by(self, person: Person, items: [ItemNumber?]) -> List<Event> {
 // What follows the names in "Hale stands aside for items 5 and 6 and leaves".
 data Predicate { verbs: List<Verb> = [], items: List<ItemNumber?> = [] }
 
+// To declare an interest and leave, on one line, is to stand aside.
+fn Predicate.done_by(self, people: [Person]) -> List<Event> {
+  claim nobody_only_declares_and_leaves(result)
+
+  walks_out = @verbs.has(:leaves)
+  verbs = @verbs.map(verb => if verb == :declares and walks_out { Verb.stands_aside } else { verb })
+  people.flat_map(person => verbs.flat_map(verb => verb.done_by(person, @items)))
+}
+
 fn read_predicate(text: Str) -> Predicate? {
   var predicate = Predicate {}
   for clause in split_list(simplified(text)) {
@@ -158,9 +171,7 @@ fn read_deeds(head: Str, words: Str, roll: Roll) -> List<Event> {
       fail unreadable("Only one person can have the floor. Give each a line of their own.")
     }
 
-    return people.flat_map(
-      person => predicate.verbs.flat_map(verb => verb.done_by(person, predicate.items))
-    )
+    return predicate.done_by(people)
   }
 
   if words.is_empty() {

@@ -66,6 +66,7 @@ fn doubts(record: Record, questions: [Question]) -> List<Check> {
     reasons = [
       presence_doubt(record, moment),
       interest_doubt(record, moment),
+      walking_out_doubt(record, moment),
       buried_aside_doubt(record, moment),
       timing_doubt(record, moment),
       question_doubt(record.meeting.notes[moment].event, moment, questions),
@@ -135,6 +136,25 @@ fn interest_doubt(record: Record, moment: Size) -> Text? {
   is_unclear = is_between_items(record, moment) or note.words.lower_ascii().contains("item ")
   if named is not none or not is_unclear { return none }
   "This is taken to be about item {item}. If it isn’t, name the item before the colon."
+}
+
+// The minutes will say that this member did not stand aside, which may be to accuse them wrongly.
+fn walking_out_doubt(record: Record, moment: Size) -> Text? {
+  meeting = record.meeting
+  :leaves(person) = meeting.notes[moment].event else return none
+  item = try meeting.scenes[moment].item
+  if not record.heading.roll.is_member(person) or meeting.has_stood_aside(person, item) {
+    return none
+  }
+
+  has_declared = meeting.moments()[..moment].any(earlier => {
+    meeting.notes[earlier].event is :declares(who, named)
+      and who == person
+      and item_meant(named, meeting.scenes[earlier]) == item
+  })
+
+  if not has_declared { return none }
+  "{record.name(person)} declared an interest in item {item} and leaves during it, but isn’t noted as having stood aside. Did they stand aside?"
 }
 
 // Words after the colon are never acted on, which matters most for these ones.
