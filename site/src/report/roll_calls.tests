@@ -97,3 +97,24 @@ test "once she has gone again, all doesn't bring her back" {
   lines = with_apologies("18:03 Dale arrives / 18:04 {gone} / 18:05 Present: all")
   expect paragraphs_of(lines)[0].contains("Present for part: Di Dale (from 18:03 to 18:04).")
 }
+
+fn misplaced_brackets(name: Str) -> Text {
+  "1: Only {name}’s role can go in brackets here. Give a later arrival or a departure a timed line of its own."
+}
+
+test "a Present line with a time in brackets is unreadable, and brings nobody in" {
+  lines = "18:00 Present: Ash (Chair), Birch, Cole (from 18:30) / 18:00 Item 1 / 18:40 Close"
+  expect listed_for(lines) == [misplaced_brackets("Cy Cole")]
+  expect paragraphs_of(lines)[0]
+    .contains("minutes. Absent: Ann Ash, Bo Birch, Cy Cole and Di Dale.")
+
+  mended = lines.replace(" (from 18:30)", "")
+  expect listed_for(mended).is_empty()
+  expect paragraphs_of(mended)[0].contains("Present throughout: Ann Ash, Bo Birch and Cy Cole.")
+}
+
+test "brackets after all except, and on an Apologies line, may hold anything" {
+  lines = "18:00 Present: all except Cole (from 18:30) / 18:00 Apologies: Dale (unwell) / 18:00 Item 1 / 18:40 Close"
+  expect listed_for(lines).is_empty()
+  expect paragraphs_of(lines)[0].contains("Absent: Cy Cole. Apologies: Di Dale.")
+}
