@@ -118,3 +118,34 @@ test "brackets after all except, and on an Apologies line, may hold anything" {
   expect listed_for(lines).is_empty()
   expect paragraphs_of(lines)[0].contains("Absent: Cy Cole. Apologies: Di Dale.")
 }
+
+table Remark | words: Str {
+  chair      | "Chair"
+  ranger     | "ranger"
+  late       | "from 18:30"
+  name       | "Birch"
+  title      | "Dr"
+}
+
+// The ways that words can follow a name, once a bracket has been opened.
+table Shape       | before: Str    | after: Str {
+  alone           | " ("           | ")"
+  close_up        | "( "           | " )"
+  before_more     | " ("           | ", until 19:00)"
+  after_role      | " (Chair and " | ")"
+  second_brackets | " (Chair) ("   | ")"
+  outside         | " (Chair) "    | ""
+  unclosed        | " (Chair, "    | ""
+}
+
+test "a Present line is read only if its brackets hold no more than that person's role" (
+  remark: Remark,
+  shape: Shape,
+) {
+  (name, role) = each(("Ann Ash", some(Remark.chair)), ("Cy Cole", none), ("Ed Elm", Remark.ranger))
+  (before, after) = each(("", ""), ("Dale, ", "."), ("", " and Dale"))
+  line = "18:00 Present: {before}{name}{shape.before}{remark.words}{shape.after}{after}"
+  is_only_the_role = remark == role and shape is :alone | :close_up
+  expect listed_for(line) == if is_only_the_role { [] } else { [misplaced_brackets(name)] }
+  expect record_of(line).meeting.scenes[0].present.is_empty() == not is_only_the_role
+}
