@@ -48,6 +48,10 @@ Here the second vote is flagged, since only two members could take part.
   names, or else the current one. On separate lines it stays a declaration. But if a member who has
   declared an interest in an item, and hasn't stood aside for it, then has a line saying that they
   leave during it, that line is queried.
+- **After a name that a Present line gives as present, brackets may hold only that person's role**
+  from the Members or Others line. Anything else makes the line unreadable: a later arrival or a
+  departure needs a timed line of its own. Brackets after any other name, as after "all except" or
+  on an Apologies line, may hold anything, and aren't acted on.
 
 ## The rules that it keeps
 

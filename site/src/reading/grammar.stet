@@ -2,7 +2,7 @@
 // follow.
 import ../rules/notes { Event, ItemNumber, Listing, Person }
 import ./polls { read_poll }
-import ./roll { Roll }
+import ./roll { Roll, read_entry }
 import ./wording { simplified, split_list, unreadable }
 
 pub fn read_events(head: Str, words: Str, roll: Roll) -> List<Event> {
@@ -60,10 +60,10 @@ fn item_number(word: Str) -> ItemNumber? {
 // Reads a list of names, "all", or "all except" and a list.
 fn read_present(words: Str, roll: Roll) -> Listing {
   phrase = simplified(words)
-  missing = if phrase == "all" {
-    List<Person>()
-  } else {
-    read_names(phrase.strip_prefix("all except ") else return :named(read_names(words, roll)), roll)
+  missing = match phrase.strip_prefix("all except ") {
+    some(names) => read_names(names, roll)
+    none if phrase == "all" => List<Person>()
+    none => return :named(read_names_present(words, roll))
   }
 
   members = List.filled_by(roll.member_count, member => Person(member))
@@ -72,6 +72,21 @@ fn read_present(words: Str, roll: Roll) -> Listing {
   }
 
   :all_except(missing)
+}
+
+// Brackets are never acted on, so here they mustn't say anything that could change who is counted.
+fn read_names_present(text: Str, roll: Roll) -> List<Person> {
+  people = read_names(text, roll)
+  for index, name in split_list(text) {
+    person = people[index]
+    if name.has('(') and not roll.has_role(person, read_entry(name).role) {
+      fail unreadable(
+        "Only {roll.name(person)}’s role can go in brackets here. Give a later arrival or a departure a timed line of its own."
+      )
+    }
+  }
+
+  people
 }
 
 fn read_names(text: Str, roll: Roll) -> List<Person> {

@@ -1,4 +1,3 @@
-import ./roll { read_entry }
 import ./wording { Unreadable }
 
 fn read(line: Str) -> List<Event> {

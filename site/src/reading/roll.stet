@@ -33,6 +33,11 @@ pub fn Roll.name(self, person: Person) -> Str { @people[person].name }
 
 pub fn Roll.is_member(self, person: Person) -> Bool { person < @member_count }
 
+pub fn Roll.has_role(self, person: Person, typed: Str) -> Bool {
+  role = @people[person].role
+  not role.is_empty() and name_words(typed) == name_words(role)
+}
+
 // Finds someone by their whole name, or else by part of it or by their role. It never guesses
 // between two people, since a wrong guess would change who was entitled to vote.
 pub fn Roll.find(self, typed: Str) -> Person {

@@ -21,6 +21,11 @@ test "someone is found by part of their name, or by their role" {
   expect roll().find("Town Clerk") == 4
 }
 
+test "a role is known however it's written, and someone with none has none" {
+  expect roll().has_role(0, each("Chair", "the chair")) and roll().has_role(4, "town  clerk")
+  expect not roll().has_role(4, each("Chair", "Clerk", "")) and not roll().has_role(1, "")
+}
+
 test "a name that fits two people, or nobody, is refused" {
   expect roll().find("Shaw") fails Unreadable { why: "“Shaw” could be Ivy Shaw or Ben Shaw." }
   expect roll().find(each("Okafur", "Cllr", "", "Ivy Okafor")) fails Unreadable { .. }

@@ -14,11 +14,11 @@ const entries = [
   },
   Entry {
     example: "18:00 Present: Ash, Birch, Cole",
-    meaning: "Every other line begins with its time. This is a roll call: from here on, the members in the room are exactly these, and any that it takes out are queried. Present lines that follow one another in the same minute are one roll call. It never takes out Others, and takes out nobody if it gives no member.",
+    meaning: "Every other line begins with its time. This is a roll call: from here on, the members in the room are exactly these, and any that it takes out are queried. Present lines that follow one another in the same minute are one roll call. It never takes out Others, and takes out nobody if it gives no member. Brackets after a name here may hold only that person’s role, so give a later arrival or a departure a timed line of its own.",
   },
   Entry {
     example: "18:00 Apologies: Dale",
-    meaning: "“Present: all” and “all except Cole” work too, but never bring in a member who is on an Apologies line anywhere in the notes. She comes in by arriving, or by being listed on a Present line, and “all” then keeps her there.",
+    meaning: "“Present: all” and “all except Cole” work too, but never bring in a member who is on an Apologies line anywhere in the notes. She comes in by arriving, or by being listed on a Present line, and “all” then keeps her there. On an Apologies line, and after “all except”, brackets may hold anything.",
   },
   Entry {
     example: "18:00 Item 1: The bandstand\n18:01 Elm: It needs a roof.\n18:04 Elm finishes",
