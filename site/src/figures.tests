@@ -1,8 +1,8 @@
 // Reads back the smaller figures and marks, against answers worked out by hand from the examples.
-import test_tabs { css, open_tab }
+import test_tabs { css, open_tab, role }
 import ./app
 import ./examples/examples
-import ./page_helpers { choose_from_menu, spans_drawn, times_drawn }
+import ./page_helpers { checks_listed, choose_from_menu, open_with_notes, spans_drawn, times_drawn }
 
 with test_tabs
 
@@ -54,4 +54,31 @@ test "a meeting that's opened again starts from its first flagged vote" {
   choose_from_menu(tab, "Allotments committee, 40 minutes")
   choose_from_menu(tab, "Town council, six hours")
   expect tab.texts(css(".chamber > header time")) == ["21:12"]
+}
+
+test "roll calls, apologies and walking out show in the checks, the lanes and the chart" {
+  tab = open_with_notes("""
+    Quorum: 2
+    Members: Ann Ash, Bo Birch, Cy Cole, Di Dale
+    18:00 Present: all
+    18:00 Apologies: Dale
+    18:00 Item 1
+    18:10 Present: Ash
+    18:10 Present: Cole
+    18:15 Present: Birch (from 18:40)
+    18:20 Item 2
+    18:25 Cole declares an interest and leaves
+    18:30 Close
+    """)
+  expect checks_listed(tab) == [
+    "Only Bo Birch’s role can go in brackets here. Give a later arrival or a departure a timed line of its own.",
+    "Bo Birch was present, but isn’t in this roll call. Was a departure missed?",
+  ]
+  expect tab.texts(css(".checks button")) == ["Edit line 8", "Show 18:10", "Edit line 7"]
+
+  tab.click(role(:tab, "Timeline"))
+  expect spans_drawn(tab, ".people [data-standing=eligible]")
+    == ["18:00-18:30", "18:00-18:10", "18:00-18:20"]
+  expect spans_drawn(tab, ".people [data-standing=aside_outside]") == ["18:25-18:30"]
+  expect tab.texts(css(".step")) == ["3", "2", "1", "1"]
 }
