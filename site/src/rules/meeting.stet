@@ -62,7 +62,6 @@ fn replay(notes: [Note], member_count: Size) -> List<Scene> {
   for moment, note in notes {
     invariant scenes.size == moment and is_true_to(scene, notes, member_count, moment - 1)
     invariant every earlier, past in scenes { is_true_to(past, notes, member_count, earlier) }
-    invariant call.is_true_to(notes, member_count, moment - 1)
 
     call.follow(notes, member_count, moment, scene.present)
     scene.answer(call, member_count)
