@@ -51,7 +51,7 @@ Here the second vote is flagged, since only two members could take part.
 - **After a name that a Present line gives as present, brackets may hold only that person's role**
   from the Members or Others line. Anything else makes the line unreadable: a later arrival or a
   departure needs a timed line of its own. Brackets after any other name, as after "all except" or
-  on an Apologies line, may hold anything, and aren't acted on.
+  on an Apologies line, aren't checked or acted on.
 
 ## The rules that it keeps
 
@@ -70,8 +70,8 @@ It's also proved that an amendment is never put under a motion of another item, 
 never settled before an amendment that's under it.
 
 The minutes never say "did not stand aside" of a member who declared an interest in that item and
-left on the same line. It's proved that no line is read as both a bare declaration and a departure by
-one person. That it's read as standing aside, and what the minutes then say, is only tested, on
+left on the same line. It's proved that no line is read as both a bare declaration and a departure
+by one person. That it's read as standing aside, and what the minutes then say, is only tested, on
 generated lines.
 
 **Only tested:** reading the text into notes, the order of notes within a minute, speaking times,
@@ -93,7 +93,10 @@ drawing against its own axis.
   put in its place, and queried.
 - A split roll call gives everyone that any of its lines gives, so a list of exceptions has to be on
   one line. It takes members out at its last line, which is where they're queried. A Present line
-  that can't be read gives nobody and doesn't end the roll call, but any other timed line does.
+  that can't be read gives nobody, but is still part of its roll call. Any other kind of timed line
+  ends the roll call, even an Apologies line.
+- If "all except" leaves only members who sent apologies and aren't in the room, it gives no member,
+  and so takes nobody out.
 - A speech runs until the next speech or piece of business, or until the speaker leaves, finishes or
   is taken out by a roll call. Moving a motion or an amendment is a speech.
 - A vote decides the latest question that's still open in its item.

@@ -72,6 +72,7 @@ fn replay(notes: [Note], member_count: Size) -> List<Scene> {
   scenes
 }
 
+// A member that a roll call takes out stops speaking, as one who leaves does.
 fn Scene.answer(edit self, call: RollCall, member_count: Size) {
   claim @item == old @item and @is_recess == old @is_recess
   claim every person: Person {
