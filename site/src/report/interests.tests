@@ -28,10 +28,44 @@ test "on separate lines it stays a declaration, and the leaving is queried" {
       "Item 1 was considered from 18:00 to 18:10, for 10 minutes.",
       "Present throughout: Ann Ash, Bo Birch and Di Dale.",
       "Present for part: Cy Cole (until 18:02 and from 18:04).",
-      "Cy Cole declared an interest (owns it) and did not stand aside.",
+      "Cy Cole declared an interest (owns it) and was in the room until 18:02 and from 18:04.",
       "Between 3 and 4 members were eligible to vote, and the quorum of 3 was met throughout.",
     ].join(" ")
   expect listed_for(lines) == [query(4)]
+}
+
+test "a member who only declared and went out still counts once they're back" {
+  lines = walking_out("18:02 Cole declares an interest / 18:02 Cole leaves")
+  expect paragraphs_of(lines)[0]
+    .contains("Cy Cole declared an interest and was in the room until 18:02 and from 18:04.")
+  expect listed_for(lines) == [query(4)]
+}
+
+const declared_at_the_start = [
+  "18:00 Present: all / 18:00 Item 1 / 18:02 Cole declares an interest in item 2: owns it",
+  "18:06 Cole leaves / 18:06 Item 2 / 18:07 Ash moves: Paint it. / 18:08 Vote: 3 for / 18:10 Close",
+].join(" / ")
+
+test "a member who declared, and went out before the item, was out of the room" {
+  expect paragraphs_of(declared_at_the_start)[1].contains(
+    "Absent: Cy Cole. Cy Cole declared an interest (owns it) and was out of the room. 3 members were eligible to vote"
+  )
+  expect listed_for(declared_at_the_start).is_empty()
+}
+
+test "a member who declared, and came back after the vote, was in the room from then" {
+  lines = declared_at_the_start.replace("18:10 Close", "18:09 Cole returns / 18:10 Close")
+  expect paragraphs_of(lines)[1].contains(
+    "Present for part: Cy Cole (from 18:09). Cy Cole declared an interest (owns it) and was in the room from 18:09. Between 3 and 4 members were eligible to vote"
+  )
+  expect listed_for(lines).is_empty()
+}
+
+test "a member who declared and stayed did not stand aside, and nor did someone who isn't a member" {
+  name = each("Cy Cole", "Ed Elm")
+  lines = declared_at_the_start.replace("18:06 Cole leaves / ", "").replace("Cole", name)
+  expect paragraphs_of(lines)[1]
+    .contains("{name} declared an interest (owns it) and did not stand aside.")
 }
 
 fn listed_in_two_items(lines: Str) -> List<Text> {
