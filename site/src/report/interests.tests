@@ -1,4 +1,5 @@
 // What the minutes and the list of things to check say of a member who has an interest and leaves.
+import ../rules/clock { time_text }
 import ./helpers { listed_for, paragraphs_of }
 
 fn walking_out(lines: Str) -> Text {
@@ -133,5 +134,47 @@ test "whatever else a line says, the minutes tell who stood aside from who only 
     expect paragraphs[position].count("stood aside") == if is_aside { concerned } else { 0 }
     expect paragraphs[position].count("did not stand aside")
       == if has_declared and not is_aside { concerned } else { 0 }
+  }
+}
+
+table Happening | wording: Str {
+  item_one      | "Item 1"
+  item_two      | "Item 2"
+  recess        | "Recess"
+  resume        | "Resume"
+  vote          | "Vote: agreed"
+  leave         | "Cole and Elm leave"
+  arrive        | "Cole and Elm arrive"
+  everyone      | "Present: all"
+  left_out      | "Present: all except Cole"
+  apologies     | "Apologies: Cole"
+}
+
+// What a paragraph's own lists of who was there allow it to say of Cole.
+fn as_listed(paragraph: Str) -> Text {
+  listing = paragraph.split_text(". ").list().first_where(sentence => sentence.contains("Cy Cole"))
+  (label, some(names)) = (listing else panic("no Cole")).cut(':') else panic("Cole isn't listed")
+  match label {
+    "Present throughout" => "did not stand aside"
+    "Present for part" => "was in the room {(names.cut_text("Cy Cole (").1 else "").cut(')').0}"
+    "Absent" | "Apologies" => "was out of the room"
+    else => panic("not a list of members")
+  }
+}
+
+test "whatever happens, what's said of a member who only declared agrees with the lists" (
+  steps: List<(Happening, Bool)>,
+) {
+  var lines = "18:00 Present: all / 18:00 Cole and Elm declare an interest in items 1 and 2"
+  var now = 18 * 60
+  for (happening, is_a_minute_later) in steps {
+    if is_a_minute_later { now += 1 }
+    lines.add(" / {time_text(now)} {happening.wording}")
+  }
+
+  for paragraph in paragraphs_of(lines) {
+    expect paragraph.contains("Cy Cole declared an interest and {as_listed(paragraph)}.")
+    expect paragraph.count("Cy Cole") == 2
+    expect paragraph.contains("Ed Elm declared an interest and did not stand aside.")
   }
 }
