@@ -48,6 +48,11 @@ Here the second vote is flagged, since only two members could take part.
   names, or else the current one. On separate lines it stays a declaration. But if a member who has
   declared an interest in an item, and hasn't stood aside for it, then has a line saying that they
   leave during it, that line is queried.
+- **The minutes say "did not stand aside" of a member only if they list that member as present
+  throughout.** Of any other member who only declared, they say "was out of the room", or "was in
+  the room" with the times. Such a member still hasn't stood aside, so stays in the paragraph's
+  lists, and counts whenever they're in the room. Someone on the Others line who only declared "did
+  not stand aside", wherever they were.
 - **After a name that a Present line gives as present, brackets may hold only that person's role**
   from the Members or Others line. Anything else makes the line unreadable: a later arrival or a
   departure needs a timed line of its own. Brackets after any other name, as after "all except" or

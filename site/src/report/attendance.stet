@@ -50,6 +50,14 @@ fn timing_sentence(item: Item) -> Text {
 
 type Presence = throughout | partly(times: Text) | not_at_all
 
+fn Presence.whereabouts(self) -> Text {
+  match self {
+    :throughout => "remained in the room"
+    :partly(times) => "was in the room {times}"
+    :not_at_all => "was out of the room"
+  }
+}
+
 fn presence(meeting: Meeting, member: Person, moments: [Size]) -> Presence {
   stays = runs_of(meeting, moments, moment => {
     if meeting.scenes[moment].present.has(member) { true } else { none }
@@ -99,19 +107,18 @@ fn interest_sentences(record: Record, item: Item, moments: [Size]) -> List<Text>
   for person, entry in record.heading.roll.people {
     interest = interest_of(record.meeting, person, item) else continue
     reason = if interest.is_empty() { "" } else { " ({interest})" }
-    if not record.meeting.has_stood_aside(person, item.number) {
-      sentences.push("{entry.name} declared an interest{reason} and did not stand aside.")
-      continue
-    }
+    attended = presence(record.meeting, person, moments)
 
-    whereabouts = match presence(record.meeting, person, moments) {
-      :throughout => "remained in the room"
-      :partly(times) => "was in the room {times}"
-      :not_at_all => "was out of the room"
-    }
-
+    // The clerk doesn't note the comings and goings of those who aren't members.
+    was_away = record.heading.roll.is_member(person) and attended != :throughout
     sentences.push(
-      "{entry.name} stood aside{reason}, {whereabouts}, and was not counted toward the quorum."
+      if record.meeting.has_stood_aside(person, item.number) {
+        "{entry.name} stood aside{reason}, {attended.whereabouts()}, and was not counted toward the quorum."
+      } else if was_away {
+        "{entry.name} declared an interest{reason} and {attended.whereabouts()}."
+      } else {
+        "{entry.name} declared an interest{reason} and did not stand aside."
+      }
     )
   }
 

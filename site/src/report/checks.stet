@@ -138,7 +138,7 @@ fn interest_doubt(record: Record, moment: Size) -> Text? {
   "This is taken to be about item {item}. If it isn’t, name the item before the colon."
 }
 
-// The minutes will say that this member did not stand aside, which may be to accuse them wrongly.
+// This member counts whenever they're in the room, which is wrong if they left to stand aside.
 fn walking_out_doubt(record: Record, moment: Size) -> Text? {
   meeting = record.meeting
   :leaves(person) = meeting.notes[moment].event else return none
