@@ -1,5 +1,6 @@
 // An interest's reason, after the colon, is never acted on. If it speaks of leaving, it's queried.
-import ./helpers { listed_for, paragraphs_of }
+import ../rules/quorum { Standing }
+import ./helpers { listed_for, paragraphs_of, record_of }
 
 const query = "3: This takes nobody out of the room. For that, “and leaves” goes before the colon."
 
@@ -36,4 +37,72 @@ test "a line that does leave, a longer word, and words that aren't a reason are 
     "Cole: That leaves £20.",
   )
   expect listed_for(meeting_with(line)).is_empty()
+}
+
+table Head      | wording: Str                      | has_interest: Bool          | leaves: Bool {
+  declares      | "declares an interest"            | true                        | false
+  stands_aside  | "stands aside"                    | true                        | false
+  both          | "declares an interest in items 1 and 2 and stands aside" | true | false
+  then_finishes | "stood aside and finished"        | true                        | false
+  walks_out     | "declares an interest and leaves" | true                        | true
+  left_first    | "left the room and stands aside"  | true                        | true
+  only_leaves   | "leaves"                          | false                       | true
+  finishes      | "finishes"                        | false                       | false
+}
+
+table Word  | wording: Str   | is_departure: Bool {
+  leaves    | "leaves"       | true
+  left      | "Left"         | true
+  withdraws | "withDraws"    | true
+  withdrew  | "WITHDREW"     | true
+  leave     | "leave"        | false
+  withdrawn | "withdrawn"    | false
+  cleft     | "cleft"        | false
+  leavesden | "Leavesden"    | false
+  accented  | "lefté"        | false
+  numbered  | "left2"        | false
+  returns   | "Dale returns" | false
+}
+
+table Gap | wording: Str {
+  space   | " "
+  comma   | ","
+  stop    | ". "
+  colon   | ":"
+  bracket | ")("
+  quote   | "”"
+  dash    | "—"
+  hyphen  | "-"
+}
+
+fn reason_of(words: [(Word, Gap)]) -> Text {
+  words.map(((word, gap)) => "{word.wording}{gap.wording}").join("")
+}
+
+// The second item is called because some lines name it.
+fn meeting_saying(said: Str) -> Text {
+  meeting_with("{said} / 18:03 Ash moves: Paint it. / 18:05 Vote: 4 for / 18:06 Item 2")
+}
+
+test "a reason adds one query when it has a departure that its line lacks, and otherwise none" (
+  head: Head,
+  words: List<(Word, Gap)>,
+) {
+  said = "{each("Cole", "Cole and Dale", "Elm")} {head.wording}"
+  listed = listed_for(meeting_saying("{said}: {reason_of(words)}"))
+  is_lost = head.has_interest and not head.leaves and words.any(((word, _)) => word.is_departure)
+  expect listed.count(why => why == query) == if is_lost { 1 } else { 0 }
+  expect listed.filter(why => why != query) == listed_for(meeting_saying(said))
+}
+
+fn standings(lines: Str) -> List<List<Standing>> {
+  meeting = record_of(lines).meeting
+  meeting.moments()
+    .map(moment => quorum.members(meeting).map(member => quorum.standing(meeting, moment, member)))
+}
+
+test "no reason changes who is counted at any moment" (head: Head, words: List<(Word, Gap)>) {
+  said = "Cole {head.wording}"
+  reason = each("", "leaves", "stands aside", "and leaves") + reason_of(words)
+  expect standings(meeting_saying("{said}: {reason}")) == standings(meeting_saying(said))
 }
