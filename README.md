@@ -48,6 +48,11 @@ Here the second vote is flagged, since only two members could take part.
   names, or else the current one. On separate lines it stays a declaration. But if a member who has
   declared an interest in an item, and hasn't stood aside for it, then has a line saying that they
   leave during it, that line is queried.
+- **An interest's reason, after the colon, is never acted on.** A line that declares an interest or
+  stands aside, and doesn't leave before its colon, gets one query if its reason has "leaves",
+  "left", "withdraws" or "withdrew" as a whole word, in capitals or not. That is the whole rule: it
+  may query an innocent "left", as in "left-hand plot", and it misses other wording, such as "goes
+  out".
 - **The minutes say "did not stand aside" of a member only if they list that member as present
   throughout.** Of any other member who only declared, they say "was out of the room", or "was in
   the room" with the times. Such a member still hasn't stood aside, so stays in the paragraph's
@@ -74,10 +79,19 @@ The proofs in this table are about the notes once they've been read. They're sta
 It's also proved that an amendment is never put under a motion of another item, and that a motion is
 never settled before an amendment that's under it.
 
-The minutes never say "did not stand aside" of a member who declared an interest in that item and
-left on the same line. It's proved that no line is read as both a bare declaration and a departure
-by one person. That it's read as standing aside, and what the minutes then say, is only tested, on
-generated lines.
+The minutes never say "did not stand aside" of a member whom they don't list as present throughout
+the item. That's only tested, on generated meetings.
+
+Nor do they say it of a member who declared an interest in that item and left on the same line,
+**so long as the leaving is before the colon.** After the colon it takes nobody out of the room, so
+the minutes can still say "did not stand aside" or "remained in the room". The line is then queried
+only for "leaves", "left", "withdraws" or "withdrew": an innocent "left" is queried too, and other
+wording is missed. It's proved that no line is read as both a bare declaration and a departure by
+one person. That it's read as standing aside, what the minutes then say, and the query are only
+tested, on generated lines.
+
+The reason given for an interest never changes who is counted. It's proved that such a line is read
+as the same events, whatever its reason. Cutting the line at its colon is only tested.
 
 **Only tested:** reading the text into notes, the order of notes within a minute, speaking times,
 which motion an amendment or a vote belongs to, whether a vote was carried, the other queries, the

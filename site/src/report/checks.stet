@@ -1,4 +1,5 @@
 // Everything that the clerk should look at before she signs off the minutes.
+import unicode
 import ../reading/record { Record }
 import ../rules/meeting { item_meant }
 import ../rules/motions { Question }
@@ -8,6 +9,7 @@ import ../rules/votes
 import ./phrases { flag_texts }
 
 const ways_to_stand_aside = ["stand aside", "stands aside", "standing aside", "stood aside"]
+const ways_to_leave = ["leaves", "left", "withdraws", "withdrew"]
 
 pub table Kind | label: Str {
   flagged_vote | "Flagged vote"
@@ -68,6 +70,7 @@ fn doubts(record: Record, questions: [Question]) -> List<Check> {
       interest_doubt(record, moment),
       walking_out_doubt(record, moment),
       buried_aside_doubt(record, moment),
+      buried_departure_doubt(record, moment),
       timing_doubt(record, moment),
       question_doubt(record.meeting.notes[moment].event, moment, questions),
     ]
@@ -175,6 +178,26 @@ fn buried_aside_doubt(record: Record, moment: Size) -> Text? {
 
   if is_noted { return none }
   "This doesn’t make anyone stand aside. For that, write “stands aside” before the colon."
+}
+
+// A line gives a note for each person, deed and item, and is queried once, at its last interest.
+fn buried_departure_doubt(record: Record, moment: Size) -> Text? {
+  notes = record.meeting.notes
+  note = notes[moment]
+  if not is_interest(note.event) or not speaks_of_leaving(note.words) { return none }
+
+  is_noted = notes.any(other => other.line == note.line and other.event is :leaves(_))
+  last = notes.find_last_where(other => other.line == note.line and is_interest(other.event))
+  if is_noted or last != moment { return none }
+  "This takes nobody out of the room. For that, “and leaves” goes before the colon."
+}
+
+fn is_interest(event: Event) -> Bool { event is :declares(_, _) | :stands_aside(_, _) }
+
+fn speaks_of_leaving(reason: Str) -> Bool {
+  lower = reason.lower_ascii()
+  words = unicode.split_where(lower, letter => not unicode.is_word_char(letter))
+  words.any(word => ways_to_leave.has(word))
 }
 
 fn is_between_items(record: Record, moment: Size) -> Bool {
