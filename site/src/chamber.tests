@@ -55,3 +55,85 @@ test "a long list of those not present keeps to its place, and the rest can be r
   tab.click("More of those not present")
   expect tab.texts(css(".whole-text")) == ["Cy Cole, Di Dale, {twelve_more}"]
 }
+
+// Its lines lengthen the lists, the note and the flag in turn, from nothing to far too long.
+fn crowded(member_count: Int) -> Text {
+  names = List.filled_by(member_count, number => "Member Featherstonehaugh{number}")
+  speech = "It needs two coats, and the weather is against us. ".repeat(member_count)
+  """
+    Quorum: 9999
+    Members: Ash, {names.join(", ")}
+    18:00 Item 1
+    18:01 Present: Ash
+    18:02 Ash moves: {speech}
+    18:03 Vote: 1 for
+    18:04 Present: all
+    18:05 Vote: 1000000 for, 1000000 against, 1000000 abstaining, casting vote for
+    18:06 Item 2
+    18:07 {names[..member_count / 2].join(", ")} stand aside: {"x".repeat(300)}
+    18:08 Present: Ash
+    18:09 Vote: 2 for
+    """
+}
+
+// A text shows whole, or else ends on a whole line that has a button for the rest.
+fn expect_whole_lines(tab: BrowserTab, place: Str, holder: Str, line_height: F64) {
+  shown = tab.bounding_box(css("{place} .abridged"))
+  lines = shown.height / line_height
+  expect lines > 0.95 and (lines - lines.round()).abs() < 0.05
+  expect is_inside(shown, tab.bounding_box(css(holder)))
+
+  is_whole = is_inside(tab.bounding_box(css("{place} .abridged-text")), shown)
+  expect tab.count(css("{place} .more")) == if is_whole { 0 } else { 1 }
+  expect is_whole or is_inside(tab.bounding_box(css("{place} .more")), shown)
+  expect not tab.overflows_horizontally(css("{place} .abridged"))
+}
+
+fn expect_whole_flag(tab: BrowserTab) {
+  flag = tab.bounding_box(css(".chamber .flag"))
+  for holder in [".latest-note", ".chamber", ".side-panel"] {
+    expect is_inside(flag, tab.bounding_box(css(holder)))
+  }
+
+  others = tab.bounding_boxes(css(".chamber .abridged, .whole-text, .side-panel > [role=tablist]"))
+  expect not others.any(
+    other => other.y + 0.5 < flag.y + flag.height and flag.y + 0.5 < other.y + other.height
+  )
+}
+
+test "at any width and moment, the chamber keeps its height, its flag and its lines whole" {
+  set_time_limit(120s)
+  tab = open_timeline(crowded(each(2, 120)), each((1440, 900), (860, 600), (320, 568)))
+  expect_whole_flag(tab)
+  for _ in 0..3 { tab.click("Previous note") }
+  height = tab.bounding_box(css(".chamber")).height
+  for minute in 0..10 {
+    expect tab.texts(css(".chamber > header time")) == ["18:0{minute}"]
+    expect (tab.bounding_box(css(".chamber")).height - height).abs() < 0.5
+    if minute is 3 | 5 | 9 { expect_whole_flag(tab) }
+    expect_whole_lines(tab, ".exceptions dd:first-of-type", ".exceptions", 12.8 * 1.3)
+    expect_whole_lines(tab, ".exceptions dd:last-of-type", ".exceptions", 12.8 * 1.3)
+    expect_whole_lines(tab, ".latest-note", ".latest-note", 12.8 * 1.4)
+    if minute < 9 { tab.click("Next note") }
+  }
+}
+
+test "the rest of each text opens inside the window, clear of the flag, and closes again" {
+  (width, height) = each((1440, 900), (390, 844))
+  vote = "Vote: 1000000 for, 1000000 against, 1000000 abstaining, casting vote for"
+  tab = open_timeline("{crowded(120)}\n18:10 {vote}", (width, height))
+  for _ in 0..3 { tab.press("f") }
+  for (label, ending) in [
+    ("More of those who stood aside", "Featherstonehaugh59"),
+    ("More of those not present", "Featherstonehaugh119"),
+    ("More of this note", "18:10 {vote}"),
+  ] {
+    tab.click(label)
+    expect tab.texts(css(".whole-text"))[0].ends_with(ending)
+    window = BoundingBox { x: 0.0, y: 0.0, width: F64(width), height: F64(height) }
+    expect is_inside(tab.bounding_box(css(".whole-text")), window)
+    expect_whole_flag(tab)
+    tab.press_in(css(".whole-text"), "escape")
+    expect tab.count(css(".whole-text")) == 0 and tab.is_focused(label)
+  }
+}
