@@ -16,6 +16,9 @@ It opens on an invented six-hour council. **Paste your notes** starts a meeting 
 
 - **Timeline.** Point anywhere to see the chamber at that moment. Select an item for its speaking
   times and its attendance paragraph. Zoom in to read the notes themselves. `?` lists the keys.
+  The chamber always shows a vote's flag whole. A list of names or a note that's too long for its
+  place ends on a whole line with **… more**, which opens all of it. For a moment that you're only
+  pointing at, click first to stay there.
 - **Notes.** Paste, type or open a text file. Beside it are a guide, and a list of what to check.
 - **Minutes.** Every item's paragraph and decisions, to copy, download or print.
 
@@ -97,7 +100,8 @@ as the same events, whatever its reason. Cutting the line at its colon is only t
 which motion an amendment or a vote belongs to, whether a vote was carried, the other queries, the
 wording of the paragraphs and minutes, saving, and everything that's drawn. Attendance, item totals
 and flags are also compared with simple models on generated meetings, and page tests measure the
-drawing against its own axis.
+drawing against its own axis. They also measure the chamber's flags, lists and notes against their
+places, in windows from 320 to 1440 wide.
 
 ## What was decided where the brief is silent
 
@@ -128,7 +132,8 @@ paragraphs and queries. None of those has a var or a view. `state/` is what the 
 `timeline/`, `panels/` and `screens/` draw it.
 
 It uses Stet's look, icons, data table, tree, panes, code field, gestures, uploads, tabs, menus,
-dialogs, toasts, tooltips and shortcuts. Two parts that might have fitted were left out.
+dialogs, floating panels, toasts, tooltips and shortcuts. Three parts that might have fitted were
+left out. The menus' Popover opens beside its button, where "… more" would cover a vote's flag.
 extra/zoomable magnifies a picture both ways, where a timeline stretches only time and lays its
 labels out again. widgets/range_slider has two thumbs in whole steps, where the overview strip's
 window is dragged as a whole and follows a pinch smoothly.

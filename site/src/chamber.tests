@@ -54,6 +54,10 @@ test "a long list of those not present keeps to its place, and the rest can be r
   expect tab.count(css(".chamber .more")) == 1
   tab.click("More of those not present")
   expect tab.texts(css(".whole-text")) == ["Cy Cole, Di Dale, {twelve_more}"]
+  tab.point_at(css(".floating-backdrop"), 2.0, 2.0)
+  tab.pointer_down()
+  tab.pointer_up()
+  expect tab.count(css(".whole-text")) == 0
 }
 
 // Its lines lengthen the lists, the note and the flag in turn, from nothing to far too long.

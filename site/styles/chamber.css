@@ -2,7 +2,7 @@
 .chamber {
   display: grid;
   flex: none;
-  grid-template: auto 8.2rem 3.1rem / 12.1rem minmax(0, 1fr);
+  grid-template: auto 8.2rem auto / 12.1rem minmax(0, 1fr);
   gap: 0.35rem 0.9rem;
   padding: 0.35rem 1.1rem 0.6rem;
 }
@@ -26,14 +26,46 @@
 [data-seat=aside_in_room] circle { fill: var(--aside-soft); stroke-dasharray: none }
 .seat.has-floor circle { stroke: var(--foreground); stroke-width: 3; stroke-dasharray: none }
 
-.exceptions { display: block; margin: 0; overflow-y: auto; font-size: 0.8rem; line-height: 1.3 }
+/* Those who stood aside get up to three lines, and those not present get the lines that are left. */
+.exceptions { display: grid; grid-template: auto auto auto 1fr / minmax(0, 1fr); gap: 0; margin: 0; font-size: 0.8rem; line-height: 1.3 }
 .exceptions dt { color: var(--muted-foreground); font-size: 0.75rem; font-weight: 400 }
-.exceptions dd { margin: 0 0 0.4rem }
+.exceptions dd:first-of-type { --room: 3lh; margin: 0 0 0.4rem }
+.exceptions dd:last-of-type { --room: round(down, 100cqh, 1lh); margin: 0; container-type: size }
 
-.latest-note { grid-column: 1 / -1; padding: 0.4rem 0.6rem; overflow-y: auto; border-radius: 6px; background: var(--secondary) }
+/* A flag is never cut. An unseen copy of the meeting's longest keeps room for it at every moment,
+   and a note that has no flag takes that room. */
+.latest-note {
+  display: grid;
+  grid-column: 1 / -1;
+  grid-template: 1lh minmax(var(--spare, 1lh), auto) / minmax(0, 1fr);
+  padding: 0.4rem 0.6rem;
+  border-radius: 6px;
+  background: var(--secondary);
+  font-size: 0.8rem;
+  line-height: 1.4;
+}
+.latest-note::after { content: attr(data-longest-flag); font-weight: 600; visibility: hidden }
+.latest-note::after, .latest-note .flag { grid-area: 2 / 1; margin: 0 }
 .latest-note.flagged { background: var(--alarm-soft) }
-.latest-note p { margin: 0; font-size: 0.8rem; line-height: 1.4 }
 .latest-note time { font-weight: 700 }
+.note-wording { --room: 100cqh; grid-area: 1 / 1 / 3; container-type: size }
+.flagged > .note-wording { grid-row: 1 }
+
+/* --room is a whole number of lines. A float of no width pushes the button down to the last one. */
+.abridged { max-height: var(--room); overflow: clip; overflow-wrap: anywhere }
+.abridged:has(.more)::before { content: ""; float: right; height: calc(var(--room) - 1lh) }
+.abridged .more { float: right; clear: right; height: 1lh; min-height: 0; padding: 0 0 0 0.3rem; font: inherit; font-weight: 600; outline-offset: -2px }
+.whole-text {
+  width: calc(var(--anchor-width) - 2.2rem);
+  max-height: var(--available-height);
+  margin: 0;
+  padding: 0.6rem;
+  overflow-y: auto;
+  border: 1px solid var(--border);
+  border-radius: 6px;
+  background: var(--sheet);
+  box-shadow: 0 2px 10px #00000026;
+}
 
 /* The cursor on the timeline */
 .cursor-layer { position: absolute; inset: 0 0 0 var(--gutter); overflow: clip; pointer-events: none }

@@ -19,7 +19,7 @@
   .legend { padding-inline: 0.5rem }
 
   .side-panel { height: auto; border-top: 1px solid var(--border) }
-  .chamber { grid-template-rows: auto 8.2rem 4.2rem }
+  .latest-note { --spare: 2lh }
   .details { flex: none; min-height: 60dvh; overflow: visible }
   .item-panel h2 { scroll-margin-block: 3rem 55dvh }
 

@@ -3,10 +3,11 @@ import icons { Icon }
 import ../report/phrases { flag_texts }
 import ../rules/clock { time_text }
 import ../rules/quorum { Standing }
-import ../rules/votes { vote_at }
+import ../rules/votes { Vote, vote_at }
 import ../state/cursor
 import ../state/findings
 import ../timeline/viewport { whole_minute }
+import ./abridged { Abridged }
 import ./buttons { IconButton }
 import ./seating { seats }
 
@@ -91,10 +92,11 @@ view Seats(moment: Size) {
   </svg>
 }
 
-fn names_standing(moment: Size, standings: [Standing]) -> List<Text> {
+fn names_standing(moment: Size, standings: [Standing]) -> Text {
   members = quorum.members(findings.meeting)
     .filter(member => standings.has(quorum.standing(findings.meeting, moment, member)))
-  members.map(member => Text(findings.roll.name(member)))
+  names = members.map(member => Text(findings.roll.name(member)))
+  if names.is_empty() { "Nobody" } else { names.join(", ") }
 }
 
 // Most members can vote most of the time, so it's those who can't that are named.
@@ -105,23 +107,32 @@ view Exceptions(moment: Size) {
   <dl class="exceptions">
     <dt>"Stood aside"</dt>
     <dd>
-      if aside.is_empty() { "Nobody" } else { {aside.join(", ")} }
+      <Abridged key={aside} id="aside-names" label="More of those who stood aside">
+        {aside}
+      </Abridged>
     </dd>
     <dt>"Not present"</dt>
     <dd>
-      if absent.is_empty() { "Nobody" } else { {absent.join(", ")} }
+      <Abridged key={(aside, absent)} id="absent-names" label="More of those not present">
+        {absent}
+      </Abridged>
     </dd>
   </dl>
 }
 
-view LatestNote(moment: Size) {
-  flags = vote_at(findings.meeting, moment, findings.needed).map(vote => flag_texts(vote)) else []
+fn flag_text(vote: Vote) -> Text { flag_texts(vote).join(" ") }
 
-  <div class="latest-note" class.flagged={not flags.is_empty()}>
-    <p>
-      <time>{time_text(findings.meeting.notes[moment].at)}</time>
-      " {findings.record.wording_at(moment)}"
-    </p>
-    if not flags.is_empty() { <p class="flag">{flags.join(" ")}</p> }
+view LatestNote(moment: Size) {
+  live longest_flag = findings.votes.map(flag_text).max_by(text => text.size) else ""
+  flag = vote_at(findings.meeting, moment, findings.needed).map(flag_text) else ""
+
+  <div class="latest-note" class.flagged={not flag.is_empty()} data-longest-flag={@longest_flag}>
+    <div class="note-wording">
+      <Abridged key={moment} id="note-text" label="More of this note">
+        <time>{time_text(findings.meeting.notes[moment].at)}</time>
+        " {findings.record.wording_at(moment)}"
+      </Abridged>
+    </div>
+    if not flag.is_empty() { <p class="flag">{flag}</p> }
   </div>
 }
