@@ -30,7 +30,8 @@ spec fn nobody_only_declares_and_leaves(events: [Event]) -> Bool {
 // The harm to rule out is a reason that changes who is counted. A line that's read as giving an
 // interest is read as just the same events whatever follows its colon.
 pub proof fn a_reason_is_never_acted_on(head: Str, reason: Str, other: Str, roll: Roll) {
-  claim if read_events(head, reason, roll) returns events and events.any(event => event is :declares(_, _) | :stands_aside(_, _)) {
+  claim if read_events(head, reason, roll) returns events
+      and events.any(event => event is :declares(_, _) | :stands_aside(_, _)) {
     read_events(head, other, roll) returns same and same == events
   }
 }
