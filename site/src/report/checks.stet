@@ -33,9 +33,29 @@ pub fn all_checks(record: Record, questions: [Question]) -> List<Check> {
     }
   }
 
+  // Or with a decision that too few members took.
+  claim every moment, note in meeting.notes {
+    eligible = plain.eligible_count(meeting.notes, meeting.member_count, moment)
+    if note.event is :vote(_) and record.heading.quorum is some(needed) and eligible < needed {
+      any check in result { check.kind == :flagged_vote and check.moment == moment }
+    }
+  }
+
+  // Nor is a sound vote ever called into question, or the clerk sent to the wrong line.
+  claim every check in result {
+    if check.kind == :flagged_vote { points_at_an_unsound_vote(check, record) }
+  }
+
   bad_lines =
     record.problems.map(problem => Check { kind: :bad_line, why: problem.why, line: problem.line })
   flagged_votes(record) + bad_lines + omissions(record) + doubts(record, questions)
+}
+
+spec fn points_at_an_unsound_vote(check: Check, record: Record) -> Bool {
+  notes = record.meeting.notes
+  check.moment is some(moment)
+    and plain.is_unsound_vote(notes, record.meeting.member_count, moment, record.heading.quorum)
+    and check.line == notes[moment].line
 }
 
 fn flagged_votes(record: Record) -> List<Check> {

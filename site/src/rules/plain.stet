@@ -3,6 +3,7 @@
 //
 // A moment is the time just after a note, and is known by that note's position.
 import ./notes { ItemNumber, Note, Person }
+import ./quorum { Quorum }
 
 // The item that was last called, unless it has ended since. A recess doesn't end it.
 pub spec fn item_at(notes: [Note], moment: Int) -> ItemNumber? {
@@ -91,6 +92,20 @@ pub spec fn is_eligible_at(notes: [Note], member_count: Size, moment: Int, membe
 
 pub spec fn eligible_count(notes: [Note], member_count: Size, moment: Int) -> Int {
   range_list(0, member_count).count(member => is_eligible_at(notes, member_count, moment, member))
+}
+
+// A vote that has more ballots than there are eligible members, or too few of them for a quorum.
+pub spec fn is_unsound_vote(
+  notes: [Note],
+  member_count: Size,
+  moment: Int,
+  quorum: Quorum?,
+) -> Bool {
+  if not (0 <= moment < notes.size) { return false }
+  :vote(poll) = notes[moment].event else return false
+  eligible = eligible_count(notes, member_count, moment)
+  (poll is :counted(tally) and tally.ayes + tally.noes + tally.abstentions > eligible)
+    or (quorum is some(needed) and eligible < needed)
 }
 
 // The minutes from one note to the next.
