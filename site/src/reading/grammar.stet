@@ -7,6 +7,7 @@ import ./wording { simplified, split_list, unreadable }
 
 pub fn read_events(head: Str, words: Str, roll: Roll) -> List<Event> {
   claim if succeeds { nobody_only_declares_and_leaves(result) }
+  claim if succeeds { says_something(result) }
 
   phrase = simplified(head)
   if procedure(phrase.trim_prefix("meeting ")) is some(event) { return [event] }
@@ -18,6 +19,12 @@ pub fn read_events(head: Str, words: Str, roll: Roll) -> List<Event> {
     "apologies" => read_names(words, roll).map(person => Event.apologises(person))
     else => read_deeds(head, words, roll)
   }
+}
+
+// A line that's read gives at least one event, and never the stand-in for one that can't be.
+spec fn says_something(events: [Event]) -> Bool {
+  not events.is_empty()
+    and every event in events { event is not (:unreadable | :present(:unreadable)) }
 }
 
 // The harm to rule out is a member who walks out being minuted as having only declared.
@@ -99,6 +106,8 @@ fn read_names_present(text: Str, roll: Roll) -> List<Person> {
 }
 
 fn read_names(text: Str, roll: Roll) -> List<Person> {
+  claim if succeeds { not result.is_empty() }
+
   people = split_list(text).map(name => roll.find(name.cut('(').0.trim()))
   if people.is_empty() { fail unreadable("This line needs a name.") }
   people
@@ -129,6 +138,8 @@ table verb_named(phrase: Str) -> Verb? {
 }
 
 fn Verb.done_by(self, person: Person, items: [ItemNumber?]) -> List<Event> {
+  claim if not items.is_empty() { says_something(result) }
+
   match self {
     :arrives => [:arrives(person)]
     :leaves => [:leaves(person)]
@@ -147,7 +158,9 @@ data Predicate { verbs: List<Verb> = [], items: List<ItemNumber?> = [] }
 
 // To declare an interest and leave, on one line, is to stand aside.
 fn Predicate.done_by(self, people: [Person]) -> List<Event> {
+  proved require not (people.is_empty() or @verbs.is_empty() or @items.is_empty())
   claim nobody_only_declares_and_leaves(result)
+  claim says_something(result)
 
   walks_out = @verbs.has(:leaves)
   verbs = @verbs.map(verb => if verb == :declares and walks_out { Verb.stands_aside } else { verb })
@@ -155,6 +168,8 @@ fn Predicate.done_by(self, people: [Person]) -> List<Event> {
 }
 
 fn read_predicate(text: Str) -> Predicate? {
+  claim if result is some(found) { not found.verbs.is_empty() and not found.items.is_empty() }
+
   var predicate = Predicate {}
   for clause in split_list(simplified(text)) {
     if not predicate.items.is_empty() and item_number(clause) is some(number) {

@@ -38,8 +38,38 @@ data TimedLine { number: Size, time: TimeOfDay, text: Text }
 
 // The heading's lines may be anywhere, so they're all read before any timed line.
 pub fn read_record(text: Str) -> Record {
+  // The harm to rule out is a departure that changes places with a vote in the same minute.
+  spec noted = result.meeting.notes
+  claim every later in 0..noted.size {
+    every earlier in 0..later {
+      if noted[earlier].at == noted[later].at { noted[earlier].line <= noted[later].line }
+    }
+  }
+
+  // Each note comes from the line that it names, and is at that line's time.
+  claim every note in noted {
+    is_timed(text.lines(), note.line, note.at.floor_mod(clock.minutes_a_day))
+  }
+
+  // No line that has a time is lost.
+  claim every index, line in text.lines() {
+    if time_on(line) is not none {
+      any note in noted { note.line == index + 1 }
+    }
+  }
+
+  // And one that can't be read is listed as a problem.
+  claim every note in noted { is_read_or_listed(note, result.problems) }
+
   var heading = Heading {}, timed = List<TimedLine>(), problems = List<Problem>()
   for index, raw in text.lines() {
+    invariant every line in timed { is_timed(text.lines(), line.number, line.time) }
+    invariant every above in 0..index {
+      if time_on(text.lines()[above]) is not none {
+        any line in timed { line.number == above + 1 }
+      }
+    }
+
     line = tidied(raw)
     if line.is_empty() or line.starts_with("#") { continue }
     if cut_time(line) is some((time, rest)) {
@@ -56,6 +86,21 @@ pub fn read_record(text: Str) -> Record {
     wording: Map.of(timed, line => (line.number, line.text)),
     problems: problems.sorted_by(problem => problem.line),
   }
+}
+
+spec fn is_timed(lines: [Str], number: Int, time: Int) -> Bool {
+  1 <= number <= lines.size and time_on(lines[number - 1]) is some(written) and written == time
+}
+
+spec fn time_on(raw: Str) -> TimeOfDay? {
+  line = tidied(raw)
+  if line.is_empty() or line.starts_with("#") { return none }
+  (try cut_time(line)).0
+}
+
+spec fn is_read_or_listed(note: Note, problems: [Problem]) -> Bool {
+  note.event is not (:unreadable | :present(:unreadable))
+    or any problem in problems { problem.line == note.line }
 }
 
 // Text from a word processor may have a byte order mark, and spaces that don't break.
@@ -103,6 +148,26 @@ fn Heading.read_line(edit self, line: Str) -> List<Text> {
 
 // A line that can't be read still becomes a note, so that it shows on the timeline.
 fn read_notes(lines: [TimedLine], roll: Roll, edit problems: List<Problem>) -> List<Note> {
+  proved require every later in 0..lines.size {
+    every earlier in 0..later { lines[earlier].number < lines[later].number }
+  }
+
+  claim every later in 0..result.size {
+    every earlier in 0..later { result[earlier].line <= result[later].line }
+  }
+
+  claim every line in lines {
+    any note in result { note.line == line.number }
+  }
+
+  claim every note in result {
+    any line in lines {
+      note.line == line.number and note.at.floor_mod(clock.minutes_a_day) == line.time
+    }
+  }
+
+  claim every note in result { is_read_or_listed(note, problems) }
+
   var written = List<Note>()
   for line in lines {
     at = place_in_meeting(line.time, lines[0].time)

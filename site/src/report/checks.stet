@@ -46,6 +46,10 @@ pub fn all_checks(record: Record, questions: [Question]) -> List<Check> {
     if check.kind == :flagged_vote { points_at_an_unsound_vote(check, record) }
   }
 
+  claim every problem in record.problems {
+    any check in result { check.kind == :bad_line and check.line == problem.line }
+  }
+
   bad_lines =
     record.problems.map(problem => Check { kind: :bad_line, why: problem.why, line: problem.line })
   flagged_votes(record) + bad_lines + omissions(record) + doubts(record, questions)

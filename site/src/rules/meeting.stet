@@ -48,6 +48,7 @@ spec fn lists_every_aside(asides: Set<(Person, ItemNumber)>, notes: [Note]) -> B
 // Notes go in order of time. Those in the same minute stay in the order that they were written.
 pub fn Meeting.new(member_count: Size, written: [Note]) -> Meeting {
   claim result.member_count == member_count and is_permutation(result.notes, written)
+  claim keeps_ties(result.notes, written, (one, other) => one.at < other.at)
 
   notes = written.sorted_by(note => note.at)
   scenes = replay(notes, member_count)
