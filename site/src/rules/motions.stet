@@ -1,7 +1,7 @@
 // Nests amendments inside their motions, and matches each vote to the question that it decides.
 import ./clock { Span }
 import ./meeting { Meeting }
-import ./notes { ItemNumber, Person }
+import ./notes { Event, ItemNumber, Person }
 import ./runs { spans_where }
 
 // A motion or an amendment. `parent` is the position in the list of the question that it amends.
@@ -22,10 +22,17 @@ pub data Question {
 // in the same item. So a question waits for its item, if that's interrupted.
 pub fn questions(meeting: Meeting) -> List<Question> {
   claim every index in 0..result.size { is_nested(result, index) }
+  claim lists_what_was_moved(result, meeting, meeting.notes.size)
+  claim has_right_parents(result)
+  claim is_settled_rightly(result, meeting, meeting.notes.size)
+  claim is_seconded_rightly(result, meeting, meeting.notes.size)
 
   var found = List<Question>()
   for moment, note in meeting.notes {
     invariant every question in found { not (question.settled is some(at) and at >= moment) }
+    invariant lists_what_was_moved(found, meeting, moment)
+    invariant is_settled_rightly(found, meeting, moment)
+    invariant is_seconded_rightly(found, meeting, moment)
 
     if note.event is not (:moves(_) | :amends(_) | :seconds(_) | :vote(_) | :withdrawal) {
       continue
@@ -62,6 +69,81 @@ spec fn is_nested(all: [Question], index: Int) -> Bool {
   } else {
     true
   }
+}
+
+// The first `count` notes have one question for each motion or amendment, in order, and no others.
+spec fn lists_what_was_moved(all: [Question], meeting: Meeting, count: Int) -> Bool {
+  require 0 <= count <= meeting.notes.size
+
+  are_real = every question in all {
+    deed = if question.is_amendment { Event.amends(question.mover) } else { :moves(question.mover) }
+    question.moved < count
+      and meeting.notes[question.moved].event == deed
+      and question.item == meeting.scenes[question.moved].item
+  }
+
+  are_in_order = every later in 0..all.size {
+    every earlier in 0..later { all[earlier].moved < all[later].moved }
+  }
+
+  are_all_there = every moment in 0..count {
+    if meeting.notes[moment].event is :moves(_) | :amends(_) {
+      any question in all { question.moved == moment }
+    }
+  }
+
+  are_real and are_in_order and are_all_there
+}
+
+// An amendment is under the question that was before the meeting when it was moved, if there was
+// one. A motion is under nothing.
+spec fn has_right_parents(all: [Question]) -> Bool {
+  every inner in all {
+    every index in 0..all.size {
+      (inner.parent is some(parent) and parent == index)
+        == (inner.is_amendment and is_latest_open(all, index, inner.item, inner.moved))
+    }
+  }
+}
+
+// A vote or a withdrawal settles the question that's before the meeting, and nothing else does.
+spec fn is_settled_rightly(all: [Question], meeting: Meeting, count: Int) -> Bool {
+  require 0 <= count <= meeting.notes.size
+
+  every index, question in all {
+    not (question.settled is some(end) and end >= count) and every moment in 0..count {
+      is_deciding = meeting.notes[moment].event is :vote(_) | :withdrawal
+      (question.settled is some(at) and at == moment)
+        == (is_deciding and is_latest_open(all, index, meeting.scenes[moment].item, moment))
+    }
+  }
+}
+
+// A question has a seconder just if it was seconded while it was before the meeting, and that's
+// someone who did so.
+spec fn is_seconded_rightly(all: [Question], meeting: Meeting, count: Int) -> Bool {
+  require 0 <= count <= meeting.notes.size
+
+  every index, question in all {
+    (question.seconder is not none) == any moment in 0..count {
+      meeting.notes[moment].event is :seconds(person)
+        and (question.seconder is none or question.seconder == person)
+        and is_latest_open(all, index, meeting.scenes[moment].item, moment)
+    }
+  }
+}
+
+// Whether this was an item's latest open question, just before the note at `moment`.
+spec fn is_latest_open(all: [Question], index: Int, item: ItemNumber?, moment: Int) -> Bool {
+  0 <= index < all.size
+    and is_open(all[index], item, moment)
+    and every later in index + 1..all.size { not is_open(all[later], item, moment) }
+}
+
+spec fn is_open(question: Question, item: ItemNumber?, moment: Int) -> Bool {
+  question.item == item
+    and question.moved < moment
+    and not (question.settled is some(at) and at < moment)
 }
 
 // When a question was before the meeting, which leaves out recesses and other items.
