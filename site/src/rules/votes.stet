@@ -1,6 +1,6 @@
 // Checks each vote against the members who were entitled to take part in it.
 import ./meeting { Meeting }
-import ./notes { Poll }
+import ./notes { Poll, Tally }
 import ./plain
 import ./quorum { Quorum }
 
@@ -68,6 +68,18 @@ pub table Result | label: Str {
 }
 
 pub fn result_of(poll: Poll) -> Result {
+  claim result == match poll {
+    :uncounted(:carried) => Result.carried
+    :uncounted(:lost) => :lost
+    :counted(tally) => if lead(tally) > 0 {
+      :carried
+    } else if lead(tally) < 0 {
+      :lost
+    } else {
+      :tied
+    }
+  }
+
   decision = match poll {
     :uncounted(decision) => decision
     :counted(tally) if tally.ayes > tally.noes => :carried
@@ -76,4 +88,10 @@ pub fn result_of(poll: Poll) -> Result {
   }
 
   if decision == :carried { :carried } else { :lost }
+}
+
+// How far the ayes are ahead. A casting vote weighs half a ballot, so it decides only a tie.
+spec fn lead(tally: Tally) -> Int {
+  casting = if tally.casting == :carried { 1 } else if tally.casting == :lost { -1 } else { 0 }
+  2 * (tally.ayes - tally.noes) + casting
 }
