@@ -16,10 +16,30 @@ pub fn read_entry(text: Str) -> Entry {
 
 // The first `member_count` people are members. The rest, such as officers, may speak but not vote.
 pub type Roll { pub readonly people: List<Entry> = [], pub readonly member_count: Size = 0 }
+  claim @member_count <= @people.size
+  // The harm to rule out is one member who counts as two.
+  claim every later in 0..@people.size {
+    every earlier in 0..later {
+      simplified(@people[earlier].name) != simplified(@people[later].name)
+    }
+  }
 
 pub fn Roll.new() -> Roll { Roll {} }
 
 pub fn Roll.add(edit self, entry: Entry, is_member: Bool) {
+  spec members = (old @people)[..old @member_count]
+  spec others = (old @people)[old @member_count..]
+  claim fails
+    == (entry.name.is_empty() or any other in old @people { is_whole_name(other, entry.name) })
+  claim if fails { identical(self, old self) }
+  claim if succeeds and is_member {
+    @people == members + [entry] + others and @member_count == members.size + 1
+  }
+
+  claim if succeeds and not is_member {
+    @people == members + others + [entry] and @member_count == members.size
+  }
+
   if entry.name.is_empty() { fail unreadable("“({entry.role})” needs a name before it.") }
   if @people.any(other => simplified(other.name) == simplified(entry.name)) {
     fail unreadable("{entry.name} is listed twice, and is counted once.")
@@ -41,6 +61,16 @@ pub fn Roll.has_role(self, person: Person, typed: Str) -> Bool {
 // Finds someone by their whole name, or else by part of it or by their role. It never guesses
 // between two people, since a wrong guess would change who was entitled to vote.
 pub fn Roll.find(self, typed: Str) -> Person {
+  claim if succeeds { result < @people.size }
+  claim every person in 0..@people.size {
+    (succeeds and result == person) == @is_meant(person, typed)
+  }
+
+  // The harm to rule out is a member whom no line can name, and who so can never stand aside.
+  claim every person, entry in @people {
+    if typed == entry.name { succeeds and result == person }
+  }
+
   wanted = simplified(typed)
   if @people.find_where(entry => simplified(entry.name) == wanted) is some(person) { return person }
 
@@ -53,7 +83,26 @@ pub fn Roll.find(self, typed: Str) -> Person {
   }
 }
 
+// It's their whole name, or else it's nobody's, and they alone fit it.
+pub spec fn Roll.is_meant(self, person: Int, typed: Str) -> Bool {
+  if not (0 <= person < @people.size) { return false }
+  is_whole_name(@people[person], typed) or every other, entry in @people {
+    not is_whole_name(entry, typed) and fits(entry, name_words(typed)) == (other == person)
+  }
+}
+
+spec fn is_whole_name(entry: Entry, typed: Str) -> Bool {
+  simplified(entry.name) == simplified(typed)
+}
+
+spec fn fits(entry: Entry, words: [Text]) -> Bool {
+  is_part_of_name = every word in words { name_words(entry.name).has(word) }
+  words.size > 0 and (is_part_of_name or words == name_words(entry.role))
+}
+
 fn answers_to(entry: Entry, wanted: [Text]) -> Bool {
+  claim result == fits(entry, wanted)
+
   own = name_words(entry.name)
   not wanted.is_empty() and (wanted.all(word => own.has(word)) or wanted == name_words(entry.role))
 }

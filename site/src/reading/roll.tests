@@ -36,3 +36,49 @@ test "nobody is on the roll twice" {
   expect people.add(read_entry("ivy  shaw"), true) fails Unreadable { .. }
   expect people.member_count == 4
 }
+
+// A word as it's listed, and as it might be typed later. "Ann" and "Annie" mustn't be confused.
+table Word | listed: Str | typed: Str {
+  ann      | "Ann"       | "ANN"
+  annie    | "Annie"     | "annie"
+  initial  | "A."        | "A"
+  oneill   | "O’Neill"   | "o'neill"
+  zoe      | "Zoë"       | "ZOE\u{308}"
+}
+
+type Words = List<Word> where 1 <= it.size <= 2
+data Listed { name: Words, role: Word?, is_member: Bool }
+type Few = List<Listed> where it.size <= 4
+
+fn Listed.text(self) -> Text { @name.map(word => Text(word.listed)).join(" ") }
+
+// The proof of `find` takes a name's words as given, so this covers the cutting into words.
+test "a name with a title gives the one person that it fits, and is otherwise refused" (
+  listed: Few,
+  words: Words,
+) {
+  var people = Roll(), added = List<Listed>()
+  for person in listed {
+    if added.any(other => other.name == person.name) { continue }
+    people.add(Entry { name: person.text(), role: person.role?.listed else "" }, person.is_member)
+    added.push(person)
+  }
+
+  typed = each("Cllr ", "the  Dr. ") + words.map(word => Text(word.typed)).join(" ")
+  fitting = added.filter(person => {
+    words.all(word => person.name.has(word)) or (words.size == 1 and person.role == words[0])
+  })
+
+  if fitting is [only] {
+    found = people.find(typed)
+    expect people.name(found) == only.text() and people.is_member(found) == only.is_member
+  } else {
+    expect people.find(typed) fails Unreadable { .. }
+  }
+}
+
+test "a whole name is found even if it's part of another" {
+  var people = roll()
+  people.add(read_entry("Shaw"), true)
+  expect people.name(people.find("SHAW")) == "Shaw"
+}
