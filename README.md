@@ -65,6 +65,9 @@ Here the second vote is flagged, since only two members could take part.
   from the Members or Others line. Anything else makes the line unreadable: a later arrival or a
   departure needs a timed line of its own. Brackets after any other name, as after "all except" or
   on an Apologies line, aren't checked or acted on.
+- **A name ends with its brackets.** If it goes on after them, or never closes them, its timed line
+  is unreadable, as "all except Cole (unwell) Dale" is. On a Members or Others line it's taken as
+  one person, and listed to be checked.
 
 ## The rules that it keeps
 

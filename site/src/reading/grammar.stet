@@ -3,7 +3,7 @@
 import ../rules/notes { Event, ItemNumber, Listing, Person }
 import ./polls { read_poll }
 import ./roll { Roll, read_entry }
-import ./wording { simplified, split_list, unreadable }
+import ./wording { overruns_brackets, simplified, split_list, unreadable }
 
 pub fn read_events(head: Str, words: Str, roll: Roll) -> List<Event> {
   claim if succeeds { nobody_only_declares_and_leaves(result) }
@@ -92,7 +92,7 @@ fn read_present(words: Str, roll: Roll) -> Listing {
 
 // Brackets are never acted on, so here they mustn't say anything that could change who is counted.
 fn read_names_present(text: Str, roll: Roll) -> List<Person> {
-  people = read_names(text, roll)
+  people = find_people(text, roll)
   for index, name in split_list(text) {
     person = people[index]
     if name.has('(') and not roll.has_role(person, read_entry(name).role) {
@@ -106,6 +106,14 @@ fn read_names_present(text: Str, roll: Roll) -> List<Person> {
 }
 
 fn read_names(text: Str, roll: Roll) -> List<Person> {
+  if split_list(text).first_where(overruns_brackets) is some(name) {
+    fail unreadable("“{name}” can’t be read as one name. Is a comma or a bracket missing?")
+  }
+
+  find_people(text, roll)
+}
+
+fn find_people(text: Str, roll: Roll) -> List<Person> {
   claim if succeeds { not result.is_empty() }
 
   people = split_list(text).map(name => roll.find(name.cut('(').0.trim()))

@@ -58,3 +58,44 @@ test "what could be misread is refused" {
   )
   expect read(line) fails Unreadable { .. }
 }
+
+test "words after a name's brackets aren't dropped, and nor are those after an unclosed one" {
+  line = each(
+    "Ash (Chair) declares a pecuniary interest and leaves",
+    "Ash (Chair) does not stand aside",
+    "Ash (Chair) stands aside and Cole leaves",
+    "Ash (Chair stands aside and leaves",
+    "Present: all except Cole (unwell) Birch",
+    "Present: all except Cole (unwell, Birch",
+    "Apologies: Cole (unwell). Birch (away)",
+  )
+  expect read(line) fails Unreadable { .. }
+}
+
+test "a name may have several brackets, which may hold anything" {
+  brackets = each("(ill, Birch says)", "(ill) (again).", "(ill (flu) until 18:30)", "()")
+  expect read("Apologies: Cole {brackets}, Ash") == [:apologises(2), :apologises(0)]
+  expect read("Present: all except Ash and Cole {brackets}") == [:present(:all_except([0, 2]))]
+}
+
+table Word     | wording: Str {
+  birch        | "Birch"
+  joining      | "and"
+  comma        | ","
+  leaves       | "leaves"
+  stands_aside | "stands aside"
+  declares     | "declares an interest"
+  denial       | "does not"
+}
+
+type Words = List<Word> where it.size <= 5
+
+fn read_if_possible(line: Str) -> List<Event>? {
+  some(read(line)) catch _ { none }
+}
+
+test "brackets after a name make no difference to how the rest of its line is read" (words: Words) {
+  start = each("Ash", "Apologies: Ash", "Present: all except Ash")
+  rest = words.map(word => Text(word.wording)).join(" ")
+  expect read_if_possible("{start} (unwell) {rest}") == read_if_possible("{start} {rest}")
+}

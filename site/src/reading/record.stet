@@ -7,7 +7,7 @@ import ../rules/notes { Note }
 import ../rules/quorum { Quorum }
 import ./grammar { read_events, unreadable_event }
 import ./roll { Roll, read_entry }
-import ./wording { simplified, split_list }
+import ./wording { overruns_brackets, simplified, split_list }
 
 // A longer silence than this is more likely a mistyped time, or a missing "pm".
 const longest_likely_gap = 3 * 60
@@ -138,6 +138,9 @@ fn Heading.read_line(edit self, line: Str) -> List<Text> {
     "members" | "others" => {
       for name in split_list(value) {
         @roll.add(read_entry(name), simplified(label) == "members") catch e { faults.push(e.why) }
+        if overruns_brackets(name) {
+          faults.push("“{name}” is taken as one person. Is a comma or a bracket missing?")
+        }
       }
     }
     else => faults.push("This line is left out, as it doesn’t begin with a time such as 18:05.")

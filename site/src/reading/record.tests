@@ -53,3 +53,12 @@ test "a new quorum is the one that's read back" (text: Text, needed: Quorum) {
 
 expect with_quorum("Date: today\nQuorum: 3\n18:00 Close\n", 5)
   == "Date: today\nQuorum: 5\n18:00 Close\n"
+
+test "a member who's swallowed by another's brackets isn't lost in silence" {
+  entry = each("Ann Ash (Chair) Bo Birch", "Ann Ash (Chair, Bo Birch")
+  record = read_record("Members: Cy Cole (Parks, Trees), {entry}")
+  expect record.heading.roll.people.map(person => person.name) == ["Cy Cole", "Ann Ash"]
+  expect record.problems == [
+    Problem { line: 1, why: "“{entry}” is taken as one person. Is a comma or a bracket missing?" },
+  ]
+}

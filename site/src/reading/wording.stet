@@ -29,6 +29,23 @@ pub fn split_list(text: Str) -> List<Text> {
   parts.map(each_part => Text(each_part.trim())).filter(each_part => not each_part.is_empty())
 }
 
+// Whether a name goes on after its brackets, or never closes them. What follows an opening bracket
+// isn't acted on, so either could hide another name or a deed.
+pub fn overruns_brackets(name: Str) -> Bool {
+  rest = name.cut('(').1 else return false
+  var depth = 1
+  for letter in rest.chars {
+    match letter {
+      '(' => depth += 1
+      ')' if depth > 0 => depth -= 1
+      ' ' | '.' => {}
+      else => if depth == 0 { return true }
+    }
+  }
+
+  depth > 0
+}
+
 expect split_list("Ann,Bo (Parks, Trees and Paths), and Cy; Di ")
   == ["Ann", "Bo (Parks, Trees and Paths)", "Cy", "Di"]
 
