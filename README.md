@@ -125,6 +125,8 @@ places, in windows from 320 to 1440 wide.
   and so takes nobody out.
 - A speech runs until the next speech or piece of business, or until the speaker leaves, finishes or
   is taken out by a roll call. Moving a motion or an amendment is a speech.
+- An item's number can't end with a comma, a stop, a semicolon or a dash. So "Item 4, resumed" is
+  unreadable, and doesn't begin another item.
 - A vote decides the latest question that's still open in its item.
 - The browser keeps one meeting of your own, so download it before you start the next.
 

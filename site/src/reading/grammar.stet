@@ -5,6 +5,8 @@ import ./polls { read_poll }
 import ./roll { Roll, read_entry }
 import ./wording { overruns_brackets, simplified, split_list, unreadable }
 
+const punctuation = [",", ".", ";", "-", "–", "—"]
+
 pub fn read_events(head: Str, words: Str, roll: Roll) -> List<Event> {
   claim if succeeds { nobody_only_declares_and_leaves(result) }
   claim if succeeds { says_something(result) }
@@ -70,6 +72,8 @@ fn read_item(rest: Str) -> Event {
 }
 
 fn item_number(word: Str) -> ItemNumber? {
+  // "4," would be an item apart from 4, with its own minutes, and nobody standing aside.
+  if punctuation.any(mark => word.ends_with(mark)) { return none }
   if (try word.get(0)).is_digit() and not word.has(' ') { word } else { none }
 }
 

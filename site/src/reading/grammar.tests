@@ -99,3 +99,22 @@ test "brackets after a name make no difference to how the rest of its line is re
   rest = words.map(word => Text(word.wording)).join(" ")
   expect read_if_possible("{start} (unwell) {rest}") == read_if_possible("{start} {rest}")
 }
+
+test "punctuation after an item's number doesn't make it another item" {
+  line = each(
+    "Item 4, resumed",
+    "Item 4. Resumed",
+    "Item 4; ends",
+    "Item 4- resumed",
+    "Item 4– ends",
+    "Item 4— ends",
+    "Ash stands aside for item 4. and leaves",
+  )
+  expect read(line) fails Unreadable { .. }
+}
+
+test "an item's number may have punctuation of its own" {
+  number = each("4.1", "4(a)", "4-b", "4*")
+  expect read("Item {number} resumed") == [:calls_item(number)]
+  expect read("Ash stands aside for item {number}.") == [:stands_aside(0, number)]
+}
