@@ -11,6 +11,11 @@ pub fn read_events(head: Str, words: Str, roll: Roll) -> List<Event> {
   claim if succeeds { nobody_only_declares_and_leaves(result) }
   claim if succeeds { says_something(result) }
 
+  // A Vote line is read as its count, or not at all.
+  claim if succeeds and simplified(head) == "vote" {
+    read_poll(words) returns poll and result == [:vote(poll)]
+  }
+
   phrase = simplified(head)
   if procedure(phrase.trim_prefix("meeting ")) is some(event) { return [event] }
   if phrase.strip_prefix("item ") is some(rest) { return [read_item(rest)] }
@@ -118,12 +123,18 @@ fn read_names(text: Str, roll: Roll) -> List<Person> {
 }
 
 fn find_people(text: Str, roll: Roll) -> List<Person> {
-  claim if succeeds { not result.is_empty() }
+  spec names = split_list(text)
+  claim if succeeds { not result.is_empty() and result.size == names.size }
+  claim if succeeds {
+    every index, name in names { roll.is_meant(result[index], without_brackets(name)) }
+  }
 
-  people = split_list(text).map(name => roll.find(name.cut('(').0.trim()))
+  people = split_list(text).map(name => roll.find(without_brackets(name)))
   if people.is_empty() { fail unreadable("This line needs a name.") }
   people
 }
+
+fn without_brackets(name: Str) -> Str { name.cut('(').0.trim() }
 
 type Verb =
   | arrives
@@ -174,9 +185,53 @@ fn Predicate.done_by(self, people: [Person]) -> List<Event> {
   claim nobody_only_declares_and_leaves(result)
   claim says_something(result)
 
+  // Everyone named stands aside for every item named, if the line says so.
+  claim every person in people { @notes_any_aside(result, person) }
+  claim every event in result { @allows(event, people) }
+
   walks_out = @verbs.has(:leaves)
   verbs = @verbs.map(verb => if verb == :declares and walks_out { Verb.stands_aside } else { verb })
-  people.flat_map(person => verbs.flat_map(verb => verb.done_by(person, @items)))
+  prove verbs.has(:stands_aside) == @is_aside()
+
+  var events = List<Event>()
+  for person_index, person in people {
+    invariant every event in events { @allows(event, people) }
+    invariant every earlier in people[..person_index] { @notes_any_aside(events, earlier) }
+    invariant person_index == 0 or not events.is_empty()
+
+    for verb_index, verb in verbs {
+      invariant every event in events { @allows(event, people) }
+      invariant every earlier in people[..person_index] { @notes_any_aside(events, earlier) }
+      invariant if verbs[..verb_index].has(:stands_aside) { @notes_any_aside(events, person) }
+      invariant verb_index == 0 or not events.is_empty()
+
+      events.append(verb.done_by(person, @items))
+    }
+  }
+
+  events
+}
+
+spec fn Predicate.is_aside(self) -> Bool {
+  @verbs.has(:stands_aside) or (@verbs.has(:declares) and @verbs.has(:leaves))
+}
+
+spec fn Predicate.notes_any_aside(self, events: [Event], person: Person) -> Bool {
+  not @is_aside() or every item in @items { events.has(:stands_aside(person, item)) }
+}
+
+// Nobody comes, goes or has an interest unless the line names them and says so.
+spec fn Predicate.allows(self, event: Event, people: [Person]) -> Bool {
+  match event {
+    :arrives(person) => people.has(person) and @verbs.has(:arrives)
+    :leaves(person) => people.has(person) and @verbs.has(:leaves)
+    :stands_aside(person, item) => people.has(person) and @items.has(item) and @is_aside()
+    :declares(person, item) =>
+      people.has(person) and @items.has(item) and @verbs.has(:declares) and not @verbs.has(:leaves)
+    :speaks(person) | :finishes(person) | :moves(person) | :amends(person) | :seconds(person) =>
+      people.has(person)
+    else => false
+  }
 }
 
 fn read_predicate(text: Str) -> Predicate? {
