@@ -2,6 +2,7 @@
 import ../rules/clock { Span }
 import ../rules/meeting { Meeting }
 import ../rules/notes { ItemNumber }
+import ../rules/plain
 import ../rules/timing
 
 pub data Item {
@@ -25,8 +26,23 @@ pub fn Item.whole_span(self) -> Span {
 
 // An item keeps the first title that it's given.
 pub fn items(meeting: Meeting) -> List<Item> {
+  claim every item in result {
+    item.minutes == plain.item_minutes(meeting.notes, meeting.notes.size, item.number)
+  }
+
+  claim every note in meeting.notes {
+    if note.event is :calls_item(number) {
+      any item in result { item.number == number }
+    }
+  }
+
   var found = Map<ItemNumber, Item>()
   for moment, note in meeting.notes {
+    invariant every number, item in found { item.number == number }
+    invariant every earlier in meeting.notes[..moment] {
+      if earlier.event is :calls_item(number) { found.has(number) }
+    }
+
     :calls_item(number) = note.event else continue
     if edit found.get(number) is some(item) {
       if item.title.is_empty() { item.title = note.words }

@@ -113,6 +113,27 @@ pub spec fn minutes_after(notes: [Note], moment: Int) -> Int {
   if 0 <= moment < notes.size - 1 { notes[moment + 1].at - notes[moment].at } else { 0 }
 }
 
+pub spec fn is_heard_at(notes: [Note], moment: Int, item: ItemNumber) -> Bool {
+  item_at(notes, moment) == item and not is_recess_at(notes, moment)
+}
+
+// An item's attendance is taken whenever time passes in it, or business is done. If neither ever
+// happens, it's taken at the item's last moment.
+pub spec fn is_attendance_taken(notes: [Note], moment: Int, item: ItemNumber) -> Bool {
+  if not is_heard_at(notes, moment, item) { return false }
+  has_time_or_business(notes, moment) or every other in 0..notes.size {
+    if is_heard_at(notes, other, item) {
+      other <= moment and not has_time_or_business(notes, other)
+    }
+  }
+}
+
+spec fn has_time_or_business(notes: [Note], moment: Int) -> Bool {
+  if not (0 <= moment < notes.size) { return false }
+  minutes_after(notes, moment) > 0
+    or notes[moment].event is :vote(_) | :speaks(_) | :moves(_) | :amends(_)
+}
+
 // These two add up the first `count` moments.
 pub spec fn item_minutes(notes: [Note], count: Int, item: ItemNumber) -> Int {
   range_list(0, count).sum(moment => {
