@@ -1,0 +1,78 @@
+// Works through a drawn meeting by the rules in README.md. It uses none of the program's code.
+import ./drawn { Deed, Drawn, Line, Number, Who }
+
+// How things stood after a line, and until the next.
+pub data Row { line: Line, until: Int, item: Number?, is_recess: Bool, room: List<Who> }
+
+pub data Sheet { members: List<Who>, quorum: Int?, rows: List<Row> }
+
+pub fn work_through(meeting: Drawn) -> Sheet {
+  var rows = List<Row>(), item: Number? = none, is_recess = false
+  var room = List<Who>(), answered = List<Who>()
+  for index, line in meeting.lines {
+    match line.deed {
+      :calls(number) => (item, is_recess) = (number, false)
+      :ends(named) => if named is none or named == item { item = none }
+      :close => (item, is_recess) = (none, false)
+      :recess | :resume => is_recess = line.deed == :recess
+      :arrive(people) => room += people
+      :leave(people) => room.retain(who => not people.has(who))
+      :walks_out(gone, _) => room.retain(who => who != gone)
+      :present(people) => answered += people
+      :all_except(people) => answered += meeting.members.filter(who => {
+        is_excused = meeting.lines.any(other => excuses(other.deed, who))
+        not people.has(who) and (room.has(who) or not is_excused)
+      })
+      else => {}
+    }
+
+    next = meeting.lines.get(index + 1)
+    if not (next is some(more)
+        and more.at == line.at
+        and more.deed is :present(_) | :all_except(_)) {
+      if answered.any(who => meeting.members.has(who)) {
+        room.retain(who => not meeting.members.has(who))
+      }
+
+      room += replace(edit answered, [])
+    }
+
+    rows.push(Row { line, until: next?.at else line.at, item, is_recess, room })
+  }
+
+  Sheet { members: meeting.members, quorum: meeting.quorum, rows }
+}
+
+pub fn excuses(deed: Deed, who: Who) -> Bool { deed is :apologies(people) and people.has(who) }
+
+pub fn Sheet.stood_aside(self, who: Who, item: Number?) -> Bool {
+  item is not none and @rows.any(row => {
+    (:stands_aside(person, named) | :walks_out(person, named)) = row.line.deed else return false
+    person == who and (named == item or (named is none and row.item == item))
+  })
+}
+
+pub fn Sheet.eligible(self, row: Row) -> Int {
+  @members.count(who => row.room.has(who) and not @stood_aside(who, row.item))
+}
+
+pub fn Sheet.is_short(self, row: Row) -> Bool { @eligible(row) < (@quorum else 0) }
+
+// What's wrong with this row's vote, if it has one and anything is.
+pub fn Sheet.flag(self, row: Row) -> Text? {
+  ballots = match row.line.deed {
+    :counted(count) => count.ayes + count.noes + count.abstentions
+    :uncounted(_) => 0
+    else => return none
+  }
+
+  present = "{plural(@eligible(row), "eligible member")} present."
+  var reasons = List<Text>()
+  if ballots > @eligible(row) { reasons.push("{plural(ballots, "ballot")} from {present}") }
+  if @is_short(row) { reasons.push("Taken without a quorum, with {present}") }
+  if reasons.is_empty() { none } else { reasons.join(" ") }
+}
+
+pub fn plural(count: Int, noun: Str) -> Text {
+  if count == 1 { "1 {noun}" } else { "{count} {noun}s" }
+}
