@@ -64,7 +64,8 @@ Here the second vote is flagged, since only two members could take part.
 - **After a name that a Present line gives as present, brackets may hold only that person's role**
   from the Members or Others line. Anything else makes the line unreadable: a later arrival or a
   departure needs a timed line of its own. Brackets after any other name, as after "all except" or
-  on an Apologies line, aren't checked or acted on.
+  on an Apologies line, aren't checked or acted on. The exception is a speech that's only a name and
+  a colon, where they too may hold only the role.
 - **A name ends with its brackets.** If it goes on after them, or never closes them, its timed line
   is unreadable, as "all except Cole (unwell) Dale" is. On a Members or Others line it's taken as
   one person, and listed to be checked.

@@ -290,5 +290,15 @@ fn read_deeds(head: Str, words: Str, roll: Roll) -> List<Event> {
     fail unreadable("Leave out the colon, as in “{head} {words}”.")
   }
 
-  [:speaks(roll.find(head))]
+  [:speaks(read_speaker(head, roll))]
+}
+
+// Only a role may follow in brackets, or "Cole (stands aside): owns it" would pass for a speech.
+fn read_speaker(head: Str, roll: Roll) -> Person {
+  person = roll.find(without_brackets(head))
+  if head.has('(') and not roll.has_role(person, read_entry(head).role) {
+    fail unreadable("Only {roll.name(person)}’s role can go in brackets before a speech.")
+  }
+
+  person
 }

@@ -118,3 +118,14 @@ test "an item's number may have punctuation of its own" {
   expect read("Item {number} resumed") == [:calls_item(number)]
   expect read("Ash stands aside for item {number}.") == [:stands_aside(0, number)]
 }
+
+test "a speaker's name may have their role after it, but nothing that could be a deed" {
+  expect read("Dale (Clerk): the figures") == [:speaks(3)]
+  line = each(
+    "Cole (stands aside): owns it",
+    "Cole (from 18:30) arrives",
+    "Ash (Clerk): hello",
+    "Dale (Clerk) levaes: ill",
+  )
+  expect read(line) fails Unreadable { .. }
+}

@@ -36,6 +36,7 @@ pub type Deed =
   | withdrawn
   | counted(Count)
   | uncounted(is_carried: Bool)
+  | remark
   | nonsense
 
 // `at` is in minutes from midnight, and runs on into the next day.
@@ -121,7 +122,7 @@ fn Pen.deed(edit self) -> Deed {
     23 => :seconds(who)
     24 => :withdrawn
     25 => :uncounted(@one_in(2))
-    26 => :nonsense
+    26 => if @one_in(4) { :remark } else { :nonsense }
     else => :counted(Count {
       ayes: @dice.below(4),
       noes: @dice.below(3),
@@ -169,7 +170,8 @@ fn Pen.wording(edit self, deed: Deed) -> Text {
     :counted(count) => "Vote: {@count(count)}"
     :uncounted(true) => @either("Vote: agreed", "Vote: Carried.")
     :uncounted(false) => @either("Vote: lost", "vote:defeated")
-    :nonsense => Text(@pick(["Ash levaes", "Asch leaves", "Vote: 9 for, 1 agianst", "Note: Rain"]))
+    :remark => "Note: Ash leaves"
+    :nonsense => Text(@pick(["Ash levaes", "Asch leaves", "Vote: 9 for, 1 agianst"]))
   }
 }
 
