@@ -1,0 +1,87 @@
+// Compares the minutes' motions, amendments and results with a pile of papers for each item.
+import ../reading/record { read_record }
+import ../rules/motions
+import ./agenda
+import ./by_hand { Sheet, work_through }
+import ./drawn { Deed, Length, Number, Who, clock_text, draw }
+import ./minutes { minutes_text }
+import ./proposals { describe }
+
+test "each item's decisions are minuted as they were taken" (seed: u32, length: Length) {
+  meeting = draw(seed, length)
+  (record, sheet) = (read_record(meeting.text), work_through(meeting))
+  described = motions.questions(record.meeting).map(question => describe(record, question))
+  for item in agenda.items(record.meeting) {
+    // The item's label and paragraph come first, and flags from outside any item last.
+    blocks = minutes_text(record, [item], described)
+      .trim()
+      .split_text("\n\n")
+      .list()
+      .map(block => Text(block))
+    expect blocks[2..].filter(block => not block.contains("outside any item"))
+      == decisions(sheet, item.number)
+  }
+}
+
+data Paper {
+  heading: Text,
+  indent: Text = "",
+  seconder: Who? = none,
+  outcome: Text = "Not decided.",
+}
+
+fn decisions(sheet: Sheet, item: Number) -> List<Text> {
+  var papers = List<Paper>(), pile = List<Int>(), without_motion = List<Text>()
+  for row in sheet.rows.filter(row => row.item == item) {
+    match row.line.deed {
+      :moves(who) => papers.push(Paper { heading: "Motion by {who.full_name}" })
+      :amends(who) => {
+        indent = if pile.last() is some(top) { "{papers[top].indent}    " } else { "" }
+        papers.push(Paper { heading: "Amendment by {who.full_name}", indent })
+      }
+      :seconds(who) => if pile.last() is some(top) { papers[top].seconder = who }
+      else => {}
+    }
+
+    if row.line.deed is :moves(_) | :amends(_) { pile.push(papers.size - 1) }
+    said = outcome(row.line.deed) else continue
+    if pile.pop() is some(top) {
+      papers[top].outcome = if sheet.flag(row) is some(flag) {
+        "{said} Flagged. {flag}"
+      } else {
+        said
+      }
+    } else if row.line.deed != :withdrawn {
+      without_motion.push("Vote at {clock_text(row.line.at)}, with no motion. {said}")
+    }
+  }
+
+  papers.map(paper => paper.text()) + without_motion
+}
+
+fn Paper.text(self) -> Text {
+  seconded = if @seconder is some(who) { ", seconded by {who.full_name}" } else { "" }
+  "{@indent}{@heading}{seconded}\n{@indent}{@outcome}"
+}
+
+fn outcome(deed: Deed) -> Text? {
+  match deed {
+    :withdrawn => "Withdrawn."
+    :uncounted(true) => "Carried without a count."
+    :uncounted(false) => "Lost without a count."
+    :counted(count) => {
+      abstaining = if count.abstentions == 0 { "" } else { ", {count.abstentions} abstaining" }
+      "{verdict(count.ayes - count.noes, count.casting_for)}: {count.ayes} for, {count.noes} against{abstaining}."
+    }
+    else => none
+  }
+}
+
+fn verdict(majority: Int, casting_for: Bool?) -> Str {
+  match (majority, casting_for) {
+    (0, none) => "Tied"
+    (0, some(true)) => "Carried on the casting vote"
+    (0, some(false)) => "Lost on the casting vote"
+    else => if majority > 0 { "Carried" } else { "Lost" }
+  }
+}
