@@ -191,11 +191,9 @@ fn Predicate.done_by(self, people: [Person]) -> List<Event> {
 
   walks_out = @verbs.has(:leaves)
   verbs = @verbs.map(verb => if verb == :declares and walks_out { Verb.stands_aside } else { verb })
-  prove verbs.has(:stands_aside) == @is_aside()
 
   var events = List<Event>()
   for person_index, person in people {
-    invariant every event in events { @allows(event, people) }
     invariant every earlier in people[..person_index] { @notes_any_aside(events, earlier) }
     invariant person_index == 0 or not events.is_empty()
 

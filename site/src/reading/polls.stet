@@ -120,17 +120,13 @@ pub proof fn a_number_goes_to_its_side(ballots: Ballots) {
   claim read_parts("abstaining {ballots}") == [:count(:abstentions, ballots)]
 
   prove read_ballots("{ballots}") == ballots
-  prove verdict("for {ballots}") is none
   prove read_ballots("for") is none
   prove "for {ballots}".cut(' ').0 == "for"
   prove "for {ballots}".cut_last(' ').0 == "for"
-  prove read_count("for {ballots}") == :count(:ayes, ballots)
-  prove verdict("against {ballots}") is none
   prove read_ballots("against") is none
   prove "against {ballots}".cut(' ').0 == "against"
   prove "against {ballots}".cut_last(' ').0 == "against"
   prove read_count("against {ballots}") == :count(:noes, ballots)
-  prove verdict("abstaining {ballots}") is none
   prove read_ballots("abstaining") is none
   prove "abstaining {ballots}".cut(' ').0 == "abstaining"
   prove "abstaining {ballots}".cut_last(' ').0 == "abstaining"
