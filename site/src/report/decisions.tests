@@ -11,6 +11,7 @@ test "each item's decisions are minuted as they were taken" (seed: u32, length: 
   meeting = draw(seed, length)
   (record, sheet) = (read_record(meeting.text), work_through(meeting))
   described = motions.questions(record.meeting).map(question => describe(record, question))
+  expect described.all(proposal => proposal.is_carried == proposal.outcome.starts_with("Carried"))
   for item in agenda.items(record.meeting) {
     // The item's label and paragraph come first, and flags from outside any item last.
     blocks = minutes_text(record, [item], described)
