@@ -78,34 +78,48 @@ The proofs in this table are about the notes once they've been read. They're sta
 | The rule | What's proved |
 |-|-|
 | A member who stood aside for an item never counts toward its quorum | The number eligible is exactly the members who are present and haven't stood aside for the current item, and the quorum is checked against that. Someone who stands aside isn't eligible at any moment of the item, even before saying so or after it's resumed |
-| A vote with more ballots than eligible members present is always flagged | Every vote is judged. It's marked as having too many ballots exactly when it has, and is then in the list of things to check. It's marked as lacking a quorum exactly when it does |
-| An interrupted item totals only its own minutes, without recesses | An item's total is exactly the time for which it was the current item and the meeting wasn't in recess. No two items and the recesses add up to more than the meeting |
+| A vote with more ballots than eligible members present is always flagged | Every vote is judged. It's marked as having too many ballots exactly when it has, and as lacking a quorum exactly when it does. It's listed as a flagged vote, with its line, exactly when either is so |
+| An interrupted item totals only its own minutes, without recesses | Every item that's called is on the agenda. Its total is exactly the time for which it was the current item and the meeting wasn't in recess. No two items and the recesses add up to more than the meeting |
 | Straight after a roll call of members, those counted present are exactly those that it gives | After the last line of a roll call that gives a member, each member is present exactly when one of its lines gives them. Any other roll call takes nobody out, and none takes out anyone on the Others line |
 | A member who sent apologies is never counted present unless a line brings her in by name | Whenever she is counted, she has arrived or been listed by name, and hasn't left since. "All" gives every other member that it doesn't except, and gives her only while she's in the room |
+| A paragraph's lists are true to the notes | A member who stood aside is in no list, and every other member is in just one. That's Present throughout if they were there whenever the item's attendance was taken, and Present for part if only sometimes. If never, it's Apologies if they sent any, and otherwise Absent |
+| So are its number eligible and its quorum | The two figures are the fewest and the most who were eligible when attendance was taken. It says "met throughout" exactly when there's a quorum and they never fell short of it, and "not met" when they did |
+| Amendments are nested inside their motions | Each motion and amendment is listed once, with its mover and item. An amendment is under the latest question still open in its item, if there is one, and a motion is under none. A vote or a withdrawal settles just that question, and nothing else settles one. It has a seconder just if someone seconded it then. No motion is settled before an amendment that's under it |
+| A vote is carried by a majority | It's carried with more ayes than noes, and lost with fewer. A casting vote decides only a tie |
 
-It's also proved that an amendment is never put under a motion of another item, and that a motion is
-never settled before an amendment that's under it.
+The paragraph's proofs stop at its parts. Putting names to the lists, the times in it, its sentences
+on interests and flags, and joining it all up are only tested. So is the rule that it never says
+"did not stand aside" of a member who wasn't present throughout.
 
-The minutes never say "did not stand aside" of a member whom they don't list as present throughout
-the item. That's only tested, on generated meetings.
+### From text to notes
 
-Nor do they say it of a member who declared an interest in that item and left on the same line,
-**so long as the leaving is before the colon.** After the colon it takes nobody out of the room, so
-the minutes can still say "did not stand aside" or "remained in the room". The line is then queried
-only for "leaves", "left", "withdraws" or "withdrew": an innocent "left" is queried too, and other
-wording is missed. It's proved that no line is read as both a bare declaration and a departure by
-one person. That it's read as standing aside, what the minutes then say, and the query are only
-tested, on generated lines.
+| What's proved | Where that stops, and tests take over |
+|-|-|
+| Every line that begins with a time gives at least one note, and every note is at its line's time of day. A timed line that can't be read is in the list of things to check | Recognizing the time, and reading the lines that have none, such as Quorum and Members |
+| Notes are in order of time, and the lines of one minute stay in the order written | The order of the deeds within one line, and that the first timed line decides which day a time is on |
+| A Vote line is read whole or refused: every piece of it is in the result, and no ballot is dropped or added. The pieces "7 for", "3 against" and "1 abstaining", either way round, and "7-3-1" give each number to its side. Pieces that give the ayes, no side twice and nothing but numbers are accepted | Cutting the line into pieces and lowering their case, and the other forms, such as "in favour", "7-3", "agreed" and a casting vote |
+| A name gives the person whose whole name it is, or else the only one who has all its words in their name, or has it as their role. Any other is refused. Everyone can be found by their whole name, no two have the same one, and adding a person changes nobody else's membership | Cutting a list into names and a name into words, which sets aside capitals, titles and brackets |
+| A line of deeds has nobody arrive, leave, declare or stand aside unless it names them and says so. If it stands aside, or both declares and leaves, everyone named stands aside for every item named. No line is read as both a bare declaration and a departure by one person | Finding the names, deeds and items among the line's words, and that its other deeds all become notes |
+| A line that gives an interest is read as the same events, whatever its reason | Cutting the line at its colon |
 
-The reason given for an interest never changes who is counted. It's proved that such a line is read
-as the same events, whatever its reason. Cutting the line at its colon is only tested.
+A departure counts **only if it's before the colon.** After the colon it takes nobody out of the
+room, so the minutes can still say "did not stand aside" or "remained in the room". The line is then
+queried only for "leaves", "left", "withdraws" or "withdrew".
 
-**Only tested:** reading the text into notes, the order of notes within a minute, speaking times,
-which motion an amendment or a vote belongs to, whether a vote was carried, the other queries, the
-wording of the paragraphs and minutes, saving, and everything that's drawn. Attendance, item totals
-and flags are also compared with simple models on generated meetings, and page tests measure the
+### Only tested, or checked as it runs
+
+[drawn.tests](site/src/report/drawn.tests) generates meetings of two to six members and up to 60
+lines, with a quorum, roll calls, apologies, interests, many forms of time, name and vote, and lines
+that were added late. Models that share no code with the page say what each line means, which votes
+are flagged in the checks and the minutes, each paragraph and decision word for word, and how long
+each person spoke.
+
+The other queries, saving, and everything that's drawn are only tested too. Page tests measure the
 drawing against its own axis. They also measure the chamber's flags, lists and notes against their
 places, in windows from 320 to 1440 wide.
+
+The proofs are about calls that return. It isn't proved that the page never panics: an index or a
+sum that the compiler can't show to be safe is checked as it runs.
 
 ## What was decided where the brief is silent
 
@@ -124,6 +138,12 @@ places, in windows from 320 to 1440 wide.
   ends the roll call, even an Apologies line.
 - If "all except" leaves only members who sent apologies and aren't in the room, it gives no member,
   and so takes nobody out.
+- An item's attendance is taken whenever time passes in it, and at each vote, speech, motion or
+  amendment, but never in a recess. So leaving and returning within a minute, with no such business
+  between, isn't an absence. An item with no time and no business has it taken at its end. A vote
+  in a recess is still judged and flagged, but has no bearing on "throughout".
+- A title is ignored unless a name is typed just as it's listed, so "Mrs Cole" finds Cy Cole if
+  there's no other Cole.
 - A speech runs until the next speech or piece of business, or until the speaker leaves, finishes or
   is taken out by a roll call. Moving a motion or an amendment is a speech.
 - An item's number can't end with a comma, a stop, a semicolon or a dash. So "Item 4, resumed" is
