@@ -87,9 +87,9 @@ The proofs in this table are about the notes once they've been read. They're sta
 | Amendments are nested inside their motions | Each motion and amendment is listed once, with its mover and item. An amendment is under the latest question still open in its item, if there is one, and a motion is under none. A vote or a withdrawal settles just that question, and nothing else settles one. It has a seconder just if someone seconded it then. No motion is settled before an amendment that's under it |
 | A vote is carried by a majority | It's carried with more ayes than noes, and lost with fewer. A casting vote decides only a tie |
 
-The paragraph's proofs stop at its parts. Putting names to the lists, the times in it, its sentences
-on interests and flags, and joining it all up are only tested. So is the rule that it never says
-"did not stand aside" of a member who wasn't present throughout.
+The paragraph's proofs stop at its parts. Putting the lists and the figures into words, the times in
+it, its sentences on interests and flags, and joining it all up are only tested. So is the rule that
+it never says "did not stand aside" of a member who wasn't present throughout.
 
 ### From text to notes
 
@@ -97,10 +97,13 @@ on interests and flags, and joining it all up are only tested. So is the rule th
 |-|-|
 | Every line that begins with a time gives at least one note, and every note is at its line's time of day. A timed line that can't be read is in the list of things to check | Recognizing the time, and reading the lines that have none, such as Quorum and Members |
 | Notes are in order of time, and the lines of one minute stay in the order written | The order of the deeds within one line, and that the first timed line decides which day a time is on |
-| A Vote line is read whole or refused: every piece of it is in the result, and no ballot is dropped or added. The pieces "7 for", "3 against" and "1 abstaining", either way round, and "7-3-1" give each number to its side. Pieces that give the ayes, no side twice and nothing but numbers are accepted | Cutting the line into pieces and lowering their case, and the other forms, such as "in favour", "7-3", "agreed" and a casting vote |
+| A Vote line is read whole or refused: every piece of it is in the result. The pieces "7 for", "3 against" and "1 abstaining", either way round, and "7-3-1" give each number to its side. Totalling the pieces neither drops nor adds a ballot, and accepts any plain numbers that give the ayes and no side twice | Cutting the line into pieces and lowering their case, that a whole line is then accepted with nothing added, and the other forms, such as "in favour", "7-3", "agreed" and a casting vote |
 | A name gives the person whose whole name it is, or else the only one who has all its words in their name, or has it as their role. Any other is refused. Everyone can be found by their whole name, no two have the same one, and adding a person changes nobody else's membership | Cutting a list into names and a name into words, which sets aside capitals, titles and brackets |
 | A line of deeds has nobody arrive, leave, declare or stand aside unless it names them and says so. If it stands aside, or both declares and leaves, everyone named stands aside for every item named. No line is read as both a bare declaration and a departure by one person | Finding the names, deeds and items among the line's words, and that its other deeds all become notes |
 | A line that gives an interest is read as the same events, whatever its reason | Cutting the line at its colon |
+
+Each row is about one stage of reading. That the stages are joined up rightly, so that a line's notes
+are the ones that its words call for, is only tested.
 
 A departure counts **only if it's before the colon.** After the colon it takes nobody out of the
 room, so the minutes can still say "did not stand aside" or "remained in the room". The line is then
