@@ -1,5 +1,6 @@
 // Standing aside and an item's total both go by its number, so a slip in one mustn't go unnoticed.
-import ./helpers { listed_for }
+import ./agenda
+import ./helpers { listed_for, record_of }
 
 fn interrupted(line: Str) -> Text {
   [
@@ -18,4 +19,54 @@ test "resuming an item that was never called is queried" {
   number = each("01", "1)", "11")
   expect listed_for(interrupted("Item {number} resumed"))
     == ["5: Item {number} wasn’t called before, so is taken as a new item. Is its number right?"]
+}
+
+fn is_listed(line: Str) -> Bool {
+  listed_for(interrupted(line)).any(why => why.starts_with("5: "))
+}
+
+table Slip | wording: Str {
+  digit    | "0"
+  letter   | "a"
+  space    | " "
+  comma    | ","
+  stop     | "."
+  hyphen   | "-"
+  dash     | "—"
+  slash    | "/"
+  opening  | "("
+  closing  | ")"
+}
+
+type Slips = List<Slip> where it.size <= 3
+
+fn typed(slips: [Slip]) -> Text { slips.map(slip => Text(slip.wording)).join("") }
+
+test "however it's typed, a line that resumes or ends an item begins no other in silence" (
+  before: Slips,
+  between: Slips,
+  after: Slips,
+) {
+  word = each("resumed", "Resumes", "CONTINUED", "ends", "ended", "Adjourned", "deferred")
+  for line in [
+    "Item {typed(before)}1 {word}",
+    "Item 1{typed(between)} {word}",
+    "Item 1{typed(between)}{word}{typed(after)}",
+  ] {
+    numbers = agenda.items(record_of(interrupted(line)).meeting).map(item => item.number)
+    expect numbers == ["1", "2"] or is_listed(line)
+  }
+}
+
+test "a new item isn't queried, and nor is one that's rightly resumed" {
+  expect not is_listed(
+    each(
+      "Item 1 resumed",
+      "Item 1: continued",
+      "Item 3: Continued funding",
+      "Item 3: Works resumed",
+      "Item 27/0123/FUL",
+      "Item 3(iii)",
+    )
+  )
 }
