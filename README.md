@@ -149,8 +149,9 @@ sum that the compiler can't show to be safe is checked as it runs.
   there's no other Cole.
 - A speech runs until the next speech or piece of business, or until the speaker leaves, finishes or
   is taken out by a roll call. Moving a motion or an amendment is a speech.
-- An item's number can't end with a comma, a stop, a semicolon or a dash. So "Item 4, resumed" is
-  unreadable, and doesn't begin another item.
+- An item's number can't end with a comma, a stop, a semicolon or a dash, or have a word for resuming
+  or ending in it. So "Item 4, resumed" and "Item 4(resumed)" are unreadable, and don't begin another
+  item. Resuming an item that wasn't called before does begin one, and is queried.
 - A vote decides the latest question that's still open in its item.
 - The browser keeps one meeting of your own, so download it before you start the next.
 

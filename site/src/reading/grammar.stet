@@ -6,6 +6,8 @@ import ./roll { Roll, read_entry }
 import ./wording { overruns_brackets, simplified, split_list, unreadable }
 
 const punctuation = [",", ".", ";", "-", "–", "—"]
+const ways_to_resume = ["resumes", "resumed", "continued"]
+const ways_to_end = ["ends", "ended", "adjourned", "deferred"]
 
 pub fn read_events(head: Str, words: Str, roll: Roll) -> List<Event> {
   claim if succeeds { nobody_only_declares_and_leaves(result) }
@@ -68,17 +70,27 @@ table procedure(phrase: Str) -> Event? {
 fn read_item(rest: Str) -> Event {
   (first, after) = rest.cut(' ')
   number = item_number(first)
-  match if number is none { rest } else { after else "" } {
-    "ends" | "ended" | "adjourned" | "deferred" => :ends_item(number)
-    "" | "resumes" | "resumed" | "continued" if number is some(called) => :calls_item(called)
-    else =>
-      fail unreadable("Write an item as “Item 4: Its title”, “Item 4 resumed” or “Item 4 ends”.")
+  step = if number is none { rest } else { after else "" }
+  if ways_to_end.has(step) { return :ends_item(number) }
+  if number is some(called) and (step.is_empty() or ways_to_resume.has(step)) {
+    return :calls_item(called)
   }
+
+  fail unreadable("Write an item as “Item 4: Its title”, “Item 4 resumed” or “Item 4 ends”.")
+}
+
+// Whether a line that calls an item is worded as "Item 4 resumed" or "Item 4: resumed".
+pub fn says_resumed(line: Str) -> Bool {
+  (head, words) = line.cut(':')
+  ways_to_resume.any(way => simplified(head).ends_with(way) or simplified(words else "") == way)
 }
 
 fn item_number(word: Str) -> ItemNumber? {
-  // "4," would be an item apart from 4, with its own minutes, and nobody standing aside.
+  // "4," or "4(resumed)" would be an item apart from 4, with its own minutes, and nobody standing
+  // aside.
   if punctuation.any(mark => word.ends_with(mark)) { return none }
+  if ways_to_resume.any(way => word.contains(way)) { return none }
+  if ways_to_end.any(way => word.contains(way)) { return none }
   if (try word.get(0)).is_digit() and not word.has(' ') { word } else { none }
 }
 

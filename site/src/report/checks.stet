@@ -1,5 +1,6 @@
 // Everything that the clerk should look at before she signs off the minutes.
 import unicode
+import ../reading/grammar { says_resumed }
 import ../reading/record { Record }
 import ../rules/meeting { item_meant }
 import ../rules/motions { Question }
@@ -96,6 +97,7 @@ fn doubts(record: Record, questions: [Question]) -> List<Check> {
       buried_aside_doubt(record, moment),
       buried_departure_doubt(record, moment),
       timing_doubt(record, moment),
+      resumption_doubt(record, moment),
       question_doubt(record.meeting.notes[moment].event, moment, questions),
     ]
     for why in reasons.filter_map(reason => reason) + roll_call_doubts(record, moment) {
@@ -244,6 +246,15 @@ fn timing_doubt(record: Record, moment: Size) -> Text? {
       "There’s no recess to end. Was a “Recess” line missed?"
     else => none
   }
+}
+
+// A slip in the number would let in the members who stood aside for the item that was meant.
+fn resumption_doubt(record: Record, moment: Size) -> Text? {
+  notes = record.meeting.notes
+  :calls_item(number) = notes[moment].event else return none
+  was_called = notes[..moment].any(note => note.event == :calls_item(number))
+  if was_called or not says_resumed(record.wording_at(moment)) { return none }
+  "Item {number} wasn’t called before, so is taken as a new item. Is its number right?"
 }
 
 fn question_doubt(event: Event, moment: Size, questions: [Question]) -> Text? {

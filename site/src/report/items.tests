@@ -33,7 +33,7 @@ table Slip | wording: Str {
   stop     | "."
   hyphen   | "-"
   dash     | "—"
-  slash    | "/"
+  star     | "*"
   opening  | "("
   closing  | ")"
 }
