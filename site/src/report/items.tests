@@ -70,3 +70,15 @@ test "a new item isn't queried, and nor is one that's rightly resumed" {
     )
   )
 }
+
+const about_item_one =
+  "3: This is taken to be about item 1. If it isn’t, name the item before the colon."
+
+fn listed_with(line: Str) -> List<Text> {
+  listed_for("18:00 Present: all / 18:00 Item 1 / 18:01 {line} / 18:05 Item 2 / 18:10 Close")
+}
+
+test "an interest whose items come after the colon is queried" {
+  reason = each("for items 2 and 3", "for the next item")
+  expect listed_with("Cole stands aside: {reason}") == [about_item_one]
+}
