@@ -82,3 +82,14 @@ test "an interest whose items come after the colon is queried" {
   reason = each("for items 2 and 3", "for the next item")
   expect listed_with("Cole stands aside: {reason}") == [about_item_one]
 }
+
+test "an interest is queried just if its reason speaks of an item, and its line names none" (
+  before: Slips,
+  after: Slips,
+) {
+  deed = each("stands aside", "declares an interest")
+  (word, is_item) = each(("item", true), ("Items", true), ("ITEM", true), ("kiosk", false))
+  reason = "{typed(before)}{word}{typed(after)}"
+  expect listed_with("Cole {deed}: {reason}") == if is_item { [about_item_one] } else { [] }
+  expect listed_with("Cole {deed} in item 2: {reason}").is_empty()
+}
