@@ -129,7 +129,8 @@ sum that the compiler can't show to be safe is checked as it runs.
 - Standing aside covers the whole item. So noting it late can flag an earlier vote in that item.
   Declaring an interest without standing aside keeps the member's vote. Leaving in one of the item's
   recesses counts as leaving during it, and is queried. Only what's before a line's colon is acted
-  on, so "and leaves" has to go there.
+  on, so "and leaves" has to go there. So does the item: an interest that names none there is queried
+  if its reason has "item" in it.
 - Abstentions are ballots. A chair's casting vote isn't, and decides only a tie. A vote with no
   count, such as "agreed", is checked only for a quorum.
 - Times are whole minutes, and notes in the same minute count in the order written. A meeting can

@@ -162,7 +162,7 @@ fn interest_doubt(record: Record, moment: Size) -> Text? {
     return "Item {item} is never called."
   }
 
-  is_unclear = is_between_items(record, moment) or note.words.lower_ascii().contains("item ")
+  is_unclear = is_between_items(record, moment) or note.words.lower_ascii().contains("item")
   if named is not none or not is_unclear { return none }
   "This is taken to be about item {item}. If it isn’t, name the item before the colon."
 }
