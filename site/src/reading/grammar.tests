@@ -129,3 +129,8 @@ test "a speaker's name may have their role after it, but nothing that could be a
   )
   expect read(line) fails Unreadable { .. }
 }
+
+test "a colon too many doesn't turn a deed into a speech, or an item's end into its title" {
+  line = each("Cole: leaves: ill", "Cole: declares an interest: owns it", "Item 4: adjourned")
+  expect read(line) fails Unreadable { .. }
+}
