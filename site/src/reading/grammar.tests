@@ -134,3 +134,24 @@ test "a colon too many doesn't turn a deed into a speech, or an item's end into 
   line = each("Cole: leaves: ill", "Cole: declares an interest: owns it", "Item 4: adjourned")
   expect read(line) fails Unreadable { .. }
 }
+
+test "a stray colon after a line's subject is refused, or makes no difference" (words: Words) {
+  (subject, deeds) = each(
+    ("Cole", "arrives/Left the room./stands aside for item 2/declares an interest and leaves"),
+    ("Dale (Clerk)", "speaks/finishes/moves/amends/seconds"),
+    ("Ash and Cole", "leave/return/stand aside"),
+    ("Item 4b", "resumed/continued/ends/Ended./adjourned/DEFERRED"),
+    ("Item", "ends/adjourned"),
+    ("Meeting", "closed/resumes"),
+  )
+  reason = each("", ":", ": ") + words.map(word => ": {word.wording}").join("")
+  for deed in deeds.split('/') {
+    meant = read("{subject} {deed}{reason}")
+    expect (read_if_possible("{subject}: {deed}{reason}") else meant) == meant
+  }
+}
+
+test "a speech or a title may begin with a word that could be a deed" {
+  expect read("Cole: Leaves are blocking the drain: twice") == [:speaks(2)]
+  expect read("Item 4: Deferred payments") == [:calls_item("4")]
+}
