@@ -3,7 +3,7 @@
 import ../rules/notes { Event, ItemNumber, Listing, Person }
 import ./polls { read_poll }
 import ./roll { Roll, read_entry }
-import ./wording { overruns_brackets, simplified, split_list, unreadable }
+import ./wording { Unreadable, overruns_brackets, simplified, split_list, unreadable }
 
 const punctuation = [",", ".", ";", "-", "–", "—"]
 const ways_to_resume = ["resumes", "resumed", "continued"]
@@ -20,7 +20,7 @@ pub fn read_events(head: Str, words: Str, roll: Roll) -> List<Event> {
 
   phrase = simplified(head)
   if procedure(phrase.trim_prefix("meeting ")) is some(event) { return [event] }
-  if phrase.strip_prefix("item ") is some(rest) { return [read_item(rest)] }
+  if phrase.strip_prefix("item ") is some(rest) { return [read_item(rest, words)] }
 
   match phrase {
     "vote" => [:vote(read_poll(words))]
@@ -67,11 +67,15 @@ table procedure(phrase: Str) -> Event? {
 }
 
 // Reads what follows "Item", such as "4", "4 resumed" or "adjourned".
-fn read_item(rest: Str) -> Event {
+fn read_item(rest: Str, words: Str) -> Event {
   (first, after) = rest.cut(' ')
   number = item_number(first)
   step = if number is none { rest } else { after else "" }
   if ways_to_end.has(step) { return :ends_item(number) }
+  if step.is_empty() and ways_to_end.has(simplified(before_colon(words))) {
+    fail stray_colon("Item {rest}", words)
+  }
+
   if number is some(called) and (step.is_empty() or ways_to_resume.has(step)) {
     return :calls_item(called)
   }
@@ -82,7 +86,8 @@ fn read_item(rest: Str) -> Event {
 // Whether a line that calls an item is worded as "Item 4 resumed" or "Item 4: resumed".
 pub fn says_resumed(line: Str) -> Bool {
   (head, words) = line.cut(':')
-  ways_to_resume.any(way => simplified(head).ends_with(way) or simplified(words else "") == way)
+  title = simplified(before_colon(words else ""))
+  ways_to_resume.any(way => simplified(head).ends_with(way) or title == way)
 }
 
 fn item_number(word: Str) -> ItemNumber? {
@@ -296,11 +301,15 @@ fn read_deeds(head: Str, words: Str, roll: Roll) -> List<Event> {
     )
   }
 
-  if read_predicate(words) is not none {
-    fail unreadable("Leave out the colon, as in “{head} {words}”.")
-  }
-
+  if read_predicate(before_colon(words)) is not none { fail stray_colon(head, words) }
   [:speaks(read_speaker(head, roll))]
+}
+
+// Words that should have been in the head may have a colon and a reason of their own.
+fn before_colon(words: Str) -> Str { words.cut(':').0 }
+
+fn stray_colon(head: Str, words: Str) -> Unreadable {
+  unreadable("Leave out the colon, as in “{head} {words}”.")
 }
 
 // Only a role may follow in brackets, or "Cole (stands aside): owns it" would pass for a speech.
