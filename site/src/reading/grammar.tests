@@ -155,3 +155,7 @@ test "a speech or a title may begin with a word that could be a deed" {
   expect read("Cole: Leaves are blocking the drain: twice") == [:speaks(2)]
   expect read("Item 4: Deferred payments") == [:calls_item("4")]
 }
+
+test "a colon inside a role's brackets doesn't turn a departure into a speech" {
+  expect read("Dale (Clerk: acting) leaves") fails Unreadable { .. }
+}
