@@ -159,3 +159,18 @@ test "a speech or a title may begin with a word that could be a deed" {
 test "a colon inside a role's brackets doesn't turn a departure into a speech" {
   expect read("Dale (Clerk: acting) leaves") fails Unreadable { .. }
 }
+
+test "wherever a name may be, it's refused unless its brackets are closed" (words: Words) {
+  (start, end) = each(
+    ("", ": hello"),
+    ("", " leaves"),
+    ("Ash and ", " stand aside: own it"),
+    ("Present: Ash, ", ""),
+    ("Present: all except ", ""),
+    ("Apologies: ", "."),
+  )
+  expect read("{start}Dale (Clerk){end}") succeeds
+
+  inside = each("", ":") + words.map(word => " {word.wording}").join("")
+  expect read("{start}Dale (Clerk{inside}{end}") fails Unreadable { .. }
+}
