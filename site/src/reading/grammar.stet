@@ -121,7 +121,7 @@ fn read_names_present(text: Str, roll: Roll) -> List<Person> {
   people = find_people(text, roll)
   for index, name in split_list(text) {
     person = people[index]
-    if name.has('(') and not roll.has_role(person, read_entry(name).role) {
+    if not brackets_hold_only_role(name, person, roll) {
       fail unreadable(
         "Only {roll.name(person)}’s role can go in brackets here. Give a later arrival or a departure a timed line of its own."
       )
@@ -129,6 +129,11 @@ fn read_names_present(text: Str, roll: Roll) -> List<Person> {
   }
 
   people
+}
+
+fn brackets_hold_only_role(name: Str, person: Person, roll: Roll) -> Bool {
+  if not name.has('(') { return true }
+  not overruns_brackets(name) and roll.has_role(person, read_entry(name).role)
 }
 
 fn read_names(text: Str, roll: Roll) -> List<Person> {
@@ -315,7 +320,7 @@ fn stray_colon(head: Str, words: Str) -> Unreadable {
 // Only a role may follow in brackets, or "Cole (stands aside): owns it" would pass for a speech.
 fn read_speaker(head: Str, roll: Roll) -> Person {
   person = roll.find(without_brackets(head))
-  if head.has('(') and not roll.has_role(person, read_entry(head).role) {
+  if not brackets_hold_only_role(head, person, roll) {
     fail unreadable("Only {roll.name(person)}’s role can go in brackets before a speech.")
   }
 
