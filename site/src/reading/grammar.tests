@@ -174,3 +174,15 @@ test "wherever a name may be, it's refused unless its brackets are closed" (word
   inside = each("", ":") + words.map(word => " {word.wording}").join("")
   expect read("{start}Dale (Clerk{inside}{end}") fails Unreadable { .. }
 }
+
+fn read_among(names: [Text], line: Str) -> List<Event> {
+  var people = Roll()
+  for name in names { people.add(read_entry(name), true) }
+  (head, words) = line.cut(':')
+  read_events(head, (words else "").trim(), people)
+}
+
+test "a speech by someone called Close doesn't close the meeting" {
+  expect read_among(["Jo Close"], "Close: I object") fails Unreadable { .. }
+  expect read_among(["Jo Close", "Al Close"], "Close: I object") fails Unreadable { .. }
+}
