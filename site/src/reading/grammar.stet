@@ -18,6 +18,15 @@ pub fn read_events(head: Str, words: Str, roll: Roll) -> List<Event> {
     read_poll(words) returns poll and result == [:vote(poll)]
   }
 
+  // The harm to rule out is a speech that closes the meeting, because of who made it.
+  claim every person in 0..roll.people.size {
+    if succeeds and roll.is_meant(person, head) and not words.is_empty() {
+      every event in result {
+        event is not (:recess | :resume | :close | :withdrawal | :remark)
+      }
+    }
+  }
+
   phrase = simplified(head)
   if procedure(phrase.trim_prefix("meeting ")) is some(event) { return [event] }
   if phrase.strip_prefix("item ") is some(rest) { return [read_item(rest, words)] }

@@ -186,3 +186,17 @@ test "a speech by someone called Close doesn't close the meeting" {
   expect read_among(["Jo Close"], "Close: I object") fails Unreadable { .. }
   expect read_among(["Jo Close", "Al Close"], "Close: I object") fails Unreadable { .. }
 }
+
+test "whatever someone is called, there's a way to write both their speech and the meeting's step" {
+  (word, event) = each(
+    ("Close", Event.close),
+    ("Break", :recess),
+    ("Resume", :resume),
+    ("Withdrawn", :withdrawal),
+    ("Note", :remark),
+  )
+  names: List<Text> = ["Jo {word}"]
+  expect read_among(names, each("{word} speaks: hello", "Jo {word}: hello")) == [:speaks(0)]
+  expect read_among(names, each("{word}", "Meeting {word}: at last")) == [event]
+  expect read_among(["Ann Ash"], "{word}: at last") == [event]
+}
