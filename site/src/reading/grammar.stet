@@ -28,7 +28,11 @@ pub fn read_events(head: Str, words: Str, roll: Roll) -> List<Event> {
   }
 
   phrase = simplified(head)
-  if procedure(phrase.trim_prefix("meeting ")) is some(event) { return [event] }
+  if procedure(phrase.trim_prefix("meeting ")) is some(event) {
+    if words.is_empty() or not roll.could_mean_someone(head) { return [event] }
+    fail unreadable("“{head}” is also a name. Write “{head} speaks:” or “Meeting {phrase}:”.")
+  }
+
   if phrase.strip_prefix("item ") is some(rest) { return [read_item(rest, words)] }
 
   match phrase {

@@ -83,6 +83,15 @@ pub fn Roll.find(self, typed: Str) -> Person {
   }
 }
 
+pub fn Roll.could_mean_someone(self, typed: Str) -> Bool {
+  claim every person in 0..@people.size {
+    if @is_meant(person, typed) { result }
+  }
+
+  (whole, words) = (simplified(typed), name_words(typed))
+  @people.any(entry => simplified(entry.name) == whole or answers_to(entry, words))
+}
+
 // It's their whole name, or else it's nobody's, and they alone fit it.
 pub spec fn Roll.is_meant(self, person: Int, typed: Str) -> Bool {
   if not (0 <= person < @people.size) { return false }
