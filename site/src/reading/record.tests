@@ -62,3 +62,10 @@ test "a member who's swallowed by another's brackets isn't lost in silence" {
     Problem { line: 1, why: "“{entry}” is taken as one person. Is a comma or a bracket missing?" },
   ]
 }
+
+test "a member who is listed again with another apostrophe is counted once" {
+  record = read_record("Members: Pat O’Neill, Cy Cole\nMembers: Pat O'Neill")
+  expect record.meeting.member_count == 2
+  expect record.problems
+    == [Problem { line: 2, why: "Pat O'Neill is listed twice, and is counted once." }]
+}
