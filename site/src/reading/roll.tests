@@ -82,3 +82,49 @@ test "a whole name is found even if it's part of another" {
   people.add(read_entry("Shaw"), true)
   expect people.name(people.find("SHAW")) == "Shaw"
 }
+
+table Apostrophe | mark: Str {
+  straight       | "'"
+  closing        | "’"
+  opening        | "‘"
+  modifier       | "\u{2bc}"
+}
+
+table Hyphen | mark: Str {
+  plain      | "-"
+  typeset    | "\u{2010}"
+  unbroken   | "\u{2011}"
+  dash       | "–"
+}
+
+table Unseen  | mark: Str {
+  nothing     | ""
+  soft_hyphen | "\u{ad}"
+  zero_width  | "\u{200b}"
+  direction   | "\u{200e}"
+}
+
+table Initials | mark: Str {
+  bare         | "P J "
+  stopped      | "P. J. "
+  close_up     | "P.J."
+}
+
+data Spelling { initials: Initials, apostrophe: Apostrophe, hyphen: Hyphen, unseen: Unseen }
+
+fn Spelling.of(self, family: Str) -> Text {
+  "{@initials.mark}O{@apostrophe.mark}Ne{@unseen.mark}ill{@hyphen.mark}{family}{@unseen.mark}"
+}
+
+// The claim on Roll compares names as the code does, so this says what one name is.
+test "however a name is typeset it's one person, and with another letter it's another" (
+  listed: Spelling,
+  again: Spelling,
+) {
+  var people = Roll()
+  people.add(read_entry(listed.of("Rene")), true)
+  expect people.add(read_entry(again.of("Rene")), each(true, false)) fails Unreadable { .. }
+
+  people.add(read_entry(again.of("René")), true)
+  expect people.find(again.of("Rene")) == 0 and people.find("Cllr {listed.of("René")}") == 1
+}
