@@ -1,4 +1,5 @@
 // The people that the notes may name.
+import unicode
 import ../rules/notes { Person }
 import ./wording { simplified, unreadable }
 
@@ -20,7 +21,7 @@ pub type Roll { pub readonly people: List<Entry> = [], pub readonly member_count
   // The harm to rule out is one member who counts as two.
   claim every later in 0..@people.size {
     every earlier in 0..later {
-      simplified(@people[earlier].name) != simplified(@people[later].name)
+      spelling(@people[earlier].name) != spelling(@people[later].name)
     }
   }
 
@@ -41,7 +42,7 @@ pub fn Roll.add(edit self, entry: Entry, is_member: Bool) {
   }
 
   if entry.name.is_empty() { fail unreadable("“({entry.role})” needs a name before it.") }
-  if @people.any(other => simplified(other.name) == simplified(entry.name)) {
+  if @people.any(other => spelling(other.name) == spelling(entry.name)) {
     fail unreadable("{entry.name} is listed twice, and is counted once.")
   }
 
@@ -71,8 +72,8 @@ pub fn Roll.find(self, typed: Str) -> Person {
     if typed == entry.name { succeeds and result == person }
   }
 
-  wanted = simplified(typed)
-  if @people.find_where(entry => simplified(entry.name) == wanted) is some(person) { return person }
+  wanted = spelling(typed)
+  if @people.find_where(entry => spelling(entry.name) == wanted) is some(person) { return person }
 
   wanted_words = name_words(typed)
   everyone = List.filled_by(@people.size, person => Person(person))
@@ -88,8 +89,8 @@ pub fn Roll.could_mean_someone(self, typed: Str) -> Bool {
     if @is_meant(person, typed) { result }
   }
 
-  (whole, words) = (simplified(typed), name_words(typed))
-  @people.any(entry => simplified(entry.name) == whole or answers_to(entry, words))
+  (whole, words) = (spelling(typed), name_words(typed))
+  @people.any(entry => spelling(entry.name) == whole or answers_to(entry, words))
 }
 
 // It's their whole name, or else it's nobody's, and they alone fit it.
@@ -100,9 +101,7 @@ pub spec fn Roll.is_meant(self, person: Int, typed: Str) -> Bool {
   }
 }
 
-spec fn is_whole_name(entry: Entry, typed: Str) -> Bool {
-  simplified(entry.name) == simplified(typed)
-}
+spec fn is_whole_name(entry: Entry, typed: Str) -> Bool { spelling(entry.name) == spelling(typed) }
 
 spec fn fits(entry: Entry, words: [Text]) -> Bool {
   is_part_of_name = every word in words { name_words(entry.name).has(word) }
@@ -117,9 +116,24 @@ fn answers_to(entry: Entry, wanted: [Text]) -> Bool {
 }
 
 fn name_words(name: Str) -> List<Text> {
-  words =
-    simplified(name.replace(".", " ").replace("’", "'")).words().list().map(word => Text(word))
+  words = spelling(name).words().list().map(word => Text(word))
   words.filter(word => not titles.has(word))
+}
+
+// A name without its capitals and stops, or the marks in which a word processor differs from a
+// keyboard.
+fn spelling(name: Str) -> Text {
+  var letters = ""
+  for letter in name.chars {
+    match letter {
+      '.' => letters.push(' ')
+      '’' | '‘' | '\u{2bc}' => letters.push('\'')
+      '\u{2010}' | '\u{2011}' | '–' => letters.push('-')
+      else => if not unicode.is_default_ignorable(letter) { letters.push_char(letter) }
+    }
+  }
+
+  simplified(letters)
 }
 
 // The first letters of someone's first and last names.
