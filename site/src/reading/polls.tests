@@ -102,3 +102,12 @@ test "however a count is punctuated, it's refused or has every ballot that was w
     }
   }
 }
+
+test "a vote with a ballot against it isn't unanimous" {
+  expect read_poll("3 for, 1 against, unanimous") fails Unreadable {
+    why: "The count doesn’t agree with “unanimous”.",
+  }
+
+  expect read_poll("3 for, 1 abstaining, unanimous")
+    == :counted(Tally { ayes: 3, noes: 0, abstentions: 1 })
+}
