@@ -13,6 +13,13 @@ pub fn read_poll(text: Str) -> Poll {
     every piece in split_list(simplified(text)) { has_piece(result, piece) }
   }
 
+  // The harm to rule out is a count in the minutes that the clerk's own word contradicts.
+  claim if succeeds and result is :counted(tally) and tally.noes > 0 {
+    every piece in split_list(simplified(text)) {
+      piece is not ("unanimous" | "carried unanimously")
+    }
+  }
+
   pieces = split_list(simplified(text))
   var parts = List<Part>()
   for at, piece in pieces {
