@@ -97,7 +97,7 @@ it never says "did not stand aside" of a member who wasn't present throughout.
 |-|-|
 | Every line that begins with a time gives at least one note, and every note is at its line's time of day. A timed line that can't be read is in the list of things to check | Recognizing the time, and reading the lines that have none, such as Quorum and Members |
 | Notes are in order of time, and the lines of one minute stay in the order written | The order of the deeds within one line, and that the first timed line decides which day a time is on |
-| A Vote line is read whole or refused: every piece of it is in the result. The pieces "7 for", "3 against" and "1 abstaining", either way round, and "7-3-1" give each number to its side. Totalling the pieces neither drops nor adds a ballot, and accepts any plain numbers that give the ayes and no side twice | Cutting the line into pieces and lowering their case, that a whole line is then accepted with nothing added, and the other forms, such as "in favour", "7-3", "agreed" and a casting vote |
+| A Vote line is read whole or refused: every piece of it is in the result, and one that's "unanimous" has no ballot against. The pieces "7 for", "3 against" and "1 abstaining", either way round, and "7-3-1" give each number to its side. Totalling the pieces neither drops nor adds a ballot, and accepts any plain numbers that give the ayes and no side twice | Cutting the line into pieces and lowering their case, that a whole line is then accepted with nothing added, and the other forms, such as "in favour", "7-3", "agreed" and a casting vote |
 | A name gives the person whose whole name it is, or else the only one who has all its words in their name, or has it as their role. Any other is refused. Everyone can be found by their whole name, no two have the same one, and adding a person changes nobody else's membership | Cutting a list into names and a name into words, which sets aside capitals, stops, titles, brackets and the kind of apostrophe or hyphen |
 | A line of deeds has nobody arrive, leave, declare or stand aside unless it names them and says so. If it stands aside, or both declares and leaves, everyone named stands aside for every item named. No line is read as both a bare declaration and a departure by one person | Finding the names, deeds and items among the line's words, and that its other deeds all become notes |
 | A line that's someone's name and then words never closes the meeting, begins or ends a recess, withdraws a motion or is taken for a remark | A name that ends with a deed, so that "Jo Left: hello" has Jo leave. Nothing catches that |
@@ -133,7 +133,7 @@ sum that the compiler can't show to be safe is checked as it runs.
   on, so "and leaves" has to go there. So does the item: an interest that names none there is queried
   if its reason has "item" in it.
 - Abstentions are ballots. A chair's casting vote isn't, and decides only a tie. A vote with no
-  count, such as "agreed", is checked only for a quorum.
+  count, such as "agreed", is checked only for a quorum. A "unanimous" vote may have abstentions.
 - Times are whole minutes, and notes in the same minute count in the order written. A meeting can
   pass midnight, and can run for up to 20 hours from its first line. A line that's out of order is
   put in its place, and queried.

@@ -4,7 +4,7 @@ import ../rules/votes
 import ./wording { Unreadable, simplified, split_list, unreadable }
 
 type Side = ayes | noes | abstentions
-type Part = count(Side, Ballots) | casting(Decision) | declared(Decision)
+type Part = count(Side, Ballots) | casting(Decision) | declared(Decision) | unopposed
 
 // Reads "7 for, 3 against, 1 abstaining", "7-3-1" or "carried".
 pub fn read_poll(text: Str) -> Poll {
@@ -58,6 +58,7 @@ fn poll_of(parts: [Part]) -> Poll {
         :count(side, ballots) => counts.get(side) == ballots
         :casting(decision) => casting == decision
         :declared(decision) => declared == decision
+        :unopposed => true
       }
     }
 
@@ -70,6 +71,7 @@ fn poll_of(parts: [Part]) -> Poll {
       :count(side, ballots) if not counts.has(side) => counts[side] = ballots
       :casting(decision) if casting is none => casting = decision
       :declared(decision) if declared is none => declared = decision
+      :unopposed => {}
       else => fail unreadable("This vote gives the same thing twice.")
     }
   }
@@ -87,6 +89,10 @@ fn poll_of(parts: [Part]) -> Poll {
     fail unreadable("The count doesn’t agree with “{decision.name}”.")
   }
 
+  if parts.has(:unopposed) and (counts.get(:noes) else 0) > 0 {
+    fail unreadable("The count doesn’t agree with “unanimous”.")
+  }
+
   poll
 }
 
@@ -102,6 +108,7 @@ spec fn has_part(poll: Poll, part: Part) -> Bool {
     :casting(decision) => poll is :counted(tally) and tally.casting == decision
     :declared(:carried) => votes.result_of(poll) == :carried
     :declared(:lost) => votes.result_of(poll) == :lost
+    :unopposed => not (poll is :counted(tally) and tally.noes > 0)
   }
 }
 
@@ -163,7 +170,7 @@ fn how_to_write() -> Unreadable {
 }
 
 fn read_parts(piece: Str) -> List<Part>? {
-  if verdict(piece) is some(part) { return [part] }
+  if verdict(piece) is some(parts) { return parts }
   if read_count(piece) is some(part) { return [part] }
 
   match read_numbers(piece) {
@@ -202,10 +209,11 @@ table side_named(words: Str) -> Side? {
   else                                         => none
 }
 
-table verdict(words: Str) -> Part? {
-  "carried" or "agreed" or "passed" or "unanimous" or "carried unanimously" => :declared(:carried)
-  "lost" or "defeated"   => :declared(:lost)
-  "casting vote for"     => :casting(:carried)
-  "casting vote against" => :casting(:lost)
-  else                   => none
+table verdict(words: Str) -> List<Part>? {
+  "carried" or "agreed" or "passed"    => [:declared(:carried)]
+  "unanimous" or "carried unanimously" => [:declared(:carried), :unopposed]
+  "lost" or "defeated"                 => [:declared(:lost)]
+  "casting vote for"                   => [:casting(:carried)]
+  "casting vote against"               => [:casting(:lost)]
+  else                                 => none
 }
