@@ -162,3 +162,15 @@ test "an invented meeting that was changed can be put back" {
   tab.click("Undo changes")
   expect tab.is_visible("12 members, 9 items, 129 timed notes")
 }
+
+test "a soft return from a word processor ends a line" {
+  tab = open_with_notes(pond.replace("ducks\n", "ducks\u{2028}"))
+  expect checks_listed(tab) == ["3 ballots from 2 eligible members present."]
+}
+
+test "setting the quorum doesn't erase what follows a soft return" {
+  tab = open_with_notes("Quorum: 2\u{2028}Members: Ash\u{2028}18:00 Close")
+  tab.type("Quorum", "1")
+  tab.press("enter")
+  expect tab.value(notes_field) == "Quorum: 1\nMembers: Ash\n18:00 Close"
+}
