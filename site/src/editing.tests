@@ -1,3 +1,4 @@
+import json
 import test_tabs { css, open_tab, role, wait }
 import ./app
 import ./page_helpers {
@@ -173,4 +174,23 @@ test "setting the quorum doesn't erase what follows a soft return" {
   tab.type("Quorum", "1")
   tab.press("enter")
   expect tab.value(notes_field) == "Quorum: 1\nMembers: Ash\n18:00 Close"
+}
+
+test "every line break in Unicode ends a line, in notes that are pasted, opened or already saved" {
+  breaks = ["\n", "\r\n", "\r", "\u{b}", "\u{c}", "\u{85}", "\u{2028}", "\u{2029}"]
+  lines = pond.lines()
+  var text = Text(lines[0])
+  for index, line in lines[1..] { text.add("{breaks[index]}{line}") }
+
+  way = each("pasted", "opened", "saved")
+  tab = open_with_notes(if way == "pasted" { text } else { "" })
+  if way == "opened" {
+    tab.add_file("pond.txt", "text/plain", text.bytes)
+    tab.drop_files(css(".editor"), ["pond.txt"])
+  } else if way == "saved" {
+    tab.store(:local, "notes", "\{\"texts\": \{\"own\": {json.encode(text)}\}\}")
+  }
+
+  expect tab.value(notes_field) == pond
+  expect checks_listed(tab) == ["3 ballots from 2 eligible members present."]
 }
