@@ -23,6 +23,7 @@ It opens on an invented six-hour council. **Paste your notes** starts a meeting 
 - **Minutes.** Every item's paragraph and decisions, to copy, download or print.
 
 The notes have to use the page's phrases. A line that it can't read is listed, and never guessed at.
+A word processor's soft return or page break ends a line, as Enter does.
 
     Quorum: 2
     Members: Ann Ash (Chair), Bo Birch, Cy Cole
@@ -95,7 +96,7 @@ it never says "did not stand aside" of a member who wasn't present throughout.
 
 | What's proved | Where that stops, and tests take over |
 |-|-|
-| Every line that begins with a time gives at least one note, and every note is at its line's time of day. A timed line that can't be read is in the list of things to check | Recognizing the time, and reading the lines that have none, such as Quorum and Members |
+| Every line that begins with a time gives at least one note, and every note is at its line's time of day. A timed line that can't be read is in the list of things to check | Turning soft returns into line ends, recognizing the time, and reading the lines that have none, such as Quorum and Members |
 | Notes are in order of time, and the lines of one minute stay in the order written | The order of the deeds within one line, and that the first timed line decides which day a time is on |
 | A Vote line is read whole or refused: every piece of it is in the result, and one that's "unanimous" has no ballot against. The pieces "7 for", "3 against" and "1 abstaining", either way round, and "7-3-1" give each number to its side. Totalling the pieces neither drops nor adds a ballot, and accepts any plain numbers that give the ayes and no side twice | Cutting the line into pieces and lowering their case, that a whole line is then accepted with nothing added, and the other forms, such as "in favour", "7-3", "agreed" and a casting vote |
 | A name gives the person whose whole name it is, or else the only one who has all its words in their name, or has it as their role. Any other is refused. Everyone can be found by their whole name, no two have the same one, and adding a person changes nobody else's membership | Cutting a list into names and a name into words, which sets aside capitals, stops, titles, brackets and the kind of apostrophe or hyphen |

@@ -12,6 +12,9 @@ import ./wording { overruns_brackets, simplified, split_list }
 // A longer silence than this is more likely a mistyped time, or a missing "pm".
 const longest_likely_gap = 3 * 60
 
+// A word processor writes some of these for a soft return or a new page.
+const other_line_breaks = ["\r\n", "\r", "\u{b}", "\u{c}", "\u{85}", "\u{2028}", "\u{2029}"]
+
 // Lines count from 1.
 pub data Problem { line: Size, why: Text }
 
@@ -202,6 +205,13 @@ fn doubt_about(at: Minute, previous: Minute) -> Text? {
 
   if at - previous <= longest_likely_gap { return none }
   "{time_text(at)} comes {clock.duration_text(at - previous)} after the line above. Is it right?"
+}
+
+// The reader and the notes' field end a line only at a line feed.
+pub fn with_line_feeds(text: Str) -> Text {
+  var plain = Text(text)
+  for line_break in other_line_breaks { plain = plain.replace(line_break, "\n") }
+  plain
 }
 
 // The quorum is kept in the notes and nowhere else, so to change it is to rewrite its line.

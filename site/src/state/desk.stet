@@ -3,7 +3,7 @@
 import json { Json }
 import storage
 import ../examples/examples
-import ../reading/record { with_quorum }
+import ../reading/record { with_line_feeds, with_quorum }
 import ../rules/quorum { Quorum }
 
 pub table Source | label: Str                         | original: Str {
@@ -26,7 +26,7 @@ live choice = storage.slot<Source?>("source", none, area: :tab, shows_notice: fa
 
 pub live has_own_notes = not text_of(:own).is_blank()
 pub live source: Source = @choice.value else if @has_own_notes { :own } else { :council }
-pub live text = text_of(@source)
+pub live text = with_line_feeds(text_of(@source))
 
 fn text_of(wanted: Source) -> Text { @store.value.texts.get(wanted.name) else wanted.original }
 

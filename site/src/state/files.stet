@@ -23,7 +23,7 @@ pub action open_file(file: File) {
   }
 
   navigation.open_meeting(:own)
-  desk.write(text.replace("\r\n", "\n").replace("\r", "\n"))
+  desk.write(text)
 }
 
 pub action restore_example() {
