@@ -178,3 +178,9 @@ test "whatever happens, what's said of a member who only declared agrees with th
     expect paragraph.contains("Ed Elm declared an interest and did not stand aside.")
   }
 }
+
+test "an officer who spoke and then stood aside isn't said to have been out of the room" {
+  lines = "18:00 Present: all / 18:00 Item 1 / 18:00 Elm: The report. / 18:05 Elm declares an interest and leaves: owns it / 18:10 Close"
+  expect paragraphs_of(lines)[0]
+    .contains("Ed Elm stood aside (owns it) and was not counted toward the quorum.")
+}
