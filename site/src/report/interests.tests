@@ -184,3 +184,16 @@ test "an officer who spoke and then stood aside isn't said to have been out of t
   expect paragraphs_of(lines)[0]
     .contains("Ed Elm stood aside (owns it) and was not counted toward the quorum.")
 }
+
+test "no paragraph depends on whether an officer's comings and goings were noted" (
+  steps: List<(Happening, Bool)>,
+) {
+  deed = each("declares an interest", "stands aside", "declares an interest and leaves")
+  var lines = "18:00 Present: all / 18:00 Elm {deed} for items 1 and 2", now = 18 * 60
+  for (happening, is_a_minute_later) in steps {
+    if is_a_minute_later { now += 1 }
+    lines.add(" / {time_text(now)} {happening.wording}")
+  }
+
+  expect paragraphs_of(lines) == paragraphs_of(lines.replace("Cole and Elm", "Cole"))
+}

@@ -80,7 +80,8 @@ fn interest(sheet: Sheet, item: Number, who: Who, rows: [Row]) -> Text? {
   }
 
   if sheet.stood_aside(who, item) {
-    return "{who.full_name} stood aside, {whereabouts}, and was not counted toward the quorum."
+    place = if sheet.members.has(who) { ", {whereabouts}," } else { "" }
+    return "{who.full_name} stood aside{place} and was not counted toward the quorum."
   }
 
   has_declared = sheet.rows.any(row => {
