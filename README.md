@@ -61,7 +61,7 @@ Here the second vote is flagged, since only two members could take part.
   throughout.** Of any other member who only declared, they say "was out of the room", or "was in
   the room" with the times. Such a member still hasn't stood aside, so stays in the paragraph's
   lists, and counts whenever they're in the room. Someone on the Others line who only declared "did
-  not stand aside", wherever they were.
+  not stand aside", wherever they were. If they stood aside, the minutes don't say where they were.
 - **After a name that a Present line gives as present, brackets may hold only that person's role**
   from the Members or Others line. Anything else makes the line unreadable: a later arrival or a
   departure needs a timed line of its own. Brackets after any other name, as after "all except" or

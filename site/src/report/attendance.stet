@@ -172,11 +172,12 @@ fn interest_sentences(record: Record, item: Item, moments: [Size]) -> List<Text>
     attended = presence(record.meeting, person, moments)
 
     // The clerk doesn't note the comings and goings of those who aren't members.
-    was_away = record.heading.roll.is_member(person) and attended != :throughout
+    is_member = record.heading.roll.is_member(person)
     sentences.push(
       if record.meeting.has_stood_aside(person, item.number) {
-        "{entry.name} stood aside{reason}, {attended.whereabouts()}, and was not counted toward the quorum."
-      } else if was_away {
+        place = if is_member { ", {attended.whereabouts()}," } else { "" }
+        "{entry.name} stood aside{reason}{place} and was not counted toward the quorum."
+      } else if is_member and attended != :throughout {
         "{entry.name} declared an interest{reason} and {attended.whereabouts()}."
       } else {
         "{entry.name} declared an interest{reason} and did not stand aside."
