@@ -200,3 +200,9 @@ test "whatever someone is called, there's a way to write both their speech and t
   expect read_among(names, each("{word}", "Meeting {word}: at last")) == [event]
   expect read_among(["Ann Ash"], "{word}: at last") == [event]
 }
+
+test "a member who goes, and returns for a later item, isn't brought back at once" {
+  line =
+    each("Cole leaves and returns for item 2", "Cole stands aside, leaves and returns for item 2")
+  expect read(line) fails Unreadable { .. }
+}
