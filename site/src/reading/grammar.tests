@@ -206,3 +206,26 @@ test "a member who goes, and returns for a later item, isn't brought back at onc
     each("Cole leaves and returns for item 2", "Cole stands aside, leaves and returns for item 2")
   expect read(line) fails Unreadable { .. }
 }
+
+table Deed     | wording: Str {
+  arrives      | "arrived"
+  returns      | "returns"
+  leaves       | "leaves"
+  stands_aside | "stands aside"
+  declares     | "declares an interest"
+  finishes     | "finishes"
+}
+
+type Deeds = List<Deed> where it.size <= 2
+
+test "any deed can name an item, but for a coming in that follows another deed" (
+  before: Deeds,
+  deed: Deed,
+  after: Deeds,
+) {
+  clauses = before.map(other => Text(other.wording))
+    + ["{deed.wording} {each("for item 2", "for items 2 and 3")}"]
+    + after.map(other => Text(other.wording))
+  is_yet_to_happen = deed is :arrives | :returns and not before.is_empty()
+  expect (read_if_possible("Cole {clauses.join(", ")}") is none) == is_yet_to_happen
+}
