@@ -158,6 +158,7 @@ sum that the compiler can't show to be safe is checked as it runs.
 - An item's number can't end with a comma, a stop, a semicolon or a dash, or have a word for resuming
   or ending in it. So "Item 4, resumed" and "Item 4(resumed)" are unreadable, and don't begin another
   item. Resuming an item that wasn't called before does begin one, and is queried.
+- All of a line's deeds happen at its time. So "Cole leaves and returns for item 2" is unreadable.
 - A colon can't come before a deed. "Cole: leaves", "Cole: leaves: ill" and "Item 4: adjourned" are
   unreadable. Other wording isn't noticed, so "Cole: leaves the meeting" is a speech.
 - A vote decides the latest question that's still open in its item.

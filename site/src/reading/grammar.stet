@@ -268,9 +268,11 @@ spec fn Predicate.allows(self, event: Event, people: [Person]) -> Bool {
 }
 
 fn read_predicate(text: Str) -> Predicate? {
-  claim if result is some(found) { not found.verbs.is_empty() and not found.items.is_empty() }
+  claim if succeeds and result is some(found) {
+    not found.verbs.is_empty() and not found.items.is_empty()
+  }
 
-  var predicate = Predicate {}
+  var predicate = Predicate {}, comes_back_later = false
   for clause in split_list(simplified(text)) {
     if not predicate.items.is_empty() and item_number(clause) is some(number) {
       predicate.items.push(number)
@@ -278,14 +280,18 @@ fn read_predicate(text: Str) -> Predicate? {
     }
 
     (phrase, number) = cut_item(clause)
-    predicate.verbs.push(try verb_named(phrase))
+    verb = try verb_named(phrase)
+    predicate.verbs.push(verb)
     if number is none { continue }
+    comes_back_later = verb == :arrives and predicate.verbs.size > 1
 
     // The items apply to the whole line, so a second list of them would be misread.
     if not predicate.items.is_empty() { return none }
     predicate.items.push(number)
   }
 
+  // All of a line's deeds happen at its time, which "leaves and returns for item 5" doesn't mean.
+  if comes_back_later { fail unreadable("Give the return a timed line of its own.") }
   if predicate.items.is_empty() { predicate.items.push(none) }
   if predicate.verbs.is_empty() { none } else { predicate }
 }
