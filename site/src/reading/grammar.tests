@@ -1,8 +1,10 @@
 import ./wording { Unreadable }
 
-fn read(line: Str) -> List<Event> {
+fn read(line: Str) -> List<Event> { read_among(["Ann Ash", "Bo Birch", "Cy Cole"], line) }
+
+fn read_among(members: [Text], line: Str) -> List<Event> {
   var people = Roll()
-  for name in ["Ann Ash", "Bo Birch", "Cy Cole"] { people.add(read_entry(name), true) }
+  for name in members { people.add(read_entry(name), true) }
   people.add(read_entry("Di Dale (Clerk)"), false)
   (head, words) = line.cut(':')
   read_events(head, (words else "").trim(), people)
@@ -173,13 +175,6 @@ test "wherever a name may be, it's refused unless its brackets are closed" (word
 
   inside = each("", ":") + words.map(word => " {word.wording}").join("")
   expect read("{start}Dale (Clerk{inside}{end}") fails Unreadable { .. }
-}
-
-fn read_among(names: [Text], line: Str) -> List<Event> {
-  var people = Roll()
-  for name in names { people.add(read_entry(name), true) }
-  (head, words) = line.cut(':')
-  read_events(head, (words else "").trim(), people)
 }
 
 test "a speech by someone called Close doesn't close the meeting" {

@@ -150,6 +150,16 @@ table Happening | wording: Str {
   apologies     | "Apologies: Cole"
 }
 
+fn followed_by(interest: Str, steps: [(Happening, Bool)]) -> Text {
+  var lines = "18:00 Present: all / 18:00 {interest}", now = 18 * 60
+  for (happening, is_a_minute_later) in steps {
+    if is_a_minute_later { now += 1 }
+    lines.add(" / {time_text(now)} {happening.wording}")
+  }
+
+  lines
+}
+
 // What a paragraph's own lists of who was there allow it to say of Cole.
 fn as_listed(paragraph: Str) -> Text {
   listing = paragraph.split_text(". ").list().first_where(sentence => sentence.contains("Cy Cole"))
@@ -165,13 +175,7 @@ fn as_listed(paragraph: Str) -> Text {
 test "whatever happens, what's said of a member who only declared agrees with the lists" (
   steps: List<(Happening, Bool)>,
 ) {
-  var lines = "18:00 Present: all / 18:00 Cole and Elm declare an interest in items 1 and 2"
-  var now = 18 * 60
-  for (happening, is_a_minute_later) in steps {
-    if is_a_minute_later { now += 1 }
-    lines.add(" / {time_text(now)} {happening.wording}")
-  }
-
+  lines = followed_by("Cole and Elm declare an interest in items 1 and 2", steps)
   for paragraph in paragraphs_of(lines) {
     expect paragraph.contains("Cy Cole declared an interest and {as_listed(paragraph)}.")
     expect paragraph.count("Cy Cole") == 2
@@ -189,11 +193,6 @@ test "no paragraph depends on whether an officer's comings and goings were noted
   steps: List<(Happening, Bool)>,
 ) {
   deed = each("declares an interest", "stands aside", "declares an interest and leaves")
-  var lines = "18:00 Present: all / 18:00 Elm {deed} for items 1 and 2", now = 18 * 60
-  for (happening, is_a_minute_later) in steps {
-    if is_a_minute_later { now += 1 }
-    lines.add(" / {time_text(now)} {happening.wording}")
-  }
-
+  lines = followed_by("Elm {deed} for items 1 and 2", steps)
   expect paragraphs_of(lines) == paragraphs_of(lines.replace("Cole and Elm", "Cole"))
 }
