@@ -10,6 +10,32 @@ It's written in Stet, whose pages are experimental. It has only been tried in Ch
     stet prove          # proves the claims
     stet test           # runs the tests, some of them in Chromium
 
+## Open questions for the owner
+
+The brief doesn't settle these. In each, the page gives the result below with **nothing to check**,
+unless it says otherwise. The first four can hide a vote that should be flagged.
+
+1. **Does standing aside for item 4 cover item 4a?** Today it doesn't, so if both are called, the
+   member counts in 4a. It could cover every part of an item, or be queried.
+2. **Should a title tell people apart?** Today it's ignored, unless a name is typed just as it's
+   listed. So "Mrs Fox arrives" brings in the member Mr Jo Fox, and a Members line with both "Cy Cole"
+   and "Cllr Cy Cole" has two members. A title that differs could be refused, and the pair queried.
+3. **Should a speech be searched for deeds?** Today "Cole: leaves the meeting" is only a speech, and
+   so is "Ash: Thanks. 18:02 Cole leaves", where a line break was missed. They could be queried, as
+   an interest's reason is, at the cost of querying "That leaves £20".
+4. **Should a role without brackets be queried?** Today "Members: Jo Fox, Vice Chair" is two members,
+   and "Present: all" counts both. A member whose name is a usual role could be queried.
+5. **Is a number that's called again with another title a slip?** Today "Item 1: Budget" after "Item
+   1: Kiosk" resumes the kiosk, and the second title is dropped. It could be queried.
+6. **Should the minutes give decisions that were taken outside any item?** Today they're queried,
+   and left out unless the vote is flagged. They could have a section of their own. A speech outside
+   any item, as after "Close: of public questions", isn't queried.
+7. **Is going out and coming back within a minute an absence?** Today it isn't, unless there was
+   business between, so the member is "present throughout". It could be "present for part".
+8. **Should these small slips be queried?** A casting vote when there's no tie is ignored. So is a
+   seconding with no motion, and a second seconder replaces the first. A surname that's a deed is
+   read as one, so "Jo Left: hello" has Jo leave.
+
 ## Using it
 
 It opens on an invented six-hour council. **Paste your notes** starts a meeting of your own.
@@ -101,11 +127,12 @@ it never says "did not stand aside" of a member who wasn't present throughout.
 | A Vote line is read whole or refused: every piece of it is in the result, and one that's "unanimous" has no ballot against. The pieces "7 for", "3 against" and "1 abstaining", either way round, and "7-3-1" give each number to its side. Totalling the pieces neither drops nor adds a ballot, and accepts any plain numbers that give the ayes and no side twice | Cutting the line into pieces and lowering their case, that a whole line is then accepted with nothing added, and the other forms, such as "in favour", "7-3", "agreed" and a casting vote |
 | A name gives the person whose whole name it is, or else the only one who has all its words in their name, or has it as their role. Any other is refused. Everyone can be found by their whole name, no two have the same one, and adding a person changes nobody else's membership | Cutting a list into names and a name into words, which sets aside capitals, stops, titles, brackets and the kind of apostrophe or hyphen |
 | A line of deeds has nobody arrive, leave, declare or stand aside unless it names them and says so. If it stands aside, or both declares and leaves, everyone named stands aside for every item named. No line is read as both a bare declaration and a departure by one person | Finding the names, deeds and items among the line's words, and that its other deeds all become notes |
-| A line that's someone's name and then words never closes the meeting, begins or ends a recess, withdraws a motion or is taken for a remark | A name that ends with a deed, so that "Jo Left: hello" has Jo leave. Nothing catches that |
+| A line that's someone's name and then words never closes the meeting, begins or ends a recess, withdraws a motion or is taken for a remark | That such a speech can be written another way. A name that ends with a deed isn't covered: see question 8 |
 | A line that gives an interest is read as the same events, whatever its reason | Cutting the line at its colon |
 
 Each row is about one stage of reading. That the stages are joined up rightly, so that a line's notes
-are the ones that its words call for, is only tested.
+are the ones that its words call for, is only tested. So is reading an item's number, though the
+rules on standing aside and on an item's minutes both go by it.
 
 A departure counts **only if it's before the colon.** After the colon it takes nobody out of the
 room, so the minutes can still say "did not stand aside" or "remained in the room". The line is then
@@ -131,8 +158,8 @@ sum that the compiler can't show to be safe is checked as it runs.
 - Standing aside covers the whole item. So noting it late can flag an earlier vote in that item.
   Declaring an interest without standing aside keeps the member's vote. Leaving in one of the item's
   recesses counts as leaving during it, and is queried. Only what's before a line's colon is acted
-  on, so "and leaves" has to go there. So does the item: an interest that names none there is queried
-  if its reason has "item" in it.
+  on, so "and leaves" has to go there. So does the item: an interest that names none there is
+  queried if its reason has "item" in it.
 - Abstentions are ballots. A chair's casting vote isn't, and decides only a tie. A vote with no
   count, such as "agreed", is checked only for a quorum. A "unanimous" vote may have abstentions.
 - Times are whole minutes, and notes in the same minute count in the order written. A meeting can
@@ -162,7 +189,8 @@ sum that the compiler can't show to be safe is checked as it runs.
 - A colon can't come before a deed. "Cole: leaves", "Cole: leaves: ill" and "Item 4: adjourned" are
   unreadable. Other wording isn't noticed, so "Cole: leaves the meeting" is a speech.
 - A vote decides the latest question that's still open in its item.
-- The browser keeps one meeting of your own, so download it before you start the next.
+- The browser keeps one meeting of your own, so download it before you start the next. A browser
+  that's killed may lose the last minute of typing.
 
 ## The code
 
