@@ -45,10 +45,20 @@ pub fn work_through(meeting: Drawn) -> Sheet {
 
 pub fn excuses(deed: Deed, who: Who) -> Bool { deed is :apologies(people) and people.has(who) }
 
+// Whether the interest that a row gives, with the item that it names if any, is one in this item.
+pub fn Row.reaches(self, named: Number?, item: Number?) -> Bool {
+  meant = named else (@item else return false)
+  match (item else return false)[..] {
+    "2b" | "2.1" | "2.10" => meant == item or meant == "2"
+    "2b(i)" => meant == item or meant == "2b" or meant == "2"
+    else => meant == item
+  }
+}
+
 pub fn Sheet.stood_aside(self, who: Who, item: Number?) -> Bool {
-  item is not none and @rows.any(row => {
+  @rows.any(row => {
     (:stands_aside(person, named) | :walks_out(person, named)) = row.line.deed else return false
-    person == who and (named == item or (named is none and row.item == item))
+    person == who and row.reaches(named, item)
   })
 }
 

@@ -10,7 +10,7 @@ pub table Who | full_name: Str | role: Str {
   fox         | "Flo Fox"      | "Town Clerk"
 }
 
-// "1", "2" or "2b".
+// "1", "2", "2b", "2b(i)", "2.1", "2.10" or "20".
 pub type Number = Text
 
 pub data Count { ayes: Int, noes: Int, abstentions: Int, casting_for: Bool? }
@@ -102,7 +102,7 @@ fn Pen.deed(edit self) -> Deed {
   who = @pick(Who.all)
   few = Who.all.filter(other => other == who or @one_in(8))
   most = Who.all.filter(other => other == who or not @one_in(3))
-  number = Text(@pick(["1", "1", "2", "2b"]))
+  number = Text(@pick(["1", "1", "1", "2", "2", "2", "2b", "2b", "2b(i)", "2.1", "2.10", "20"]))
   named = if @one_in(2) { some(number) } else { none }
   match @dice.below(32) {
     0..=2 => :calls(number)

@@ -85,8 +85,7 @@ fn interest(sheet: Sheet, item: Number, who: Who, rows: [Row]) -> Text? {
   }
 
   has_declared = sheet.rows.any(row => {
-    row.line.deed == :declares(who, item)
-      or (row.line.deed == :declares(who, none) and row.item == item)
+    row.line.deed is :declares(person, named) and person == who and row.reaches(named, item)
   })
 
   if not has_declared { return none }

@@ -40,7 +40,7 @@ spec fn is_true_to(scene: Scene, notes: [Note], member_count: Size, moment: Int)
 spec fn lists_every_aside(asides: Set<(Person, ItemNumber)>, notes: [Note]) -> Bool {
   every person: Person {
     every item: ItemNumber {
-      asides.has((person, item)) == plain.stood_aside(notes, person, item)
+      asides.has((person, item)) == plain.is_noted_aside(notes, person, item)
     }
   }
 }

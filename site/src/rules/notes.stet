@@ -1,4 +1,5 @@
 // What a clerk's notes can record, once their words have been read.
+import unicode
 import ./clock { Minute }
 
 // A position in the list of people, where the members come before everyone else.
@@ -6,6 +7,26 @@ pub type Person = Size
 
 // What the agenda calls an item, such as "4" or "7b".
 pub type ItemNumber = Text
+
+// Whether `number` is this item's, or one of its parts'. A part's number is the item's, followed by
+// an opening bracket, a stop, or (after a digit) a letter.
+pub fn covers(item: Str, number: Str) -> Bool {
+  // The claims on standing aside take this function as given, so these say what it means.
+  claim if number == item { result }
+  claim if result { number.starts_with(item) }
+  claim if number.starts_with(item) and number.get(item.size) is some(after) {
+    match after {
+      '(' | '[' | '.' => result
+      'a'..='z' => result == (item.get(item.size - 1) is some('0'..='9'))
+      else => after > 127 or after is 'A'..='Z' or not result
+    }
+  }
+
+  var rest = number.strip_prefix(item) else return false
+  next = rest.next_char() else return true
+  ends_with_digit = item.bytes.last() is some(last) and last.is_digit()
+  next is '(' | '[' | '.' or (ends_with_digit and unicode.is_letter(next))
+}
 
 pub type Ballots = Int where 0 <= it <= 1_000_000
 

@@ -2,7 +2,7 @@
 // the other files are stated in these terms, so this is the file to check against the brief.
 //
 // A moment is the time just after a note, and is known by that note's position.
-import ./notes { ItemNumber, Note, Person }
+import ./notes { ItemNumber, Note, Person, covers }
 import ./quorum { Quorum }
 
 // The item that was last called, unless it has ended since. A recess doesn't end it.
@@ -77,8 +77,12 @@ pub spec fn sent_apologies(notes: [Note], person: Person) -> Bool {
   any note in notes { note.event == :apologises(person) }
 }
 
-// Standing aside covers the whole of an item, whenever in the meeting it was noted.
-pub spec fn stood_aside(notes: [Note], person: Person, item: ItemNumber) -> Bool {
+// Standing aside covers the whole of an item and each of its parts, whenever it was noted.
+pub spec fn stood_aside(notes: [Note], person: Person, number: ItemNumber) -> Bool {
+  any item: ItemNumber { is_noted_aside(notes, person, item) and covers(item, number) }
+}
+
+pub spec fn is_noted_aside(notes: [Note], person: Person, item: ItemNumber) -> Bool {
   any moment, note in notes {
     note.event == :stands_aside(person, item)
       or (note.event == :stands_aside(person, none) and item_at(notes, moment) == item)

@@ -1,6 +1,6 @@
 // Who is entitled to vote at each moment, and whether there are enough of them.
 import ./meeting { Meeting }
-import ./notes { Person }
+import ./notes { Person, covers }
 import ./plain
 
 pub type Quorum = Int where 1 <= it <= 9999, "The quorum is a whole number from 1 to 9999."
@@ -51,13 +51,13 @@ pub fn is_short(meeting: Meeting, moment: Size, quorum: Quorum?) -> Bool {
 }
 
 // The harm to rule out is a decision that rests on a member with an interest. Once a note says that
-// someone stands aside, they're not eligible at any moment of that item: not before the note, not
-// after coming back into the room, and not when the item is resumed.
+// someone stands aside, they're not eligible at any moment of that item or of its parts: not before
+// the note, not after coming back into the room, and not when the item is resumed.
 pub proof fn standing_aside_is_for_the_whole_item(meeting: Meeting, noted: Size, moment: Size) {
   require noted < meeting.notes.size and moment < meeting.notes.size
   claim if meeting.notes[noted].event is :stands_aside(member, named) {
     item = if named is none { meeting.scenes[noted].item } else { named }
-    if item is not none and meeting.scenes[moment].item == item {
+    if item is some(whole) and meeting.scenes[moment].item is some(now) and covers(whole, now) {
       standing(meeting, moment, member) != :eligible
     }
   }
