@@ -15,8 +15,6 @@ It's written in Stet, whose pages are experimental. It has only been tried in Ch
 The brief doesn't settle these. In each, the page gives the result below with **nothing to check**,
 unless it says otherwise. The first four can hide a vote that should be flagged.
 
-1. **Does standing aside for item 4 cover item 4a?** Today it doesn't, so if both are called, the
-   member counts in 4a. It could cover every part of an item, or be queried.
 2. **Should a title tell people apart?** Today it's ignored, unless a name is typed just as it's
    listed. So "Mrs Fox arrives" brings in the member Mr Jo Fox, and a Members line with both "Cy Cole"
    and "Cllr Cy Cole" has two members. A title that differs could be refused, and the pair queried.
@@ -74,6 +72,12 @@ Here the second vote is flagged, since only two members could take part.
 - **"All" and "all except" never bring in a member who is on an Apologies line** anywhere in the
   notes. She comes in only by name: by arriving, or by being listed on a Present line. While she is
   in the room, "all" keeps her there.
+- **An interest in an item, declared or stood aside for, is also an interest in each of its parts.**
+  A part's number is the item's, followed by an opening bracket (round or square), a stop, or (after
+  a digit) a letter. So 4a, 4(b), 4.1 and 4a(i) are parts of 4, and the last is also part of 4a. But
+  40 isn't part of 4, nor 4.10 of 4.1, and an interest in 4a reaches neither 4 nor 4b. Each part has
+  its own minutes and paragraph, which gives the member one sentence. An item isn't said to be
+  "never called" if one of its parts is called.
 - **One line that both declares an interest and leaves is standing aside,** for the items that it
   names, or else the current one. On separate lines it stays a declaration. But if a member who has
   declared an interest in an item, and hasn't stood aside for it, then has a line saying that they
@@ -104,7 +108,7 @@ The proofs in this table are about the notes once they've been read. They're sta
 
 | The rule | What's proved |
 |-|-|
-| A member who stood aside for an item never counts toward its quorum | The number eligible is exactly the members who are present and haven't stood aside for the current item, and the quorum is checked against that. Someone who stands aside isn't eligible at any moment of the item, even before saying so or after it's resumed |
+| A member who stood aside for an item never counts toward its quorum, or that of any of its parts | The number eligible is exactly the members who are present and haven't stood aside for the current item or one that it's a part of, and the quorum is checked against that. Someone who stands aside isn't eligible at any moment of the item or its parts, even before saying so or after it's resumed. What makes a number a part is proved too, except for letters other than a to z, which are only tested |
 | A vote with more ballots than eligible members present is always flagged | Every vote is judged. It's marked as having too many ballots exactly when it has, and as lacking a quorum exactly when it does. It's listed as a flagged vote, with its line, exactly when either is so |
 | An interrupted item totals only its own minutes, without recesses | Every item that's called is on the agenda. Its total is exactly the time for which it was the current item and the meeting wasn't in recess. No two items and the recesses add up to more than the meeting |
 | Straight after a roll call of members, those counted present are exactly those that it gives | After the last line of a roll call that gives a member, each member is present exactly when one of its lines gives them. Any other roll call takes nobody out, and none takes out anyone on the Others line |

@@ -1,7 +1,7 @@
 // Writes an item's attendance paragraph for the minutes.
 import ../reading/record { Record }
 import ../rules/clock { Span, time_text }
-import ../rules/meeting { Meeting, item_meant }
+import ../rules/meeting { Meeting }
 import ../rules/notes { Person }
 import ../rules/plain
 import ../rules/quorum
@@ -192,10 +192,9 @@ fn interest_sentences(record: Record, item: Item, moments: [Size]) -> List<Text>
 fn interest_of(meeting: Meeting, person: Person, item: Item) -> Text? {
   var reasons = List<Text>()
   for moment, note in meeting.notes {
-    (:declares(who, named) | :stands_aside(who, named)) = note.event else continue
+    if not meeting.gives_interest(moment, person, item.number) { continue }
     reason = note.words.trim_suffix(".")
-    is_about_it = who == person and item_meant(named, meeting.scenes[moment]) == item.number
-    if is_about_it and not reasons.any(other => other == reason) { reasons.push(reason) }
+    if not reasons.any(other => other == reason) { reasons.push(reason) }
   }
 
   if reasons.is_empty() { none } else { reasons.filter(reason => not reason.is_empty()).join("; ") }

@@ -4,7 +4,7 @@ import ../reading/grammar { says_resumed }
 import ../reading/record { Record }
 import ../rules/meeting { item_meant }
 import ../rules/motions { Question }
-import ../rules/notes { Event, Person }
+import ../rules/notes { Event, Person, covers }
 import ../rules/plain
 import ../rules/votes
 import ./phrases { flag_texts }
@@ -158,7 +158,7 @@ fn interest_doubt(record: Record, moment: Size) -> Text? {
   item = item_meant(named, meeting.scenes[moment])
     else return "No item is under way. Name one, as in “stands aside for item 5”."
 
-  if not meeting.notes.any(other => other.event == :calls_item(item)) {
+  if not meeting.notes.any(other => other.event is :calls_item(number) and covers(item, number)) {
     return "Item {item} is never called."
   }
 
@@ -176,12 +176,8 @@ fn walking_out_doubt(record: Record, moment: Size) -> Text? {
     return none
   }
 
-  has_declared = meeting.moments()[..moment].any(earlier => {
-    meeting.notes[earlier].event is :declares(who, named)
-      and who == person
-      and item_meant(named, meeting.scenes[earlier]) == item
-  })
-
+  has_declared =
+    meeting.moments()[..moment].any(earlier => meeting.gives_interest(earlier, person, item))
   if not has_declared { return none }
   "{record.name(person)} declared an interest in item {item} and leaves during it, but isn’t noted as having stood aside. Did they stand aside?"
 }

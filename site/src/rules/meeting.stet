@@ -1,6 +1,6 @@
 // Replays the notes, to find how things stood after each of them.
 import ./clock { Minute, Span }
-import ./notes { Event, ItemNumber, Note, Person }
+import ./notes { Event, ItemNumber, Note, Person, covers }
 import ./plain
 import ./roll_call { RollCall }
 
@@ -17,12 +17,15 @@ pub fn Scene.item_heard(self) -> ItemNumber? {
   if @is_recess { none } else { @item }
 }
 
+// The items that each person is noted as standing aside for, without their parts.
+type Asides = Map<Person, Set<ItemNumber>>
+
 // There's a scene for each note, at the same position. That position is called a moment.
 pub type Meeting {
   pub readonly member_count: Size,
   pub readonly notes: List<Note>,
   pub readonly scenes: List<Scene>,
-  asides: Set<(Person, ItemNumber)>,
+  asides: Asides,
 }
   claim @scenes.size == @notes.size
   claim every moment in 1..@notes.size { @notes[moment - 1].at <= @notes[moment].at }
@@ -37,10 +40,11 @@ spec fn is_true_to(scene: Scene, notes: [Note], member_count: Size, moment: Int)
     }
 }
 
-spec fn lists_every_aside(asides: Set<(Person, ItemNumber)>, notes: [Note]) -> Bool {
+spec fn lists_every_aside(asides: Asides, notes: [Note]) -> Bool {
   every person: Person {
     every item: ItemNumber {
-      asides.has((person, item)) == plain.is_noted_aside(notes, person, item)
+      (asides.get(person) is some(items) and items.has(item))
+        == plain.is_noted_aside(notes, person, item)
     }
   }
 }
@@ -122,15 +126,34 @@ pub fn item_meant(named: ItemNumber?, scene: Scene) -> ItemNumber? {
   if named is none { scene.item } else { named }
 }
 
-fn find_asides(notes: [Note], scenes: [Scene]) -> Set<(Person, ItemNumber)> {
+// Whether the note at this moment declares someone's interest, or stands them aside, in this item
+// or in one that it's a part of.
+pub fn Meeting.gives_interest(self, moment: Size, person: Person, number: ItemNumber) -> Bool {
+  (:declares(who, named) | :stands_aside(who, named)) = @notes[moment].event else return false
+  who == person and item_meant(named, @scenes[moment]) is some(item) and covers(item, number)
+}
+
+fn find_asides(notes: [Note], scenes: [Scene]) -> Asides {
   proved require scenes.size == notes.size
   proved require every moment, scene in scenes { scene.item == plain.item_at(notes, moment) }
   claim lists_every_aside(result, notes)
 
-  var asides = Set<(Person, ItemNumber)>()
+  var asides: Asides = Map()
   for moment, note in notes {
+    invariant every person: Person {
+      every item: ItemNumber {
+        (asides.get(person) is some(items) and items.has(item)) == any earlier in 0..moment {
+          notes[earlier].event is :stands_aside(who, named)
+            and who == person
+            and item_meant(named, scenes[earlier]) == item
+        }
+      }
+    }
+
     :stands_aside(person, named) = note.event else continue
-    if item_meant(named, scenes[moment]) is some(item) { _ = asides.add((person, item)) }
+    if item_meant(named, scenes[moment]) is some(item) {
+      _ = asides.get_or_insert(person, Set()).add(item)
+    }
   }
 
   asides
@@ -139,7 +162,9 @@ fn find_asides(notes: [Note], scenes: [Scene]) -> Set<(Person, ItemNumber)> {
 pub fn Meeting.has_stood_aside(self, person: Person, item: ItemNumber?) -> Bool {
   claim result == (item is some(number) and plain.stood_aside(@notes, person, number))
 
-  item is some(number) and @asides.has((person, number))
+  item is some(number)
+    and @asides.get(person) is some(noted)
+    and noted.any(whole => covers(whole, number))
 }
 
 // A scene lasts until the next note, and the last one has no length.

@@ -30,7 +30,7 @@ const entries = [
   },
   Entry {
     example: "18:06 Birch declares an interest: tuba\n18:06 Cole stands aside for item 2: owns it",
-    meaning: "Declaring keeps a member’s vote. Standing aside loses it for the whole item, which is the current one unless you name another. “Cole declares an interest and leaves”, on one line, is standing aside. On separate lines it stays a declaration, and leaving during that item is queried. The reason, after the colon, takes nobody out of the room. If it has “leaves”, “left”, “withdraws” or “withdrew”, and the line doesn’t leave before its colon, it’s queried. Other wording isn’t noticed.",
+    meaning: "Declaring keeps a member’s vote. Standing aside loses it for the whole item, which is the current one unless you name another. An interest in item 4 is also one in its parts, such as 4a, 4(b) and 4.1. “Cole declares an interest and leaves”, on one line, is standing aside. On separate lines it stays a declaration, and leaving during that item is queried. The reason, after the colon, takes nobody out of the room. If it has “leaves”, “left”, “withdraws” or “withdrew”, and the line doesn’t leave before its colon, it’s queried. Other wording isn’t noticed.",
   },
   Entry {
     example: "18:07 Ash moves: That we mend it.\n18:08 Birch seconds\n18:09 Cole amends: Add “in oak”.\n18:11 Withdrawn\n18:12 Vote: 2 for, 0 against, 1 abstaining",
