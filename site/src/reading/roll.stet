@@ -72,6 +72,11 @@ pub fn Roll.find(self, typed: Str) -> Person {
     if typed == entry.name { succeeds and result == person }
   }
 
+  // Or a wife whose arrival brings in her husband.
+  claim if succeeds and title_of(typed) is some(title) {
+    (title_of(@people[result].name) else title) == title
+  }
+
   wanted = spelling(typed)
   if @people.find_where(entry => spelling(entry.name) == wanted) is some(person) { return person }
 
@@ -118,6 +123,15 @@ fn answers_to(entry: Entry, wanted: [Text]) -> Bool {
 fn name_words(name: Str) -> List<Text> {
   words = spelling(name).words().list().map(word => Text(word))
   words.filter(word => not titles.has(word))
+}
+
+// A name's Mr, Mrs or Ms. It's the first of them, since initials such as MS may follow.
+fn title_of(name: Str) -> Text? {
+  spelling(name)
+    .words()
+    .list()
+    .first_where(word => word is "mr" | "mrs" | "ms")
+    .map(word => Text(word))
 }
 
 // A name without its capitals and stops, or the marks in which a word processor differs from a

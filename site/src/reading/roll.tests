@@ -77,6 +77,40 @@ test "a name with a title gives the one person that it fits, and is otherwise re
   }
 }
 
+table Title | listed: Str | typed: Str  | form: Str {
+  untitled  | ""          | "the "      | ""
+  cllr      | "Cllr "     | "Dr. "      | ""
+  mr        | "Mr "       | "MR. "      | "Mr"
+  mrs       | "Mrs. "     | "Cllr mrs " | "Mrs"
+  ms        | "Dr Ms "    | "Ms."       | "Ms"
+}
+
+test "however someone is named, Mr, Mrs and Ms rule out just those listed with another of them" {
+  (jo, al, typed) = (each(Title.all), each(Title.all), each(Title.all))
+  var people = Roll()
+  people.add(read_entry("{jo.listed}Jo Fox (Chair)"), true)
+  people.add(read_entry("{al.listed}Al Fox"), false)
+
+  (name, named) = each(("Fox", [true, true]), ("Jo Fox", [true, false]), ("Chair", [true, false]))
+  fitting = [0, 1].filter(person => {
+    form = [jo.form, al.form][person]
+    named[person] and (form == "" or typed.form == "" or form == typed.form)
+  })
+
+  if fitting is [only] {
+    expect people.find("{typed.typed}{name}") == only
+  } else {
+    expect people.find("{typed.typed}{name}") fails Unreadable { .. }
+  }
+}
+
+test "initials after a title aren't taken for another" {
+  var people = Roll()
+  people.add(read_entry("Mr MS Patel"), true)
+  expect people.find(each("Mr Patel", "Mr MS Patel")) == 0
+  expect people.find("Mrs MS Patel") fails Unreadable { .. }
+}
+
 test "a whole name is found even if it's part of another" {
   var people = roll()
   people.add(read_entry("Shaw"), true)
