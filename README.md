@@ -15,9 +15,6 @@ It's written in Stet, whose pages are experimental. It has only been tried in Ch
 The brief doesn't settle these. In each, the page gives the result below with **nothing to check**,
 unless it says otherwise. The first four can hide a vote that should be flagged.
 
-2. **Should a title tell people apart?** Today it's ignored, unless a name is typed just as it's
-   listed. So "Mrs Fox arrives" brings in the member Mr Jo Fox, and a Members line with both "Cy Cole"
-   and "Cllr Cy Cole" has two members. A title that differs could be refused, and the pair queried.
 3. **Should a speech be searched for deeds?** Today "Cole: leaves the meeting" is only a speech, and
    so is "Ash: Thanks. 18:02 Cole leaves", where a line break was missed. They could be queried, as
    an interest's reason is, at the cost of querying "That leaves £20".
@@ -97,6 +94,8 @@ Here the second vote is flagged, since only two members could take part.
   departure needs a timed line of its own. Brackets after any other name, as after "all except" or
   on an Apologies line, aren't checked or acted on. The exception is a speech that's only a name and
   a colon, where they too may hold only the role.
+- **A name typed with Mr, Mrs or Ms never finds someone who is listed with a different one of those
+  three,** even by their role. So "Mrs Fox arrives" can't bring in Mr Jo Fox.
 - **A name ends with its brackets.** If it goes on after them, or never closes them, its timed line
   is unreadable, as "all except Cole (unwell) Dale" is. On a Members or Others line it's taken as
   one person, and listed to be checked.
@@ -129,7 +128,7 @@ it never says "did not stand aside" of a member who wasn't present throughout.
 | Every line that begins with a time gives at least one note, and every note is at its line's time of day. A timed line that can't be read is in the list of things to check | Turning soft returns into line ends, recognizing the time, and reading the lines that have none, such as Quorum and Members |
 | Notes are in order of time, and the lines of one minute stay in the order written | The order of the deeds within one line, and that the first timed line decides which day a time is on |
 | A Vote line is read whole or refused: every piece of it is in the result, and one that's "unanimous" has no ballot against. The pieces "7 for", "3 against" and "1 abstaining", either way round, and "7-3-1" give each number to its side. Totalling the pieces neither drops nor adds a ballot, and accepts any plain numbers that give the ayes and no side twice | Cutting the line into pieces and lowering their case, that a whole line is then accepted with nothing added, and the other forms, such as "in favour", "7-3", "agreed" and a casting vote |
-| A name gives the person whose whole name it is, or else the only one who has all its words in their name, or has it as their role. Any other is refused. Everyone can be found by their whole name, no two have the same one, and adding a person changes nobody else's membership | Cutting a list into names and a name into words, which sets aside capitals, stops, titles, brackets and the kind of apostrophe or hyphen |
+| A name gives the person whose whole name it is, or else the only one who has all its words in their name, or has it as their role, leaving out anyone who is listed with a different Mr, Mrs or Ms. Any other is refused. Everyone can be found by their whole name, no two have the same one, and adding a person changes nobody else's membership | Cutting a list into names, finding a name's Mr, Mrs or Ms, and cutting it into words, which sets aside capitals, stops, titles, brackets and the kind of apostrophe or hyphen |
 | A line of deeds has nobody arrive, leave, declare or stand aside unless it names them and says so. If it stands aside, or both declares and leaves, everyone named stands aside for every item named. No line is read as both a bare declaration and a departure by one person | Finding the names, deeds and items among the line's words, and that its other deeds all become notes |
 | A line that's someone's name and then words never closes the meeting, begins or ends a recess, withdraws a motion or is taken for a remark | That such a speech can be written another way. A name that ends with a deed isn't covered: see question 8 |
 | A line that gives an interest is read as the same events, whatever its reason | Cutting the line at its colon |
@@ -179,8 +178,9 @@ sum that the compiler can't show to be safe is checked as it runs.
   amendment, but never in a recess. So leaving and returning within a minute, with no such business
   between, isn't an absence. An item with no time and no business has it taken at its end. A vote
   in a recess is still judged and flagged, but has no bearing on "throughout".
-- A title is ignored unless a name is typed just as it's listed, so "Mrs Cole" finds Cy Cole if
-  there's no other Cole.
+- Where Mr, Mrs and Ms don't rule someone out, a title is ignored unless a name is typed just as
+  it's listed. So "Mrs Cole" finds Cy Cole if there's no other Cole whom it could mean. Only the
+  first of the three in a name counts, so "Mr MS Patel" is a Mr.
 - If someone is called Close, "Close: I object" is unreadable. Write "Close speaks:" or "Meeting
   close:". The same goes for Break, Note and the meeting's other steps. With no words after it,
   "Close" closes the meeting.

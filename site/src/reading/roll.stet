@@ -80,9 +80,9 @@ pub fn Roll.find(self, typed: Str) -> Person {
   wanted = spelling(typed)
   if @people.find_where(entry => spelling(entry.name) == wanted) is some(person) { return person }
 
-  wanted_words = name_words(typed)
+  (words, title) = (name_words(typed), title_of(typed))
   everyone = List.filled_by(@people.size, person => Person(person))
-  match everyone.filter(person => answers_to(@people[person], wanted_words)) {
+  match everyone.filter(person => answers_to(@people[person], words, title)) {
     [person] => person
     [] => fail unreadable("“{typed}” isn’t on the Members or Others line.")
     [one, other, ..] => fail unreadable("“{typed}” could be {@name(one)} or {@name(other)}.")
@@ -94,30 +94,38 @@ pub fn Roll.could_mean_someone(self, typed: Str) -> Bool {
     if @is_meant(person, typed) { result }
   }
 
-  (whole, words) = (spelling(typed), name_words(typed))
-  @people.any(entry => spelling(entry.name) == whole or answers_to(entry, words))
+  (whole, words, title) = (spelling(typed), name_words(typed), title_of(typed))
+  @people.any(entry => spelling(entry.name) == whole or answers_to(entry, words, title))
 }
 
 // It's their whole name, or else it's nobody's, and they alone fit it.
 pub spec fn Roll.is_meant(self, person: Int, typed: Str) -> Bool {
   if not (0 <= person < @people.size) { return false }
   is_whole_name(@people[person], typed) or every other, entry in @people {
-    not is_whole_name(entry, typed) and fits(entry, name_words(typed)) == (other == person)
+    not is_whole_name(entry, typed)
+      and fits(entry, name_words(typed), title_of(typed)) == (other == person)
   }
 }
 
 spec fn is_whole_name(entry: Entry, typed: Str) -> Bool { spelling(entry.name) == spelling(typed) }
 
-spec fn fits(entry: Entry, words: [Text]) -> Bool {
+spec fn fits(entry: Entry, words: [Text], title: Text?) -> Bool {
   is_part_of_name = every word in words { name_words(entry.name).has(word) }
-  words.size > 0 and (is_part_of_name or words == name_words(entry.role))
+  is_other_title = title is some(typed) and title_of(entry.name) is some(listed) and typed != listed
+  words.size > 0 and (is_part_of_name or words == name_words(entry.role)) and not is_other_title
 }
 
-fn answers_to(entry: Entry, wanted: [Text]) -> Bool {
-  claim result == fits(entry, wanted)
+fn answers_to(entry: Entry, wanted: [Text], title: Text?) -> Bool {
+  claim result == fits(entry, wanted, title)
 
   own = name_words(entry.name)
-  not wanted.is_empty() and (wanted.all(word => own.has(word)) or wanted == name_words(entry.role))
+  not wanted.is_empty()
+    and (wanted.all(word => own.has(word)) or wanted == name_words(entry.role))
+    and could_be_called(entry, title)
+}
+
+fn could_be_called(entry: Entry, title: Text?) -> Bool {
+  title is none or (title_of(entry.name) else return true) == title
 }
 
 fn name_words(name: Str) -> List<Text> {
