@@ -1,4 +1,4 @@
-// An interest's reason, after the colon, is never acted on. If it speaks of leaving, it's queried.
+// A reason or a speech, after the colon, is never acted on. It's queried if it may hide a deed.
 import ../rules/quorum { Standing }
 import ./helpers { listed_for, paragraphs_of, record_of }
 
@@ -105,4 +105,20 @@ test "no reason changes who is counted at any moment" (head: Head, words: List<(
   said = "Cole {head.wording}"
   reason = each("", "leaves", "stands aside", "and leaves") + reason_of(words)
   expect standings(meeting_saying("{said}: {reason}")) == standings(meeting_saying(said))
+}
+
+fn speech_query(word: Str) -> Text {
+  "3: This is taken as a speech that begins “{word}”. If someone came or went, write “arrives” or “leaves” before the colon."
+}
+
+test "a departure that's written as a speech is queried, and the member is still counted" {
+  rest = "18:03 Ash moves: Paint it. / 18:05 Vote: 4 for"
+  lines = meeting_with("Cole: Left the meeting / {rest}")
+  expect listed_for(lines) == [speech_query("Left")]
+  expect paragraphs_of(lines) == paragraphs_of(meeting_with("Cole: Hello / {rest}"))
+}
+
+test "a speech that only has such a word later on, or inside a longer one, isn't queried" {
+  speech = each("That leaves £20.", "Leftwich needs one too.", "Thanks. 18:02 Dale leaves")
+  expect listed_for(meeting_with("Cole: {speech}")).is_empty()
 }
