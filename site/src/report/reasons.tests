@@ -122,3 +122,43 @@ test "a speech that only has such a word later on, or inside a longer one, isn't
   speech = each("That leaves £20.", "Leftwich needs one too.", "Thanks. 18:02 Dale leaves")
   expect listed_for(meeting_with("Cole: {speech}")).is_empty()
 }
+
+table Opening | wording: Str | is_movement: Bool {
+  leaves      | "leaves"     | true
+  left        | "Left"       | true
+  withdraws   | "withDraws"  | true
+  withdrew    | "WITHDREW"   | true
+  arrives     | "Arrives"    | true
+  arrived     | "arrived"    | true
+  returns     | "returns"    | true
+  returned    | "RETURNED"   | true
+  leave       | "Leave"      | false
+  arrive      | "Arrive"     | false
+  returning   | "Returning"  | false
+  accented    | "Lefté"      | false
+  figure      | "20"         | false
+}
+
+test "a speech is queried just if its first word is a coming or a going, and is never acted on" (
+  before: Gap?,
+  after: Gap,
+  words: List<(Word, Gap)>,
+) {
+  (speaker, first) = (each("Cole", "Elm", "Cole speaks"), each(Opening.all))
+  speech = "{before?.wording else ""}{first.wording}{after.wording}soon {reason_of(words)}"
+
+  // "Cole: leaves: soon" is a deed with a colon too many, and is refused.
+  if record_of("18:02 {speaker}: {speech}").problems is [problem] {
+    expect problem.why.starts_with("Leave out the colon") and after == :colon
+    return
+  }
+
+  lines = meeting_with("{speaker}: {speech}")
+  expect listed_for(lines) == if first.is_movement { [speech_query(first.wording)] } else { [] }
+  expect standings(lines) == standings(meeting_with("{speaker} speaks"))
+}
+
+test "the words of a motion or a remark aren't searched" {
+  line = each("Ash moves: Left turns be banned. / 18:03 Withdrawn", "Note: Left open")
+  expect listed_for(meeting_with(line)).is_empty()
+}
