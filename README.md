@@ -15,9 +15,6 @@ It's written in Stet, whose pages are experimental. It has only been tried in Ch
 The brief doesn't settle these. In each, the page gives the result below with **nothing to check**,
 unless it says otherwise. The first four can hide a vote that should be flagged.
 
-3. **Should a speech be searched for deeds?** Today "Cole: leaves the meeting" is only a speech, and
-   so is "Ash: Thanks. 18:02 Cole leaves", where a line break was missed. They could be queried, as
-   an interest's reason is, at the cost of querying "That leaves £20".
 4. **Should a role without brackets be queried?** Today "Members: Jo Fox, Vice Chair" is two members,
    and "Present: all" counts both. A member whose name is a usual role could be queried.
 5. **Is a number that's called again with another title a slip?** Today "Item 1: Budget" after "Item
@@ -84,6 +81,11 @@ Here the second vote is flagged, since only two members could take part.
   "left", "withdraws" or "withdrew" as a whole word, in capitals or not. That is the whole rule: it
   may query an innocent "left", as in "left-hand plot", and it misses other wording, such as "goes
   out".
+- **A speech is never acted on either.** It's queried if its first word is "leaves", "left",
+  "withdraws", "withdrew", "arrives", "arrived", "returns" or "returned", in capitals or not. That
+  is the whole rule: it queries an innocent "Leaves block the drain", and it misses other wording,
+  such as "Cole: has left". It also misses a deed after a missed line break, as in "Ash: Thanks.
+  18:02 Cole leaves". The words of a motion or an amendment aren't searched.
 - **The minutes say "did not stand aside" of a member only if they list that member as present
   throughout.** Of any other member who only declared, they say "was out of the room", or "was in
   the room" with the times. Such a member still hasn't stood aside, so stays in the paragraph's
@@ -138,8 +140,8 @@ are the ones that its words call for, is only tested. So is reading an item's nu
 rules on standing aside and on an item's minutes both go by it.
 
 A departure counts **only if it's before the colon.** After the colon it takes nobody out of the
-room, so the minutes can still say "did not stand aside" or "remained in the room". The line is then
-queried only for "leaves", "left", "withdraws" or "withdrew".
+room, so the minutes can still say "did not stand aside" or "remained in the room". A reason or a
+speech is then queried only for the words that are given under "Who is counted".
 
 ### Only tested, or checked as it runs
 
@@ -191,7 +193,7 @@ sum that the compiler can't show to be safe is checked as it runs.
   item. Resuming an item that wasn't called before does begin one, and is queried.
 - All of a line's deeds happen at its time. So "Cole leaves and returns for item 2" is unreadable.
 - A colon can't come before a deed. "Cole: leaves", "Cole: leaves: ill" and "Item 4: adjourned" are
-  unreadable. Other wording isn't noticed, so "Cole: leaves the meeting" is a speech.
+  unreadable. Other wording is a speech, so "Cole: leaves the meeting" is only queried.
 - A vote decides the latest question that's still open in its item.
 - The browser keeps one meeting of your own, so download it before you start the next. A browser
   that's killed may lose the last minute of typing.

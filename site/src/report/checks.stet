@@ -4,13 +4,14 @@ import ../reading/grammar { says_resumed }
 import ../reading/record { Record }
 import ../rules/meeting { item_meant }
 import ../rules/motions { Question }
-import ../rules/notes { Event, Person, covers }
+import ../rules/notes { Event, Note, Person, covers }
 import ../rules/plain
 import ../rules/votes
 import ./phrases { flag_texts }
 
 const ways_to_stand_aside = ["stand aside", "stands aside", "standing aside", "stood aside"]
 const ways_to_leave = ["leaves", "left", "withdraws", "withdrew"]
+const ways_to_arrive = ["arrives", "arrived", "returns", "returned"]
 
 pub table Kind | label: Str {
   flagged_vote | "Flagged vote"
@@ -96,6 +97,7 @@ fn doubts(record: Record, questions: [Question]) -> List<Check> {
       walking_out_doubt(record, moment),
       buried_aside_doubt(record, moment),
       buried_departure_doubt(record, moment),
+      speech_doubt(record.meeting.notes[moment]),
       timing_doubt(record, moment),
       resumption_doubt(record, moment),
       question_doubt(record.meeting.notes[moment].event, moment, questions),
@@ -217,9 +219,21 @@ fn buried_departure_doubt(record: Record, moment: Size) -> Text? {
 fn is_interest(event: Event) -> Bool { event is :declares(_, _) | :stands_aside(_, _) }
 
 fn speaks_of_leaving(reason: Str) -> Bool {
-  lower = reason.lower_ascii()
-  words = unicode.split_where(lower, letter => not unicode.is_word_char(letter))
-  words.any(word => ways_to_leave.has(word))
+  words_in(reason).any(word => ways_to_leave.has(word.lower_ascii()))
+}
+
+// "Cole: left the meeting" is only a speech, so Cole is still counted.
+fn speech_doubt(note: Note) -> Text? {
+  if note.event is not :speaks(_) { return none }
+  first = try words_in(note.words).first()
+  word = first.lower_ascii()
+  if not (ways_to_leave.has(word) or ways_to_arrive.has(word)) { return none }
+  "This is taken as a speech that begins “{first}”. If someone came or went, write “arrives” or “leaves” before the colon."
+}
+
+fn words_in(text: Str) -> List<Str> {
+  parts = unicode.split_where(text, letter => not unicode.is_word_char(letter))
+  parts.filter(part => not part.is_empty())
 }
 
 fn is_between_items(record: Record, moment: Size) -> Bool {

@@ -22,7 +22,7 @@ const entries = [
   },
   Entry {
     example: "18:00 Item 1: The bandstand\n18:01 Elm: It needs a roof.\n18:04 Elm finishes",
-    meaning: "A speech runs until the next speech or piece of business, unless you note that it finishes.",
+    meaning: "A speech runs until the next speech or piece of business, unless you note that it finishes. It never takes anyone in or out, and is queried if its first word is “leaves”, “left”, “withdraws”, “withdrew”, “arrives”, “arrived”, “returns” or “returned”.",
   },
   Entry {
     example: "18:05 Ash and Cole leave\n18:06 Ash and Cole return",
