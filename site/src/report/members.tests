@@ -30,3 +30,77 @@ test "a list that may invent a member is queried, and is read as it's written" {
 test "a role in brackets isn't queried, and nor are Mr and Mrs Fox" {
   expect queries(each("Ann Ash (Vice Chair); Bo Birch", "Mr Fox, Mrs Fox")).is_empty()
 }
+
+test "each of the usual roles is queried as a member's whole name, and nowhere else" {
+  role = each(
+    "Chair",
+    "Vice Chair",
+    "Vice-Chair",
+    "Chairman",
+    "Mayor",
+    "Deputy Mayor",
+    "Clerk",
+    "Secretary",
+    "Treasurer",
+  )
+  typed = each(Text(role), role.upper_ascii(), role.lower_ascii())
+  list = each("Ann Ash, {typed}", "{typed} (Bo) and Ann Ash", "Ann Ash; {typed}.")
+  expect queries(list) == [role_query(typed)]
+  expect queries(each("Ann {typed}, Bo ({typed})", "Ann, Bo\nOthers: {typed}")).is_empty()
+}
+
+table Gap   | wording: Str {
+  comma     | ", "
+  tight     | ","
+  semicolon | "; "
+  joining   | " and "
+}
+
+table Brackets | wording: Str {
+  nothing      | ""
+  comma        | " (Parks, Trees)"
+  semicolon    | " (Parks; Trees)"
+  nested       | " (Parks (east); Trees, Paths)"
+}
+
+test "a Members line is queried just if it has both commas and semicolons outside brackets" (
+  entries: List<(Brackets, Gap)>,
+) {
+  var list = "Ann, Bo\n{each("Members", "Others")}: "
+  for index, (brackets, gap) in entries { list.add("Cole{index}{brackets.wording}{gap.wording}") }
+
+  gaps = entries.map(((_, gap)) => gap)
+  is_mixed = gaps.has(:semicolon) and (gaps.has(:comma) or gaps.has(:tight))
+  expect queries("{list}Dale")
+    == if is_mixed and list.contains("Members") { [Text(separator_query)] } else { [] }
+}
+
+table Title | wording: Str | form: Str {
+  untitled  | ""           | ""
+  cllr      | "Cllr "      | ""
+  dr        | "DR. "       | ""
+  mr        | "Mr "        | "Mr"
+  cllr_mr   | "Cllr Mr. "  | "Mr"
+  mrs       | "mrs "       | "Mrs"
+  ms        | "Ms "        | "Ms"
+}
+
+test "a name is queried just if it's an earlier member's but for titles that could both be theirs" {
+  (first, second) = (each(Title.all), each(Title.all))
+  (earlier, later) = ("{first.wording}Cy Cole", "{second.wording}CY COLE")
+  expected: List<Text> = if first == second {
+    ["0: {later} is listed twice, and is counted once."]
+  } else if first.form == "" or second.form == "" or first.form == second.form {
+    [repeat_query(later, earlier)]
+  } else {
+    []
+  }
+
+  expect queries("{earlier}, Bo Birch{each(", ", "\nMembers: ")}{later}") == expected
+  expect queries("{earlier}, {second.wording}{each("Cole", "Cy Cole Jr", "Al Cole")}").is_empty()
+}
+
+test "someone on the Others line repeats no member, and no member repeats them" {
+  list = each("Ann, Cy Cole\nOthers: Dr Cy Cole", "Ann\nOthers: Dr Cy Cole\nMembers: Cy Cole")
+  expect queries(list).is_empty()
+}
