@@ -15,8 +15,6 @@ It's written in Stet, whose pages are experimental. It has only been tried in Ch
 The brief doesn't settle these. In each, the page gives the result below with **nothing to check**,
 unless it says otherwise. The first four can hide a vote that should be flagged.
 
-4. **Should a role without brackets be queried?** Today "Members: Jo Fox, Vice Chair" is two members,
-   and "Present: all" counts both. A member whose name is a usual role could be queried.
 5. **Is a number that's called again with another title a slip?** Today "Item 1: Budget" after "Item
    1: Kiosk" resumes the kiosk, and the second title is dropped. It could be queried.
 6. **Should the minutes give decisions that were taken outside any item?** Today they're queried,
@@ -98,6 +96,11 @@ Here the second vote is flagged, since only two members could take part.
   a colon, where they too may hold only the role.
 - **A name typed with Mr, Mrs or Ms never finds someone who is listed with a different one of those
   three,** even by their role. So "Mrs Fox arrives" can't bring in Mr Jo Fox.
+- **A Members line is read as it's written, but is queried where it may invent a member.** That's
+  where a whole name is Chair, Vice Chair, Vice-Chair, Chairman, Mayor, Deputy Mayor, Clerk,
+  Secretary or Treasurer, in capitals or not; where the line has both commas and semicolons outside
+  brackets; or where a name repeats an earlier member's but for titles, unless Mr, Mrs and Ms tell
+  them apart. Other slips, such as "Town Clerk" or "the Chair" for a name, aren't noticed.
 - **A name ends with its brackets.** If it goes on after them, or never closes them, its timed line
   is unreadable, as "all except Cole (unwell) Dale" is. On a Members or Others line it's taken as
   one person, and listed to be checked.

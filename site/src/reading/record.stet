@@ -6,8 +6,8 @@ import ../rules/meeting { Meeting }
 import ../rules/notes { Note }
 import ../rules/quorum { Quorum }
 import ./grammar { read_events, unreadable_event }
-import ./roll { Roll, read_entry }
-import ./wording { overruns_brackets, simplified, split_list }
+import ./roll { Entry, Roll, read_entry }
+import ./wording { mixes_separators, overruns_brackets, simplified, split_list }
 
 // A longer silence than this is more likely a mistyped time, or a missing "pm".
 const longest_likely_gap = 3 * 60
@@ -139,8 +139,15 @@ fn Heading.read_line(edit self, line: Str) -> List<Text> {
     }
     "meeting" | "date" | "quorum" => faults.push("This was given above, and the first one stands.")
     "members" | "others" => {
+      are_members = simplified(label) == "members"
+      if are_members and mixes_separators(value) {
+        faults.push(
+          "This line has both commas and semicolons, and each of them begins another member. Is that right?"
+        )
+      }
+
       for name in split_list(value) {
-        @roll.add(read_entry(name), simplified(label) == "members") catch e { faults.push(e.why) }
+        if @add_person(read_entry(name), are_members) is some(why) { faults.push(why) }
         if overruns_brackets(name) {
           faults.push("“{name}” is taken as one person. Is a comma or a bracket missing?")
         }
@@ -150,6 +157,13 @@ fn Heading.read_line(edit self, line: Str) -> List<Text> {
   }
 
   faults
+}
+
+// Returns why they were refused, or else any doubt about them.
+fn Heading.add_person(edit self, entry: Entry, is_member: Bool) -> Text? {
+  doubt = if is_member { @roll.doubt_about(entry) } else { none }
+  @roll.add(entry, is_member) catch e { return e.why }
+  doubt
 }
 
 // A line that can't be read still becomes a note, so that it shows on the timeline.

@@ -7,6 +7,11 @@ const titles: List<Text> = [
   "cllr", "cllrs", "councillor", "councilor", "dr", "mr", "mrs", "ms", "the",
 ]
 
+const usual_roles: List<Text> = [
+  "chair", "vice chair", "vice-chair", "chairman", "mayor", "deputy mayor", "clerk", "secretary",
+  "treasurer",
+]
+
 pub data Entry { name: Text, role: Text = "" }
 
 // Reads "Amara Okafor" or "Amara Okafor (Chair)".
@@ -48,6 +53,20 @@ pub fn Roll.add(edit self, entry: Entry, is_member: Bool) {
 
   @people.insert(if is_member { @member_count } else { @people.size }, entry)
   if is_member { @member_count += 1 }
+}
+
+// Why a member who is about to be added may not be a person of their own.
+pub fn Roll.doubt_about(self, entry: Entry) -> Text? {
+  if usual_roles.has(spelling(entry.name)) {
+    return "“{entry.name}” is counted as a member. If it’s a role, put it in brackets after a name."
+  }
+
+  (words, title) = (name_words(entry.name), title_of(entry.name))
+  earlier = try @people[..@member_count].first_where(member => {
+    name_words(member.name) == words and could_be_called(member, title)
+  })
+
+  "{earlier.name} and {entry.name} are counted as two members. Are they one person?"
 }
 
 pub fn Roll.name(self, person: Person) -> Str { @people[person].name }

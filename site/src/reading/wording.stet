@@ -29,6 +29,20 @@ pub fn split_list(text: Str) -> List<Text> {
   parts.map(each_part => Text(each_part.trim())).filter(each_part => not each_part.is_empty())
 }
 
+// Whether a list has both commas and semicolons outside brackets, as "Ash, Ann; Birch, Bo" does.
+pub fn mixes_separators(list: Str) -> Bool {
+  var outside = "", depth = 0
+  for letter in list.chars {
+    match letter {
+      '(' => depth += 1
+      ')' => depth -= 1
+      else => if depth <= 0 { outside.push_char(letter) }
+    }
+  }
+
+  outside.has(',') and outside.has(';')
+}
+
 // Whether a name goes on after its brackets, or never closes them. What follows an opening bracket
 // isn't acted on, so either could hide another name or a deed.
 pub fn overruns_brackets(name: Str) -> Bool {

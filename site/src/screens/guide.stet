@@ -10,7 +10,7 @@ const entries = [
   },
   Entry {
     example: "Members: Ann Ash (Chair), Bo Birch\nMembers: Cy Cole, Di Dale\nOthers: Ed Elm (Ranger)",
-    meaning: "Others may speak but not vote. After this, any part of a name will do, or a role. Mr, Mrs or Ms never finds someone who is listed with a different one of the three.",
+    meaning: "Others may speak but not vote. Each comma, semicolon or “and” begins another person, so a role goes in brackets. After this, any part of a name will do, or a role. Mr, Mrs or Ms never finds someone who is listed with a different one of the three.",
   },
   Entry {
     example: "18:00 Present: Ash, Birch, Cole",
