@@ -93,3 +93,23 @@ test "an interest is queried just if its reason speaks of an item, and its line 
   expect listed_with("Cole {deed}: {reason}") == if is_item { [about_item_one] } else { [] }
   expect listed_with("Cole {deed} in item 2: {reason}").is_empty()
 }
+
+fn called_again(line: Str) -> Text {
+  "18:00 Present: all / 18:00 Item 1: Kiosk / 18:05 Item 2: Pond / 18:08 {line} / 18:10 Close"
+}
+
+fn title_query(line: Int, number: Str, title: Str) -> Text {
+  "{line}: Item {number} is already “{title}”, so this is taken as more of it. Is the number right?"
+}
+
+test "a number that's called again with another title is queried, and is still the first item" {
+  lines = called_again("Item 1: Budget")
+  expect listed_for(lines) == [title_query(4, "1", "Kiosk")]
+  expect agenda.items(record_of(lines).meeting).map(item => "{item.label()}, {item.minutes}")
+    == ["Item 1: Kiosk, 7", "Item 2: Pond, 3"]
+}
+
+test "the same title, no title, or a line that says it's resumed isn't queried" {
+  line = each("Item 1: KIOSK", "Item 1", "Item 1 resumed: after the site visit")
+  expect listed_for(called_again(line)).is_empty()
+}
