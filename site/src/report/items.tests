@@ -113,3 +113,51 @@ test "the same title, no title, or a line that says it's resumed isn't queried" 
   line = each("Item 1: KIOSK", "Item 1", "Item 1 resumed: after the site visit")
   expect listed_for(called_again(line)).is_empty()
 }
+
+test "a title may say that its item goes on, but another title that has such a word is queried" {
+  (title, is_another) = each(
+    ("continued", false),
+    ("(resumed)", false),
+    ("Kiosk (continued)", false),
+    ("Kiosk – resumed.", false),
+    ("Continued funding", true),
+    ("Works resumed", true),
+    ("Kiosk (roof)", true),
+  )
+  expect listed_for(called_again("Item 1: {title}"))
+    == if is_another { [title_query(4, "1", "Kiosk")] } else { [] }
+}
+
+// Titles with the same subject differ only in capitals and spacing.
+table Title | wording: Str     | subject: Int {
+  untitled  | ""               | 0
+  car_park  | "Car park"       | 1
+  shouted   | "CAR  PARK"      | 1
+  joined    | "Carpark"        | 1
+  longer    | "Car park signs" | 2
+  cafe      | "Café"           | 3
+  capitals  | "CAFÉ"           | 3
+}
+
+table Call  | wording: Str  | number: Str | goes_on: Bool {
+  one       | "1"           | "1"         | false
+  part      | "1a"          | "1a"        | false
+  resumed   | "1 resumed"   | "1"         | true
+  continued | "1 Continued" | "1"         | true
+}
+
+test "just the lines that call a number with a title other than its own are queried for it" (
+  calls: List<(Call, Title)>,
+) {
+  var kept = Map<Text, Title>(), expected = List<Text>()
+  for index, (call, title) in calls {
+    if title == :untitled { continue }
+    own = kept.get_or_insert(call.number, title)
+    if own.subject != title.subject and not call.goes_on {
+      expected.push(title_query(index + 1, call.number, own.wording.replace("  ", " ")))
+    }
+  }
+
+  lines = calls.map(((call, title)) => "18:00 Item {call.wording}: {title.wording}").join(" / ")
+  expect listed_for(lines).filter(why => why.contains("is already")) == expected
+}
