@@ -15,8 +15,6 @@ It's written in Stet, whose pages are experimental. It has only been tried in Ch
 The brief doesn't settle these. In each, the page gives the result below with **nothing to check**,
 unless it says otherwise. The first four can hide a vote that should be flagged.
 
-5. **Is a number that's called again with another title a slip?** Today "Item 1: Budget" after "Item
-   1: Kiosk" resumes the kiosk, and the second title is dropped. It could be queried.
 6. **Should the minutes give decisions that were taken outside any item?** Today they're queried,
    and left out unless the vote is flagged. They could have a section of their own. A speech outside
    any item, as after "Close: of public questions", isn't queried.
@@ -104,6 +102,13 @@ Here the second vote is flagged, since only two members could take part.
 - **A name ends with its brackets.** If it goes on after them, or never closes them, its timed line
   is unreadable, as "all except Cole (unwell) Dale" is. On a Members or Others line it's taken as
   one person, and listed to be checked.
+
+### Items and decisions
+
+- **A number that's called again is the same item,** which keeps the first title that it was given.
+  The line is queried if it gives another, ignoring capitals, spacing and a last full stop. It isn't
+  if it gives no title, or says that the item is resumed or continued, as "Item 1 resumed: after the
+  visit", "Item 1: continued" and "Item 1: Kiosk (continued)" do for the kiosk.
 
 ## The rules that it keeps
 

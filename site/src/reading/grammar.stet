@@ -1,5 +1,6 @@
 // Reads what a timed line says. Its head, before the colon, says what happened, and its words
 // follow.
+import unicode
 import ../rules/notes { Event, ItemNumber, Listing, Person }
 import ./polls { read_poll }
 import ./roll { Roll, read_entry }
@@ -101,6 +102,14 @@ pub fn says_resumed(line: Str) -> Bool {
   (head, words) = line.cut(':')
   title = simplified(before_colon(words else ""))
   ways_to_resume.any(way => simplified(head).ends_with(way) or title == way)
+}
+
+// Whether a title is an item's own but for capitals and spacing, or only adds that the item goes
+// on, as "Kiosk (continued)" does.
+pub fn is_same_title(given: Str, own: Str) -> Bool {
+  (typed, kept) = (simplified(given).replace(" ", ""), simplified(own).replace(" ", ""))
+  added = unicode.trim_where(typed.trim_prefix(kept), letter => not unicode.is_word_char(letter))
+  typed == kept or ways_to_resume.has(added)
 }
 
 fn item_number(word: Str) -> ItemNumber? {

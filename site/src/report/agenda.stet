@@ -25,6 +25,14 @@ pub fn Item.whole_span(self) -> Span {
 }
 
 // An item keeps the first title that it's given.
+pub fn title_of(meeting: Meeting, number: ItemNumber) -> Text {
+  for note in meeting.notes {
+    if note.event == :calls_item(number) and not note.words.is_empty() { return note.words }
+  }
+
+  ""
+}
+
 pub fn items(meeting: Meeting) -> List<Item> {
   claim every item in result {
     item.minutes == plain.item_minutes(meeting.notes, meeting.notes.size, item.number)
@@ -44,15 +52,12 @@ pub fn items(meeting: Meeting) -> List<Item> {
     }
 
     :calls_item(number) = note.event else continue
-    if edit found.get(number) is some(item) {
-      if item.title.is_empty() { item.title = note.words }
-      continue
-    }
+    if found.has(number) { continue }
 
     position = found.size
     found[number] = Item {
       number,
-      title: note.words,
+      title: title_of(meeting, number),
       position,
       called: moment,
       minutes: timing.item_minutes(meeting, number),

@@ -1,12 +1,13 @@
 // Everything that the clerk should look at before she signs off the minutes.
 import unicode
-import ../reading/grammar { says_resumed }
+import ../reading/grammar { is_same_title, says_resumed }
 import ../reading/record { Record }
 import ../rules/meeting { item_meant }
 import ../rules/motions { Question }
 import ../rules/notes { Event, Note, Person, covers }
 import ../rules/plain
 import ../rules/votes
+import ./agenda
 import ./phrases { flag_texts }
 
 const ways_to_stand_aside = ["stand aside", "stands aside", "standing aside", "stood aside"]
@@ -100,6 +101,7 @@ fn doubts(record: Record, questions: [Question]) -> List<Check> {
       speech_doubt(record.meeting.notes[moment]),
       timing_doubt(record, moment),
       resumption_doubt(record, moment),
+      title_doubt(record, moment),
       question_doubt(record.meeting.notes[moment].event, moment, questions),
     ]
     for why in reasons.filter_map(reason => reason) + roll_call_doubts(record, moment) {
@@ -265,6 +267,17 @@ fn resumption_doubt(record: Record, moment: Size) -> Text? {
   was_called = notes[..moment].any(note => note.event == :calls_item(number))
   if was_called or not says_resumed(record.wording_at(moment)) { return none }
   "Item {number} wasn’t called before, so is taken as a new item. Is its number right?"
+}
+
+// A slip in the number would merge two items.
+fn title_doubt(record: Record, moment: Size) -> Text? {
+  note = record.meeting.notes[moment]
+  :calls_item(number) = note.event else return none
+  if note.words.is_empty() or says_resumed(record.wording_at(moment)) { return none }
+
+  title = agenda.title_of(record.meeting, number)
+  if is_same_title(note.words, title) { return none }
+  "Item {number} is already “{title}”, so this is taken as more of it. Is the number right?"
 }
 
 fn question_doubt(event: Event, moment: Size, questions: [Question]) -> Text? {

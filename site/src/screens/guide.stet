@@ -38,7 +38,7 @@ const entries = [
   },
   Entry {
     example: "18:13 Item 2: The kiosk\n18:15 Recess\n18:25 Resume\n18:28 Item 1 resumed\n18:29 Note: Anything else.\n18:30 Close",
-    meaning: "An item runs until another is called, or until “Item ends”. Recesses never count toward it.",
+    meaning: "An item runs until another is called, or until “Item ends”. Recesses never count toward it. Calling its number again resumes it, and is queried if the title is another.",
   },
 ]
 
