@@ -4,8 +4,26 @@ import ../rules/motions
 import ./agenda
 import ./by_hand { Sheet, work_through }
 import ./drawn { Deed, Length, Number, Who, clock_text, draw }
+import ./helpers { listed_for, minutes_of }
 import ./minutes { minutes_text }
 import ./proposals { describe }
+
+const election = "18:00 Present: all / 18:01 Birch moves: That Ann Ash take the chair. / 18:02 Vote: 4 for / 18:03 Item 1: Kiosk / 18:10 Close"
+
+test "the election of the chair, before item 1, is minuted after the items and is still queried" {
+  expect minutes_of(election).ends_with(
+    "throughout.\n\nOutside any item\n\nMotion by Bo Birch: That Ann Ash take the chair.\nCarried: 4 for, 0 against.\n"
+  )
+  query = "This is outside any item, so nobody is taken to have stood aside."
+  expect listed_for(election) == ["2: {query}", "3: {query}"]
+}
+
+test "a decision outside any item has its flag" {
+  section = minutes_of(election.replace("4 for", "5 for")).cut_text("Outside any item").1 else ""
+  expect section.contains(
+    "Carried: 5 for, 0 against. Flagged. 5 ballots from 4 eligible members present."
+  )
+}
 
 test "each item's decisions are minuted as they were taken" (seed: u32, length: Length) {
   meeting = draw(seed, length)

@@ -5,6 +5,8 @@ import ../rules/motions
 import ./agenda
 import ./attendance
 import ./checks { all_checks }
+import ./minutes { minutes_text }
+import ./proposals { describe }
 
 const heading =
   "Quorum: 3\nMembers: Ann Ash (Chair), Bo Birch, Cy Cole, Di Dale\nOthers: Ed Elm (Ranger)"
@@ -17,6 +19,12 @@ pub fn record_of(lines: Str, above: Str = heading) -> Record {
 pub fn paragraphs_of(lines: Str, above: Str = heading) -> List<Text> {
   record = record_of(lines, above: above)
   agenda.items(record.meeting).map(item => attendance.paragraph(record, item))
+}
+
+pub fn minutes_of(lines: Str) -> Text {
+  record = record_of(lines)
+  described = motions.questions(record.meeting).map(question => describe(record, question))
+  minutes_text(record, agenda.items(record.meeting), described)
 }
 
 // Each thing to check, after the number of its line. The first line after the heading is 1.
