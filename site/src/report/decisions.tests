@@ -2,6 +2,7 @@
 import ../reading/record { read_record }
 import ../rules/motions
 import ./agenda
+import ./attendance
 import ./by_hand { Sheet, work_through }
 import ./drawn { Deed, Length, Number, Who, clock_text, draw }
 import ./helpers { listed_for, minutes_of }
@@ -25,21 +26,33 @@ test "a decision outside any item has its flag" {
   )
 }
 
-test "each item's decisions are minuted as they were taken" (seed: u32, length: Length) {
+test "every decision is minuted as it was taken, under its item or else after them all" (
+  seed: u32,
+  length: Length,
+) {
   meeting = draw(seed, length)
   (record, sheet) = (read_record(meeting.text), work_through(meeting))
   described = motions.questions(record.meeting).map(question => describe(record, question))
   expect described.all(proposal => proposal.is_carried == proposal.outcome.starts_with("Carried"))
-  for item in agenda.items(record.meeting) {
-    // The item's label and paragraph come first, and flags from outside any item last.
-    blocks = minutes_text(record, [item], described)
-      .trim()
-      .split_text("\n\n")
-      .list()
-      .map(block => Text(block))
-    expect blocks[2..].filter(block => not block.contains("outside any item"))
-      == decisions(sheet, item.number)
-  }
+
+  // Each section begins with its label, and an item's then has its paragraph.
+  items = agenda.items(record.meeting)
+  sections = items.flat_map(item => {
+    [item.label(), attendance.paragraph(record, item)] + decisions(sheet, item.number)
+  })
+
+  expect minutes_text(record, items, described) == "{(sections + outside(sheet)).join("\n\n")}\n"
+}
+
+fn outside(sheet: Sheet) -> List<Text> {
+  flags = sheet.rows.filter(row => row.item is none).filter_map(row => {
+    some(
+      "The vote at {clock_text(row.line.at)}, outside any item, is flagged. {try sheet.flag(row)}"
+    )
+  })
+
+  decided = decisions(sheet, none)
+  if decided.is_empty() { [] } else { [Text("Outside any item")] + decided + flags }
 }
 
 data Paper {
@@ -49,7 +62,7 @@ data Paper {
   outcome: Text = "Not decided.",
 }
 
-fn decisions(sheet: Sheet, item: Number) -> List<Text> {
+fn decisions(sheet: Sheet, item: Number?) -> List<Text> {
   var papers = List<Paper>(), pile = List<Int>(), without_motion = List<Text>()
   for row in sheet.rows.filter(row => row.item == item) {
     match row.line.deed {

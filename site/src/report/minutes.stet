@@ -1,33 +1,69 @@
 // The whole meeting's attendance and decisions, as text to paste into the minutes.
 import ../reading/record { Record }
 import ../rules/clock { time_text }
-import ../rules/notes { ItemNumber }
+import ../rules/meeting { an_item_under_way_was_called }
+import ../rules/motions
+import ../rules/notes { ItemNumber, Note }
 import ../rules/votes
 import ./agenda { Item }
 import ./attendance
-import ./phrases { flag_texts }
-import ./proposals { Proposal, other_votes }
+import ./phrases { flag_texts, poll_text }
+import ./proposals { Proposal, describe, other_vote_text, other_votes }
 
 pub fn minutes_text(record: Record, items: [Item], proposals: [Proposal]) -> Text {
   heading = [record.heading.title, record.heading.date].filter_map(line => line).join("\n")
-  sections = items.map(item => {
-    decided = decisions(proposals, item.number) + other_votes(record, proposals, item.number)
-    parts = [item.label(), attendance.paragraph(record, item)] + decided
-    parts.join("\n\n")
-  })
-
-  parts = [heading] + sections + stray_flags(record)
+  parts = [heading] + blocks(record, items, proposals)
   "{parts.filter(part => not part.is_empty()).join("\n\n")}\n"
 }
 
+// Each label, paragraph and decision, in order.
+fn blocks(record: Record, items: [Item], proposals: [Proposal]) -> List<Text> {
+  claim every item in items { has_decisions(result, record, proposals, item.number) }
+  claim has_decisions(result, record, proposals, none)
+
+  var found = List<Text>()
+  for index, item in items {
+    invariant every done in items[..index] { has_decisions(found, record, proposals, done.number) }
+
+    found.extend([item.label(), attendance.paragraph(record, item)])
+    found.append(decisions(record, proposals, item.number))
+  }
+
+  found + stray_flags(record)
+}
+
+// An item's decisions, or with none those that were taken outside any item.
+fn decisions(record: Record, proposals: [Proposal], item: ItemNumber?) -> List<Text> {
+  claim has_decisions(result, record, proposals, item)
+
+  own = proposals.filter(proposal => proposal.question.item == item)
+  own.map(proposal => proposal_text(proposals, proposal)) + other_votes(record, proposals, item)
+}
+
+spec fn has_decisions(
+  texts: [Text],
+  record: Record,
+  proposals: [Proposal],
+  item: ItemNumber?,
+) -> Bool {
+  has_proposals = every proposal in proposals {
+    if proposal.question.item == item { texts.has(proposal_text(proposals, proposal)) }
+  }
+
+  has_proposals and every moment, note in record.meeting.notes {
+    if note.event is :vote(poll) and record.meeting.scenes[moment].item == item {
+      texts.has(other_vote_text(note.at, poll))
+        or any proposal in proposals { proposal.question.settled == moment }
+    }
+  }
+}
+
 // They're in the order that they were moved, so an amendment need only be indented.
-fn decisions(proposals: [Proposal], item: ItemNumber) -> List<Text> {
-  proposals.filter(proposal => proposal.question.item == item).map(proposal => {
-    indent = "    ".repeat(nesting(proposals, proposal))
-    flags = if proposal.flags.is_empty() { "" } else { " Flagged. {proposal.flags.join(" ")}" }
-    words = if proposal.words.is_empty() { "" } else { ": {proposal.words}" }
-    "{indent}{proposal.heading}{words}\n{indent}{proposal.outcome}.{flags}"
-  })
+fn proposal_text(proposals: [Proposal], proposal: Proposal) -> Text {
+  indent = "    ".repeat(nesting(proposals, proposal))
+  flags = if proposal.flags.is_empty() { "" } else { " Flagged. {proposal.flags.join(" ")}" }
+  words = if proposal.words.is_empty() { "" } else { ": {proposal.words}" }
+  "{indent}{proposal.heading}{words}\n{indent}{proposal.outcome}.{flags}"
 }
 
 fn nesting(proposals: [Proposal], proposal: Proposal) -> Int {
@@ -46,4 +82,46 @@ pub fn stray_flags(record: Record) -> List<Text> {
     time = time_text(meeting.notes[vote.moment].at)
     "The vote at {time}, outside any item, is flagged. {flag_texts(vote).join(" ")}"
   })
+}
+
+// The harm to rule out is a decision that was taken, and that the minutes don't have.
+pub proof fn every_decision_is_minuted(record: Record, proposals: [Proposal], moment: Size) {
+  spec questions = motions.questions(record.meeting)
+
+  require moment < record.meeting.notes.size and proposals.size == questions.size
+  require every index, question in questions {
+    describe(record, question) returns _ and proposals[index] == describe(record, question)
+  }
+
+  claim if agenda.items(record.meeting) returns items
+      and blocks(record, items, proposals) returns minuted {
+    has_note(minuted, record.meeting.notes[moment], moment, proposals)
+  }
+
+  an_item_under_way_was_called(record.meeting, moment)
+  item = record.meeting.scenes[moment].item
+  prove every index, question in questions { proposals[index].question == question }
+  prove every question in questions {
+    if question.moved == moment or question.settled == moment { question.item == item }
+  }
+
+  prove if agenda.items(record.meeting) returns items
+      and blocks(record, items, proposals) returns minuted {
+    has_decisions(minuted, record, proposals, item)
+  }
+}
+
+// A vote is there as the outcome of its question, or else by itself.
+spec fn has_note(texts: [Text], note: Note, moment: Size, proposals: [Proposal]) -> Bool {
+  match note.event {
+    :moves(_) | :amends(_) => any proposal in proposals {
+      proposal.question.moved == moment and texts.has(proposal_text(proposals, proposal))
+    }
+    :vote(poll) => texts.has(other_vote_text(note.at, poll)) or any proposal in proposals {
+      proposal.question.settled == moment
+        and proposal.outcome == poll_text(poll)
+        and texts.has(proposal_text(proposals, proposal))
+    }
+    else => true
+  }
 }

@@ -1,8 +1,8 @@
 // Motions and amendments, in the words that the page and the minutes use for them.
 import ../reading/record { Record }
-import ../rules/clock { time_text }
+import ../rules/clock { Minute, time_text }
 import ../rules/motions { Question }
-import ../rules/notes { ItemNumber }
+import ../rules/notes { ItemNumber, Poll }
 import ../rules/votes
 import ./phrases { poll_text }
 
@@ -19,6 +19,11 @@ pub data Proposal {
 }
 
 pub fn describe(record: Record, question: Question) -> Proposal {
+  claim result.question == question
+  claim if question.settled is some(moment) and record.meeting.notes[moment].event is :vote(poll) {
+    result.outcome == poll_text(poll)
+  }
+
   vote = if question.settled is some(moment) {
     votes.vote_at(record.meeting, moment, record.heading.quorum)
   } else {
@@ -45,12 +50,16 @@ pub fn describe(record: Record, question: Question) -> Proposal {
 }
 
 // An item's votes that had no formal motion, such as one to approve the last minutes.
-pub fn other_votes(record: Record, proposals: [Proposal], item: ItemNumber) -> List<Text> {
+pub fn other_votes(record: Record, proposals: [Proposal], item: ItemNumber?) -> List<Text> {
   meeting = record.meeting
   meeting.moments().filter_map(moment => {
     :vote(poll) = meeting.notes[moment].event else return none
     has_motion = proposals.any(proposal => proposal.question.settled == moment)
     if has_motion or meeting.scenes[moment].item != item { return none }
-    some("Vote at {time_text(meeting.notes[moment].at)}, with no motion. {poll_text(poll)}.")
+    some(other_vote_text(meeting.notes[moment].at, poll))
   })
+}
+
+pub fn other_vote_text(at: Minute, poll: Poll) -> Text {
+  "Vote at {time_text(at)}, with no motion. {poll_text(poll)}."
 }

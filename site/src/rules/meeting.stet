@@ -190,6 +190,15 @@ pub fn Meeting.moment_at(self, minute: Int) -> Size {
   max(@notes.partition_point(note => note.at <= minute), 1) - 1
 }
 
+pub proof fn an_item_under_way_was_called(meeting: Meeting, moment: Size) {
+  require moment < meeting.notes.size
+  claim if meeting.scenes[moment].item is some(number) {
+    any note in meeting.notes { note.event == :calls_item(number) }
+  }
+
+  if moment > 0 { an_item_under_way_was_called(meeting, moment - 1) }
+}
+
 // The harm to rule out is a member who's counted though a roll call left them out, or the reverse.
 pub proof fn a_roll_call_is_exact(meeting: Meeting, moment: Size, member: Person) {
   require moment < meeting.notes.size and member < meeting.member_count
