@@ -15,9 +15,6 @@ It's written in Stet, whose pages are experimental. It has only been tried in Ch
 The brief doesn't settle these. In each, the page gives the result below with **nothing to check**,
 unless it says otherwise. The first four can hide a vote that should be flagged.
 
-6. **Should the minutes give decisions that were taken outside any item?** Today they're queried,
-   and left out unless the vote is flagged. They could have a section of their own. A speech outside
-   any item, as after "Close: of public questions", isn't queried.
 7. **Is going out and coming back within a minute an absence?** Today it isn't, unless there was
    business between, so the member is "present throughout". It could be "present for part".
 8. **Should these small slips be queried?** A casting vote when there's no tie is ignored. So is a
@@ -34,7 +31,8 @@ It opens on an invented six-hour council. **Paste your notes** starts a meeting 
   place ends on a whole line with **… more**, which opens all of it. For a moment that you're only
   pointing at, click first to stay there.
 - **Notes.** Paste, type or open a text file. Beside it are a guide, and a list of what to check.
-- **Minutes.** Every item's paragraph and decisions, to copy, download or print.
+- **Minutes.** Every item's paragraph and decisions, and any decisions outside the items, to copy,
+  download or print.
 
 The notes have to use the page's phrases. A line that it can't read is listed, and never guessed at.
 A word processor's soft return or page break ends a line, as Enter does.
@@ -109,6 +107,9 @@ Here the second vote is flagged, since only two members could take part.
   The line is queried if it gives another, ignoring capitals, spacing and a last full stop. It isn't
   if it gives no title, or says that the item is resumed or continued, as "Item 1 resumed: after the
   visit", "Item 1: continued" and "Item 1: Kiosk (continued)" do for the kiosk.
+- **Motions, amendments and votes outside any item are minuted after the items,** under "Outside any
+  item", with their flags. The section is left out when there are none. Their lines are still
+  queried, since nobody is taken to have stood aside for them.
 
 ## The rules that it keeps
 
@@ -125,6 +126,7 @@ The proofs in this table are about the notes once they've been read. They're sta
 | A paragraph's lists are true to the notes | A member who stood aside is in no list, and every other member is in just one. That's Present throughout if they were there whenever the item's attendance was taken, and Present for part if only sometimes. If never, it's Apologies if they sent any, and otherwise Absent |
 | So are its number eligible and its quorum | The two figures are the fewest and the most who were eligible when attendance was taken. It says "met throughout" exactly when there's a quorum and they never fell short of it, and "not met" when they did |
 | Amendments are nested inside their motions | Each motion and amendment is listed once, with its mover and item. An amendment is under the latest question still open in its item, if there is one, and a motion is under none. A vote or a withdrawal settles just that question, and nothing else settles one. It has a seconder just if someone seconded it then. No motion is settled before an amendment that's under it |
+| Every motion, amendment and vote that was read is in the minutes | Inside an item or not, each motion and amendment has an entry among those that the minutes' text is joined from. Each vote's result is the outcome of its question, or has an entry of its own. The entries' wording and order, joining them, and the sheet on the screen are only tested |
 | A vote is carried by a majority | It's carried with more ayes than noes, and lost with fewer. A casting vote decides only a tie |
 
 The paragraph's proofs stop at its parts. Putting the lists and the figures into words, the times in
@@ -202,7 +204,8 @@ sum that the compiler can't show to be safe is checked as it runs.
 - All of a line's deeds happen at its time. So "Cole leaves and returns for item 2" is unreadable.
 - A colon can't come before a deed. "Cole: leaves", "Cole: leaves: ill" and "Item 4: adjourned" are
   unreadable. Other wording is a speech, so "Cole: leaves the meeting" is only queried.
-- A vote decides the latest question that's still open in its item.
+- A vote decides the latest question that's still open in its item. All the time outside the items
+  counts as one item for this, so a vote after item 1 can decide a motion from before it.
 - The browser keeps one meeting of your own, so download it before you start the next. A browser
   that's killed may lose the last minute of typing.
 

@@ -68,6 +68,33 @@ test "a vote outside any item is flagged in the minutes, and a bad line is warne
   expect tab.has_text(css(".item-panel .alert"), warning)
 }
 
+test "what was decided outside any item comes last on the sheet, and only if anything was" {
+  tab = open_with_notes(
+    [
+      "Members: Ash, Birch\n10:00 Present: all\n10:01 Birch moves: That Ash take the chair.",
+      "10:02 Ash amends: Add “today”.\n10:03 Vote: 3 for\n10:04 Vote: 2 for\n10:05 Item 1",
+      "10:06 Ash moves: Paint it.\n10:07 Close\n10:08 Vote: agreed",
+    ].join("\n")
+  )
+  tab.click(role(:tab, "Minutes"))
+  expect tab.texts(css(".minutes h3")) == ["Item 1", "Outside any item"]
+  expect tab.texts(css(".minutes section:last-child p")) == [
+    "Motion by Birch",
+    "That Ash take the chair.",
+    "Carried: 2 for, 0 against",
+    "Amendment by Ash",
+    "Add “today”.",
+    "Carried: 3 for, 0 against",
+    "Flagged. 3 ballots from 2 eligible members present.",
+    "Vote at 10:08, with no motion. Carried without a count.",
+    "The vote at 10:03, outside any item, is flagged. 3 ballots from 2 eligible members present.",
+  ]
+
+  choose_from_menu(tab, "Allotments committee, 40 minutes")
+  tab.click(role(:tab, "Minutes"))
+  expect tab.texts(css(".minutes h3")) == ["Item 1: The water trough", "Item 2: Bees on plot 14"]
+}
+
 test "a vote that had no motion is still among the decisions" {
   tab = open_tab("/")
   vote = "Vote at 18:07, with no motion. Carried without a count."

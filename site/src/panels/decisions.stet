@@ -3,7 +3,8 @@ import ../report/proposals { Proposal, other_votes }
 import ../rules/notes { ItemNumber }
 import ../state/findings
 
-pub view Decisions(item: ItemNumber) {
+// With no item, it shows what was decided outside any.
+pub view Decisions(item: ItemNumber?) {
   live others = other_votes(findings.record, findings.proposals, item)
 
   <ProposalList item={item}/>
@@ -11,7 +12,7 @@ pub view Decisions(item: ItemNumber) {
 }
 
 // Lists what amends the question at position `parent`, or with none the item's own motions.
-view ProposalList(item: ItemNumber, parent: Size? = none) {
+view ProposalList(item: ItemNumber?, parent: Size? = none) {
   live positions = findings.proposals_under(item, parent)
 
   if not @positions.is_empty() {

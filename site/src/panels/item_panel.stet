@@ -14,8 +14,7 @@ import ./speaking_table { SpeakingTable }
 pub view ItemPanel(item: Item) {
   live paragraph = attendance.paragraph(findings.record, item)
   live speeches = findings.speeches.filter(speech => speech.item == item.number)
-  live has_decisions = findings.questions.any(question => question.item == item.number)
-    or findings.votes.any(vote => findings.meeting.scenes[vote.moment].item == item.number)
+  live has_decisions = findings.has_decisions(item.number)
 
   <article class="item-panel tone-{findings.tone_of(item.number)}">
     <Buttons item={item}/>

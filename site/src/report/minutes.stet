@@ -10,6 +10,8 @@ import ./attendance
 import ./phrases { flag_texts, poll_text }
 import ./proposals { Proposal, describe, other_vote_text, other_votes }
 
+pub const outside_label = "Outside any item"
+
 pub fn minutes_text(record: Record, items: [Item], proposals: [Proposal]) -> Text {
   heading = [record.heading.title, record.heading.date].filter_map(line => line).join("\n")
   parts = [heading] + blocks(record, items, proposals)
@@ -29,7 +31,12 @@ fn blocks(record: Record, items: [Item], proposals: [Proposal]) -> List<Text> {
     found.append(decisions(record, proposals, item.number))
   }
 
-  found + stray_flags(record)
+  outside = decisions(record, proposals, none)
+  if outside.is_empty() {
+    found
+  } else {
+    found + [Text(outside_label)] + outside + stray_flags(record)
+  }
 }
 
 // An item's decisions, or with none those that were taken outside any item.

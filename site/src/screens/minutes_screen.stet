@@ -32,9 +32,7 @@ pub view MinutesScreen() {
       </header>
       <BadLineWarning/>
       for item in findings.items { <Section item={item}/> }
-      for index, flag in minutes.stray_flags(findings.record) key index {
-        <p class="flag">{flag}</p>
-      }
+      if findings.has_decisions(none) { <OutsideSection/> }
     </article>
     <aside class="tone-3">
       <h2>"Speaking times, all items"</h2>
@@ -48,5 +46,15 @@ view Section(item: Item) {
     <h3>{item.label()}</h3>
     <p class="paragraph">{attendance.paragraph(findings.record, item)}</p>
     <Decisions item={item.number}/>
+  </section>
+}
+
+view OutsideSection() {
+  <section class="tone-{findings.tone_of(none)}">
+    <h3>{minutes.outside_label}</h3>
+    <Decisions item={none}/>
+    for index, flag in minutes.stray_flags(findings.record) key index {
+      <p class="flag">{flag}</p>
+    }
   </section>
 }

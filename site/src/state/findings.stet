@@ -36,9 +36,15 @@ pub fn item_numbered(number: ItemNumber?) -> agenda.Item? {
   @items.first_where(item => item.number == number)
 }
 
+// Whether anything was moved or voted on in an item, or with none outside any item.
+pub fn has_decisions(item: ItemNumber?) -> Bool {
+  @questions.any(question => question.item == item)
+    or @votes.any(vote => @meeting.scenes[vote.moment].item == item)
+}
+
 // The positions in `proposals` of what amends the one at `parent`, or with none of an item's
 // motions.
-pub fn proposals_under(item: ItemNumber, parent: Size?) -> List<Size> {
+pub fn proposals_under(item: ItemNumber?, parent: Size?) -> List<Size> {
   positions = List.filled_by(@questions.size, position => Size(position))
   positions.filter(
     position => @questions[position].item == item and @questions[position].parent == parent
