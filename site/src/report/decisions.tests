@@ -26,6 +26,17 @@ test "a decision outside any item has its flag" {
   )
 }
 
+const seconded_twice = [
+  "18:00 Present: all / 18:00 Item 1 / 18:01 Dale seconds / 18:02 Ash moves: Paint it.",
+  "18:03 Birch seconds / 18:04 Cole seconds / 18:05 Vote: 3 for, 1 against, casting vote against",
+  "18:10 Close",
+].join(" / ")
+
+test "the first seconder stands, and a casting vote with no tie decides nothing" {
+  expect minutes_of(seconded_twice)
+    .ends_with("Motion by Ann Ash, seconded by Bo Birch: Paint it.\nCarried: 3 for, 1 against.\n")
+}
+
 test "every decision is minuted as it was taken, under its item or else after them all" (
   seed: u32,
   length: Length,
