@@ -69,7 +69,7 @@ fn outside(sheet: Sheet) -> List<Text> {
 data Paper {
   heading: Text,
   indent: Text = "",
-  seconder: Who? = none,
+  seconders: List<Who> = [],
   outcome: Text = "Not decided.",
 }
 
@@ -82,7 +82,7 @@ fn decisions(sheet: Sheet, item: Number?) -> List<Text> {
         indent = if pile.last() is some(top) { "{papers[top].indent}    " } else { "" }
         papers.push(Paper { heading: "Amendment by {who.full_name}", indent })
       }
-      :seconds(who) => if pile.last() is some(top) { papers[top].seconder = who }
+      :seconds(who) => if pile.last() is some(top) { papers[top].seconders.push(who) }
       else => {}
     }
 
@@ -103,7 +103,7 @@ fn decisions(sheet: Sheet, item: Number?) -> List<Text> {
 }
 
 fn Paper.text(self) -> Text {
-  seconded = if @seconder is some(who) { ", seconded by {who.full_name}" } else { "" }
+  seconded = if @seconders.first() is some(who) { ", seconded by {who.full_name}" } else { "" }
   "{@indent}{@heading}{seconded}\n{@indent}{@outcome}"
 }
 

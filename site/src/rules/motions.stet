@@ -14,6 +14,8 @@ pub data Question {
   // How many others were still open in its item when it was moved.
   depth: Size,
   seconder: Person? = none,
+  // The moment at which its seconder did so.
+  seconded: Size? = none,
   // The moment of its vote or its withdrawal.
   settled: Size? = none,
 }
@@ -47,7 +49,10 @@ pub fn questions(meeting: Meeting) -> List<Question> {
         depth = if latest is some(open) { found[open].depth + 1 } else { 0 }
         found.push(Question { moved: moment, item, mover, is_amendment, parent, depth })
       }
-      :seconds(seconder) => if latest is some(open) { found[open].seconder = seconder }
+      :seconds(seconder) => if latest is some(open) {
+        found[open].seconder = seconder
+        found[open].seconded = moment
+      }
       else => if latest is some(open) { found[open].settled = moment }
     }
   }
@@ -120,15 +125,24 @@ spec fn is_settled_rightly(all: [Question], meeting: Meeting, count: Int) -> Boo
 }
 
 // A question has a seconder just if it was seconded while it was before the meeting, and that's
-// someone who did so.
+// whoever did so first.
 spec fn is_seconded_rightly(all: [Question], meeting: Meeting, count: Int) -> Bool {
   require 0 <= count <= meeting.notes.size
 
   every index, question in all {
-    (question.seconder is not none) == any moment in 0..count {
-      meeting.notes[moment].event is :seconds(person)
-        and (question.seconder is none or question.seconder == person)
+    is_real = match (question.seconder, question.seconded) {
+      (some(person), some(moment)) => moment < count
+        and meeting.notes[moment].event == :seconds(person)
         and is_latest_open(all, index, meeting.scenes[moment].item, moment)
+      (none, none) => true
+      else => false
+    }
+
+    is_real and every moment in 0..count {
+      if meeting.notes[moment].event is :seconds(_)
+          and is_latest_open(all, index, meeting.scenes[moment].item, moment) {
+        question.seconded is some(first) and first <= moment
+      }
     }
   }
 }
