@@ -125,7 +125,7 @@ The proofs in this table are about the notes once they've been read. They're sta
 | A member who sent apologies is never counted present unless a line brings her in by name | Whenever she is counted, she has arrived or been listed by name, and hasn't left since. "All" gives every other member that it doesn't except, and gives her only while she's in the room |
 | A paragraph's lists are true to the notes | A member who stood aside is in no list, and every other member is in just one. That's Present throughout if they were there whenever the item's attendance was taken, and Present for part if only sometimes. If never, it's Apologies if they sent any, and otherwise Absent |
 | So are its number eligible and its quorum | The two figures are the fewest and the most who were eligible when attendance was taken. It says "met throughout" exactly when there's a quorum and they never fell short of it, and "not met" when they did |
-| Amendments are nested inside their motions | Each motion and amendment is listed once, with its mover and item. An amendment is under the latest question still open in its item, if there is one, and a motion is under none. A vote or a withdrawal settles just that question, and nothing else settles one. It has a seconder just if someone seconded it then. No motion is settled before an amendment that's under it |
+| Amendments are nested inside their motions | Each motion and amendment is listed once, with its mover and item. An amendment is under the latest question still open in its item, if there is one, and a motion is under none. A vote or a withdrawal settles just that question, and nothing else settles one. It has a seconder just if someone seconded it then, and that's whoever did so first. No motion is settled before an amendment that's under it |
 | Every motion, amendment and vote that was read is in the minutes | Inside an item or not, each motion and amendment has an entry among those that the minutes' text is joined from. Each vote's result is the outcome of its question, or has an entry of its own. The entries' wording and order, joining them, and the sheet on the screen are only tested |
 | A vote is carried by a majority | It's carried with more ayes than noes, and lost with fewer. A casting vote decides only a tie |
 

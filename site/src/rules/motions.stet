@@ -49,7 +49,7 @@ pub fn questions(meeting: Meeting) -> List<Question> {
         depth = if latest is some(open) { found[open].depth + 1 } else { 0 }
         found.push(Question { moved: moment, item, mover, is_amendment, parent, depth })
       }
-      :seconds(seconder) => if latest is some(open) {
+      :seconds(seconder) => if latest is some(open) and found[open].seconder is none {
         found[open].seconder = seconder
         found[open].seconded = moment
       }
