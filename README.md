@@ -10,17 +10,6 @@ It's written in Stet, whose pages are experimental. It has only been tried in Ch
     stet prove          # proves the claims
     stet test           # runs the tests, some of them in Chromium
 
-## Open questions for the owner
-
-The brief doesn't settle these. In each, the page gives the result below with **nothing to check**,
-unless it says otherwise. The first four can hide a vote that should be flagged.
-
-7. **Is going out and coming back within a minute an absence?** Today it isn't, unless there was
-   business between, so the member is "present throughout". It could be "present for part".
-8. **Should these small slips be queried?** A casting vote when there's no tie is ignored. So is a
-   seconding with no motion, and a second seconder replaces the first. A surname that's a deed is
-   read as one, so "Jo Left: hello" has Jo leave.
-
 ## Using it
 
 It opens on an invented six-hour council. **Paste your notes** starts a meeting of your own.
@@ -110,6 +99,9 @@ Here the second vote is flagged, since only two members could take part.
 - **Motions, amendments and votes outside any item are minuted after the items,** under "Outside any
   item", with their flags. The section is left out when there are none. Their lines are still
   queried, since nobody is taken to have stood aside for them.
+- **The first seconder stands,** whoever that is. A later seconding is queried, and so is one by the
+  mover, or one with no open question.
+- **A casting vote when there's no tie decides nothing,** and is queried.
 
 ## The rules that it keeps
 
@@ -142,7 +134,7 @@ it never says "did not stand aside" of a member who wasn't present throughout.
 | A Vote line is read whole or refused: every piece of it is in the result, and one that's "unanimous" has no ballot against. The pieces "7 for", "3 against" and "1 abstaining", either way round, and "7-3-1" give each number to its side. Totalling the pieces neither drops nor adds a ballot, and accepts any plain numbers that give the ayes and no side twice | Cutting the line into pieces and lowering their case, that a whole line is then accepted with nothing added, and the other forms, such as "in favour", "7-3", "agreed" and a casting vote |
 | A name gives the person whose whole name it is, or else the only one who has all its words in their name, or has it as their role, leaving out anyone who is listed with a different Mr, Mrs or Ms. Any other is refused. Everyone can be found by their whole name, no two have the same one, and adding a person changes nobody else's membership | Cutting a list into names, finding a name's Mr, Mrs or Ms, and cutting it into words, which sets aside capitals, stops, titles, brackets and the kind of apostrophe or hyphen |
 | A line of deeds has nobody arrive, leave, declare or stand aside unless it names them and says so. If it stands aside, or both declares and leaves, everyone named stands aside for every item named. No line is read as both a bare declaration and a departure by one person | Finding the names, deeds and items among the line's words, and that its other deeds all become notes |
-| A line that's someone's name and then words never closes the meeting, begins or ends a recess, withdraws a motion or is taken for a remark | That such a speech can be written another way. A name that ends with a deed isn't covered: see question 8 |
+| A line that's someone's name and then words never closes the meeting, begins or ends a recess, withdraws a motion or is taken for a remark | That such a speech can be written another way. A name that ends with a deed, such as Jo Left, isn't covered |
 | A line that gives an interest is read as the same events, whatever its reason | Cutting the line at its colon |
 
 Each row is about one stage of reading. That the stages are joined up rightly, so that a line's notes
@@ -196,6 +188,7 @@ sum that the compiler can't show to be safe is checked as it runs.
 - If someone is called Close, "Close: I object" is unreadable. Write "Close speaks:" or "Meeting
   close:". The same goes for Break, Note and the meeting's other steps. With no words after it,
   "Close" closes the meeting.
+- A surname that's a deed is read as one, with nothing to check. So "Jo Left: hello" has Jo leave.
 - A speech runs until the next speech or piece of business, or until the speaker leaves, finishes or
   is taken out by a roll call. Moving a motion or an amendment is a speech.
 - An item's number can't end with a comma, a stop, a semicolon or a dash, or have a word for resuming

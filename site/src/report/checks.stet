@@ -3,7 +3,7 @@ import unicode
 import ../reading/grammar { is_same_title, says_resumed }
 import ../reading/record { Record }
 import ../rules/meeting { item_meant }
-import ../rules/motions { Question }
+import ../rules/motions { Question, latest_open }
 import ../rules/notes { Event, Note, Person, covers }
 import ../rules/plain
 import ../rules/votes
@@ -103,6 +103,8 @@ fn doubts(record: Record, questions: [Question]) -> List<Check> {
       resumption_doubt(record, moment),
       title_doubt(record, moment),
       question_doubt(record.meeting.notes[moment].event, moment, questions),
+      seconding_doubt(record, moment, questions),
+      casting_doubt(record.meeting.notes[moment].event),
     ]
     for why in reasons.filter_map(reason => reason) + roll_call_doubts(record, moment) {
       found.push(check_at(record, moment, :doubt, why))
@@ -296,4 +298,24 @@ fn question_doubt(event: Event, moment: Size, questions: [Question]) -> Text? {
   }
 
   none
+}
+
+fn seconding_doubt(record: Record, moment: Size, questions: [Question]) -> Text? {
+  :seconds(person) = record.meeting.notes[moment].event else return none
+  open = latest_open(questions, record.meeting.scenes[moment].item, moment)
+    else return "There’s no motion or amendment for this to second."
+
+  question = questions[open]
+  if question.seconded != moment and question.seconder is some(first) {
+    return "{record.name(first)} has already seconded this, and the first seconder stands."
+  }
+
+  if person != question.mover { return none }
+  "{record.name(person)} moved this, and also seconds it. Is the name right?"
+}
+
+fn casting_doubt(event: Event) -> Text? {
+  :vote(:counted(tally)) = event else return none
+  if tally.casting is none or tally.ayes == tally.noes { return none }
+  "There’s no tie, so the casting vote decides nothing. Is the count right?"
 }

@@ -23,7 +23,10 @@ test "each slip of the pen is queried" {
     ("10:01 Ash arrives", "Ash is already present. Was a departure missed?"),
     ("10:01 Cole leaves", "Cole isn’t noted as present. Was an arrival missed?"),
     ("10:01 Cole: hello", "Cole isn’t noted as present. Was an arrival missed?"),
-    ("10:01 Dale seconds", "Dale isn’t a member, so can’t move or second."),
+    (
+      "10:01 Ash moves\n10:01 Dale seconds\n10:02 Withdrawn",
+      "Dale isn’t a member, so can’t move or second.",
+    ),
     (
       "10:01 Ash: hello\n10:02 Ash stands aside",
       "Ash takes part in an item that they stood aside for.",

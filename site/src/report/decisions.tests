@@ -4,6 +4,7 @@ import ../rules/motions
 import ./agenda
 import ./attendance
 import ./by_hand { Sheet, work_through }
+import ./checks { all_checks }
 import ./drawn { Deed, Length, Number, Who, clock_text, draw }
 import ./helpers { listed_for, minutes_of }
 import ./minutes { minutes_text }
@@ -35,6 +36,75 @@ const seconded_twice = [
 test "the first seconder stands, and a casting vote with no tie decides nothing" {
   expect minutes_of(seconded_twice)
     .ends_with("Motion by Ann Ash, seconded by Bo Birch: Paint it.\nCarried: 3 for, 1 against.\n")
+}
+
+const stray_query = "There’s no motion or amendment for this to second."
+const casting_query = "There’s no tie, so the casting vote decides nothing. Is the count right?"
+
+fn later_query(first: Str) -> Text {
+  "{first} has already seconded this, and the first seconder stands."
+}
+
+fn own_query(mover: Str) -> Text {
+  "{mover} moved this, and also seconds it. Is the name right?"
+}
+
+test "a stray seconding, a later one and a casting vote with no tie are queried" {
+  expect listed_for(seconded_twice)
+    == ["3: {stray_query}", "6: {later_query("Bo Birch")}", "7: {casting_query}"]
+}
+
+test "a mover who seconds is queried, but can second an amendment" {
+  lines = [
+    "18:00 Present: all / 18:00 Item 1 / 18:01 Ash moves / 18:02 Birch amends / 18:03 Ash seconds",
+    "18:04 Vote: 2-2, casting vote for / 18:05 Ash seconds / 18:06 Vote: 4 for / 18:10 Close",
+  ].join(" / ")
+  expect listed_for(lines) == ["7: {own_query("Ann Ash")}"]
+}
+
+test "just the doubtful secondings and casting votes are queried, each once" (
+  seed: u32,
+  length: Length,
+) {
+  meeting = draw(seed, length)
+  record = read_record(meeting.text)
+  listed = all_checks(record, motions.questions(record.meeting))
+    .filter(
+      check => ["to second", "seconded this", "seconds it", "casting"].any(
+        words => check.why.contains(words)
+      )
+    )
+    .map(check => "{meeting.text.lines()[(check.line else panic("no line")) - 1]} / {check.why}")
+  expect listed == queries(work_through(meeting))
+}
+
+fn queries(sheet: Sheet) -> List<Text> {
+  // Each open question is the list of its mover and then its seconders.
+  var piles = Map<Number?, List<List<Who>>>(), found = List<Text>()
+  for row in sheet.rows {
+    edit pile = piles.get_or_insert(row.item, [])
+    match row.line.deed {
+      :moves(who) | :amends(who) => pile.push([who])
+      :seconds(who) => {
+        match pile.last() {
+          none => found.push("{row.line.text} / {stray_query}")
+          some([_, first, ..]) => found.push("{row.line.text} / {later_query(first.full_name)}")
+          some(only) => if only == [who] {
+            found.push("{row.line.text} / {own_query(who.full_name)}")
+          }
+        }
+
+        if not pile.is_empty() { pile[pile.size - 1].push(who) }
+      }
+      :counted(count) if count.casting_for is not none and count.ayes != count.noes =>
+        found.push("{row.line.text} / {casting_query}")
+      else => {}
+    }
+
+    if outcome(row.line.deed) is not none { _ = pile.pop() }
+  }
+
+  found
 }
 
 test "every decision is minuted as it was taken, under its item or else after them all" (

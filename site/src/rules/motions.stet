@@ -160,6 +160,15 @@ spec fn is_open(question: Question, item: ItemNumber?, moment: Int) -> Bool {
     and not (question.settled is some(at) and at < moment)
 }
 
+// The position of the question that a seconding at this moment, in this item, is about.
+pub fn latest_open(all: [Question], item: ItemNumber?, moment: Size) -> Size? {
+  claim every index in 0..all.size { (result is some(found) and found == index) == is_latest_open(all, index, item, moment) }
+
+  all.find_last_where(question => {
+    question.item == item and question.moved < moment and (question.settled else moment) >= moment
+  })
+}
+
 // When a question was before the meeting, which leaves out recesses and other items.
 pub fn Question.spans(self, meeting: Meeting) -> List<Span> {
   end = @settled else meeting.notes.size

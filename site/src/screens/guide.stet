@@ -34,7 +34,7 @@ const entries = [
   },
   Entry {
     example: "18:07 Ash moves: That we mend it.\n18:08 Birch seconds\n18:09 Cole amends: Add “in oak”.\n18:11 Withdrawn\n18:12 Vote: 2 for, 0 against, 1 abstaining",
-    meaning: "Each is about the latest question still open. A vote can also be “2-0-1” or “agreed”, and a tie can end “, casting vote for”.",
+    meaning: "Each is about the latest question still open, whose first seconder stands. A vote can also be “2-0-1” or “agreed”, and a tie can end “, casting vote for”.",
   },
   Entry {
     example: "18:13 Item 2: The kiosk\n18:15 Recess\n18:25 Resume\n18:28 Item 1 resumed\n18:29 Note: Anything else.\n18:30 Close",
