@@ -111,11 +111,6 @@ pub proof fn every_decision_is_minuted(record: Record, proposals: [Proposal], mo
   prove every question in questions {
     if question.moved == moment or question.settled == moment { question.item == item }
   }
-
-  prove if agenda.items(record.meeting) returns items
-      and blocks(record, items, proposals) returns minuted {
-    has_decisions(minuted, record, proposals, item)
-  }
 }
 
 // A vote is there as the outcome of its question, or else by itself.

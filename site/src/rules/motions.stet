@@ -162,7 +162,9 @@ spec fn is_open(question: Question, item: ItemNumber?, moment: Int) -> Bool {
 
 // The position of the question that a seconding at this moment, in this item, is about.
 pub fn latest_open(all: [Question], item: ItemNumber?, moment: Size) -> Size? {
-  claim every index in 0..all.size { (result is some(found) and found == index) == is_latest_open(all, index, item, moment) }
+  claim every index in 0..all.size {
+    (result is some(found) and found == index) == is_latest_open(all, index, item, moment)
+  }
 
   all.find_last_where(question => {
     question.item == item and question.moved < moment and (question.settled else moment) >= moment
