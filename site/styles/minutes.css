@@ -18,6 +18,7 @@
 .minutes > header p { margin: 0.25rem 0 0; color: var(--muted-foreground) }
 .minutes h3 { margin: 1.6rem 0 0.4rem; color: var(--ink); font-size: 1.1rem; break-after: avoid; overflow-wrap: anywhere }
 .minutes .paragraph { font-size: 1rem }
+.minutes section > .flag { margin-top: 0.6rem }
 
 @media print {
   .masthead, .minutes-buttons, .minutes-screen > aside { display: none }
