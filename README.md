@@ -98,7 +98,8 @@ Here the second vote is flagged, since only two members could take part.
   visit", "Item 1: continued" and "Item 1: Kiosk (continued)" do for the kiosk.
 - **Motions, amendments and votes outside any item are minuted after the items,** under "Outside any
   item", with their flags. The section is left out when there are none. Their lines are still
-  queried, since nobody is taken to have stood aside for them.
+  queried, since nobody is taken to have stood aside for them. A speech outside any item isn't
+  queried for that.
 - **The first seconder stands,** whoever that is. A later seconding is queried, and so is one by the
   mover, or one with no open question.
 - **A casting vote when there's no tie decides nothing,** and is queried.
@@ -110,7 +111,7 @@ The proofs in this table are about the notes once they've been read. They're sta
 
 | The rule | What's proved |
 |-|-|
-| A member who stood aside for an item never counts toward its quorum, or that of any of its parts | The number eligible is exactly the members who are present and haven't stood aside for the current item or one that it's a part of, and the quorum is checked against that. Someone who stands aside isn't eligible at any moment of the item or its parts, even before saying so or after it's resumed. What makes a number a part is proved too, except for letters other than a to z, which are only tested |
+| A member who stood aside for an item never counts toward its quorum, or that of any of its parts | The number eligible is exactly the members who are present and haven't stood aside for the current item or one that it's a part of, and the quorum is checked against that. Someone who stands aside isn't eligible at any moment of the item or its parts, even before saying so or after it's resumed. What makes a number a part is proved too, but is only tested where the item's number is followed by a capital, or by a character such as é or – |
 | A vote with more ballots than eligible members present is always flagged | Every vote is judged. It's marked as having too many ballots exactly when it has, and as lacking a quorum exactly when it does. It's listed as a flagged vote, with its line, exactly when either is so |
 | An interrupted item totals only its own minutes, without recesses | Every item that's called is on the agenda. Its total is exactly the time for which it was the current item and the meeting wasn't in recess. No two items and the recesses add up to more than the meeting |
 | Straight after a roll call of members, those counted present are exactly those that it gives | After the last line of a roll call that gives a member, each member is present exactly when one of its lines gives them. Any other roll call takes nobody out, and none takes out anyone on the Others line |
@@ -148,10 +149,10 @@ speech is then queried only for the words that are given under "Who is counted".
 ### Only tested, or checked as it runs
 
 [drawn.tests](site/src/report/drawn.tests) generates meetings of two to six members and up to 60
-lines, with a quorum, roll calls, apologies, interests, many forms of time, name and vote, and lines
-that were added late. Models that share no code with the page say what each line means, which votes
-are flagged in the checks and the minutes, each paragraph and decision word for word, and how long
-each person spoke.
+lines, with a quorum, roll calls, apologies, interests, items and their parts, many forms of time,
+name and vote, and lines that were added late. Models that share no code with the page say what each
+line means, which votes are flagged in the checks and the minutes, which secondings and casting votes
+are queried, each paragraph and decision word for word, and how long each person spoke.
 
 The other queries, saving, and everything that's drawn are only tested too. Page tests measure the
 drawing against its own axis. They also measure the chamber's flags, lists and notes against their
