@@ -104,6 +104,33 @@ Here the second vote is flagged, since only two members could take part.
   mover, or one with no open question.
 - **A casting vote when there's no tie decides nothing,** and is queried.
 
+### Recorded votes
+
+    18:05 Recorded vote: for Ash, Birch and Cole; against Dale; abstaining Elm
+
+- **Semicolons separate the sides,** which are "for", "against" and "abstaining", in any order. A
+  side may be left out, or say "none". The line may end "; casting vote for" or "; casting vote
+  against". Names are found as on a Present line, and brackets may hold only a role.
+- **The whole line is unreadable** if it names nobody, gives a person or a side twice, has names with
+  no side, or has a name that can't be found.
+- **It's a vote like any other,** whose count is the people named. Every rule, flag and query on
+  votes applies. Being named brings nobody into the room.
+- **It's also flagged if anyone named wasn't eligible at that moment,** even to abstain, and even when
+  the numbers fit. After any other reasons, the flag says of each such person the first that applies
+  of "is not a member", "had stood aside" and "was not in the room". The result stands, but the flag
+  ends with a recount of the eligible members' ballots. A casting vote on the line decides a tied
+  recount.
+- **The minutes and the selected item give the names after the result,** under For, Against,
+  Abstaining and Did not vote, which is exactly the eligible members who weren't named. An empty list
+  is left out. Here and in flags, people have their whole names, in the order of the Members line and
+  then the Others line.
+- **The chamber shows each member's ballot on their seat:** a tick, a cross or a dash. The seat is
+  square if they weren't entitled to it.
+- **The voting record** ends the Minutes screen, if there's a recorded vote. It has a row for each
+  member, and a column for each recorded vote. A cell says "For", "Against" or "Abstained", with "(not
+  entitled)" where that's so, or else the first that applies of "Stood aside", "Absent" and "Did not
+  vote". It prints with the minutes, and downloads as a CSV file.
+
 ## The rules that it keeps
 
 The proofs in this table are about the notes once they've been read. They're stated in the terms of
@@ -198,6 +225,9 @@ sum that the compiler can't show to be safe is checked as it runs.
 - All of a line's deeds happen at its time. So "Cole leaves and returns for item 2" is unreadable.
 - A colon can't come before a deed. "Cole: leaves", "Cole: leaves: ill" and "Item 4: adjourned" are
   unreadable. Other wording is a speech, so "Cole: leaves the meeting" is only queried.
+- In a recorded vote, a side with nothing after it is unreadable, and so is a casting vote anywhere
+  but at the end. "None" always means nobody, and "all" isn't a name. Someone on the Others line who
+  votes is in the minutes and the flag, but has no seat, and no row in the voting record.
 - A vote decides the latest question that's still open in its item. All the time outside the items
   counts as one item for this, so a vote after item 1 can decide a motion from before it.
 - The browser keeps one meeting of your own, so download it before you start the next. A browser
