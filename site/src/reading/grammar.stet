@@ -2,8 +2,9 @@
 // follow.
 import unicode
 import ../rules/notes { Event, ItemNumber, Listing, Person }
+import ./names { brackets_hold_only_role, find_people, find_people_with_roles, without_brackets }
 import ./polls { read_poll }
-import ./roll { Roll, read_entry }
+import ./roll { Roll }
 import ./wording { Unreadable, overruns_brackets, simplified, split_list, unreadable }
 
 const punctuation = [",", ".", ";", "-", "–", "—"]
@@ -138,24 +139,9 @@ fn read_present(words: Str, roll: Roll) -> Listing {
   :all_except(missing)
 }
 
-// Brackets are never acted on, so here they mustn't say anything that could change who is counted.
 fn read_names_present(text: Str, roll: Roll) -> List<Person> {
-  people = find_people(text, roll)
-  for index, name in split_list(text) {
-    person = people[index]
-    if not brackets_hold_only_role(name, person, roll) {
-      fail unreadable(
-        "Only {roll.name(person)}’s role can go in brackets here. Give a later arrival or a departure a timed line of its own."
-      )
-    }
-  }
-
-  people
-}
-
-fn brackets_hold_only_role(name: Str, person: Person, roll: Roll) -> Bool {
-  if not name.has('(') { return true }
-  not overruns_brackets(name) and roll.has_role(person, read_entry(name).role)
+  advice = "Give a later arrival or a departure a timed line of its own."
+  find_people_with_roles(text, roll, advice)
 }
 
 fn read_names(text: Str, roll: Roll) -> List<Person> {
@@ -165,20 +151,6 @@ fn read_names(text: Str, roll: Roll) -> List<Person> {
 
   find_people(text, roll)
 }
-
-fn find_people(text: Str, roll: Roll) -> List<Person> {
-  spec names = split_list(text)
-  claim if succeeds { not result.is_empty() and result.size == names.size }
-  claim if succeeds {
-    every index, name in names { roll.is_meant(result[index], without_brackets(name)) }
-  }
-
-  people = split_list(text).map(name => roll.find(without_brackets(name)))
-  if people.is_empty() { fail unreadable("This line needs a name.") }
-  people
-}
-
-fn without_brackets(name: Str) -> Str { name.cut('(').0.trim() }
 
 type Verb =
   | arrives

@@ -1,3 +1,4 @@
+import ./roll { read_entry }
 import ./wording { Unreadable }
 
 fn read(line: Str) -> List<Event> { read_among(["Ann Ash", "Bo Birch", "Cy Cole"], line) }
