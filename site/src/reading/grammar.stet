@@ -4,6 +4,7 @@ import unicode
 import ../rules/notes { Event, ItemNumber, Listing, Person }
 import ./names { brackets_hold_only_role, find_people, find_people_with_roles, without_brackets }
 import ./polls { read_poll }
+import ./recorded { read_recorded_vote }
 import ./roll { Roll }
 import ./wording { Unreadable, overruns_brackets, simplified, split_list, unreadable }
 
@@ -18,6 +19,11 @@ pub fn read_events(head: Str, words: Str, roll: Roll) -> List<Event> {
   // A Vote line is read as its count, or not at all.
   claim if succeeds and simplified(head) == "vote" {
     read_poll(words) returns poll and result == [:vote(poll)]
+  }
+
+  // And a Recorded vote line is only a vote, so it brings nobody into the room.
+  claim if succeeds and simplified(head) == "recorded vote" {
+    read_recorded_vote(words, roll) returns tally and result == [:vote(:counted(tally))]
   }
 
   // The harm to rule out is a speech that closes the meeting, because of who made it.
@@ -39,6 +45,7 @@ pub fn read_events(head: Str, words: Str, roll: Roll) -> List<Event> {
 
   match phrase {
     "vote" => [:vote(read_poll(words))]
+    "recorded vote" => [:vote(:counted(read_recorded_vote(words, roll)))]
     "present" => [:present(read_present(words, roll))]
     "apologies" => read_names(words, roll).map(person => Event.apologises(person))
     else => read_deeds(head, words, roll)

@@ -1,9 +1,8 @@
 // Reads what follows "Vote:". A count is read whole or refused, so that no ballot is dropped.
-import ../rules/notes { Ballots, Decision, Poll, Tally }
+import ../rules/notes { Ballots, Decision, Poll, Side, Tally }
 import ../rules/votes
 import ./wording { Unreadable, simplified, split_list, unreadable }
 
-type Side = ayes | noes | abstentions
 type Part = count(Side, Ballots) | casting(Decision) | declared(Decision) | unopposed
 
 // Reads "7 for, 3 against, 1 abstaining", "7-3-1" or "carried".

@@ -29,6 +29,23 @@ pub fn split_list(text: Str) -> List<Text> {
   parts.map(each_part => Text(each_part.trim())).filter(each_part => not each_part.is_empty())
 }
 
+// Splits "for A, B (Parks; Trees); against C" into two, leaving alone what's in parentheses.
+pub fn split_at_semicolons(text: Str) -> List<Text> {
+  var parts = List<Text>(), part = "", depth = 0
+  for letter in text.chars {
+    if letter == '(' { depth += 1 }
+    if letter == ')' { depth -= 1 }
+    if letter == ';' and depth <= 0 {
+      parts.push(replace(edit part, ""))
+    } else {
+      part.push_char(letter)
+    }
+  }
+
+  parts.push(part)
+  parts.map(each_part => Text(each_part.trim())).filter(each_part => not each_part.is_empty())
+}
+
 // Whether a list has both commas and semicolons outside brackets, as "Ash, Ann; Birch, Bo" does.
 pub fn mixes_separators(list: Str) -> Bool {
   var outside = "", depth = 0

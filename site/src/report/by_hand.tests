@@ -70,10 +70,10 @@ pub fn Sheet.is_short(self, row: Row) -> Bool { @eligible(row) < (@quorum else 0
 
 // What's wrong with this row's vote, if it has one and anything is.
 pub fn Sheet.flag(self, row: Row) -> Text? {
-  ballots = match row.line.deed {
-    :counted(count) => count.ayes + count.noes + count.abstentions
-    :uncounted(_) => 0
-    else => return none
+  ballots = match row.line.deed.count() {
+    some(count) => count.ayes + count.noes + count.abstentions
+    none if row.line.deed is :uncounted(_) => 0
+    none => return none
   }
 
   present = "{plural(@eligible(row), "eligible member")} present."

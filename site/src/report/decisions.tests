@@ -96,8 +96,10 @@ fn queries(sheet: Sheet) -> List<Text> {
 
         if not pile.is_empty() { pile[pile.size - 1].push(who) }
       }
-      :counted(count) if count.casting_for is not none and count.ayes != count.noes =>
-        found.push("{row.line.text} / {casting_query}")
+      _
+        if row.line.deed.count() is some(count)
+          and count.casting_for is not none
+          and count.ayes != count.noes => found.push("{row.line.text} / {casting_query}")
       else => {}
     }
 
@@ -182,11 +184,11 @@ fn outcome(deed: Deed) -> Text? {
     :withdrawn => "Withdrawn."
     :uncounted(true) => "Carried without a count."
     :uncounted(false) => "Lost without a count."
-    :counted(count) => {
+    else => {
+      count = try deed.count()
       abstaining = if count.abstentions == 0 { "" } else { ", {count.abstentions} abstaining" }
       "{verdict(count.ayes - count.noes, count.casting_for)}: {count.ayes} for, {count.noes} against{abstaining}."
     }
-    else => none
   }
 }
 

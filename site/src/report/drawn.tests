@@ -15,6 +15,20 @@ pub type Number = Text
 
 pub data Count { ayes: Int, noes: Int, abstentions: Int, casting_for: Bool? }
 
+// Each list is in the order of `Who`.
+pub data Names { ayes: List<Who>, noes: List<Who>, abstentions: List<Who>, casting_for: Bool? }
+
+pub fn Names.has(self, who: Who) -> Bool { (@ayes + @noes + @abstentions).has(who) }
+
+pub fn Names.count(self) -> Count {
+  Count {
+    ayes: @ayes.size,
+    noes: @noes.size,
+    abstentions: @abstentions.size,
+    casting_for: @casting_for,
+  }
+}
+
 pub type Deed =
   | calls(Number)
   | ends(Number?)
@@ -35,9 +49,19 @@ pub type Deed =
   | seconds(Who)
   | withdrawn
   | counted(Count)
+  | recorded(Names)
   | uncounted(is_carried: Bool)
   | remark
   | nonsense
+
+// The figures of a vote, whether they were written or are those of its names.
+pub fn Deed.count(self) -> Count? {
+  match self {
+    :counted(count) => count
+    :recorded(names) => names.count()
+    else => none
+  }
+}
 
 // `at` is in minutes from midnight, and runs on into the next day.
 pub data Line { at: Int, deed: Deed, text: Text }
@@ -104,7 +128,7 @@ fn Pen.deed(edit self) -> Deed {
   most = Who.all.filter(other => other == who or not @one_in(3))
   number = Text(@pick(["1", "1", "1", "2", "2", "2", "2b", "2b", "2b(i)", "2.1", "2.10", "20"]))
   named = if @one_in(2) { some(number) } else { none }
-  match @dice.below(32) {
+  match @dice.below(35) {
     0..=2 => :calls(number)
     3 => if @one_in(3) { :close } else { :ends(named) }
     4 => :recess
@@ -123,6 +147,7 @@ fn Pen.deed(edit self) -> Deed {
     24 => :withdrawn
     25 => :uncounted(@one_in(2))
     26 => if @one_in(4) { :remark } else { :nonsense }
+    27..=29 => :recorded(@voters(if @one_in(2) { few } else { most }))
     else => :counted(Count {
       ayes: @dice.below(4),
       noes: @dice.below(3),
@@ -130,6 +155,20 @@ fn Pen.deed(edit self) -> Deed {
       casting_for: if @one_in(4) { some(@one_in(2)) } else { none },
     })
   }
+}
+
+fn Pen.voters(edit self, people: [Who]) -> Names {
+  casting_for = if @one_in(4) { some(@one_in(2)) } else { none }
+  var names = Names { ayes: [], noes: [], abstentions: [], casting_for }
+  for who in people {
+    match @dice.below(5) {
+      0 | 1 => names.ayes.push(who)
+      2 | 3 => names.noes.push(who)
+      else => names.abstentions.push(who)
+    }
+  }
+
+  names
 }
 
 fn Pen.time(edit self, at: Int) -> Text {
@@ -168,6 +207,8 @@ fn Pen.wording(edit self, deed: Deed) -> Text {
     :seconds(who) => "{@name(who)} {@either("seconds", "seconded")}"
     :withdrawn => "Withdrawn"
     :counted(count) => "Vote: {@count(count)}"
+    :recorded(names) =>
+      "{@either("Recorded vote", "RECORDED  VOTE")}: {@sides(names)}{@either("", ".")}"
     :uncounted(true) => @either("Vote: agreed", "Vote: Carried.")
     :uncounted(false) => @either("Vote: lost", "vote:defeated")
     :remark => "Note: Ash leaves"
@@ -188,6 +229,30 @@ fn Pen.name(edit self, who: Who) -> Text {
 fn Pen.names(edit self, people: [Who]) -> Text {
   gap = @pick([", ", " and ", "; ", " & "])
   people.map(who => @name(who)).join(gap)
+}
+
+fn Pen.sides(edit self, names: Names) -> Text {
+  var pieces = List<Text>()
+  for (word, people) in [
+    ("for", names.ayes),
+    ("Against", names.noes),
+    ("abstaining", names.abstentions),
+  ] {
+    var written = people.map(who => @name(who))
+    @dice.shuffle(edit written)
+    if not people.is_empty() {
+      pieces.push("{word} {written.join(@pick([", ", " and ", " & "]))}")
+    } else if @one_in(2) {
+      pieces.push("{word} none")
+    }
+  }
+
+  @dice.shuffle(edit pieces)
+  if names.casting_for is some(is_for) {
+    pieces.push(if is_for { "casting vote for" } else { "casting vote against" })
+  }
+
+  pieces.join(@either("; ", ";"))
 }
 
 fn Pen.about(edit self, named: Number?) -> Text {

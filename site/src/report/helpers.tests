@@ -21,8 +21,8 @@ pub fn paragraphs_of(lines: Str, above: Str = heading) -> List<Text> {
   agenda.items(record.meeting).map(item => attendance.paragraph(record, item))
 }
 
-pub fn minutes_of(lines: Str) -> Text {
-  record = record_of(lines)
+pub fn minutes_of(lines: Str, above: Str = heading) -> Text {
+  record = record_of(lines, above: above)
   described = motions.questions(record.meeting).map(question => describe(record, question))
   minutes_text(record, agenda.items(record.meeting), described)
 }

@@ -1,6 +1,6 @@
 // Compares each line of a drawn meeting with the notes that it's read as.
 import ../reading/record { read_record }
-import ../rules/notes { Decision, Event, Person, Tally }
+import ../rules/notes { Ballot, Decision, Event, Person, Tally }
 import ./drawn { Deed, Length, Who, draw }
 
 test "each line gives just the notes that were meant, at its time and in order" (
@@ -44,6 +44,24 @@ fn events(deed: Deed, members: [Who]) -> List<Event> {
         noes: count.noes,
         abstentions: count.abstentions,
         casting: count.casting_for.map(decision),
+      })),
+    ]
+    :recorded(names) => [
+      :vote(:counted(Tally {
+        ayes: names.ayes.size,
+        noes: names.noes.size,
+        abstentions: names.abstentions.size,
+        casting: names.casting_for.map(decision),
+        named: Who.all.filter(who => names.has(who)).map(who => Ballot {
+          voter: person(who),
+          side: if names.ayes.has(who) {
+            :ayes
+          } else if names.noes.has(who) {
+            :noes
+          } else {
+            :abstentions
+          },
+        }),
       })),
     ]
     :uncounted(is_carried) => [:vote(:uncounted(decision(is_carried)))]

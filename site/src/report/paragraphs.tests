@@ -39,7 +39,12 @@ fn paragraph(sheet: Sheet, item: Number) -> Text {
 fn rows_that_count(sittings: [List<Row>]) -> List<List<Row>> {
   kept = sittings.map(rows => rows.filter(row => {
     row.until > row.line.at
-      or row.line.deed is :counted(_) | :uncounted(_) | :speaks(_) | :moves(_) | :amends(_)
+      or row.line.deed is :counted(_)
+        | :recorded(_)
+        | :uncounted(_)
+        | :speaks(_)
+        | :moves(_)
+        | :amends(_)
   }))
 
   if kept.flatten().is_empty() { [[sittings.flatten().reversed()[0]]] } else { kept }

@@ -32,8 +32,51 @@ pub type Ballots = Int where 0 <= it <= 1_000_000
 
 pub type Decision = carried | lost
 
-// A chair's casting vote breaks a tie after the count, and so isn't one of its ballots.
-pub data Tally { ayes: Ballots, noes: Ballots, abstentions: Ballots = 0, casting: Decision? = none }
+pub table Side | word: Str {
+  ayes         | "for"
+  noes         | "against"
+  abstentions  | "abstaining"
+}
+
+pub data Ballot { voter: Person, side: Side }
+
+// A chair's casting vote breaks a tie after the count, and so isn't one of its ballots. Only a
+// recorded vote has anyone `named`.
+pub data Tally {
+  ayes: Ballots,
+  noes: Ballots,
+  abstentions: Ballots = 0,
+  casting: Decision? = none,
+  named: List<Ballot> = [],
+}
+
+// Everyone named is counted once, on their own side, and nobody else is counted.
+pub spec fn Tally.counts_its_names(self) -> Bool {
+  are_in_roll_order(@named)
+    and @ayes == @named.count(ballot => ballot.side == :ayes)
+    and @noes == @named.count(ballot => ballot.side == :noes)
+    and @abstentions == @named.count(ballot => ballot.side == :abstentions)
+}
+
+// They're in the order of the list of people, and nobody has two.
+pub spec fn are_in_roll_order(ballots: [Ballot]) -> Bool {
+  every later in 0..ballots.size {
+    every earlier in 0..later { ballots[earlier].voter < ballots[later].voter }
+  }
+}
+
+pub fn Tally.of(named: [Ballot], casting: Decision?) -> Tally {
+  claim result.named == named and result.casting == casting
+  claim if are_in_roll_order(named) { result.counts_its_names() }
+
+  Tally {
+    ayes: named.count(ballot => ballot.side == :ayes),
+    noes: named.count(ballot => ballot.side == :noes),
+    abstentions: named.count(ballot => ballot.side == :abstentions),
+    casting,
+    named,
+  }
+}
 
 pub fn Tally.ballots(self) -> Int { @ayes + @noes + @abstentions }
 
