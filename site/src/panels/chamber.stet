@@ -120,7 +120,7 @@ view Exceptions(moment: Size) {
   </dl>
 }
 
-fn flag_text(vote: Vote) -> Text { flag_texts(vote).join(" ") }
+fn flag_text(vote: Vote) -> Text { flag_texts(findings.roll, vote).join(" ") }
 
 view LatestNote(moment: Size) {
   live longest_flag = findings.votes.map(flag_text).max_by(text => text.size) else ""

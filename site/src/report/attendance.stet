@@ -271,6 +271,6 @@ fn flag_sentences(record: Record, item: Item) -> List<Text> {
   })
 
   flagged.filter(vote => vote.is_flagged()).map(vote => {
-    "The vote at {time_text(meeting.notes[vote.moment].at)} is flagged. {flag_texts(vote).join(" ")}"
+    "The vote at {time_text(meeting.notes[vote.moment].at)} is flagged. {flag_texts(record.heading.roll, vote).join(" ")}"
   })
 }

@@ -1,5 +1,5 @@
 // Works through a drawn meeting by the rules in README.md. It uses none of the program's code.
-import ./drawn { Deed, Drawn, Line, Number, Who }
+import ./drawn { Count, Deed, Drawn, Line, Number, Who }
 
 // How things stood after a line, and until the next.
 pub data Row { line: Line, until: Int, item: Number?, is_recess: Bool, room: List<Who> }
@@ -62,9 +62,11 @@ pub fn Sheet.stood_aside(self, who: Who, item: Number?) -> Bool {
   })
 }
 
-pub fn Sheet.eligible(self, row: Row) -> Int {
-  @members.count(who => row.room.has(who) and not @stood_aside(who, row.item))
+pub fn Sheet.may_vote(self, who: Who, row: Row) -> Bool {
+  @members.has(who) and row.room.has(who) and not @stood_aside(who, row.item)
 }
+
+pub fn Sheet.eligible(self, row: Row) -> Int { Who.all.count(who => @may_vote(who, row)) }
 
 pub fn Sheet.is_short(self, row: Row) -> Bool { @eligible(row) < (@quorum else 0) }
 
@@ -80,7 +82,43 @@ pub fn Sheet.flag(self, row: Row) -> Text? {
   var reasons = List<Text>()
   if ballots > @eligible(row) { reasons.push("{plural(ballots, "ballot")} from {present}") }
   if @is_short(row) { reasons.push("Taken without a quorum, with {present}") }
+  if row.line.deed is :recorded(names)
+      and Who.all.any(who => names.has(who) and not @may_vote(who, row)) {
+    for who in Who.all.filter(who => names.has(who)) {
+      if not @members.has(who) {
+        reasons.push("{who.full_name} voted, but is not a member.")
+      } else if @stood_aside(who, row.item) {
+        reasons.push("{who.full_name} voted, but had stood aside.")
+      } else if not row.room.has(who) {
+        reasons.push("{who.full_name} voted, but was not in the room.")
+      }
+    }
+
+    recount = Count {
+      ayes: names.ayes.count(who => @may_vote(who, row)),
+      noes: names.noes.count(who => @may_vote(who, row)),
+      abstentions: names.abstentions.count(who => @may_vote(who, row)),
+      casting_for: names.casting_for,
+    }
+
+    reasons.push("Counting only eligible members, it would be {result_text(recount).lower_ascii()}")
+  }
+
   if reasons.is_empty() { none } else { reasons.join(" ") }
+}
+
+pub fn result_text(count: Count) -> Text {
+  abstaining = if count.abstentions == 0 { "" } else { ", {count.abstentions} abstaining" }
+  "{verdict(count.ayes - count.noes, count.casting_for)}: {count.ayes} for, {count.noes} against{abstaining}."
+}
+
+fn verdict(majority: Int, casting_for: Bool?) -> Str {
+  match (majority, casting_for) {
+    (0, none) => "Tied"
+    (0, some(true)) => "Carried on the casting vote"
+    (0, some(false)) => "Lost on the casting vote"
+    else => if majority > 0 { "Carried" } else { "Lost" }
+  }
 }
 
 pub fn plural(count: Int, noun: Str) -> Text {

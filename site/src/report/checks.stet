@@ -44,6 +44,15 @@ pub fn all_checks(record: Record, questions: [Question]) -> List<Check> {
     }
   }
 
+  // Or with a ballot from someone who had no vote, even when the numbers fit.
+  claim every moment, note in meeting.notes {
+    if note.event is :vote(poll) and any ballot in poll.named() {
+      not plain.may_vote_at(meeting.notes, meeting.member_count, moment, ballot.voter)
+    } {
+      any check in result { check.kind == :flagged_vote and check.moment == moment }
+    }
+  }
+
   // Nor is a sound vote ever called into question, or the clerk sent to the wrong line.
   claim every check in result {
     if check.kind == :flagged_vote { points_at_an_unsound_vote(check, record) }
@@ -67,7 +76,14 @@ spec fn points_at_an_unsound_vote(check: Check, record: Record) -> Bool {
 
 fn flagged_votes(record: Record) -> List<Check> {
   flagged = votes.all_votes(record.meeting, record.heading.quorum).filter(vote => vote.is_flagged())
-  flagged.map(vote => check_at(record, vote.moment, :flagged_vote, flag_texts(vote).join(" ")))
+  flagged.map(
+    vote => check_at(
+      record,
+      vote.moment,
+      :flagged_vote,
+      flag_texts(record.heading.roll, vote).join(" "),
+    )
+  )
 }
 
 fn check_at(record: Record, moment: Size, kind: Kind, why: Str) -> Check {

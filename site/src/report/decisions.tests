@@ -3,7 +3,7 @@ import ../reading/record { read_record }
 import ../rules/motions
 import ./agenda
 import ./attendance
-import ./by_hand { Sheet, work_through }
+import ./by_hand { Sheet, result_text, work_through }
 import ./checks { all_checks }
 import ./drawn { Deed, Length, Number, Who, clock_text, draw }
 import ./helpers { listed_for, minutes_of }
@@ -69,6 +69,7 @@ test "just the doubtful secondings and casting votes are queried, each once" (
   meeting = draw(seed, length)
   record = read_record(meeting.text)
   listed = all_checks(record, motions.questions(record.meeting))
+    .filter(check => check.kind != :flagged_vote)
     .filter(
       check => ["to second", "seconded this", "seconds it", "casting"].any(
         words => check.why.contains(words)
@@ -184,19 +185,6 @@ fn outcome(deed: Deed) -> Text? {
     :withdrawn => "Withdrawn."
     :uncounted(true) => "Carried without a count."
     :uncounted(false) => "Lost without a count."
-    else => {
-      count = try deed.count()
-      abstaining = if count.abstentions == 0 { "" } else { ", {count.abstentions} abstaining" }
-      "{verdict(count.ayes - count.noes, count.casting_for)}: {count.ayes} for, {count.noes} against{abstaining}."
-    }
-  }
-}
-
-fn verdict(majority: Int, casting_for: Bool?) -> Str {
-  match (majority, casting_for) {
-    (0, none) => "Tied"
-    (0, some(true)) => "Carried on the casting vote"
-    (0, some(false)) => "Lost on the casting vote"
-    else => if majority > 0 { "Carried" } else { "Lost" }
+    else => result_text(try deed.count())
   }
 }

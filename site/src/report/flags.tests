@@ -45,3 +45,15 @@ test "the drawn meetings have many votes that are just inside and just outside e
   edge = (each(0, -1), each(0, -1))
   expect margins.count(margin => margin == edge) >= 5
 }
+
+test "the drawn meetings have many sound recorded votes, and many that only a name gives away" {
+  sheets = List.filled_by(100, seed => work_through(draw(u32(seed), 30)))
+  flags = sheets.flat_map(sheet => {
+    recorded = sheet.rows.filter(row => row.line.deed is :recorded(_))
+    recorded.map(row => sheet.flag(row) else "")
+  })
+
+  expect flags.count(flag => flag.is_empty()) >= 10
+  objection = each("is not a member", "had stood aside", "was not in the room")
+  expect flags.count(flag => flag.contains(objection) and not flag.contains("present.")) >= 2
+}

@@ -87,7 +87,7 @@ pub fn stray_flags(record: Record) -> List<Text> {
   flagged = votes.all_votes(meeting, record.heading.quorum).filter(vote => vote.is_flagged())
   flagged.filter(vote => meeting.scenes[vote.moment].item is none).map(vote => {
     time = time_text(meeting.notes[vote.moment].at)
-    "The vote at {time}, outside any item, is flagged. {flag_texts(vote).join(" ")}"
+    "The vote at {time}, outside any item, is flagged. {flag_texts(record.heading.roll, vote).join(" ")}"
   })
 }
 

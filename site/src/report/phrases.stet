@@ -1,6 +1,7 @@
 // Wording that the page and the minutes share.
+import ../reading/roll { Roll }
 import ../rules/notes { Poll }
-import ../rules/votes { Vote }
+import ../rules/votes { Objection, Vote }
 
 // Gives "A", "A and B" or "A, B and C".
 pub fn in_a_list(parts: [Text]) -> Text {
@@ -23,7 +24,7 @@ pub fn poll_text(poll: Poll) -> Text {
 }
 
 // Says why a vote is flagged, in a sentence for each reason.
-pub fn flag_texts(vote: Vote) -> List<Text> {
+pub fn flag_texts(roll: Roll, vote: Vote) -> List<Text> {
   claim result.is_empty() == not vote.is_flagged()
 
   var reasons = List<Text>()
@@ -37,5 +38,21 @@ pub fn flag_texts(vote: Vote) -> List<Text> {
     reasons.push("Taken without a quorum, with {eligible} present.")
   }
 
+  for found in vote.unentitled {
+    reasons.push("{roll.name(found.voter)} voted, but {objection_text(found.why)}.")
+  }
+
+  if vote.recount() is some(tally) {
+    reasons.push(
+      "Counting only eligible members, it would be {poll_text(:counted(tally)).lower_ascii()}."
+    )
+  }
+
   reasons
+}
+
+table objection_text(why: Objection) -> Str {
+  :not_a_member => "is not a member"
+  :stood_aside  => "had stood aside"
+  :not_in_room  => "was not in the room"
 }

@@ -45,7 +45,7 @@ pub fn describe(record: Record, question: Question) -> Proposal {
     words: record.meeting.notes[question.moved].words,
     outcome: vote.map(taken => poll_text(taken.poll)) else unvoted,
     is_carried: vote is some(taken) and votes.result_of(taken.poll) == :carried,
-    flags: vote.map(taken => phrases.flag_texts(taken)) else [],
+    flags: vote.map(taken => phrases.flag_texts(record.heading.roll, taken)) else [],
   }
 }
 

@@ -83,6 +83,11 @@ pub fn Tally.ballots(self) -> Int { @ayes + @noes + @abstentions }
 // A vote may be taken on the nod, with no count.
 pub type Poll = counted(Tally) | uncounted(Decision)
 
+// It's empty unless the vote was recorded.
+pub fn Poll.named(self) -> List<Ballot> {
+  if self is :counted(tally) { tally.named } else { [] }
+}
+
 // Whom a Present line gives. "All" is `all_except([])`. A line that can't be read gives nobody, but
 // doesn't cut its roll call in two.
 pub type Listing = named(List<Person>) | all_except(List<Person>) | unreadable

@@ -98,7 +98,12 @@ pub spec fn eligible_count(notes: [Note], member_count: Size, moment: Int) -> In
   range_list(0, member_count).count(member => is_eligible_at(notes, member_count, moment, member))
 }
 
-// A vote that has more ballots than there are eligible members, or too few of them for a quorum.
+pub spec fn may_vote_at(notes: [Note], member_count: Size, moment: Int, person: Person) -> Bool {
+  person < member_count and is_eligible_at(notes, member_count, moment, person)
+}
+
+// A vote that has more ballots than there are eligible members, or too few of them for a quorum, or
+// that names someone who isn't one of them.
 pub spec fn is_unsound_vote(
   notes: [Note],
   member_count: Size,
@@ -110,6 +115,7 @@ pub spec fn is_unsound_vote(
   eligible = eligible_count(notes, member_count, moment)
   (poll is :counted(tally) and tally.ayes + tally.noes + tally.abstentions > eligible)
     or (quorum is some(needed) and eligible < needed)
+    or any ballot in poll.named() { not may_vote_at(notes, member_count, moment, ballot.voter) }
 }
 
 // The minutes from one note to the next.

@@ -1,8 +1,13 @@
 // Checks each vote against the members who were entitled to take part in it.
 import ./meeting { Meeting }
-import ./notes { Poll, Tally }
+import ./notes { Person, Poll, Tally }
 import ./plain
 import ./quorum { Quorum }
+
+// Why someone isn't entitled to vote.
+pub type Objection = not_a_member | stood_aside | not_in_room
+
+pub data Unentitled { voter: Person, why: Objection }
 
 pub data Vote {
   moment: Size,
@@ -10,9 +15,24 @@ pub data Vote {
   eligible: Int,
   has_too_many_ballots: Bool,
   lacks_quorum: Bool,
+  // Those whom a recorded vote names, though they weren't eligible.
+  unentitled: List<Unentitled>,
 }
 
-pub fn Vote.is_flagged(self) -> Bool { @has_too_many_ballots or @lacks_quorum }
+pub fn Vote.is_flagged(self) -> Bool {
+  @has_too_many_ballots or @lacks_quorum or not @unentitled.is_empty()
+}
+
+pub fn Vote.objects_to(self, person: Person) -> Bool {
+  @unentitled.any(found => found.voter == person)
+}
+
+// A recorded vote's count without the ballots that nobody was entitled to, if it has any.
+pub fn Vote.recount(self) -> Tally? {
+  :counted(tally) = @poll else return none
+  if @unentitled.is_empty() { return none }
+  Tally.of(tally.named.filter(ballot => not @objects_to(ballot.voter)), tally.casting)
+}
 
 // Gives the vote that was taken at a moment, if one was.
 pub fn vote_at(meeting: Meeting, moment: Size, needed: Quorum?) -> Vote? {
@@ -30,7 +50,34 @@ pub fn vote_at(meeting: Meeting, moment: Size, needed: Quorum?) -> Vote? {
     eligible,
     has_too_many_ballots: poll is :counted(tally) and tally.ballots() > eligible,
     lacks_quorum: quorum.is_short(meeting, moment, needed),
+    unentitled: poll.named().filter_map(ballot => {
+      some(Unentitled { voter: ballot.voter, why: try objection_to(meeting, moment, ballot.voter) })
+    }),
   }
+}
+
+// The first that applies.
+pub fn objection_to(meeting: Meeting, moment: Size, person: Person) -> Objection? {
+  require moment < meeting.notes.size
+  claim (result is none) == plain.may_vote_at(meeting.notes, meeting.member_count, moment, person)
+  claim result == first_objection(meeting, moment, person)
+
+  if person >= meeting.member_count { return :not_a_member }
+  match quorum.standing(meeting, moment, person) {
+    :eligible => none
+    :aside_in_room | :aside_outside => :stood_aside
+    :absent => :not_in_room
+  }
+}
+
+spec fn first_objection(meeting: Meeting, moment: Int, person: Person) -> Objection? {
+  notes = meeting.notes
+  if person >= meeting.member_count { return :not_a_member }
+  if plain.item_at(notes, moment) is some(item) and plain.stood_aside(notes, person, item) {
+    return :stood_aside
+  }
+
+  if plain.is_present_at(notes, meeting.member_count, moment, person) { none } else { :not_in_room }
 }
 
 spec fn is_judged_rightly(vote: Vote, meeting: Meeting, needed: Quorum?) -> Bool {
@@ -42,6 +89,20 @@ spec fn is_judged_rightly(vote: Vote, meeting: Meeting, needed: Quorum?) -> Bool
     and vote.eligible == eligible
     and vote.has_too_many_ballots == is_over
     and vote.lacks_quorum == (needed is some(least) and eligible < least)
+    and objects_rightly(vote, meeting)
+}
+
+// It objects to everyone who is named and wasn't eligible, and to nobody else.
+spec fn objects_rightly(vote: Vote, meeting: Meeting) -> Bool {
+  are_real = every found in vote.unentitled {
+    first_objection(meeting, vote.moment, found.voter) == found.why
+      and any ballot in vote.poll.named() { ballot.voter == found.voter }
+  }
+
+  are_real and every ballot in vote.poll.named() {
+    vote.objects_to(ballot.voter)
+      == not plain.may_vote_at(meeting.notes, meeting.member_count, vote.moment, ballot.voter)
+  }
 }
 
 // No vote is left out, even one that's taken in a recess or with no motion before the meeting.

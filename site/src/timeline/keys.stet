@@ -48,7 +48,9 @@ pub view Help() {
         <li>
           "An amendment is drawn inside its motion. A dashed edge means that it wasn’t carried."
         </li>
-        <li>"A red flag is a vote with more ballots than eligible members, or with no quorum."</li>
+        <li>
+          "A red flag is a vote with more ballots than eligible members, with no quorum, or that names someone who wasn’t eligible."
+        </li>
       </ul>
       <shortcuts.Sheet commands={commands}/>
       <footer><button on.click={@is_help_open = false}>"Close"</button></footer>

@@ -74,7 +74,7 @@ view VoteMark(vote: Vote) {
     class="vote-mark"
     data-result={result.name}
     aria-label="{kind} at {time_text(findings.meeting.notes[vote.moment].at)}"
-    data-tip="{poll_text(vote.poll)}. {flag_texts(vote).join(" ")}"
+    data-tip="{poll_text(vote.poll)}. {flag_texts(findings.roll, vote).join(" ")}"
   >
     match result {
       _ if vote.is_flagged() => <Icon name={icons.flag}/>
