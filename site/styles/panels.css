@@ -33,5 +33,6 @@
 .proposals p { margin: 0; font-size: 0.8rem; overflow-wrap: anywhere }
 .proposals .wording { font-family: var(--font-heading); font-size: 0.95rem }
 .other-vote { margin: 0.6rem 0 0; font-size: 0.8rem }
+.voters { margin: 0; font-size: 0.8rem; overflow-wrap: anywhere }
 .outcome { font-weight: 600 }
 .flag { color: var(--alarm); font-weight: 600 }

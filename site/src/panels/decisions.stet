@@ -8,7 +8,10 @@ pub view Decisions(item: ItemNumber?) {
   live others = other_votes(findings.record, findings.proposals, item)
 
   <ProposalList item={item}/>
-  for index, vote in @others key index { <p class="other-vote">{vote}</p> }
+  for index, vote in @others key index {
+    <p class="other-vote">{vote.outcome}</p>
+    if vote.names is some(names) { <p class="voters">{names}</p> }
+  }
 }
 
 // Lists what amends the question at position `parent`, or with none the item's own motions.
@@ -32,5 +35,6 @@ view Summary(proposal: Proposal) {
   <p class="muted">{proposal.heading}</p>
   if not proposal.words.is_empty() { <p class="wording">{proposal.words}</p> }
   <p class="outcome">{proposal.outcome}</p>
+  if proposal.names is some(names) { <p class="voters">{names}</p> }
   if not proposal.flags.is_empty() { <p class="flag">"Flagged. {proposal.flags.join(" ")}"</p> }
 }

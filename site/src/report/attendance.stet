@@ -8,7 +8,7 @@ import ../rules/quorum
 import ../rules/runs { Run, runs_of }
 import ../rules/votes
 import ./agenda { Item }
-import ./phrases { flag_texts, in_a_list }
+import ./phrases { flag_texts, in_a_list, listing }
 
 pub fn paragraph(record: Record, item: Item) -> Text {
   moments = moments_that_count(record.meeting, item)
@@ -156,10 +156,6 @@ spec fn group_for(meeting: Meeting, member: Person, moments: [Size]) -> Group {
   if moments.all(moment => was_present(meeting, moment, member)) { return :throughout }
   if moments.any(moment => was_present(meeting, moment, member)) { return :partly }
   if plain.sent_apologies(meeting.notes, member) { :excused } else { :absent }
-}
-
-fn listing(label: Str, names: [Text]) -> List<Text> {
-  if names.is_empty() { [] } else { ["{label}: {in_a_list(names)}."] }
 }
 
 fn interest_sentences(record: Record, item: Item, moments: [Size]) -> List<Text> {

@@ -124,3 +124,7 @@ fn verdict(majority: Int, casting_for: Bool?) -> Str {
 pub fn plural(count: Int, noun: Str) -> Text {
   if count == 1 { "1 {noun}" } else { "{count} {noun}s" }
 }
+
+pub fn joined(parts: [Text]) -> Text {
+  if parts.size <= 2 { parts.join(" and ") } else { "{parts[0]}, {joined(parts[1..])}" }
+}

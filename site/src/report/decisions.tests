@@ -3,7 +3,7 @@ import ../reading/record { read_record }
 import ../rules/motions
 import ./agenda
 import ./attendance
-import ./by_hand { Sheet, result_text, work_through }
+import ./by_hand { Row, Sheet, joined, result_text, work_through }
 import ./checks { all_checks }
 import ./drawn { Deed, Length, Number, Who, clock_text, draw }
 import ./helpers { listed_for, minutes_of }
@@ -161,18 +161,33 @@ fn decisions(sheet: Sheet, item: Number?) -> List<Text> {
 
     if row.line.deed is :moves(_) | :amends(_) { pile.push(papers.size - 1) }
     said = outcome(row.line.deed) else continue
+    lines = [said] + names_line(sheet, row)
     if pile.pop() is some(top) {
-      papers[top].outcome = if sheet.flag(row) is some(flag) {
-        "{said} Flagged. {flag}"
-      } else {
-        said
-      }
+      flag = if sheet.flag(row) is some(why) { [Text("Flagged. {why}")] } else { List<Text>() }
+      gap = if row.line.deed is :recorded(_) { "\n{papers[top].indent}" } else { " " }
+      papers[top].outcome = (lines + flag).join(gap)
     } else if row.line.deed != :withdrawn {
-      without_motion.push("Vote at {clock_text(row.line.at)}, with no motion. {said}")
+      without_motion.push("Vote at {clock_text(row.line.at)}, with no motion. {lines.join("\n")}")
     }
   }
 
   papers.map(paper => paper.text()) + without_motion
+}
+
+fn names_line(sheet: Sheet, row: Row) -> List<Text> {
+  :recorded(names) = row.line.deed else return []
+  silent = sheet.members.filter(who => sheet.may_vote(who, row) and not names.has(who))
+  lists = [
+    ("For", names.ayes),
+    ("Against", names.noes),
+    ("Abstaining", names.abstentions),
+    ("Did not vote", silent),
+  ]
+  sentences = lists
+    .filter(list => not list.1.is_empty())
+    .map(((label, people)) => { "{label}: {joined(people.map(who => Text(who.full_name)))}." })
+
+  [sentences.join(" ")]
 }
 
 fn Paper.text(self) -> Text {

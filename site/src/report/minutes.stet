@@ -3,12 +3,13 @@ import ../reading/record { Record }
 import ../rules/clock { time_text }
 import ../rules/meeting { an_item_under_way_was_called }
 import ../rules/motions
-import ../rules/notes { ItemNumber, Note }
+import ../rules/notes { ItemNumber }
 import ../rules/votes
 import ./agenda { Item }
 import ./attendance
 import ./phrases { flag_texts, poll_text }
-import ./proposals { Proposal, describe, other_vote_text, other_votes }
+import ./proposals { OtherVote, Proposal, describe, other_vote, other_votes }
+import ./voters { names_text }
 
 pub const outside_label = "Outside any item"
 
@@ -44,7 +45,8 @@ fn decisions(record: Record, proposals: [Proposal], item: ItemNumber?) -> List<T
   claim has_decisions(result, record, proposals, item)
 
   own = proposals.filter(proposal => proposal.question.item == item)
-  own.map(proposal => proposal_text(proposals, proposal)) + other_votes(record, proposals, item)
+  others = other_votes(record, proposals, item).map(other_vote_text)
+  own.map(proposal => proposal_text(proposals, proposal)) + others
 }
 
 spec fn has_decisions(
@@ -59,7 +61,7 @@ spec fn has_decisions(
 
   has_proposals and every moment, note in record.meeting.notes {
     if note.event is :vote(poll) and record.meeting.scenes[moment].item == item {
-      texts.has(other_vote_text(note.at, poll))
+      texts.has(other_vote_text(other_vote(record, moment, poll)))
         or any proposal in proposals { proposal.question.settled == moment }
     }
   }
@@ -68,9 +70,17 @@ spec fn has_decisions(
 // They're in the order that they were moved, so an amendment need only be indented.
 fn proposal_text(proposals: [Proposal], proposal: Proposal) -> Text {
   indent = "    ".repeat(nesting(proposals, proposal))
-  flags = if proposal.flags.is_empty() { "" } else { " Flagged. {proposal.flags.join(" ")}" }
+  names = if proposal.names is some(listed) { "\n{indent}{listed}" } else { "" }
+
+  // After a long list of names, a flag is easier to see on a line of its own.
+  gap = if proposal.names is none { " " } else { "\n{indent}" }
+  flags = if proposal.flags.is_empty() { "" } else { "{gap}Flagged. {proposal.flags.join(" ")}" }
   words = if proposal.words.is_empty() { "" } else { ": {proposal.words}" }
-  "{indent}{proposal.heading}{words}\n{indent}{proposal.outcome}.{flags}"
+  "{indent}{proposal.heading}{words}\n{indent}{proposal.outcome}.{names}{flags}"
+}
+
+fn other_vote_text(vote: OtherVote) -> Text {
+  if vote.names is some(listed) { "{vote.outcome}\n{listed}" } else { vote.outcome }
 }
 
 fn nesting(proposals: [Proposal], proposal: Proposal) -> Int {
@@ -102,7 +112,7 @@ pub proof fn every_decision_is_minuted(record: Record, proposals: [Proposal], mo
 
   claim if agenda.items(record.meeting) returns items
       and blocks(record, items, proposals) returns minuted {
-    has_note(minuted, record.meeting.notes[moment], moment, proposals)
+    has_note(minuted, record, moment, proposals)
   }
 
   an_item_under_way_was_called(record.meeting, moment)
@@ -114,16 +124,20 @@ pub proof fn every_decision_is_minuted(record: Record, proposals: [Proposal], mo
 }
 
 // A vote is there as the outcome of its question, or else by itself.
-spec fn has_note(texts: [Text], note: Note, moment: Size, proposals: [Proposal]) -> Bool {
-  match note.event {
+spec fn has_note(texts: [Text], record: Record, moment: Size, proposals: [Proposal]) -> Bool {
+  require moment < record.meeting.notes.size
+
+  match record.meeting.notes[moment].event {
     :moves(_) | :amends(_) => any proposal in proposals {
       proposal.question.moved == moment and texts.has(proposal_text(proposals, proposal))
     }
-    :vote(poll) => texts.has(other_vote_text(note.at, poll)) or any proposal in proposals {
-      proposal.question.settled == moment
-        and proposal.outcome == poll_text(poll)
-        and texts.has(proposal_text(proposals, proposal))
-    }
+    :vote(poll) => texts.has(other_vote_text(other_vote(record, moment, poll)))
+      or any proposal in proposals {
+        proposal.question.settled == moment
+          and proposal.outcome == poll_text(poll)
+          and proposal.names == names_text(record, moment)
+          and texts.has(proposal_text(proposals, proposal))
+      }
     else => true
   }
 }

@@ -2,7 +2,7 @@
 import ../reading/record { read_record }
 import ./agenda
 import ./attendance
-import ./by_hand { Row, Sheet, excuses, plural, work_through }
+import ./by_hand { Row, Sheet, excuses, joined, plural, work_through }
 import ./drawn { Length, Number, Who, clock_text, draw }
 
 test "every paragraph says what the notes do" (seed: u32, length: Length) {
@@ -135,7 +135,3 @@ fn times(rows: [Row]) -> Text {
 }
 
 fn names(people: [Who]) -> Text { joined(people.map(who => Text(who.full_name))) }
-
-fn joined(parts: [Text]) -> Text {
-  if parts.size <= 2 { parts.join(" and ") } else { "{parts[0]}, {joined(parts[1..])}" }
-}

@@ -9,6 +9,11 @@ pub fn in_a_list(parts: [Text]) -> Text {
   "{parts[..parts.size - 1].join(", ")} and {parts[parts.size - 1]}"
 }
 
+// An empty list gets no sentence.
+pub fn listing(label: Str, names: [Text]) -> List<Text> {
+  if names.is_empty() { [] } else { ["{label}: {in_a_list(names)}."] }
+}
+
 pub fn poll_text(poll: Poll) -> Text {
   result = votes.result_of(poll).label
   :counted(tally) = poll else return "{result} without a count"

@@ -1,10 +1,11 @@
 // Motions and amendments, in the words that the page and the minutes use for them.
 import ../reading/record { Record }
-import ../rules/clock { Minute, time_text }
+import ../rules/clock { time_text }
 import ../rules/motions { Question }
 import ../rules/notes { ItemNumber, Poll }
 import ../rules/votes
 import ./phrases { poll_text }
+import ./voters { names_text }
 
 pub data Proposal {
   question: Question,
@@ -14,6 +15,8 @@ pub data Proposal {
   words: Text,
   // Such as "Lost: 4 for, 6 against".
   outcome: Text,
+  // Who voted which way, if that was recorded.
+  names: Text?,
   is_carried: Bool,
   flags: List<Text>,
 }
@@ -21,7 +24,7 @@ pub data Proposal {
 pub fn describe(record: Record, question: Question) -> Proposal {
   claim result.question == question
   claim if question.settled is some(moment) and record.meeting.notes[moment].event is :vote(poll) {
-    result.outcome == poll_text(poll)
+    result.outcome == poll_text(poll) and result.names == names_text(record, moment)
   }
 
   vote = if question.settled is some(moment) {
@@ -44,22 +47,29 @@ pub fn describe(record: Record, question: Question) -> Proposal {
     heading: "{kind} by {record.name(question.mover)}{seconded}",
     words: record.meeting.notes[question.moved].words,
     outcome: vote.map(taken => poll_text(taken.poll)) else unvoted,
+    names: if vote is some(taken) { names_text(record, taken.moment) } else { none },
     is_carried: vote is some(taken) and votes.result_of(taken.poll) == :carried,
     flags: vote.map(taken => phrases.flag_texts(record.heading.roll, taken)) else [],
   }
 }
 
-// An item's votes that had no formal motion, such as one to approve the last minutes.
-pub fn other_votes(record: Record, proposals: [Proposal], item: ItemNumber?) -> List<Text> {
+// A vote that had no formal motion, such as one to approve the last minutes.
+pub data OtherVote { outcome: Text, names: Text? }
+
+pub fn other_votes(record: Record, proposals: [Proposal], item: ItemNumber?) -> List<OtherVote> {
   meeting = record.meeting
   meeting.moments().filter_map(moment => {
     :vote(poll) = meeting.notes[moment].event else return none
     has_motion = proposals.any(proposal => proposal.question.settled == moment)
     if has_motion or meeting.scenes[moment].item != item { return none }
-    some(other_vote_text(meeting.notes[moment].at, poll))
+    some(other_vote(record, moment, poll))
   })
 }
 
-pub fn other_vote_text(at: Minute, poll: Poll) -> Text {
-  "Vote at {time_text(at)}, with no motion. {poll_text(poll)}."
+pub fn other_vote(record: Record, moment: Size, poll: Poll) -> OtherVote {
+  time = time_text(record.meeting.notes[moment].at)
+  OtherVote {
+    outcome: "Vote at {time}, with no motion. {poll_text(poll)}.",
+    names: names_text(record, moment),
+  }
 }

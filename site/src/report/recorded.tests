@@ -109,3 +109,26 @@ test "a recorded vote that only lacks a quorum has no recount" {
   lines = "18:02 Cole, Dale and Elm leave / 18:03 Ash moves / 18:05 Recorded vote: for Ash"
   expect checks(lines) == ["3: Taken without a quorum, with 2 eligible members present."]
 }
+
+test "the names follow the result, in the order of the Members and Others lines" {
+  expect minutes(declared).ends_with(
+    "Carried: 3 for, 1 against.\nFor: Ann Ash, Bo Birch and Cy Cole. Against: Di Dale. Did not vote: Ed Elm.\n"
+  )
+  expect minutes(all_wrong).ends_with(
+    "Carried: 3 for, 1 against, 1 abstaining.\nFor: Cy Cole, Di Dale and Oz Oak. Against: Ann Ash. Abstaining: Bo Birch.\nFlagged. {long_flag}\n"
+  )
+}
+
+test "a member who stood aside is minuted as they voted" {
+  lines = each("18:01 Cole stands aside / {in_a_part}", "{in_a_part} / 18:06 Cole stands aside")
+  expect minutes(lines).contains(
+    "Carried: 2 for, 1 against.\nFor: Ann Ash and Cy Cole. Against: Bo Birch. Did not vote: Di Dale and Ed Elm.\n"
+  )
+}
+
+test "outside any item, a vote with no motion has its names, and nobody has stood aside" {
+  lines = "18:01 Cole stands aside / 18:02 Item ends / 18:05 Recorded vote: for Ash, Birch, Cole"
+  expect minutes(lines).ends_with(
+    "Outside any item\n\nVote at 18:05, with no motion. Carried: 3 for, 0 against.\nFor: Ann Ash, Bo Birch and Cy Cole. Did not vote: Di Dale and Ed Elm.\n"
+  )
+}

@@ -32,10 +32,10 @@ pub type Ballots = Int where 0 <= it <= 1_000_000
 
 pub type Decision = carried | lost
 
-pub table Side | word: Str {
-  ayes         | "for"
-  noes         | "against"
-  abstentions  | "abstaining"
+pub table Side | word: Str    | label: Str {
+  ayes         | "for"        | "For"
+  noes         | "against"    | "Against"
+  abstentions  | "abstaining" | "Abstaining"
 }
 
 pub data Ballot { voter: Person, side: Side }
@@ -86,6 +86,11 @@ pub type Poll = counted(Tally) | uncounted(Decision)
 // It's empty unless the vote was recorded.
 pub fn Poll.named(self) -> List<Ballot> {
   if self is :counted(tally) { tally.named } else { [] }
+}
+
+pub fn Poll.side_of(self, person: Person) -> Side? {
+  :counted(tally) = self else return none
+  tally.named.first_where(ballot => ballot.voter == person)?.side
 }
 
 // Whom a Present line gives. "All" is `all_except([])`. A line that can't be read gives nobody, but
