@@ -67,7 +67,7 @@ Others: Priya Nair (Treasurer), Sam Ashby (Harbourmaster), Edith Crabb (Resident
 20:31 Reyes: That leaves £20,000 over, and sea walls do not come in under budget.
 20:36 Farouk: The county will match anything that’s spent on flood defence.
 20:40 Banerjee: Sums up for the amendment.
-20:44 Vote: 6 for, 4 against
+20:44 Recorded vote: for Okafor, Shaw, Banerjee, Whitlock, Farouk and Yardley; against Reyes, Lindqvist, Pryce and Castell
 20:46 Whitlock: Reads out the deed of 1911, in full.
 20:53 Note: Shouting in the gallery. The Chair warns that she will clear it.
 20:55 Recess: to clear the gallery
@@ -123,11 +123,11 @@ Others: Priya Nair (Treasurer), Sam Ashby (Harbourmaster), Edith Crabb (Resident
 23:09 Lindqvist: Reserves are for a rainy day, and this is only drizzle.
 23:12 Farouk leaves: last train
 23:13 Yardley: Asks what the Christmas lights cost, and wishes that he hadn’t.
-23:17 Vote: 3 for, 6 against
+23:17 Recorded vote: for Shaw, Pryce and Whitlock; against Okafor, Reyes, Hale, Banerjee, Lindqvist and Yardley
 23:19 Banerjee: Wants the youth service protected next year.
 23:23 Chair: Thanks the Treasurer for her work.
 23:26 Reyes: Sums up.
-23:30 Vote: 7 for, 2 against
+23:30 Recorded vote: for Okafor, Reyes, Hale, Shaw, Banerjee, Lindqvist and Yardley; against Pryce and Whitlock
 
 23:32 Item 8: Gulls
 23:32 Hale leaves

@@ -1,6 +1,8 @@
 import ../reading/record { read_record }
 import ../report/agenda
 import ../report/checks
+import ../report/phrases { poll_text }
+import ../rules/clock { time_text }
 import ../rules/motions
 
 fn checks_of(text: Str) -> List<Text> {
@@ -20,4 +22,17 @@ test "the council's items and its 32 minutes of recess fill six hours" {
   minutes = agenda.items(read_record(council).meeting).map(item => item.minutes)
   expect minutes == [8, 17, 68 + 31 + 12, 36, 37, 24 + 11, 56, 25, 3]
   expect minutes.sum() + 32 == 360
+}
+
+test "three of the council's votes are recorded" {
+  recorded = read_record(council).meeting.notes.filter_map(note => {
+    :vote(poll) = note.event else return none
+    if poll.named().is_empty() { none } else { some("{time_text(note.at)} {poll_text(poll)}") }
+  })
+
+  expect recorded == [
+    "20:44 Carried: 6 for, 4 against",
+    "23:17 Lost: 3 for, 6 against",
+    "23:30 Carried: 7 for, 2 against",
+  ]
 }
