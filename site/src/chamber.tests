@@ -1,7 +1,7 @@
 // Measures the chamber's text against the boxes that it's in.
 import test_tabs { BoundingBox, BrowserTab, css, role }
 import ./app
-import ./page_helpers { open_with_notes }
+import ./page_helpers { councillor, large_council, open_with_notes }
 
 with test_tabs
 
@@ -140,4 +140,93 @@ test "the rest of each text opens inside the window, clear of the flag, and clos
     tab.press_in(css(".whole-text"), "escape")
     expect tab.count(css(".whole-text")) == 0 and tab.is_focused(label)
   }
+}
+
+test "at a recorded vote each seat shows its ballot, and is square if it wasn't entitled" {
+  tab = open_timeline(
+    """
+      Members: Ann Ash, Bo Birch, Cy Cole, Di Dale, Ed Elm, Flo Fir
+      18:00 Present: all except Elm and Fir
+      18:00 Item 1
+      18:01 Cole stands aside
+      18:05 Recorded vote: for Ash, Cole; against Birch; abstaining Elm
+      18:06 Vote: 3 for
+      """,
+    (1440, 900),
+  )
+  seats = List.filled_by(6, member => ".seat:nth-of-type({member + 1})")
+  expect seats.map(seat => tab.name_of(css(seat))) == [
+    "Ann Ash: eligible, voted for",
+    "Bo Birch: eligible, voted against",
+    "Cy Cole: stood aside, in the room, voted for (not entitled)",
+    "Di Dale: eligible, did not vote",
+    "Ed Elm: not present, abstained (not entitled)",
+    "Flo Fir: not present",
+  ]
+  expect tab.texts(css(".seat:has(rect) text")) == ["CC", "EE"]
+  expect tab.texts(css(".seat:has(.ballot-mark) text")) == ["AA", "BB", "CC", "EE"]
+  marks = key_marks(tab)
+  expect Set.of(marks).size == 3
+  expect [0, 1, 2, 4].map(member => mark_in(tab, seats[member]))
+    == [marks[0], marks[1], marks[0], marks[2]]
+  expect tab.is_visible("Not entitled")
+
+  height = tab.bounding_box(css(".chamber")).height
+  tab.click("Next note")
+  expect tab.count(css(".seat :is(.ballot-mark, rect)")) == 0 and not tab.is_visible("Not entitled")
+  expect tab.name_of(css(seats[3])) == "Di Dale: eligible"
+  expect tab.bounding_box(css(".chamber")).height == height
+}
+
+fn mark_in(tab: BrowserTab, holder: Str) -> Text? {
+  tab.attribute(css("{holder} .ballot-mark"), "d")
+}
+
+// What the key draws for a vote for, a vote against and an abstention.
+fn key_marks(tab: BrowserTab) -> List<Text?> {
+  expect tab.texts(css(".ballot-key li"))[..3] == ["For", "Against", "Abstaining"]
+  [1, 2, 3].map(place => mark_in(tab, ".ballot-key li:nth-child({place})"))
+}
+
+test "among sixty members, a flag that names ten is whole and each ballot can be told" {
+  set_time_limit(120s)
+  (width, height) = each((1440, 900), (320, 568))
+  tab = open_timeline(large_council(12), (width, height))
+  gone = List.filled_by(10, number => "{councillor(number)} voted, but was not in the room.")
+  expect tab.texts(css(".chamber .flag")) == [
+    "{gone.join(" ")} Counting only eligible members, it would be tied: 12 for, 12 against, 13 abstaining.",
+  ]
+  expect_whole_flag(tab)
+  expect not tab.overflows_horizontally(css("html"))
+  expect_whole_lines(tab, ".exceptions dd:last-of-type", ".exceptions", 12.8 * 1.3)
+
+  shapes = tab.bounding_boxes(css(".seat :is(circle, rect)"))
+  expect shapes.size == 60 and shapes.all(shape => shape.width >= 13.0)
+  expect all_inside(tab, ".seat", ".chamber") and tab.count(css(".seat rect")) == 10
+  marks = key_marks(tab)
+  for number in 0..60 {
+    turn = number % (if number < 10 { 3 } else { 4 })
+    seat = ".seat:nth-of-type({number + 1})"
+    expect if turn == 3 {
+      tab.count(css("{seat} .ballot-mark")) == 0
+    } else {
+      mark_in(tab, seat) == marks[turn]
+    }
+  }
+
+  chamber = tab.bounding_box(css(".chamber"))
+  tab.click("Previous note")
+  expect (tab.bounding_box(css(".chamber")).height - chamber.height).abs() < 0.5
+}
+
+test "a flag that names the whole council can be scrolled through, and so can the details below" {
+  tab = open_timeline(large_council(1).replace("18:00 Present: all", ""), (1440, 900))
+  expect all_inside(tab, ".chamber .flag", ".chamber")
+  tab.scroll_by(css(".seats"), 0.0, 5000.0)
+  flag = tab.bounding_box(css(".chamber .flag"))
+  expect flag.height > 700.0 and 0.0 < flag.y + flag.height < 900.0
+  expect all_inside(tab, ".details", ".side-panel")
+
+  tab.click("Previous note")
+  expect all_inside(tab, ".chamber, .details", ".side-panel")
 }

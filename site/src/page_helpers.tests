@@ -37,3 +37,38 @@ pub fn choose_from_menu(tab: BrowserTab, label: Str) {
 }
 
 pub fn checks_listed(tab: BrowserTab) -> List<Text> { tab.texts(css(".checks p")) }
+
+pub fn councillor(number: Int) -> Text {
+  "Councillor {["Alexandra", "Bo", "Christopher"][number % 3]} Weatherby{number}"
+}
+
+// Sixty members, with a recorded vote for each item. The first ten leave before the last vote, but
+// are named in it. Member n votes for, votes against, abstains or isn't named as n + item goes
+// round.
+pub fn large_council(vote_count: Int) -> Text {
+  everyone = List.filled_by(60, number => number)
+  var lines: List<Text> = [
+    "Quorum: 20",
+    "Members: {everyone.map(councillor).join(", ")}",
+    "18:00 Present: all",
+  ]
+  for item in 1..=vote_count {
+    time = time_text(18 * 60 + 5 * item)
+    is_last = item == vote_count
+    lines.extend(["{time} Item {item}", "{time} Weatherby59 moves: That it be so."])
+    if is_last {
+      lines.push("{time} {everyone[..10].map(number => "Weatherby{number}").join(", ")} leave")
+    }
+
+    var sides = List<Text>()
+    for turn, word in ["for", "against", "abstaining"] {
+      voters =
+        everyone.filter(number => (number + item) % (if number < 10 { 3 } else { 4 }) == turn)
+      sides.push("{word} {voters.map(number => "Weatherby{number}").join(", ")}")
+    }
+
+    lines.push("{time} Recorded vote: {sides.join("; ")}")
+  }
+
+  "{lines.join("\n")}\n21:00 Close"
+}

@@ -18,8 +18,8 @@
   .lanes > .written-out { position: relative }
   .legend { padding-inline: 0.5rem }
 
-  .side-panel { height: auto; border-top: 1px solid var(--border) }
-  .latest-note { --spare: 2lh }
+  .side-panel { height: auto; overflow: visible; border-top: 1px solid var(--border) }
+  .latest-note { --spare: 2lh; --most-kept: 20lh }
   .details { flex: none; min-height: 60dvh; overflow: visible }
   .item-panel h2 { scroll-margin-block: 3rem 55dvh }
 

@@ -1,6 +1,6 @@
 /* The panel beside the timeline. */
-.side-panel { display: flex; flex-direction: column; height: 100% }
-.details { flex: 1; min-height: 0; padding: 0.75rem 1.1rem 1.5rem; overflow-y: auto }
+.side-panel { display: flex; flex-direction: column; height: 100%; overflow-y: auto }
+.details { flex: 1; min-height: 9rem; padding: 0.75rem 1.1rem 1.5rem; overflow-y: auto }
 .details > [role=tabpanel] { margin: 0; padding: 0 }
 .side-panel > [role=tablist] { flex: none; padding-inline: 1.1rem }
 .hint { margin: 0.75rem 0 0.4rem; color: var(--muted-foreground); font-size: 0.8rem }

@@ -2,14 +2,19 @@
 import icons { Icon }
 import ../report/phrases { flag_texts }
 import ../rules/clock { time_text }
+import ../rules/notes { Person, Side }
 import ../rules/quorum { Standing }
 import ../rules/votes { Vote, vote_at }
 import ../state/cursor
 import ../state/findings
 import ../timeline/viewport { whole_minute }
 import ./abridged { Abridged }
+import ./ballot_marks { BallotKey, BallotMark, SeatShape }
 import ./buttons { IconButton }
-import ./seating { seats }
+import ./seating { Seat, seats }
+
+// With more members than this, a seat in the usual drawing is too small to show a ballot clearly.
+const most_for_small_drawing = 24
 
 table describe(standing: Standing) -> Str {
   :eligible      => "eligible"
@@ -18,12 +23,21 @@ table describe(standing: Standing) -> Str {
   :absent        => "not present"
 }
 
+table describe_ballot(side: Side) -> Str {
+  :ayes        => "voted for"
+  :noes        => "voted against"
+  :abstentions => "abstained"
+}
+
 pub view Chamber() {
   shown = cursor.shown else return
   scene = findings.meeting.scenes[shown.moment]
   business = findings.item_numbered(scene.item)?.label() else "No item under way"
+  vote = findings.recorded_vote_at(shown.moment)
+  shows_ballots = not findings.recorded_votes.is_empty()
+  is_roomy = shows_ballots and findings.meeting.member_count > most_for_small_drawing
 
-  <section class="chamber" aria-label="The chamber">
+  <section class="chamber" class.roomy={is_roomy} aria-label="The chamber">
     <header>
       <time>{time_text(whole_minute(shown.minute))}</time>
       <span>
@@ -32,8 +46,9 @@ pub view Chamber() {
       <StepButton label="Previous note" step={-1}><Icon name={icons.step_back}/></StepButton>
       <StepButton label="Next note" step={1}><Icon name={icons.step_forward}/></StepButton>
     </header>
-    <Seats moment={shown.moment}/>
+    <Seats moment={shown.moment} vote={vote}/>
     <Exceptions moment={shown.moment}/>
+    if shows_ballots { <BallotKey is_shown={vote is not none}/> }
     <LatestNote moment={shown.moment}/>
   </section>
 }
@@ -48,7 +63,8 @@ view StepButton(label: Str, step: Int, children: view()) {
   </IconButton>
 }
 
-view Seats(moment: Size) {
+// `vote` is the recorded vote at this moment, if there is one.
+view Seats(moment: Size, vote: Vote?) {
   live laid = seats(findings.meeting.member_count)
   scene = findings.meeting.scenes[moment]
   is_short = quorum.is_short(findings.meeting, moment, findings.needed)
@@ -63,22 +79,7 @@ view Seats(moment: Size) {
     // A bench under the outer row keeps the horseshoe's shape when there are only a few seats.
     <path class="bench" d="M 16.9 122.3 A 86 86 0 1 1 183.1 122.3"/>
     for member, seat in @laid key member {
-      entry = findings.roll.people[member]
-      standing = quorum.standing(findings.meeting, moment, member)
-      label = "{entry.name}: {describe(standing)}"
-      <g
-        class="seat"
-        class.has-floor={scene.speaker == member}
-        data-seat={standing.name}
-        role="img"
-        aria-label={label}
-        data-tip={label}
-      >
-        <circle cx={seat.x} cy={seat.y} r={seat.radius}/>
-        if seat.radius > 8.0 {
-          <text x={seat.x} y={seat.y} font-size={seat.radius * 0.82}>{entry.initials()}</text>
-        }
-      </g>
+      <MemberSeat member={member} seat={seat} moment={moment} vote={vote}/>
     }
     <text class="eligible-count" x="100" y="84">
       {quorum.eligible_count(findings.meeting, moment)}
@@ -90,6 +91,51 @@ view Seats(moment: Size) {
       </text>
     }
   </svg>
+}
+
+view MemberSeat(member: Person, seat: Seat, moment: Size, vote: Vote?) {
+  entry = findings.roll.people[member]
+  standing = quorum.standing(findings.meeting, moment, member)
+  side = if vote is some(taken) { taken.poll.side_of(member) } else { none }
+  is_unentitled = vote is some(taken) and taken.objects_to(member)
+  ballot = match side {
+    some(cast) => ", {describe_ballot(cast)}{if is_unentitled { " (not entitled)" } else { "" }}"
+    none if vote is not none and standing == :eligible => ", did not vote"
+    none => ""
+  }
+
+  label = "{entry.name}: {describe(standing)}{ballot}"
+  has_initials = seat.radius > 8.0
+
+  <g
+    class="seat"
+    class.has-floor={findings.meeting.scenes[moment].speaker == member}
+    class.unentitled={is_unentitled}
+    data-seat={standing.name}
+    data-ballot={side?.name}
+    role="img"
+    aria-label={label}
+    data-tip={label}
+  >
+    <SeatShape seat={seat} is_square={is_unentitled}/>
+    match side {
+      some(cast) if has_initials => {
+        <text x={seat.x} y={seat.y - seat.radius * 0.36} font-size={seat.radius * 0.68}>
+          {entry.initials()}
+        </text>
+        <BallotMark
+          side={cast}
+          x={seat.x}
+          y={seat.y + seat.radius * 0.42}
+          size={seat.radius * 0.32}
+        />
+      }
+      some(cast) => <BallotMark side={cast} x={seat.x} y={seat.y} size={seat.radius * 0.54}/>
+      none => if has_initials {
+        <text x={seat.x} y={seat.y} font-size={seat.radius * 0.82}>{entry.initials()}</text>
+      }
+    }
+  </g>
 }
 
 fn names_standing(moment: Size, standings: [Standing]) -> Text {

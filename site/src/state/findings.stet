@@ -8,7 +8,7 @@ import ../rules/motions
 import ../rules/notes { ItemNumber }
 import ../rules/runs { spans_where }
 import ../rules/timing
-import ../rules/votes { all_votes }
+import ../rules/votes { Vote, all_votes }
 import ./desk
 
 const tone_count = 6
@@ -23,6 +23,7 @@ pub live items = agenda.items(@meeting)
 pub live questions = motions.questions(@meeting)
 pub live proposals = @questions.map(question => describe(@record, question))
 pub live votes = all_votes(@meeting, @needed)
+pub live recorded_votes = @votes.filter(vote => not vote.poll.named().is_empty())
 pub live speeches = timing.speeches(@meeting)
 pub live checks = all_checks(@record, @questions)
 pub live recesses = spans_where(@meeting, moment => @meeting.scenes[moment].is_recess)
@@ -34,6 +35,10 @@ pub live line_ends = @meeting.moments().filter(moment => {
 
 pub fn item_numbered(number: ItemNumber?) -> agenda.Item? {
   @items.first_where(item => item.number == number)
+}
+
+pub fn recorded_vote_at(moment: Size) -> Vote? {
+  @recorded_votes.first_where(vote => vote.moment == moment)
 }
 
 // Whether anything was moved or voted on in an item, or with none outside any item.
