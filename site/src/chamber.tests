@@ -1,7 +1,7 @@
 // Measures the chamber's text against the boxes that it's in.
 import test_tabs { BoundingBox, BrowserTab, css, role }
 import ./app
-import ./page_helpers { councillor, large_council, open_with_notes }
+import ./page_helpers { all_inside, councillor, is_inside, large_council, open_with_notes }
 
 with test_tabs
 
@@ -26,18 +26,6 @@ fn open_timeline(notes: Str, window: (Int, Int)) -> BrowserTab {
   tab.resize(window.0, window.1)
   tab.click(role(:tab, "Timeline"))
   tab
-}
-
-// Lines are fractions of a pixel high, which the browser rounds.
-fn is_inside(inner: BoundingBox, outer: BoundingBox) -> Bool {
-  inner.x > outer.x - 0.5
-    and inner.y > outer.y - 0.5
-    and inner.x + inner.width < outer.x + outer.width + 0.5
-    and inner.y + inner.height < outer.y + outer.height + 0.5
-}
-
-fn all_inside(tab: BrowserTab, inner: Str, outer: Str) -> Bool {
-  tab.bounding_boxes(css(inner)).all(box => is_inside(box, tab.bounding_box(css(outer))))
 }
 
 test "a vote that's flagged for both reasons shows both whole" {

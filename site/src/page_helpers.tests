@@ -1,5 +1,5 @@
 // Reads the drawing back as times, by measuring it against the labels on its own axis.
-import test_tabs { BrowserTab, css }
+import test_tabs { BoundingBox, BrowserTab, css }
 import ./rules/clock { read_time, time_text }
 
 fn time_at(tab: BrowserTab, x: F64) -> Text {
@@ -17,6 +17,19 @@ pub fn spans_drawn(tab: BrowserTab, selector: Str) -> List<Text> {
 
 pub fn times_drawn(tab: BrowserTab, selector: Str) -> List<Text> {
   tab.bounding_boxes(css(selector)).map(box => time_at(tab, box.x + box.width / 2.0))
+}
+
+// Lines are fractions of a pixel high, which the browser rounds.
+pub fn is_inside(inner: BoundingBox, outer: BoundingBox) -> Bool {
+  inner.x > outer.x - 0.5
+    and inner.y > outer.y - 0.5
+    and inner.x + inner.width < outer.x + outer.width + 0.5
+    and inner.y + inner.height < outer.y + outer.height + 0.5
+}
+
+pub fn all_inside(tab: BrowserTab, inner: Str, outer: Str) -> Bool {
+  holder = tab.bounding_box(css(outer))
+  tab.bounding_boxes(css(inner)).all(box => is_inside(box, holder))
 }
 
 pub fn in_view(tab: BrowserTab) -> Text { tab.texts(css(".in-view"))[0] }

@@ -1,7 +1,8 @@
 // Reads back what the page shows of recorded votes.
+import csv
 import test_tabs { BrowserTab, css, role }
 import ./app
-import ./page_helpers { checks_listed, open_with_notes }
+import ./page_helpers { all_inside, checks_listed, is_inside, large_council, open_with_notes }
 
 with test_tabs
 
@@ -52,4 +53,86 @@ test "a vote with no motion has its names on the sheet" {
     "Vote at 18:05, with no motion. Carried: 3 for, 0 against.",
     "For: Ann Ash, Bo Birch and Cy Cole. Did not vote: Di Dale and Ed Elm.",
   ]
+}
+
+test "the voting record and its file have a row for each member, and a column for each recorded vote" {
+  tab = open_planning(
+    [
+      "18:01 Cole stands aside / 18:01 Elm leaves / 18:02 Ash moves: Paint it.",
+      `18:03 Birch amends: Add "green". / 18:04 Recorded vote: for Ash, Birch / 18:05 Vote: 3 for`,
+      "18:06 Item 5 / 18:07 Recorded vote: for Cole, Elm; against Ash; abstaining Birch",
+    ].join(" / ")
+  )
+  expect tab.texts(css("[data-kind=flagged_vote] :is(button, p)")) == [
+    "Show 18:07",
+    "Edit line 13",
+    "Ed Elm voted, but was not in the room. Counting only eligible members, it would be tied: 1 for, 1 against, 1 abstaining.",
+  ]
+
+  tab.click(role(:tab, "Minutes"))
+  expect tab.texts(css(".outcome")) == ["Carried: 3 for, 0 against", "Carried: 2 for, 0 against"]
+  cells: List<Text> = [
+    "", "18:04, item 4", "18:07, item 5",
+    "Ann Ash", "For", "Against",
+    "Bo Birch", "For", "Abstained",
+    "Cy Cole", "Stood aside", "For",
+    "Di Dale", "Did not vote", "Did not vote",
+    "Ed Elm", "Absent", "For (not entitled)",
+  ]
+  expect tab.texts(css(".on-screen :is(th, td)")) == cells
+
+  tab.click("Download as CSV")
+  file = tab.downloads()[0]
+  rows = csv.rows(file.text().trim_prefix("\u{feff}"), ',')
+  expect file.name == "Untitled meeting voting record.csv"
+  expect rows.size == 6 and rows.flatten() == cells
+}
+
+test "there's a voting record only if a vote was recorded" {
+  (vote, is_recorded) = each(("Vote: 1 for", false), ("Recorded vote: for Ash", true))
+  tab = open_planning("18:05 {vote}")
+  tab.click(role(:tab, "Minutes"))
+  expect tab.is_visible("Voting record") == is_recorded
+}
+
+test "a large voting record scrolls in its own box, where each column comes clear of the names" {
+  set_time_limit(120s)
+  tab = open_with_notes(large_council(12))
+  tab.resize(each(1440, 320), 700)
+  tab.click(role(:tab, "Minutes"))
+  expect tab.count(css(".on-screen td")) == 60 * 13
+  expect not tab.overflows_horizontally(css("html"))
+    and not tab.overflows_horizontally(css(".minutes-screen"))
+
+  box = css(".on-screen .data-table")
+  tab.scroll_by(box, 0.0, 5000.0)
+  last_row = ".on-screen tbody tr:last-child"
+  for column in 2..=13 {
+    (name, cell) = (css("{last_row} td:first-child"), css("{last_row} td:nth-child({column})"))
+    names = tab.bounding_box(name)
+    tab.scroll_by(box, tab.bounding_box(cell).x - names.x - names.width, 0.0)
+    (pinned, shown) = (tab.bounding_box(name), tab.bounding_box(cell))
+    expect is_inside(shown, tab.bounding_box(box)) and is_inside(pinned, tab.bounding_box(box))
+    expect shown.x > pinned.x + pinned.width - 1.0
+  }
+}
+
+test "on paper the voting record has every row and column, within the sheet" {
+  set_time_limit(120s)
+  vote_count = each(12, 13)
+  tab = open_with_notes(large_council(vote_count))
+  tab.click(role(:tab, "Minutes"))
+  (headings, cells) = ("th:not(:first-child)", "td:not(:first-child)")
+  on_screen = tab.texts(css(".on-screen {headings}"))
+  cells_on_screen = tab.texts(css(".on-screen {cells}"))
+  expect on_screen.size == vote_count and not tab.is_visible(css(".on-paper"))
+
+  // This is the width of A4 between its margins.
+  tab.resize(718, 1000)
+  tab.set_printing(true)
+  expect not tab.is_visible(css(".on-screen")) and not tab.is_visible("Download as CSV")
+  expect tab.texts(css(".on-paper {headings}")) == on_screen
+  expect tab.texts(css(".on-paper {cells}")).sorted() == cells_on_screen.sorted()
+  expect all_inside(tab, ".on-paper :is(th, td, .flag)", ".minutes")
+  expect not tab.overflows_horizontally(css("html"))
 }

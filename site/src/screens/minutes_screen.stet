@@ -4,6 +4,7 @@ import ../panels/check_list { BadLineWarning }
 import ../panels/buttons { CopyButton }
 import ../panels/decisions { Decisions }
 import ../panels/speaking_table { SpeakingTable }
+import ../panels/voting_table { VotingRecordSection }
 import ../report/agenda { Item }
 import ../report/attendance
 import ../report/minutes
@@ -33,6 +34,7 @@ pub view MinutesScreen() {
       <BadLineWarning/>
       for item in findings.items { <Section item={item}/> }
       if findings.has_decisions(none) { <OutsideSection/> }
+      if not findings.recorded_votes.is_empty() { <VotingRecordSection/> }
     </article>
     <aside class="tone-3">
       <h2>"Speaking times, all items"</h2>

@@ -38,6 +38,10 @@ pub fn download(text: Str, what: Str) {
   Files.download(File([text], "{findings.title} {what}.txt"))
 }
 
+pub fn download_csv(text: Str, what: Str) {
+  Files.download(File([text], "{findings.title} {what}.csv", type: "text/csv"))
+}
+
 fn may_replace(question: Str, answer: Str) -> Bool {
   await dialog.confirm(
     question,
