@@ -194,3 +194,10 @@ test "every line break in Unicode ends a line, in notes that are pasted, opened 
   expect tab.value(notes_field) == pond
   expect checks_listed(tab) == ["3 ballots from 2 eligible members present."]
 }
+
+test "the guide gives its rules on roll calls and interests as short points" {
+  tab = open_with_notes("")
+  entry = each("roll call", "Present: all", "Declaring keeps", "Standing aside loses")
+  expect tab.count(css(".guide dd:has(li)"), showing: entry) == 1
+  expect tab.texts(css(".guide li")).all(point => point.words().list().size <= 25)
+}

@@ -17,6 +17,9 @@
 .guide { display: block; margin: 0 }
 .guide pre { margin: 0; padding: 0.4rem 0.6rem; color: var(--foreground); font-size: 0.75rem; font-weight: 400; line-height: 1.45; white-space: pre-wrap }
 .guide dd { margin: 0.3rem 0 0.9rem; color: var(--muted-foreground); font-size: 0.8rem }
+.guide dd:has(ul) { color: var(--foreground) }
+.guide ul { margin: 0; padding-left: 1.1rem; color: var(--muted-foreground); list-style: disc }
+.guide li { margin: 0.25rem 0 0 }
 
 .checks { margin: 0; padding: 0; list-style: none }
 .checks li { margin: 0 0 0.5rem; padding: 0.5rem 0.7rem; border-radius: 6px; background: var(--secondary); font-size: 0.8rem }

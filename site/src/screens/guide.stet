@@ -1,7 +1,7 @@
 // How to write the notes. A test reads every example here, so the guide can't drift from the
 // reader.
 
-data Entry { example: Str, meaning: Str }
+data Entry { example: Str, meaning: Str, points: List<Text> = [] }
 
 const entries = [
   Entry {
@@ -14,11 +14,22 @@ const entries = [
   },
   Entry {
     example: "18:00 Present: Ash, Birch, Cole",
-    meaning: "Every other line begins with its time. This is a roll call: from here on, the members in the room are exactly these, and any that it takes out are queried. Present lines that follow one another in the same minute are one roll call. It never takes out Others, and takes out nobody if it gives no member. Brackets after a name here may hold only that person’s role, so give a later arrival or a departure a timed line of its own.",
+    meaning: "Every other line begins with its time. This one is a roll call.",
+    points: [
+      "From here on, the members in the room are exactly these. Any that it takes out are queried.",
+      "Present lines that follow one another in the same minute are one roll call.",
+      "It never takes out Others, and takes out nobody if it gives no member.",
+      "Brackets may hold only a role. Give a later arrival or a departure a timed line of its own.",
+    ],
   },
   Entry {
     example: "18:00 Apologies: Dale",
-    meaning: "“Present: all” and “all except Cole” work too, but never bring in a member who is on an Apologies line anywhere in the notes. She comes in by arriving, or by being listed on a Present line, and “all” then keeps her there. On an Apologies line, and after “all except”, brackets may hold anything.",
+    meaning: "“Present: all” and “all except Cole” work too.",
+    points: [
+      "They never bring in a member who is on an Apologies line anywhere in the notes.",
+      "She comes in by arriving, or by being listed on a Present line. “All” then keeps her there.",
+      "On an Apologies line, and after “all except”, brackets may hold anything.",
+    ],
   },
   Entry {
     example: "18:00 Item 1: The bandstand\n18:01 Elm: It needs a roof.\n18:04 Elm finishes",
@@ -29,8 +40,22 @@ const entries = [
     meaning: "For a latecomer, write “arrives”. Notes in the same minute count in the order that you write them.",
   },
   Entry {
-    example: "18:06 Birch declares an interest: tuba\n18:06 Cole stands aside for item 2: owns it",
-    meaning: "Declaring keeps a member’s vote. Standing aside loses it for the whole item, which is the current one unless you name another. An interest in item 4 is also one in its parts, such as 4a, 4(b) and 4.1. “Cole declares an interest and leaves”, on one line, is standing aside. On separate lines it stays a declaration, and leaving during that item is queried. The reason, after the colon, takes nobody out of the room. If it has “leaves”, “left”, “withdraws” or “withdrew”, and the line doesn’t leave before its colon, it’s queried. Other wording isn’t noticed.",
+    example: "18:06 Birch declares an interest: tuba",
+    meaning: "Declaring keeps a member’s vote.",
+    points: [
+      "“Declares an interest and leaves”, on one line, is standing aside.",
+      "On separate lines it stays a declaration, and leaving during that item is queried.",
+    ],
+  },
+  Entry {
+    example: "18:06 Cole stands aside for item 2: owns it",
+    meaning: "Standing aside loses the vote for the whole item.",
+    points: [
+      "Any interest is in the current item, unless you name another.",
+      "One in item 4 is also in its parts, such as 4a, 4(b) and 4.1.",
+      "Its reason, after the colon, takes nobody out of the room.",
+      "A reason with “leaves”, “left”, “withdraws” or “withdrew” is queried, unless the line leaves before its colon. Other wording isn’t noticed.",
+    ],
   },
   Entry {
     example: "18:07 Ash moves: That we mend it.\n18:08 Birch seconds\n18:09 Cole amends: Add “in oak”.\n18:11 Withdrawn\n18:12 Vote: 2 for, 0 against, 1 abstaining",
@@ -49,7 +74,14 @@ pub view Guide() {
   <dl class="guide">
     for index, entry in entries key index {
       <dt><pre>{entry.example}</pre></dt>
-      <dd>{entry.meaning}</dd>
+      <dd>
+        {entry.meaning}
+        if not entry.points.is_empty() {
+          <ul>
+            for point in entry.points { <li>{point}</li> }
+          </ul>
+        }
+      </dd>
     }
   </dl>
 }
