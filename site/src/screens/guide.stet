@@ -62,6 +62,18 @@ const entries = [
     meaning: "Each is about the latest question still open, whose first seconder stands. A vote can also be “2-0-1” or “agreed”, and a tie can end “, casting vote for”.",
   },
   Entry {
+    example: "18:12 Birch moves: That we paint it.\n18:12 Recorded vote: for Ash and Cole; against Birch; abstaining none",
+    meaning: "A recorded vote names who voted which way, and counts like any other.",
+    points: [
+      "Semicolons separate the sides, in any order. A side may be left out, or say “none”.",
+      "The line may end “; casting vote for” or “; casting vote against”.",
+      "Name each person once, as on a Present line. Brackets may hold only a role. Being named brings nobody into the room.",
+      "It’s flagged if anyone named wasn’t eligible, even to abstain. The result stands, and the flag recounts it without them.",
+      "The minutes list the names, and the eligible members who didn’t vote. They end with a voting record, to print or download.",
+      "In the chamber, each seat shows a tick, a cross or a dash. It’s square if the member wasn’t entitled to vote.",
+    ],
+  },
+  Entry {
     example: "18:13 Item 2: The kiosk\n18:15 Recess\n18:25 Resume\n18:28 Item 1 resumed\n18:29 Note: Anything else.\n18:30 Close",
     meaning: "An item runs until another is called, or until “Item ends”. Recesses never count toward it. Calling its number again resumes it, and is queried if the title is another.",
   },
