@@ -82,3 +82,17 @@ test "roll calls, apologies and walking out show in the checks, the lanes and th
   expect spans_drawn(tab, ".people [data-standing=aside_outside]") == ["18:25-18:30"]
   expect tab.texts(css(".step")) == ["3", "2", "1", "1"]
 }
+
+test "the key has the mark of each result, as the timeline draws it" {
+  tab = open_with_notes(
+    "Members: Ash, Birch\n18:00 Present: all\n18:10 Vote: 2-0\n18:20 Vote: 0-2\n18:30 Vote: 1-1\n18:40 Close"
+  )
+  tab.click(role(:tab, "Timeline"))
+  expect tab.texts(css(".legend li:has(.key-vote)")) == ["Carried", "Lost", "Tied"]
+  for index, result in ["carried", "lost", "tied"] {
+    sample = ".legend li:nth-child({index + 1} of :has(.key-vote)) .key-vote"
+    mark = "[data-result={result}]"
+    stroke = tab.attribute(css("{sample} path:first-child"), "d")
+    expect stroke is not none and stroke == tab.attribute(css("{mark} path:first-child"), "d")
+  }
+}

@@ -46,7 +46,10 @@
 .legend .key-interest { width: 8px; height: 8px; rotate: 45deg; background: var(--aside) }
 .key-recess { background: var(--hatch-recess); box-shadow: inset 0 0 0 1px var(--border) }
 .key-short { background: var(--alarm-soft); box-shadow: inset 0 2px var(--alarm) }
-.legend svg { width: 0.8rem; height: 0.8rem; fill: currentColor; color: var(--alarm) }
+.legend .key-vote { display: grid; place-items: center; width: 15px; height: 15px; border: 1px solid var(--foreground); border-radius: 50%; color: var(--foreground) }
+.legend .key-vote.carried { background: var(--foreground); color: var(--sheet) }
+.key-vote svg { width: 10px; height: 10px; stroke-width: 3 }
+.legend li > svg { width: 0.8rem; height: 0.8rem; fill: currentColor; color: var(--alarm) }
 
 .help ul { margin: 0.75rem 0; padding-left: 1.2rem }
 .help footer { margin-top: 0.75rem; text-align: end }

@@ -75,6 +75,9 @@ view Legend() {
     <li><i class="key-interest"></i>"Interest"</li>
     <li><i class="key-recess"></i>"Recess"</li>
     <li><i class="key-short"></i>"No quorum"</li>
+    <li><i class="key-vote carried"><Icon name={icons.check}/></i>"Carried"</li>
+    <li><i class="key-vote"><Icon name={icons.x}/></i>"Lost"</li>
+    <li><i class="key-vote"><Icon name={icons.equal}/></i>"Tied"</li>
     <li><Icon name={icons.flag}/>"Flagged vote"</li>
   </ul>
 }
