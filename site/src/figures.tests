@@ -2,7 +2,9 @@
 import test_tabs { css, open_tab, role }
 import ./app
 import ./examples/examples
-import ./page_helpers { checks_listed, choose_from_menu, open_with_notes, spans_drawn, times_drawn }
+import ./page_helpers {
+  all_inside, checks_listed, choose_from_menu, is_inside, open_with_notes, spans_drawn, times_drawn,
+}
 
 with test_tabs
 
@@ -94,5 +96,25 @@ test "the key has the mark of each result, as the timeline draws it" {
     mark = "[data-result={result}]"
     stroke = tab.attribute(css("{sample} path:first-child"), "d")
     expect stroke is not none and stroke == tab.attribute(css("{mark} path:first-child"), "d")
+  }
+}
+
+test "each count on the chart is whole: inside its bar, or above one that's too low for it" {
+  names = List.filled_by(16, number => "Member{number}")
+  arrivals = List.filled_by(16, number => "18:{10 + number} Member{number} arrives")
+  tab = open_with_notes(
+    "Members: {names.join(", ")}\n18:09 Item 1\n{arrivals.join("\n")}\n18:26 Close"
+  )
+  tab.click(role(:tab, "Timeline"))
+  expect tab.texts(css(".step span")) == List.filled_by(17, count => "{count}")
+  expect all_inside(tab, ".step span", ".quorum-lane .track")
+
+  bars = tab.bounding_boxes(css(".step-eligible"))
+  for count, label in tab.bounding_boxes(css(".step span")) {
+    expect if count <= 3 {
+      label.y + label.height < bars[count].y + 0.5
+    } else {
+      is_inside(label, bars[count])
+    }
   }
 }

@@ -76,6 +76,8 @@
   color: var(--eligible);
   font-weight: 600;
 }
+.step-eligible.low { position: relative; overflow-y: visible; overflow-x: clip }
+.step-eligible.low span { position: absolute; bottom: 100%; z-index: 1; padding-inline: 2px; border-radius: 3px; background: var(--sheet); line-height: 1.25 }
 .step.short { --eligible: var(--alarm); --eligible-soft: var(--alarm-soft) }
 .step.idle { opacity: 0.45 }
 @container (width < 14px) { .step-eligible span { visibility: hidden } }

@@ -5,6 +5,9 @@ import ../rules/runs { runs_of }
 import ../state/findings
 import ./parts { Bar }
 
+// A bar that's a smaller percentage of the chart than this has no room for its figure.
+const lowest_with_room = 20.0
+
 data Attendance { eligible: Int, present: Int, is_short: Bool, is_idle: Bool }
 
 live steps =
@@ -53,7 +56,7 @@ view Step(span: Span, attendance: Attendance) {
     if aside > 0 {
       <div class="step-aside" style.height="{percent(aside).round_to(1)}%"></div>
     }
-    <div class="step-eligible" style.height="{percent(attendance.eligible).round_to(1)}%">
+    <div class="step-eligible" class.low={percent(attendance.eligible) < lowest_with_room} style.height="{percent(attendance.eligible).round_to(1)}%">
       <span>{attendance.eligible}</span>
     </div>
   </Bar>
