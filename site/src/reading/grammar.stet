@@ -71,6 +71,10 @@ pub proof fn a_reason_is_never_acted_on(head: Str, reason: Str, other: Str, roll
   claim if read_events(head, reason, roll) returns events
       and events.any(event => event is :declares(_, _) | :stands_aside(_, _)) {
     read_events(head, other, roll) returns same and same == events
+  } by {
+    prove simplified(head) != "recorded vote"
+    prove simplified(head) != "vote"
+    prove simplified(head) != "present"
   }
 }
 

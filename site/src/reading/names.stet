@@ -20,6 +20,13 @@ pub fn without_brackets(name: Str) -> Str { name.cut('(').0.trim() }
 // Brackets are never acted on, so where they could seem to change who is counted, they may hold
 // only a role. `advice` says what to write instead.
 pub fn find_people_with_roles(text: Str, roll: Roll, advice: Str) -> List<Person> {
+  claim if succeeds {
+    not result.is_empty() and every person: Person {
+      result.has(person)
+        == any name in split_list(text) { roll.is_meant(person, without_brackets(name)) }
+    }
+  }
+
   people = find_people(text, roll)
   for index, name in split_list(text) {
     person = people[index]

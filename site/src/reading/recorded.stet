@@ -8,6 +8,14 @@ import ./wording { simplified, split_at_semicolons, split_list, unreadable }
 // One side of the line, such as "for Ash, Birch and Cole".
 data Lobby { side: Side, people: List<Person> }
 
+spec fn Lobby.has(self, ballot: Ballot) -> Bool {
+  @side == ballot.side and @people.has(ballot.voter)
+}
+
+spec fn is_in(lobbies: [Lobby], ballot: Ballot) -> Bool {
+  any lobby in lobbies { lobby.has(ballot) }
+}
+
 // Reads "for Ash and Birch; against Cole; abstaining none; casting vote for".
 pub fn read_recorded_vote(text: Str, roll: Roll) -> Tally {
   claim if succeeds { not result.named.is_empty() and result.counts_its_names() }
@@ -22,7 +30,11 @@ pub fn read_recorded_vote(text: Str, roll: Roll) -> Tally {
 
   pieces = split_at_semicolons(text)
   var lobbies = List<Lobby>(), casting: Decision? = none
-  for piece in pieces {
+  for at, piece in pieces {
+    invariant every ballot: Ballot {
+      is_in(lobbies, ballot) == any earlier in pieces[..at] { gives(earlier, ballot, roll) }
+    }
+
     if casting is not none {
       fail unreadable("A casting vote goes at the end of the line.")
     }
@@ -57,6 +69,11 @@ table casting_named(words: Str) -> Decision? {
 }
 
 fn read_lobby(piece: Str, roll: Roll) -> Lobby {
+  proved require casting_named(simplified(piece)) is none
+  claim if succeeds {
+    every ballot: Ballot { result.has(ballot) == gives(piece, ballot, roll) }
+  }
+
   (word, after) = piece.cut(' ')
   side = Side.all.first_where(known => known.word == simplified(word))
     else fail unreadable("“{piece}” has no side. Begin it with “for”, “against” or “abstaining”.")
@@ -67,6 +84,11 @@ fn read_lobby(piece: Str, roll: Roll) -> Lobby {
 }
 
 fn ballots_in(lobbies: [Lobby], roll: Roll) -> List<Ballot> {
+  claim if succeeds { not result.is_empty() and notes.are_in_roll_order(result) }
+  claim if succeeds {
+    every ballot: Ballot { result.has(ballot) == is_in(lobbies, ballot) }
+  }
+
   ballots = lobbies
     .flat_map(lobby => lobby.people.map(voter => Ballot { voter, side: lobby.side }))
     .sorted_by(ballot => ballot.voter)

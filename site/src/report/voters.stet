@@ -8,6 +8,10 @@ import ./phrases { listing }
 // Gives "For: Ann Ash and Bo Birch. Against: Cy Cole.", if the note at this moment is a recorded
 // vote.
 pub fn names_text(record: Record, moment: Size) -> Text? {
+  require moment < record.meeting.notes.size
+  claim (result is not none)
+    == (record.meeting.notes[moment].event is :vote(poll) and not poll.named().is_empty())
+
   :vote(poll) = record.meeting.notes[moment].event else return none
   if poll.named().is_empty() { return none }
 

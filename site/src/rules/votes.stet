@@ -29,6 +29,8 @@ pub fn Vote.objects_to(self, person: Person) -> Bool {
 
 // A recorded vote's count without the ballots that nobody was entitled to, if it has any.
 pub fn Vote.recount(self) -> Tally? {
+  claim (result is not none) == (@poll is :counted(_) and not @unentitled.is_empty())
+
   :counted(tally) = @poll else return none
   if @unentitled.is_empty() { return none }
   Tally.of(tally.named.filter(ballot => not @objects_to(ballot.voter)), tally.casting)
@@ -90,6 +92,8 @@ spec fn is_judged_rightly(vote: Vote, meeting: Meeting, needed: Quorum?) -> Bool
     and vote.has_too_many_ballots == is_over
     and vote.lacks_quorum == (needed is some(least) and eligible < least)
     and objects_rightly(vote, meeting)
+    and vote.is_flagged()
+      == plain.is_unsound_vote(meeting.notes, meeting.member_count, vote.moment, needed)
 }
 
 // It objects to everyone who is named and wasn't eligible, and to nobody else.
@@ -102,6 +106,23 @@ spec fn objects_rightly(vote: Vote, meeting: Meeting) -> Bool {
   are_real and every ballot in vote.poll.named() {
     vote.objects_to(ballot.voter)
       == not plain.may_vote_at(meeting.notes, meeting.member_count, vote.moment, ballot.voter)
+  }
+}
+
+// The harm to rule out is a recount that rests on someone who had no vote, or drops someone who
+// had.
+pub proof fn a_recount_is_of_the_eligible(meeting: Meeting, moment: Size, needed: Quorum?) {
+  require moment < meeting.notes.size
+  claim if vote_at(meeting, moment, needed) is some(vote)
+      and vote.poll is :counted(tally)
+      and vote.recount() returns some(recount) {
+    recount.casting == tally.casting
+      and (recount.counts_its_names() or not tally.counts_its_names())
+      and every ballot: notes.Ballot {
+        recount.named.has(ballot)
+          == (tally.named.has(ballot)
+            and plain.may_vote_at(meeting.notes, meeting.member_count, moment, ballot.voter))
+      }
   }
 }
 

@@ -56,7 +56,11 @@ view Step(span: Span, attendance: Attendance) {
     if aside > 0 {
       <div class="step-aside" style.height="{percent(aside).round_to(1)}%"></div>
     }
-    <div class="step-eligible" class.low={percent(attendance.eligible) < lowest_with_room} style.height="{percent(attendance.eligible).round_to(1)}%">
+    <div
+      class="step-eligible"
+      class.low={percent(attendance.eligible) < lowest_with_room}
+      style.height="{percent(attendance.eligible).round_to(1)}%"
+    >
       <span>{attendance.eligible}</span>
     </div>
   </Bar>
