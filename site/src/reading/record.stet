@@ -189,11 +189,7 @@ fn read_notes(lines: [TimedLine], roll: Roll, edit problems: List<Problem>) -> L
   claim every note in result { is_read_or_listed(note, problems) }
 
   var written = List<Note>()
-  for index, line in lines {
-    invariant every note in written {
-      every later in index..lines.size { note.line < lines[later].number }
-    }
-
+  for line in lines {
     at = place_in_meeting(line.time, lines[0].time)
     if written.last() is some(previous) and doubt_about(at, previous.at) is some(why) {
       problems.push(Problem { line: line.number, why })

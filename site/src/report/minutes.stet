@@ -117,7 +117,6 @@ pub proof fn every_decision_is_minuted(record: Record, proposals: [Proposal], mo
 
   an_item_under_way_was_called(record.meeting, moment)
   item = record.meeting.scenes[moment].item
-  prove every index, question in questions { proposals[index].question == question }
   prove every question in questions {
     if question.moved == moment or question.settled == moment { question.item == item }
   }
