@@ -1,8 +1,11 @@
 // Reads back what the page shows of recorded votes.
 import csv
+import json
 import test_tabs { BrowserTab, css, role }
 import ./app
-import ./page_helpers { all_inside, checks_listed, is_inside, large_council, open_with_notes }
+import ./page_helpers {
+  all_inside, checks_listed, is_inside, large_council, notes_field, open_with_notes,
+}
 
 with test_tabs
 
@@ -135,4 +138,25 @@ test "on paper the voting record has every row and column, within the sheet" {
   expect tab.texts(css(".on-paper {cells}")).sorted() == cells_on_screen.sorted()
   expect all_inside(tab, ".on-paper :is(th, td, .flag)", ".minutes")
   expect not tab.overflows_horizontally(css("html"))
+}
+
+test "the voting record and the seats follow the notes as another tab shortens and lengthens them" {
+  set_time_limit(120s)
+  editor = open_with_notes(large_council(7))
+  reader = test_tabs.open_tab("/")
+  shows_minutes = each(true, false)
+  if shows_minutes { reader.click(role(:tab, "Minutes")) }
+
+  editor.type(notes_field, "")
+  editor.paste(notes_field, large_council(7))
+  expect reader.count(css(if shows_minutes { ".on-screen tbody tr" } else { ".seat" })) == 60
+
+  short = "Members: Ash\n18:00 Recorded vote: against Ash"
+  reader.store(:local, "notes", "\{\"texts\": \{\"own\": {json.encode(short)}\}\}")
+  if shows_minutes {
+    expect reader.texts(css(".on-screen :is(th, td)"))
+      == ["", "18:00, outside any item", "Ash", "Against (not entitled)"]
+  } else {
+    expect reader.name_of(css(".seat")) == "Ash: not present, voted against (not entitled)"
+  }
 }
