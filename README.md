@@ -104,6 +104,27 @@ Here the second vote is flagged, since only two members could take part.
   mover, or one with no open question.
 - **A casting vote when there's no tie decides nothing,** and is queried.
 
+### Items taken together
+
+    18:00 Items 5 and 6: The mill
+    18:20 Items 7, 8 and 9a
+
+- **They make one entry:** one place on the agenda, one bar on the timeline and one paragraph. It's
+  headed "Items 5 and 6: The mill", and the title is optional. What's said here of an item's time,
+  attendance, motions and title holds for such an entry too.
+- **The same numbers, in any order, continue that entry,** which keeps the order and the title that
+  it was first given. If item 5 is also called alone, or with other numbers, that's another entry.
+  Time, speeches and motions go under the entry in which they happened.
+- **"Items 5 and 6 resumed", "Items 5 and 6 end" and "Item ends" work as for one item.** A line that
+  ends only some of the numbers, or others as well, ends nothing and is queried.
+- **An interest in any one of the items is an interest in the whole entry,** since there's one debate
+  and one vote. So a member who stood aside for item 5 isn't counted in items 5 and 6, nor in items
+  5a and 6. She is still counted if item 6 is called without it.
+- **An interest that names no item is in each of those under way.** So a member who just "stands
+  aside" during items 5 and 6 isn't counted in either, wherever else it's called.
+- **The line is unreadable** if it has fewer than two numbers, a number twice, a range such as "5 to
+  7" or "5-7", or anything else that isn't a number. So is "Item 5 and 6".
+
 ### Recorded votes
 
     18:05 Recorded vote: for Ash, Birch and Cole; against Dale; abstaining Elm
