@@ -1,8 +1,8 @@
 // The meeting's totals, and its items as a tree of motions and amendments.
 import extra/tree_view
 import ../report/agenda { Item }
+import ../report/phrases { in_a_list }
 import ../rules/clock { duration_text }
-import ../rules/notes { ItemNumber }
 import ../rules/timing
 import ../state/findings
 import ../state/selection
@@ -27,26 +27,30 @@ pub view AgendaPanel() {
       items={@branches}
       label="Agenda"
       selects_branches={true}
-      on.select={selection.select_item(value.cut(' ').0)}
+      on.select={select_row(value)}
     />
   }
 }
 
-// A row's id begins with its item's number, which never has a space in it.
+fn select_row(row: Str) {
+  position = row.cut(' ').0.to_int() else panic("a row's id begins with its item's position")
+  selection.select_item(findings.items[position].id)
+}
+
 fn branch_for(item: Item) -> tree_view.Item {
   tree_view.Item {
-    id: item.number,
-    label: "{item.number}. {if item.title.is_empty() { "Untitled item" } else { item.title }}",
+    id: "{item.position}",
+    label: "{in_a_list(item.numbers)}. {if item.title.is_empty() { "Untitled item" } else { item.title }}",
     detail: duration_text(item.minutes),
-    children: proposal_branches(item.number, none),
+    children: proposal_branches(item, none),
   }
 }
 
-fn proposal_branches(item: ItemNumber, parent: Size?) -> List<tree_view.Item> {
-  findings.proposals_under(item, parent).map(position => {
+fn proposal_branches(item: Item, parent: Size?) -> List<tree_view.Item> {
+  findings.proposals_under(item.id, parent).map(position => {
     proposal = findings.proposals[position]
     tree_view.Item {
-      id: "{item} {position}",
+      id: "{item.position} {position}",
       label: "{proposal.kind}: {proposal.words}",
       detail: if proposal.flags.is_empty() { proposal.outcome.cut(':').0 } else { "Flagged" },
       children: proposal_branches(item, position),

@@ -32,7 +32,7 @@ table describe_ballot(side: Side) -> Str {
 pub view Chamber() {
   shown = cursor.shown else return
   scene = findings.meeting.scenes[shown.moment]
-  business = findings.item_numbered(scene.item)?.label() else "No item under way"
+  business = findings.item_with(scene.item)?.label() else "No item under way"
   vote = findings.recorded_vote_at(shown.moment)
   shows_ballots = not findings.recorded_votes.is_empty()
   is_roomy = shows_ballots and findings.meeting.member_count > most_for_small_drawing

@@ -1,10 +1,10 @@
 // What an item decided: its motions, each with its amendments inside it, and any other votes.
 import ../report/proposals { Proposal, other_votes }
-import ../rules/notes { ItemNumber }
+import ../rules/notes { ItemId }
 import ../state/findings
 
 // With no item, it shows what was decided outside any.
-pub view Decisions(item: ItemNumber?) {
+pub view Decisions(item: read ItemId?) {
   live others = other_votes(findings.record, findings.proposals, item)
 
   <ProposalList item={item}/>
@@ -15,7 +15,7 @@ pub view Decisions(item: ItemNumber?) {
 }
 
 // Lists what amends the question at position `parent`, or with none the item's own motions.
-view ProposalList(item: ItemNumber?, parent: Size? = none) {
+view ProposalList(item: read ItemId?, parent: Size? = none) {
   live positions = findings.proposals_under(item, parent)
 
   if not @positions.is_empty() {

@@ -13,10 +13,10 @@ import ./speaking_table { SpeakingTable }
 
 pub view ItemPanel(item: Item) {
   live paragraph = attendance.paragraph(findings.record, item)
-  live speeches = findings.speeches.filter(speech => speech.item == item.number)
-  live has_decisions = findings.has_decisions(item.number)
+  live speeches = findings.speeches.filter(speech => speech.item == item.id)
+  live has_decisions = findings.has_decisions(item.id)
 
-  <article class="item-panel tone-{findings.tone_of(item.number)}">
+  <article class="item-panel tone-{findings.tone_of(item.id)}">
     <Buttons item={item}/>
     <h2 id="item-title">{item.label()}</h2>
     <Figures item={item} speech_count={@speeches.size}/>
@@ -27,7 +27,7 @@ pub view ItemPanel(item: Item) {
     <SpeakingTable speeches={@speeches}/>
     if @has_decisions {
       <h3>"Motions and votes"</h3>
-      <Decisions item={item.number}/>
+      <Decisions item={item.id}/>
     }
   </article>
 }

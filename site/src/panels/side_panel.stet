@@ -9,7 +9,7 @@ import ./item_panel { ItemPanel }
 pub view SidePanel() {
   // Each new thing in the panel is read from its top.
   task scroll_to_top {
-    restart on selection.item?.number, selection.details
+    restart on selection.item?.id, selection.details
 
     Window.scroll("details-box", 0, 0)
   }

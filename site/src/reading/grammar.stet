@@ -97,13 +97,16 @@ fn read_item(rest: Str, words: Str) -> Event {
   (first, after) = rest.cut(' ')
   number = item_number(first)
   step = if number is none { rest } else { after else "" }
-  if ways_to_end.has(step) { return :ends_item(number) }
+  if ways_to_end.has(step) {
+    return :ends_item(if number is some(ended) { [ended] } else { none })
+  }
+
   if step.is_empty() and ways_to_end.has(simplified(before_colon(words))) {
     fail stray_colon("Item {rest}", words)
   }
 
   if number is some(called) and (step.is_empty() or ways_to_resume.has(step)) {
-    return :calls_item(called)
+    return :calls_item([called])
   }
 
   fail unreadable("Write an item as “Item 4: Its title”, “Item 4 resumed” or “Item 4 ends”.")

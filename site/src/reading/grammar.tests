@@ -12,8 +12,8 @@ fn read_among(members: [Text], line: Str) -> List<Event> {
 }
 
 test "items are called, resumed and ended" {
-  expect read(each("Item 4b: Dues", "ITEM 4B resumed", "Item 4b.")) == [:calls_item("4b")]
-  expect read("Item 4 adjourned") == [:ends_item("4")] and read("Item ends") == [:ends_item(none)]
+  expect read(each("Item 4b: Dues", "ITEM 4B resumed", "Item 4b.")) == [:calls_item(["4b"])]
+  expect read("Item 4 adjourned") == [:ends_item(["4"])] and read("Item ends") == [:ends_item(none)]
   expect read("Meeting closed.") == [:close] and read("Recess: tea") == [:recess]
 }
 
@@ -118,7 +118,7 @@ test "punctuation after an item's number doesn't make it another item" {
 
 test "an item's number may have punctuation of its own" {
   number = each("4.1", "4(a)", "4-b", "4*")
-  expect read("Item {number} resumed") == [:calls_item(number)]
+  expect read("Item {number} resumed") == [:calls_item([number])]
   expect read("Ash stands aside for item {number}.") == [:stands_aside(0, number)]
 }
 
@@ -156,7 +156,7 @@ test "a stray colon after a line's subject is refused, or makes no difference" (
 
 test "a speech or a title may begin with a word that could be a deed" {
   expect read("Cole: Leaves are blocking the drain: twice") == [:speaks(2)]
-  expect read("Item 4: Deferred payments") == [:calls_item("4")]
+  expect read("Item 4: Deferred payments") == [:calls_item(["4"])]
 }
 
 test "a colon inside a role's brackets doesn't turn a departure into a speech" {

@@ -1,12 +1,16 @@
 // The items of business, as the notes called them.
 import ../rules/clock { Span }
 import ../rules/meeting { Meeting }
-import ../rules/notes { ItemNumber }
+import ../rules/notes { ItemId, ItemNumber }
 import ../rules/plain
 import ../rules/timing
+import ./phrases { in_a_list }
 
+// One item, or several that are taken together.
 pub data Item {
-  key number: ItemNumber,
+  key id: ItemId,
+  // In the order that they were first given.
+  numbers: List<ItemNumber>,
   title: Text,
   // Its place among the items, in the order that they were first called.
   position: Size,
@@ -16,18 +20,36 @@ pub data Item {
 }
 
 pub fn Item.label(self) -> Text {
-  if @title.is_empty() { "Item {@number}" } else { "Item {@number}: {@title}" }
+  if @title.is_empty() { heading_for(@numbers) } else { "{heading_for(@numbers)}: {@title}" }
 }
+
+// Gives "item 5" or "items 5 and 6".
+pub fn name_for(numbers: [ItemNumber]) -> Text {
+  "{if numbers.size == 1 { "item" } else { "items" }} {in_a_list(numbers)}"
+}
+
+// The same, to begin a sentence.
+pub fn heading_for(numbers: [ItemNumber]) -> Text { "I{name_for(numbers)[1..]}" }
 
 // From when it was first called until it was last left, with any interruptions.
 pub fn Item.whole_span(self) -> Span {
   Span { from: @sittings[0].from, to: @sittings[@sittings.size - 1].to }
 }
 
+// Items that are taken together keep the order that they're first given.
+pub fn numbers_of(meeting: Meeting, id: ItemId) -> List<ItemNumber> {
+  for moment, note in meeting.notes {
+    if note.event is :calls_item(numbers) and meeting.scenes[moment].item == id { return numbers }
+  }
+
+  panic("an item that's under way was called")
+}
+
 // An item keeps the first title that it's given.
-pub fn title_of(meeting: Meeting, number: ItemNumber) -> Text {
-  for note in meeting.notes {
-    if note.event == :calls_item(number) and not note.words.is_empty() { return note.words }
+pub fn title_of(meeting: Meeting, id: ItemId) -> Text {
+  for moment, note in meeting.notes {
+    is_call = note.event is :calls_item(_) and meeting.scenes[moment].item == id
+    if is_call and not note.words.is_empty() { return note.words }
   }
 
   ""
@@ -35,33 +57,35 @@ pub fn title_of(meeting: Meeting, number: ItemNumber) -> Text {
 
 pub fn items(meeting: Meeting) -> List<Item> {
   claim every item in result {
-    item.minutes == plain.item_minutes(meeting.notes, meeting.notes.size, item.number)
+    item.minutes == plain.item_minutes(meeting.notes, meeting.notes.size, item.id)
   }
 
   claim every note in meeting.notes {
-    if note.event is :calls_item(number) {
-      any item in result { item.number == number }
+    if note.event is :calls_item(numbers) {
+      any item in result { item.id == ItemId.of(numbers) }
     }
   }
 
-  var found = Map<ItemNumber, Item>()
+  var found = Map<ItemId, Item>()
   for moment, note in meeting.notes {
-    invariant every number, item in found { item.number == number }
+    invariant every id, item in found { item.id == id }
     invariant every earlier in meeting.notes[..moment] {
-      if earlier.event is :calls_item(number) { found.has(number) }
+      if earlier.event is :calls_item(numbers) { found.has(ItemId.of(numbers)) }
     }
 
-    :calls_item(number) = note.event else continue
-    if found.has(number) { continue }
+    :calls_item(numbers) = note.event else continue
+    id = ItemId.of(numbers)
+    if found.has(id) { continue }
 
     position = found.size
-    found[number] = Item {
-      number,
-      title: title_of(meeting, number),
+    found[id] = Item {
+      id,
+      numbers,
+      title: title_of(meeting, id),
       position,
       called: moment,
-      minutes: timing.item_minutes(meeting, number),
-      sittings: timing.sittings(meeting, number),
+      minutes: timing.item_minutes(meeting, id),
+      sittings: timing.sittings(meeting, id),
     }
   }
 

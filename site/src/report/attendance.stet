@@ -7,7 +7,7 @@ import ../rules/plain
 import ../rules/quorum
 import ../rules/runs { Run, runs_of }
 import ../rules/votes
-import ./agenda { Item }
+import ./agenda { Item, heading_for }
 import ./phrases { flag_texts, in_a_list, listing }
 
 pub fn paragraph(record: Record, item: Item) -> Text {
@@ -25,17 +25,17 @@ pub fn paragraph(record: Record, item: Item) -> Text {
 pub fn moments_that_count(meeting: Meeting, item: Item) -> List<Size> {
   claim are_moments(result, meeting)
   claim every moment in 0..meeting.notes.size {
-    result.has(moment) == plain.is_attendance_taken(meeting.notes, moment, item.number)
+    result.has(moment) == plain.is_attendance_taken(meeting.notes, moment, item.id)
   }
 
   // The harm to rule out is "throughout" being said of a member, or a quorum, that missed a vote.
   claim every moment, note in meeting.notes {
-    if note.event is :vote(_) and plain.is_heard_at(meeting.notes, moment, item.number) {
+    if note.event is :vote(_) and plain.is_heard_at(meeting.notes, moment, item.id) {
       result.has(moment)
     }
   }
 
-  own = meeting.moments().filter(moment => meeting.scenes[moment].item_heard() == item.number)
+  own = meeting.moments().filter(moment => meeting.scenes[moment].item_heard() == item.id)
   counted = own.filter(moment => {
     meeting.span_of(moment).minutes() > 0
       or meeting.notes[moment].event is :vote(_) | :speaks(_) | :moves(_) | :amends(_)
@@ -52,12 +52,7 @@ pub spec fn are_moments(moments: [Size], meeting: Meeting) -> Bool {
 }
 
 fn timing_sentence(item: Item) -> Text {
-  name = if item.title.is_empty() {
-    "Item {item.number}"
-  } else {
-    "Item {item.number} ({item.title})"
-  }
-
+  title = if item.title.is_empty() { "" } else { " ({item.title})" }
   length = if item.minutes == 0 {
     "under a minute"
   } else {
@@ -65,7 +60,7 @@ fn timing_sentence(item: Item) -> Text {
   }
 
   total = if item.sittings.size > 1 { " in all" } else { "" }
-  "{name} was considered {in_a_list(item.sittings.map(span => span.in_words()))}, for {length}{total}."
+  "{heading_for(item.numbers)}{title} was considered {in_a_list(item.sittings.map(span => span.in_words()))}, for {length}{total}."
 }
 
 type Presence = throughout | partly(times: Text) | not_at_all
@@ -128,7 +123,7 @@ fn listed_members(record: Record, item: Item, moments: [Size]) -> List<Listed> {
   proved require are_moments(moments, record.meeting)
   claim every member: Person {
     is_due = member < record.meeting.member_count
-      and not plain.stood_aside(record.meeting.notes, member, item.number)
+      and not plain.stood_aside(record.meeting.notes, member, item.id)
     result.count(listed => listed.member == member) == if is_due { 1 } else { 0 }
   }
 
@@ -138,7 +133,7 @@ fn listed_members(record: Record, item: Item, moments: [Size]) -> List<Listed> {
 
   var members = List<Listed>()
   for member in 0..record.meeting.member_count {
-    if record.meeting.has_stood_aside(member, item.number) { continue }
+    if record.meeting.has_stood_aside(member, item.id) { continue }
     name = record.name(member)
     has_apologised = record.meeting.notes.any(note => note.event == :apologises(member))
     members.push(match presence(record.meeting, member, moments) {
@@ -170,7 +165,7 @@ fn interest_sentences(record: Record, item: Item, moments: [Size]) -> List<Text>
     // The clerk doesn't note the comings and goings of those who aren't members.
     is_member = record.heading.roll.is_member(person)
     sentences.push(
-      if record.meeting.has_stood_aside(person, item.number) {
+      if record.meeting.has_stood_aside(person, item.id) {
         place = if is_member { ", {attended.whereabouts()}," } else { "" }
         "{entry.name} stood aside{reason}{place} and was not counted toward the quorum."
       } else if is_member and attended != :throughout {
@@ -188,7 +183,7 @@ fn interest_sentences(record: Record, item: Item, moments: [Size]) -> List<Text>
 fn interest_of(meeting: Meeting, person: Person, item: Item) -> Text? {
   var reasons = List<Text>()
   for moment, note in meeting.notes {
-    if not meeting.gives_interest(moment, person, item.number) { continue }
+    if not meeting.gives_interest(moment, person, item.id) { continue }
     reason = note.words.trim_suffix(".")
     if not reasons.any(other => other == reason) { reasons.push(reason) }
   }
@@ -262,7 +257,7 @@ fn quorum_verdict(record: Record, moments: [Size]) -> Text {
 fn flag_sentences(record: Record, item: Item) -> List<Text> {
   meeting = record.meeting
   flagged = meeting.moments().filter_map(moment => {
-    if meeting.scenes[moment].item != item.number { return none }
+    if meeting.scenes[moment].item != item.id { return none }
     votes.vote_at(meeting, moment, record.heading.quorum)
   })
 

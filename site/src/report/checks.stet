@@ -2,12 +2,12 @@
 import unicode
 import ../reading/grammar { is_same_title, says_resumed }
 import ../reading/record { Record }
-import ../rules/meeting { item_meant }
+import ../rules/meeting { items_meant }
 import ../rules/motions { Question, latest_open }
-import ../rules/notes { Event, Note, Person, covers }
+import ../rules/notes { Event, ItemId, Note, Person, covers }
 import ../rules/plain
 import ../rules/votes
-import ./agenda
+import ./agenda { heading_for, name_for, numbers_of }
 import ./phrases { flag_texts }
 
 const ways_to_stand_aside = ["stand aside", "stands aside", "standing aside", "stood aside"]
@@ -98,8 +98,11 @@ fn omissions(record: Record) -> List<Check> {
     reasons.push("Give a quorum, or attendance can’t be checked against it.")
   }
 
-  if last.item is some(number) {
-    reasons.push("Item {number} is timed only as far as the last note. End with a “Close” line.")
+  if last.item is some(item) {
+    numbers = numbers_of(record.meeting, item)
+    reasons.push(
+      "{heading_for(numbers)} is timed only as far as the last note. End with a “Close” line."
+    )
   }
 
   reasons.map(why => Check { kind: :missing, why })
@@ -177,16 +180,20 @@ fn interest_doubt(record: Record, moment: Size) -> Text? {
   meeting = record.meeting
   note = meeting.notes[moment]
   (:declares(_, named) | :stands_aside(_, named)) = note.event else return none
-  item = item_meant(named, meeting.scenes[moment])
-    else return "No item is under way. Name one, as in “stands aside for item 5”."
+  if named is some(whole) {
+    is_called = meeting.notes.any(other => {
+      other.event is :calls_item(numbers) and numbers.any(number => covers(whole, number))
+    })
 
-  if not meeting.notes.any(other => other.event is :calls_item(number) and covers(item, number)) {
-    return "Item {item} is never called."
+    return if is_called { none } else { "Item {whole} is never called." }
   }
 
+  item = meeting.scenes[moment].item
+    else return "No item is under way. Name one, as in “stands aside for item 5”."
+
   is_unclear = is_between_items(record, moment) or note.words.lower_ascii().contains("item")
-  if named is not none or not is_unclear { return none }
-  "This is taken to be about item {item}. If it isn’t, name the item before the colon."
+  if not is_unclear { return none }
+  "This is taken to be about {name_for(numbers_of(meeting, item))}. If it isn’t, name the item before the colon."
 }
 
 // This member counts whenever they're in the room, which is wrong if they left to stand aside.
@@ -201,7 +208,8 @@ fn walking_out_doubt(record: Record, moment: Size) -> Text? {
   has_declared =
     meeting.moments()[..moment].any(earlier => meeting.gives_interest(earlier, person, item))
   if not has_declared { return none }
-  "{record.name(person)} declared an interest in item {item} and leaves during it, but isn’t noted as having stood aside. Did they stand aside?"
+  numbers = numbers_of(meeting, item)
+  "{record.name(person)} declared an interest in {name_for(numbers)} and leaves during it, but isn’t noted as having stood aside. Did they stand aside?"
 }
 
 // Words after the colon are never acted on, which matters most for these ones.
@@ -215,7 +223,10 @@ fn buried_aside_doubt(record: Record, moment: Size) -> Text? {
   scene = meeting.scenes[moment]
   is_noted = match note.event {
     :stands_aside(_, _) => true
-    :declares(person, named) => meeting.has_stood_aside(person, item_meant(named, scene))
+    :declares(person, named) => {
+      meant = items_meant(named, scene)
+      not meant.is_empty() and meant.all(item => meeting.has_stood_aside(person, ItemId.of([item])))
+    }
     :speaks(person) | :leaves(person) => meeting.has_stood_aside(person, scene.item)
     else => false
   }
@@ -270,8 +281,8 @@ fn timing_doubt(record: Record, moment: Size) -> Text? {
       "The meeting is still in recess. Was a “Resume” line missed?"
     :moves(_) | :amends(_) | :vote(_) if scene.item is none =>
       "This is outside any item, so nobody is taken to have stood aside."
-    :ends_item(some(number)) if scene.item is not none =>
-      "Item {number} isn’t under way, so this ends nothing."
+    :ends_item(some(numbers)) if scene.item is not none =>
+      "{heading_for(numbers)} isn’t under way, so this ends nothing."
     :resume if moment == 0 or not record.meeting.scenes[moment - 1].is_recess =>
       "There’s no recess to end. Was a “Recess” line missed?"
     else => none
@@ -281,21 +292,24 @@ fn timing_doubt(record: Record, moment: Size) -> Text? {
 // A slip in the number would let in the members who stood aside for the item that was meant.
 fn resumption_doubt(record: Record, moment: Size) -> Text? {
   notes = record.meeting.notes
-  :calls_item(number) = notes[moment].event else return none
-  was_called = notes[..moment].any(note => note.event == :calls_item(number))
+  :calls_item(numbers) = notes[moment].event else return none
+  scenes = record.meeting.scenes
+  was_called = scenes[..moment].any(scene => scene.item == scenes[moment].item)
   if was_called or not says_resumed(record.wording_at(moment)) { return none }
-  "Item {number} wasn’t called before, so is taken as a new item. Is its number right?"
+  "{heading_for(numbers)} wasn’t called before, so is taken as a new item. Is its number right?"
 }
 
 // A slip in the number would merge two items.
 fn title_doubt(record: Record, moment: Size) -> Text? {
   note = record.meeting.notes[moment]
-  :calls_item(number) = note.event else return none
+  :calls_item(typed) = note.event else return none
   if note.words.is_empty() or says_resumed(record.wording_at(moment)) { return none }
 
-  title = agenda.title_of(record.meeting, number)
+  item = ItemId.of(typed)
+  title = agenda.title_of(record.meeting, item)
   if is_same_title(note.words, title) { return none }
-  "Item {number} is already “{title}”, so this is taken as more of it. Is the number right?"
+  numbers = numbers_of(record.meeting, item)
+  "{heading_for(numbers)} is already “{title}”, so this is taken as more of it. Is the number right?"
 }
 
 fn question_doubt(event: Event, moment: Size, questions: [Question]) -> Text? {

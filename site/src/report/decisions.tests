@@ -122,7 +122,7 @@ test "every decision is minuted as it was taken, under its item or else after th
   // Each section begins with its label, and an item's then has its paragraph.
   items = agenda.items(record.meeting)
   sections = items.flat_map(item => {
-    [item.label(), attendance.paragraph(record, item)] + decisions(sheet, item.number)
+    [item.label(), attendance.paragraph(record, item)] + decisions(sheet, item.numbers[0])
   })
 
   expect minutes_text(record, items, described) == "{(sections + outside(sheet)).join("\n\n")}\n"

@@ -53,8 +53,8 @@ test "however it's typed, a line that resumes or ends an item begins no other in
     "Item 1{typed(between)} {word}",
     "Item 1{typed(between)}{word}{typed(after)}",
   ] {
-    numbers = agenda.items(record_of(interrupted(line)).meeting).map(item => item.number)
-    expect numbers == ["1", "2"] or is_listed(line)
+    numbers = agenda.items(record_of(interrupted(line)).meeting).map(item => item.numbers)
+    expect numbers == [["1"], ["2"]] or is_listed(line)
   }
 }
 

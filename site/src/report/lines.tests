@@ -19,8 +19,9 @@ test "each line gives just the notes that were meant, at its time and in order" 
 
 fn events(deed: Deed, members: [Who]) -> List<Event> {
   match deed {
-    :calls(number) => [:calls_item(number)]
-    :ends(named) => [:ends_item(named)]
+    :calls(number) => [:calls_item([number])]
+    :ends(none) => [:ends_item(none)]
+    :ends(some(number)) => [:ends_item([number])]
     :recess => [:recess]
     :resume => [:resume]
     :close => [:close]

@@ -3,7 +3,7 @@ import ../reading/record { Record }
 import ../rules/clock { time_text }
 import ../rules/meeting { an_item_under_way_was_called }
 import ../rules/motions
-import ../rules/notes { ItemNumber }
+import ../rules/notes { ItemId }
 import ../rules/votes
 import ./agenda { Item }
 import ./attendance
@@ -21,15 +21,15 @@ pub fn minutes_text(record: Record, items: [Item], proposals: [Proposal]) -> Tex
 
 // Each label, paragraph and decision, in order.
 fn blocks(record: Record, items: [Item], proposals: [Proposal]) -> List<Text> {
-  claim every item in items { has_decisions(result, record, proposals, item.number) }
+  claim every item in items { has_decisions(result, record, proposals, item.id) }
   claim has_decisions(result, record, proposals, none)
 
   var found = List<Text>()
   for index, item in items {
-    invariant every done in items[..index] { has_decisions(found, record, proposals, done.number) }
+    invariant every done in items[..index] { has_decisions(found, record, proposals, done.id) }
 
     found.extend([item.label(), attendance.paragraph(record, item)])
-    found.append(decisions(record, proposals, item.number))
+    found.append(decisions(record, proposals, item.id))
   }
 
   outside = decisions(record, proposals, none)
@@ -41,7 +41,7 @@ fn blocks(record: Record, items: [Item], proposals: [Proposal]) -> List<Text> {
 }
 
 // An item's decisions, or with none those that were taken outside any item.
-fn decisions(record: Record, proposals: [Proposal], item: ItemNumber?) -> List<Text> {
+fn decisions(record: Record, proposals: [Proposal], item: read ItemId?) -> List<Text> {
   claim has_decisions(result, record, proposals, item)
 
   own = proposals.filter(proposal => proposal.question.item == item)
@@ -53,7 +53,7 @@ spec fn has_decisions(
   texts: [Text],
   record: Record,
   proposals: [Proposal],
-  item: ItemNumber?,
+  item: read ItemId?,
 ) -> Bool {
   has_proposals = every proposal in proposals {
     if proposal.question.item == item { texts.has(proposal_text(proposals, proposal)) }

@@ -9,9 +9,9 @@ test "every paragraph says what the notes do" (seed: u32, length: Length) {
   meeting = draw(seed, length)
   (record, sheet) = (read_record(meeting.text), work_through(meeting))
   items = agenda.items(record.meeting)
-  expect items.map(item => item.number) == Set.of(sheet.rows.filter_map(row => row.item)).keys()
+  expect items.map(item => item.numbers[0]) == Set.of(sheet.rows.filter_map(row => row.item)).keys()
   for item in items {
-    expect attendance.paragraph(record, item) == paragraph(sheet, item.number)
+    expect attendance.paragraph(record, item) == paragraph(sheet, item.numbers[0])
   }
 }
 

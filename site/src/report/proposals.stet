@@ -2,7 +2,7 @@
 import ../reading/record { Record }
 import ../rules/clock { time_text }
 import ../rules/motions { Question }
-import ../rules/notes { ItemNumber, Poll }
+import ../rules/notes { ItemId, Poll }
 import ../rules/votes
 import ./phrases { poll_text }
 import ./voters { names_text }
@@ -56,7 +56,7 @@ pub fn describe(record: Record, question: Question) -> Proposal {
 // A vote that had no formal motion, such as one to approve the last minutes.
 pub data OtherVote { outcome: Text, names: Text? }
 
-pub fn other_votes(record: Record, proposals: [Proposal], item: ItemNumber?) -> List<OtherVote> {
+pub fn other_votes(record: Record, proposals: [Proposal], item: read ItemId?) -> List<OtherVote> {
   meeting = record.meeting
   meeting.moments().filter_map(moment => {
     :vote(poll) = meeting.notes[moment].event else return none

@@ -12,7 +12,7 @@ test "each speaker's minutes in an item are those for which they had the floor" 
   (speeches, sheet) = (timing.speeches(read_record(meeting.text).meeting), work_through(meeting))
   for item in Set.of(sheet.rows.map(row => row.item)) {
     var minutes = List.filled(Who.all.size, 0)
-    for time in timing.speaking_times(speeches.filter(speech => speech.item == item)) {
+    for time in timing.speaking_times(speeches.filter(speech => speech.item?.numbers[0] == item)) {
       minutes[time.speaker] = time.minutes
     }
 

@@ -6,6 +6,7 @@ import ../rules/meeting { Meeting }
 import ../rules/notes { Person, Side }
 import ../rules/quorum
 import ../rules/votes { Vote }
+import ./agenda { name_for, numbers_of }
 
 // There's a heading for each vote, and each row has a cell for each.
 pub data VotingRecord { headings: List<Text>, rows: List<MemberRow> }
@@ -27,8 +28,8 @@ pub fn voting_record(record: Record, recorded: [Vote]) -> VotingRecord {
 
 fn heading(meeting: Meeting, vote: Vote) -> Text {
   time = time_text(meeting.notes[vote.moment].at)
-  number = meeting.scenes[vote.moment].item else return "{time}, outside any item"
-  "{time}, item {number}"
+  item = meeting.scenes[vote.moment].item else return "{time}, outside any item"
+  "{time}, {name_for(numbers_of(meeting, item))}"
 }
 
 fn cell(meeting: Meeting, vote: Vote, member: Person) -> Cell {

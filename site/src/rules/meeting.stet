@@ -1,19 +1,19 @@
 // Replays the notes, to find how things stood after each of them.
 import ./clock { Minute, Span }
-import ./notes { Event, ItemNumber, Note, Person, covers }
+import ./notes { Event, ItemId, ItemNumber, Note, Person }
 import ./plain
 import ./roll_call { RollCall }
 
 // How things stood from one note until the next.
 pub data Scene {
-  item: ItemNumber? = none,
+  item: ItemId? = none,
   is_recess: Bool = false,
   present: Set<Person> = Set(),
   speaker: Person? = none,
 }
 
 // The item whose time is running, which is none during a recess.
-pub fn Scene.item_heard(self) -> ItemNumber? {
+pub fn Scene.item_heard(self) -> read ItemId? {
   if @is_recess { none } else { @item }
 }
 
@@ -95,8 +95,9 @@ fn Scene.answer(edit self, call: RollCall, member_count: Size) {
 
 fn Scene.follow(edit self, event: Event) {
   match event {
-    :calls_item(number) => (@item, @is_recess) = (number, false)
-    :ends_item(named) if named is none or named == @item => @item = none
+    :calls_item(numbers) => (@item, @is_recess) = (ItemId.of(numbers), false)
+    :ends_item(none) => @item = none
+    :ends_item(some(numbers)) if ItemId.of(numbers) == @item => @item = none
     :close => (@item, @is_recess) = (none, false)
     :recess => @is_recess = true
     :resume => @is_recess = false
@@ -121,16 +122,17 @@ fn speaker_after(event: Event, speaker: Person?) -> Person? {
   }
 }
 
-// The item that an interest is in, given the one that its note names, if any.
-pub fn item_meant(named: ItemNumber?, scene: Scene) -> ItemNumber? {
-  if named is none { scene.item } else { named }
+// The items that an interest is in: the one that its note names, or else each that's under way.
+pub fn items_meant(named: ItemNumber?, scene: Scene) -> List<ItemNumber> {
+  if named is some(number) { return [number] }
+  if scene.item is some(taken) { taken.numbers } else { [] }
 }
 
-// Whether the note at this moment declares someone's interest, or stands them aside, in this item
-// or in one that it's a part of.
-pub fn Meeting.gives_interest(self, moment: Size, person: Person, number: ItemNumber) -> Bool {
+// Whether the note at this moment declares someone's interest, or stands them aside, in any of
+// these items or in one that it's a part of.
+pub fn Meeting.gives_interest(self, moment: Size, person: Person, taken: ItemId) -> Bool {
   (:declares(who, named) | :stands_aside(who, named)) = @notes[moment].event else return false
-  who == person and item_meant(named, @scenes[moment]) is some(item) and covers(item, number)
+  who == person and items_meant(named, @scenes[moment]).any(item => taken.touches(item))
 }
 
 fn find_asides(notes: [Note], scenes: [Scene]) -> Asides {
@@ -145,13 +147,13 @@ fn find_asides(notes: [Note], scenes: [Scene]) -> Asides {
         (asides.get(person) is some(items) and items.has(item)) == any earlier in 0..moment {
           notes[earlier].event is :stands_aside(who, named)
             and who == person
-            and item_meant(named, scenes[earlier]) == item
+            and items_meant(named, scenes[earlier]).has(item)
         }
       }
     }
 
     :stands_aside(person, named) = note.event else continue
-    if item_meant(named, scenes[moment]) is some(item) {
+    for item in items_meant(named, scenes[moment]) {
       _ = asides.get_or_insert(person, Set()).add(item)
     }
   }
@@ -159,12 +161,12 @@ fn find_asides(notes: [Note], scenes: [Scene]) -> Asides {
   asides
 }
 
-pub fn Meeting.has_stood_aside(self, person: Person, item: ItemNumber?) -> Bool {
-  claim result == (item is some(number) and plain.stood_aside(@notes, person, number))
+pub fn Meeting.has_stood_aside(self, person: Person, item: read ItemId?) -> Bool {
+  claim result == (item is some(taken) and plain.stood_aside(@notes, person, taken))
 
-  item is some(number)
+  item is some(taken)
     and @asides.get(person) is some(noted)
-    and noted.any(whole => covers(whole, number))
+    and noted.any(whole => taken.touches(whole))
 }
 
 // A scene lasts until the next note, and the last one has no length.
@@ -192,8 +194,10 @@ pub fn Meeting.moment_at(self, minute: Int) -> Size {
 
 pub proof fn an_item_under_way_was_called(meeting: Meeting, moment: Size) {
   require moment < meeting.notes.size
-  claim if meeting.scenes[moment].item is some(number) {
-    any note in meeting.notes { note.event == :calls_item(number) }
+  claim if meeting.scenes[moment].item is some(item) {
+    any note in meeting.notes {
+      note.event is :calls_item(numbers) and ItemId.of(numbers) == item
+    }
   }
 
   if moment > 0 { an_item_under_way_was_called(meeting, moment - 1) }

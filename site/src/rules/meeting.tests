@@ -9,10 +9,15 @@ test "notes are put in order of time, and those of one minute stay as they were 
 
 test "a recess suspends an item, until the meeting resumes or another is called" {
   meeting = meeting_of([
-    (0, :calls_item("1")), (1, :recess), (2, :resume), (3, :recess), (4, :calls_item("2")),
+    (0, :calls_item(["1"])),
+    (1, :recess),
+    (2, :resume),
+    (3, :recess),
+    (4, :calls_item(["2"])),
     (5, :close),
   ])
-  expect meeting.scenes.map(scene => scene.item_heard() else "-") == ["1", "-", "1", "-", "2", "-"]
+  expect meeting.scenes.map(scene => scene.item_heard()?.numbers.join(" ") else "-")
+    == ["1", "-", "1", "-", "2", "-"]
 }
 
 test "a speech outlasts other people's comings and goings, but not the speaker's" {
@@ -25,7 +30,7 @@ test "business ends a speech" {
     Event.recess,
     :close,
     :ends_item(none),
-    :calls_item("2"),
+    :calls_item(["2"]),
     :vote(:uncounted(:lost)),
     :finishes(0),
   )
@@ -35,6 +40,13 @@ test "business ends a speech" {
 test "a meeting with no notes has no span" { expect meeting_of([]).whole_span() is none }
 
 test "putting off another item doesn't end the one that's under way" {
-  meeting = meeting_of([(0, :calls_item("1")), (1, :ends_item("2")), (2, :ends_item("1"))])
-  expect meeting.scenes.map(scene => scene.item else "-") == ["1", "1", "-"]
+  meeting = meeting_of([(0, :calls_item(["1"])), (1, :ends_item(["2"])), (2, :ends_item(["1"]))])
+  expect meeting.scenes.map(scene => scene.item?.numbers.join(" ") else "-") == ["1", "1", "-"]
+}
+
+test "items taken together are ended by all their numbers, in any order, and by no others" {
+  (numbers, ends) = each(("5 6", true), ("6 5", true), ("5", false), ("5 6 7", false))
+  ending = numbers.words().list().map(number => Text(number))
+  meeting = meeting_of([(0, :calls_item(["5", "6"])), (1, :ends_item(ending))])
+  expect (meeting.scenes[1].item is none) == ends
 }

@@ -1,13 +1,13 @@
 // Nests amendments inside their motions, and matches each vote to the question that it decides.
 import ./clock { Span }
 import ./meeting { Meeting }
-import ./notes { Event, ItemNumber, Person }
+import ./notes { Event, ItemId, Person }
 import ./runs { spans_where }
 
 // A motion or an amendment. `parent` is the position in the list of the question that it amends.
 pub data Question {
   key moved: Size,
-  item: ItemNumber?,
+  item: ItemId?,
   mover: Person,
   is_amendment: Bool,
   parent: Size?,
@@ -148,20 +148,20 @@ spec fn is_seconded_rightly(all: [Question], meeting: Meeting, count: Int) -> Bo
 }
 
 // Whether this was an item's latest open question, just before the note at `moment`.
-spec fn is_latest_open(all: [Question], index: Int, item: ItemNumber?, moment: Int) -> Bool {
+spec fn is_latest_open(all: [Question], index: Int, item: ItemId?, moment: Int) -> Bool {
   0 <= index < all.size
     and is_open(all[index], item, moment)
     and every later in index + 1..all.size { not is_open(all[later], item, moment) }
 }
 
-spec fn is_open(question: Question, item: ItemNumber?, moment: Int) -> Bool {
+spec fn is_open(question: Question, item: ItemId?, moment: Int) -> Bool {
   question.item == item
     and question.moved < moment
     and not (question.settled is some(at) and at < moment)
 }
 
 // The position of the question that a seconding at this moment, in this item, is about.
-pub fn latest_open(all: [Question], item: ItemNumber?, moment: Size) -> Size? {
+pub fn latest_open(all: [Question], item: ItemId?, moment: Size) -> Size? {
   claim every index in 0..all.size {
     (result is some(found) and found == index) == is_latest_open(all, index, item, moment)
   }

@@ -8,6 +8,16 @@ pub type Person = Size
 // What the agenda calls an item, such as "4" or "7b".
 pub type ItemNumber = Text
 
+// Tells one entry on the agenda from another. An entry is one item, or several that are taken
+// together, and either is called an item here. Its numbers are sorted, so that the order in which
+// they were typed makes no difference.
+pub type ItemId { pub readonly numbers: List<ItemNumber> }
+
+pub fn ItemId.of(typed: [ItemNumber]) -> ItemId { ItemId { numbers: typed.sorted() } }
+
+// Whether one of its numbers is this item's, or one of its parts'.
+pub fn ItemId.touches(self, item: Str) -> Bool { @numbers.any(number => covers(item, number)) }
+
 // Whether `number` is this item's, or one of its parts'. A part's number is the item's, followed by
 // an opening bracket, a stop, or (after a digit) a letter.
 pub fn covers(item: Str, number: Str) -> Bool {
@@ -97,10 +107,11 @@ pub fn Poll.side_of(self, person: Person) -> Side? {
 // doesn't cut its roll call in two.
 pub type Listing = named(List<Person>) | all_except(List<Person>) | unreadable
 
-// An interest or an ending that names no item is about the one that's before the meeting.
+// An interest or an ending that names no item is about all that's before the meeting. A call or an
+// ending has its numbers in the order that they were typed.
 pub type Event =
-  | calls_item(ItemNumber)
-  | ends_item(ItemNumber?)
+  | calls_item(List<ItemNumber>)
+  | ends_item(List<ItemNumber>?)
   | recess
   | resume
   | close
@@ -120,6 +131,7 @@ pub type Event =
   | remark
   | unreadable
 
-// Any line but a Present line gives a note for each person or item that it names. `words` is what
-// followed the line's colon, such as an item's title or the gist of a speech.
+// Any line but a Present line gives a note for each person that it names, and for each item that
+// they have an interest in. `words` is what followed the line's colon, such as an item's title or
+// the gist of a speech.
 pub data Note { at: Minute, event: Event, line: Size = 0, words: Text = "" }

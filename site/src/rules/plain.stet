@@ -2,16 +2,16 @@
 // the other files are stated in these terms, so this is the file to check against the brief.
 //
 // A moment is the time just after a note, and is known by that note's position.
-import ./notes { ItemNumber, Note, Person, covers }
+import ./notes { ItemId, ItemNumber, Note, Person, covers }
 import ./quorum { Quorum }
 
 // The item that was last called, unless it has ended since. A recess doesn't end it.
-pub spec fn item_at(notes: [Note], moment: Int) -> ItemNumber? {
+pub spec fn item_at(notes: [Note], moment: Int) -> ItemId? {
   if not (0 <= moment < notes.size) { return none }
   match notes[moment].event {
-    :calls_item(number) => some(number)
+    :calls_item(numbers) => some(ItemId.of(numbers))
     :ends_item(none) | :close => none
-    :ends_item(named) if named == item_at(notes, moment - 1) => none
+    :ends_item(some(numbers)) if ItemId.of(numbers) == item_at(notes, moment - 1) => none
     else => item_at(notes, moment - 1)
   }
 }
@@ -77,15 +77,21 @@ pub spec fn sent_apologies(notes: [Note], person: Person) -> Bool {
   any note in notes { note.event == :apologises(person) }
 }
 
-// Standing aside covers the whole of an item and each of its parts, whenever it was noted.
-pub spec fn stood_aside(notes: [Note], person: Person, number: ItemNumber) -> Bool {
-  any item: ItemNumber { is_noted_aside(notes, person, item) and covers(item, number) }
+// Standing aside covers the whole of an item and each of its parts, whenever it was noted. It
+// covers whatever is taken together with any of those too.
+pub spec fn stood_aside(notes: [Note], person: Person, taken: ItemId) -> Bool {
+  any item: ItemNumber {
+    is_noted_aside(notes, person, item) and any number in taken.numbers { covers(item, number) }
+  }
 }
 
+// A note that names no item is about each of those that are under way.
 pub spec fn is_noted_aside(notes: [Note], person: Person, item: ItemNumber) -> Bool {
   any moment, note in notes {
     note.event == :stands_aside(person, item)
-      or (note.event == :stands_aside(person, none) and item_at(notes, moment) == item)
+      or (note.event == :stands_aside(person, none)
+        and item_at(notes, moment) is some(taken)
+        and taken.numbers.has(item))
   }
 }
 
@@ -123,13 +129,13 @@ pub spec fn minutes_after(notes: [Note], moment: Int) -> Int {
   if 0 <= moment < notes.size - 1 { notes[moment + 1].at - notes[moment].at } else { 0 }
 }
 
-pub spec fn is_heard_at(notes: [Note], moment: Int, item: ItemNumber) -> Bool {
+pub spec fn is_heard_at(notes: [Note], moment: Int, item: ItemId) -> Bool {
   item_at(notes, moment) == item and not is_recess_at(notes, moment)
 }
 
 // An item's attendance is taken whenever time passes in it, or business is done. If neither ever
 // happens, it's taken at the item's last moment.
-pub spec fn is_attendance_taken(notes: [Note], moment: Int, item: ItemNumber) -> Bool {
+pub spec fn is_attendance_taken(notes: [Note], moment: Int, item: ItemId) -> Bool {
   if not is_heard_at(notes, moment, item) { return false }
   has_time_or_business(notes, moment) or every other in 0..notes.size {
     if is_heard_at(notes, other, item) {
@@ -145,7 +151,7 @@ spec fn has_time_or_business(notes: [Note], moment: Int) -> Bool {
 }
 
 // These two add up the first `count` moments.
-pub spec fn item_minutes(notes: [Note], count: Int, item: ItemNumber) -> Int {
+pub spec fn item_minutes(notes: [Note], count: Int, item: ItemId) -> Int {
   range_list(0, count).sum(moment => {
     is_own = item_at(notes, moment) == item and not is_recess_at(notes, moment)
     if is_own { minutes_after(notes, moment) } else { 0 }

@@ -1,6 +1,6 @@
 // Who is entitled to vote at each moment, and whether there are enough of them.
 import ./meeting { Meeting }
-import ./notes { Person, covers }
+import ./notes { ItemNumber, Person, covers }
 import ./plain
 
 pub type Quorum = Int where 1 <= it <= 9999, "The quorum is a whole number from 1 to 9999."
@@ -52,13 +52,22 @@ pub fn is_short(meeting: Meeting, moment: Size, quorum: Quorum?) -> Bool {
 
 // The harm to rule out is a decision that rests on a member with an interest. Once a note says that
 // someone stands aside, they're not eligible at any moment of that item or of its parts: not before
-// the note, not after coming back into the room, and not when the item is resumed.
-pub proof fn standing_aside_is_for_the_whole_item(meeting: Meeting, noted: Size, moment: Size) {
+// the note, not after coming back into the room, not when the item is resumed, and not when it's
+// taken together with others. A note that names no item does this for each that's under way.
+pub proof fn standing_aside_is_for_the_whole_item(
+  meeting: Meeting,
+  noted: Size,
+  moment: Size,
+  whole: ItemNumber,
+) {
   require noted < meeting.notes.size and moment < meeting.notes.size
   claim if meeting.notes[noted].event is :stands_aside(member, named) {
-    item = if named is none { meeting.scenes[noted].item } else { named }
-    if item is some(whole) and meeting.scenes[moment].item is some(now) and covers(whole, now) {
-      standing(meeting, moment, member) != :eligible
+    is_meant = named == whole
+      or (named is none and meeting.scenes[noted].item is some(then) and then.numbers.has(whole))
+    if is_meant and meeting.scenes[moment].item is some(now) {
+      every number in now.numbers {
+        if covers(whole, number) { standing(meeting, moment, member) != :eligible }
+      }
     }
   }
 }

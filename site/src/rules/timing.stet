@@ -1,12 +1,12 @@
 // How long each item took, and who spoke for how long.
 import ./clock { Span }
 import ./meeting { Meeting }
-import ./notes { ItemNumber, Person }
+import ./notes { ItemId, Person }
 import ./plain
 import ./runs { runs_of, spans_where }
 
 // An item's own minutes leave out recesses, and any business that interrupted it.
-pub fn item_minutes(meeting: Meeting, item: ItemNumber) -> Int {
+pub fn item_minutes(meeting: Meeting, item: ItemId) -> Int {
   claim result == plain.item_minutes(meeting.notes, meeting.notes.size, item)
 
   minutes_where(meeting, moment => meeting.scenes[moment].item_heard() == item)
@@ -24,7 +24,7 @@ pub fn minutes_where(meeting: Meeting, holds: fn(Size) -> Bool) -> Int {
 
 // The harm to rule out is a minute that's counted twice. Two items and the recesses never add up to
 // more than the meeting.
-pub proof fn no_minute_is_counted_twice(meeting: Meeting, one: ItemNumber, other: ItemNumber) {
+pub proof fn no_minute_is_counted_twice(meeting: Meeting, one: ItemId, other: ItemId) {
   require one != other and meeting.notes.size > 0
 
   spec length = meeting.notes[meeting.notes.size - 1].at - meeting.notes[0].at
@@ -35,7 +35,7 @@ pub proof fn no_minute_is_counted_twice(meeting: Meeting, one: ItemNumber, other
 }
 
 // The same holds of the first `count` moments, by induction.
-proof fn fits_so_far(meeting: Meeting, count: Size, one: ItemNumber, other: ItemNumber) {
+proof fn fits_so_far(meeting: Meeting, count: Size, one: ItemId, other: ItemId) {
   require one != other and meeting.notes.size > 0 and count <= meeting.notes.size
 
   spec notes = meeting.notes
@@ -47,12 +47,12 @@ proof fn fits_so_far(meeting: Meeting, count: Size, one: ItemNumber, other: Item
 }
 
 // An item has a sitting for each time that it was taken up.
-pub fn sittings(meeting: Meeting, item: ItemNumber) -> List<Span> {
+pub fn sittings(meeting: Meeting, item: ItemId) -> List<Span> {
   spans_where(meeting, moment => meeting.scenes[moment].item_heard() == item)
 }
 
 // Several notes in a row on the same speaker are one speech.
-pub data Speech { key moment: Size, speaker: Person, item: ItemNumber?, span: Span }
+pub data Speech { key moment: Size, speaker: Person, item: ItemId?, span: Span }
 
 pub fn speeches(meeting: Meeting) -> List<Speech> {
   turns = runs_of(meeting, meeting.moments(), moment => meeting.scenes[moment].speaker)

@@ -3,12 +3,14 @@ import ./notes { Event }
 
 test "an interrupted item totals only its own minutes" {
   meeting = meeting_of([
-    (0, :calls_item("1")), (10, :calls_item("2")), (17, :calls_item("1")), (20, :recess),
+    (0, :calls_item(["1"])), (10, :calls_item(["2"])), (17, :calls_item(["1"])), (20, :recess),
     (35, :resume), (41, :close),
   ])
-  expect item_minutes(meeting, "1") == 10 + 3 + 6 and item_minutes(meeting, "2") == 7
+  expect item_minutes(meeting, ItemId.of(["1"])) == 10 + 3 + 6
+    and item_minutes(meeting, ItemId.of(["2"])) == 7
   expect recess_minutes(meeting) == 15
-  expect sittings(meeting, "1").map(span => (span.from, span.to)) == [(0, 10), (17, 20), (35, 41)]
+  expect sittings(meeting, ItemId.of(["1"])).map(span => (span.from, span.to))
+    == [(0, 10), (17, 20), (35, 41)]
 }
 
 test "speaking time adds up each speaker's speeches, and stops for a recess" {
@@ -25,8 +27,8 @@ type Step = first_item | second_item | end_item | recess | resume | speech | oth
 
 fn event_for(step: Step) -> Event {
   match step {
-    :first_item => :calls_item("1")
-    :second_item => :calls_item("2")
+    :first_item => :calls_item(["1"])
+    :second_item => :calls_item(["2"])
     :end_item => :ends_item(none)
     :recess => :recess
     :resume => :resume
@@ -57,9 +59,9 @@ test "an item's total, its sittings and its speeches agree with a stopwatch" (
 ) {
   meeting = meeting_of(steps.map(((at, step)) => (clock.Minute(at), event_for(step))))
   expected = stopwatch(steps)
-  expect item_minutes(meeting, "1") == expected
-  expect sittings(meeting, "1").sum(span => span.minutes()) == expected
+  expect item_minutes(meeting, ItemId.of(["1"])) == expected
+  expect sittings(meeting, ItemId.of(["1"])).sum(span => span.minutes()) == expected
 
-  times = speaking_times(speeches(meeting).filter(speech => speech.item == "1"))
+  times = speaking_times(speeches(meeting).filter(speech => speech.item == ItemId.of(["1"])))
   expect times.sum(time => time.minutes) <= expected
 }

@@ -44,10 +44,10 @@ pub view MinutesScreen() {
 }
 
 view Section(item: Item) {
-  <section class="tone-{findings.tone_of(item.number)}">
+  <section class="tone-{findings.tone_of(item.id)}">
     <h3>{item.label()}</h3>
     <p class="paragraph">{attendance.paragraph(findings.record, item)}</p>
-    <Decisions item={item.number}/>
+    <Decisions item={item.id}/>
   </section>
 }
 

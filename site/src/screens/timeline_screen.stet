@@ -39,7 +39,7 @@ pub view TimelineScreen() {
 view Stacked() {
   // The details are below the fold, so selecting an item would otherwise seem to do nothing.
   task reveal_item {
-    restart on selection.item?.number
+    restart on selection.item?.id
 
     if selection.item is not none { Window.scroll_into_view("item-title") }
   }

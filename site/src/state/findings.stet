@@ -5,7 +5,7 @@ import ../report/checks { all_checks }
 import ../report/proposals { describe }
 import ../rules/clock { Span }
 import ../rules/motions
-import ../rules/notes { ItemNumber }
+import ../rules/notes { ItemId }
 import ../rules/runs { spans_where }
 import ../rules/timing
 import ../rules/votes { Vote, all_votes }
@@ -33,23 +33,21 @@ pub live line_ends = @meeting.moments().filter(moment => {
   @meeting.notes.get(moment + 1)?.line != @meeting.notes[moment].line
 })
 
-pub fn item_numbered(number: ItemNumber?) -> agenda.Item? {
-  @items.first_where(item => item.number == number)
-}
+pub fn item_with(id: read ItemId?) -> agenda.Item? { @items.first_where(item => item.id == id) }
 
 pub fn recorded_vote_at(moment: Size) -> Vote? {
   @recorded_votes.first_where(vote => vote.moment == moment)
 }
 
 // Whether anything was moved or voted on in an item, or with none outside any item.
-pub fn has_decisions(item: ItemNumber?) -> Bool {
+pub fn has_decisions(item: read ItemId?) -> Bool {
   @questions.any(question => question.item == item)
     or @votes.any(vote => @meeting.scenes[vote.moment].item == item)
 }
 
 // The positions in `proposals` of what amends the one at `parent`, or with none of an item's
 // motions.
-pub fn proposals_under(item: ItemNumber?, parent: Size?) -> List<Size> {
+pub fn proposals_under(item: read ItemId?, parent: Size?) -> List<Size> {
   positions = List.filled_by(@questions.size, position => Size(position))
   positions.filter(
     position => @questions[position].item == item and @questions[position].parent == parent
@@ -57,6 +55,6 @@ pub fn proposals_under(item: ItemNumber?, parent: Size?) -> List<Size> {
 }
 
 // Everything that belongs to an item is drawn in its tone. Tone 0 is for what's outside any item.
-pub fn tone_of(number: ItemNumber?) -> Int {
-  if item_numbered(number) is some(item) { item.position % tone_count + 1 } else { 0 }
+pub fn tone_of(id: read ItemId?) -> Int {
+  if item_with(id) is some(item) { item.position % tone_count + 1 } else { 0 }
 }

@@ -1,29 +1,29 @@
 // The item that the clerk is looking at, and what the panel beside the timeline shows.
 import ../report/attendance { moments_that_count }
-import ../rules/notes { ItemNumber }
+import ../rules/notes { ItemId }
 import ./cursor
 import ./findings
 
 pub type Details = agenda | checks
 
 pub var details = Details.agenda
-var number: ItemNumber? = none
+var id: ItemId? = none
 
 // This is none if the item has since been edited out of the notes.
-pub live item = findings.item_numbered(@number)
+pub live item = findings.item_with(@id)
 
 pub fn show_details(wanted: Details) { @details = wanted }
 
 // The chamber goes to the item's start, unless it's showing that item already.
-pub fn select_item(chosen: ItemNumber?) {
-  (@number, @details) = (chosen, :agenda)
+pub fn select_item(chosen: read ItemId?) {
+  (@id, @details) = (chosen, :agenda)
   selected = @item else return
   if cursor.moment is some(moment) and findings.meeting.scenes[moment].item == chosen { return }
   cursor.go_to(moments_that_count(findings.meeting, selected)[0])
 }
 
 // With no item selected, a step either way starts from that end of the agenda.
-pub fn neighbor(step: Int) -> ItemNumber? {
+pub fn neighbor(step: Int) -> ItemId? {
   position = if @item is some(current) {
     current.position + step
   } else if step > 0 {
@@ -32,7 +32,7 @@ pub fn neighbor(step: Int) -> ItemNumber? {
     findings.items.size - 1
   }
 
-  findings.items.get(position)?.number
+  findings.items.get(position)?.id
 }
 
 pub fn step_by(step: Int) {

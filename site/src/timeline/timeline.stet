@@ -88,7 +88,7 @@ view Backdrop() {
     for tick in @ticks { <Pin minute={F64(tick)} class="gridline"/> }
     if selection.item is some(item) {
       for index, sitting in item.sittings key index {
-        <Bar span={sitting} class="selected-band tone-{findings.tone_of(item.number)}"/>
+        <Bar span={sitting} class="selected-band tone-{findings.tone_of(item.id)}"/>
       }
     }
     for index, recess in findings.recesses key index {

@@ -72,7 +72,7 @@ view OverviewItems() {
     for index, sitting in item.sittings key index {
       place = camera.whole.place(sitting) else continue
       <div
-        class="overview-item tone-{findings.tone_of(item.number)}"
+        class="overview-item tone-{findings.tone_of(item.id)}"
         style.left="{place.left.round_to(3)}%"
         style.width="{place.width.round_to(3)}%"
       ></div>
