@@ -12,6 +12,11 @@ const punctuation = [",", ".", ";", "-", "–", "—"]
 const ways_to_resume = ["resumes", "resumed", "continued"]
 const ways_to_end = ["ends", "ended", "adjourned", "deferred"]
 
+// Several items can also "resume" or "end".
+const ways_to_resume_together = ["resume", "resumes", "resumed", "continued"]
+const ways_to_end_together = ["end", "ends", "ended", "adjourned", "deferred"]
+const how_to_take_together = "Write items that are taken together as “Items 5 and 6: Their title”."
+
 pub fn read_events(head: Str, words: Str, roll: Roll) -> List<Event> {
   claim if succeeds { nobody_only_declares_and_leaves(result) }
   claim if succeeds { says_something(result) }
@@ -42,12 +47,19 @@ pub fn read_events(head: Str, words: Str, roll: Roll) -> List<Event> {
   }
 
   if phrase.strip_prefix("item ") is some(rest) { return [read_item(rest, words)] }
+  if phrase.strip_prefix("items ") is some(rest) and starts_with_digit(rest) {
+    return [read_items(rest, words)]
+  }
 
   match phrase {
     "vote" => [:vote(read_poll(words))]
     "recorded vote" => [:vote(:counted(read_recorded_vote(words, roll)))]
     "present" => [:present(read_present(words, roll))]
     "apologies" => read_names(words, roll).map(person => Event.apologises(person))
+    // With no number next, "Items" may yet begin someone's name or role.
+    _ if phrase.cut(' ').0 == "items" => read_deeds(head, words, roll) catch _ {
+      fail too_few_numbers()
+    }
     else => read_deeds(head, words, roll)
   }
 }
@@ -109,14 +121,79 @@ fn read_item(rest: Str, words: Str) -> Event {
     return :calls_item([called])
   }
 
-  fail unreadable("Write an item as “Item 4: Its title”, “Item 4 resumed” or “Item 4 ends”.")
+  advice = "Write an item as “Item 4: Its title”, “Item 4 resumed” or “Item 4 ends”."
+  has_another_number = (after else "").words().any(word => starts_with_digit(word))
+  fail unreadable(if has_another_number { "{advice} {how_to_take_together}" } else { advice })
 }
+
+// Reads what follows "Items", such as "5 and 6", "5, 6 and 7a resumed" or "5 and 6 end".
+fn read_items(rest: Str, words: Str) -> Event {
+  (list, last) = rest.cut_last(' ')
+  step = last else ""
+  if ways_to_end_together.has(step) { return :ends_item(read_numbers(list)) }
+  if ways_to_resume_together.has(step) { return :calls_item(read_numbers(list)) }
+
+  numbers = read_numbers(rest)
+  if ways_to_end_together.has(simplified(before_colon(words))) {
+    fail stray_colon("Items {rest}", words)
+  }
+
+  :calls_item(numbers)
+}
+
+// An item that's left off the list would let in the members who stood aside for it, so the list is
+// read whole or refused.
+fn read_numbers(list: Str) -> List<ItemNumber> {
+  numbers = split_list(list)
+  for index, number in numbers {
+    if is_range(number) {
+      fail unreadable("“{number}” is a range. Give each number, as in “Items 5, 6 and 7”.")
+    }
+
+    if item_number(number) is none or has_step(number) {
+      fail unreadable("“{number}” isn’t an item’s number. {how_to_take_together}")
+    }
+
+    if numbers[..index].has(number) { fail unreadable("Item {number} is given twice.") }
+  }
+
+  if numbers.size < 2 { fail too_few_numbers() }
+  if not list.ends_with(numbers[numbers.size - 1]) {
+    fail unreadable("The list has to end with a number. {how_to_take_together}")
+  }
+
+  numbers
+}
+
+fn too_few_numbers() -> Unreadable {
+  unreadable("“Items” needs two numbers or more, as in “Items 5 and 6”. For one, write “Item 5”.")
+}
+
+// "5 to 7", "5-7" and "5a–c" are ranges, but the dash in "4-b" is part of one number.
+fn is_range(text: Str) -> Bool {
+  var dashed = Text(text)
+  for mark in [" to ", " through ", "..", "…", "–", "—", "‑"] { dashed = dashed.replace(mark, "-") }
+  joined = dashed.replace(" ", "")
+  (from, some(to)) = joined.cut('-') else return false
+  if not starts_with_digit(from) or to.is_empty() { return false }
+  starts_with_digit(to) or not from[from.size - 1].is_digit()
+}
+
+// Whether a word for resuming or ending has been run into a number, as in "6(end)".
+fn has_step(number: Str) -> Bool {
+  unicode
+    .split_where(number, letter => not unicode.is_letter(letter))
+    .any(word => ways_to_end_together.has(word) or ways_to_resume_together.has(word))
+}
+
+fn starts_with_digit(text: Str) -> Bool { text.get(0) is some('0'..='9') }
 
 // Whether a line that calls an item is worded as "Item 4 resumed" or "Item 4: resumed".
 pub fn says_resumed(line: Str) -> Bool {
   (head, words) = line.cut(':')
   title = simplified(before_colon(words else ""))
-  ways_to_resume.any(way => simplified(head).ends_with(way) or title == way)
+  ways_to_resume_together.any(way => simplified(head).ends_with(" {way}"))
+    or ways_to_resume.has(title)
 }
 
 // Whether a title is an item's own but for capitals and spacing, or only adds that the item goes
@@ -133,7 +210,7 @@ fn item_number(word: Str) -> ItemNumber? {
   if punctuation.any(mark => word.ends_with(mark)) { return none }
   if ways_to_resume.any(way => word.contains(way)) { return none }
   if ways_to_end.any(way => word.contains(way)) { return none }
-  if (try word.get(0)).is_digit() and not word.has(' ') { word } else { none }
+  if starts_with_digit(word) and not word.has(' ') { word } else { none }
 }
 
 // Reads a list of names, "all", or "all except" and a list.

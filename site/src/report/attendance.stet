@@ -60,7 +60,8 @@ fn timing_sentence(item: Item) -> Text {
   }
 
   total = if item.sittings.size > 1 { " in all" } else { "" }
-  "{heading_for(item.numbers)}{title} was considered {in_a_list(item.sittings.map(span => span.in_words()))}, for {length}{total}."
+  considered = if item.numbers.size == 1 { "was considered" } else { "were considered together" }
+  "{heading_for(item.numbers)}{title} {considered} {in_a_list(item.sittings.map(span => span.in_words()))}, for {length}{total}."
 }
 
 type Presence = throughout | partly(times: Text) | not_at_all
