@@ -4,7 +4,7 @@ import ../reading/grammar { is_same_title, says_resumed }
 import ../reading/record { Record }
 import ../rules/meeting { items_meant }
 import ../rules/motions { Question, latest_open }
-import ../rules/notes { Event, ItemId, Note, Person, covers }
+import ../rules/notes { Event, ItemId, ItemNumber, Note, Person, covers }
 import ../rules/plain
 import ../rules/votes
 import ./agenda { heading_for, name_for, numbers_of }
@@ -100,8 +100,9 @@ fn omissions(record: Record) -> List<Check> {
 
   if last.item is some(item) {
     numbers = numbers_of(record.meeting, item)
+    verb = if numbers.size == 1 { "is" } else { "are" }
     reasons.push(
-      "{heading_for(numbers)} is timed only as far as the last note. End with a “Close” line."
+      "{heading_for(numbers)} {verb} timed only as far as the last note. End with a “Close” line."
     )
   }
 
@@ -209,7 +210,8 @@ fn walking_out_doubt(record: Record, moment: Size) -> Text? {
     meeting.moments()[..moment].any(earlier => meeting.gives_interest(earlier, person, item))
   if not has_declared { return none }
   numbers = numbers_of(meeting, item)
-  "{record.name(person)} declared an interest in {name_for(numbers)} and leaves during it, but isn’t noted as having stood aside. Did they stand aside?"
+  pronoun = if numbers.size == 1 { "it" } else { "them" }
+  "{record.name(person)} declared an interest in {name_for(numbers)} and leaves during {pronoun}, but isn’t noted as having stood aside. Did they stand aside?"
 }
 
 // Words after the colon are never acted on, which matters most for these ones.
@@ -281,12 +283,21 @@ fn timing_doubt(record: Record, moment: Size) -> Text? {
       "The meeting is still in recess. Was a “Resume” line missed?"
     :moves(_) | :amends(_) | :vote(_) if scene.item is none =>
       "This is outside any item, so nobody is taken to have stood aside."
-    :ends_item(some(numbers)) if scene.item is not none =>
-      "{heading_for(numbers)} isn’t under way, so this ends nothing."
+    :ends_item(some(numbers)) if scene.item is some(item) =>
+      ends_nothing(numbers, numbers_of(record.meeting, item))
     :resume if moment == 0 or not record.meeting.scenes[moment - 1].is_recess =>
       "There’s no recess to end. Was a “Recess” line missed?"
     else => none
   }
+}
+
+fn ends_nothing(named: [ItemNumber], under_way: [ItemNumber]) -> Text {
+  if named.all(number => under_way.has(number)) {
+    return "{heading_for(under_way)} are being taken together, so this ends nothing. Give all their numbers, or write “Item ends”."
+  }
+
+  state = if named.size == 1 { "isn’t under way" } else { "aren’t under way together" }
+  "{heading_for(named)} {state}, so this ends nothing."
 }
 
 // A slip in the number would let in the members who stood aside for the item that was meant.
@@ -296,6 +307,14 @@ fn resumption_doubt(record: Record, moment: Size) -> Text? {
   scenes = record.meeting.scenes
   was_called = scenes[..moment].any(scene => scene.item == scenes[moment].item)
   if was_called or not says_resumed(record.wording_at(moment)) { return none }
+  if numbers.size > 1 {
+    return "{heading_for(numbers)} weren’t called together before, so are taken as a new entry. Are their numbers right?"
+  }
+
+  if scenes[..moment].any(scene => scene.item is some(item) and item.numbers.has(numbers[0])) {
+    return "{heading_for(numbers)} wasn’t called alone before, so is taken as a new entry. Is a number missing?"
+  }
+
   "{heading_for(numbers)} wasn’t called before, so is taken as a new item. Is its number right?"
 }
 
@@ -309,6 +328,10 @@ fn title_doubt(record: Record, moment: Size) -> Text? {
   title = agenda.title_of(record.meeting, item)
   if is_same_title(note.words, title) { return none }
   numbers = numbers_of(record.meeting, item)
+  if numbers.size > 1 {
+    return "{heading_for(numbers)} are already “{title}”, so this is taken as more of them. Are the numbers right?"
+  }
+
   "{heading_for(numbers)} is already “{title}”, so this is taken as more of it. Is the number right?"
 }
 
