@@ -1,18 +1,22 @@
 // Works through a drawn meeting by the rules in README.md. It uses none of the program's code.
-import ./drawn { Count, Deed, Drawn, Line, Number, Who }
+import ./drawn { Count, Deed, Drawn, Line, Number, Numbers, Who }
 
-// How things stood after a line, and until the next.
-pub data Row { line: Line, until: Int, item: Number?, is_recess: Bool, room: List<Who> }
+// How things stood after a line, and until the next. `item` is as it was first called.
+pub data Row { line: Line, until: Int, item: Numbers?, is_recess: Bool, room: List<Who> }
 
 pub data Sheet { members: List<Who>, quorum: Int?, rows: List<Row> }
 
 pub fn work_through(meeting: Drawn) -> Sheet {
-  var rows = List<Row>(), item: Number? = none, is_recess = false
+  var rows = List<Row>(), item: Numbers? = none, is_recess = false
   var room = List<Who>(), answered = List<Who>()
   for index, line in meeting.lines {
     match line.deed {
-      :calls(number) => (item, is_recess) = (number, false)
-      :ends(named) => if named is none or named == item { item = none }
+      :calls(numbers) => {
+        earlier = rows.filter_map(row => row.item).filter(other => are_same(other, numbers))
+        (item, is_recess) = ((earlier + [numbers])[0], false)
+      }
+      :ends(none) => item = none
+      :ends(some(numbers)) => if item is some(own) and are_same(own, numbers) { item = none }
       :close => (item, is_recess) = (none, false)
       :recess | :resume => is_recess = line.deed == :recess
       :arrive(people) => room += people
@@ -43,19 +47,24 @@ pub fn work_through(meeting: Drawn) -> Sheet {
   Sheet { members: meeting.members, quorum: meeting.quorum, rows }
 }
 
-pub fn excuses(deed: Deed, who: Who) -> Bool { deed is :apologies(people) and people.has(who) }
-
-// Whether the interest that a row gives, with the item that it names if any, is one in this item.
-pub fn Row.reaches(self, named: Number?, item: Number?) -> Bool {
-  meant = named else (@item else return false)
-  match (item else return false)[..] {
-    "2b" | "2.1" | "2.10" => meant == item or meant == "2"
-    "2b(i)" => meant == item or meant == "2b" or meant == "2"
-    else => meant == item
-  }
+pub fn are_same(one: [Number], other: [Number]) -> Bool {
+  one.all(number => other.has(number)) and other.all(number => one.has(number))
 }
 
-pub fn Sheet.stood_aside(self, who: Who, item: Number?) -> Bool {
+pub fn excuses(deed: Deed, who: Who) -> Bool { deed is :apologies(people) and people.has(who) }
+
+// Whether the interest that a row gives, with the item that it names if any, is one in any of
+// these.
+pub fn Row.reaches(self, named: Number?, item: Numbers?) -> Bool {
+  meant: Numbers = if named is some(number) { [number] } else { @item else return false }
+  (item else return false).any(number => match number[..] {
+    "2b" | "2.1" | "2.10" => meant.has(number) or meant.has("2")
+    "2b(i)" => meant.has(number) or meant.has("2b") or meant.has("2")
+    else => meant.has(number)
+  })
+}
+
+pub fn Sheet.stood_aside(self, who: Who, item: Numbers?) -> Bool {
   @rows.any(row => {
     (:stands_aside(person, named) | :walks_out(person, named)) = row.line.deed else return false
     person == who and row.reaches(named, item)

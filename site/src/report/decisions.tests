@@ -5,7 +5,7 @@ import ./agenda
 import ./attendance
 import ./by_hand { Row, Sheet, joined, result_text, work_through }
 import ./checks { all_checks }
-import ./drawn { Deed, Length, Number, Who, clock_text, draw }
+import ./drawn { Deed, Length, Numbers, Who, clock_text, draw }
 import ./helpers { listed_for, minutes_of }
 import ./minutes { minutes_text }
 import ./proposals { describe }
@@ -81,7 +81,7 @@ test "just the doubtful secondings and casting votes are queried, each once" (
 
 fn queries(sheet: Sheet) -> List<Text> {
   // Each open question is the list of its mover and then its seconders.
-  var piles = Map<Number?, List<List<Who>>>(), found = List<Text>()
+  var piles = Map<Numbers?, List<List<Who>>>(), found = List<Text>()
   for row in sheet.rows {
     edit pile = piles.get_or_insert(row.item, [])
     match row.line.deed {
@@ -122,7 +122,7 @@ test "every decision is minuted as it was taken, under its item or else after th
   // Each section begins with its label, and an item's then has its paragraph.
   items = agenda.items(record.meeting)
   sections = items.flat_map(item => {
-    [item.label(), attendance.paragraph(record, item)] + decisions(sheet, item.numbers[0])
+    [item.label(), attendance.paragraph(record, item)] + decisions(sheet, item.numbers)
   })
 
   expect minutes_text(record, items, described) == "{(sections + outside(sheet)).join("\n\n")}\n"
@@ -146,7 +146,7 @@ data Paper {
   outcome: Text = "Not decided.",
 }
 
-fn decisions(sheet: Sheet, item: Number?) -> List<Text> {
+fn decisions(sheet: Sheet, item: Numbers?) -> List<Text> {
   var papers = List<Paper>(), pile = List<Int>(), without_motion = List<Text>()
   for row in sheet.rows.filter(row => row.item == item) {
     match row.line.deed {

@@ -13,6 +13,9 @@ pub table Who | full_name: Str | role: Str {
 // "1", "2", "2b", "2b(i)", "2.1", "2.10" or "20".
 pub type Number = Text
 
+// One item's number, or those of several that are taken together.
+pub type Numbers = List<Number>
+
 pub data Count { ayes: Int, noes: Int, abstentions: Int, casting_for: Bool? }
 
 // Each list is in the order of `Who`.
@@ -30,8 +33,8 @@ pub fn Names.count(self) -> Count {
 }
 
 pub type Deed =
-  | calls(Number)
-  | ends(Number?)
+  | calls(Numbers)
+  | ends(Numbers?)
   | recess
   | resume
   | close
@@ -89,7 +92,7 @@ pub fn draw(seed: u32, length: Length) -> Drawn {
   for index in 0..length {
     deed = match index {
       0 if not pen.one_in(4) => Deed.all_except([])
-      1 if not pen.one_in(4) => :calls("1")
+      1 if not pen.one_in(4) => :calls(["1"])
       else => pen.deed()
     }
 
@@ -129,8 +132,8 @@ fn Pen.deed(edit self) -> Deed {
   number = Text(@pick(["1", "1", "1", "2", "2", "2", "2b", "2b", "2b(i)", "2.1", "2.10", "20"]))
   named = if @one_in(2) { some(number) } else { none }
   match @dice.below(35) {
-    0..=2 => :calls(number)
-    3 => if @one_in(3) { :close } else { :ends(named) }
+    0..=2 => :calls(@numbers(number))
+    3 => if @one_in(3) { :close } else { :ends(named.map(own => @numbers(own))) }
     4 => :recess
     5 | 6 => :resume
     7 => :present(if @one_in(3) { few } else { most })
@@ -155,6 +158,15 @@ fn Pen.deed(edit self) -> Deed {
       casting_for: if @one_in(4) { some(@one_in(2)) } else { none },
     })
   }
+}
+
+// There are few ways to take items together, so that the same ones often come up again.
+fn Pen.numbers(edit self, alone: Number) -> Numbers {
+  if not @one_in(3) { return [alone] }
+  together = @pick(["1 2", "1 2", "1 2", "1 2b 20", "1 2b 20", "2.1 2.10", "2 2b(i)"])
+  var numbers = together.words().list().map(number => Text(number))
+  @dice.shuffle(edit numbers)
+  numbers
 }
 
 fn Pen.voters(edit self, people: [Who]) -> Names {
@@ -182,8 +194,14 @@ fn Pen.time(edit self, at: Int) -> Text {
 
 fn Pen.wording(edit self, deed: Deed) -> Text {
   match deed {
-    :calls(number) => @either("Item {number}", "ITEM {number.upper_ascii()} resumed.")
-    :ends(named) => "Item {named else ""} {@either("ends", "adjourned")}"
+    :calls([number]) => @either("Item {number}", "ITEM {number.upper_ascii()} resumed.")
+    :calls(numbers) => {
+      list = @list(numbers)
+      @either("Items {list}", "ITEMS {list.upper_ascii()} resumed.")
+    }
+    :ends(none) => "Item {@either("ends", "adjourned")}"
+    :ends(some([number])) => "Item {number} {@either("ends", "adjourned")}"
+    :ends(some(numbers)) => "Items {@list(numbers)} {@either("end", "adjourned")}"
     :recess => @either("Recess", "Break: tea")
     :resume => @either("Resume", "Meeting resumed")
     :close => @either("Close", "Meeting closed.")
@@ -214,6 +232,11 @@ fn Pen.wording(edit self, deed: Deed) -> Text {
     :remark => "Note: Ash leaves"
     :nonsense => Text(@pick(["Ash levaes", "Asch leaves", "Vote: 9 for, 1 agianst"]))
   }
+}
+
+fn Pen.list(edit self, numbers: [Number]) -> Text {
+  last = numbers.size - 1
+  "{numbers[..last].join(@either(", ", ","))}{@pick([" and ", ", and ", " & ", ", "])}{numbers[last]}"
 }
 
 fn Pen.name(edit self, who: Who) -> Text {

@@ -19,9 +19,8 @@ test "each line gives just the notes that were meant, at its time and in order" 
 
 fn events(deed: Deed, members: [Who]) -> List<Event> {
   match deed {
-    :calls(number) => [:calls_item([number])]
-    :ends(none) => [:ends_item(none)]
-    :ends(some(number)) => [:ends_item([number])]
+    :calls(numbers) => [:calls_item(numbers)]
+    :ends(named) => [:ends_item(named)]
     :recess => [:recess]
     :resume => [:resume]
     :close => [:close]

@@ -3,28 +3,43 @@ import ../reading/record { read_record }
 import ./agenda
 import ./attendance
 import ./by_hand { Row, Sheet, excuses, joined, plural, work_through }
-import ./drawn { Length, Number, Who, clock_text, draw }
+import ./drawn { Length, Numbers, Who, clock_text, draw }
 
 test "every paragraph says what the notes do" (seed: u32, length: Length) {
   meeting = draw(seed, length)
   (record, sheet) = (read_record(meeting.text), work_through(meeting))
   items = agenda.items(record.meeting)
-  expect items.map(item => item.numbers[0]) == Set.of(sheet.rows.filter_map(row => row.item)).keys()
+  expect items.map(item => item.numbers) == Set.of(sheet.rows.filter_map(row => row.item)).keys()
   for item in items {
-    expect attendance.paragraph(record, item) == paragraph(sheet, item.numbers[0])
+    expect attendance.paragraph(record, item) == paragraph(sheet, item.numbers)
   }
 }
 
-fn paragraph(sheet: Sheet, item: Number) -> Text {
+test "the drawn meetings often take items together, in another order, and with someone aside" {
+  sheets = List.filled_by(100, seed => work_through(draw(u32(seed), 60)))
+  rows = sheets.flat_map(sheet => sheet.rows)
+  expect rows.count(row => row.line.deed is :calls(numbers) and row.item != numbers) >= 10
+  asides = sheets.flat_map(sheet => sheet.rows.filter_map(row => {
+    :calls([_, _, ..]) = row.line.deed else return none
+    some(sheet.members.count(who => sheet.stood_aside(who, row.item)))
+  }))
+
+  expect asides.count(count => count > 0) >= 10 and asides.count(count => count == 0) >= 10
+}
+
+fn paragraph(sheet: Sheet, item: Numbers) -> Text {
   sittings = stretches(sheet.rows, row => row.item == item and not row.is_recess)
   minutes = sittings.flatten().sum(row => row.until - row.line.at)
   length = if minutes == 0 { "under a minute" } else { plural(minutes, "minute") }
   total = if sittings.size == 1 { length } else { "{length} in all" }
 
+  opening = match item {
+    [number] => "Item {number} was considered"
+    else => "Items {joined(item)} were considered together"
+  }
+
   attended = rows_that_count(sittings)
-  sentences = [
-    "Item {item} was considered {joined(sittings.map(rows => times(rows)))}, for {total}.",
-  ]
+  sentences = ["{opening} {joined(sittings.map(rows => times(rows)))}, for {total}."]
     + lists(sheet, item, attended.flatten())
     + Who.all.filter_map(who => interest(sheet, item, who, attended.flatten()))
     + [quorum(sheet, attended)]
@@ -50,7 +65,7 @@ fn rows_that_count(sittings: [List<Row>]) -> List<List<Row>> {
   if kept.flatten().is_empty() { [[sittings.flatten().reversed()[0]]] } else { kept }
 }
 
-fn lists(sheet: Sheet, item: Number, rows: [Row]) -> List<Text> {
+fn lists(sheet: Sheet, item: Numbers, rows: [Row]) -> List<Text> {
   members = sheet.members.filter(who => not sheet.stood_aside(who, item))
   always = members.filter(who => rows.all(row => row.room.has(who)))
   away = members.filter(who => rows.all(row => not row.room.has(who)))
@@ -76,7 +91,7 @@ fn stays(who: Who, rows: [Row]) -> Text {
   joined(words)
 }
 
-fn interest(sheet: Sheet, item: Number, who: Who, rows: [Row]) -> Text? {
+fn interest(sheet: Sheet, item: Numbers, who: Who, rows: [Row]) -> Text? {
   missed = rows.count(row => not row.room.has(who))
   whereabouts = match missed {
     0 => "remained in the room"

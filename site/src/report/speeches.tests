@@ -1,8 +1,9 @@
 // Compares speaking times with a stopwatch that's run over a drawn meeting.
 import ../reading/record { read_record }
+import ../rules/notes { ItemId }
 import ../rules/timing
 import ./by_hand { Row, Sheet, work_through }
-import ./drawn { Length, Number, Who, draw }
+import ./drawn { Length, Numbers, Who, draw }
 
 test "each speaker's minutes in an item are those for which they had the floor" (
   seed: u32,
@@ -11,8 +12,9 @@ test "each speaker's minutes in an item are those for which they had the floor" 
   meeting = draw(seed, length)
   (speeches, sheet) = (timing.speeches(read_record(meeting.text).meeting), work_through(meeting))
   for item in Set.of(sheet.rows.map(row => row.item)) {
+    id = item.map(numbers => ItemId.of(numbers))
     var minutes = List.filled(Who.all.size, 0)
-    for time in timing.speaking_times(speeches.filter(speech => speech.item?.numbers[0] == item)) {
+    for time in timing.speaking_times(speeches.filter(speech => speech.item == id)) {
       minutes[time.speaker] = time.minutes
     }
 
@@ -20,7 +22,7 @@ test "each speaker's minutes in an item are those for which they had the floor" 
   }
 }
 
-fn stopwatch(sheet: Sheet, item: Number?) -> List<Int> {
+fn stopwatch(sheet: Sheet, item: Numbers?) -> List<Int> {
   var minutes = List.filled(Who.all.size, 0), floor: Who? = none, room = List<Who>()
   for row in sheet.rows {
     if floor is some(who) and not speaks_on(who, row, room, sheet.members) { floor = none }

@@ -1,5 +1,5 @@
 import ../reading/record { read_record }
-import ./by_hand { Row, Sheet, work_through }
+import ./by_hand { Row, Sheet, joined, work_through }
 import ./drawn { Length, Names, Who, clock_text, draw }
 import ./helpers { record_of }
 
@@ -17,7 +17,12 @@ test "every cell says what the notes do" (seed: u32, length: Length) {
   var rows = sheet.members.map(who => List.filled(1, Text(who.full_name)))
   for row in sheet.rows {
     :recorded(names) = row.line.deed else continue
-    place = if row.item is some(number) { "item {number}" } else { "outside any item" }
+    place = match row.item {
+      none => "outside any item"
+      some([number]) => "item {number}"
+      some(numbers) => "items {joined(numbers)}"
+    }
+
     headings.push("{clock_text(row.line.at)}, {place}")
     for index, who in sheet.members { rows[index].push(by_hand_cell(sheet, row, names, who)) }
   }
