@@ -56,6 +56,9 @@
 .selected-band { background: color-mix(in oklab, var(--tint) 45%, transparent) }
 .sitting-label b { display: block; font-size: 0.9rem }
 .sitting-label span { display: block; overflow: hidden; text-overflow: ellipsis; white-space: nowrap }
+.sitting-label .several { overflow: hidden; text-overflow: ellipsis; white-space: nowrap }
+.sitting-label i { font-style: normal }
+@container (width < 130px) { .sitting-label i { display: none } }
 @container (width < 36px) { .sitting-label span { display: none } }
 @container (width < 21px) { .sitting-label .long { display: none } }
 @container (width < 11px) { .sitting-label b { display: none } }

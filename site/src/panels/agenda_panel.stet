@@ -1,7 +1,6 @@
 // The meeting's totals, and its items as a tree of motions and amendments.
 import extra/tree_view
 import ../report/agenda { Item }
-import ../report/phrases { in_a_list }
 import ../rules/clock { duration_text }
 import ../rules/timing
 import ../state/findings
@@ -40,10 +39,15 @@ fn select_row(row: Str) {
 fn branch_for(item: Item) -> tree_view.Item {
   tree_view.Item {
     id: "{item.position}",
-    label: "{in_a_list(item.numbers)}. {if item.title.is_empty() { "Untitled item" } else { item.title }}",
+    label: row_label(item),
     detail: duration_text(item.minutes),
     children: proposal_branches(item, none),
   }
+}
+
+fn row_label(item: Item) -> Text {
+  [number] = item.numbers else return item.label()
+  "{number}. {if item.title.is_empty() { "Untitled item" } else { item.title }}"
 }
 
 fn proposal_branches(item: Item, parent: Size?) -> List<tree_view.Item> {

@@ -57,7 +57,7 @@ fn summary() -> Text {
 
   counts = [
     findings.meeting.member_count.with_noun("member", "members"),
-    findings.items.size.with_noun("item", "items"),
+    Set.of(findings.items.flat_map(item => item.numbers)).size.with_noun("item", "items"),
     findings.line_ends.size.with_noun("timed note", "timed notes"),
   ]
   counts.join(", ")

@@ -30,7 +30,9 @@ view Sitting(item: Item, index: Size) {
     data-tip="{item.label()} ({duration_text(item.minutes)})"
     on.press={selection.select_item(item.id)}
   >
-    <b class.long={numbers.size > 1}>{numbers}</b>
+    <b class.long={numbers.size > 1} class.several={item.numbers.size > 1}>
+      if item.numbers.size > 1 { <i>"Items "</i> } {numbers}
+    </b>
     <span>
       if index > 0 { "Resumed: " } {item.title}
     </span>
