@@ -108,9 +108,10 @@ test "empty notes offer a template, which is the guide's examples and has no fau
   tab.click(role(:tab, "Timeline"))
   tab.click("Write the notes")
   tab.click("Start from a template")
-  expect tab.is_visible("4 members, 2 items, 22 timed notes")
+  expect tab.is_visible("4 members, 4 items, 24 timed notes")
     and tab.is_visible("Nothing to check.")
   expect tab.value(notes_field).contains("Recorded vote: for")
+  expect tab.value(notes_field).contains("Items 3 and 4: The paths")
 }
 
 test "two tabs share the notes, even while one is drawing them" {

@@ -74,8 +74,24 @@ const entries = [
     ],
   },
   Entry {
-    example: "18:13 Item 2: The kiosk\n18:15 Recess\n18:25 Resume\n18:28 Item 1 resumed\n18:29 Note: Anything else.\n18:30 Close",
+    example: "18:13 Item 2: The kiosk\n18:15 Recess\n18:25 Resume\n18:28 Item 1 resumed",
     meaning: "An item runs until another is called, or until “Item ends”. Recesses never count toward it. Calling its number again resumes it, and is queried if the title is another.",
+  },
+  Entry {
+    example: "18:29 Items 3 and 4: The paths\n18:35 Items 3 and 4 end",
+    meaning: "Items taken together have one place on the agenda, one bar and one paragraph. The title is optional.",
+    points: [
+      "Give two numbers or more, each once, as in “Items 7, 8 and 9a”. A range such as “7 to 9” can’t be read.",
+      "The same numbers, in any order, continue that entry, as does “Items 3 and 4 resumed”. It keeps its first order and title.",
+      "“Item ends” ends it too. A line that ends only some of the numbers ends nothing, and is queried.",
+      "Item 3 alone, or with other numbers, is another entry, with its own time, speeches and motions.",
+      "Whoever stood aside for any one of them isn’t counted while they’re taken together.",
+      "An interest that names no item is in each of them, wherever else it’s called.",
+    ],
+  },
+  Entry {
+    example: "18:36 Note: Anything else.\n18:37 Close",
+    meaning: "A note is only a remark. “Close” ends the meeting, and any item that’s under way.",
   },
 ]
 
