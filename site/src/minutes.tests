@@ -1,6 +1,6 @@
-import test_tabs { css, open_tab, role }
+import test_tabs { BrowserTab, css, open_tab, role }
 import ./app
-import ./page_helpers { choose_from_menu, open_with_notes }
+import ./page_helpers { all_inside, choose_from_menu, open_with_notes }
 
 with test_tabs
 
@@ -112,4 +112,29 @@ test "on paper the minutes run on past one screen, without the page's controls" 
   tab.set_printing(true)
   expect not tab.is_visible("Print") and not tab.is_visible("Meetings")
   expect tab.bounding_box(css(".app")).height >= tab.bounding_box(css(".minutes")).height > 1000.0
+}
+
+// Nothing in the speaking times is beyond the window, and these cells aren't cut off.
+fn speaking_times_fit(tab: BrowserTab, cells: [Text]) -> Bool {
+  all_inside(tab, ".speaking :is(th, td, .share, .share-figure)", ".speaking")
+    and cells.all(cell => not tab.overflows_horizontally(css(".speaking td", text: cell)))
+    and not tab.overflows_horizontally(css(".speaking .data-table"))
+    and not tab.overflows_horizontally(css("html"))
+}
+
+test "on a phone the speaking times show each name, speeches and minutes without scrolling sideways" {
+  tab = open_tab("/")
+  tab.resize(each(320, 390, 400), 700)
+  tab.click(role(:tab, "Minutes"))
+  expect tab.texts(css(".speaking tbody td"))[..3] == ["Priya Nair", "7", "46"]
+  expect speaking_times_fit(tab, ["Priya Nair", "46"])
+}
+
+test "so do a selected item's, and a long name wraps" {
+  name = "Alexandra Featherstonehaugh-Cholmondeley"
+  tab = open_with_notes("Members: {name}\n10:00 Item 1\n10:00 Alexandra speaks\n12:00 Close")
+  tab.resize(320, 700)
+  tab.click(role(:tab, "Timeline"))
+  tab.click("Item 1")
+  expect speaking_times_fit(tab, [name, "120"])
 }
