@@ -144,6 +144,13 @@ fn read_items(rest: Str, words: Str) -> Event {
 // An item that's left off the list would let in the members who stood aside for it, so the list is
 // read whole or refused.
 fn read_numbers(list: Str) -> List<ItemNumber> {
+  claim if succeeds { result == split_list(list) and result.size >= 2 }
+  claim if succeeds {
+    every later in 0..result.size {
+      every earlier in 0..later { result[earlier] != result[later] }
+    }
+  }
+
   numbers = split_list(list)
   for index, number in numbers {
     if is_range(number) {

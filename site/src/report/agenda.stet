@@ -1,7 +1,7 @@
 // The items of business, as the notes called them.
 import ../rules/clock { Span }
 import ../rules/meeting { Meeting }
-import ../rules/notes { ItemId, ItemNumber }
+import ../rules/notes { ItemId, ItemNumber, only_the_order_is_ignored }
 import ../rules/plain
 import ../rules/timing
 import ./phrases { in_a_list }
@@ -66,9 +66,19 @@ pub fn items(meeting: Meeting) -> List<Item> {
     }
   }
 
+  // Each has the numbers of the line that first called it, in that line's order.
+  claim every item in result { is_as_first_called(item, meeting) }
+
+  // The harm to rule out is one debate that's minuted twice, as items 5 and 6 and as items 6 and 5.
+  claim every later in 0..result.size {
+    every earlier in 0..later {
+      not is_permutation(result[earlier].numbers, result[later].numbers)
+    }
+  }
+
   var found = Map<ItemId, Item>()
   for moment, note in meeting.notes {
-    invariant every id, item in found { item.id == id }
+    invariant every id, item in found { item.id == id and is_as_first_called(item, meeting) }
     invariant every earlier in meeting.notes[..moment] {
       if earlier.event is :calls_item(numbers) { found.has(ItemId.of(numbers)) }
     }
@@ -89,5 +99,27 @@ pub fn items(meeting: Meeting) -> List<Item> {
     }
   }
 
-  found.values()
+  listed = found.values()
+  prove every later in 0..listed.size {
+    every earlier in 0..later { listed[earlier].id != listed[later].id }
+  }
+
+  prove every one in listed {
+    every other in listed {
+      one.id == other.id or not is_permutation(one.numbers, other.numbers)
+    }
+  } by {
+    only_the_order_is_ignored(one.numbers, other.numbers)
+  }
+
+  listed
+}
+
+spec fn is_as_first_called(item: Item, meeting: Meeting) -> Bool {
+  item.id == ItemId.of(item.numbers)
+    and item.called < meeting.notes.size
+    and meeting.notes[item.called].event == :calls_item(item.numbers)
+    and every earlier in meeting.notes[..item.called] {
+      not (earlier.event is :calls_item(numbers) and ItemId.of(numbers) == item.id)
+    }
 }

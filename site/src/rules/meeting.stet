@@ -153,9 +153,7 @@ fn find_asides(notes: [Note], scenes: [Scene]) -> Asides {
     }
 
     :stands_aside(person, named) = note.event else continue
-    for item in items_meant(named, scenes[moment]) {
-      _ = asides.get_or_insert(person, Set()).add(item)
-    }
+    asides.get_or_insert(person, Set()).add_all(Set.of(items_meant(named, scenes[moment])))
   }
 
   asides

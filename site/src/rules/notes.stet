@@ -13,7 +13,20 @@ pub type ItemNumber = Text
 // they were typed makes no difference.
 pub type ItemId { pub readonly numbers: List<ItemNumber> }
 
-pub fn ItemId.of(typed: [ItemNumber]) -> ItemId { ItemId { numbers: typed.sorted() } }
+pub fn ItemId.of(typed: [ItemNumber]) -> ItemId {
+  claim is_permutation(result.numbers, typed)
+
+  ItemId { numbers: typed.sorted() }
+}
+
+// The claims on items take `ItemId.of` as given, so this says what it means.
+pub proof fn only_the_order_is_ignored(one: [ItemNumber], other: [ItemNumber]) {
+  claim (ItemId.of(one) == ItemId.of(other)) == is_permutation(one, other)
+
+  if is_permutation(one, other) {
+    permutation_sorted(ItemId.of(one).numbers, ItemId.of(other).numbers, (a, b) => a < b)
+  }
+}
 
 // Whether one of its numbers is this item's, or one of its parts'.
 pub fn ItemId.touches(self, item: Str) -> Bool { @numbers.any(number => covers(item, number)) }
