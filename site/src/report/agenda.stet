@@ -100,9 +100,6 @@ pub fn items(meeting: Meeting) -> List<Item> {
   }
 
   listed = found.values()
-  prove every later in 0..listed.size {
-    every earlier in 0..later { listed[earlier].id != listed[later].id }
-  }
 
   prove every one in listed {
     every other in listed {
