@@ -156,15 +156,17 @@ Here the second vote is flagged, since only two members could take part.
 ## The rules that it keeps
 
 The proofs in this table are about the notes once they've been read. They're stated in the terms of
-[plain.stet](site/src/rules/plain.stet), which says briefly what the notes mean.
+[plain.stet](site/src/rules/plain.stet), which says briefly what the notes mean. Items that are taken
+together count as one item here.
 
 | The rule | What's proved |
 |-|-|
-| A member who stood aside for an item never counts toward its quorum, or that of any of its parts | The number eligible is exactly the members who are present and haven't stood aside for the current item or one that it's a part of, and the quorum is checked against that. Someone who stands aside isn't eligible at any moment of the item or its parts, even before saying so or after it's resumed. What makes a number a part is proved too, but is only tested where the item's number is followed by a capital, or by a character such as é or – |
+| A member who stood aside for an item never counts toward its quorum, or that of any of its parts | The number eligible is exactly the members who are present and haven't stood aside for any item that's under way or one that it's a part of, and the quorum is checked against that. Someone who stands aside isn't eligible at any moment of the item or its parts, even before saying so, after it's resumed, or when it's taken together with others. If they name no item, that holds for each one that was under way. What makes a number a part is proved too, but is only tested where the item's number is followed by a capital, or by a character such as é or – |
 | A vote with more ballots than eligible members present is always flagged | Every vote is judged. It's marked as having too many ballots exactly when it has, and as lacking a quorum exactly when it does. It's listed as a flagged vote, with its line, exactly when either is so, or it names someone who wasn't eligible |
 | A recorded vote that names anyone who wasn't eligible is always flagged, and the flag names each of them and nobody else | The people objected to are exactly those who are named and weren't eligible members, each for the first reason that applies. The flag has a sentence that begins with each one's name, and otherwise only one for each of the count's faults and one for the recount. The recount is of exactly the eligible members' ballots, and keeps the casting vote. The rest of the wording is only tested |
 | Everyone named in a recorded vote is minuted on their side | A side's list has exactly those who have a ballot on that side. "Did not vote" is exactly the eligible members who have none. Putting each list into words under its label, and those words into the vote's entry, are only tested. So are the seats and the voting record |
 | An interrupted item totals only its own minutes, without recesses | Every item that's called is on the agenda. Its total is exactly the time for which it was the current item and the meeting wasn't in recess. No two items and the recesses add up to more than the meeting |
+| Items taken together appear once, in whatever order their numbers are typed | Every call has an entry on the agenda, and two calls have the same one exactly when they have the same numbers. No two entries have the same numbers, and each has them in the order of its first call. An ending that gives numbers ends the entry only if they're just its own. That the minutes have one heading and one paragraph for each entry, and its title, are only tested |
 | Straight after a roll call of members, those counted present are exactly those that it gives | After the last line of a roll call that gives a member, each member is present exactly when one of its lines gives them. Any other roll call takes nobody out, and none takes out anyone on the Others line |
 | A member who sent apologies is never counted present unless a line brings her in by name | Whenever she is counted, she has arrived or been listed by name, and hasn't left since. "All" gives every other member that it doesn't except, and gives her only while she's in the room |
 | A paragraph's lists are true to the notes | A member who stood aside is in no list, and every other member is in just one. That's Present throughout if they were there whenever the item's attendance was taken, and Present for part if only sometimes. If never, it's Apologies if they sent any, and otherwise Absent |
@@ -185,6 +187,7 @@ it never says "did not stand aside" of a member who wasn't present throughout.
 | Notes are in order of time, and the lines of one minute stay in the order written | The order of the deeds within one line, and that the first timed line decides which day a time is on |
 | A Vote line is read whole or refused: every piece of it is in the result, and one that's "unanimous" has no ballot against. The pieces "7 for", "3 against" and "1 abstaining", either way round, and "7-3-1" give each number to its side. Totalling the pieces neither drops nor adds a ballot, and accepts any plain numbers that give the ayes and no side twice | Cutting the line into pieces and lowering their case, that a whole line is then accepted with nothing added, and the other forms, such as "in favour", "7-3", "agreed" and a casting vote |
 | A Recorded vote line that's read gives one vote and nothing else. Everyone that it names has one ballot, on the side that it gives them, and nobody else has any. Each side's count is the number of its ballots | Cutting the line into sides and names, the casting vote, what brackets may hold, and that a sound line is accepted. That a line is refused for giving a side twice, or a person twice on one side |
+| An Items line's list is read whole or refused. One that's read has two numbers or more, and none twice | Cutting the line into its list and the list into numbers, refusing a range or anything else that isn't a number, and that a sound line is accepted |
 | A name gives the person whose whole name it is, or else the only one who has all its words in their name, or has it as their role, leaving out anyone who is listed with a different Mr, Mrs or Ms. Any other is refused. Everyone can be found by their whole name, no two have the same one, and adding a person changes nobody else's membership | Cutting a list into names, finding a name's Mr, Mrs or Ms, and cutting it into words, which sets aside capitals, stops, titles, brackets and the kind of apostrophe or hyphen |
 | A line of deeds has nobody arrive, leave, declare or stand aside unless it names them and says so. If it stands aside, or both declares and leaves, everyone named stands aside for every item named. No line is read as both a bare declaration and a departure by one person | Finding the names, deeds and items among the line's words, and that its other deeds all become notes |
 | A line that's someone's name and then words never closes the meeting, begins or ends a recess, withdraws a motion or is taken for a remark | That such a speech can be written another way. A name that ends with a deed, such as Jo Left, isn't covered |
@@ -201,16 +204,17 @@ speech is then queried only for the words that are given under "Who is counted".
 ### Only tested, or checked as it runs
 
 [drawn.tests](site/src/report/drawn.tests) generates meetings of two to six members and up to 60
-lines, with a quorum, roll calls, apologies, interests, items and their parts, recorded votes, many
-forms of time, name and vote, and lines that were added late. Models that share no code with the page
-say what each line means, which votes are flagged in the checks and the minutes, which secondings and
-casting votes are queried, each paragraph and decision word for word, each cell of the voting record,
-and how long each person spoke.
+lines, with a quorum, roll calls, apologies, interests, items and their parts, items taken together,
+recorded votes, many forms of time, name and vote, and lines that were added late. Models that share
+no code with the page say what each line means, which votes are flagged in the checks and the minutes,
+which secondings and casting votes are queried, each paragraph and decision word for word, each cell
+of the voting record, and how long each person spoke.
 
 The other queries, saving, and everything that's drawn are only tested too. Page tests measure the
 drawing against its own axis. They also measure the chamber's flags, lists and notes against their
-places, in windows from 320 to 1440 wide, and the seats and voting record of a council of 60. Printing
-is tested with the page's print styles at the width of A4, and hasn't been tried on paper.
+places, in windows from 320 to 1440 wide, the speaking times on a phone, and the seats and voting
+record of a council of 60. Printing is tested with the page's print styles at the width of A4, and
+hasn't been tried on paper.
 
 The proofs are about calls that return. It isn't proved that the page never panics: an index or a
 sum that the compiler can't show to be safe is checked as it runs.
@@ -249,6 +253,10 @@ sum that the compiler can't show to be safe is checked as it runs.
 - An item's number can't end with a comma, a stop, a semicolon or a dash, or have a word for resuming
   or ending in it. So "Item 4, resumed" and "Item 4(resumed)" are unreadable, and don't begin another
   item. Resuming an item that wasn't called before does begin one, and is queried.
+- In a list of items, a dash makes a range unless it's after a digit and before something else, as in
+  4-b. So "Items 5a-c and 6" is unreadable. "Item 5-7" and "Item 5,6" are each one item with that
+  number. "Item 5 resumed" is queried if 5 has only been called with others. The Notes screen counts
+  "Items 5 and 6" as two items, and a narrow bar leaves out the word "Items".
 - All of a line's deeds happen at its time. So "Cole leaves and returns for item 2" is unreadable.
 - A colon can't come before a deed. "Cole: leaves", "Cole: leaves: ill" and "Item 4: adjourned" are
   unreadable. Other wording is a speech, so "Cole: leaves the meeting" is only queried.
