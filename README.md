@@ -155,47 +155,92 @@ Here the second vote is flagged, since only two members could take part.
 
 ## The rules that it keeps
 
-The proofs in this table are about the notes once they've been read. They're stated in the terms of
-[plain.stet](site/src/rules/plain.stet), which says briefly what the notes mean. Items that are taken
-together count as one item here.
+These are proved of the notes once they've been read. [plain.stet](site/src/rules/plain.stet) says
+briefly what the notes mean. Items that are taken together count as one item here.
 
-| The rule | What's proved |
-|-|-|
-| A member who stood aside for an item never counts toward its quorum, or that of any of its parts | The number eligible is exactly the members who are present and haven't stood aside for any item that's under way or one that it's a part of, and the quorum is checked against that. Someone who stands aside isn't eligible at any moment of the item or its parts, even before saying so, after it's resumed, or when it's taken together with others. If they name no item, that holds for each one that was under way. What makes a number a part is proved too, but is only tested where the item's number is followed by a capital, or by a character such as é or – |
-| A vote with more ballots than eligible members present is always flagged | Every vote is judged. It's marked as having too many ballots exactly when it has, and as lacking a quorum exactly when it does. It's listed as a flagged vote, with its line, exactly when either is so, or it names someone who wasn't eligible |
-| A recorded vote that names anyone who wasn't eligible is always flagged, and the flag names each of them and nobody else | The people objected to are exactly those who are named and weren't eligible members, each for the first reason that applies. The flag has a sentence that begins with each one's name, and otherwise only one for each of the count's faults and one for the recount. The recount is of exactly the eligible members' ballots, and keeps the casting vote. The rest of the wording is only tested |
-| Everyone named in a recorded vote is minuted on their side | A side's list has exactly those who have a ballot on that side. "Did not vote" is exactly the eligible members who have none. Putting each list into words under its label, and those words into the vote's entry, are only tested. So are the seats and the voting record |
-| An interrupted item totals only its own minutes, without recesses | Every item that's called is on the agenda. Its total is exactly the time for which it was the current item and the meeting wasn't in recess. No two items and the recesses add up to more than the meeting |
-| Items taken together appear once, in whatever order their numbers are typed | Every call has an entry on the agenda, and two calls have the same one exactly when they have the same numbers. No two entries have the same numbers, and each has them in the order of its first call. An ending that gives numbers ends the entry only if they're just its own. That the minutes have one heading and one paragraph for each entry, and its title, are only tested |
-| Straight after a roll call of members, those counted present are exactly those that it gives | After the last line of a roll call that gives a member, each member is present exactly when one of its lines gives them. Any other roll call takes nobody out, and none takes out anyone on the Others line |
-| A member who sent apologies is never counted present unless a line brings her in by name | Whenever she is counted, she has arrived or been listed by name, and hasn't left since. "All" gives every other member that it doesn't except, and gives her only while she's in the room |
-| A paragraph's lists are true to the notes | A member who stood aside is in no list, and every other member is in just one. That's Present throughout if they were there whenever the item's attendance was taken, and Present for part if only sometimes. If never, it's Apologies if they sent any, and otherwise Absent |
-| So are its number eligible and its quorum | The two figures are the fewest and the most who were eligible when attendance was taken. It says "met throughout" exactly when there's a quorum and they never fell short of it, and "not met" when they did |
-| Amendments are nested inside their motions | Each motion and amendment is listed once, with its mover and item. An amendment is under the latest question still open in its item, if there is one, and a motion is under none. A vote or a withdrawal settles just that question, and nothing else settles one. It has a seconder just if someone seconded it then, and that's whoever did so first. No motion is settled before an amendment that's under it |
-| Every motion, amendment and vote that was read is in the minutes | Inside an item or not, each motion and amendment has an entry among those that the minutes' text is joined from. Each vote's result is the outcome of its question, or has an entry of its own. The entries' wording and order, joining them, and the sheet on the screen are only tested |
-| A vote is carried by a majority | It's carried with more ayes than noes, and lost with fewer. A casting vote decides only a tie |
+**The proofs cover what the page works out. How it's worded, laid out and drawn is only tested,** on
+the screen and in the minutes that you copy or download. [REVIEWS.md](REVIEWS.md) has the known bugs.
 
-The paragraph's proofs stop at its parts. Putting the lists and the figures into words, the times in
-it, its sentences on interests and flags, and joining it all up are only tested. So is the rule that
-it never says "did not stand aside" of a member who wasn't present throughout.
+Who is counted:
+
+- **A member who stood aside for an item never counts toward its quorum.** The eligible members are
+  exactly those who are present and haven't stood aside. That holds for the whole item and its parts:
+  before she says so, after it's resumed, and when it's taken with others. If she names no item, it
+  holds for each one under way.
+- **4a, 4(b) and 4.1 are parts of item 4, and 40 isn't.** Where the 4 is followed by a capital, or
+  by a character such as é or –, the rule is only tested.
+- **Straight after a roll call, the members present are exactly those that it gives.** One that gives
+  no member takes nobody out, and none takes out anyone on the Others line.
+- **A member who sent apologies counts only if she has come in by name,** and hasn't left since.
+  "All" gives every member who sent none, unless it excepts them.
+
+Votes and motions:
+
+- **A vote with more ballots than eligible members present is always flagged.** So is one with no
+  quorum, and one that names someone who wasn't eligible. No other vote is. It's proved that each is
+  listed under "To check", with its line. Its flag in the minutes is only tested.
+- **A recorded vote's flag names everyone who voted and wasn't eligible, and nobody else,** each for
+  the first reason that applies. Its recount is of exactly the eligible members' ballots, and keeps
+  the casting vote.
+- **Everyone named in a recorded vote is listed on their own side.** "Did not vote" is exactly the
+  eligible members who weren't named. The seats and the voting record are only tested.
+- **A vote is carried with more for than against, and lost with fewer.** A casting vote decides only
+  a tie.
+- **An amendment belongs to the latest motion or amendment still open in its item,** if there is one.
+  Showing it there is only tested, and **the copied and downloaded minutes can put it under the wrong
+  motion,** if a second motion was moved in between.
+- **A vote or a withdrawal settles just that latest one,** and nothing else settles any. So no motion
+  is settled before its amendments. Each keeps its mover and item, and its first seconder stands.
+- **Every motion, amendment and vote that was read has an entry for the minutes' text,** inside an
+  item or not. It's only tested that the entry is under the right heading, and that two which read
+  alike both appear.
+
+Items and their paragraphs:
+
+- **An interrupted item totals only its own minutes, without recesses.** No minute is counted for two
+  items. The "from" and "to" times, and the speaking times, are only tested.
+- **Every item that's called is on the agenda once.** Items taken together have one entry in whatever
+  order their numbers are typed, and it keeps the first order. An ending that gives numbers ends it
+  only if they're exactly its own. Its title, and that it has one paragraph, are only tested.
+- **Each member is in the right one of a paragraph's lists,** or in none if they stood aside. It's
+  Present throughout if they were there whenever attendance was taken, and Present for part if only
+  sometimes. If never, it's Apologies if they sent any, and otherwise Absent.
+- **A paragraph's figures are the fewest and the most who were eligible** when attendance was taken.
+  It says that the quorum was "met throughout" exactly when they never fell short, and otherwise "not
+  met", if a quorum was given.
+
+A paragraph's sentences on interests are only tested. That includes the rule that it never says "did
+not stand aside" of a member who wasn't present throughout.
 
 ### From text to notes
 
-| What's proved | Where that stops, and tests take over |
-|-|-|
-| Every line that begins with a time gives at least one note, and every note is at its line's time of day. A timed line that can't be read is in the list of things to check | Turning soft returns into line ends, recognizing the time, and reading the lines that have none, such as Quorum and Members |
-| Notes are in order of time, and the lines of one minute stay in the order written | The order of the deeds within one line, and that the first timed line decides which day a time is on |
-| A Vote line is read whole or refused: every piece of it is in the result, and one that's "unanimous" has no ballot against. The pieces "7 for", "3 against" and "1 abstaining", either way round, and "7-3-1" give each number to its side. Totalling the pieces neither drops nor adds a ballot, and accepts any plain numbers that give the ayes and no side twice | Cutting the line into pieces and lowering their case, that a whole line is then accepted with nothing added, and the other forms, such as "in favour", "7-3", "agreed" and a casting vote |
-| A Recorded vote line that's read gives one vote and nothing else. Everyone that it names has one ballot, on the side that it gives them, and nobody else has any. Each side's count is the number of its ballots | Cutting the line into sides and names, the casting vote, what brackets may hold, and that a sound line is accepted. That a line is refused for giving a side twice, or a person twice on one side |
-| An Items line's list is read whole or refused. One that's read has two numbers or more, and none twice | Cutting the line into its list and the list into numbers, refusing a range or anything else that isn't a number, and that a sound line is accepted |
-| A name gives the person whose whole name it is, or else the only one who has all its words in their name, or has it as their role, leaving out anyone who is listed with a different Mr, Mrs or Ms. Any other is refused. Everyone can be found by their whole name, no two have the same one, and adding a person changes nobody else's membership | Cutting a list into names, finding a name's Mr, Mrs or Ms, and cutting it into words, which sets aside capitals, stops, titles, brackets and the kind of apostrophe or hyphen |
-| A line of deeds has nobody arrive, leave, declare or stand aside unless it names them and says so. If it stands aside, or both declares and leaves, everyone named stands aside for every item named. No line is read as both a bare declaration and a departure by one person | Finding the names, deeds and items among the line's words, and that its other deeds all become notes |
-| A line that's someone's name and then words never closes the meeting, begins or ends a recess, withdraws a motion or is taken for a remark | That such a speech can be written another way. A name that ends with a deed, such as Jo Left, isn't covered |
-| A line that gives an interest is read as the same events, whatever its reason | Cutting the line at its colon |
+Reading is proved a stage at a time. **It's only tested that a whole line gives the notes that its
+words call for.** That takes in cutting it into times, words, names and item numbers, joining the
+stages up, and accepting a sound line. The lines with no time, such as Quorum and Members, are only
+tested too. These parts are proved:
 
-Each row is about one stage of reading. That the stages are joined up rightly, so that a line's notes
-are the ones that its words call for, is only tested. So is reading an item's number, though the
-rules on standing aside and on an item's minutes both go by it.
+- **No timed line is lost.** Each gives at least one note, at its time of day. One that can't be read
+  is listed to be checked.
+- **Notes are in order of time,** and the lines of one minute stay in the order written. Which day a
+  time is on, and the order of the deeds within a line, are only tested.
+- **A Vote line is read whole or refused.** "7 for", "3 against" and "1 abstaining", either way round,
+  and "7-3-1" give each number to its side, and no ballot is dropped. A "unanimous" vote has none
+  against. Other forms, such as "in favour", "7-3", "agreed" and a casting vote, are only tested.
+- **A Recorded vote line gives one vote and nothing else.** Everyone named has one ballot, on the side
+  given, and the count is of just those. Its casting vote, its brackets, and refusing a side or a
+  name that's given twice are only tested.
+- **An Items line's list is read whole or refused.** It has two numbers or more, and none twice.
+  Refusing a range, or anything else that isn't a number, is only tested, and some ranges get through.
+- **A name is never a guess between two people.** It gives the person whose whole name it is, or else
+  the only one whose name has all its words or whose role it is. It never gives someone listed with a
+  different Mr, Mrs or Ms. Everyone can be found by their whole name, which nobody else has. Setting
+  aside capitals, stops and titles is only tested.
+- **A line of deeds has nobody arrive, leave, declare or stand aside unless it names them and says
+  so.** If it stands aside, or both declares and leaves, everyone named stands aside for every item
+  named. That each arrival, departure or other deed on it is noted is only tested.
+- **A speech is never taken for a step of the meeting,** such as a close, a recess or a withdrawal,
+  because of the speaker's name. But a name that ends with a deed, such as Jo Left, is read as one.
+- **An interest's reason never changes who is counted.**
 
 A departure counts **only if it's before the colon.** After the colon it takes nobody out of the
 room, so the minutes can still say "did not stand aside" or "remained in the room". A reason or a
