@@ -114,3 +114,131 @@ The minutes may mislead:
 
 Not counted as a bug, since no meeting has it: with 200 amendments open at once, selecting the item
 overflows the stack. With 150 it's fine, and the notes aren't lost.
+
+## 9 January 2027, a second look (06b701c)
+
+**Tried,** on the release build in Chromium, where the review above didn't look: the timeline's
+drawing, pointer and keys; windows from 320 to 1920 wide, with and without scroll bars; undo; two
+tabs; damaged storage; files in other encodings; odd titles for downloads; the CSV file; printing to
+PDF, also in dark mode; 130 speakers and items; typing into 700 lines, at 64 ms a key; several deeds
+on a line; and characters that can't be seen. The tests of the rules, the reader and the reports also
+pass as JavaScript, and no proved rule was seen to fail.
+
+Six more bugs were found, all in what's only tested. They're numbered on from the four above, and
+the notes begin and end as they do there.
+
+### Bugs, worst first
+
+**5. On a desktop, a selected item's speaking minutes are cut off, so that 20 reads as 2.**
+
+Open the invented council in a window 1440 by 900, with scroll bars that take up room, which is
+Chromium's default on Linux. Select item 3, and scroll down to its speaking times.
+
+- Right: the minutes are 20, 20, 15, 13, 13, 8, 4, 4, 4, 2 and 1. SPEC.md says that selecting an item
+  gives speaking times, and the ticket asked for the same fault to be mended on a phone.
+- Seen: they read 2, 2, 1, 1 and 1, and the other six are blank, until the table is scrolled
+  sideways. It's as narrow at 1280 and 1920 wide. With scroll bars hidden the figures fit at those
+  widths, but are still cut at 860. They fit at 800 and below, and on the Minutes screen.
+
+**6. A paste that has a soft return can't be undone, so what it replaced is lost.**
+
+`18:00 Item 1 / 18:01 Cole stands aside / 18:02 Ash moves: Paint it. / 18:05 Vote: 4 for`. Select the
+line at 18:01, and paste over it `18:01 Note: one<U+000B>18:01 Note: two`. Press Ctrl+Z.
+
+- Right: Cole's line comes back, and the vote's flag with it, as they do if the paste has an ordinary
+  line break. README.md says that a word processor's soft return ends a line "as Enter does".
+- Seen: nothing changes in three presses, and the line is gone from the saved notes. It's the same
+  with U+2028 or a page break. If all the notes were selected, Ctrl+Z brings them back but keeps the
+  pasted text above them, and saves the two together.
+
+**7. The item that a motion or an amendment names is accepted, and then ignored.**
+
+    18:00 Item 1
+    18:00 Cole stands aside for item 2
+    18:10 Item 2
+    18:11 Ash moves: Sell the mill.
+    18:15 Item 3
+    18:16 Birch moves: Paint the kiosk.
+    18:17 Cole amends on item 2: Not the wheel.
+    18:18 Vote: 4 for
+    18:19 Vote: 4 for
+    18:20 Item 2 resumed
+    18:21 Vote: 3 for
+
+- Right: the line at 18:17 is unreadable or queried, since it names an item that isn't under way.
+  README.md says that a line that can't be read "is listed, and never guessed at".
+- Seen: there's nothing to check. "Not the wheel" is minuted as a carried amendment to "Paint the
+  kiosk", with Cole's ballot counted, and "on item 2" is nowhere in the minutes.
+- It can happen within items taken together too. After `Items 5 and 6 / Ash moves on item 5: Approve.
+  / Birch moves on item 6: Refuse.`, the line `Cole amends on item 5: …` amends Birch's motion. The
+  minutes don't say which item was approved, and which refused.
+
+**8. A character that can't be seen makes another item, in which a member who stood aside counts.**
+
+`18:00 Item 4 / 18:01 Cole stands aside / 18:04 Item 5 / 18:05 Item 4<U+200B> / 18:06 Ash moves:
+Approve. / 18:07 Vote: 4 for`. Text that's copied from a web page or an email can have such a
+zero-width space.
+
+- Right: item 4 is continued and the vote is flagged, or else the line is unreadable. SPEC.md says
+  that a member who stood aside never counts. The same character after a name is ignored.
+- Seen: the minutes have two headings that both read "Item 4". Cole counts in the second, the vote
+  isn't flagged, and there's nothing to check. It's the same with a left-to-right mark (U+200E). And
+  `Items 5 and 6`, continued as `Items 6<U+200B> and 5`, is in the minutes twice.
+
+**9. The timeline hides some of the business of a busy minute, at every zoom.**
+
+`18:00 Item 1 / 18:01 Ash moves: Sell. / 18:02 Birch amends: A / 18:03 Cole amends: B / 18:20 Vote: 1
+for, 3 against / 18:20 Vote: 4 for / 18:20 Vote: 4 for`
+
+- Right: the Votes lane shows three votes, one of them lost.
+- Seen: it shows two ticks. The third vote's mark covers the first exactly, so the lost vote can't be
+  seen or clicked there.
+- Likewise in `18:00 Item 1 / 18:10 Items 2 and 3 / 18:10 Vote: agreed / 18:10 Item 4`, the bar for
+  items 2 and 3 is wholly under item 4's, even after **Zoom to item**. It's the same for one item.
+  The agenda's list and the minutes do have them.
+
+**10. After an edit, the chamber can put one moment's time on another's attendance.**
+
+`18:00 Item 1 / 18:02 Ash moves: X / 18:10 Cole and Dale leave / 18:10 Vote: 4 for`. Click **Show
+18:10** on the flag. In the notes, add `18:03 Birch seconds / 18:04 Birch: Agrees. / 18:05 Cole:
+Agrees.` above the lines at 18:10, and go back to the timeline.
+
+- Right: the chamber still shows the vote at 18:10, with 2 eligible and its flag, since the edit
+  changed nobody's attendance.
+- Seen: it says 18:10, with 4 eligible and no flag, above the note from 18:05.
+
+### More gaps, for the owner to decide
+
+Each was tried. Unless it says otherwise, there's nothing to check.
+
+A member is counted who perhaps shouldn't be:
+- `Item 4(a)` and `Item 4a` are two items, and so are `Item 4` and `Item 04`, `Item 1` and `Item 1)`,
+  and `Item 2` and `Item 2*`. Standing aside in the first doesn't reach the second.
+- `Cole (stands aside) leaves` is only a departure, and `Dale (stands aside) declares an interest` is
+  minuted as "did not stand aside". So is `Birch declares an interest: recused`.
+- `18:09 Cole stands aside: owns the mill / 18:10 Item 2: The mill` stands Cole aside for the item
+  before, and counts him for the mill.
+- `Cole stands aside and declares an interest in item 2`, during item 1, leaves him counted in
+  item 1.
+
+The minutes may mislead:
+- A line with two deeds gives its words to both. `Cole declares an interest and moves: That we paint
+  it.` is minuted as "declared an interest (That we paint it)".
+- `Withdrawn: Birch's amendment` withdraws Cole's, if his is the latest. The next vote then goes to
+  Birch's.
+- A second `Recess` with no `Resume` between isn't queried, nor is `Recess: ends`, so the item loses
+  that time. `Closed: to the press and public` closes the meeting, and so ends the item.
+- A queried `Item 5 ends`, during items 5 and 6, "ends nothing", but does end the speech under way.
+- `Vote: unanimous` is minuted as "Carried without a count", with no word that it was unanimous.
+- Two recorded votes in one minute and item, as on an amendment and its motion, have the same heading
+  in the voting record.
+
+Work can be lost, or a warning can't be cleared:
+- Looking at another screen, or setting the quorum, ends Ctrl+Z for every edit before it.
+- Notes that are pasted over an invented meeting are kept as that meeting, and marked as invented.
+- A true gap of over three hours, as from `11:00 Recess` to `14:30 Resume`, puts "1 line of the notes
+  needs checking, so this may be wrong" on the Minutes screen. The print styles keep it.
+- Besides flags, only 50 things to check are listed, and an innocent query can't be dismissed. So 50
+  of those hide a later "Item 9 is never called", which is only counted.
+- `Ash moves: That the treasurer stand aside.` is queried, though README.md says that a motion's
+  words "aren't searched".
