@@ -52,6 +52,45 @@ test "the minutes have each item's paragraph and decisions, on the sheet and in 
     """
 }
 
+test "the copy and the download have an amendment to an amendment where the sheet does" {
+  tab = open_with_notes("""
+    Quorum: 3
+    Members: Ann Ash (Chair), Bo Birch, Cy Cole, Di Dale
+    18:00 Present: all
+    18:00 Item 1
+    18:01 Ash moves: Paint it.
+    18:02 Birch amends: Add green.
+    18:03 Dale moves: Exclude the public.
+    18:04 Withdrawn
+    18:05 Cole amends: Add dark.
+    18:06 Vote: 4 for
+    18:07 Vote: 1 for, 3 against
+    18:08 Vote: 3 for, 1 against
+    18:30 Close
+    """)
+  tab.click(role(:tab, "Minutes"))
+  expect tab.texts(css(".wording"))
+    == ["Paint it.", "Add green.", "Add dark.", "Exclude the public."]
+
+  tab.click("Copy the minutes")
+  tab.click("Download")
+  expect tab.downloads()[0].text() == tab.copied()
+  expect (tab.copied() else "").cut_text("met throughout.\n\n").1 == """
+    Motion by Ann Ash: Paint it.
+    Carried: 3 for, 1 against.
+
+        Amendment by Bo Birch: Add green.
+        Lost: 1 for, 3 against.
+
+            Amendment by Cy Cole: Add dark.
+            Carried: 4 for, 0 against.
+
+    Motion by Di Dale: Exclude the public.
+    Withdrawn.
+
+    """
+}
+
 test "a vote outside any item is flagged in the minutes, and a bad line is warned of" {
   tab = open_with_notes(
     "Members: Ash\n10:00 Ash arrives\n10:01 Vote: 2-0\n10:02 Item 1\n10:03 Ash levaes"

@@ -27,6 +27,30 @@ test "a decision outside any item has its flag" {
   )
 }
 
+const interrupted_motion = [
+  "18:01 Ash moves: That we paint the kiosk. / 18:03 Birch moves: That the public be excluded.",
+  "18:04 Vote: 1 for, 3 against / 18:05 Cole amends: Add in green. / 18:07 Vote: 4 for",
+  "18:08 Vote: 4 for / 18:30 Close",
+].join(" / ")
+
+test "an amendment is minuted under its motion, though another motion was moved in between" {
+  decided = """
+    Motion by Ann Ash: That we paint the kiosk.
+    Carried: 4 for, 0 against.
+
+        Amendment by Cy Cole: Add in green.
+        Carried: 4 for, 0 against.
+
+    Motion by Bo Birch: That the public be excluded.
+    Lost: 1 for, 3 against.
+
+    """
+  in_item = "18:00 Present: all / 18:00 Item 1: Kiosk / {interrupted_motion}"
+  expect minutes_of(in_item).ends_with("throughout.\n\n{decided}")
+  expect listed_for(in_item).is_empty()
+  expect minutes_of("18:00 Present: all / {interrupted_motion}") == "Outside any item\n\n{decided}"
+}
+
 const seconded_twice = [
   "18:00 Present: all / 18:00 Item 1 / 18:01 Dale seconds / 18:02 Ash moves: Paint it.",
   "18:03 Birch seconds / 18:04 Cole seconds / 18:05 Vote: 3 for, 1 against, casting vote against",
