@@ -51,6 +51,45 @@ test "an amendment is minuted under its motion, though another motion was moved 
   expect minutes_of("18:00 Present: all / {interrupted_motion}") == "Outside any item\n\n{decided}"
 }
 
+type Step = moves | amends | votes | withdraws | calls(is_first: Bool) | ends
+
+test "read by its indents, the text has each amendment once, under what it amends" (
+  steps: List<Step>,
+) {
+  // Each question's words are its own number and that of the one that it amends, as in "7 of 2".
+  var lines = List<Text>(), piles = Map<Bool?, List<Int>>(), item: Bool? = none
+  for number, step in steps {
+    edit pile = piles.get_or_insert(item, [])
+    lines.push(match step {
+      :moves => "Ash moves: {number} of -1"
+      :amends => "Ash amends: {number} of {pile.last() else -1}"
+      :votes => "Vote: agreed"
+      :withdraws => "Withdrawn"
+      :calls(is_first) => if is_first { "Item 1" } else { "Item 2" }
+      :ends => "Item ends"
+    })
+
+    match step {
+      :moves | :amends => pile.push(number)
+      :votes | :withdraws => _ = pile.pop()
+      :calls(is_first) => item = is_first
+      :ends => item = none
+    }
+  }
+
+  var above: List<Text> = ["-1"], seen = List<Text>()
+  for line in minutes_of(lines.map(line => "18:00 {line}").join(" / ")).lines() {
+    (heading, some(words)) = line.cut_text(" by Ann Ash: ") else continue
+    (own, amended) = words.cut_text(" of ")
+    steps_in = heading.count("    ")
+    expect steps_in < above.size and amended == above[steps_in][..]
+    above = above[..=steps_in] + [Text(own)]
+    seen.push(own)
+  }
+
+  expect seen.size == steps.count(step => step is :moves | :amends) == Set.of(seen).size
+}
+
 const seconded_twice = [
   "18:00 Present: all / 18:00 Item 1 / 18:01 Dale seconds / 18:02 Ash moves: Paint it.",
   "18:03 Birch seconds / 18:04 Cole seconds / 18:05 Vote: 3 for, 1 against, casting vote against",
@@ -163,8 +202,10 @@ fn outside(sheet: Sheet) -> List<Text> {
   if decided.is_empty() { [] } else { [Text("Outside any item")] + decided + flags }
 }
 
+// An amendment is pinned to the paper that it amends, which is known by its position.
 data Paper {
   heading: Text,
+  pinned_to: Int? = none,
   indent: Text = "",
   seconders: List<Who> = [],
   outcome: Text = "Not decided.",
@@ -177,7 +218,11 @@ fn decisions(sheet: Sheet, item: Numbers?) -> List<Text> {
       :moves(who) => papers.push(Paper { heading: "Motion by {who.full_name}" })
       :amends(who) => {
         indent = if pile.last() is some(top) { "{papers[top].indent}    " } else { "" }
-        papers.push(Paper { heading: "Amendment by {who.full_name}", indent })
+        papers.push(Paper {
+          heading: "Amendment by {who.full_name}",
+          pinned_to: pile.last(),
+          indent,
+        })
       }
       :seconds(who) => if pile.last() is some(top) { papers[top].seconders.push(who) }
       else => {}
@@ -195,7 +240,16 @@ fn decisions(sheet: Sheet, item: Numbers?) -> List<Text> {
     }
   }
 
-  papers.map(paper => paper.text()) + without_motion
+  read_out(papers, none) + without_motion
+}
+
+fn read_out(papers: [Paper], pinned_to: Int?) -> List<Text> {
+  var texts = List<Text>()
+  for index, paper in papers {
+    if paper.pinned_to == pinned_to { texts += [paper.text()] + read_out(papers, index) }
+  }
+
+  texts
 }
 
 fn names_line(sheet: Sheet, row: Row) -> List<Text> {

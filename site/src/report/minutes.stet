@@ -44,9 +44,43 @@ fn blocks(record: Record, items: [Item], proposals: [Proposal]) -> List<Text> {
 fn decisions(record: Record, proposals: [Proposal], item: read ItemId?) -> List<Text> {
   claim has_decisions(result, record, proposals, item)
 
-  own = proposals.filter(proposal => proposal.question.item == item)
-  others = other_votes(record, proposals, item).map(other_vote_text)
-  own.map(proposal => proposal_text(proposals, proposal)) + others
+  own = outline(proposals, item).map(entry => proposal_text(proposals[entry.position], entry.steps))
+  own + other_votes(record, proposals, item).map(other_vote_text)
+}
+
+// A proposal, by its position among them all, and how many steps it's indented.
+data Entry { position: Size, steps: Size }
+
+// An item's motions and amendments, in the order that the text gives them.
+fn outline(proposals: [Proposal], item: read ItemId?) -> List<Entry> {
+  claim every position, proposal in proposals {
+    (proposal.question.item == item) == any entry in result { entry.position == position }
+  }
+
+  // The harm to rule out is an amendment that reads as one to another motion.
+  claim every place in 0..result.size { is_under_what_it_amends(result, place, proposals) }
+
+  var entries = List<Entry>()
+  for position, proposal in proposals {
+    if proposal.question.item != item { continue }
+    entries.push(Entry { position, steps: nesting(proposals, proposal) })
+  }
+
+  entries
+}
+
+// A reader takes an entry to amend the nearest one above it that's indented less, if there is one.
+spec fn is_under_what_it_amends(entries: [Entry], place: Int, proposals: [Proposal]) -> Bool {
+  require 0 <= place < entries.size
+
+  entry = entries[place]
+  if entry.position >= proposals.size { return false }
+  parent = proposals[entry.position].question.parent else return entry.steps == 0
+  any above in 0..place {
+    entries[above].position == parent
+      and entries[above].steps + 1 == entry.steps
+      and every between in above + 1..place { entries[between].steps >= entry.steps }
+  }
 }
 
 spec fn has_decisions(
@@ -56,7 +90,7 @@ spec fn has_decisions(
   item: read ItemId?,
 ) -> Bool {
   has_proposals = every proposal in proposals {
-    if proposal.question.item == item { texts.has(proposal_text(proposals, proposal)) }
+    if proposal.question.item == item { has_proposal(texts, proposal) }
   }
 
   has_proposals and every moment, note in record.meeting.notes {
@@ -67,9 +101,12 @@ spec fn has_decisions(
   }
 }
 
-// They're in the order that they were moved, so an amendment need only be indented.
-fn proposal_text(proposals: [Proposal], proposal: Proposal) -> Text {
-  indent = "    ".repeat(nesting(proposals, proposal))
+spec fn has_proposal(texts: [Text], proposal: Proposal) -> Bool {
+  any steps: Size { texts.has(proposal_text(proposal, steps)) }
+}
+
+fn proposal_text(proposal: Proposal, steps: Size) -> Text {
+  indent = "    ".repeat(steps)
   names = if proposal.names is some(listed) { "\n{indent}{listed}" } else { "" }
 
   // After a long list of names, a flag is easier to see on a line of its own.
@@ -128,14 +165,14 @@ spec fn has_note(texts: [Text], record: Record, moment: Size, proposals: [Propos
 
   match record.meeting.notes[moment].event {
     :moves(_) | :amends(_) => any proposal in proposals {
-      proposal.question.moved == moment and texts.has(proposal_text(proposals, proposal))
+      proposal.question.moved == moment and has_proposal(texts, proposal)
     }
     :vote(poll) => texts.has(other_vote_text(other_vote(record, moment, poll)))
       or any proposal in proposals {
         proposal.question.settled == moment
           and proposal.outcome == poll_text(poll)
           and proposal.names == names_text(record, moment)
-          and texts.has(proposal_text(proposals, proposal))
+          and has_proposal(texts, proposal)
       }
     else => true
   }
