@@ -62,8 +62,27 @@ fn outline(proposals: [Proposal], item: read ItemId?) -> List<Entry> {
 
   var entries = List<Entry>()
   for position, proposal in proposals {
+    invariant every at in 0..entries.size { is_under_what_it_amends(entries, at, proposals) }
+
     if proposal.question.item != item { continue }
-    entries.push(Entry { position, steps: nesting(proposals, proposal) })
+    parent = proposal.question.parent else {
+      entries.push(Entry { position, steps: 0 })
+      continue
+    }
+
+    // It goes after all that already amends the same question, and before any later motion.
+    above = entries.find_where(entry => entry.position == parent)
+      else panic("what's amended was moved earlier, in the same item")
+    steps = entries[above].steps + 1
+    var place = above + 1
+    while place < entries.size and entries[place].steps >= steps { place += 1 }
+
+    spec before = entries
+    entries.insert(place, Entry { position, steps })
+    prove is_just_under(entries, above, place)
+    prove every at in 0..entries.size { is_under_what_it_amends(entries, at, proposals) } by {
+      if at != place { stays_under(before, entries, place, at, proposals) }
+    }
   }
 
   entries
@@ -77,9 +96,32 @@ spec fn is_under_what_it_amends(entries: [Entry], place: Int, proposals: [Propos
   if entry.position >= proposals.size { return false }
   parent = proposals[entry.position].question.parent else return entry.steps == 0
   any above in 0..place {
-    entries[above].position == parent
-      and entries[above].steps + 1 == entry.steps
-      and every between in above + 1..place { entries[between].steps >= entry.steps }
+    entries[above].position == parent and is_just_under(entries, above, place)
+  }
+}
+
+spec fn is_just_under(entries: [Entry], above: Int, place: Int) -> Bool {
+  0 <= above < place < entries.size
+    and entries[above].steps + 1 == entries[place].steps
+    and every between in above + 1..place { entries[between].steps >= entries[place].steps }
+}
+
+// An entry that's put before one that's indented less parts no other from what it amends.
+proof fn stays_under(before: [Entry], after: [Entry], place: Int, at: Int, proposals: [Proposal]) {
+  require 0 <= place <= before.size and after.size == before.size + 1
+  require every index in 0..place { after[index] == before[index] }
+  require every index in place + 1..after.size { after[index] == before[index - 1] }
+  require place == before.size or before[place].steps < after[place].steps
+  require every index in 0..before.size { is_under_what_it_amends(before, index, proposals) }
+  require 0 <= at < after.size and at != place
+  claim is_under_what_it_amends(after, at, proposals)
+
+  was_at = if at < place { at } else { at - 1 }
+  prove is_under_what_it_amends(before, was_at, proposals)
+  prove every above in 0..was_at {
+    if is_just_under(before, above, was_at) {
+      is_just_under(after, if above < place { above } else { above + 1 }, at)
+    }
   }
 }
 
@@ -118,14 +160,6 @@ fn proposal_text(proposal: Proposal, steps: Size) -> Text {
 
 fn other_vote_text(vote: OtherVote) -> Text {
   if vote.names is some(listed) { "{vote.outcome}\n{listed}" } else { vote.outcome }
-}
-
-fn nesting(proposals: [Proposal], proposal: Proposal) -> Int {
-  if proposal.question.parent is some(parent) {
-    1 + nesting(proposals, proposals[parent])
-  } else {
-    0
-  }
 }
 
 // A vote outside any item is in no item's paragraph, and its flag mustn't be lost for that.
