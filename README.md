@@ -104,6 +104,22 @@ Here the second vote is flagged, since only two members could take part.
   mover, or one with no open question.
 - **A casting vote when there's no tie decides nothing,** and is queried.
 
+### Item numbers
+
+These hold wherever a line gives an item's number.
+
+- **Characters that can't be seen are ignored,** and every kind of dash, including a minus sign, is
+  the same dash. The unseen ones are Unicode's ignorable, format and control characters. A space of
+  any width is a space, and a line break still ends the line.
+- **A number begins with a digit, and may hold only letters, digits, paired brackets (round or
+  square), slashes, dashes and single stops.** Anything else makes the line unreadable, as in "Item
+  5&6", "Item 5,6" and "Item 5)". In a list a comma separates numbers, so "stands aside for item
+  5,6" is for both.
+- **A range after "items" is unreadable on any line,** as in "stands aside for items 5-7".
+
+That is the whole rule. Numbers that differ in any way but capitals are different items, so 4a and
+4(a) are two, and so are 4 and 04.
+
 ### Items taken together
 
     18:00 Items 5 and 6: The mill
@@ -232,7 +248,8 @@ tested too. These parts are proved:
   given, and the count is of just those. Its casting vote, its brackets, and refusing a side or a
   name that's given twice are only tested.
 - **An Items line's list is read whole or refused.** It has two numbers or more, and none twice.
-  Refusing a range, or anything else that isn't a number, is only tested, and some ranges get through.
+  Refusing a range, or anything else that isn't a number, is only tested. So is ignoring what can't
+  be seen, and which characters are dashes.
 - **A name is never a guess between two people.** It gives the person whose whole name it is, or else
   the only one whose name has all its words or whose role it is. It never gives someone listed with a
   different Mr, Mrs or Ms. Everyone can be found by their whole name, which nobody else has. Setting
@@ -300,10 +317,10 @@ sum that the compiler can't show to be safe is checked as it runs.
 - An item's number can't end with a comma, a stop, a semicolon or a dash, or have a word for resuming
   or ending in it. So "Item 4, resumed" and "Item 4(resumed)" are unreadable, and don't begin another
   item. Resuming an item that wasn't called before does begin one, and is queried.
-- In a list of items, a dash makes a range unless it's after a digit and before something else, as in
-  4-b. So "Items 5a-c and 6" is unreadable. "Item 5-7" and "Item 5,6" are each one item with that
-  number. "Item 5 resumed" is queried if 5 has only been called with others. The Notes screen counts
-  "Items 5 and 6" as two items, and a narrow bar leaves out the word "Items".
+- After "items", a number's first dash makes a range unless it's after a digit and before something
+  else, as in 4-b. Dashes in a row count as one. So "Items 5a-c and 6" and "Items 5--7 and 9" are
+  unreadable. "Item 5 resumed" is queried if 5 has only been called with others. The Notes screen
+  counts "Items 5 and 6" as two items, and a narrow bar leaves out the word "Items".
 - All of a line's deeds happen at its time. So "Cole leaves and returns for item 2" is unreadable.
 - A colon can't come before a deed. "Cole: leaves", "Cole: leaves: ill" and "Item 4: adjourned" are
   unreadable. Other wording is a speech, so "Cole: leaves the meeting" is only queried.

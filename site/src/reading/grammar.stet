@@ -3,12 +3,13 @@
 import unicode
 import ../rules/notes { Event, ItemNumber, Listing, Person }
 import ./names { brackets_hold_only_role, find_people, find_people_with_roles, without_brackets }
+import ./numbers { as_seen, is_well_formed, with_plain_dashes }
 import ./polls { read_poll }
 import ./recorded { read_recorded_vote }
 import ./roll { Roll }
 import ./wording { Unreadable, overruns_brackets, simplified, split_list, unreadable }
 
-const punctuation = [",", ".", ";", "-", "–", "—"]
+const punctuation = [",", ".", ";", "-"]
 const ways_to_resume = ["resumes", "resumed", "continued"]
 const ways_to_end = ["ends", "ended", "adjourned", "deferred"]
 
@@ -46,20 +47,21 @@ pub fn read_events(head: Str, words: Str, roll: Roll) -> List<Event> {
     fail unreadable("“{head}” is also a name. Write “{head} speaks:” or “Meeting {phrase}:”.")
   }
 
-  if phrase.strip_prefix("item ") is some(rest) { return [read_item(rest, words)] }
-  if phrase.strip_prefix("items ") is some(rest) and starts_with_digit(rest) {
-    return [read_items(rest, words)]
-  }
-
   match phrase {
     "vote" => [:vote(read_poll(words))]
     "recorded vote" => [:vote(:counted(read_recorded_vote(words, roll)))]
     "present" => [:present(read_present(words, roll))]
     "apologies" => read_names(words, roll).map(person => Event.apologises(person))
+    else => read_items_or_deeds(head, words, roll)
+  }
+}
+
+fn read_items_or_deeds(head: Str, words: Str, roll: Roll) -> List<Event> {
+  match as_seen(head).cut(' ') {
+    ("item", some(rest)) => [read_item(rest, words)]
+    ("items", some(rest)) if starts_with_digit(rest) => [read_items(rest, words)]
     // With no number next, "Items" may yet begin someone's name or role.
-    _ if phrase.cut(' ').0 == "items" => read_deeds(head, words, roll) catch _ {
-      fail too_few_numbers()
-    }
+    ("items", _) => read_deeds(head, words, roll) catch _ { fail too_few_numbers() }
     else => read_deeds(head, words, roll)
   }
 }
@@ -87,6 +89,12 @@ pub proof fn a_reason_is_never_acted_on(head: Str, reason: Str, other: Str, roll
     prove simplified(head) != "recorded vote"
     prove simplified(head) != "vote"
     prove simplified(head) != "present"
+    prove simplified(head) != "apologies"
+    prove read_deeds(head, reason, roll) returns deeds
+      and deeds.any(event => event is :declares(_, _) | :stands_aside(_, _))
+    prove read_deeds(head, reason, roll) returns deeds
+      and read_deeds(head, other, roll) returns again
+      and again == deeds
   }
 }
 
@@ -107,7 +115,7 @@ table procedure(phrase: Str) -> Event? {
 // Reads what follows "Item", such as "4", "4 resumed" or "adjourned".
 fn read_item(rest: Str, words: Str) -> Event {
   (first, after) = rest.cut(' ')
-  number = item_number(first)
+  number = if looks_like_number(first) { some(read_number(first)) } else { none }
   step = if number is none { rest } else { after else "" }
   if ways_to_end.has(step) {
     return :ends_item(if number is some(ended) { [ended] } else { none })
@@ -144,28 +152,30 @@ fn read_items(rest: Str, words: Str) -> Event {
 // An item that's left off the list would let in the members who stood aside for it, so the list is
 // read whole or refused.
 fn read_numbers(list: Str) -> List<ItemNumber> {
-  claim if succeeds { result == split_list(list) and result.size >= 2 }
+  claim if succeeds {
+    result == split_list(list).map(with_plain_dashes) and result.size >= 2
+  }
+
   claim if succeeds {
     every later in 0..result.size {
       every earlier in 0..later { result[earlier] != result[later] }
     }
   }
 
-  numbers = split_list(list)
-  for index, number in numbers {
-    if is_range(number) {
-      fail unreadable("“{number}” is a range. Give each number, as in “Items 5, 6 and 7”.")
+  var numbers = List<ItemNumber>()
+  for typed in split_list(list) {
+    refuse_range(typed)
+    if not looks_like_number(typed) or has_step(typed) {
+      fail unreadable("“{typed}” isn’t an item’s number. {how_to_take_together}")
     }
 
-    if item_number(number) is none or has_step(number) {
-      fail unreadable("“{number}” isn’t an item’s number. {how_to_take_together}")
-    }
-
-    if numbers[..index].has(number) { fail unreadable("Item {number} is given twice.") }
+    number = read_number(typed)
+    if numbers.has(number) { fail unreadable("Item {number} is given twice.") }
+    numbers.push(number)
   }
 
   if numbers.size < 2 { fail too_few_numbers() }
-  if not list.ends_with(numbers[numbers.size - 1]) {
+  if not with_plain_dashes(list).ends_with(numbers[numbers.size - 1]) {
     fail unreadable("The list has to end with a number. {how_to_take_together}")
   }
 
@@ -176,12 +186,19 @@ fn too_few_numbers() -> Unreadable {
   unreadable("“Items” needs two numbers or more, as in “Items 5 and 6”. For one, write “Item 5”.")
 }
 
-// "5 to 7", "5-7" and "5a–c" are ranges, but the dash in "4-b" is part of one number.
+fn refuse_range(typed: Str) {
+  if is_range(typed) {
+    fail unreadable("“{typed}” is a range. Give each number, as in “Items 5, 6 and 7”.")
+  }
+}
+
+// "5 to 7", "5-7", "5--7" and "5a–c" are ranges, but the dash in "4-b" is part of one number.
 fn is_range(text: Str) -> Bool {
-  var dashed = Text(text)
-  for mark in [" to ", " through ", "..", "…", "–", "—", "‑"] { dashed = dashed.replace(mark, "-") }
+  var dashed = with_plain_dashes(text)
+  for mark in [" to ", " through ", "...", "..", "…"] { dashed = dashed.replace(mark, "-") }
   joined = dashed.replace(" ", "")
-  (from, some(to)) = joined.cut('-') else return false
+  (from, some(rest)) = joined.cut('-') else return false
+  to = unicode.trim_where(rest, mark => mark == '-')
   if not starts_with_digit(from) or to.is_empty() { return false }
   starts_with_digit(to) or not from[from.size - 1].is_digit()
 }
@@ -199,8 +216,7 @@ fn starts_with_digit(text: Str) -> Bool { text.get(0) is some('0'..='9') }
 pub fn says_resumed(line: Str) -> Bool {
   (head, words) = line.cut(':')
   title = simplified(before_colon(words else ""))
-  ways_to_resume_together.any(way => simplified(head).ends_with(" {way}"))
-    or ways_to_resume.has(title)
+  ways_to_resume_together.any(way => as_seen(head).ends_with(" {way}")) or ways_to_resume.has(title)
 }
 
 // Whether a title is an item's own but for capitals and spacing, or only adds that the item goes
@@ -211,13 +227,22 @@ pub fn is_same_title(given: Str, own: Str) -> Bool {
   typed == kept or ways_to_resume.has(added)
 }
 
-fn item_number(word: Str) -> ItemNumber? {
+fn looks_like_number(word: Str) -> Bool {
   // "4," or "4(resumed)" would be an item apart from 4, with its own minutes, and nobody standing
   // aside.
-  if punctuation.any(mark => word.ends_with(mark)) { return none }
-  if ways_to_resume.any(way => word.contains(way)) { return none }
-  if ways_to_end.any(way => word.contains(way)) { return none }
-  if starts_with_digit(word) and not word.has(' ') { word } else { none }
+  if punctuation.any(mark => with_plain_dashes(word).ends_with(mark)) { return false }
+  if ways_to_resume.any(way => word.contains(way)) { return false }
+  if ways_to_end.any(way => word.contains(way)) { return false }
+  starts_with_digit(word) and not word.has(' ')
+}
+
+// Every number in the notes has come through here.
+fn read_number(typed: Str) -> ItemNumber {
+  number = with_plain_dashes(typed)
+  if is_well_formed(number) { return number }
+  fail unreadable(
+    "“{typed}” isn’t an item’s number, which may hold only letters, digits, paired brackets, slashes, dashes and single stops. {how_to_take_together}"
+  )
 }
 
 // Reads a list of names, "all", or "all except" and a list.
@@ -351,35 +376,45 @@ fn read_predicate(text: Str) -> Predicate? {
     not found.verbs.is_empty() and not found.items.is_empty()
   }
 
-  var predicate = Predicate {}, comes_back_later = false
-  for clause in split_list(simplified(text)) {
-    if not predicate.items.is_empty() and item_number(clause) is some(number) {
-      predicate.items.push(number)
+  var predicate = Predicate {}, numbers = List<Text>(), is_list = false, comes_back_later = false
+  for clause in split_list(as_seen(text)) {
+    if not numbers.is_empty() and looks_like_number(clause) {
+      numbers.push(clause)
       continue
     }
 
-    (phrase, number) = cut_item(clause)
+    (phrase, named) = cut_item(clause)
     verb = try verb_named(phrase)
     predicate.verbs.push(verb)
-    if number is none { continue }
+    (noun, number) = named else continue
     comes_back_later = verb == :arrives and predicate.verbs.size > 1
 
     // The items apply to the whole line, so a second list of them would be misread.
-    if not predicate.items.is_empty() { return none }
-    predicate.items.push(number)
+    if not numbers.is_empty() { return none }
+    numbers.push(number)
+    is_list = noun == "items"
   }
 
   // All of a line's deeds happen at its time, which "leaves and returns for item 5" doesn't mean.
   if comes_back_later { fail unreadable("Give the return a timed line of its own.") }
+
+  // The numbers are judged last, since until now these words might have been a speech's.
+  for typed in numbers {
+    if is_list { refuse_range(typed) }
+    predicate.items.push(read_number(typed))
+  }
+
   if predicate.items.is_empty() { predicate.items.push(none) }
   if predicate.verbs.is_empty() { none } else { predicate }
 }
 
-// Takes "for item 5" or "in items 5" off the end of a clause.
-fn cut_item(clause: Str) -> (Text, ItemNumber?) {
+// Takes "for item 5" or "in items 5" off the end of a clause, and gives its noun and its number.
+fn cut_item(clause: Str) -> (Text, (Text, Text)?) {
   words = clause.words().list()
-  if words.size > 3 and words[words.size - 3..] is ["for" | "in" | "on", "item" | "items", last] {
-    if item_number(last) is some(number) { return (words[..words.size - 3].join(" "), number) }
+  if words.size > 3 and words[words.size - 3..] is ["for" | "in" | "on", noun, last] {
+    if noun is "item" | "items" and looks_like_number(last) {
+      return (words[..words.size - 3].join(" "), (noun, last))
+    }
   }
 
   (clause, none)

@@ -117,7 +117,7 @@ test "punctuation after an item's number doesn't make it another item" {
 }
 
 test "an item's number may have punctuation of its own" {
-  number = each("4.1", "4(a)", "4-b", "4*")
+  number = each("4.1", "4(a)", "4-b", "4[a]")
   expect read("Item {number} resumed") == [:calls_item([number])]
   expect read("Ash stands aside for item {number}.") == [:stands_aside(0, number)]
 }

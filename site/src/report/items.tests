@@ -16,7 +16,7 @@ test "a word that's run into an item's number is refused" {
 }
 
 test "resuming an item that was never called is queried" {
-  number = each("01", "1)", "11")
+  number = each("01", "11")
   expect listed_for(interrupted("Item {number} resumed"))
     == ["5: Item {number} wasn’t called before, so is taken as a new item. Is its number right?"]
 }

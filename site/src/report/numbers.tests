@@ -33,6 +33,7 @@ test "an odd number or a range makes its line unreadable, and the message says w
     ("Item 5+6", odd("5+6")),
     ("Item 5*", odd("5*")),
     ("Item 5)", odd("5)")),
+    ("Item 4) resumed", odd("4)")),
     ("Items 5...7 and 9", range("5...7")),
     ("Items 5\u{2010}7 and 9", range("5\u{2010}7")),
     ("Items 5\u{2212}7 and 9", range("5\u{2212}7")),

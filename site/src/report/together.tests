@@ -117,8 +117,8 @@ test "a number may have its own punctuation, and the list is written as a list o
 }
 
 test "a line that takes no items together is read as it would be without them" {
-  expect entries_in("18:00 Item 5,6 / 18:10 Item 5-7 / 18:15 Item 5-7 end / 18:20 Items 5,6")
-    == ["Item 5,6 = 10", "Item 5-7 = 10", "Items 5 and 6 = 10"]
+  expect entries_in("18:00 Item 5/6 / 18:10 Item 5-7 / 18:15 Item 5-7 end / 18:20 Items 5,6")
+    == ["Item 5/6 = 10", "Item 5-7 = 10", "Items 5 and 6 = 10"]
 
   above = "Quorum: 1\nMembers: Ann Ash\nOthers: Jo Fox (Items Officer)"
   lines = "18:00 Items Officer arrives / 18:01 Items Officer: Hello."
