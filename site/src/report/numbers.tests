@@ -1,6 +1,6 @@
 // An oddly typed number mustn't make a new item, in which a member who stood aside would count.
 import ./agenda
-import ./helpers { listed_for, record_of }
+import ./helpers { listed_for, paragraphs_of, record_of }
 
 fn sitting(lines: Str) -> Text { "18:00 Present: all / {lines} / 18:30 Close" }
 
@@ -50,4 +50,20 @@ test "a number may have stops, brackets, dashes and slashes" {
   lines = "18:00 Item 4 / 18:10 {item}"
   expect entries_in(lines) == ["Item 4 = 10", "{item} = 20"]
   expect listed_for(sitting(lines)).is_empty()
+}
+
+fn joined_query(line: Int, asides: Str, called: Str) -> Text {
+  "{line}: {asides}, but not for {called}. A slash or a dash doesn’t take items together. Is the number right?"
+}
+
+test "a number with a slash or a dash is queried if a member stood aside for one side of it" {
+  item = each("Item 5/6", "Item 5-6", "Item 4/5", "Items 5/6 and 7")
+  called = "18:00 Item 5 / 18:01 Cole stands aside / 18:05 {item}"
+  debate = "18:06 Ash moves: Approve. / 18:07 Vote: 4 for"
+  expect entries_in("{called} / {debate}") == ["Item 5 = 5", "{item} = 25"]
+  expect paragraphs_of(sitting("{called} / {debate}"))[1].contains("4 members were eligible")
+  expect listed_for(sitting("{called} / {debate}"))
+    == [joined_query(4, "Cy Cole stood aside for item 5", item.lower_ascii())]
+  expect listed_for(sitting("{called} / 18:05 Cole stands aside / {debate}"))
+    == ["7: 4 ballots from 3 eligible members present."]
 }
