@@ -1,5 +1,6 @@
 // An oddly typed number mustn't make a new item, in which a member who stood aside would count.
 import ./agenda
+import ./by_hand { joined }
 import ./helpers { listed_for, paragraphs_of, record_of }
 
 fn sitting(lines: Str) -> Text { "18:00 Present: all / {lines} / 18:30 Close" }
@@ -66,4 +67,60 @@ test "a number with a slash or a dash is queried if a member stood aside for one
     == [joined_query(4, "Cy Cole stood aside for item 5", item.lower_ascii())]
   expect listed_for(sitting("{called} / 18:05 Cole stands aside / {debate}"))
     == ["7: 4 ballots from 3 eligible members present."]
+}
+
+// `sides` are the numbers below for which standing aside should have this one queried, and `wholes`
+// those for which it's standing aside for this one too.
+table Number | typed: Str | sides: Str   | wholes: Str {
+  five       | "5"        | ""           | "5"
+  six        | "6"        | ""           | "6"
+  fifteen    | "15"       | ""           | "15"
+  part       | "5a"       | ""           | "5 5a"
+  slashed    | "5/6"      | "5 6"        | "5/6"
+  ranged     | "5-7"      | "5"          | "5-7"
+  longer     | "15/56"    | "15"         | "15/56"
+  of_parts   | "6(b)-5a"  | "5 5a"       | "6 6(b)-5a"
+  of_many    | "4-5/6-15" | "5 6 15 5/6" | "4-5/6-15"
+}
+
+table Person | full_name: Str {
+  birch      | "Bo Birch"
+  cole       | "Cy Cole"
+  ranger     | "Ed Elm"
+}
+
+fn lists(numbers: Str, number: Number) -> Bool { numbers.words().any(own => own == number.typed) }
+
+test "each call gets one query, of just the members who stood aside for a side and not for it" (
+  asides: List<(Person, Number)>,
+  calls: List<(Number, Number)>,
+) {
+  ending = each("", " resumed")
+  var lines = List<Text>(), expected = List<Text>()
+  for (one, second) in calls {
+    // What reads as a range can only be called alone.
+    other = if one.typed.has('-') or second.typed.has('-') { one } else { second }
+    called = if one == other { "item {one.typed}" } else { "items {one.typed} and {other.typed}" }
+    lines.push("18:00 {called}{ending}")
+    clauses = [Person.birch, :cole].filter_map(member => {
+      own = Set.of(asides.filter(aside => aside.0 == member).map(aside => aside.1)).keys()
+      if own.any(number => lists("{one.wholes} {other.wholes}", number)) { return none }
+      sides = own.filter(number => lists("{one.sides} {other.sides}", number))
+      if sides.is_empty() { return none }
+      noun = if sides.size == 1 { "item" } else { "items" }
+      some(
+        "{member.full_name} stood aside for {noun} {joined(sides.map(side => Text(side.typed)))}"
+      )
+    })
+
+    if not clauses.is_empty() {
+      expected.push(joined_query(lines.size, joined(clauses), called))
+    }
+  }
+
+  for (person, number) in asides {
+    lines.push("18:01 {person.name} stands aside for item {number.typed}")
+  }
+
+  expect listed_for(lines.join(" / ")).filter(why => why.contains("A slash")) == expected
 }
