@@ -116,9 +116,18 @@ These hold wherever a line gives an item's number.
   5&6", "Item 5,6" and "Item 5)". In a list a comma separates numbers, so "stands aside for item
   5,6" is for both.
 - **A range after "items" is unreadable on any line,** as in "stands aside for items 5-7".
+- **"Item 5/6" and "Item 5-6" are numbers of their own,** since some councils number an item 27/014.
+  But each line that calls such a number gets one query, naming the members, if any stood aside for a
+  number on either side of a slash or a dash, and not for this entry. An interest reaches an item's
+  parts, so "Item 4/5a" is queried if a member stood aside for item 5.
 
-That is the whole rule. Numbers that differ in any way but capitals are different items, so 4a and
-4(a) are two, and so are 4 and 04.
+That is the whole rule, and it has these limits:
+
+- Numbers that differ in any other way but capitals are different items. So 4a and 4(a) are two, and
+  so are 4 and 04. Standing aside for one doesn't reach the other, and nothing is queried.
+- "Item 5-7" isn't queried for an interest in item 6, nor "Item 5to7" for one in item 7.
+- An interest that's only declared isn't queried so, and nor is one of someone on the Others line.
+- "Stands aside for item 5/6" is for neither 5 nor 6. It's queried only if 5/6 is never called.
 
 ### Items taken together
 

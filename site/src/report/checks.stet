@@ -6,9 +6,10 @@ import ../rules/meeting { items_meant }
 import ../rules/motions { Question, latest_open }
 import ../rules/notes { Event, ItemId, ItemNumber, Note, Person, covers }
 import ../rules/plain
+import ../rules/quorum
 import ../rules/votes
 import ./agenda { heading_for, name_for, numbers_of }
-import ./phrases { flag_texts }
+import ./phrases { flag_texts, in_a_list }
 
 const ways_to_stand_aside = ["stand aside", "stands aside", "standing aside", "stood aside"]
 const ways_to_leave = ["leaves", "left", "withdraws", "withdrew"]
@@ -121,6 +122,7 @@ fn doubts(record: Record, questions: [Question]) -> List<Check> {
       speech_doubt(record.meeting.notes[moment]),
       timing_doubt(record, moment),
       resumption_doubt(record, moment),
+      joined_number_doubt(record, moment),
       title_doubt(record, moment),
       question_doubt(record.meeting.notes[moment].event, moment, questions),
       seconding_doubt(record, moment, questions),
@@ -316,6 +318,32 @@ fn resumption_doubt(record: Record, moment: Size) -> Text? {
   }
 
   "{heading_for(numbers)} wasn’t called before, so is taken as a new item. Is its number right?"
+}
+
+// "Item 5/6" is an item of its own, which lets in the wrong members if items 5 and 6 were meant.
+fn joined_number_doubt(record: Record, moment: Size) -> Text? {
+  meeting = record.meeting
+  :calls_item(numbers) = meeting.notes[moment].event else return none
+  asides = quorum.members(meeting).filter_map(member => {
+    sides = meeting.asides_of(member).filter(item => numbers.any(number => has_side(number, item)))
+    if sides.is_empty() or meeting.has_stood_aside(member, meeting.scenes[moment].item) {
+      return none
+    }
+
+    some("{record.name(member)} stood aside for {name_for(sides)}")
+  })
+
+  if asides.is_empty() { return none }
+  "{in_a_list(asides)}, but not for {name_for(numbers)}. A slash or a dash doesn’t take items together. Is the number right?"
+}
+
+// Whether a number has this item, or one of its parts, at its start or after a slash or a dash.
+fn has_side(number: Str, item: Str) -> Bool {
+  var rest = number
+  loop {
+    if covers(item, rest) or rest.strip_prefix(item)?.get(0) is some('/' | '-') { return true }
+    rest = rest[(rest.bytes.find_where(byte => byte is '/' | '-') else return false) + 1..]
+  }
 }
 
 // A slip in the number would merge two items.

@@ -167,6 +167,11 @@ pub fn Meeting.has_stood_aside(self, person: Person, item: read ItemId?) -> Bool
     and noted.any(whole => taken.touches(whole))
 }
 
+// The numbers that someone is noted as standing aside for, in the order that they were noted.
+pub fn Meeting.asides_of(self, person: Person) -> List<ItemNumber> {
+  if @asides.get(person) is some(noted) { noted.keys() } else { [] }
+}
+
 // A scene lasts until the next note, and the last one has no length.
 pub fn Meeting.span_of(self, moment: Size) -> Span {
   require moment < @notes.size

@@ -51,7 +51,7 @@ const entries = [
     example: "18:06 Cole stands aside for item 2: owns it",
     meaning: "Standing aside loses the vote for the whole item.",
     points: [
-      "Any interest is in the current item, unless you name another.",
+      "Any interest is in the current item, unless you name another. A range such as “items 5-7” can’t be read.",
       "One in item 4 is also in its parts, such as 4a, 4(b) and 4.1.",
       "Its reason, after the colon, takes nobody out of the room.",
       "A reason with “leaves”, “left”, “withdraws” or “withdrew” is queried, unless the line leaves before its colon. Other wording isn’t noticed.",
@@ -76,6 +76,10 @@ const entries = [
   Entry {
     example: "18:13 Item 2: The kiosk\n18:15 Recess\n18:25 Resume\n18:28 Item 1 resumed",
     meaning: "An item runs until another is called, or until “Item ends”. Recesses never count toward it. Calling its number again resumes it, and is queried if the title is another.",
+    points: [
+      "A number may hold only letters, digits, paired brackets, slashes, dashes and single stops.",
+      "“Item 5/6” or “Item 5-6” is one item. It’s queried if a member stood aside for 5 or 6, and not for it.",
+    ],
   },
   Entry {
     example: "18:29 Items 3 and 4: The paths\n18:35 Items 3 and 4 end",
