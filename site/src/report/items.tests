@@ -1,6 +1,6 @@
 // Standing aside and an item's total both go by its number, so a slip in one mustn't go unnoticed.
 import ./agenda
-import ./helpers { listed_for, record_of }
+import ./helpers { listed_for, minutes_of, record_of }
 
 fn interrupted(line: Str) -> Text {
   [
@@ -126,6 +126,23 @@ test "a title may say that its item goes on, but another title that has such a w
   )
   expect listed_for(called_again("Item 1: {title}"))
     == if is_another { [title_query(4, "1", "Kiosk")] } else { [] }
+}
+
+test "words that say an untitled entry is resumed don't become its title" {
+  (first, again, heading) = each(
+    ("Item 1", "Item 1: continued", "Item 1"),
+    ("Item 1", "Item 1 resumed: after the visit", "Item 1"),
+    ("Item 1", "Item 1: continued / 18:25 Item 1: Kiosk", "Item 1: Kiosk"),
+    ("Items 5 and 6", "Items 5 and 6 resumed: after the visit", "Items 5 and 6"),
+  )
+  lines = "18:00 Present: all / 18:00 {first} / 18:10 Item 2 / 18:20 {again} / 18:30 Close"
+  expect minutes_of(lines).lines()[0] == heading and listed_for(lines).is_empty()
+  expect heading != "Item 1"
+    or minutes_of(lines)
+      .lines()[2]
+      .starts_with(
+        "Item 1 was considered from 18:00 to 18:10 and from 18:20 to 18:30, for 20 minutes in all."
+      )
 }
 
 // Titles with the same subject differ only in capitals and spacing.
