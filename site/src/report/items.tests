@@ -166,9 +166,10 @@ table Call  | wording: Str  | number: Str | goes_on: Bool {
 test "just the lines that call a number with a title other than its own are queried for it" (
   calls: List<(Call, Title)>,
 ) {
-  var kept = Map<Text, Title>(), expected = List<Text>()
+  var called = Set<Text>(), kept = Map<Text, Title>(), expected = List<Text>()
   for index, (call, title) in calls {
-    if title == :untitled { continue }
+    is_first = called.add(call.number)
+    if title == :untitled or (call.goes_on and not is_first) { continue }
     own = kept.get_or_insert(call.number, title)
     if own.subject != title.subject and not call.goes_on {
       expected.push(title_query(index + 1, call.number, own.wording.replace("  ", " ")))
@@ -177,4 +178,51 @@ test "just the lines that call a number with a title other than its own are quer
 
   lines = calls.map(((call, title)) => "18:00 Item {call.wording}: {title.wording}").join(" / ")
   expect listed_for(lines).filter(why => why.contains("is already")) == expected
+}
+
+table Entry | heading: Str    | again: Str {
+  alone     | "Item 5"        | "Item 5"
+  part      | "Item 5a"       | "ITEM 5A"
+  together  | "Items 5 and 6" | "Items 6 and 5"
+}
+
+// What follows the numbers on a line that calls an entry.
+table Ending  | wording: Str                | goes_on: Bool {
+  nothing     | ""                          | false
+  kiosk       | ": Kiosk"                   | false
+  begins_so   | ": Continued funding"       | false
+  ends_so     | ": Works resumed"           | false
+  bare        | " resumed"                  | true
+  with_words  | " continued: after tea"     | true
+  hidden_mark | " resumes\u{200b}: at last" | true
+  after_colon | ": Continued."              | true
+  with_reason | ": resumed: after tea"      | true
+  with_comma  | ": resumed, after tea"      | true
+  bracketed   | ": (continued)"             | true
+  with_title  | ": Kiosk (continued)"       | true
+  dashed      | ": Kiosk – resumed"         | true
+}
+
+test "an entry's title is from its first line, or else from the first that doesn't resume it" (
+  calls: List<(Entry, Ending)>,
+) {
+  var titles = Map<Entry, Text>(), lines = List<Text>(), untitled_at = List<Int>()
+  for (entry, ending) in calls {
+    is_first = not titles.has(entry)
+    lines.push("18:00 {if is_first { entry.heading } else { entry.again }}{ending.wording}")
+    edit title = titles.get_or_insert(entry, "")
+    if title.is_empty() { untitled_at.push(lines.size) }
+    if title.is_empty() and (is_first or not ending.goes_on) {
+      title = ending.wording.cut_text(": ").1 else ""
+    }
+  }
+
+  notes = lines.join(" / ")
+  headings = minutes_of(notes).lines().filter(line => line.starts_with("Item"))
+  expect headings.filter(line => not line.contains(" considered ")).map(line => Text(line))
+    == titles.map((entry, title) => Text("{entry.heading}: {title}".trim_suffix(": ")))
+
+  // Nor is a line said to differ from a title that hadn't been given.
+  queries = listed_for(notes).filter(why => why.contains(" already "))
+  expect not queries.any(why => untitled_at.any(line => why.starts_with("{line}: ")))
 }
