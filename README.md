@@ -96,6 +96,10 @@ Here the second vote is flagged, since only two members could take part.
   The line is queried if it gives another, ignoring capitals, spacing and a last full stop. It isn't
   if it gives no title, or says that the item is resumed or continued, as "Item 1 resumed: after the
   visit", "Item 1: continued" and "Item 1: Kiosk (continued)" do for the kiosk.
+- **A line that says that an entry is resumed or continued gives it no title,** if it has been called
+  before. A later plain line may still give it one. After the colon, a line says so only if "resume",
+  "resumes", "resumed" or "continued" is alone or set apart by punctuation, as in "Kiosk (continued)".
+  So "Continued funding" and "Works resumed" are titles.
 - **Motions, amendments and votes outside any item are minuted after the items,** under "Outside any
   item", with their flags. The section is left out when there are none. Their lines are still
   queried, since nobody is taken to have stood aside for them. A speech outside any item isn't

@@ -19,7 +19,7 @@ test "the examples have only the faults that were put there" {
 }
 
 test "the council's items and its 32 minutes of recess fill six hours" {
-  minutes = agenda.items(read_record(council).meeting).map(item => item.minutes)
+  minutes = agenda.items(read_record(council)).map(item => item.minutes)
   expect minutes == [8, 17, 68 + 31 + 12, 36, 37, 24 + 11, 56, 25, 3]
   expect minutes.sum() + 32 == 360
 }

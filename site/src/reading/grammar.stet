@@ -219,6 +219,14 @@ pub fn says_resumed(line: Str) -> Bool {
   ways_to_resume_together.any(way => as_seen(head).ends_with(" {way}")) or ways_to_resume.has(title)
 }
 
+// Whether a line that calls an item says anywhere that it goes on. After the colon, that takes a
+// word that punctuation sets apart, as in "Kiosk (continued)". "Continued funding" is a title.
+pub fn says_it_goes_on(line: Str) -> Bool {
+  words = as_seen(line.cut(':').1 else "")
+  phrases = unicode.split_where(words, letter => letter != ' ' and not unicode.is_word_char(letter))
+  says_resumed(line) or phrases.any(phrase => ways_to_resume_together.has(phrase.trim()))
+}
+
 // Whether a title is an item's own but for capitals and spacing, or only adds that the item goes
 // on, as "Kiosk (continued)" does.
 pub fn is_same_title(given: Str, own: Str) -> Bool {

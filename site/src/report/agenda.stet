@@ -1,4 +1,6 @@
 // The items of business, as the notes called them.
+import ../reading/grammar { says_it_goes_on }
+import ../reading/record { Record }
 import ../rules/clock { Span }
 import ../rules/meeting { Meeting }
 import ../rules/notes { ItemId, ItemNumber, only_the_order_is_ignored }
@@ -45,29 +47,33 @@ pub fn numbers_of(meeting: Meeting, id: ItemId) -> List<ItemNumber> {
   panic("an item that's under way was called")
 }
 
-// An item keeps the first title that it's given.
-pub fn title_of(meeting: Meeting, id: ItemId) -> Text {
-  for moment, note in meeting.notes {
-    is_call = note.event is :calls_item(_) and meeting.scenes[moment].item == id
-    if is_call and not note.words.is_empty() { return note.words }
+// The moment of the line that gives an item its title. That's the first to have one, but once the
+// item has been called, the words of a line that resumes it aren't a title.
+pub fn titled_at(record: Record, id: ItemId) -> Size? {
+  var was_called = false
+  for moment, note in record.meeting.notes {
+    if note.event is not :calls_item(_) or record.meeting.scenes[moment].item != id { continue }
+    is_resumption = was_called and says_it_goes_on(record.wording_at(moment))
+    if not note.words.is_empty() and not is_resumption { return moment }
+    was_called = true
   }
 
-  ""
+  none
 }
 
-pub fn items(meeting: Meeting) -> List<Item> {
+pub fn items(record: Record) -> List<Item> {
   claim every item in result {
-    item.minutes == plain.item_minutes(meeting.notes, meeting.notes.size, item.id)
+    item.minutes == plain.item_minutes(record.meeting.notes, record.meeting.notes.size, item.id)
   }
 
-  claim every note in meeting.notes {
+  claim every note in record.meeting.notes {
     if note.event is :calls_item(numbers) {
       any item in result { item.id == ItemId.of(numbers) }
     }
   }
 
   // Each has the numbers of the line that first called it, in that line's order.
-  claim every item in result { is_as_first_called(item, meeting) }
+  claim every item in result { is_as_first_called(item, record.meeting) }
 
   // The harm to rule out is one debate that's minuted twice, as items 5 and 6 and as items 6 and 5.
   claim every later in 0..result.size {
@@ -76,6 +82,7 @@ pub fn items(meeting: Meeting) -> List<Item> {
     }
   }
 
+  meeting = record.meeting
   var found = Map<ItemId, Item>()
   for moment, note in meeting.notes {
     invariant every id, item in found { item.id == id and is_as_first_called(item, meeting) }
@@ -91,7 +98,7 @@ pub fn items(meeting: Meeting) -> List<Item> {
     found[id] = Item {
       id,
       numbers,
-      title: title_of(meeting, id),
+      title: if titled_at(record, id) is some(titled) { meeting.notes[titled].words } else { "" },
       position,
       called: moment,
       minutes: timing.item_minutes(meeting, id),

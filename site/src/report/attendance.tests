@@ -5,8 +5,7 @@ fn paragraph_for(number: Str, notes: Str) -> Text {
   expect record.problems.is_empty()
   paragraph(
     record,
-    agenda.items(record.meeting).first_where(item => item.numbers == [number])
-      else panic("no such item"),
+    agenda.items(record).first_where(item => item.numbers == [number]) else panic("no such item"),
   )
 }
 

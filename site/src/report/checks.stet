@@ -353,8 +353,9 @@ fn title_doubt(record: Record, moment: Size) -> Text? {
   if note.words.is_empty() or says_resumed(record.wording_at(moment)) { return none }
 
   item = ItemId.of(typed)
-  title = agenda.title_of(record.meeting, item)
-  if is_same_title(note.words, title) { return none }
+  titled = try agenda.titled_at(record, item)
+  title = record.meeting.notes[titled].words
+  if moment < titled or is_same_title(note.words, title) { return none }
   numbers = numbers_of(record.meeting, item)
   if numbers.size > 1 {
     return "{heading_for(numbers)} are already “{title}”, so this is taken as more of them. Are the numbers right?"

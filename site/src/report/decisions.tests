@@ -183,7 +183,7 @@ test "every decision is minuted as it was taken, under its item or else after th
   expect described.all(proposal => proposal.is_carried == proposal.outcome.starts_with("Carried"))
 
   // Each section begins with its label, and an item's then has its paragraph.
-  items = agenda.items(record.meeting)
+  items = agenda.items(record)
   sections = items.flat_map(item => {
     [item.label(), attendance.paragraph(record, item)] + decisions(sheet, item.numbers)
   })

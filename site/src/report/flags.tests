@@ -24,7 +24,7 @@ test "just the unsound votes are flagged in the minutes, each once" (seed: u32, 
   meeting = draw(seed, length)
   (record, sheet) = (read_record(meeting.text), work_through(meeting))
   described = motions.questions(record.meeting).map(question => describe(record, question))
-  text = minutes_text(record, agenda.items(record.meeting), described)
+  text = minutes_text(record, agenda.items(record), described)
   expected = sheet.rows.filter_map(row => {
     place = if row.item is none { ", outside any item," } else { "" }
     some("{clock_text(row.line.at)}{place} is flagged. {try sheet.flag(row)}")

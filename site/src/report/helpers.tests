@@ -18,13 +18,13 @@ pub fn record_of(lines: Str, above: Str = heading) -> Record {
 // A paragraph for each item.
 pub fn paragraphs_of(lines: Str, above: Str = heading) -> List<Text> {
   record = record_of(lines, above: above)
-  agenda.items(record.meeting).map(item => attendance.paragraph(record, item))
+  agenda.items(record).map(item => attendance.paragraph(record, item))
 }
 
 pub fn minutes_of(lines: Str, above: Str = heading) -> Text {
   record = record_of(lines, above: above)
   described = motions.questions(record.meeting).map(question => describe(record, question))
-  minutes_text(record, agenda.items(record.meeting), described)
+  minutes_text(record, agenda.items(record), described)
 }
 
 // Each thing to check, after the number of its line. The first line after the heading is 1.

@@ -53,7 +53,7 @@ test "however it's typed, a line that resumes or ends an item begins no other in
     "Item 1{typed(between)} {word}",
     "Item 1{typed(between)}{word}{typed(after)}",
   ] {
-    numbers = agenda.items(record_of(interrupted(line)).meeting).map(item => item.numbers)
+    numbers = agenda.items(record_of(interrupted(line))).map(item => item.numbers)
     expect numbers == [["1"], ["2"]] or is_listed(line)
   }
 }
@@ -105,7 +105,7 @@ fn title_query(line: Int, number: Str, title: Str) -> Text {
 test "a number that's called again with another title is queried, and is still the first item" {
   lines = called_again("Item 1: Budget")
   expect listed_for(lines) == [title_query(4, "1", "Kiosk")]
-  expect agenda.items(record_of(lines).meeting).map(item => "{item.label()}, {item.minutes}")
+  expect agenda.items(record_of(lines)).map(item => "{item.label()}, {item.minutes}")
     == ["Item 1: Kiosk, 7", "Item 2: Pond, 3"]
 }
 

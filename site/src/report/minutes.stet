@@ -181,8 +181,7 @@ pub proof fn every_decision_is_minuted(record: Record, proposals: [Proposal], mo
     describe(record, question) returns _ and proposals[index] == describe(record, question)
   }
 
-  claim if agenda.items(record.meeting) returns items
-      and blocks(record, items, proposals) returns minuted {
+  claim if agenda.items(record) returns items and blocks(record, items, proposals) returns minuted {
     has_note(minuted, record, moment, proposals)
   }
 

@@ -47,6 +47,5 @@ test "from any notes, each unsound vote is flagged once in the checks and in the
   expected = unsound_votes(steps.map(((line, _)) => line))
   expect checks.all_checks(record, questions).count(check => check.kind == :flagged_vote)
     == expected
-  expect minutes_text(record, agenda.items(record.meeting), proposals).count("is flagged.")
-    == expected
+  expect minutes_text(record, agenda.items(record), proposals).count("is flagged.") == expected
 }

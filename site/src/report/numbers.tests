@@ -7,7 +7,7 @@ fn sitting(lines: Str) -> Text { "18:00 Present: all / {lines} / 18:30 Close" }
 
 // Each entry's heading and minutes.
 fn entries_in(lines: Str) -> List<Text> {
-  agenda.items(record_of(sitting(lines)).meeting).map(item => "{item.label()} = {item.minutes}")
+  agenda.items(record_of(sitting(lines))).map(item => "{item.label()} = {item.minutes}")
 }
 
 test "a character that can't be seen doesn't make another item 5" {

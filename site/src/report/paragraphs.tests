@@ -8,7 +8,7 @@ import ./drawn { Length, Numbers, Who, clock_text, draw }
 test "every paragraph says what the notes do" (seed: u32, length: Length) {
   meeting = draw(seed, length)
   (record, sheet) = (read_record(meeting.text), work_through(meeting))
-  items = agenda.items(record.meeting)
+  items = agenda.items(record)
   expect items.map(item => item.numbers) == Set.of(sheet.rows.filter_map(row => row.item)).keys()
   for item in items {
     expect attendance.paragraph(record, item) == paragraph(sheet, item.numbers)

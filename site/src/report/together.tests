@@ -6,7 +6,7 @@ fn sitting(lines: Str) -> Text { "18:00 Present: all / {lines} / 18:30 Close" }
 
 // Each entry's heading and minutes.
 fn entries_in(lines: Str) -> List<Text> {
-  agenda.items(record_of(sitting(lines)).meeting).map(item => "{item.label()} = {item.minutes}")
+  agenda.items(record_of(sitting(lines))).map(item => "{item.label()} = {item.minutes}")
 }
 
 const everyone = "Present throughout: Ann Ash, Bo Birch, Cy Cole and Di Dale. 4 members were eligible to vote, and the quorum of 3 was met throughout."

@@ -19,7 +19,7 @@ pub live title = @record.heading.title else "Untitled meeting"
 pub live roll = @record.heading.roll
 pub live needed = @record.heading.quorum
 pub live whole_span = @meeting.whole_span() else Span { from: 0, to: 0 }
-pub live items = agenda.items(@meeting)
+pub live items = agenda.items(@record)
 pub live questions = motions.questions(@meeting)
 pub live proposals = @questions.map(question => describe(@record, question))
 pub live votes = all_votes(@meeting, @needed)
