@@ -1,7 +1,11 @@
 // The chamber's time, seats, count, note and flag are of one moment, however the notes change.
+import json
+import random
 import test_tabs { BrowserTab, css, role }
 import ./app
 import ./page_helpers { notes_field, open_with_notes }
+import ./report/by_hand { Row, Sheet, work_through }
+import ./report/drawn { Drawn, Line, clock_text, draw }
 
 with test_tabs
 
@@ -49,4 +53,67 @@ test "it stays on the flagged vote that it opened on, once that's been put right
   tab.click(role(:tab, "Timeline"))
   rewrite(tab, short_vote.replace("Cole and Dale leave", "Cole: Agrees."))
   expect chamber(tab) == ["18:10", "4", "Nobody", "18:10 Vote: 4 for"]
+}
+
+// A drawn meeting with only some of its timed lines.
+fn abridged(meeting: Drawn, edit dice: random.Rng) -> Drawn {
+  lines = meeting.lines.filter(_ => dice.below(5) > 0)
+  heading = meeting.text.lines().filter(text => not meeting.lines.any(line => line.text == text))
+  Drawn {
+    ..meeting,
+    lines,
+    text: "{heading.join("\n")}\n{lines.map(line => line.text).join("\n")}",
+  }
+}
+
+// Whether all that the chamber shows is true of this row, at a time that the row lasts through.
+fn is_shown(shown: [Text], sheet: Sheet, row: Row) -> Bool {
+  minutes = List.filled_by(max(row.until - row.line.at, 1), step => clock_text(row.line.at + step))
+  absent =
+    sheet.members.filter(who => not row.room.has(who) and not sheet.stood_aside(who, row.item))
+  names = if absent.is_empty() {
+    "Nobody"
+  } else {
+    absent.map(who => Text(who.full_name)).join(", ")
+  }
+
+  (noted, wording) = shown[3].cut(' ')
+  minutes.has(shown[0])
+    and shown[1] == "{sheet.eligible(row)}"
+    and shown[2] == names
+    and noted == clock_text(row.line.at)
+    and row.line.text.words().list().join(" ").ends_with(" {wording else ""}")
+    and shown.get(4) == sheet.flag(row)
+}
+
+fn lines_at(meeting: Drawn, time: Str) -> List<Line> {
+  meeting.lines.filter(line => clock_text(line.at) == time)
+}
+
+test "as another tab adds and deletes lines, the chamber keeps its time, and its note if it can" {
+  set_time_limit(120s)
+  seed: u32 = each(1, 2, 3, 4)
+  whole = draw(seed, 24)
+  var dice = random.new(seed), meeting = abridged(whole, edit dice)
+  tab = open_with_notes(meeting.text)
+  tab.click(role(:tab, "Timeline"))
+  for _ in 0..16 {
+    step = if dice.below(4) == 0 { "Previous note" } else { "Next note" }
+    if not tab.is_disabled(step) { tab.click(step) }
+    (before, edited) = (chamber(tab), abridged(whole, edit dice))
+    tab.store(:local, "notes", "\{\"texts\": \{\"own\": {json.encode(edited.text)}\}\}")
+
+    (after, sheet) = (chamber(tab), work_through(edited))
+    expect sheet.rows.any(row => is_shown(after, sheet, row))
+    has_time = sheet.rows.any(row => {
+      List
+        .filled_by(row.until - row.line.at + 1, gone => clock_text(row.line.at + gone))
+        .has(before[0])
+    })
+
+    expect not has_time or after[0] == before[0]
+    own_lines = lines_at(meeting, before[0])
+    expect own_lines.is_empty() or own_lines != lines_at(edited, before[0]) or after[3] == before[3]
+    meeting = edited
+  }
 }
