@@ -18,7 +18,9 @@ It opens on an invented six-hour council. **Paste your notes** starts a meeting 
   times and its attendance paragraph. Zoom in to read the notes themselves. `?` lists the keys.
   The chamber always shows a vote's flag whole, and its panel scrolls if it must. A list of names or
   a note that's too long for its place ends on a whole line with **… more**, which opens all of it.
-  For a moment that you're only pointing at, click first to stay there.
+  For a moment that you're only pointing at, click first to stay there. It opens on the first flagged
+  vote. After any change to the notes it stays at the same time, if the meeting still has that time,
+  and on the same line, if that minute still has it. Opening another meeting or a file starts afresh.
 - **Notes.** Paste, type or open a text file. Beside it are a guide, and a list of what to check.
 - **Minutes.** Every item's paragraph and decisions, and any decisions outside the items, to copy,
   download or print. If any vote was recorded by name, a voting record follows.
@@ -242,6 +244,12 @@ Items and their paragraphs:
 
 A paragraph's sentences on interests are only tested. That includes the rule that it never says "did
 not stand aside" of a member who wasn't present throughout.
+
+The chamber:
+
+- **After an edit, the moment that's found for the chamber is one at the time that it had.** It's lost
+  only if the meeting no longer has that time. Keeping the same note within a minute is only tested,
+  and so is drawing the time, seats, count, note and flag from that one moment.
 
 ### From text to notes
 

@@ -30,6 +30,13 @@ table describe_ballot(side: Side) -> Str {
 }
 
 pub view Chamber() {
+  // Once the clerk has seen the moment that it opens on, an edit mustn't move it to another.
+  task stay_put {
+    run while not cursor.is_pinned
+
+    cursor.pin_opening()
+  }
+
   shown = cursor.shown else return
   scene = findings.meeting.scenes[shown.moment]
   business = findings.item_with(scene.item)?.label() else "No item under way"

@@ -1,13 +1,17 @@
 // The moment that the chamber shows. It follows the pointer, and goes back to where it was pinned.
 import ../timeline/viewport { whole_minute }
+import ./bookmark { Bookmark }
 import ./camera
 import ./findings
 
 // A minute can hold several moments, and a moment can last several minutes, so both are kept.
 pub data Cursor { moment: Size, minute: F64 }
 
-var pinned: Cursor? = none
-var hovered: Cursor? = none
+// What's remembered of a cursor, from which it's worked out again whenever the notes change.
+data Kept { bookmark: Bookmark, part_of_minute: F64 }
+
+var pinned: Kept? = none
+var hovered: Kept? = none
 
 // Until one is chosen, it's the first flagged vote, or else the end of the first minute.
 live opening = at_moment(
@@ -15,9 +19,10 @@ live opening = at_moment(
     else findings.meeting.moment_at(findings.whole_span.from)
 )
 
-// A cursor that an edit has left pointing at the wrong time is passed over.
-live resting: Cursor? = if fits(@pinned) { @pinned } else { @opening }
-pub live shown: Cursor? = if fits(@hovered) { @hovered } else { @resting }
+// A cursor whose time the meeting no longer has is passed over.
+pub live is_pinned = restored(@pinned) is not none
+live resting: Cursor? = if @is_pinned { restored(@pinned) } else { @opening }
+pub live shown: Cursor? = if restored(@hovered) is some(cursor) { cursor } else { @resting }
 pub live moment = @shown?.moment
 
 // Buttons zoom about the pinned moment if it's in view, and not about where the pointer happens to
@@ -28,11 +33,18 @@ pub live focus = if @resting is some(cursor) and camera.shown.shows(cursor.minut
   camera.shown.middle()
 }
 
-fn fits(cursor: Cursor?) -> Bool {
-  found = cursor else return false
-  if found.moment >= findings.meeting.notes.size { return false }
-  span = findings.meeting.span_of(found.moment)
-  F64(span.from) <= found.minute <= F64(span.to)
+fn kept(cursor: Cursor?) -> Kept? {
+  chosen = try cursor
+  Kept {
+    bookmark: Bookmark(findings.record, whole_minute(chosen.minute), chosen.moment),
+    part_of_minute: chosen.minute - chosen.minute.floor(),
+  }
+}
+
+fn restored(remembered: Kept?) -> Cursor? {
+  Kept { bookmark, part_of_minute } = try remembered
+  (minute, found) = try bookmark.find(findings.record)
+  Cursor { moment: found, minute: min(F64(minute) + part_of_minute, F64(findings.whole_span.to)) }
 }
 
 pub fn at_moment(moment: Size) -> Cursor? {
@@ -44,9 +56,11 @@ pub fn at_minute(pointed_at: F64) -> Cursor {
   Cursor { moment: findings.meeting.moment_at(whole_minute(minute)), minute }
 }
 
-pub fn hover(cursor: Cursor?) { @hovered = cursor }
+pub fn hover(cursor: Cursor?) { @hovered = kept(cursor) }
 
-pub fn pin(cursor: Cursor?) { (@pinned, @hovered) = (cursor, none) }
+pub fn pin(cursor: Cursor?) { (@pinned, @hovered) = (kept(cursor), none) }
+
+pub fn pin_opening() { @pinned = kept(@opening) }
 
 // Pins a moment, and brings it into view.
 pub fn go_to(moment: Size) {
