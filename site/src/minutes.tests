@@ -177,3 +177,17 @@ test "so do a selected item's, and a long name wraps" {
   tab.click("Item 1")
   expect speaking_times_fit(tab, [name, "120"])
 }
+
+// A test's scroll bars take up no room, so a window 305 wide stands for one of 320 that has them.
+test "item 3's speaking minutes show whole, in a narrow window or a wide one" {
+  tab = open_tab("/")
+  tab.click("Item 3: Sale of the Ropewalk car park, part 2")
+  for width in [305, 320, 860, 1280, 1440, 1920] {
+    tab.resize(width, 900)
+    expect tab.texts(css(".share-figure"))
+      == ["20", "20", "15", "13", "13", "8", "4", "4", "4", "2", "1"]
+    expect speaking_times_fit(tab, ["Priya Nair", "20", "1"])
+    expect all_inside(tab, ".speaking th span", ".speaking")
+      and not tab.overflows_horizontally(css(".speaking th span"))
+  }
+}
