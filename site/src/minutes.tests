@@ -191,3 +191,35 @@ test "item 3's speaking minutes show whole, in a narrow window or a wide one" {
       and not tab.overflows_horizontally(css(".speaking th span"))
   }
 }
+
+// The first window leaves the table less room than it can have anywhere else, even in a panel
+// that's at its narrowest and has two scroll bars.
+test "every name, figure and heading of the speaking times is whole, wherever the table is" {
+  set_time_limit(120s)
+  names = ["Alexandra Featherstonehaugh-Cholmondeley", "W".repeat(40), "Bo"]
+  speeches = List.filled_by(100, _ => "05:50 Bo speaks\n05:50 Bo finishes")
+  tab = open_with_notes("""
+    Members: {names.join(", ")}
+    10:00 Item 1
+    10:00 Alexandra speaks
+    05:40 {names[1]} speaks
+    {speeches.join("\n")}
+    05:50 Close
+    """)
+  screen = each("Timeline", "Minutes")
+  tab.click(role(:tab, screen))
+  if screen == "Timeline" { tab.click("Item 1") }
+  for width in [290, 320, 360, 399, 400, 600, 845, 859, 860, 900, 1024, 1280, 1920] {
+    tab.resize(width, 900)
+    if screen == "Timeline" and width >= 1024 {
+      tab.press_in(css("[role=separator]"), "end")
+      expect tab.bounding_box(css(".side-panel")).width < 361.0
+    }
+
+    expect tab.texts(css(".speaking tbody td"))
+      == [names[0], "1", "1180", names[1], "1", "10", "Bo", "100", "<1"]
+    expect all_inside(tab, ".speaking :is(th, td, span)", ".speaking")
+    expect not tab.overflows_horizontally(css(".speaking :is(td, th span, .data-table)"))
+    expect not tab.overflows_horizontally(css("html, .details, .minutes-screen"))
+  }
+}
