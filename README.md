@@ -297,9 +297,10 @@ of the voting record, and how long each person spoke.
 
 The other queries, saving, and everything that's drawn are only tested too. Page tests measure the
 drawing against its own axis. They also measure the chamber's flags, lists and notes against their
-places, in windows from 320 to 1440 wide, the speaking times on a phone, and the seats and voting
-record of a council of 60. Printing is tested with the page's print styles at the width of A4, and
-hasn't been tried on paper.
+places, in windows from 320 to 1440 wide, the speaking times in windows from 290 to 1920 wide, and
+the seats and voting record of a council of 60. The tests' scroll bars take up no room, so the
+speaking times were also measured by hand with ones that do. Printing is tested with the page's print
+styles at the width of A4, and hasn't been tried on paper.
 
 The proofs are about calls that return. It isn't proved that the page never panics: an index or a
 sum that the compiler can't show to be safe is checked as it runs.

@@ -28,13 +28,3 @@
   .editor { height: 70dvh; padding-inline: 0.75rem }
   .minutes-screen { padding-inline: 0.75rem }
 }
-
-/* The speaking times' three equal columns need 360px. With less, the bars shorten and names wrap. */
-@media screen and (width < 400px) {
-  .speaking table { width: 100%; min-width: 0 }
-  .speaking th:nth-child(2) { width: 5.5rem }
-  .speaking th:nth-child(3) { width: 5.25rem }
-  .speaking :is(th, td) { padding-left: 0 }
-  .speaking td:first-child { white-space: normal; overflow-wrap: anywhere }
-  .speaking .share { width: 2.75rem }
-}

@@ -22,8 +22,12 @@
 
 .item-panel .alert { margin: 0 0 0.5rem }
 
-.speaking td, .speaking th { height: auto; padding-block: 0.25rem; white-space: nowrap }
-.share { display: inline-block; width: 4.5rem; vertical-align: middle }
+/* The speaking times fit whatever room they have: figures keep their width, bars shorten and names wrap. */
+.speaking { container-type: inline-size }
+.speaking table { width: 100%; min-width: 0; table-layout: auto }
+.speaking td, .speaking th { height: auto; padding-block: 0.25rem; padding-left: 0; white-space: nowrap }
+.speaking td:first-child { white-space: normal; overflow-wrap: anywhere }
+.share { display: inline-block; width: clamp(1.5rem, 40cqw - 4.5rem, 4.5rem); vertical-align: middle }
 .share i { display: block; height: 0.55rem; border-radius: 2px; background: var(--ink) }
 .share-figure { display: inline-block; min-width: 1.8rem }
 
