@@ -220,8 +220,9 @@ Votes and motions:
 - **An amendment belongs to the latest motion or amendment still open in its item,** if there is one.
   Showing it there on the screen is only tested.
 - **In the minutes that you copy or download, every amendment is under what it amends.** That's the
-  nearest entry above it that's indented less, and nothing else is indented. This is proved of the
-  entries' order and their steps in. Writing them out so, and in the screen's order, is only tested.
+  nearest entry above it that's indented less, and no motion is indented. This is proved of the order
+  of an item's entries, and of how many steps in each is. Turning the steps into spaces, putting the
+  items' entries together, and keeping to the screen's order are only tested.
 - **A vote or a withdrawal settles just that latest one,** and nothing else settles any. So no motion
   is settled before its amendments. Each keeps its mover and item, and its first seconder stands.
 - **Every motion, amendment and vote that was read has an entry for the minutes' text,** inside an

@@ -43,6 +43,9 @@ fn blocks(record: Record, items: [Item], proposals: [Proposal]) -> List<Text> {
 // An item's decisions, or with none those that were taken outside any item.
 fn decisions(record: Record, proposals: [Proposal], item: read ItemId?) -> List<Text> {
   claim has_decisions(result, record, proposals, item)
+  claim every place, entry in outline(proposals, item) {
+    result.get(place) == proposal_text(proposals[entry.position], entry.steps)
+  }
 
   own = outline(proposals, item).map(entry => proposal_text(proposals[entry.position], entry.steps))
   own + other_votes(record, proposals, item).map(other_vote_text)
@@ -135,7 +138,11 @@ spec fn has_decisions(
     if proposal.question.item == item { has_proposal(texts, proposal) }
   }
 
-  has_proposals and every moment, note in record.meeting.notes {
+  has_indents = every entry in outline(proposals, item) {
+    texts.has(proposal_text(proposals[entry.position], entry.steps))
+  }
+
+  has_proposals and has_indents and every moment, note in record.meeting.notes {
     if note.event is :vote(poll) and record.meeting.scenes[moment].item == item {
       texts.has(other_vote_text(other_vote(record, moment, poll)))
         or any proposal in proposals { proposal.question.settled == moment }
