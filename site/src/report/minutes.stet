@@ -82,7 +82,6 @@ fn outline(proposals: [Proposal], item: read ItemId?) -> List<Entry> {
 
     spec before = entries
     entries.insert(place, Entry { position, steps })
-    prove is_just_under(entries, above, place)
     prove every at in 0..entries.size { is_under_what_it_amends(entries, at, proposals) } by {
       if at != place { stays_under(before, entries, place, at, proposals) }
     }
@@ -118,14 +117,6 @@ proof fn stays_under(before: [Entry], after: [Entry], place: Int, at: Int, propo
   require every index in 0..before.size { is_under_what_it_amends(before, index, proposals) }
   require 0 <= at < after.size and at != place
   claim is_under_what_it_amends(after, at, proposals)
-
-  was_at = if at < place { at } else { at - 1 }
-  prove is_under_what_it_amends(before, was_at, proposals)
-  prove every above in 0..was_at {
-    if is_just_under(before, above, was_at) {
-      is_just_under(after, if above < place { above } else { above + 1 }, at)
-    }
-  }
 }
 
 spec fn has_decisions(
@@ -196,6 +187,17 @@ pub proof fn every_decision_is_minuted(record: Record, proposals: [Proposal], mo
   item = record.meeting.scenes[moment].item
   prove every question in questions {
     if question.moved == moment or question.settled == moment { question.item == item }
+  }
+
+  // These two steps make the proof quick.
+  prove if agenda.items(record) returns items and blocks(record, items, proposals) returns minuted {
+    has_decisions(minuted, record, proposals, item)
+  }
+
+  prove every proposal in proposals {
+    if proposal.question.moved == moment or proposal.question.settled == moment {
+      proposal.question.item == item
+    }
   }
 }
 
