@@ -18,9 +18,10 @@ It opens on an invented six-hour council. **Paste your notes** starts a meeting 
   times and its attendance paragraph. Zoom in to read the notes themselves. `?` lists the keys.
   The chamber always shows a vote's flag whole, and its panel scrolls if it must. A list of names or
   a note that's too long for its place ends on a whole line with **… more**, which opens all of it.
-  For a moment that you're only pointing at, click first to stay there. It opens on the first flagged
-  vote. After any change to the notes it stays at the same time, if the meeting still has that time,
-  and on the same line, if that minute still has it. Opening another meeting or a file starts afresh.
+  For a moment that you're only pointing at, click first to stay there. The chamber opens on the first
+  flagged vote, if there is one. Once you've seen it, it stays at the same time after any change to
+  the notes, if the meeting still has that time, and on the same line, if that minute still has it.
+  Opening another meeting or a file starts afresh.
 - **Notes.** Paste, type or open a text file. Beside it are a guide, and a list of what to check.
 - **Minutes.** Every item's paragraph and decisions, and any decisions outside the items, to copy,
   download or print. If any vote was recorded by name, a voting record follows.
@@ -130,7 +131,7 @@ These hold wherever a line gives an item's number.
 That is the whole rule, and it has these limits:
 
 - Numbers that differ in any other way but capitals are different items. So 4a and 4(a) are two, and
-  so are 4 and 04. Standing aside for one doesn't reach the other, and nothing is queried.
+  so are 4 and 04. Standing aside for one doesn't reach the other, and calling both isn't queried.
 - "Item 5-7" isn't queried for an interest in item 6, nor "Item 5to7" for one in item 7.
 - An interest that's only declared isn't queried so, and nor is one of someone on the Others line.
 - "Stands aside for item 5/6" is for neither 5 nor 6. It's queried only if 5/6 is never called.

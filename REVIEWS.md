@@ -1,5 +1,9 @@
 # Reviews
 
+**Bugs 3, 6, 7 and 9 are still open.** Bugs 1, 2, 4, 5, 8 and 10 have since been mended. Of the gaps,
+`Item 5,6`, `Item 5&6`, `Item 1)` and `Item 2*` are now unreadable, and `Item 5-a` is queried if a
+member stood aside for item 5.
+
 ## 9 January 2027, after "Items taken together" (195f344)
 
 **Tried,** mostly in Chromium: the ticket's seven cases; standing aside, parts, recesses and flags
