@@ -1,21 +1,16 @@
 import ../reading/record { read_record }
 import ../report/agenda
-import ../report/checks
+import ../report/helpers { checks_of }
 import ../report/phrases { poll_text }
 import ../rules/clock { time_text }
-import ../rules/motions
-
-fn checks_of(text: Str) -> List<Text> {
-  record = read_record(text)
-  checks.all_checks(record, motions.questions(record.meeting)).map(check => check.why)
-}
 
 test "the examples have only the faults that were put there" {
-  expect checks_of(council) == [
+  expect checks_of(council, above: "").map(check => check.why) == [
     "11 ballots from 10 eligible members present.",
     "Taken without a quorum, with 7 eligible members present.",
   ]
-  expect checks_of(allotments) == ["5 ballots from 4 eligible members present."]
+  expect checks_of(allotments, above: "").map(check => check.why)
+    == ["5 ballots from 4 eligible members present."]
 }
 
 test "the council's items and its 32 minutes of recess fill six hours" {

@@ -1,13 +1,6 @@
-import ../reading/record { read_record }
+import ./helpers { paragraphs_of, record_of }
 
-fn paragraph_for(number: Str, notes: Str) -> Text {
-  record = read_record("Members: Ash, Birch, Cole, Dale\n{notes}")
-  expect record.problems.is_empty()
-  paragraph(
-    record,
-    agenda.items(record).first_where(item => item.numbers == [number]) else panic("no such item"),
-  )
-}
+const surnames = "Members: Ash, Birch, Cole, Dale"
 
 test "the paragraph says who was there for which part of an interrupted item" {
   notes = """
@@ -22,7 +15,8 @@ test "the paragraph says who was there for which part of an interrupted item" {
     10:20 Item 1 resumed
     10:25 Close
     """
-  expect paragraph_for("1", notes)
+  expect record_of(notes, above: surnames).problems.is_empty()
+  expect paragraphs_of(notes, above: surnames)[0]
     == [
       "Item 1 (Dues) was considered from 10:00 to 10:10 and from 10:20 to 10:25, for 15 minutes in all.",
       "Present throughout: Ash.",
@@ -45,7 +39,8 @@ test "standing aside can cost the quorum, and each shortfall leaves out the rece
     10:18 Vote: 3 for
     10:18 Close
     """
-  expect paragraph_for("1", notes)
+  expect record_of(notes, above: surnames).problems.is_empty()
+  expect paragraphs_of(notes, above: surnames)[0]
     == [
       "Item 1 was considered from 10:00 to 10:06 and from 10:16 to 10:18, for 8 minutes in all.",
       "Present throughout: Birch and Cole. Present for part: Dale (until 10:04).",
@@ -69,18 +64,22 @@ test "leaving as an item is called, or just for its recess, changes nothing abou
     10:10 Resume
     10:11 Close
     """
-  expect paragraph_for("1", notes).ends_with(
+  expect record_of(notes, above: surnames).problems.is_empty()
+  expect paragraphs_of(notes, above: surnames)[0].ends_with(
     "Present throughout: Ash. Absent: Birch, Cole and Dale. 1 member was eligible to vote. No quorum was given."
   )
 }
 
 test "someone who slips out just before the closing vote wasn't there throughout" {
   notes = "10:00 Present: all\n10:00 Item 1\n10:09 Ash leaves\n10:09 Vote: 3 for\n10:09 Close"
-  expect paragraph_for("1", notes).contains("Present for part: Ash (until 10:09).")
+  expect record_of(notes, above: surnames).problems.is_empty()
+  expect paragraphs_of(notes, above: surnames)[0].contains("Present for part: Ash (until 10:09).")
 }
 
 test "an item that's over at once still has its attendance" {
-  expect paragraph_for("1", "10:00 Present: all\n10:00 Item 1").starts_with(
+  notes = "10:00 Present: all\n10:00 Item 1"
+  expect record_of(notes, above: surnames).problems.is_empty()
+  expect paragraphs_of(notes, above: surnames)[0].starts_with(
     "Item 1 was considered at 10:00, for under a minute. Present throughout: Ash, Birch, Cole and Dale."
   )
 }

@@ -1,14 +1,10 @@
 // Compares the minutes' motions, amendments and results with a pile of papers for each item.
 import ../reading/record { read_record }
-import ../rules/motions
 import ./agenda
 import ./attendance
 import ./by_hand { Row, Sheet, joined, result_text, work_through }
-import ./checks { all_checks }
 import ./drawn { Deed, Length, Numbers, Who, clock_text, draw }
-import ./helpers { listed_for, minutes_of }
-import ./minutes { minutes_text }
-import ./proposals { describe }
+import ./helpers { checks_of, listed_for, minutes_of, proposals_in, with_its_line }
 
 const election = "18:00 Present: all / 18:01 Birch moves: That Ann Ash take the chair. / 18:02 Vote: 4 for / 18:03 Item 1: Kiosk / 18:10 Close"
 
@@ -130,15 +126,14 @@ test "just the doubtful secondings and casting votes are queried, each once" (
   length: Length,
 ) {
   meeting = draw(seed, length)
-  record = read_record(meeting.text)
-  listed = all_checks(record, motions.questions(record.meeting))
+  listed = checks_of(meeting.text, above: "")
     .filter(check => check.kind != :flagged_vote)
     .filter(
       check => ["to second", "seconded this", "seconds it", "casting"].any(
         words => check.why.contains(words)
       )
     )
-    .map(check => "{meeting.text.lines()[(check.line else panic("no line")) - 1]} / {check.why}")
+    .map(check => with_its_line(check, meeting.text))
   expect listed == queries(work_through(meeting))
 }
 
@@ -179,7 +174,7 @@ test "every decision is minuted as it was taken, under its item or else after th
 ) {
   meeting = draw(seed, length)
   (record, sheet) = (read_record(meeting.text), work_through(meeting))
-  described = motions.questions(record.meeting).map(question => describe(record, question))
+  described = proposals_in(record)
   expect described.all(proposal => proposal.is_carried == proposal.outcome.starts_with("Carried"))
 
   // Each section begins with its label, and an item's then has its paragraph.
@@ -188,7 +183,7 @@ test "every decision is minuted as it was taken, under its item or else after th
     [item.label(), attendance.paragraph(record, item)] + decisions(sheet, item.numbers)
   })
 
-  expect minutes_text(record, items, described) == "{(sections + outside(sheet)).join("\n\n")}\n"
+  expect minutes_of(meeting.text, above: "") == "{(sections + outside(sheet)).join("\n\n")}\n"
 }
 
 fn outside(sheet: Sheet) -> List<Text> {

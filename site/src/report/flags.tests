@@ -1,30 +1,24 @@
 // Follows each vote of a drawn meeting from its text to the checks and the minutes.
-import ../reading/record { read_record }
-import ../rules/motions
-import ./agenda
 import ./by_hand { work_through }
-import ./checks { all_checks }
 import ./drawn { Length, clock_text, draw }
-import ./minutes { minutes_text }
-import ./proposals { describe }
+import ./helpers { checks_of, minutes_of, with_its_line }
 
 test "just the unsound votes are listed, in order, each with its line and its reasons" (
   seed: u32,
   length: Length,
 ) {
   meeting = draw(seed, length)
-  (record, sheet) = (read_record(meeting.text), work_through(meeting))
-  listed = all_checks(record, motions.questions(record.meeting))
+  sheet = work_through(meeting)
+  listed = checks_of(meeting.text, above: "")
     .filter(check => check.kind == :flagged_vote)
-    .map(check => "{meeting.text.lines()[(check.line else panic("no line")) - 1]} / {check.why}")
+    .map(check => with_its_line(check, meeting.text))
   expect listed == sheet.rows.filter_map(row => some("{row.line.text} / {try sheet.flag(row)}"))
 }
 
 test "just the unsound votes are flagged in the minutes, each once" (seed: u32, length: Length) {
   meeting = draw(seed, length)
-  (record, sheet) = (read_record(meeting.text), work_through(meeting))
-  described = motions.questions(record.meeting).map(question => describe(record, question))
-  text = minutes_text(record, agenda.items(record), described)
+  sheet = work_through(meeting)
+  text = minutes_of(meeting.text, above: "")
   expected = sheet.rows.filter_map(row => {
     place = if row.item is none { ", outside any item," } else { "" }
     some("{clock_text(row.line.at)}{place} is flagged. {try sheet.flag(row)}")

@@ -1,7 +1,4 @@
-import ../reading/record { read_record }
-import ../rules/motions
-import ./checks
-import ./proposals { describe }
+import ./helpers { checks_of, minutes_of }
 
 table Line    | wording: Str {
   item_one    | "Item 1"
@@ -41,11 +38,7 @@ test "from any notes, each unsound vote is flagged once in the checks and in the
     text.add("\n{time_text(now)} {line.wording}")
   }
 
-  record = read_record(text)
-  questions = motions.questions(record.meeting)
-  proposals = questions.map(question => describe(record, question))
   expected = unsound_votes(steps.map(((line, _)) => line))
-  expect checks.all_checks(record, questions).count(check => check.kind == :flagged_vote)
-    == expected
-  expect minutes_text(record, agenda.items(record), proposals).count("is flagged.") == expected
+  expect checks_of(text, above: "").count(check => check.kind == :flagged_vote) == expected
+  expect minutes_of(text, above: "").count("is flagged.") == expected
 }

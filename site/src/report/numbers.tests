@@ -1,14 +1,6 @@
 // An oddly typed number mustn't make a new item, in which a member who stood aside would count.
-import ./agenda
 import ./by_hand { joined }
-import ./helpers { listed_for, paragraphs_of, record_of }
-
-fn sitting(lines: Str) -> Text { "18:00 Present: all / {lines} / 18:30 Close" }
-
-// Each entry's heading and minutes.
-fn entries_in(lines: Str) -> List<Text> {
-  agenda.items(record_of(sitting(lines))).map(item => "{item.label()} = {item.minutes}")
-}
+import ./helpers { entries_in, listed_for, paragraphs_of, range_refusal, sitting }
 
 test "a character that can't be seen doesn't make another item 5" {
   lines = [
@@ -23,10 +15,6 @@ fn odd(typed: Str) -> Text {
   "“{typed}” isn’t an item’s number, which may hold only letters, digits, paired brackets, slashes, dashes and single stops. Write items that are taken together as “Items 5 and 6: Their title”."
 }
 
-fn range(typed: Str) -> Text {
-  "“{typed}” is a range. Give each number, as in “Items 5, 6 and 7”."
-}
-
 test "an odd number or a range makes its line unreadable, and the message says why" {
   (line, why) = each(
     ("Item 5&6", odd("5&6")),
@@ -35,11 +23,11 @@ test "an odd number or a range makes its line unreadable, and the message says w
     ("Item 5*", odd("5*")),
     ("Item 5)", odd("5)")),
     ("Item 4) resumed", odd("4)")),
-    ("Items 5...7 and 9", range("5...7")),
-    ("Items 5\u{2010}7 and 9", range("5\u{2010}7")),
-    ("Items 5\u{2212}7 and 9", range("5\u{2212}7")),
-    ("Items 5--7 and 9", range("5--7")),
-    ("Cole stands aside for items 5-7", range("5-7")),
+    ("Items 5...7 and 9", range_refusal("5...7")),
+    ("Items 5\u{2010}7 and 9", range_refusal("5\u{2010}7")),
+    ("Items 5\u{2212}7 and 9", range_refusal("5\u{2212}7")),
+    ("Items 5--7 and 9", range_refusal("5--7")),
+    ("Cole stands aside for items 5-7", range_refusal("5-7")),
     ("Cole stands aside for item 5&6", odd("5&6")),
   )
   lines = "18:00 Item 4 / 18:10 {line}"

@@ -1,12 +1,6 @@
 // Items that are taken together have one entry, with one debate and one vote.
-import ./agenda
-import ./helpers { listed_for, minutes_of, paragraphs_of, record_of }
-
-fn sitting(lines: Str) -> Text { "18:00 Present: all / {lines} / 18:30 Close" }
-
-// Each entry's heading and minutes.
-fn entries_in(lines: Str) -> List<Text> {
-  agenda.items(record_of(sitting(lines))).map(item => "{item.label()} = {item.minutes}")
+import ./helpers {
+  entries_in, listed_for, minutes_of, paragraphs_of, range_refusal, record_of, sitting,
 }
 
 const everyone = "Present throughout: Ann Ash, Bo Birch, Cy Cole and Di Dale. 4 members were eligible to vote, and the quorum of 3 was met throughout."
@@ -66,10 +60,6 @@ test "an item that's called alone, or with other numbers, gets another entry" {
 const form = "Write items that are taken together as “Items 5 and 6: Their title”."
 const too_few = "“Items” needs two numbers or more, as in “Items 5 and 6”. For one, write “Item 5”."
 
-fn range(typed: Str) -> Text {
-  "“{typed}” is a range. Give each number, as in “Items 5, 6 and 7”."
-}
-
 fn no_number(typed: Str) -> Text { "“{typed}” isn’t an item’s number. {form}" }
 
 test "a list that can't be read says why, and calls or ends nothing" {
@@ -81,12 +71,12 @@ test "a list that can't be read says why, and calls or ends nothing" {
     ("Items five and six: The mill", Text(too_few)),
     ("Items 5 and 5", Text("Item 5 is given twice.")),
     ("Items 5a, 6 and 5A", Text("Item 5a is given twice.")),
-    ("Items 5 to 7", range("5 to 7")),
-    ("Items 5-7: The mill", range("5-7")),
-    ("Items 5 – 7 and 9", range("5 – 7")),
-    ("Items 3 and 5–7 end", range("5–7")),
-    ("Items 5a-c and 6", range("5a-c")),
-    ("Items 5..7, 9", range("5..7")),
+    ("Items 5 to 7", range_refusal("5 to 7")),
+    ("Items 5-7: The mill", range_refusal("5-7")),
+    ("Items 5 – 7 and 9", range_refusal("5 – 7")),
+    ("Items 3 and 5–7 end", range_refusal("5–7")),
+    ("Items 5a-c and 6", range_refusal("5a-c")),
+    ("Items 5..7, 9", range_refusal("5..7")),
     ("Items 5 and the mill", no_number("the mill")),
     ("Items 5 and 6 The mill", no_number("6 the mill")),
     ("Items 5 and 6 - The mill", no_number("6 - the mill")),
