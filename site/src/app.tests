@@ -1,5 +1,5 @@
 import test_tabs { css, open_tab, wait }
-import ./page_helpers { in_view, spans_drawn, times_drawn }
+import ./page_helpers { Chamber, chamber, in_view, spans_drawn, times_drawn }
 
 with test_tabs
 
@@ -154,31 +154,34 @@ test "a drag that starts on an item doesn't select it, but the next press of a k
   expect tab.count(css(".item-panel")) == 1
 }
 
-// The time, the number eligible, who stood aside and who wasn't there.
-fn chamber(tab: test_tabs.BrowserTab) -> List<Text> {
-  tab.texts(css(".chamber > header time, .eligible-count, .exceptions dd"))
-}
-
 test "the chamber opens on the first flagged vote, and follows the pointer only while it's there" {
   tab = open_tab("/")
-  expect chamber(tab) == ["21:12", "10", "Gwen Hale", "Len Dunmore"]
+  expect chamber(tab)
+    is Chamber { time: "21:12", eligible: "10", aside: "Gwen Hale", absent: "Len Dunmore", .. }
+  expect tab.count(css(".exceptions .more")) == 0
   expect tab.texts(css(".latest-note .flag")) == ["11 ballots from 10 eligible members present."]
   expect tab.count(css("[data-seat=eligible]")) == 10
   expect tab.name_of(css("[data-seat=aside_in_room]")) == "Gwen Hale: stood aside, in the room"
 
   tab.hover(css("[aria-label='Maud Whitlock'] .speech.tone-6"))
-  expect chamber(tab)[1..]
-    == ["7", "Tom Reyes, Kit Yardley", "Owen Pryce, Jonah Castell, Len Dunmore"]
+  expect chamber(tab) is Chamber {
+    eligible: "7",
+    aside: "Tom Reyes, Kit Yardley",
+    absent: "Owen Pryce, Jonah Castell, Len Dunmore",
+    ..,
+  }
+
+  expect tab.count(css(".exceptions .more")) == 0
   expect tab.texts(css(".verdict")) == ["short of 8"]
   expect tab.name_of(css(".has-floor")) == "Maud Whitlock: eligible"
   tab.hover(css("h1"))
-  expect chamber(tab)[0] == "21:12"
+  expect chamber(tab).time == "21:12"
 }
 
 test "any part of a vote's mark pins that vote, and the buttons step on a line at a time" {
   tab = open_tab("/")
   tab.point_at("Vote at 21:49", 15.0, 8.0)
-  expect chamber(tab)[0] == "21:49"
+  expect chamber(tab).time == "21:49"
   tab.pointer_down()
   tab.pointer_up()
   tab.hover(css("h1"))
@@ -187,20 +190,22 @@ test "any part of a vote's mark pins that vote, and the buttons step on a line a
   tab.click("Next note")
   expect tab.texts(css(".latest-note"))
     == ["21:52 Reyes and Yardley stand aside: trustees of the club"]
-  expect chamber(tab)[1] == "8"
+  expect chamber(tab).eligible == "8"
 }
 
 test "selecting an item from the agenda takes the chamber to its start" {
   tab = open_tab("/")
   tab.click(css("[role=treeitem]", showing: "Harbour dues"))
-  expect chamber(tab) == ["19:33", "11", "Nobody", "Len Dunmore"]
+  expect chamber(tab)
+    is Chamber { time: "19:33", eligible: "11", aside: "Nobody", absent: "Len Dunmore", .. }
+  expect tab.count(css(".exceptions .more")) == 0
 }
 
 test "the keys go round the flagged votes, and step through the items and the notes" {
   tab = open_tab("/")
   for expected in ["23:55", "21:12"] {
     tab.press("f")
-    expect chamber(tab)[0] == expected
+    expect chamber(tab).time == expected
   }
 
   for key in ["k", "j", "k", "z", "n", "n", "p"] { tab.press(key) }

@@ -1,9 +1,8 @@
 // The chamber's time, seats, count, note and flag are of one moment, however the notes change.
-import json
 import random
-import test_tabs { BrowserTab, css, role }
+import test_tabs { BrowserTab, role }
 import ./app
-import ./page_helpers { notes_field, open_with_notes }
+import ./page_helpers { Chamber, chamber, notes_field, open_with_notes, store_notes }
 import ./report/by_hand { Row, Sheet, work_through }
 import ./report/drawn { Drawn, Line, clock_text, draw }
 
@@ -20,12 +19,6 @@ const short_vote = """
   18:30 Close
   """
 
-// Its time, its count, who isn't present, its note, and its flag if it has one.
-fn chamber(tab: BrowserTab) -> List<Text> {
-  parts = "header time, .eligible-count, dd:last-of-type .abridged-text, .note-wording .abridged-text, .flag"
-  tab.texts(css(".chamber :is({parts})"))
-}
-
 fn rewrite(tab: BrowserTab, notes: Str) {
   tab.click(role(:tab, "Notes"))
   tab.type(notes_field, notes)
@@ -38,13 +31,14 @@ test "the chamber stays on a vote when earlier speeches are added, and deleted a
   speeches = "18:03 Birch seconds\n18:04 Birch: Agrees.\n18:05 Cole: Agrees."
   for notes in [short_vote.replace("18:10 Cole", "{speeches}\n18:10 Cole"), Text(short_vote)] {
     rewrite(tab, notes)
-    expect chamber(tab) == [
-      "18:10",
-      "2",
-      "Cy Cole, Di Dale",
-      "18:10 Vote: 4 for",
-      "4 ballots from 2 eligible members present. Taken without a quorum, with 2 eligible members present.",
-    ]
+    expect chamber(tab) == Chamber {
+      time: "18:10",
+      eligible: "2",
+      aside: "Nobody",
+      absent: "Cy Cole, Di Dale",
+      note: "18:10 Vote: 4 for",
+      flag: "4 ballots from 2 eligible members present. Taken without a quorum, with 2 eligible members present.",
+    }
   }
 }
 
@@ -52,7 +46,14 @@ test "it stays on the flagged vote that it opened on, once that's been put right
   tab = open_with_notes(short_vote)
   tab.click(role(:tab, "Timeline"))
   rewrite(tab, short_vote.replace("Cole and Dale leave", "Cole: Agrees."))
-  expect chamber(tab) == ["18:10", "4", "Nobody", "18:10 Vote: 4 for"]
+  expect chamber(tab) == Chamber {
+    time: "18:10",
+    eligible: "4",
+    aside: "Nobody",
+    absent: "Nobody",
+    note: "18:10 Vote: 4 for",
+    flag: none,
+  }
 }
 
 // A drawn meeting with only some of its timed lines.
@@ -67,7 +68,7 @@ fn abridged(meeting: Drawn, edit dice: random.Rng) -> Drawn {
 }
 
 // Whether all that the chamber shows is true of this row, at a time that the row lasts through.
-fn is_shown(shown: [Text], sheet: Sheet, row: Row) -> Bool {
+fn is_shown(shown: Chamber, sheet: Sheet, row: Row) -> Bool {
   minutes = List.filled_by(max(row.until - row.line.at, 1), step => clock_text(row.line.at + step))
   absent =
     sheet.members.filter(who => not row.room.has(who) and not sheet.stood_aside(who, row.item))
@@ -77,13 +78,13 @@ fn is_shown(shown: [Text], sheet: Sheet, row: Row) -> Bool {
     absent.map(who => Text(who.full_name)).join(", ")
   }
 
-  (noted, wording) = shown[3].cut(' ')
-  minutes.has(shown[0])
-    and shown[1] == "{sheet.eligible(row)}"
-    and shown[2] == names
+  (noted, wording) = shown.note.cut(' ')
+  minutes.has(shown.time)
+    and shown.eligible == "{sheet.eligible(row)}"
+    and shown.absent == names
     and noted == clock_text(row.line.at)
     and row.line.text.words().list().join(" ").ends_with(" {wording else ""}")
-    and shown.get(4) == sheet.flag(row)
+    and shown.flag == sheet.flag(row)
 }
 
 fn lines_at(meeting: Drawn, time: Str) -> List<Line> {
@@ -101,19 +102,21 @@ test "as another tab adds and deletes lines, the chamber keeps its time, and its
     step = if dice.below(4) == 0 { "Previous note" } else { "Next note" }
     if not tab.is_disabled(step) { tab.click(step) }
     (before, edited) = (chamber(tab), abridged(whole, edit dice))
-    tab.store(:local, "notes", "\{\"texts\": \{\"own\": {json.encode(edited.text)}\}\}")
+    store_notes(tab, edited.text)
 
     (after, sheet) = (chamber(tab), work_through(edited))
     expect sheet.rows.any(row => is_shown(after, sheet, row))
     has_time = sheet.rows.any(row => {
       List
         .filled_by(row.until - row.line.at + 1, gone => clock_text(row.line.at + gone))
-        .has(before[0])
+        .has(before.time)
     })
 
-    expect not has_time or after[0] == before[0]
-    own_lines = lines_at(meeting, before[0])
-    expect own_lines.is_empty() or own_lines != lines_at(edited, before[0]) or after[3] == before[3]
+    expect not has_time or after.time == before.time
+    own_lines = lines_at(meeting, before.time)
+    expect own_lines.is_empty()
+      or own_lines != lines_at(edited, before.time)
+      or after.note == before.note
     meeting = edited
   }
 }

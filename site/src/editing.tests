@@ -1,8 +1,7 @@
-import json
 import test_tabs { css, open_tab, role, wait }
 import ./app
 import ./page_helpers {
-  checks_listed, choose_from_menu, in_view, notes_field, open_with_notes, spans_drawn,
+  checks_listed, choose_from_menu, in_view, notes_field, open_with_notes, spans_drawn, store_notes,
 }
 
 with test_tabs
@@ -190,7 +189,7 @@ test "every line break in Unicode ends a line, in notes that are pasted, opened 
     tab.add_file("pond.txt", "text/plain", text.bytes)
     tab.drop_files(css(".editor"), ["pond.txt"])
   } else if way == "saved" {
-    tab.store(:local, "notes", "\{\"texts\": \{\"own\": {json.encode(text)}\}\}")
+    store_notes(tab, text)
   }
 
   expect tab.value(notes_field) == pond

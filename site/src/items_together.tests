@@ -2,24 +2,16 @@
 import csv
 import test_tabs { BrowserTab, css, role }
 import ./app
-import ./page_helpers { all_inside, checks_listed, open_with_notes, spans_drawn }
+import ./page_helpers { all_inside, checks_listed, open_with_lines, spans_drawn }
+import ./report/helpers { sitting }
 
 with test_tabs
 
-// The lines are separated by " / ".
-fn open_sitting(lines: Str) -> BrowserTab {
-  open_with_notes("""
-    Quorum: 3
-    Members: Ann Ash (Chair), Bo Birch, Cy Cole, Di Dale
-    18:00 Present: all
-    {lines.replace(" / ", "\n")}
-    18:30 Close
-    """)
-}
-
 test "they have one bar, one place on the agenda and one section of the minutes" {
-  tab = open_sitting(
-    "18:00 Items 5 and 6: The mill / 18:02 Ash moves: Approve both. / 18:05 Vote: 3 for, 1 against"
+  tab = open_with_lines(
+    sitting(
+      "18:00 Items 5 and 6: The mill / 18:02 Ash moves: Approve both. / 18:05 Vote: 3 for, 1 against"
+    )
   )
   heading = "Items 5 and 6: The mill"
   paragraph = "Items 5 and 6 (The mill) were considered together from 18:00 to 18:30, for 30 minutes. Present throughout: Ann Ash, Bo Birch, Cy Cole and Di Dale. 4 members were eligible to vote, and the quorum of 3 was met throughout."
@@ -40,11 +32,13 @@ test "they have one bar, one place on the agenda and one section of the minutes"
 }
 
 test "each entry that shares a number is selected by itself, with its own speeches and motions" {
-  tab = open_sitting(
-    [
-      "18:00 Item 5: The wheel / 18:01 Cole: It leaks. / 18:04 Items 5 and 6 / 18:05 Ash moves: Both.",
-      "18:10 Items 5, 6 and 7a / 18:18 Item 5 resumed",
-    ].join(" / ")
+  tab = open_with_lines(
+    sitting(
+      [
+        "18:00 Item 5: The wheel / 18:01 Cole: It leaks. / 18:04 Items 5 and 6 / 18:05 Ash moves: Both.",
+        "18:10 Items 5, 6 and 7a / 18:18 Item 5 resumed",
+      ].join(" / ")
+    )
   )
   tab.click(role(:tab, "Timeline"))
   expect tab.texts(role(:treeitem))
@@ -58,11 +52,13 @@ test "each entry that shares a number is selected by itself, with its own speech
 }
 
 test "a recorded vote's column names them as they were first given" {
-  tab = open_sitting(
-    [
-      "18:00 Items 5 and 6 / 18:01 Dale leaves / 18:02 Ash moves: Approve both.",
-      "{each("", "18:03 Items 6 and 5 / ")}18:05 Recorded vote: for Ash, Dale; against Birch",
-    ].join(" / ")
+  tab = open_with_lines(
+    sitting(
+      [
+        "18:00 Items 5 and 6 / 18:01 Dale leaves / 18:02 Ash moves: Approve both.",
+        "{each("", "18:03 Items 6 and 5 / ")}18:05 Recorded vote: for Ash, Dale; against Birch",
+      ].join(" / ")
+    )
   )
   expect checks_listed(tab) == [
     "Di Dale voted, but was not in the room. Counting only eligible members, it would be tied: 1 for, 1 against.",
@@ -75,7 +71,7 @@ test "a recorded vote's column names them as they were first given" {
 }
 
 test "a long list of numbers keeps to one line of its bar" {
-  tab = open_sitting("18:00 Items 10, 11, 12, 13, 14 and 15: Grants / 18:08 Item ends")
+  tab = open_with_lines(sitting("18:00 Items 10, 11, 12, 13, 14 and 15: Grants / 18:08 Item ends"))
   tab.resize(each(320, 1300), 800)
   tab.click(role(:tab, "Timeline"))
   expect tab.count(css(".sitting-label > *")) == 2

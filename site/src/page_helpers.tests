@@ -1,7 +1,10 @@
-// Reads the drawing back as times, by measuring it against the labels on its own axis.
+// Opens the page, and reads back what it shows.
+import json
 import test_tabs { BoundingBox, BrowserTab, css }
+import ./report/helpers { four_members, notes_of }
 import ./rules/clock { read_time, time_text }
 
+// Reads the drawing back as times, by measuring it against the labels on its own axis.
 fn time_at(tab: BrowserTab, x: F64) -> Text {
   labels = tab.texts(css(".axis .pin")).map(label => F64(read_time(label) else panic("not a time")))
   middles = tab.bounding_boxes(css(".axis .pin")).map(box => box.x + box.width / 2.0)
@@ -42,6 +45,32 @@ pub fn open_with_notes(text: Str) -> BrowserTab {
   tab.click("Paste your notes")
   tab.paste(notes_field, text)
   tab
+}
+
+// The same, for lines that are separated by " / " and go below a heading.
+pub fn open_with_lines(lines: Str, above: Str = four_members) -> BrowserTab {
+  open_with_notes(notes_of(lines, above: above))
+}
+
+// Replaces the clerk's saved notes, as another tab would.
+pub fn store_notes(tab: BrowserTab, text: Str) {
+  tab.store(:local, "notes", "\{\"texts\": \{\"own\": {json.encode(text)}\}\}")
+}
+
+// `aside` and `absent` are lists of names, or "Nobody".
+pub data Chamber { time: Text, eligible: Text, aside: Text, absent: Text, note: Text, flag: Text? }
+
+pub fn chamber(tab: BrowserTab) -> Chamber {
+  parts = tab.texts(css(".chamber :is(header time, .eligible-count, .abridged-text, .flag)"))
+  expect parts.size is 5 | 6
+  Chamber {
+    time: parts[0],
+    eligible: parts[1],
+    aside: parts[2],
+    absent: parts[3],
+    note: parts[4],
+    flag: parts.get(5),
+  }
 }
 
 pub fn choose_from_menu(tab: BrowserTab, label: Str) {

@@ -1,31 +1,20 @@
 // Reads back what the page shows of recorded votes.
 import csv
-import json
 import test_tabs { BrowserTab, css, role }
 import ./app
 import ./page_helpers {
-  all_inside, checks_listed, is_inside, large_council, notes_field, open_with_notes,
+  all_inside, checks_listed, is_inside, large_council, notes_field, open_with_lines,
+  open_with_notes, store_notes,
 }
+import ./report/helpers { planning }
 
 with test_tabs
-
-// The lines are separated by " / ".
-fn open_planning(lines: Str) -> BrowserTab {
-  open_with_notes("""
-    Quorum: 3
-    Members: Ann Ash (Chair), Bo Birch, Cy Cole, Di Dale, Ed Elm
-    Others: Oz Oak (Clerk)
-    18:00 Present: all
-    18:00 Item 4: Planning
-    {lines.replace(" / ", "\n")}
-    18:10 Close
-    """)
-}
 
 test "the flag is wherever a vote's flag goes, and the names follow the result" {
   vote =
     "18:02 Item 4a / 18:03 Ash moves: Paint it. / 18:05 Recorded vote: for Ash, Cole; against Birch"
-  tab = open_planning(each("18:01 Cole stands aside / {vote}", "{vote} / 18:06 Cole stands aside"))
+  lines = each("18:01 Cole stands aside / {vote}", "{vote} / 18:06 Cole stands aside")
+  tab = open_with_lines("{lines} / 18:10 Close", above: planning)
   flag = "Cy Cole voted, but had stood aside. Counting only eligible members, it would be tied: 1 for, 1 against."
   decision = [
     "Motion by Ann Ash",
@@ -47,9 +36,8 @@ test "the flag is wherever a vote's flag goes, and the names follow the result" 
 }
 
 test "a vote with no motion has its names on the sheet" {
-  tab = open_planning(
-    "18:01 Cole stands aside / 18:02 Item ends / 18:05 Recorded vote: for Ash, Birch, Cole"
-  )
+  lines = "18:01 Cole stands aside / 18:02 Item ends / 18:05 Recorded vote: for Ash, Birch, Cole"
+  tab = open_with_lines("{lines} / 18:10 Close", above: planning)
   tab.click(role(:tab, "Minutes"))
   expect tab.texts(css(".minutes .tone-0 :is(h3, p)")) == [
     "Outside any item",
@@ -59,13 +47,12 @@ test "a vote with no motion has its names on the sheet" {
 }
 
 test "the voting record and its file have a row for each member, and a column for each recorded vote" {
-  tab = open_planning(
-    [
-      "18:01 Cole stands aside / 18:01 Elm leaves / 18:02 Ash moves: Paint it.",
-      `18:03 Birch amends: Add "green". / 18:04 Recorded vote: for Ash, Birch / 18:05 Vote: 3 for`,
-      "18:06 Item 5 / 18:07 Recorded vote: for Cole, Elm; against Ash; abstaining Birch",
-    ].join(" / ")
-  )
+  lines = [
+    "18:01 Cole stands aside / 18:01 Elm leaves / 18:02 Ash moves: Paint it.",
+    `18:03 Birch amends: Add "green". / 18:04 Recorded vote: for Ash, Birch / 18:05 Vote: 3 for`,
+    "18:06 Item 5 / 18:07 Recorded vote: for Cole, Elm; against Ash; abstaining Birch",
+  ].join(" / ")
+  tab = open_with_lines("{lines} / 18:10 Close", above: planning)
   expect tab.texts(css("[data-kind=flagged_vote] :is(button, p)")) == [
     "Show 18:07",
     "Edit line 13",
@@ -93,7 +80,7 @@ test "the voting record and its file have a row for each member, and a column fo
 
 test "there's a voting record only if a vote was recorded" {
   (vote, is_recorded) = each(("Vote: 1 for", false), ("Recorded vote: for Ash", true))
-  tab = open_planning("18:05 {vote}")
+  tab = open_with_lines("18:05 {vote} / 18:10 Close", above: planning)
   tab.click(role(:tab, "Minutes"))
   expect tab.is_visible("Voting record") == is_recorded
 }
@@ -152,7 +139,7 @@ test "the voting record and the seats follow the notes as another tab shortens a
   expect reader.count(css(if shows_minutes { ".on-screen tbody tr" } else { ".seat" })) == 60
 
   short = "Members: Ash\n18:00 Recorded vote: against Ash"
-  reader.store(:local, "notes", "\{\"texts\": \{\"own\": {json.encode(short)}\}\}")
+  store_notes(reader, short)
   if shows_minutes {
     expect reader.texts(css(".on-screen :is(th, td)"))
       == ["", "18:00, outside any item", "Ash", "Against (not entitled)"]

@@ -11,6 +11,15 @@ import ./proposals { Proposal, describe }
 pub const four_members = "Quorum: 3\nMembers: Ann Ash (Chair), Bo Birch, Cy Cole, Di Dale"
 const heading = "{four_members}\nOthers: Ed Elm (Ranger)"
 
+// Five members and a clerk, with item 4 under way.
+pub const planning = [
+  "Quorum: 3",
+  "Members: Ann Ash (Chair), Bo Birch, Cy Cole, Di Dale, Ed Elm",
+  "Others: Oz Oak (Clerk)",
+  "18:00 Present: all",
+  "18:00 Item 4: Planning",
+].join("\n")
+
 // Puts the lines in a meeting of half an hour, which begins with every member present.
 pub fn sitting(lines: Str) -> Text { "18:00 Present: all / {lines} / 18:30 Close" }
 

@@ -1,18 +1,10 @@
 // Follows recorded votes from their lines to the checks and the minutes.
 import ../rules/quorum
-import ./helpers { listed_for, minutes_of, paragraphs_of, record_of }
+import ./helpers { listed_for, minutes_of, paragraphs_of, planning, record_of }
 
-const heading = [
-  "Quorum: 3",
-  "Members: Ann Ash (Chair), Bo Birch, Cy Cole, Di Dale, Ed Elm",
-  "Others: Oz Oak (Clerk)",
-  "18:00 Present: all",
-  "18:00 Item 4: Planning",
-].join("\n")
+fn minutes(lines: Str) -> Text { minutes_of("{lines} / 18:10 Close", above: planning) }
 
-fn minutes(lines: Str) -> Text { minutes_of("{lines} / 18:10 Close", above: heading) }
-
-fn checks(lines: Str) -> List<Text> { listed_for("{lines} / 18:10 Close", above: heading) }
+fn checks(lines: Str) -> List<Text> { listed_for("{lines} / 18:10 Close", above: planning) }
 
 test "a recorded vote that can't be read decides nothing" {
   sides = each(
@@ -61,7 +53,7 @@ test "a member who stood aside and voted is flagged, though the numbers fit" {
   (lines, line) =
     each(("18:01 Cole stands aside / {in_a_part}", 4), ("{in_a_part} / 18:06 Cole stands aside", 3))
   expect checks(lines) == ["{line}: {aside_flag}"]
-  expect paragraphs_of("{lines} / 18:10 Close", above: heading)[1]
+  expect paragraphs_of("{lines} / 18:10 Close", above: planning)[1]
     .ends_with("The vote at 18:05 is flagged. {aside_flag}")
   expect minutes(lines).contains("Paint it.\nCarried: 2 for, 1 against.")
     and minutes(lines).ends_with("Flagged. {aside_flag}\n")
@@ -81,7 +73,7 @@ const long_flag = [
 
 test "each person gets one reason, after those of the count, and nobody is brought in" {
   expect checks(all_wrong)[0] == "4: {long_flag}"
-  meeting = record_of(all_wrong, above: heading).meeting
+  meeting = record_of(all_wrong, above: planning).meeting
   expect quorum.eligible_count(meeting, meeting.moment_at(18 * 60 + 6)) == 2
 }
 
