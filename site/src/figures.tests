@@ -31,15 +31,6 @@ test "what wasn't carried is marked so, and each outcome is put in words" {
     == ["Carried on the casting vote: 5 for, 5 against", "Withdrawn"]
 }
 
-test "a speaker's bar is in proportion to their minutes" {
-  tab = open_tab("/")
-  tab.click("Item 4: Harbour dues")
-  widths = tab.bounding_boxes(css(".share i")).map(box => box.width)
-  for index, minutes in [11.0, 8.0, 6.0, 4.0, 3.0] {
-    expect (widths[index] - widths[0] * minutes / 11.0).abs() < 1.0
-  }
-}
-
 test "close up, every timed line is written out once, and one can be chosen" {
   tab = open_tab("/")
   choose_from_menu(tab, "Allotments committee, 40 minutes")

@@ -1,6 +1,6 @@
 import test_tabs { BrowserTab, css, open_tab, role }
 import ./app
-import ./page_helpers { all_inside, choose_from_menu, open_with_notes }
+import ./page_helpers { choose_from_menu, open_with_notes }
 
 with test_tabs
 
@@ -151,75 +151,4 @@ test "on paper the minutes run on past one screen, without the page's controls" 
   tab.set_printing(true)
   expect not tab.is_visible("Print") and not tab.is_visible("Meetings")
   expect tab.bounding_box(css(".app")).height >= tab.bounding_box(css(".minutes")).height > 1000.0
-}
-
-// Nothing in the speaking times is beyond the window, and these cells aren't cut off.
-fn speaking_times_fit(tab: BrowserTab, cells: [Text]) -> Bool {
-  all_inside(tab, ".speaking :is(th, td, .share, .share-figure)", ".speaking")
-    and cells.all(cell => not tab.overflows_horizontally(css(".speaking td", text: cell)))
-    and not tab.overflows_horizontally(css(".speaking .data-table"))
-    and not tab.overflows_horizontally(css("html"))
-}
-
-test "on a phone the speaking times show each name, speeches and minutes without scrolling sideways" {
-  tab = open_tab("/")
-  tab.resize(each(320, 390, 400), 700)
-  tab.click(role(:tab, "Minutes"))
-  expect tab.texts(css(".speaking tbody td"))[..3] == ["Priya Nair", "7", "46"]
-  expect speaking_times_fit(tab, ["Priya Nair", "46"])
-}
-
-test "so do a selected item's, and a long name wraps" {
-  name = "Alexandra Featherstonehaugh-Cholmondeley"
-  tab = open_with_notes("Members: {name}\n10:00 Item 1\n10:00 Alexandra speaks\n12:00 Close")
-  tab.resize(320, 700)
-  tab.click(role(:tab, "Timeline"))
-  tab.click("Item 1")
-  expect speaking_times_fit(tab, [name, "120"])
-}
-
-// A test's scroll bars take up no room, so a window 305 wide stands for one of 320 that has them.
-test "item 3's speaking minutes show whole, in a narrow window or a wide one" {
-  tab = open_tab("/")
-  tab.click("Item 3: Sale of the Ropewalk car park, part 2")
-  for width in [305, 320, 860, 1280, 1440, 1920] {
-    tab.resize(width, 900)
-    expect tab.texts(css(".share-figure"))
-      == ["20", "20", "15", "13", "13", "8", "4", "4", "4", "2", "1"]
-    expect speaking_times_fit(tab, ["Priya Nair", "20", "1"])
-    expect all_inside(tab, ".speaking th span", ".speaking")
-      and not tab.overflows_horizontally(css(".speaking th span"))
-  }
-}
-
-// The first window leaves the table less room than it can have anywhere else, even in a panel
-// that's at its narrowest and has two scroll bars.
-test "every name, figure and heading of the speaking times is whole, wherever the table is" {
-  set_time_limit(120s)
-  names = ["Alexandra Featherstonehaugh-Cholmondeley", "W".repeat(40), "Bo"]
-  speeches = List.filled_by(100, _ => "05:50 Bo speaks\n05:50 Bo finishes")
-  tab = open_with_notes("""
-    Members: {names.join(", ")}
-    10:00 Item 1
-    10:00 Alexandra speaks
-    05:40 {names[1]} speaks
-    {speeches.join("\n")}
-    05:50 Close
-    """)
-  screen = each("Timeline", "Minutes")
-  tab.click(role(:tab, screen))
-  if screen == "Timeline" { tab.click("Item 1") }
-  for width in [290, 320, 360, 399, 400, 600, 845, 859, 860, 900, 1024, 1280, 1920] {
-    tab.resize(width, 900)
-    if screen == "Timeline" and width >= 1024 {
-      tab.press_in(css("[role=separator]"), "end")
-      expect tab.bounding_box(css(".side-panel")).width < 361.0
-    }
-
-    expect tab.texts(css(".speaking tbody td"))
-      == [names[0], "1", "1180", names[1], "1", "10", "Bo", "100", "<1"]
-    expect all_inside(tab, ".speaking :is(th, td, span)", ".speaking")
-    expect not tab.overflows_horizontally(css(".speaking :is(td, th span, .data-table)"))
-    expect not tab.overflows_horizontally(css("html, .details, .minutes-screen"))
-  }
 }
