@@ -290,7 +290,7 @@ speech is then queried only for the words that are given under "Who is counted".
 
 ### Only tested, or checked as it runs
 
-[drawn.tests](site/src/report/drawn.tests) generates meetings of two to six members and up to 60
+[drawn.tests](site/src/tests/models/drawn.tests) generates meetings of two to six members and up to 60
 lines, with a quorum, roll calls, apologies, interests, items and their parts, items taken together,
 recorded votes, many forms of time, name and vote, and lines that were added late. Models that share
 no code with the page say what each line means, which votes are flagged in the checks and the minutes,

@@ -1,5 +1,5 @@
 import test_tabs { css, open_tab, wait }
-import ./page_helpers { Chamber, chamber, in_view, spans_drawn, times_drawn }
+import ./tests/page/page_helpers { Chamber, chamber, in_view, spans_drawn, times_drawn }
 
 with test_tabs
 

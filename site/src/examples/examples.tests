@@ -1,6 +1,6 @@
 import ../reading/record { read_record }
 import ../report/agenda
-import ../report/helpers { checks_of }
+import ../tests/helpers { checks_of }
 import ../report/phrases { poll_text }
 import ../rules/clock { time_text }
 

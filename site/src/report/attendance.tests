@@ -1,4 +1,4 @@
-import ./helpers { paragraphs_of, record_of }
+import ../tests/helpers { paragraphs_of, record_of }
 
 const surnames = "Members: Ash, Birch, Cole, Dale"
 

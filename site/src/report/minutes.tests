@@ -1,4 +1,4 @@
-import ./helpers { checks_of, minutes_of }
+import ../tests/helpers { checks_of, minutes_of }
 
 table Line    | wording: Str {
   item_one    | "Item 1"

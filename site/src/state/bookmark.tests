@@ -1,4 +1,4 @@
-import ../report/helpers { record_of }
+import ../tests/helpers { record_of }
 import ../rules/clock { time_text }
 
 // Marks a moment of one meeting, and gives the time and the moment at which it's found in another.

@@ -1,10 +1,10 @@
 // The chamber's time, seats, count, note and flag are of one moment, however the notes change.
 import random
 import test_tabs { BrowserTab, role }
-import ./app
+import ../../app
 import ./page_helpers { Chamber, chamber, notes_field, open_with_notes, store_notes }
-import ./report/by_hand { Row, Sheet, work_through }
-import ./report/drawn { Drawn, Line, clock_text, draw }
+import ../models/by_hand { Row, Sheet, work_through }
+import ../models/drawn { Drawn, Line, clock_text, draw }
 
 with test_tabs
 

@@ -1,7 +1,7 @@
 // An interest in an item is also an interest in each of its parts, such as 4a or 4.1.
 import ../rules/quorum
-import ./agenda
-import ./helpers { listed_for, paragraphs_of, record_of }
+import ../report/agenda
+import ../tests/helpers { listed_for, paragraphs_of, record_of }
 
 test "a member who stood aside for item 4 isn't counted in 4a" {
   lines = [

@@ -1,6 +1,6 @@
 // What the minutes and the list of things to check say of a member who has an interest and leaves.
 import ../rules/clock { time_text }
-import ./helpers { listed_for, paragraphs_of }
+import ../tests/helpers { listed_for, paragraphs_of }
 
 fn walking_out(lines: Str) -> Text {
   [

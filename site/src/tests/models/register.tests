@@ -1,6 +1,6 @@
 // Compares who is counted as present with a register that's kept by hand, on generated notes.
-import ../rules/clock { time_text }
-import ./helpers { listed_for, record_of }
+import ../../rules/clock { time_text }
+import ../helpers { listed_for, record_of }
 
 table Who | full_name: Str {
   ash     | "Ann Ash"

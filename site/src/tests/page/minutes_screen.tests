@@ -1,5 +1,5 @@
 import test_tabs { BrowserTab, css, open_tab, role }
-import ./app
+import ../../app
 import ./page_helpers { choose_from_menu, open_with_notes }
 
 with test_tabs

@@ -1,5 +1,5 @@
 // Items that are taken together have one entry, with one debate and one vote.
-import ./helpers {
+import ../tests/helpers {
   entries_in, listed_for, minutes_of, paragraphs_of, range_refusal, record_of, sitting,
 }
 

@@ -1,6 +1,6 @@
 // The table of speaking times, for a selected item and on the Minutes screen.
 import test_tabs { BrowserTab, css, open_tab, role }
-import ./app
+import ../../app
 import ./page_helpers { all_inside, open_with_lines }
 
 with test_tabs

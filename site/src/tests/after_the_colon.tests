@@ -1,6 +1,6 @@
 // A reason or a speech, after the colon, is never acted on. It's queried if it may hide a deed.
 import ../rules/quorum { Standing }
-import ./helpers { listed_for, paragraphs_of, record_of }
+import ../tests/helpers { listed_for, paragraphs_of, record_of }
 
 const query = "3: This takes nobody out of the room. For that, “and leaves” goes before the colon."
 

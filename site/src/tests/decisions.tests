@@ -1,10 +1,10 @@
 // Compares the minutes' motions, amendments and results with a pile of papers for each item.
 import ../reading/record { read_record }
-import ./agenda
-import ./attendance
-import ./by_hand { Row, Sheet, joined, result_text, work_through }
-import ./drawn { Deed, Length, Numbers, Who, clock_text, draw }
-import ./helpers { checks_of, listed_for, minutes_of, proposals_in, with_its_line }
+import ../report/agenda
+import ../report/attendance
+import ../tests/models/by_hand { Row, Sheet, joined, result_text, work_through }
+import ../tests/models/drawn { Deed, Length, Numbers, Who, clock_text, draw }
+import ../tests/helpers { checks_of, listed_for, minutes_of, proposals_in, with_its_line }
 
 const election = "18:00 Present: all / 18:01 Birch moves: That Ann Ash take the chair. / 18:02 Vote: 4 for / 18:03 Item 1: Kiosk / 18:10 Close"
 

@@ -1,9 +1,9 @@
 // Writes each item's paragraph by hand from a drawn meeting, and compares it word for word.
 import ../reading/record { read_record }
-import ./agenda
-import ./attendance
-import ./by_hand { Row, Sheet, excuses, joined, plural, work_through }
-import ./drawn { Length, Numbers, Who, clock_text, draw }
+import ../report/agenda
+import ../report/attendance
+import ../tests/models/by_hand { Row, Sheet, excuses, joined, plural, work_through }
+import ../tests/models/drawn { Length, Numbers, Who, clock_text, draw }
 
 test "every paragraph says what the notes do" (seed: u32, length: Length) {
   meeting = draw(seed, length)

@@ -1,6 +1,6 @@
 // Measures the chamber's text against the boxes that it's in.
 import test_tabs { BoundingBox, BrowserTab, css, role }
-import ./app
+import ../../app
 import ./page_helpers { all_inside, councillor, is_inside, large_council, open_with_notes }
 
 with test_tabs

@@ -1,9 +1,9 @@
 // Reads back what the page shows of items that are taken together.
 import csv
 import test_tabs { BrowserTab, css, role }
-import ./app
+import ../../app
 import ./page_helpers { all_inside, checks_listed, open_with_lines, spans_drawn }
-import ./report/helpers { sitting }
+import ../helpers { sitting }
 
 with test_tabs
 

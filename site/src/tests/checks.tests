@@ -1,3 +1,5 @@
+// The list of things to check as a whole. A query that belongs to one rule is tested with that
+// rule.
 import ./helpers { checks_of, listed_for }
 
 // The start of a meeting that's in order.

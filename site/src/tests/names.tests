@@ -1,5 +1,5 @@
 // A slip on a Members line invents members, whom "Present: all" then counts.
-import ./helpers { listed_for, paragraphs_of }
+import ../tests/helpers { listed_for, paragraphs_of }
 
 const lines = "18:00 Present: all / 18:00 Item 1 / 18:10 Close"
 

@@ -1,6 +1,6 @@
 // Standing aside and an item's total both go by its number, so a slip in one mustn't go unnoticed.
-import ./agenda
-import ./helpers { listed_for, minutes_of, record_of }
+import ../report/agenda
+import ../tests/helpers { listed_for, minutes_of, record_of }
 
 fn interrupted(line: Str) -> Text {
   [

@@ -1,5 +1,5 @@
 // Mr, Mrs and Ms tell people apart. Other titles are ignored.
-import ./helpers { listed_for, paragraphs_of }
+import ../tests/helpers { listed_for, paragraphs_of }
 
 const heading = "Quorum: 3\nMembers: Ann Ash, Bo Birch, Mr Jo Fox"
 

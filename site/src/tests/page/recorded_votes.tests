@@ -1,12 +1,12 @@
 // Reads back what the page shows of recorded votes.
 import csv
 import test_tabs { BrowserTab, css, role }
-import ./app
+import ../../app
 import ./page_helpers {
   all_inside, checks_listed, is_inside, large_council, notes_field, open_with_lines,
   open_with_notes, store_notes,
 }
-import ./report/helpers { planning }
+import ../helpers { planning }
 
 with test_tabs
 

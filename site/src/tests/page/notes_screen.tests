@@ -1,5 +1,5 @@
 import test_tabs { css, open_tab, role, wait }
-import ./app
+import ../../app
 import ./page_helpers {
   checks_listed, choose_from_menu, in_view, notes_field, open_with_notes, spans_drawn, store_notes,
 }

@@ -1,7 +1,7 @@
 // Follows each vote of a drawn meeting from its text to the checks and the minutes.
-import ./by_hand { work_through }
-import ./drawn { Length, clock_text, draw }
-import ./helpers { checks_of, minutes_of, with_its_line }
+import ../tests/models/by_hand { work_through }
+import ../tests/models/drawn { Length, clock_text, draw }
+import ../tests/helpers { checks_of, minutes_of, with_its_line }
 
 test "just the unsound votes are listed, in order, each with its line and its reasons" (
   seed: u32,

@@ -2,11 +2,11 @@
 // " / ". They go below a heading, `above`, which is empty if they have their own.
 import ../reading/record { Record, read_record }
 import ../rules/motions
-import ./agenda
-import ./attendance
-import ./checks { Check, all_checks }
-import ./minutes { minutes_text }
-import ./proposals { Proposal, describe }
+import ../report/agenda
+import ../report/attendance
+import ../report/checks { Check, all_checks }
+import ../report/minutes { minutes_text }
+import ../report/proposals { Proposal, describe }
 
 pub const four_members = "Quorum: 3\nMembers: Ann Ash (Chair), Bo Birch, Cy Cole, Di Dale"
 const heading = "{four_members}\nOthers: Ed Elm (Ranger)"

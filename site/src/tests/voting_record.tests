@@ -1,6 +1,10 @@
-import ../reading/record { read_record }
-import ./by_hand { Row, Sheet, joined, work_through }
-import ./drawn { Length, Names, Who, clock_text, draw }
+// Compares each cell of the voting record with what a drawn meeting says.
+import csv
+import ../reading/record { Record, read_record }
+import ../report/voting_record { voting_record }
+import ../rules/votes
+import ./models/by_hand { Row, Sheet, joined, work_through }
+import ./models/drawn { Length, Names, Who, clock_text, draw }
 import ./helpers { record_of }
 
 // The rows of the file, as a spreadsheet would read them.

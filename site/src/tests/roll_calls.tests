@@ -1,6 +1,6 @@
 // What Present lines do to the minutes and to the list of things to check.
 import ../rules/timing
-import ./helpers { listed_for, paragraphs_of, record_of }
+import ../tests/helpers { listed_for, paragraphs_of, record_of }
 
 fn taken_out(line: Int, name: Str) -> Text {
   "{line}: {name} was present, but isn’t in this roll call. Was a departure missed?"

@@ -1,7 +1,7 @@
 // Reads back the smaller figures and marks, against answers worked out by hand from the examples.
 import test_tabs { css, open_tab, role }
-import ./app
-import ./examples/examples
+import ../../app
+import ../../examples/examples
 import ./page_helpers {
   all_inside, checks_listed, choose_from_menu, is_inside, open_with_notes, spans_drawn, times_drawn,
 }
