@@ -1,6 +1,7 @@
 // A reason or a speech, after the colon, is never acted on. It's queried if it may hide a deed.
 import ../rules/quorum { Standing }
-import ../tests/helpers { listed_for, paragraphs_of, record_of }
+import ./helpers { listed_for, paragraphs_of, record_of, sitting }
+import ./models/slips { Slips, typed }
 
 const query = "3: This takes nobody out of the room. For that, “and leaves” goes before the colon."
 
@@ -158,7 +159,38 @@ test "a speech is queried just if its first word is a coming or a going, and is 
   expect standings(lines) == standings(meeting_with("{speaker} speaks"))
 }
 
-test "the words of a motion or a remark aren't searched" {
+test "the words of a motion or a remark aren't searched for a departure" {
   line = each("Ash moves: Left turns be banned. / 18:03 Withdrawn", "Note: Left open")
   expect listed_for(meeting_with(line)).is_empty()
+}
+
+const about_item_one =
+  "3: This is taken to be about item 1. If it isn’t, name the item before the colon."
+
+fn listed_with(line: Str) -> List<Text> {
+  listed_for("18:00 Present: all / 18:00 Item 1 / 18:01 {line} / 18:05 Item 2 / 18:10 Close")
+}
+
+test "an interest whose items come after the colon is queried" {
+  reason = each("for items 2 and 3", "for the next item")
+  expect listed_with("Cole stands aside: {reason}") == [about_item_one]
+}
+
+test "an interest is queried just if its reason speaks of an item, and its line names none" (
+  before: Slips,
+  after: Slips,
+) {
+  deed = each("stands aside", "declares an interest")
+  (word, is_item) = each(("item", true), ("Items", true), ("ITEM", true), ("kiosk", false))
+  reason = "{typed(before)}{word}{typed(after)}"
+  expect listed_with("Cole {deed}: {reason}") == if is_item { [about_item_one] } else { [] }
+  expect listed_with("Cole {deed} in item 2: {reason}").is_empty()
+}
+
+test "a reason that speaks of standing aside is queried unless the member has, for each item under way" {
+  (aside, is_queried) = each(("item 5", true), ("items 5 and 6", false))
+  lines = "18:00 Items 5 and 6 / 18:01 Cole stands aside for {aside} / 18:02 Cole declares an interest: is standing aside"
+  aside_query =
+    "4: This doesn’t make anyone stand aside. For that, write “stands aside” before the colon."
+  expect listed_for(sitting(lines)) == if is_queried { [aside_query] } else { [] }
 }

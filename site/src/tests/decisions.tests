@@ -2,9 +2,9 @@
 import ../reading/record { read_record }
 import ../report/agenda
 import ../report/attendance
-import ../tests/models/by_hand { Row, Sheet, joined, result_text, work_through }
-import ../tests/models/drawn { Deed, Length, Numbers, Who, clock_text, draw }
-import ../tests/helpers { checks_of, listed_for, minutes_of, proposals_in, with_its_line }
+import ./helpers { checks_of, listed_for, minutes_of, proposals_in, with_its_line }
+import ./models/by_hand { Row, Sheet, joined, result_text, work_through }
+import ./models/drawn { Deed, Length, Numbers, Who, clock_text, draw }
 
 const election = "18:00 Present: all / 18:01 Birch moves: That Ann Ash take the chair. / 18:02 Vote: 4 for / 18:03 Item 1: Kiosk / 18:10 Close"
 

@@ -1,12 +1,12 @@
 // Takes a short meeting from its text to what the page says of it. Its lines may be separated by
 // " / ". They go below a heading, `above`, which is empty if they have their own.
 import ../reading/record { Record, read_record }
-import ../rules/motions
 import ../report/agenda
 import ../report/attendance
 import ../report/checks { Check, all_checks }
 import ../report/minutes { minutes_text }
 import ../report/proposals { Proposal, describe }
+import ../rules/motions
 
 pub const four_members = "Quorum: 3\nMembers: Ann Ash (Chair), Bo Birch, Cy Cole, Di Dale"
 const heading = "{four_members}\nOthers: Ed Elm (Ranger)"

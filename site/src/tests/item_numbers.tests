@@ -1,6 +1,6 @@
 // An oddly typed number mustn't make a new item, in which a member who stood aside would count.
-import ../tests/models/by_hand { joined }
-import ../tests/helpers { entries_in, listed_for, paragraphs_of, range_refusal, sitting }
+import ./helpers { entries_in, listed_for, paragraphs_of, range_refusal, sitting }
+import ./models/by_hand { joined }
 
 test "a character that can't be seen doesn't make another item 5" {
   lines = [

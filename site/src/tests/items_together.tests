@@ -1,5 +1,5 @@
 // Items that are taken together have one entry, with one debate and one vote.
-import ../tests/helpers {
+import ./helpers {
   entries_in, listed_for, minutes_of, paragraphs_of, range_refusal, record_of, sitting,
 }
 
@@ -149,47 +149,6 @@ test "a member with an interest in several of them has one sentence" {
   expect text.contains("Cy Cole stood aside (lives near; owns it),") and text.count("Cy Cole") == 1
 }
 
-test "a line that ends only some of the numbers ends nothing, and is queried" {
-  ending = each("Items 5 and 6 end", "Item ends", "Items 6 and 5 adjourned")
-  lines = "18:00 Items 5 and 6 / 18:10 Item 5 ends / 18:20 {ending}"
-  expect entries_in(lines) == ["Items 5 and 6 = 20"]
-  expect listed_for(sitting(lines)) == [
-    "3: Items 5 and 6 are being taken together, so this ends nothing. Give all their numbers, or write “Item ends”.",
-  ]
-}
-
-test "nor does a line with other numbers end anything" {
-  (called, ending, why) = each(
-    ("Items 7, 5 and 6", "Items 5 and 7 end", "Items 7, 5 and 6 are being taken together"),
-    ("Items 5 and 6", "Items 5, 6 and 7 end", "Items 5, 6 and 7 aren’t under way together"),
-    ("Items 5 and 6", "Item 7 ends", "Item 7 isn’t under way"),
-    ("Item 5", "Items 5 and 6 end", "Items 5 and 6 aren’t under way together"),
-  )
-  lines = "18:00 {called} / 18:10 {ending}"
-  expect entries_in(lines) == ["{called} = 30"]
-  [query] = listed_for(sitting(lines)) else panic("expected one query")
-  expect query.starts_with("3: {why}, so this ends nothing.")
-}
-
-test "resuming an entry that wasn't called begins one, and is queried" {
-  (line, why) = each(
-    (
-      "Items 5 and 7 resumed",
-      "Items 5 and 7 weren’t called together before, so are taken as a new entry. Are their numbers right?",
-    ),
-    (
-      "Items 5 and 7 resume",
-      "Items 5 and 7 weren’t called together before, so are taken as a new entry. Are their numbers right?",
-    ),
-    (
-      "Item 5 resumed",
-      "Item 5 wasn’t called alone before, so is taken as a new entry. Is a number missing?",
-    ),
-  )
-  lines = "18:00 Items 5 and 6 / 18:10 Item 7 / 18:20 {line}"
-  expect entries_in(lines).size == 3 and listed_for(sitting(lines)) == ["4: {why}"]
-}
-
 test "each query names them in the order that they were first given" {
   lines = [
     "18:00 Present: all / 18:00 Items 6 and 5: The mill / 18:05 Items 5 and 6: The weir",
@@ -206,12 +165,4 @@ test "each query names them in the order that they were first given" {
 test "an item is called if it's taken with others, and its interests are queried if it isn't" {
   lines = "18:00 Cole stands aside for items 4, 6 and 7 / 18:00 Items 4a and 6"
   expect listed_for(sitting(lines)) == ["2: Item 7 is never called."]
-}
-
-test "a reason that speaks of standing aside is queried unless the member has, for each of them" {
-  (aside, is_queried) = each(("item 5", true), ("items 5 and 6", false))
-  lines = "18:00 Items 5 and 6 / 18:01 Cole stands aside for {aside} / 18:02 Cole declares an interest: is standing aside"
-  query =
-    "4: This doesn’t make anyone stand aside. For that, write “stands aside” before the colon."
-  expect listed_for(sitting(lines)) == if is_queried { [query] } else { [] }
 }

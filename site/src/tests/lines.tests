@@ -1,7 +1,7 @@
 // Compares each line of a drawn meeting with the notes that it's read as.
 import ../reading/record { read_record }
 import ../rules/notes { Ballot, Decision, Event, Person, Tally }
-import ../tests/models/drawn { Deed, Length, Who, draw }
+import ./models/drawn { Deed, Length, Who, draw }
 
 test "each line gives just the notes that were meant, at its time and in order" (
   seed: u32,

@@ -1,5 +1,30 @@
-// A slip on a Members line invents members, whom "Present: all" then counts.
-import ../tests/helpers { listed_for, paragraphs_of }
+// Whom a name finds, and the slips on a Members line that invent members for "all" to count.
+import ./helpers { listed_for, paragraphs_of }
+
+const with_mr_fox = "Quorum: 3\nMembers: Ann Ash, Bo Birch, Mr Jo Fox"
+
+const short_vote = "5: 3 ballots from 2 eligible members present. Taken without a quorum, with 2 eligible members present."
+
+fn arrival_of(name: Str) -> Text {
+  "18:00 Present: Ash, Birch / 18:00 Item 1 / 18:01 {name} arrives / 18:03 Ash moves: Paint it. / 18:05 Vote: 3 for / 18:10 Close"
+}
+
+test "Mrs Fox's arrival doesn't bring in Mr Fox" {
+  expect listed_for(arrival_of("Mrs Fox"), above: with_mr_fox)
+    == [short_vote, "3: “Mrs Fox” isn’t on the Members or Others line."]
+}
+
+test "if Mrs Fox is listed too, the line is hers" {
+  above = "{with_mr_fox}\nOthers: Mrs Al Fox"
+  expect listed_for(arrival_of("Mrs Fox"), above: above) == [short_vote]
+  expect paragraphs_of(arrival_of("Mrs Fox"), above: above)[0].contains("Absent: Mr Jo Fox.")
+}
+
+test "Cllr Fox is Mr Fox" {
+  expect listed_for(arrival_of("Cllr Fox"), above: with_mr_fox).is_empty()
+  expect paragraphs_of(arrival_of("Cllr Fox"), above: with_mr_fox)[0]
+    .contains("Mr Jo Fox (from 18:01)")
+}
 
 const lines = "18:00 Present: all / 18:00 Item 1 / 18:10 Close"
 

@@ -1,6 +1,6 @@
 // Follows recorded votes from their lines to the checks and the minutes.
 import ../rules/quorum
-import ../tests/helpers { listed_for, minutes_of, paragraphs_of, planning, record_of }
+import ./helpers { listed_for, minutes_of, paragraphs_of, planning, record_of }
 
 fn minutes(lines: Str) -> Text { minutes_of("{lines} / 18:10 Close", above: planning) }
 

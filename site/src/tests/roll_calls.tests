@@ -1,6 +1,8 @@
 // What Present lines do to the minutes and to the list of things to check.
+import ../rules/clock { time_text }
 import ../rules/timing
-import ../tests/helpers { listed_for, paragraphs_of, record_of }
+import ./helpers { listed_for, paragraphs_of, record_of }
+import ./models/register { Line, Who, members, room_after, turns_of }
 
 fn taken_out(line: Int, name: Str) -> Text {
   "{line}: {name} was present, but isn’t in this roll call. Was a departure missed?"
@@ -148,4 +150,29 @@ test "a Present line is read only if its brackets hold no more than that person'
   is_only_the_role = remark == role and shape is :alone | :close_up
   expect listed_for(line) == if is_only_the_role { [] } else { [misplaced_brackets(name)] }
   expect record_of(line).meeting.scenes[0].present.is_empty() == not is_only_the_role
+}
+
+test "the room and the queries on roll calls agree with the register" (steps: List<(Line, Bool)>) {
+  turns = turns_of(steps)
+  text = turns
+    .flat_map(turn => turn.lines.map(line => "{time_text(turn.minute)} {line.wording()}"))
+    .join(" / ")
+  (meeting, listed) = (record_of(text).meeting, listed_for(text))
+  var room = List<Who>(), lines_read = 0
+  for turn in turns {
+    (before, first_line) = (room, lines_read + 1)
+    room = room_after(turn, before, steps.map(((line, _)) => line))
+    lines_read += turn.lines.size
+
+    last_line = meeting.notes[0].line + lines_read - 1
+    moment = meeting.notes.find_last_where(note => note.line == last_line) else panic("no note")
+    expect Who.all.filter(who => meeting.scenes[moment].present.has(Int(who))) == room
+
+    if not turn.lines[0].is_roll_call() { continue }
+    queries = listed.filter(
+      why => first_line <= (why.cut(':').0.to_int() else 0) <= lines_read and why.ends_with("?")
+    )
+    gone = members.filter(who => before.has(who) and not room.has(who))
+    expect queries == gone.map(who => taken_out(lines_read, who.full_name))
+  }
 }

@@ -2,8 +2,8 @@
 import ../reading/record { read_record }
 import ../rules/notes { ItemId }
 import ../rules/timing
-import ../tests/models/by_hand { Row, Sheet, work_through }
-import ../tests/models/drawn { Length, Numbers, Who, draw }
+import ./models/by_hand { Row, Sheet, work_through }
+import ./models/drawn { Length, Numbers, Who, draw }
 
 test "each speaker's minutes in an item are those for which they had the floor" (
   seed: u32,

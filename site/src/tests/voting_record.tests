@@ -3,9 +3,9 @@ import csv
 import ../reading/record { Record, read_record }
 import ../report/voting_record { voting_record }
 import ../rules/votes
+import ./helpers { record_of }
 import ./models/by_hand { Row, Sheet, joined, work_through }
 import ./models/drawn { Length, Names, Who, clock_text, draw }
-import ./helpers { record_of }
 
 // The rows of the file, as a spreadsheet would read them.
 fn file_for(record: Record) -> List<List<Text>> {

@@ -1,98 +1,6 @@
-// Standing aside and an item's total both go by its number, so a slip in one mustn't go unnoticed.
+// Which line gives an item its title, and which lines are queried for giving another.
 import ../report/agenda
-import ../tests/helpers { listed_for, minutes_of, record_of }
-
-fn interrupted(line: Str) -> Text {
-  [
-    "18:00 Present: all / 18:00 Item 1 / 18:01 Cole stands aside / 18:05 Item 2",
-    "18:10 {line} / 18:11 Ash moves: Paint it. / 18:12 Vote: 4 for / 18:20 Close",
-  ].join(" / ")
-}
-
-test "a word that's run into an item's number is refused" {
-  line = each("Item 1,resumed", "Item 1(resumed)", "Item 1–ends")
-  expect listed_for(interrupted(line))
-    == ["5: Write an item as “Item 4: Its title”, “Item 4 resumed” or “Item 4 ends”."]
-}
-
-test "resuming an item that was never called is queried" {
-  number = each("01", "11")
-  expect listed_for(interrupted("Item {number} resumed"))
-    == ["5: Item {number} wasn’t called before, so is taken as a new item. Is its number right?"]
-}
-
-fn is_listed(line: Str) -> Bool {
-  listed_for(interrupted(line)).any(why => why.starts_with("5: "))
-}
-
-table Slip | wording: Str {
-  digit    | "0"
-  letter   | "a"
-  space    | " "
-  comma    | ","
-  stop     | "."
-  hyphen   | "-"
-  dash     | "—"
-  star     | "*"
-  opening  | "("
-  closing  | ")"
-}
-
-type Slips = List<Slip> where it.size <= 3
-
-fn typed(slips: [Slip]) -> Text { slips.map(slip => Text(slip.wording)).join("") }
-
-test "however it's typed, a line that resumes or ends an item begins no other in silence" (
-  before: Slips,
-  between: Slips,
-  after: Slips,
-) {
-  word = each("resumed", "Resumes", "CONTINUED", "ends", "ended", "Adjourned", "deferred")
-  for line in [
-    "Item {typed(before)}1 {word}",
-    "Item 1{typed(between)} {word}",
-    "Item 1{typed(between)}{word}{typed(after)}",
-  ] {
-    numbers = agenda.items(record_of(interrupted(line))).map(item => item.numbers)
-    expect numbers == [["1"], ["2"]] or is_listed(line)
-  }
-}
-
-test "a new item isn't queried, and nor is one that's rightly resumed" {
-  expect not is_listed(
-    each(
-      "Item 1 resumed",
-      "Item 1: continued",
-      "Item 3: Continued funding",
-      "Item 3: Works resumed",
-      "Item 27/0123/FUL",
-      "Item 3(iii)",
-    )
-  )
-}
-
-const about_item_one =
-  "3: This is taken to be about item 1. If it isn’t, name the item before the colon."
-
-fn listed_with(line: Str) -> List<Text> {
-  listed_for("18:00 Present: all / 18:00 Item 1 / 18:01 {line} / 18:05 Item 2 / 18:10 Close")
-}
-
-test "an interest whose items come after the colon is queried" {
-  reason = each("for items 2 and 3", "for the next item")
-  expect listed_with("Cole stands aside: {reason}") == [about_item_one]
-}
-
-test "an interest is queried just if its reason speaks of an item, and its line names none" (
-  before: Slips,
-  after: Slips,
-) {
-  deed = each("stands aside", "declares an interest")
-  (word, is_item) = each(("item", true), ("Items", true), ("ITEM", true), ("kiosk", false))
-  reason = "{typed(before)}{word}{typed(after)}"
-  expect listed_with("Cole {deed}: {reason}") == if is_item { [about_item_one] } else { [] }
-  expect listed_with("Cole {deed} in item 2: {reason}").is_empty()
-}
+import ./helpers { listed_for, minutes_of, record_of }
 
 fn called_again(line: Str) -> Text {
   "18:00 Present: all / 18:00 Item 1: Kiosk / 18:05 Item 2: Pond / 18:08 {line} / 18:10 Close"
