@@ -1,9 +1,67 @@
-// Measures the chamber's text against the boxes that it's in.
-import test_tabs { BoundingBox, BrowserTab, css, role }
+// Which moment the chamber shows, and its seats and text against the boxes that they're in.
+import test_tabs { BoundingBox, BrowserTab, css, open_tab, role }
 import ../../app
-import ./page_helpers { all_inside, councillor, is_inside, large_council, open_with_notes }
+import ./page_helpers {
+  Chamber, all_inside, chamber, choose_from_menu, councillor, is_inside, large_council,
+  open_with_notes, times_drawn,
+}
 
 with test_tabs
+
+test "the chamber opens on the first flagged vote, and follows the pointer only while it's there" {
+  tab = open_tab("/")
+  expect chamber(tab)
+    is Chamber { time: "21:12", eligible: "10", aside: "Gwen Hale", absent: "Len Dunmore", .. }
+  expect tab.count(css(".exceptions .more")) == 0
+  expect tab.texts(css(".latest-note .flag")) == ["11 ballots from 10 eligible members present."]
+  expect tab.count(css("[data-seat=eligible]")) == 10
+  expect tab.name_of(css("[data-seat=aside_in_room]")) == "Gwen Hale: stood aside, in the room"
+
+  tab.hover(css("[aria-label='Maud Whitlock'] .speech.tone-6"))
+  expect chamber(tab) is Chamber {
+    eligible: "7",
+    aside: "Tom Reyes, Kit Yardley",
+    absent: "Owen Pryce, Jonah Castell, Len Dunmore",
+    ..,
+  }
+
+  expect tab.count(css(".exceptions .more")) == 0
+  expect tab.texts(css(".verdict")) == ["short of 8"]
+  expect tab.name_of(css(".has-floor")) == "Maud Whitlock: eligible"
+  tab.hover(css("h1"))
+  expect chamber(tab).time == "21:12"
+}
+
+test "any part of a vote's mark pins that vote, and the buttons step on a line at a time" {
+  tab = open_tab("/")
+  tab.point_at("Vote at 21:49", 15.0, 8.0)
+  expect chamber(tab).time == "21:49"
+  tab.pointer_down()
+  tab.pointer_up()
+  tab.hover(css("h1"))
+  expect times_drawn(tab, ".cursor-line") == ["21:49"]
+  tab.click("Next note")
+  tab.click("Next note")
+  expect tab.texts(css(".latest-note"))
+    == ["21:52 Reyes and Yardley stand aside: trustees of the club"]
+  expect chamber(tab).eligible == "8"
+}
+
+test "selecting an item from the agenda takes the chamber to its start" {
+  tab = open_tab("/")
+  tab.click(css("[role=treeitem]", showing: "Harbour dues"))
+  expect chamber(tab)
+    is Chamber { time: "19:33", eligible: "11", aside: "Nobody", absent: "Len Dunmore", .. }
+  expect tab.count(css(".exceptions .more")) == 0
+}
+
+test "a meeting that's opened again starts from its first flagged vote" {
+  tab = open_tab("/")
+  tab.click("Vote at 19:24")
+  choose_from_menu(tab, "Allotments committee, 40 minutes")
+  choose_from_menu(tab, "Town council, six hours")
+  expect tab.texts(css(".chamber > header time")) == ["21:12"]
+}
 
 const two_present = """
   Quorum: 3
@@ -202,9 +260,9 @@ test "among sixty members, a flag that names ten is whole and each ballot can be
     }
   }
 
-  chamber = tab.bounding_box(css(".chamber"))
+  at_vote = tab.bounding_box(css(".chamber"))
   tab.click("Previous note")
-  expect (tab.bounding_box(css(".chamber")).height - chamber.height).abs() < 0.5
+  expect (tab.bounding_box(css(".chamber")).height - at_vote.height).abs() < 0.5
 }
 
 test "a flag that names the whole council can be scrolled through, and so can the details below" {

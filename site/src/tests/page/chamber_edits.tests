@@ -2,9 +2,9 @@
 import random
 import test_tabs { BrowserTab, role }
 import ../../app
-import ./page_helpers { Chamber, chamber, notes_field, open_with_notes, store_notes }
 import ../models/by_hand { Row, Sheet, work_through }
 import ../models/drawn { Drawn, Line, clock_text, draw }
+import ./page_helpers { Chamber, chamber, notes_field, open_with_notes, store_notes }
 
 with test_tabs
 

@@ -1,6 +1,7 @@
-import test_tabs { BrowserTab, css, open_tab, role }
+import test_tabs { css, open_tab, role }
 import ../../app
-import ./page_helpers { choose_from_menu, open_with_notes }
+import ../helpers { planning }
+import ./page_helpers { checks_listed, choose_from_menu, open_with_lines, open_with_notes }
 
 with test_tabs
 
@@ -142,6 +143,42 @@ test "a vote that had no motion is still among the decisions" {
   tab.click(role(:tab, "Minutes"))
   tab.click("Copy the minutes")
   expect tab.texts(css(".other-vote")) == [vote] and (tab.copied() else "").contains(vote)
+}
+
+test "a recorded vote's flag is wherever any vote's flag goes, and the names follow the result" {
+  vote =
+    "18:02 Item 4a / 18:03 Ash moves: Paint it. / 18:05 Recorded vote: for Ash, Cole; against Birch"
+  lines = each("18:01 Cole stands aside / {vote}", "{vote} / 18:06 Cole stands aside")
+  tab = open_with_lines("{lines} / 18:10 Close", above: planning)
+  flag = "Cy Cole voted, but had stood aside. Counting only eligible members, it would be tied: 1 for, 1 against."
+  decision = [
+    "Motion by Ann Ash",
+    "Paint it.",
+    "Carried: 2 for, 1 against",
+    "For: Ann Ash and Cy Cole. Against: Bo Birch. Did not vote: Di Dale and Ed Elm.",
+    "Flagged. {flag}",
+  ]
+  expect checks_listed(tab) == [flag]
+
+  tab.click(role(:tab, "Timeline"))
+  expect tab.is_visible("Flagged vote at 18:05") and tab.texts(css(".chamber .flag")) == [flag]
+  tab.click("Item 4a")
+  expect tab.texts(css(".paragraph"))[0].ends_with(flag)
+  expect tab.texts(css(".proposals p")) == decision
+
+  tab.click(role(:tab, "Minutes"))
+  expect tab.texts(css(".proposals p")) == decision
+}
+
+test "a recorded vote with no motion has its names on the sheet" {
+  lines = "18:01 Cole stands aside / 18:02 Item ends / 18:05 Recorded vote: for Ash, Birch, Cole"
+  tab = open_with_lines("{lines} / 18:10 Close", above: planning)
+  tab.click(role(:tab, "Minutes"))
+  expect tab.texts(css(".minutes .tone-0 :is(h3, p)")) == [
+    "Outside any item",
+    "Vote at 18:05, with no motion. Carried: 3 for, 0 against.",
+    "For: Ann Ash, Bo Birch and Cy Cole. Did not vote: Di Dale and Ed Elm.",
+  ]
 }
 
 test "on paper the minutes run on past one screen, without the page's controls" {

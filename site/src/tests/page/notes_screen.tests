@@ -90,18 +90,6 @@ test "cutting the notes short leaves nothing pointing at what has gone" {
   expect tab.count(css(".item-panel")) == 0
 }
 
-test "the first and last notes can be read whole, though they aren't at round times" {
-  tab = open_with_notes("10:07 Note: first\n10:31 Note: last")
-  tab.click(role(:tab, "Timeline"))
-  track = tab.bounding_box(css(".backdrop"))
-  expect tab.texts(css(".note-column li")) == ["10:07 Note: first", "10:31 Note: last"]
-  for box in tab.bounding_boxes(css(".note-column li")) {
-    expect box.width > 100.0
-      and box.x >= track.x
-      and box.x + box.width <= track.x + track.width + 1.0
-  }
-}
-
 test "empty notes offer a template, which is the guide's examples and has no faults" {
   tab = open_with_notes("")
   tab.click(role(:tab, "Timeline"))

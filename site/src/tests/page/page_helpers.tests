@@ -1,8 +1,8 @@
 // Opens the page, and reads back what it shows.
 import json
 import test_tabs { BoundingBox, BrowserTab, css }
-import ../helpers { four_members, notes_of }
 import ../../rules/clock { read_time, time_text }
+import ../helpers { four_members, notes_of }
 
 // Reads the drawing back as times, by measuring it against the labels on its own axis.
 fn time_at(tab: BrowserTab, x: F64) -> Text {

@@ -1,50 +1,14 @@
-// Reads back what the page shows of recorded votes.
+// The voting record: on the screen, on paper and as a file.
 import csv
-import test_tabs { BrowserTab, css, role }
+import test_tabs { css, role }
 import ../../app
+import ../helpers { planning, sitting }
 import ./page_helpers {
   all_inside, checks_listed, is_inside, large_council, notes_field, open_with_lines,
   open_with_notes, store_notes,
 }
-import ../helpers { planning }
 
 with test_tabs
-
-test "the flag is wherever a vote's flag goes, and the names follow the result" {
-  vote =
-    "18:02 Item 4a / 18:03 Ash moves: Paint it. / 18:05 Recorded vote: for Ash, Cole; against Birch"
-  lines = each("18:01 Cole stands aside / {vote}", "{vote} / 18:06 Cole stands aside")
-  tab = open_with_lines("{lines} / 18:10 Close", above: planning)
-  flag = "Cy Cole voted, but had stood aside. Counting only eligible members, it would be tied: 1 for, 1 against."
-  decision = [
-    "Motion by Ann Ash",
-    "Paint it.",
-    "Carried: 2 for, 1 against",
-    "For: Ann Ash and Cy Cole. Against: Bo Birch. Did not vote: Di Dale and Ed Elm.",
-    "Flagged. {flag}",
-  ]
-  expect checks_listed(tab) == [flag]
-
-  tab.click(role(:tab, "Timeline"))
-  expect tab.is_visible("Flagged vote at 18:05") and tab.texts(css(".chamber .flag")) == [flag]
-  tab.click("Item 4a")
-  expect tab.texts(css(".paragraph"))[0].ends_with(flag)
-  expect tab.texts(css(".proposals p")) == decision
-
-  tab.click(role(:tab, "Minutes"))
-  expect tab.texts(css(".proposals p")) == decision
-}
-
-test "a vote with no motion has its names on the sheet" {
-  lines = "18:01 Cole stands aside / 18:02 Item ends / 18:05 Recorded vote: for Ash, Birch, Cole"
-  tab = open_with_lines("{lines} / 18:10 Close", above: planning)
-  tab.click(role(:tab, "Minutes"))
-  expect tab.texts(css(".minutes .tone-0 :is(h3, p)")) == [
-    "Outside any item",
-    "Vote at 18:05, with no motion. Carried: 3 for, 0 against.",
-    "For: Ann Ash, Bo Birch and Cy Cole. Did not vote: Di Dale and Ed Elm.",
-  ]
-}
 
 test "the voting record and its file have a row for each member, and a column for each recorded vote" {
   lines = [
@@ -76,6 +40,25 @@ test "the voting record and its file have a row for each member, and a column fo
   rows = csv.rows(file.text().trim_prefix("\u{feff}"), ',')
   expect file.name == "Untitled meeting voting record.csv"
   expect rows.size == 6 and rows.flatten() == cells
+}
+
+test "a recorded vote's column names items taken together as they were first given" {
+  tab = open_with_lines(
+    sitting(
+      [
+        "18:00 Items 5 and 6 / 18:01 Dale leaves / 18:02 Ash moves: Approve both.",
+        "{each("", "18:03 Items 6 and 5 / ")}18:05 Recorded vote: for Ash, Dale; against Birch",
+      ].join(" / ")
+    )
+  )
+  expect checks_listed(tab) == [
+    "Di Dale voted, but was not in the room. Counting only eligible members, it would be tied: 1 for, 1 against.",
+  ]
+  tab.click(role(:tab, "Minutes"))
+  expect tab.texts(css(".on-screen thead th")) == ["", "18:05, items 5 and 6"]
+  tab.click("Download as CSV")
+  expect csv.rows(tab.downloads()[0].text().trim_prefix("\u{feff}"), ',')[0]
+    == ["", "18:05, items 5 and 6"]
 }
 
 test "there's a voting record only if a vote was recorded" {
