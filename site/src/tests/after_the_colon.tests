@@ -1,6 +1,6 @@
 // A reason or a speech, after the colon, is never acted on. It's queried if it may hide a deed.
 import ../rules/quorum { Standing }
-import ./helpers { listed_for, paragraphs_of, record_of, sitting }
+import ./helpers { listed_for, minutes_of, paragraphs_of, record_of, sitting }
 import ./models/slips { Slips, typed }
 
 const query = "3: This takes nobody out of the room. For that, “and leaves” goes before the colon."
@@ -187,10 +187,19 @@ test "an interest is queried just if its reason speaks of an item, and its line 
   expect listed_with("Cole {deed} in item 2: {reason}").is_empty()
 }
 
+const aside_query =
+  "This doesn’t make anyone stand aside. For that, write “stands aside” before the colon."
+
 test "a reason that speaks of standing aside is queried unless the member has, for each item under way" {
   (aside, is_queried) = each(("item 5", true), ("items 5 and 6", false))
   lines = "18:00 Items 5 and 6 / 18:01 Cole stands aside for {aside} / 18:02 Cole declares an interest: is standing aside"
-  aside_query =
-    "4: This doesn’t make anyone stand aside. For that, write “stands aside” before the colon."
-  expect listed_for(sitting(lines)) == if is_queried { [aside_query] } else { [] }
+  expect listed_for(sitting(lines)) == if is_queried { ["4: {aside_query}"] } else { [] }
+}
+
+test "a motion that speaks of standing aside is queried, and everyone is still counted" {
+  lines =
+    sitting("18:00 Item 1 / 18:01 Ash moves: That the treasurer stand aside. / 18:02 Vote: 4 for")
+  expect listed_for(lines) == ["3: {aside_query}"]
+  expect paragraphs_of(lines)[0].contains("4 members were eligible")
+  expect minutes_of(lines).ends_with("stand aside.\nCarried: 4 for, 0 against.\n")
 }

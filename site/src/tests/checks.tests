@@ -1,6 +1,6 @@
 // The list of things to check as a whole. A query that belongs to one rule is tested with that
 // rule.
-import ./helpers { checks_of, listed_for }
+import ./helpers { checks_of, listed_for, sitting }
 
 // The start of a meeting that's in order.
 const start =
@@ -61,6 +61,20 @@ test "each slip of the pen is queried" {
     ("10:01 Vote: 2-0", "1: No motion is before the meeting."),
   )
   expect listed_for("{lines} / 11:00 Close", above: start) == [why]
+}
+
+test "a line's queries keep their order" {
+  lines = [
+    "18:00 Item 1 / 18:01 Dale leaves / 18:02 Recess",
+    "18:03 Dale: Left early, and will stand aside. / 18:05 Resume",
+  ].join(" / ")
+  expect checks_of(sitting(lines)).all(check => check.kind.label == "Query")
+  expect listed_for(sitting(lines)) == [
+    "5: Di Dale isn’t noted as present. Was an arrival missed?",
+    "5: This doesn’t make anyone stand aside. For that, write “stands aside” before the colon.",
+    "5: This is taken as a speech that begins “Left”. If someone came or went, write “arrives” or “leaves” before the colon.",
+    "5: The meeting is still in recess. Was a “Resume” line missed?",
+  ]
 }
 
 test "a vote with too many ballots is flagged wherever it falls, and comes first" {

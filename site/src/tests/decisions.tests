@@ -2,7 +2,9 @@
 import ../reading/record { read_record }
 import ../report/agenda
 import ../report/attendance
-import ./helpers { checks_of, listed_for, minutes_of, proposals_in, with_its_line }
+import ./helpers {
+  checks_of, listed_for, minutes_of, paragraphs_of, proposals_in, sitting, with_its_line,
+}
 import ./models/by_hand { Row, Sheet, joined, result_text, work_through }
 import ./models/drawn { Deed, Length, Numbers, Who, clock_text, draw }
 
@@ -45,6 +47,28 @@ test "an amendment is minuted under its motion, though another motion was moved 
   expect minutes_of(in_item).ends_with("throughout.\n\n{decided}")
   expect listed_for(in_item).is_empty()
   expect minutes_of("18:00 Present: all / {interrupted_motion}") == "Outside any item\n\n{decided}"
+}
+
+test "Withdrawn takes the latest question whatever it says, and a line that begins with # is skipped" {
+  lines = [
+    "18:00 Item 1 / # 18:01 Cole leaves / 18:02 Ash moves: Paint it.",
+    "18:03 Birch amends: Add green. / 18:04 Cole amends: Add dark.",
+    "18:05 Withdrawn: Birch's amendment / 18:06 Vote: 4 for / 18:07 Vote: 4 for",
+  ].join(" / ")
+  expect listed_for(sitting(lines)).is_empty()
+  expect paragraphs_of(sitting(lines))[0]
+    .contains("Present throughout: Ann Ash, Bo Birch, Cy Cole and Di Dale.")
+  expect minutes_of(sitting(lines)).ends_with("""
+    Motion by Ann Ash: Paint it.
+    Carried: 4 for, 0 against.
+
+        Amendment by Bo Birch: Add green.
+        Carried: 4 for, 0 against.
+
+            Amendment by Cy Cole: Add dark.
+            Withdrawn.
+
+    """)
 }
 
 type Step = moves | amends | votes | withdraws | calls(is_first: Bool) | ends

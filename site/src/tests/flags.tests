@@ -1,8 +1,27 @@
-// Follows each vote of a generated meeting from its text to the checks and the minutes.
+// Follows each unsound vote from its text to the checks and the minutes.
 import ../rules/clock { time_text }
-import ./helpers { checks_of, minutes_of, with_its_line }
+import ./helpers { checks_of, entries_in, minutes_of, paragraphs_of, sitting, with_its_line }
 import ./models/by_hand { work_through }
 import ./models/drawn { Length, clock_text, draw }
+
+test "a flag in a recess is in its item's paragraph, and one outside any item ends the minutes" {
+  lines = [
+    "18:00 Item 1 / 18:01 Cole stands aside / 18:02 Recess / 18:03 Vote: 4 for / 18:04 Resume",
+    "18:05 Vote: 4 for / 18:06 Item ends / 18:07 Dale and Birch leave / 18:08 Vote: agreed",
+  ].join(" / ")
+  flag = "is flagged. 4 ballots from 3 eligible members present."
+  expect entries_in(lines) == ["Item 1 = 4"]
+  expect paragraphs_of(sitting(lines))[0]
+    .ends_with("The vote at 18:03 {flag} The vote at 18:05 {flag}")
+  expect minutes_of(sitting(lines)).ends_with("""
+    Outside any item
+
+    Vote at 18:08, with no motion. Carried without a count.
+
+    The vote at 18:08, outside any item, is flagged. Taken without a quorum, with 2 eligible members present.
+
+    """)
+}
 
 test "just the unsound votes are listed, in order, each with its line and its reasons" (
   seed: u32,

@@ -68,6 +68,8 @@ pub fn with_its_line(check: Check, text: Str) -> Text {
   "{text.lines()[(check.line else panic("no line")) - 1]} / {check.why}"
 }
 
+pub const item_refusal = "Write an item as “Item 4: Its title”, “Item 4 resumed” or “Item 4 ends”."
+
 pub fn range_refusal(typed: Str) -> Text {
   "“{typed}” is a range. Give each number, as in “Items 5, 6 and 7”."
 }

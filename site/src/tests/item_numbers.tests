@@ -1,5 +1,5 @@
 // An oddly typed number mustn't make a new item, in which a member who stood aside would count.
-import ./helpers { entries_in, listed_for, paragraphs_of, range_refusal, sitting }
+import ./helpers { entries_in, item_refusal, listed_for, paragraphs_of, range_refusal, sitting }
 import ./models/by_hand { joined }
 
 test "a character that can't be seen doesn't make another item 5" {
@@ -39,6 +39,23 @@ test "a number may have stops, brackets, dashes and slashes" {
   lines = "18:00 Item 4 / 18:10 {item}"
   expect entries_in(lines) == ["Item 4 = 10", "{item} = 20"]
   expect listed_for(sitting(lines)).is_empty()
+}
+
+test "a number may have “end” in it if it's called alone, but never “ends” or “ended”" {
+  lines = "18:00 Item 4 / 18:10 Item 6(end)"
+  expect entries_in(lines) == ["Item 4 = 10", "Item 6(end) = 20"]
+  expect listed_for(sitting(lines)).is_empty()
+
+  (line, why) = each(
+    ("Item 6(ends)", item_refusal),
+    ("Item 6(amended)", item_refusal),
+    (
+      "Items 5 and 6(amended)",
+      "“6(amended)” isn’t an item’s number. Write items that are taken together as “Items 5 and 6: Their title”.",
+    ),
+  )
+  refused = "18:00 Item 4 / 18:10 {line}"
+  expect listed_for(sitting(refused)) == ["3: {why}"] and entries_in(refused) == ["Item 4 = 30"]
 }
 
 fn joined_query(line: Int, asides: Str, called: Str) -> Text {

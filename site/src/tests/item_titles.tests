@@ -1,6 +1,6 @@
 // Which line gives an item its title, and which lines are queried for giving another.
 import ../report/agenda
-import ./helpers { listed_for, minutes_of, record_of }
+import ./helpers { entries_in, listed_for, minutes_of, record_of, sitting }
 
 fn called_again(line: Str) -> Text {
   "18:00 Present: all / 18:00 Item 1: Kiosk / 18:05 Item 2: Pond / 18:08 {line} / 18:10 Close"
@@ -51,6 +51,22 @@ test "words that say an untitled entry is resumed don't become its title" {
       .starts_with(
         "Item 1 was considered from 18:00 to 18:10 and from 18:20 to 18:30, for 20 minutes in all."
       )
+}
+
+test "a line that only mentions resuming is queried if its item has a title, and gives it none" {
+  (words, is_queried) = each(
+    ("resumes", false),
+    ("resume", true),
+    ("Roof (continued)", true),
+    ("continued, after the visit", true),
+  )
+  titled = "18:00 Item 1: Kiosk / 18:10 Item 2 / 18:20 Item 1: {words}"
+  expect entries_in(titled) == ["Item 1: Kiosk = 20", "Item 2 = 10"]
+  expect listed_for(sitting(titled)) == if is_queried { [title_query(4, "1", "Kiosk")] } else { [] }
+
+  untitled = titled.replace(": Kiosk", "")
+  expect entries_in(untitled) == ["Item 1 = 20", "Item 2 = 10"]
+  expect listed_for(sitting(untitled)).is_empty()
 }
 
 // Titles with the same subject differ only in capitals and spacing.

@@ -1,6 +1,7 @@
 // Items that are taken together have one entry, with one debate and one vote.
 import ./helpers {
-  entries_in, listed_for, minutes_of, paragraphs_of, range_refusal, record_of, sitting,
+  entries_in, item_refusal, listed_for, minutes_of, paragraphs_of, range_refusal, record_of,
+  sitting,
 }
 
 const everyone = "Present throughout: Ann Ash, Bo Birch, Cy Cole and Di Dale. 4 members were eligible to vote, and the quorum of 3 was met throughout."
@@ -86,10 +87,7 @@ test "a list that can't be read says why, and calls or ends nothing" {
     ("Items 5, 6 and", Text("The list has to end with a number. {form}")),
     ("Items 5 and 6, resumed", Text("The list has to end with a number. {form}")),
     ("Items 5 and 6: end", Text("Leave out the colon, as in “Items 5 and 6 end”.")),
-    (
-      "Item 5 and 6",
-      Text("Write an item as “Item 4: Its title”, “Item 4 resumed” or “Item 4 ends”. {form}"),
-    ),
+    ("Item 5 and 6", Text("{item_refusal} {form}")),
   )
   lines = "18:00 Item 4 / 18:10 {line}"
   expect listed_for(sitting(lines)) == ["3: {why}"] and entries_in(lines) == ["Item 4 = 30"]

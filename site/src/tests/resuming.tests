@@ -1,6 +1,6 @@
 // Resuming an item and ending one. Both go by its number, so a slip in that mustn't go unnoticed.
 import ../report/agenda
-import ./helpers { entries_in, listed_for, record_of, sitting }
+import ./helpers { entries_in, item_refusal, listed_for, record_of, sitting }
 import ./models/slips { Slips, typed }
 
 fn interrupted(line: Str) -> Text {
@@ -12,14 +12,16 @@ fn interrupted(line: Str) -> Text {
 
 test "a word that's run into an item's number is refused" {
   line = each("Item 1,resumed", "Item 1(resumed)", "Item 1–ends")
-  expect listed_for(interrupted(line))
-    == ["5: Write an item as “Item 4: Its title”, “Item 4 resumed” or “Item 4 ends”."]
+  expect listed_for(interrupted(line)) == ["5: {item_refusal}"]
+}
+
+fn new_item_query(line: Int, number: Str) -> Text {
+  "{line}: Item {number} wasn’t called before, so is taken as a new item. Is its number right?"
 }
 
 test "resuming an item that was never called is queried" {
   number = each("01", "11")
-  expect listed_for(interrupted("Item {number} resumed"))
-    == ["5: Item {number} wasn’t called before, so is taken as a new item. Is its number right?"]
+  expect listed_for(interrupted("Item {number} resumed")) == [new_item_query(5, number)]
 }
 
 fn is_listed(line: Str) -> Bool {
@@ -72,6 +74,24 @@ test "resuming an entry that wasn't called begins one, and is queried" {
   )
   lines = "18:00 Items 5 and 6 / 18:10 Item 7 / 18:20 {line}"
   expect entries_in(lines).size == 3 and listed_for(sitting(lines)) == ["4: {why}"]
+}
+
+test "a first call is queried only if it says outright that it resumes, and keeps its title" {
+  (line, heading, is_queried) = each(
+    ("Item 9: continued", "Item 9: continued", true),
+    ("Item 9 continued: Roof", "Item 9: Roof", true),
+    ("Item 9: Roof (continued)", "Item 9: Roof (continued)", false),
+    ("Item 9: resume", "Item 9: resume", false),
+  )
+  lines = "18:00 Item 1: Kiosk / 18:10 Item 2 / 18:20 {line}"
+  expect entries_in(lines) == ["Item 1: Kiosk = 10", "Item 2 = 10", "{heading} = 10"]
+  expect listed_for(sitting(lines)) == if is_queried { [new_item_query(4, "9")] } else { [] }
+}
+
+test "one item can't resume or end, as several can" {
+  lines = "18:00 Item 1: Kiosk / 18:10 Item 2 / 18:20 Item 1 {each("resume", "end")}"
+  expect listed_for(sitting(lines)) == ["4: {item_refusal}"]
+  expect entries_in(lines) == ["Item 1: Kiosk = 10", "Item 2 = 20"]
 }
 
 test "a line that ends only some of the numbers ends nothing, and is queried" {

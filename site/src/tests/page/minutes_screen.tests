@@ -1,6 +1,6 @@
 import test_tabs { css, open_tab, role }
 import ../../app
-import ../helpers { planning }
+import ../helpers { planning, sitting }
 import ./page_helpers { checks_listed, choose_from_menu, open_with_lines, open_with_notes }
 
 with test_tabs
@@ -90,6 +90,44 @@ test "the copy and the download have an amendment to an amendment where the shee
     Withdrawn.
 
     """
+}
+
+test "the agenda's tree, the sheet and the download nest amendments alike" {
+  lines = [
+    "18:00 Item 1 / 18:01 Ash moves: Paint it. / 18:02 Dale moves: Adjourn.",
+    "18:03 Cole amends: Add briefly. / 18:04 Vote: 4 for / 18:05 Vote: 1 for, 3 against",
+    "18:06 Birch amends: Add green. / 18:07 Vote: 2 for, 2 against / 18:08 Vote: 5 for",
+    "18:09 Birch amends: Add oak. / 18:10 Withdrawn",
+  ].join(" / ")
+  tab = open_with_lines(sitting(lines))
+  expect checks_listed(tab)
+    == ["5 ballots from 4 eligible members present.", "There’s no motion for this to amend."]
+
+  tab.click(role(:tab, "Timeline"))
+  tab.press_in(css("[role=tree]"), "right")
+  expect tab.texts(role(:treeitem))[1..] == [
+    "Motion: Paint it. Flagged",
+    "Amendment: Add green. Tied",
+    "Motion: Adjourn. Lost",
+    "Amendment: Add briefly. Carried",
+    "Amendment: Add oak. Withdrawn",
+  ]
+  expect tab.texts(css("[role=treeitem][aria-level='3']"))
+    == ["Amendment: Add green. Tied", "Amendment: Add briefly. Carried"]
+
+  tab.click(role(:tab, "Minutes"))
+  expect tab.texts(css(".wording"))
+    == ["Paint it.", "Add green.", "Adjourn.", "Add briefly.", "Add oak."]
+  expect tab.texts(css(".proposals .proposals .wording")) == ["Add green.", "Add briefly."]
+
+  tab.click("Download")
+  expect tab.downloads()[0].text().lines().filter(line => line.contains(" by ")) == [
+    "Motion by Ann Ash: Paint it.",
+    "    Amendment by Bo Birch: Add green.",
+    "Motion by Di Dale: Adjourn.",
+    "    Amendment by Cy Cole: Add briefly.",
+    "Amendment by Bo Birch: Add oak.",
+  ]
 }
 
 test "a vote outside any item is flagged in the minutes, and a bad line is warned of" {
