@@ -3,19 +3,17 @@
 import unicode
 import ../rules/notes { Event, ItemNumber, Listing, Person }
 import ./names { brackets_hold_only_role, find_people, find_people_with_roles, without_brackets }
-import ./numbers { as_seen, is_well_formed, with_plain_dashes }
+import ./numbers { is_well_formed, with_plain_dashes }
 import ./polls { read_poll }
 import ./recorded { read_recorded_vote }
+import ./resuming { contains_step_for_one, step_for_one, step_for_several }
 import ./roll { Roll }
-import ./wording { Unreadable, overruns_brackets, simplified, split_list, unreadable }
+import ./wording {
+  Unreadable, as_seen, before_colon, overruns_brackets, simplified, split_list, unreadable,
+}
 
 const punctuation = [",", ".", ";", "-"]
-const ways_to_resume = ["resumes", "resumed", "continued"]
-const ways_to_end = ["ends", "ended", "adjourned", "deferred"]
 
-// Several items can also "resume" or "end".
-const ways_to_resume_together = ["resume", "resumes", "resumed", "continued"]
-const ways_to_end_together = ["end", "ends", "ended", "adjourned", "deferred"]
 const how_to_take_together = "Write items that are taken together as “Items 5 and 6: Their title”."
 
 pub fn read_events(head: Str, words: Str, roll: Roll) -> List<Event> {
@@ -117,15 +115,15 @@ fn read_item(rest: Str, words: Str) -> Event {
   (first, after) = rest.cut(' ')
   number = if looks_like_number(first) { some(read_number(first)) } else { none }
   step = if number is none { rest } else { after else "" }
-  if ways_to_end.has(step) {
+  if step_for_one(step) == :ends {
     return :ends_item(if number is some(ended) { [ended] } else { none })
   }
 
-  if step.is_empty() and ways_to_end.has(simplified(before_colon(words))) {
+  if step.is_empty() and step_for_one(simplified(before_colon(words))) == :ends {
     fail stray_colon("Item {rest}", words)
   }
 
-  if number is some(called) and (step.is_empty() or ways_to_resume.has(step)) {
+  if number is some(called) and (step.is_empty() or step_for_one(step) == :resumes) {
     return :calls_item([called])
   }
 
@@ -138,11 +136,11 @@ fn read_item(rest: Str, words: Str) -> Event {
 fn read_items(rest: Str, words: Str) -> Event {
   (list, last) = rest.cut_last(' ')
   step = last else ""
-  if ways_to_end_together.has(step) { return :ends_item(read_numbers(list)) }
-  if ways_to_resume_together.has(step) { return :calls_item(read_numbers(list)) }
+  if step_for_several(step) == :ends { return :ends_item(read_numbers(list)) }
+  if step_for_several(step) == :resumes { return :calls_item(read_numbers(list)) }
 
   numbers = read_numbers(rest)
-  if ways_to_end_together.has(simplified(before_colon(words))) {
+  if step_for_several(simplified(before_colon(words))) == :ends {
     fail stray_colon("Items {rest}", words)
   }
 
@@ -207,40 +205,16 @@ fn is_range(text: Str) -> Bool {
 fn has_step(number: Str) -> Bool {
   unicode
     .split_where(number, letter => not unicode.is_letter(letter))
-    .any(word => ways_to_end_together.has(word) or ways_to_resume_together.has(word))
+    .any(word => step_for_several(word) is not none)
 }
 
 fn starts_with_digit(text: Str) -> Bool { text.get(0) is some('0'..='9') }
-
-// Whether a line that calls an item is worded as "Item 4 resumed" or "Item 4: resumed".
-pub fn says_resumed(line: Str) -> Bool {
-  (head, words) = line.cut(':')
-  title = simplified(before_colon(words else ""))
-  ways_to_resume_together.any(way => as_seen(head).ends_with(" {way}")) or ways_to_resume.has(title)
-}
-
-// Whether a line that calls an item says anywhere that it goes on. After the colon, that takes a
-// word that punctuation sets apart, as in "Kiosk (continued)". "Continued funding" is a title.
-pub fn says_it_goes_on(line: Str) -> Bool {
-  words = as_seen(line.cut(':').1 else "")
-  phrases = unicode.split_where(words, letter => letter != ' ' and not unicode.is_word_char(letter))
-  says_resumed(line) or phrases.any(phrase => ways_to_resume_together.has(phrase.trim()))
-}
-
-// Whether a title is an item's own but for capitals and spacing, or only adds that the item goes
-// on, as "Kiosk (continued)" does.
-pub fn is_same_title(given: Str, own: Str) -> Bool {
-  (typed, kept) = (simplified(given).replace(" ", ""), simplified(own).replace(" ", ""))
-  added = unicode.trim_where(typed.trim_prefix(kept), letter => not unicode.is_word_char(letter))
-  typed == kept or ways_to_resume.has(added)
-}
 
 fn looks_like_number(word: Str) -> Bool {
   // "4," or "4(resumed)" would be an item apart from 4, with its own minutes, and nobody standing
   // aside.
   if punctuation.any(mark => with_plain_dashes(word).ends_with(mark)) { return false }
-  if ways_to_resume.any(way => word.contains(way)) { return false }
-  if ways_to_end.any(way => word.contains(way)) { return false }
+  if contains_step_for_one(word) { return false }
   starts_with_digit(word) and not word.has(' ')
 }
 
@@ -450,9 +424,6 @@ fn read_deeds(head: Str, words: Str, roll: Roll) -> List<Event> {
   if read_predicate(before_colon(words)) is not none { fail stray_colon(head, words) }
   [:speaks(read_speaker(head, roll))]
 }
-
-// Words that should have been in the head may have a colon and a reason of their own.
-fn before_colon(words: Str) -> Str { words.cut(':').0 }
 
 fn stray_colon(head: Str, words: Str) -> Unreadable {
   unreadable("Leave out the colon, as in “{head} {words}”.")

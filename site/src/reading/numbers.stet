@@ -1,21 +1,6 @@
 // What an item's number is made of. Two ways of typing one that look alike have to be read alike,
 // or a member who stood aside for the first would count in the second.
 import unicode
-import ./wording { simplified }
-
-// Simplifies a phrase as it shows, so with only plain spaces, and nothing that can't be seen.
-pub fn as_seen(text: Str) -> Text {
-  var seen = ""
-  for letter in text.chars {
-    if letter.is_space() { seen.push(' ') } else if not is_unseen(letter) { seen.push_char(letter) }
-  }
-
-  simplified(seen)
-}
-
-fn is_unseen(letter: Char) -> Bool {
-  unicode.is_default_ignorable(letter) or unicode.category(letter) is :control | :format
-}
 
 pub fn with_plain_dashes(text: Str) -> Text { unicode.split_where(text, is_dash).join("-") }
 

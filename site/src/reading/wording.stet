@@ -11,6 +11,23 @@ pub fn simplified(text: Str) -> Text {
   unicode.name_key(text).trim_suffix(".").words().list().join(" ")
 }
 
+// Simplifies a phrase as it shows, so with only plain spaces, and nothing that can't be seen.
+pub fn as_seen(text: Str) -> Text {
+  var seen = ""
+  for letter in text.chars {
+    if letter.is_space() { seen.push(' ') } else if not is_unseen(letter) { seen.push_char(letter) }
+  }
+
+  simplified(seen)
+}
+
+fn is_unseen(letter: Char) -> Bool {
+  unicode.is_default_ignorable(letter) or unicode.category(letter) is :control | :format
+}
+
+// Words that should have been in the head may have a colon and a reason of their own.
+pub fn before_colon(words: Str) -> Str { words.cut(':').0 }
+
 // Splits "A, B (Parks and Gardens) and C" into three, leaving alone what's in parentheses.
 pub fn split_list(text: Str) -> List<Text> {
   var parts = List<Text>(), part = "", depth = 0

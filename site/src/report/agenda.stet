@@ -1,6 +1,6 @@
 // The items of business, as the notes called them.
-import ../reading/grammar { says_it_goes_on }
 import ../reading/record { Record }
+import ../reading/resuming { resumption_in }
 import ../rules/clock { Span }
 import ../rules/meeting { Meeting }
 import ../rules/notes { ItemId, ItemNumber, only_the_order_is_ignored }
@@ -53,7 +53,7 @@ pub fn titled_at(record: Record, id: ItemId) -> Size? {
   var was_called = false
   for moment, note in record.meeting.notes {
     if note.event is not :calls_item(_) or record.meeting.scenes[moment].item != id { continue }
-    is_resumption = was_called and says_it_goes_on(record.wording_at(moment))
+    is_resumption = was_called and resumption_in(record.wording_at(moment)) != :unsaid
     if not note.words.is_empty() and not is_resumption { return moment }
     was_called = true
   }

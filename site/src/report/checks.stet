@@ -1,7 +1,7 @@
 // Everything that the clerk should look at before she signs off the minutes.
 import unicode
-import ../reading/grammar { is_same_title, says_resumed }
 import ../reading/record { Record }
+import ../reading/resuming { is_same_title, resumption_in }
 import ../rules/meeting { items_meant }
 import ../rules/motions { Question, latest_open }
 import ../rules/notes { Event, ItemId, ItemNumber, Note, Person, covers }
@@ -308,7 +308,7 @@ fn resumption_doubt(record: Record, moment: Size) -> Text? {
   :calls_item(numbers) = notes[moment].event else return none
   scenes = record.meeting.scenes
   was_called = scenes[..moment].any(scene => scene.item == scenes[moment].item)
-  if was_called or not says_resumed(record.wording_at(moment)) { return none }
+  if was_called or resumption_in(record.wording_at(moment)) != :stated { return none }
   if numbers.size > 1 {
     return "{heading_for(numbers)} weren’t called together before, so are taken as a new entry. Are their numbers right?"
   }
@@ -350,7 +350,7 @@ fn has_side(number: Str, item: Str) -> Bool {
 fn title_doubt(record: Record, moment: Size) -> Text? {
   note = record.meeting.notes[moment]
   :calls_item(typed) = note.event else return none
-  if note.words.is_empty() or says_resumed(record.wording_at(moment)) { return none }
+  if note.words.is_empty() or resumption_in(record.wording_at(moment)) == :stated { return none }
 
   item = ItemId.of(typed)
   titled = try agenda.titled_at(record, item)
