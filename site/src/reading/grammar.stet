@@ -1,20 +1,18 @@
 // Reads what a timed line says. Its head, before the colon, says what happened, and its words
 // follow.
-import unicode
 import ../rules/notes { Event, ItemNumber, Listing, Person }
 import ./names { brackets_hold_only_role, find_people, find_people_with_roles, without_brackets }
-import ./numbers { is_well_formed, with_plain_dashes }
+import ./numbers {
+  how_to_take_together, looks_like_number, read_listed_number, read_number, refuse_range,
+  starts_with_digit, with_plain_dashes,
+}
 import ./polls { read_poll }
 import ./recorded { read_recorded_vote }
-import ./resuming { contains_step_for_one, step_for_one, step_for_several }
+import ./resuming { step_for_one, step_for_several }
 import ./roll { Roll }
 import ./wording {
   Unreadable, as_seen, before_colon, overruns_brackets, simplified, split_list, unreadable,
 }
-
-const punctuation = [",", ".", ";", "-"]
-
-const how_to_take_together = "Write items that are taken together as “Items 5 and 6: Their title”."
 
 pub fn read_events(head: Str, words: Str, roll: Roll) -> List<Event> {
   claim if succeeds { nobody_only_declares_and_leaves(result) }
@@ -162,12 +160,7 @@ fn read_numbers(list: Str) -> List<ItemNumber> {
 
   var numbers = List<ItemNumber>()
   for typed in split_list(list) {
-    refuse_range(typed)
-    if not looks_like_number(typed) or has_step(typed) {
-      fail unreadable("“{typed}” isn’t an item’s number. {how_to_take_together}")
-    }
-
-    number = read_number(typed)
+    number = read_listed_number(typed)
     if numbers.has(number) { fail unreadable("Item {number} is given twice.") }
     numbers.push(number)
   }
@@ -182,49 +175,6 @@ fn read_numbers(list: Str) -> List<ItemNumber> {
 
 fn too_few_numbers() -> Unreadable {
   unreadable("“Items” needs two numbers or more, as in “Items 5 and 6”. For one, write “Item 5”.")
-}
-
-fn refuse_range(typed: Str) {
-  if is_range(typed) {
-    fail unreadable("“{typed}” is a range. Give each number, as in “Items 5, 6 and 7”.")
-  }
-}
-
-// "5 to 7", "5-7", "5--7" and "5a–c" are ranges, but the dash in "4-b" is part of one number.
-fn is_range(text: Str) -> Bool {
-  var dashed = with_plain_dashes(text)
-  for mark in [" to ", " through ", "...", "..", "…"] { dashed = dashed.replace(mark, "-") }
-  joined = dashed.replace(" ", "")
-  (from, some(rest)) = joined.cut('-') else return false
-  to = unicode.trim_where(rest, mark => mark == '-')
-  if not starts_with_digit(from) or to.is_empty() { return false }
-  starts_with_digit(to) or not from[from.size - 1].is_digit()
-}
-
-// Whether a word for resuming or ending has been run into a number, as in "6(end)".
-fn has_step(number: Str) -> Bool {
-  unicode
-    .split_where(number, letter => not unicode.is_letter(letter))
-    .any(word => step_for_several(word) is not none)
-}
-
-fn starts_with_digit(text: Str) -> Bool { text.get(0) is some('0'..='9') }
-
-fn looks_like_number(word: Str) -> Bool {
-  // "4," or "4(resumed)" would be an item apart from 4, with its own minutes, and nobody standing
-  // aside.
-  if punctuation.any(mark => with_plain_dashes(word).ends_with(mark)) { return false }
-  if contains_step_for_one(word) { return false }
-  starts_with_digit(word) and not word.has(' ')
-}
-
-// Every number in the notes has come through here.
-fn read_number(typed: Str) -> ItemNumber {
-  number = with_plain_dashes(typed)
-  if is_well_formed(number) { return number }
-  fail unreadable(
-    "“{typed}” isn’t an item’s number, which may hold only letters, digits, paired brackets, slashes, dashes and single stops. {how_to_take_together}"
-  )
 }
 
 // Reads a list of names, "all", or "all except" and a list.

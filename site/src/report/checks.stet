@@ -1,5 +1,6 @@
 // Everything that the clerk should look at before she signs off the minutes.
 import unicode
+import ../reading/numbers { has_side }
 import ../reading/record { Record }
 import ../reading/resuming { is_same_title, resumption_in }
 import ../rules/meeting { items_meant }
@@ -335,15 +336,6 @@ fn joined_number_doubt(record: Record, moment: Size) -> Text? {
 
   if asides.is_empty() { return none }
   "{in_a_list(asides)}, but not for {name_for(numbers)}. A slash or a dash doesn’t take items together. Is the number right?"
-}
-
-// Whether a number has this item, or one of its parts, at its start or after a slash or a dash.
-fn has_side(number: Str, item: Str) -> Bool {
-  var rest = number
-  loop {
-    if covers(item, rest) or rest.strip_prefix(item)?.get(0) is some('/' | '-') { return true }
-    rest = rest[(rest.bytes.find_where(byte => byte is '/' | '-') else return false) + 1..]
-  }
 }
 
 // A slip in the number would merge two items.
