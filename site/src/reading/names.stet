@@ -3,7 +3,7 @@ import ../rules/notes { Person }
 import ./roll { Roll, read_entry }
 import ./wording { overruns_brackets, split_list, unreadable }
 
-pub fn find_people(text: Str, roll: Roll) -> List<Person> {
+fn find_people(text: Str, roll: Roll) -> List<Person> {
   spec names = split_list(text)
   claim if succeeds { not result.is_empty() and result.size == names.size }
   claim if succeeds {
@@ -13,6 +13,14 @@ pub fn find_people(text: Str, roll: Roll) -> List<Person> {
   people = split_list(text).map(name => roll.find(without_brackets(name)))
   if people.is_empty() { fail unreadable("This line needs a name.") }
   people
+}
+
+pub fn read_names(text: Str, roll: Roll) -> List<Person> {
+  if split_list(text).first_where(overruns_brackets) is some(name) {
+    fail unreadable("“{name}” can’t be read as one name. Is a comma or a bracket missing?")
+  }
+
+  find_people(text, roll)
 }
 
 pub fn without_brackets(name: Str) -> Str { name.cut('(').0.trim() }

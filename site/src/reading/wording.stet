@@ -6,6 +6,10 @@ pub data Unreadable { why: Text }
 
 pub fn unreadable(why: Str) -> Unreadable { Unreadable { why } }
 
+pub fn stray_colon(head: Str, words: Str) -> Unreadable {
+  unreadable("Leave out the colon, as in “{head} {words}”.")
+}
+
 // Lower case, with one space between words and no full stop at the end.
 pub fn simplified(text: Str) -> Text {
   unicode.name_key(text).trim_suffix(".").words().list().join(" ")
