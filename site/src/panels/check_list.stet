@@ -6,10 +6,10 @@ import ../state/findings
 import ../state/navigation
 
 // A page of text that isn't notes at all would otherwise give a problem for every line.
-const most_doubts = 50
+const most_besides_flags = 50
 
 pub view CheckList() {
-  live limit = findings.checks.count(check => check.kind == :flagged_vote) + most_doubts
+  live limit = findings.checks.count(check => check.kind == :flagged_vote) + most_besides_flags
 
   if findings.checks.is_empty() {
     <p class="all-clear"><Icon name={icons.circle_check}/>"Nothing to check."</p>

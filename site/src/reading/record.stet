@@ -159,11 +159,11 @@ fn Heading.read_line(edit self, line: Str) -> List<Text> {
   faults
 }
 
-// Returns why they were refused, or else any doubt about them.
+// Returns why they were refused, or else any query about them.
 fn Heading.add_person(edit self, entry: Entry, is_member: Bool) -> Text? {
-  doubt = if is_member { @roll.doubt_about(entry) } else { none }
+  query = if is_member { @roll.query_about(entry) } else { none }
   @roll.add(entry, is_member) catch e { return e.why }
-  doubt
+  query
 }
 
 // A line that can't be read still becomes a note, so that it shows on the timeline.
@@ -191,7 +191,7 @@ fn read_notes(lines: [TimedLine], roll: Roll, edit problems: List<Problem>) -> L
   var written = List<Note>()
   for line in lines {
     at = place_in_meeting(line.time, lines[0].time)
-    if written.last() is some(previous) and doubt_about(at, previous.at) is some(why) {
+    if written.last() is some(previous) and time_query(at, previous.at) is some(why) {
       problems.push(Problem { line: line.number, why })
     }
 
@@ -208,7 +208,7 @@ fn read_notes(lines: [TimedLine], roll: Roll, edit problems: List<Problem>) -> L
   written
 }
 
-fn doubt_about(at: Minute, previous: Minute) -> Text? {
+fn time_query(at: Minute, previous: Minute) -> Text? {
   if at < previous {
     return "{time_text(at)} is earlier than the line above, so the two were put in order of time."
   }

@@ -56,7 +56,7 @@ pub fn Roll.add(edit self, entry: Entry, is_member: Bool) {
 }
 
 // Why a member who is about to be added may not be a person of their own.
-pub fn Roll.doubt_about(self, entry: Entry) -> Text? {
+pub fn Roll.query_about(self, entry: Entry) -> Text? {
   if usual_roles.has(spelling(entry.name)) {
     return "“{entry.name}” is counted as a member. If it’s a role, put it in brackets after a name."
   }

@@ -35,10 +35,10 @@ test "every cell says what the notes do" (seed: u32, length: Length) {
 }
 
 fn by_hand_cell(sheet: Sheet, row: Row, names: Names, who: Who) -> Text {
-  doubt = if sheet.may_vote(who, row) { "" } else { " (not entitled)" }
-  if names.ayes.has(who) { return "For{doubt}" }
-  if names.noes.has(who) { return "Against{doubt}" }
-  if names.abstentions.has(who) { return "Abstained{doubt}" }
+  remark = if sheet.may_vote(who, row) { "" } else { " (not entitled)" }
+  if names.ayes.has(who) { return "For{remark}" }
+  if names.noes.has(who) { return "Against{remark}" }
+  if names.abstentions.has(who) { return "Abstained{remark}" }
   if sheet.stood_aside(who, row.item) { return "Stood aside" }
   if row.room.has(who) { "Did not vote" } else { "Absent" }
 }
