@@ -1,13 +1,14 @@
 // The meeting's totals, and its items as a tree of motions and amendments.
 import extra/tree_view
 import ../report/agenda { Item }
+import ../report/outline { Row, branches, outline }
 import ../rules/clock { duration_text }
 import ../rules/timing
 import ../state/findings
 import ../state/selection
 
 pub view AgendaPanel() {
-  live branches = findings.items.map(item => branch_for(item))
+  live tree = findings.items.map(item => branch_for(item))
 
   <dl class="figures">
     <div><dt>"Meeting"</dt><dd>{duration_text(findings.whole_span.minutes())}</dd></div>
@@ -15,7 +16,7 @@ pub view AgendaPanel() {
     <div><dt>"Speeches"</dt><dd>{findings.speeches.size}</dd></div>
     <div><dt>"Votes"</dt><dd>{findings.votes.size}</dd></div>
   </dl>
-  if @branches.is_empty() {
+  if @tree.is_empty() {
     <p class="hint">
       "No item has been called. Begin one with a note such as “18:05 Item 1: Budget”."
     </p>
@@ -23,7 +24,7 @@ pub view AgendaPanel() {
     <p class="hint">"Select an item for its speaking times and attendance paragraph."</p>
     <tree_view.Tree
       class="agenda-tree"
-      items={@branches}
+      items={@tree}
       label="Agenda"
       selects_branches={true}
       on.select={select_row(value)}
@@ -41,7 +42,7 @@ fn branch_for(item: Item) -> tree_view.Item {
     id: "{item.position}",
     label: row_label(item),
     detail: duration_text(item.minutes),
-    children: proposal_branches(item, none),
+    children: proposal_branches(item, outline(findings.proposals, item.id)),
   }
 }
 
@@ -50,14 +51,14 @@ fn row_label(item: Item) -> Text {
   "{number}. {if item.title.is_empty() { "Untitled item" } else { item.title }}"
 }
 
-fn proposal_branches(item: Item, parent: Size?) -> List<tree_view.Item> {
-  findings.proposals_under(item.id, parent).map(position => {
-    proposal = findings.proposals[position]
+fn proposal_branches(item: Item, rows: [Row]) -> List<tree_view.Item> {
+  branches(rows).map(branch => {
+    proposal = findings.proposals[branch.position]
     tree_view.Item {
-      id: "{item.position} {position}",
+      id: "{item.position} {branch.position}",
       label: "{proposal.kind}: {proposal.words}",
       detail: if proposal.flags.is_empty() { proposal.outcome.cut(':').0 } else { "Flagged" },
-      children: proposal_branches(item, position),
+      children: proposal_branches(item, branch.under),
       starts_open: true,
     }
   })

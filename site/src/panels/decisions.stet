@@ -1,30 +1,29 @@
 // What an item decided: its motions, each with its amendments inside it, and any other votes.
+import ../report/outline { Row, branches, outline }
 import ../report/proposals { Proposal, other_votes }
 import ../rules/notes { ItemId }
 import ../state/findings
 
 // With no item, it shows what was decided outside any.
 pub view Decisions(item: read ItemId?) {
+  live rows = outline(findings.proposals, item)
   live others = other_votes(findings.record, findings.proposals, item)
 
-  <ProposalList item={item}/>
+  <ProposalList rows={@rows}/>
   for index, vote in @others key index {
     <p class="other-vote">{vote.outcome}</p>
     if vote.names is some(names) { <p class="voters">{names}</p> }
   }
 }
 
-// Lists what amends the question at position `parent`, or with none the item's own motions.
-view ProposalList(item: read ItemId?, parent: Size? = none) {
-  live positions = findings.proposals_under(item, parent)
-
-  if not @positions.is_empty() {
+view ProposalList(rows: [Row]) {
+  if not rows.is_empty() {
     <ol class="proposals">
-      for position in @positions {
-        proposal = findings.proposals.get(position) else continue
+      for branch in branches(rows) {
+        proposal = findings.proposals.get(branch.position) else continue
         <li>
           <Summary proposal={proposal}/>
-          <ProposalList item={item} parent={position}/>
+          <ProposalList rows={branch.under}/>
         </li>
       }
     </ol>

@@ -7,6 +7,7 @@ import ../rules/notes { ItemId }
 import ../rules/votes
 import ./agenda { Item }
 import ./attendance
+import ./outline { outline }
 import ./phrases { flag_texts, poll_text }
 import ./proposals { OtherVote, Proposal, describe, other_vote, other_votes }
 import ./voters { names_text }
@@ -43,80 +44,12 @@ fn blocks(record: Record, items: [Item], proposals: [Proposal]) -> List<Text> {
 // An item's decisions, or with none those that were taken outside any item.
 fn decisions(record: Record, proposals: [Proposal], item: read ItemId?) -> List<Text> {
   claim has_decisions(result, record, proposals, item)
-  claim every place, entry in outline(proposals, item) {
-    result.get(place) == proposal_text(proposals[entry.position], entry.steps)
+  claim every place, row in outline(proposals, item) {
+    result.get(place) == proposal_text(proposals[row.position], row.steps)
   }
 
-  own = outline(proposals, item).map(entry => proposal_text(proposals[entry.position], entry.steps))
+  own = outline(proposals, item).map(row => proposal_text(proposals[row.position], row.steps))
   own + other_votes(record, proposals, item).map(other_vote_text)
-}
-
-// A proposal, by its position among them all, and how many steps it's indented.
-data Entry { position: Size, steps: Size }
-
-// An item's motions and amendments, in the order that the text gives them.
-fn outline(proposals: [Proposal], item: read ItemId?) -> List<Entry> {
-  claim every position, proposal in proposals {
-    (proposal.question.item == item) == any entry in result { entry.position == position }
-  }
-
-  // The harm to rule out is an amendment that reads as one to another motion.
-  claim every place in 0..result.size { is_under_what_it_amends(result, place, proposals) }
-
-  var entries = List<Entry>()
-  for position, proposal in proposals {
-    invariant every at in 0..entries.size { is_under_what_it_amends(entries, at, proposals) }
-
-    if proposal.question.item != item { continue }
-    parent = proposal.question.parent else {
-      entries.push(Entry { position, steps: 0 })
-      continue
-    }
-
-    // It goes after all that already amends the same question, and before any later motion.
-    above = entries.find_where(entry => entry.position == parent)
-      else panic("what's amended was moved earlier, in the same item")
-    steps = entries[above].steps + 1
-    var place = above + 1
-    while place < entries.size and entries[place].steps >= steps { place += 1 }
-
-    spec before = entries
-    entries.insert(place, Entry { position, steps })
-    prove every at in 0..entries.size { is_under_what_it_amends(entries, at, proposals) } by {
-      if at != place { stays_under(before, entries, place, at, proposals) }
-    }
-  }
-
-  entries
-}
-
-// A reader takes an entry to amend the nearest one above it that's indented less, if there is one.
-spec fn is_under_what_it_amends(entries: [Entry], place: Int, proposals: [Proposal]) -> Bool {
-  require 0 <= place < entries.size
-
-  entry = entries[place]
-  if entry.position >= proposals.size { return false }
-  parent = proposals[entry.position].question.parent else return entry.steps == 0
-  any above in 0..place {
-    entries[above].position == parent and is_just_under(entries, above, place)
-  }
-}
-
-spec fn is_just_under(entries: [Entry], above: Int, place: Int) -> Bool {
-  0 <= above < place < entries.size
-    and entries[above].steps + 1 == entries[place].steps
-    and every between in above + 1..place { entries[between].steps >= entries[place].steps }
-}
-
-// An entry that's put before one that's indented less parts no other from what it amends.
-proof fn stays_under(before: [Entry], after: [Entry], place: Int, at: Int, proposals: [Proposal]) {
-  require 0 <= place <= before.size and after.size == before.size + 1
-  require every index in 0..place { after[index] == before[index] }
-  require every index in place + 1..after.size { after[index] == before[index - 1] }
-  require place == before.size or before[place].steps < after[place].steps
-  require every index in 0..before.size { is_under_what_it_amends(before, index, proposals) }
-  require 0 <= at < after.size and at != place
-  claim is_under_what_it_amends(after, at, proposals)
 }
 
 spec fn has_decisions(
@@ -129,8 +62,8 @@ spec fn has_decisions(
     if proposal.question.item == item { has_proposal(texts, proposal) }
   }
 
-  has_indents = every entry in outline(proposals, item) {
-    texts.has(proposal_text(proposals[entry.position], entry.steps))
+  has_indents = every row in outline(proposals, item) {
+    texts.has(proposal_text(proposals[row.position], row.steps))
   }
 
   has_proposals and has_indents and every moment, note in record.meeting.notes {

@@ -45,15 +45,6 @@ pub fn has_decisions(item: read ItemId?) -> Bool {
     or @votes.any(vote => @meeting.scenes[vote.moment].item == item)
 }
 
-// The positions in `proposals` of what amends the one at `parent`, or with none of an item's
-// motions.
-pub fn proposals_under(item: read ItemId?, parent: Size?) -> List<Size> {
-  positions = List.filled_by(@questions.size, position => Size(position))
-  positions.filter(
-    position => @questions[position].item == item and @questions[position].parent == parent
-  )
-}
-
 // Everything that belongs to an item is drawn in its tone. Tone 0 is for what's outside any item.
 pub fn tone_of(id: read ItemId?) -> Int {
   if item_with(id) is some(item) { item.position % tone_count + 1 } else { 0 }

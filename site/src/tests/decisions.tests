@@ -2,6 +2,7 @@
 import ../reading/record { read_record }
 import ../report/agenda
 import ../report/attendance
+import ../report/outline { branches }
 import ./helpers {
   checks_of, listed_for, minutes_of, paragraphs_of, proposals_in, sitting, with_its_line,
 }
@@ -108,6 +109,24 @@ test "read by its indents, the text has each amendment once, under what it amend
   }
 
   expect seen.size == steps.count(step => step is :moves | :amends) == Set.of(seen).size
+}
+
+// Each proposal that a view would draw, in order, with the one that it would be inside.
+fn nested(rows: [outline.Row], inside: Size?) -> List<(Size, Size?)> {
+  branches(rows)
+    .flat_map(branch => [(branch.position, inside)] + nested(branch.under, branch.position))
+}
+
+test "cut into branches, an outline keeps its order, with each amendment in what it amends" (
+  seed: u32,
+  length: Length,
+) {
+  proposals = proposals_in(read_record(draw(seed, length).text))
+  for item in Set.of(proposals.map(proposal => proposal.question.item)) {
+    rows = outline.outline(proposals, item)
+    expect nested(rows, none)
+      == rows.map(row => (row.position, proposals[row.position].question.parent))
+  }
 }
 
 const seconded_twice = [
