@@ -57,7 +57,7 @@ fn proposal_branches(item: Item, rows: [Row]) -> List<tree_view.Item> {
     tree_view.Item {
       id: "{item.position} {branch.position}",
       label: "{proposal.kind}: {proposal.words}",
-      detail: if proposal.flags.is_empty() { proposal.outcome.cut(':').0 } else { "Flagged" },
+      detail: if proposal.flag is none { proposal.outcome.cut(':').0 } else { "Flagged" },
       children: proposal_branches(item, branch.under),
       starts_open: true,
     }

@@ -1,6 +1,6 @@
 // The chamber at one moment: who is in their seat, who may vote, and what the notes say.
 import icons { Icon }
-import ../report/phrases { flag_texts }
+import ../report/flags { flag_text }
 import ../rules/clock { time_text }
 import ../rules/notes { Person, Side }
 import ../rules/quorum { Standing }
@@ -173,19 +173,19 @@ view Exceptions(moment: Size) {
   </dl>
 }
 
-fn flag_text(vote: Vote) -> Text { flag_texts(findings.roll, vote).join(" ") }
-
 view LatestNote(moment: Size) {
-  live longest_flag = findings.votes.map(flag_text).max_by(text => text.size) else ""
-  flag = vote_at(findings.meeting, moment, findings.needed).map(flag_text) else ""
+  live all_flags = findings.votes.filter_map(vote => flag_text(findings.roll, vote))
+  live longest_flag = @all_flags.max_by(text => text.size) else ""
+  taken = vote_at(findings.meeting, moment, findings.needed)
+  flag = if taken is some(vote) { flag_text(findings.roll, vote) } else { none }
 
-  <div class="latest-note" class.flagged={not flag.is_empty()} data-longest-flag={@longest_flag}>
+  <div class="latest-note" class.flagged={flag is not none} data-longest-flag={@longest_flag}>
     <div class="note-wording">
       <Abridged key={moment} id="note-text" label="More of this note">
         <time>{time_text(findings.meeting.notes[moment].at)}</time>
         " {findings.record.wording_at(moment)}"
       </Abridged>
     </div>
-    if not flag.is_empty() { <p class="flag">{flag}</p> }
+    if flag is some(why) { <p class="flag">{why}</p> }
   </div>
 }

@@ -35,5 +35,5 @@ view Summary(proposal: Proposal) {
   if not proposal.words.is_empty() { <p class="wording">{proposal.words}</p> }
   <p class="outcome">{proposal.outcome}</p>
   if proposal.names is some(names) { <p class="voters">{names}</p> }
-  if not proposal.flags.is_empty() { <p class="flag">"Flagged. {proposal.flags.join(" ")}"</p> }
+  if proposal.flag is some(why) { <p class="flag">"Flagged. {why}"</p> }
 }

@@ -6,9 +6,9 @@ import ../rules/notes { Person }
 import ../rules/plain
 import ../rules/quorum
 import ../rules/runs { Run, runs_of }
-import ../rules/votes
 import ./agenda { Item, heading_for }
-import ./phrases { flag_texts, in_a_list, listing }
+import ./flags { flag_sentences }
+import ./phrases { in_a_list, listing }
 
 pub fn paragraph(record: Record, item: Item) -> Text {
   moments = moments_that_count(record.meeting, item)
@@ -16,7 +16,7 @@ pub fn paragraph(record: Record, item: Item) -> Text {
     + presence_sentences(record, item, moments)
     + interest_sentences(record, item, moments)
     + [quorum_sentence(record, moments)]
-    + flag_sentences(record, item)
+    + flag_sentences(record, item.id)
   sentences.join(" ")
 }
 
@@ -253,16 +253,4 @@ fn quorum_verdict(record: Record, moments: [Size]) -> Text {
   shortfalls = spans_without_quorum(record, moments).map(span => span.in_words())
   verdict = if shortfalls.is_empty() { "met throughout" } else { "not met {in_a_list(shortfalls)}" }
   ", and the quorum of {needed} was {verdict}."
-}
-
-fn flag_sentences(record: Record, item: Item) -> List<Text> {
-  meeting = record.meeting
-  flagged = meeting.moments().filter_map(moment => {
-    if meeting.scenes[moment].item != item.id { return none }
-    votes.vote_at(meeting, moment, record.heading.quorum)
-  })
-
-  flagged.filter(vote => vote.is_flagged()).map(vote => {
-    "The vote at {time_text(meeting.notes[vote.moment].at)} is flagged. {flag_texts(record.heading.roll, vote).join(" ")}"
-  })
 }

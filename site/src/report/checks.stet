@@ -4,7 +4,7 @@ import ../rules/motions { Question }
 import ../rules/plain
 import ../rules/votes
 import ./agenda { heading_for, numbers_of }
-import ./phrases { flag_texts }
+import ./flags { flag_text }
 import ./queries/all { queries_at }
 
 pub table Kind | label: Str {
@@ -68,15 +68,9 @@ spec fn points_at_an_unsound_vote(check: Check, record: Record) -> Bool {
 }
 
 fn flagged_votes(record: Record) -> List<Check> {
-  flagged = votes.all_votes(record.meeting, record.heading.quorum).filter(vote => vote.is_flagged())
-  flagged.map(
-    vote => check_at(
-      record,
-      vote.moment,
-      :flagged_vote,
-      flag_texts(record.heading.roll, vote).join(" "),
-    )
-  )
+  votes.all_votes(record.meeting, record.heading.quorum).filter_map(vote => {
+    some(check_at(record, vote.moment, :flagged_vote, try flag_text(record.heading.roll, vote)))
+  })
 }
 
 fn check_at(record: Record, moment: Size, kind: Kind, why: Str) -> Check {

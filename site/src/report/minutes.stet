@@ -1,14 +1,13 @@
 // The whole meeting's attendance and decisions, as text to paste into the minutes.
 import ../reading/record { Record }
-import ../rules/clock { time_text }
 import ../rules/meeting { an_item_under_way_was_called }
 import ../rules/motions
 import ../rules/notes { ItemId }
-import ../rules/votes
 import ./agenda { Item }
 import ./attendance
+import ./flags { flag_sentences }
 import ./outline { outline }
-import ./phrases { flag_texts, poll_text }
+import ./phrases { poll_text }
 import ./proposals { OtherVote, Proposal, describe, other_vote, other_votes }
 import ./voters { names_text }
 
@@ -37,7 +36,8 @@ fn blocks(record: Record, items: [Item], proposals: [Proposal]) -> List<Text> {
   if outside.is_empty() {
     found
   } else {
-    found + [Text(outside_label)] + outside + stray_flags(record)
+    // A vote outside any item is in no item's paragraph, and its flag mustn't be lost for that.
+    found + [Text(outside_label)] + outside + flag_sentences(record, none)
   }
 }
 
@@ -84,23 +84,13 @@ fn proposal_text(proposal: Proposal, steps: Size) -> Text {
 
   // After a long list of names, a flag is easier to see on a line of its own.
   gap = if proposal.names is none { " " } else { "\n{indent}" }
-  flags = if proposal.flags.is_empty() { "" } else { "{gap}Flagged. {proposal.flags.join(" ")}" }
+  flag = if proposal.flag is some(why) { "{gap}Flagged. {why}" } else { "" }
   words = if proposal.words.is_empty() { "" } else { ": {proposal.words}" }
-  "{indent}{proposal.heading}{words}\n{indent}{proposal.outcome}.{names}{flags}"
+  "{indent}{proposal.heading}{words}\n{indent}{proposal.outcome}.{names}{flag}"
 }
 
 fn other_vote_text(vote: OtherVote) -> Text {
   if vote.names is some(listed) { "{vote.outcome}\n{listed}" } else { vote.outcome }
-}
-
-// A vote outside any item is in no item's paragraph, and its flag mustn't be lost for that.
-pub fn stray_flags(record: Record) -> List<Text> {
-  meeting = record.meeting
-  flagged = votes.all_votes(meeting, record.heading.quorum).filter(vote => vote.is_flagged())
-  flagged.filter(vote => meeting.scenes[vote.moment].item is none).map(vote => {
-    time = time_text(meeting.notes[vote.moment].at)
-    "The vote at {time}, outside any item, is flagged. {flag_texts(record.heading.roll, vote).join(" ")}"
-  })
 }
 
 // The harm to rule out is a decision that was taken, and that the minutes don't have.

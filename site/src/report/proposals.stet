@@ -4,6 +4,7 @@ import ../rules/clock { time_text }
 import ../rules/motions { Question }
 import ../rules/notes { ItemId, Poll }
 import ../rules/votes
+import ./flags { flag_text }
 import ./phrases { poll_text }
 import ./voters { names_text }
 
@@ -18,7 +19,8 @@ pub data Proposal {
   // Who voted which way, if that was recorded.
   names: Text?,
   is_carried: Bool,
-  flags: List<Text>,
+  // Why its vote is flagged, if it is.
+  flag: Text?,
 }
 
 pub fn describe(record: Record, question: Question) -> Proposal {
@@ -49,7 +51,7 @@ pub fn describe(record: Record, question: Question) -> Proposal {
     outcome: vote.map(taken => poll_text(taken.poll)) else unvoted,
     names: if vote is some(taken) { names_text(record, taken.moment) } else { none },
     is_carried: vote is some(taken) and votes.result_of(taken.poll) == :carried,
-    flags: vote.map(taken => phrases.flag_texts(record.heading.roll, taken)) else [],
+    flag: if vote is some(taken) { flag_text(record.heading.roll, taken) } else { none },
   }
 }
 

@@ -7,6 +7,7 @@ import ../panels/speaking_table { SpeakingTable }
 import ../panels/voting_table { VotingRecordSection }
 import ../report/agenda { Item }
 import ../report/attendance
+import ../report/flags { flag_sentences }
 import ../report/minutes
 import ../state/files
 import ../state/findings
@@ -55,7 +56,7 @@ view OutsideSection() {
   <section class="tone-{findings.tone_of(none)}">
     <h3>{minutes.outside_label}</h3>
     <Decisions item={none}/>
-    for index, flag in minutes.stray_flags(findings.record) key index {
+    for index, flag in flag_sentences(findings.record, none) key index {
       <p class="flag">{flag}</p>
     }
   </section>

@@ -1,6 +1,7 @@
 // Motions with their amendments inside them, and under those the votes.
 import icons { Icon }
-import ../report/phrases { flag_texts, poll_text }
+import ../report/flags { flag_text }
+import ../report/phrases { poll_text }
 import ../report/proposals { Proposal }
 import ../rules/clock { time_text }
 import ../rules/votes { Vote }
@@ -74,7 +75,7 @@ view VoteMark(vote: Vote) {
     class="vote-mark"
     data-result={result.name}
     aria-label="{kind} at {time_text(findings.meeting.notes[vote.moment].at)}"
-    data-tip="{poll_text(vote.poll)}. {flag_texts(findings.roll, vote).join(" ")}"
+    data-tip="{poll_text(vote.poll)}. {flag_text(findings.roll, vote) else ""}"
   >
     match result {
       _ if vote.is_flagged() => <Icon name={icons.flag}/>
