@@ -185,6 +185,11 @@ pub fn Meeting.moments(self) -> List<Size> {
   List.filled_by(@notes.size, moment => moment)
 }
 
+// A line may give several notes, and this says whether a moment is the last of them.
+pub fn Meeting.ends_its_line(self, moment: Size) -> Bool {
+  @notes.get(moment + 1)?.line != @notes[moment].line
+}
+
 // From the first note to the last, or none if there are no notes.
 pub fn Meeting.whole_span(self) -> Span? {
   Span { from: (try @notes.first()).at, to: (try @notes.last()).at }

@@ -18,7 +18,7 @@ pub fn Bookmark.new(record: Record, minute: Int, moment: Size) -> Bookmark {
   if record.meeting.notes[moment].at != minute { return Bookmark { time, note: none } }
 
   wording = record.wording_at(moment)
-  ends = ends_of_lines(record, minute, wording)
+  ends = matching_lines(record, minute, wording)
   alike_above = ends.count(end => end < moment)
   Bookmark {
     time,
@@ -60,7 +60,7 @@ spec fn is_during(meeting: Meeting, moment: Size, minute: Int) -> Bool {
 // A change to the Members line can leave a line with fewer notes.
 fn MarkedNote.find(self, record: Record, minute: Int) -> Size? {
   notes = record.meeting.notes
-  end = try ends_of_lines(record, minute, @wording).get(@alike_above)
+  end = try matching_lines(record, minute, @wording).get(@alike_above)
   record.meeting.moments().first_where(moment => {
     notes[moment].at == minute
       and notes[moment].line == notes[end].line
@@ -68,12 +68,12 @@ fn MarkedNote.find(self, record: Record, minute: Int) -> Size? {
   })
 }
 
-// The last moment of each line in a minute that has this wording.
-fn ends_of_lines(record: Record, minute: Int, wording: Str) -> List<Size> {
-  notes = record.meeting.notes
-  record.meeting.moments().filter(moment => {
-    notes[moment].at == minute
-      and notes.get(moment + 1)?.line != notes[moment].line
+// The lines in a minute that have this wording, each by its last moment.
+fn matching_lines(record: Record, minute: Int, wording: Str) -> List<Size> {
+  meeting = record.meeting
+  meeting.moments().filter(moment => {
+    meeting.notes[moment].at == minute
+      and meeting.ends_its_line(moment)
       and record.wording_at(moment) == wording
   })
 }

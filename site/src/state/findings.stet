@@ -29,9 +29,7 @@ pub live checks = all_checks(@record, @questions)
 pub live recesses = spans_where(@meeting, moment => @meeting.scenes[moment].is_recess)
 
 // A line that gave several notes is shown once, at the last of them.
-pub live line_ends = @meeting.moments().filter(moment => {
-  @meeting.notes.get(moment + 1)?.line != @meeting.notes[moment].line
-})
+pub live line_ends = @meeting.moments().filter(moment => @meeting.ends_its_line(moment))
 
 pub fn item_with(id: read ItemId?) -> agenda.Item? { @items.first_where(item => item.id == id) }
 
