@@ -170,6 +170,7 @@ fn how_to_write() -> Unreadable {
 
 fn read_parts(piece: Str) -> List<Part>? {
   if verdict(piece) is some(parts) { return parts }
+  if casting_named(piece) is some(decision) { return [:casting(decision)] }
   if read_count(piece) is some(part) { return [part] }
 
   match read_numbers(piece) {
@@ -212,7 +213,11 @@ table verdict(words: Str) -> List<Part>? {
   "carried" or "agreed" or "passed"    => [:declared(:carried)]
   "unanimous" or "carried unanimously" => [:declared(:carried), :unopposed]
   "lost" or "defeated"                 => [:declared(:lost)]
-  "casting vote for"                   => [:casting(:carried)]
-  "casting vote against"               => [:casting(:lost)]
   else                                 => none
+}
+
+pub table casting_named(words: Str) -> Decision? {
+  "casting vote for"     => :carried
+  "casting vote against" => :lost
+  else                   => none
 }

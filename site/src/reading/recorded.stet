@@ -2,6 +2,7 @@
 // dropped, counted twice or put on the wrong side.
 import ../rules/notes { Ballot, Decision, Person, Side, Tally }
 import ./names { find_people_with_roles, without_brackets }
+import ./polls { casting_named }
 import ./roll { Roll }
 import ./wording { simplified, split_at_semicolons, split_list, unreadable }
 
@@ -60,12 +61,6 @@ spec fn gives(piece: Str, ballot: Ballot, roll: Roll) -> Bool {
     and simplified(word) == ballot.side.word
     and simplified(list) != "none"
     and any name in split_list(list) { roll.is_meant(ballot.voter, without_brackets(name)) }
-}
-
-table casting_named(words: Str) -> Decision? {
-  "casting vote for"     => :carried
-  "casting vote against" => :lost
-  else                   => none
 }
 
 fn read_lobby(piece: Str, roll: Roll) -> Lobby {
