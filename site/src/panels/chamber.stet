@@ -101,7 +101,7 @@ view Seats(moment: Size, vote: Vote?) {
 }
 
 view MemberSeat(member: Person, seat: Seat, moment: Size, vote: Vote?) {
-  entry = findings.roll.people[member]
+  participant = findings.roll.people[member]
   standing = quorum.standing(findings.meeting, moment, member)
   side = if vote is some(taken) { taken.poll.side_of(member) } else { none }
   is_unentitled = vote is some(taken) and taken.objects_to(member)
@@ -111,7 +111,7 @@ view MemberSeat(member: Person, seat: Seat, moment: Size, vote: Vote?) {
     none => ""
   }
 
-  label = "{entry.name}: {describe(standing)}{ballot}"
+  label = "{participant.name}: {describe(standing)}{ballot}"
   has_initials = seat.radius > 8.0
 
   <g
@@ -128,7 +128,7 @@ view MemberSeat(member: Person, seat: Seat, moment: Size, vote: Vote?) {
     match side {
       some(cast) if has_initials => {
         <text x={seat.x} y={seat.y - seat.radius * 0.36} font-size={seat.radius * 0.68}>
-          {entry.initials()}
+          {participant.initials()}
         </text>
         <BallotMark
           side={cast}
@@ -139,7 +139,7 @@ view MemberSeat(member: Person, seat: Seat, moment: Size, vote: Vote?) {
       }
       some(cast) => <BallotMark side={cast} x={seat.x} y={seat.y} size={seat.radius * 0.54}/>
       none => if has_initials {
-        <text x={seat.x} y={seat.y} font-size={seat.radius * 0.82}>{entry.initials()}</text>
+        <text x={seat.x} y={seat.y} font-size={seat.radius * 0.82}>{participant.initials()}</text>
       }
     }
   </g>

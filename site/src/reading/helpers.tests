@@ -1,14 +1,14 @@
 // Reads one line, without its time, in a meeting of three members and a clerk.
 import ../rules/notes { Event }
 import ./grammar { read_events }
-import ./roll { Roll, read_entry }
+import ./roll { Roll, read_participant }
 
 pub fn read(line: Str) -> List<Event> { read_among(["Ann Ash", "Bo Birch", "Cy Cole"], line) }
 
 pub fn read_among(members: [Text], line: Str) -> List<Event> {
   var people = Roll()
-  for name in members { people.add(read_entry(name), true) }
-  people.add(read_entry("Di Dale (Clerk)"), false)
+  for name in members { people.add(read_participant(name), true) }
+  people.add(read_participant("Di Dale (Clerk)"), false)
   (head, words) = line.cut(':')
   read_events(head, (words else "").trim(), people)
 }

@@ -33,10 +33,10 @@ pub fn read_item(rest: Str, words: Str) -> Event {
 pub fn read_items(rest: Str, words: Str) -> Event {
   (list, last) = rest.cut_last(' ')
   step = last else ""
-  if step_for_several(step) == :ends { return :ends_item(read_numbers(list)) }
-  if step_for_several(step) == :resumes { return :calls_item(read_numbers(list)) }
+  if step_for_several(step) == :ends { return :ends_item(read_item_list(list)) }
+  if step_for_several(step) == :resumes { return :calls_item(read_item_list(list)) }
 
-  numbers = read_numbers(rest)
+  numbers = read_item_list(rest)
   if step_for_several(simplified(before_colon(words))) == :ends {
     fail stray_colon("Items {rest}", words)
   }
@@ -46,7 +46,7 @@ pub fn read_items(rest: Str, words: Str) -> Event {
 
 // An item that's left off the list would let in the members who stood aside for it, so the list is
 // read whole or refused.
-fn read_numbers(list: Str) -> List<ItemNumber> {
+fn read_item_list(list: Str) -> List<ItemNumber> {
   claim if succeeds {
     result == split_list(list).map(with_plain_dashes) and result.size >= 2
   }

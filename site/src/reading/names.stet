@@ -1,6 +1,6 @@
 // Finds the people in a list of names.
 import ../rules/notes { Person }
-import ./roll { Roll, read_entry }
+import ./roll { Roll, read_participant }
 import ./wording { overruns_brackets, split_list, unreadable }
 
 fn find_people(text: Str, roll: Roll) -> List<Person> {
@@ -48,5 +48,5 @@ pub fn find_people_with_roles(text: Str, roll: Roll, advice: Str) -> List<Person
 
 pub fn brackets_hold_only_role(name: Str, person: Person, roll: Roll) -> Bool {
   if not name.has('(') { return true }
-  not overruns_brackets(name) and roll.has_role(person, read_entry(name).role)
+  not overruns_brackets(name) and roll.has_role(person, read_participant(name).role)
 }

@@ -161,7 +161,7 @@ pub proof fn dashes_go_for_against_abstaining(ayes: Ballots, noes: Ballots, abst
   prove read_ballots("{ayes}".trim()) == ayes
   prove read_ballots("{noes}".trim()) == noes
   prove read_ballots("{abstentions}".trim()) == abstentions
-  prove read_numbers(piece) == [some(ayes), some(noes), some(abstentions)]
+  prove read_dashed_ballots(piece) == [some(ayes), some(noes), some(abstentions)]
 }
 
 fn how_to_write() -> Unreadable {
@@ -173,7 +173,7 @@ fn read_parts(piece: Str) -> List<Part>? {
   if casting_named(piece) is some(decision) { return [:casting(decision)] }
   if read_count(piece) is some(part) { return [part] }
 
-  match read_numbers(piece) {
+  match read_dashed_ballots(piece) {
     [some(ayes), some(noes)] => [:count(:ayes, ayes), :count(:noes, noes)]
     [some(ayes), some(noes), some(abstentions)] => [
       :count(:ayes, ayes),
@@ -185,7 +185,7 @@ fn read_parts(piece: Str) -> List<Part>? {
 }
 
 // Reads the numbers between the dashes of "7-3-1".
-fn read_numbers(piece: Str) -> List<Ballots?> {
+fn read_dashed_ballots(piece: Str) -> List<Ballots?> {
   piece.replace("–", "-").split('-').list().map(number => read_ballots(number.trim()))
 }
 

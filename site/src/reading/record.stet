@@ -1,12 +1,12 @@
-// Turns the whole text of the notes into a meeting. No line is passed over in silence: each is
-// either understood, or listed as a problem.
+// Turns the whole text of the notes into a meeting. A line that's blank or begins with # is
+// skipped in silence. Every other line is either understood, or listed as a problem.
 import unicode
 import ../rules/clock { Minute, TimeOfDay, place_in_meeting, read_time, time_text }
 import ../rules/meeting { Meeting }
 import ../rules/notes { Note }
 import ../rules/quorum { Quorum }
 import ./grammar { read_events, unreadable_event }
-import ./roll { Entry, Roll, read_entry }
+import ./roll { Participant, Roll, read_participant }
 import ./wording { mixes_separators, overruns_brackets, simplified, split_list }
 
 // A longer silence than this is more likely a mistyped time, or a missing "pm".
@@ -147,7 +147,7 @@ fn Heading.read_line(edit self, line: Str) -> List<Text> {
       }
 
       for name in split_list(value) {
-        if @add_person(read_entry(name), are_members) is some(why) { faults.push(why) }
+        if @add_person(read_participant(name), are_members) is some(why) { faults.push(why) }
         if overruns_brackets(name) {
           faults.push("“{name}” is taken as one person. Is a comma or a bracket missing?")
         }
@@ -160,9 +160,9 @@ fn Heading.read_line(edit self, line: Str) -> List<Text> {
 }
 
 // Returns why they were refused, or else any query about them.
-fn Heading.add_person(edit self, entry: Entry, is_member: Bool) -> Text? {
-  query = if is_member { @roll.query_about(entry) } else { none }
-  @roll.add(entry, is_member) catch e { return e.why }
+fn Heading.add_person(edit self, participant: Participant, is_member: Bool) -> Text? {
+  query = if is_member { @roll.query_about(participant) } else { none }
+  @roll.add(participant, is_member) catch e { return e.why }
   query
 }
 

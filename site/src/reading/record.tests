@@ -55,11 +55,11 @@ expect with_quorum("Date: today\nQuorum: 3\n18:00 Close\n", 5)
   == "Date: today\nQuorum: 5\n18:00 Close\n"
 
 test "a member who's swallowed by another's brackets isn't lost in silence" {
-  entry = each("Ann Ash (Chair) Bo Birch", "Ann Ash (Chair, Bo Birch")
-  record = read_record("Members: Cy Cole (Parks, Trees), {entry}")
+  typed = each("Ann Ash (Chair) Bo Birch", "Ann Ash (Chair, Bo Birch")
+  record = read_record("Members: Cy Cole (Parks, Trees), {typed}")
   expect record.heading.roll.people.map(person => person.name) == ["Cy Cole", "Ann Ash"]
   expect record.problems == [
-    Problem { line: 1, why: "“{entry}” is taken as one person. Is a comma or a bracket missing?" },
+    Problem { line: 1, why: "“{typed}” is taken as one person. Is a comma or a bracket missing?" },
   ]
 }
 

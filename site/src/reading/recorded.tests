@@ -1,14 +1,14 @@
 import ../rules/notes { Ballot }
-import ./roll { read_entry }
+import ./roll { read_participant }
 import ./wording { Unreadable }
 
 fn read(sides: Str) -> Tally {
   var people = Roll()
   for name in ["Ann Ash (Chair)", "Bo Birch (Parks; Trees and Paths)", "Cy Cole", "Di Cole"] {
-    people.add(read_entry(name), true)
+    people.add(read_participant(name), true)
   }
 
-  people.add(read_entry("Oz Oak (Clerk)"), false)
+  people.add(read_participant("Oz Oak (Clerk)"), false)
   read_recorded_vote(sides, people)
 }
 

@@ -12,16 +12,16 @@ const usual_roles: List<Text> = [
   "treasurer",
 ]
 
-pub data Entry { name: Text, role: Text = "" }
+pub data Participant { name: Text, role: Text = "" }
 
 // Reads "Amara Okafor" or "Amara Okafor (Chair)".
-pub fn read_entry(text: Str) -> Entry {
+pub fn read_participant(text: Str) -> Participant {
   (name, role) = text.trim_suffix(".").cut('(')
-  Entry { name: name.trim(), role: (role else "").trim().trim_suffix(")") }
+  Participant { name: name.trim(), role: (role else "").trim().trim_suffix(")") }
 }
 
 // The first `member_count` people are members. The rest, such as officers, may speak but not vote.
-pub type Roll { pub readonly people: List<Entry> = [], pub readonly member_count: Size = 0 }
+pub type Roll { pub readonly people: List<Participant> = [], pub readonly member_count: Size = 0 }
   claim @member_count <= @people.size
   // The harm to rule out is one member who counts as two.
   claim every later in 0..@people.size {
@@ -32,41 +32,45 @@ pub type Roll { pub readonly people: List<Entry> = [], pub readonly member_count
 
 pub fn Roll.new() -> Roll { Roll {} }
 
-pub fn Roll.add(edit self, entry: Entry, is_member: Bool) {
+pub fn Roll.add(edit self, participant: Participant, is_member: Bool) {
   spec members = (old @people)[..old @member_count]
   spec others = (old @people)[old @member_count..]
   claim fails
-    == (entry.name.is_empty() or any other in old @people { is_whole_name(other, entry.name) })
+    == (participant.name.is_empty()
+      or any other in old @people { is_whole_name(other, participant.name) })
   claim if fails { identical(self, old self) }
   claim if succeeds and is_member {
-    @people == members + [entry] + others and @member_count == members.size + 1
+    @people == members + [participant] + others and @member_count == members.size + 1
   }
 
   claim if succeeds and not is_member {
-    @people == members + others + [entry] and @member_count == members.size
+    @people == members + others + [participant] and @member_count == members.size
   }
 
-  if entry.name.is_empty() { fail unreadable("“({entry.role})” needs a name before it.") }
-  if @people.any(other => spelling(other.name) == spelling(entry.name)) {
-    fail unreadable("{entry.name} is listed twice, and is counted once.")
+  if participant.name.is_empty() {
+    fail unreadable("“({participant.role})” needs a name before it.")
   }
 
-  @people.insert(if is_member { @member_count } else { @people.size }, entry)
+  if @people.any(other => spelling(other.name) == spelling(participant.name)) {
+    fail unreadable("{participant.name} is listed twice, and is counted once.")
+  }
+
+  @people.insert(if is_member { @member_count } else { @people.size }, participant)
   if is_member { @member_count += 1 }
 }
 
 // Why a member who is about to be added may not be a person of their own.
-pub fn Roll.query_about(self, entry: Entry) -> Text? {
-  if usual_roles.has(spelling(entry.name)) {
-    return "“{entry.name}” is counted as a member. If it’s a role, put it in brackets after a name."
+pub fn Roll.query_about(self, participant: Participant) -> Text? {
+  if usual_roles.has(spelling(participant.name)) {
+    return "“{participant.name}” is counted as a member. If it’s a role, put it in brackets after a name."
   }
 
-  (words, title) = (name_words(entry.name), title_of(entry.name))
+  (words, title) = (name_words(participant.name), title_of(participant.name))
   earlier = try @people[..@member_count].first_where(member => {
     name_words(member.name) == words and could_be_called(member, title)
   })
 
-  "{earlier.name} and {entry.name} are counted as two members. Are they one person?"
+  "{earlier.name} and {participant.name} are counted as two members. Are they one person?"
 }
 
 pub fn Roll.name(self, person: Person) -> Str { @people[person].name }
@@ -87,8 +91,8 @@ pub fn Roll.find(self, typed: Str) -> Person {
   }
 
   // The harm to rule out is a member whom no line can name, and who so can never stand aside.
-  claim every person, entry in @people {
-    if typed == entry.name { succeeds and result == person }
+  claim every person, participant in @people {
+    if typed == participant.name { succeeds and result == person }
   }
 
   // Or a wife whose arrival brings in her husband.
@@ -97,7 +101,9 @@ pub fn Roll.find(self, typed: Str) -> Person {
   }
 
   wanted = spelling(typed)
-  if @people.find_where(entry => spelling(entry.name) == wanted) is some(person) { return person }
+  if @people.find_where(participant => spelling(participant.name) == wanted) is some(person) {
+    return person
+  }
 
   (words, title) = (name_words(typed), title_of(typed))
   everyone = List.filled_by(@people.size, person => Person(person))
@@ -114,37 +120,44 @@ pub fn Roll.could_mean_someone(self, typed: Str) -> Bool {
   }
 
   (whole, words, title) = (spelling(typed), name_words(typed), title_of(typed))
-  @people.any(entry => spelling(entry.name) == whole or answers_to(entry, words, title))
+  @people.any(
+    participant => spelling(participant.name) == whole or answers_to(participant, words, title)
+  )
 }
 
 // It's their whole name, or else it's nobody's, and they alone fit it.
 pub spec fn Roll.is_meant(self, person: Int, typed: Str) -> Bool {
   if not (0 <= person < @people.size) { return false }
-  is_whole_name(@people[person], typed) or every other, entry in @people {
-    not is_whole_name(entry, typed)
-      and fits(entry, name_words(typed), title_of(typed)) == (other == person)
+  is_whole_name(@people[person], typed) or every other, participant in @people {
+    not is_whole_name(participant, typed)
+      and fits(participant, name_words(typed), title_of(typed)) == (other == person)
   }
 }
 
-spec fn is_whole_name(entry: Entry, typed: Str) -> Bool { spelling(entry.name) == spelling(typed) }
-
-spec fn fits(entry: Entry, words: [Text], title: Text?) -> Bool {
-  is_part_of_name = every word in words { name_words(entry.name).has(word) }
-  is_other_title = title is some(typed) and title_of(entry.name) is some(listed) and typed != listed
-  words.size > 0 and (is_part_of_name or words == name_words(entry.role)) and not is_other_title
+spec fn is_whole_name(participant: Participant, typed: Str) -> Bool {
+  spelling(participant.name) == spelling(typed)
 }
 
-fn answers_to(entry: Entry, wanted: [Text], title: Text?) -> Bool {
-  claim result == fits(entry, wanted, title)
+spec fn fits(participant: Participant, words: [Text], title: Text?) -> Bool {
+  is_part_of_name = every word in words { name_words(participant.name).has(word) }
+  is_other_title =
+    title is some(typed) and title_of(participant.name) is some(listed) and typed != listed
+  words.size > 0
+    and (is_part_of_name or words == name_words(participant.role))
+    and not is_other_title
+}
 
-  own = name_words(entry.name)
+fn answers_to(participant: Participant, wanted: [Text], title: Text?) -> Bool {
+  claim result == fits(participant, wanted, title)
+
+  own = name_words(participant.name)
   not wanted.is_empty()
-    and (wanted.all(word => own.has(word)) or wanted == name_words(entry.role))
-    and could_be_called(entry, title)
+    and (wanted.all(word => own.has(word)) or wanted == name_words(participant.role))
+    and could_be_called(participant, title)
 }
 
-fn could_be_called(entry: Entry, title: Text?) -> Bool {
-  title is none or (title_of(entry.name) else return true) == title
+fn could_be_called(participant: Participant, title: Text?) -> Bool {
+  title is none or (title_of(participant.name) else return true) == title
 }
 
 fn name_words(name: Str) -> List<Text> {
@@ -178,7 +191,7 @@ fn spelling(name: Str) -> Text {
 }
 
 // The first letters of someone's first and last names.
-pub fn Entry.initials(self) -> Text {
+pub fn Participant.initials(self) -> Text {
   all_words = @name.words().list()
   words = all_words.filter(word => not titles.has(simplified(word)))
   match words {

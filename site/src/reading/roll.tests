@@ -2,16 +2,16 @@ import ./wording { Unreadable }
 
 fn roll() -> Roll {
   var people = Roll()
-  people.add(read_entry("Priya Nair (Town Clerk)"), false)
+  people.add(read_participant("Priya Nair (Town Clerk)"), false)
   for name in ["Cllr Amara Okafor (Chair)", "Ivy Shaw", "Ben Shaw", "Zoë O’Neill"] {
-    people.add(read_entry(name), true)
+    people.add(read_participant(name), true)
   }
 
   people
 }
 
 test "members come first, whenever they were listed" {
-  expect roll().people.map(entry => entry.initials()) == ["AO", "IS", "BS", "ZO", "PN"]
+  expect roll().people.map(participant => participant.initials()) == ["AO", "IS", "BS", "ZO", "PN"]
   expect roll().is_member(3) and not roll().is_member(4)
 }
 
@@ -33,7 +33,7 @@ test "a name that fits two people, or nobody, is refused" {
 
 test "nobody is on the roll twice" {
   var people = roll()
-  expect people.add(read_entry("ivy  shaw"), true) fails Unreadable { .. }
+  expect people.add(read_participant("ivy  shaw"), true) fails Unreadable { .. }
   expect people.member_count == 4
 }
 
@@ -60,7 +60,10 @@ test "a name with a title gives the one person that it fits, and is otherwise re
   var people = Roll(), added = List<Listed>()
   for person in listed {
     if added.any(other => other.name == person.name) { continue }
-    people.add(Entry { name: person.text(), role: person.role?.listed else "" }, person.is_member)
+    people.add(
+      Participant { name: person.text(), role: person.role?.listed else "" },
+      person.is_member,
+    )
     added.push(person)
   }
 
@@ -88,8 +91,8 @@ table Title | listed: Str | typed: Str  | form: Str {
 test "however someone is named, Mr, Mrs and Ms rule out just those listed with another of them" {
   (jo, al, typed) = (each(Title.all), each(Title.all), each(Title.all))
   var people = Roll()
-  people.add(read_entry("{jo.listed}Jo Fox (Chair)"), true)
-  people.add(read_entry("{al.listed}Al Fox"), false)
+  people.add(read_participant("{jo.listed}Jo Fox (Chair)"), true)
+  people.add(read_participant("{al.listed}Al Fox"), false)
 
   (name, named) = each(("Fox", [true, true]), ("Jo Fox", [true, false]), ("Chair", [true, false]))
   fitting = [0, 1].filter(person => {
@@ -106,14 +109,14 @@ test "however someone is named, Mr, Mrs and Ms rule out just those listed with a
 
 test "initials after a title aren't taken for another" {
   var people = Roll()
-  people.add(read_entry("Mr MS Patel"), true)
+  people.add(read_participant("Mr MS Patel"), true)
   expect people.find(each("Mr Patel", "Mr MS Patel")) == 0
   expect people.find("Mrs MS Patel") fails Unreadable { .. }
 }
 
 test "a whole name is found even if it's part of another" {
   var people = roll()
-  people.add(read_entry("Shaw"), true)
+  people.add(read_participant("Shaw"), true)
   expect people.name(people.find("SHAW")) == "Shaw"
 }
 
@@ -156,9 +159,9 @@ test "however a name is typeset it's one person, and with another letter it's an
   again: Spelling,
 ) {
   var people = Roll()
-  people.add(read_entry(listed.of("Rene")), true)
-  expect people.add(read_entry(again.of("Rene")), each(true, false)) fails Unreadable { .. }
+  people.add(read_participant(listed.of("Rene")), true)
+  expect people.add(read_participant(again.of("Rene")), each(true, false)) fails Unreadable { .. }
 
-  people.add(read_entry(again.of("René")), true)
+  people.add(read_participant(again.of("René")), true)
   expect people.find(again.of("Rene")) == 0 and people.find("Cllr {listed.of("René")}") == 1
 }

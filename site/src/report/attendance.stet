@@ -158,7 +158,7 @@ fn interest_sentences(record: Record, item: Item, moments: [Size]) -> List<Text>
   proved require are_moments(moments, record.meeting)
 
   var sentences = List<Text>()
-  for person, entry in record.heading.roll.people {
+  for person, participant in record.heading.roll.people {
     interest = interest_of(record.meeting, person, item) else continue
     reason = if interest.is_empty() { "" } else { " ({interest})" }
     attended = presence(record.meeting, person, moments)
@@ -168,11 +168,11 @@ fn interest_sentences(record: Record, item: Item, moments: [Size]) -> List<Text>
     sentences.push(
       if record.meeting.has_stood_aside(person, item.id) {
         place = if is_member { ", {attended.whereabouts()}," } else { "" }
-        "{entry.name} stood aside{reason}{place} and was not counted toward the quorum."
+        "{participant.name} stood aside{reason}{place} and was not counted toward the quorum."
       } else if is_member and attended != :throughout {
-        "{entry.name} declared an interest{reason} and {attended.whereabouts()}."
+        "{participant.name} declared an interest{reason} and {attended.whereabouts()}."
       } else {
-        "{entry.name} declared an interest{reason} and did not stand aside."
+        "{participant.name} declared an interest{reason} and did not stand aside."
       }
     )
   }

@@ -21,12 +21,12 @@ pub fn minutes_text(record: Record, items: [Item], proposals: [Proposal]) -> Tex
 
 // Each label, paragraph and decision, in order.
 fn blocks(record: Record, items: [Item], proposals: [Proposal]) -> List<Text> {
-  claim every item in items { has_decisions(result, record, proposals, item.id) }
-  claim has_decisions(result, record, proposals, none)
+  claim every item in items { omits_no_decision(result, record, proposals, item.id) }
+  claim omits_no_decision(result, record, proposals, none)
 
   var found = List<Text>()
   for index, item in items {
-    invariant every done in items[..index] { has_decisions(found, record, proposals, done.id) }
+    invariant every done in items[..index] { omits_no_decision(found, record, proposals, done.id) }
 
     found.extend([item.label(), attendance.paragraph(record, item)])
     found.append(decisions(record, proposals, item.id))
@@ -43,7 +43,7 @@ fn blocks(record: Record, items: [Item], proposals: [Proposal]) -> List<Text> {
 
 // An item's decisions, or with none those that were taken outside any item.
 fn decisions(record: Record, proposals: [Proposal], item: read ItemId?) -> List<Text> {
-  claim has_decisions(result, record, proposals, item)
+  claim omits_no_decision(result, record, proposals, item)
   claim every place, row in outline(proposals, item) {
     result.get(place) == proposal_text(proposals[row.position], row.steps)
   }
@@ -52,7 +52,7 @@ fn decisions(record: Record, proposals: [Proposal], item: read ItemId?) -> List<
   own + other_votes(record, proposals, item).map(other_vote_text)
 }
 
-spec fn has_decisions(
+spec fn omits_no_decision(
   texts: [Text],
   record: Record,
   proposals: [Proposal],
@@ -114,7 +114,7 @@ pub proof fn every_decision_is_minuted(record: Record, proposals: [Proposal], mo
 
   // These two steps make the proof quick.
   prove if agenda.items(record) returns items and blocks(record, items, proposals) returns minuted {
-    has_decisions(minuted, record, proposals, item)
+    omits_no_decision(minuted, record, proposals, item)
   }
 
   prove every proposal in proposals {

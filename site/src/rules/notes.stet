@@ -144,7 +144,8 @@ pub type Event =
   | remark
   | unreadable
 
-// Any line but a Present line gives a note for each person that it names, and for each item that
-// they have an interest in. `words` is what followed the line's colon, such as an item's title or
-// the gist of a speech.
+// An Apologies line gives a note for each person that it names. A line of deeds gives one for each
+// person and deed, and for each item that an interest is in. Any other line gives one note, even a
+// Present line or a recorded vote. `words` is what followed the line's colon, such as an item's
+// title or the gist of a speech.
 pub data Note { at: Minute, event: Event, line: Size = 0, words: Text = "" }

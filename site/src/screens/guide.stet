@@ -1,18 +1,18 @@
 // How to write the notes. A test reads every example here, so the guide can't drift from the
 // reader.
 
-data Entry { example: Str, meaning: Str, points: List<Text> = [] }
+data Topic { example: Str, meaning: Str, points: List<Text> = [] }
 
-const entries = [
-  Entry {
+const topics = [
+  Topic {
     example: "Meeting: Parks Committee\nDate: 4 May 2027\nQuorum: 2",
     meaning: "The quorum is the fewest eligible members who must be present.",
   },
-  Entry {
+  Topic {
     example: "Members: Ann Ash (Chair), Bo Birch\nMembers: Cy Cole, Di Dale\nOthers: Ed Elm (Ranger)",
     meaning: "Others may speak but not vote. Each comma, semicolon or “and” begins another person, so a role goes in brackets. After this, any part of a name will do, or a role. Mr, Mrs or Ms never finds someone who is listed with a different one of the three.",
   },
-  Entry {
+  Topic {
     example: "18:00 Present: Ash, Birch, Cole",
     meaning: "Every other line begins with its time. This one is a roll call.",
     points: [
@@ -22,7 +22,7 @@ const entries = [
       "Brackets may hold only a role. Give a later arrival or a departure a timed line of its own.",
     ],
   },
-  Entry {
+  Topic {
     example: "18:00 Apologies: Dale",
     meaning: "“Present: all” and “all except Cole” work too.",
     points: [
@@ -31,15 +31,15 @@ const entries = [
       "On an Apologies line, and after “all except”, brackets may hold anything.",
     ],
   },
-  Entry {
+  Topic {
     example: "18:00 Item 1: The bandstand\n18:01 Elm: It needs a roof.\n18:04 Elm finishes",
     meaning: "A speech runs until the next speech or piece of business, unless you note that it finishes. It never takes anyone in or out, and is queried if its first word is “leaves”, “left”, “withdraws”, “withdrew”, “arrives”, “arrived”, “returns” or “returned”.",
   },
-  Entry {
+  Topic {
     example: "18:05 Ash and Cole leave\n18:06 Ash and Cole return",
     meaning: "For a latecomer, write “arrives”. Notes in the same minute count in the order that you write them.",
   },
-  Entry {
+  Topic {
     example: "18:06 Birch declares an interest: tuba",
     meaning: "Declaring keeps a member’s vote.",
     points: [
@@ -47,7 +47,7 @@ const entries = [
       "On separate lines it stays a declaration, and leaving during that item is queried.",
     ],
   },
-  Entry {
+  Topic {
     example: "18:06 Cole stands aside for item 2: owns it",
     meaning: "Standing aside loses the vote for the whole item.",
     points: [
@@ -57,11 +57,11 @@ const entries = [
       "A reason with “leaves”, “left”, “withdraws” or “withdrew” is queried, unless the line leaves before its colon. Other wording isn’t noticed.",
     ],
   },
-  Entry {
+  Topic {
     example: "18:07 Ash moves: That we mend it.\n18:08 Birch seconds\n18:09 Cole amends: Add “in oak”.\n18:11 Withdrawn\n18:12 Vote: 2 for, 0 against, 1 abstaining",
     meaning: "Each is about the latest question still open, whose first seconder stands. A vote can also be “2-0-1” or “agreed”, and a tie can end “, casting vote for”.",
   },
-  Entry {
+  Topic {
     example: "18:12 Birch moves: That we paint it.\n18:12 Recorded vote: for Ash and Cole; against Birch; abstaining none",
     meaning: "A recorded vote names who voted which way, and counts like any other.",
     points: [
@@ -73,7 +73,7 @@ const entries = [
       "In the chamber, each seat shows a tick, a cross or a dash. It’s square if the member wasn’t entitled to vote.",
     ],
   },
-  Entry {
+  Topic {
     example: "18:13 Item 2: The kiosk\n18:15 Recess\n18:25 Resume\n18:28 Item 1 resumed",
     meaning: "An item runs until another is called, or until “Item ends”. Recesses never count toward it. Calling its number again resumes it, and is queried if the title is another.",
     points: [
@@ -81,7 +81,7 @@ const entries = [
       "“Item 5/6” or “Item 5-6” is one item. It’s queried if a member stood aside for 5 or 6, and not for it.",
     ],
   },
-  Entry {
+  Topic {
     example: "18:29 Items 3 and 4: The paths\n18:35 Items 3 and 4 end",
     meaning: "Items taken together have one place on the agenda, one bar and one paragraph. The title is optional.",
     points: [
@@ -93,24 +93,24 @@ const entries = [
       "An interest that names no item is in each of them, wherever else it’s called.",
     ],
   },
-  Entry {
+  Topic {
     example: "18:36 Note: Anything else.\n18:37 Close",
     meaning: "A note is only a remark. “Close” ends the meeting, and any item that’s under way.",
   },
 ]
 
 // The examples in order make a small meeting, to start from.
-pub fn template() -> Text { "{entries.map(entry => entry.example).join("\n")}\n" }
+pub fn template() -> Text { "{topics.map(topic => topic.example).join("\n")}\n" }
 
 pub view Guide() {
   <dl class="guide">
-    for index, entry in entries key index {
-      <dt><pre>{entry.example}</pre></dt>
+    for index, topic in topics key index {
+      <dt><pre>{topic.example}</pre></dt>
       <dd>
-        {entry.meaning}
-        if not entry.points.is_empty() {
+        {topic.meaning}
+        if not topic.points.is_empty() {
           <ul>
-            for point in entry.points { <li>{point}</li> }
+            for point in topic.points { <li>{point}</li> }
           </ul>
         }
       </dd>

@@ -89,12 +89,12 @@ table Brackets | wording: Str {
 }
 
 test "a Members line is queried just if it has both commas and semicolons outside brackets" (
-  entries: List<(Brackets, Gap)>,
+  endings: List<(Brackets, Gap)>,
 ) {
   var list = "Ann, Bo\n{each("Members", "Others")}: "
-  for index, (brackets, gap) in entries { list.add("Cole{index}{brackets.wording}{gap.wording}") }
+  for index, (brackets, gap) in endings { list.add("Cole{index}{brackets.wording}{gap.wording}") }
 
-  gaps = entries.map(((_, gap)) => gap)
+  gaps = endings.map(((_, gap)) => gap)
   is_mixed = gaps.has(:semicolon) and (gaps.has(:comma) or gaps.has(:tight))
   expect queries("{list}Dale")
     == if is_mixed and list.contains("Members") { [Text(separator_query)] } else { [] }

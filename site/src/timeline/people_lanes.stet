@@ -1,5 +1,5 @@
 // A lane for each person, with when they were there and when they spoke.
-import ../reading/roll { Entry }
+import ../reading/roll { Participant }
 import ../rules/notes { Person }
 import ../rules/quorum
 import ../rules/runs { runs_of }
@@ -8,19 +8,22 @@ import ./parts { Bar, Pin }
 
 pub view PeopleLanes() {
   <div class="people">
-    for person, entry in findings.roll.people key person {
-      <PersonLane person={person} entry={entry}/>
+    for person, participant in findings.roll.people key person {
+      <PersonLane person={person} participant={participant}/>
     }
   </div>
 }
 
-view PersonLane(person: Person, entry: Entry) {
+view PersonLane(person: Person, participant: Participant) {
   live speeches = findings.speeches.filter(speech => speech.speaker == person)
   live is_member = findings.roll.is_member(person)
 
-  <div class="lane person" class.other={not @is_member} role="group" aria-label={entry.name}>
-    <div class="lane-name" data-tip={if entry.role.is_empty() { none } else { some(entry.role) }}>
-      <Name name={entry.name}/>
+  <div class="lane person" class.other={not @is_member} role="group" aria-label={participant.name}>
+    <div
+      class="lane-name"
+      data-tip={if participant.role.is_empty() { none } else { some(participant.role) }}
+    >
+      <Name name={participant.name}/>
     </div>
     <div class="track">
       if @is_member { <Presence member={person}/> }

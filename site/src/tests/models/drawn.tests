@@ -101,9 +101,9 @@ pub fn draw(seed: u32, length: Length) -> Drawn {
   }
 
   heading = [
-    "Others: {entries(Who.all[member_count..])}",
+    "Others: {with_roles(Who.all[member_count..])}",
     if quorum is some(needed) { "Quorum: {needed}" } else { "# No quorum" },
-    "Members: {entries(Who.all[..member_count])}",
+    "Members: {with_roles(Who.all[..member_count])}",
   ].join("\n")
 
   // The lines of one minute may have been forgotten, and added at the end.
@@ -113,7 +113,9 @@ pub fn draw(seed: u32, length: Length) -> Drawn {
   Drawn { members: Who.all[..member_count], quorum, lines, text }
 }
 
-fn entries(people: [Who]) -> Text { people.map(who => "{who.full_name} ({who.role})").join(", ") }
+fn with_roles(people: [Who]) -> Text {
+  people.map(who => "{who.full_name} ({who.role})").join(", ")
+}
 
 type Pen { dice: random.Rng }
 
