@@ -71,7 +71,8 @@ Here the second vote is flagged, since only two members could take part.
   "withdraws", "withdrew", "arrives", "arrived", "returns" or "returned", in capitals or not. That
   is the whole rule: it queries an innocent "Leaves block the drain", and it misses other wording,
   such as "Cole: has left". It also misses a deed after a missed line break, as in "Ash: Thanks.
-  18:02 Cole leaves". The words of a motion or an amendment aren't searched.
+  18:02 Cole leaves". A motion's words aren't searched for those, but are queried if they speak of
+  standing aside.
 - **The minutes say "did not stand aside" of a member only if they list that member as present
   throughout.** Of any other member who only declared, they say "was out of the room", or "was in
   the room" with the times. Such a member still hasn't stood aside, so stays in the paragraph's
@@ -191,7 +192,7 @@ These are proved of the notes once they've been read. [plain.stet](site/src/rule
 briefly what the notes mean. Items that are taken together count as one item here.
 
 **The proofs cover what the page works out. How it's worded, laid out and drawn is only tested,** on
-the screen and in the minutes that you copy or download. [REVIEWS.md](REVIEWS.md) has the known bugs.
+the screen and in the minutes that you copy or download.
 
 Who is counted:
 
@@ -355,6 +356,58 @@ sum that the compiler can't show to be safe is checked as it runs.
   counts as one item for this, so a vote after item 1 can decide a motion from before it.
 - The browser keeps one meeting of your own, so download it before you start the next. A browser
   that's killed may lose the last minute of typing.
+
+## Known limits
+
+These can lose notes or mislead, and nothing warns of them.
+
+- Setting the quorum erases the rest of its line. Keep the quorum on a line of its own.
+- Ctrl+Z doesn't undo a paste that has a soft return, or any edit from before you changed screen or
+  set the quorum. Download the notes before you paste over any.
+- "Cole amends on item 2" ignores the item that it names, as do moving, seconding, speaking and
+  leaving. Call the item first. If items are taken together, name the one that you mean after the
+  colon, and settle each motion before the next is moved.
+- The copied and downloaded minutes don't warn of unreadable lines, and the Minutes screen doesn't
+  warn of most queries. Go through the things to check before you copy.
+- On the timeline, a minute's third vote covers its first, and an item of under a minute may have no
+  bar in sight. Find them in the agenda or the minutes.
+- Numbers lose their capitals, so 27/0123/FUL becomes 27/0123/ful. Put such a reference in the title.
+- "Item 6(end)" begins a new item, and "Item 6(amended)" is unreadable. Write "Item 6 ends", and put
+  "amended" in the title.
+- "Withdrawn: Birch's amendment" withdraws the latest question, whoever moved it. Settle the later
+  ones first.
+- A line that begins with # is skipped, even if it has a time. Take the # off a line that should count.
+
+These can count the wrong members, or minute the wrong thing.
+
+- A deed after a colon or in brackets is often not even queried, as in "Cole: has left", "Cole (stands
+  aside) leaves" and "Ash: Thanks. 18:02 Cole leaves". Give each deed its own line, before the colon.
+- An interest that's noted in the minute before its item is called goes to the item before. Always
+  name the item, on a line that's about no other.
+- "Apologies: Dale", for a member who goes early, keeps her out of "all" from the start. Write "Dale
+  leaves".
+- 4a and 4(a) are two items, and so are 4 and 04, so standing aside for one doesn't reach the other.
+  Type a number the same way each time.
+- "Item 5-7" isn't queried for an interest in item 6, nor "Item 5to7" for one in item 7. Write "Items
+  5, 6 and 7".
+- "Members: Ann Ash, the Chair, Bo Birch, MBE" is four members. Put roles and honours in brackets.
+- A surname that's a deed is read as one, so "Jo Left: hello" has Jo leave. Write "Jo: hello".
+- A casting vote decides a tie even if the chair has stood aside or left. Check the chamber at that vote.
+- A motion that nobody seconds stays open, so a later vote can carry it. Close it with "Withdrawn".
+- "Recess: ends" doesn't end a recess, and "Closed: to the public" closes the meeting. Write "Resume"
+  for the first, and a Note line for the second.
+- Seconding isn't a speech, so its time goes to the speaker before. Add a "Birch speaks" line.
+- The minutes don't say that a vote was unanimous, which of the items taken together an interest was
+  in, or that an item was deferred without being called. Two recorded votes in one minute and item
+  have the same heading in the voting record. Mend these in your copy.
+
+These are smaller.
+
+- Notes that are pasted over an invented meeting are marked as invented. Use "Paste your notes".
+- A true gap of over three hours leaves a warning on the minutes, even in print. Put a Note line in it.
+- Besides flags, only 50 things to check are listed, and none can be dismissed. Reword the innocent
+  lines to see the rest.
+- Selecting an item fails if some 200 of its amendments are open at once. Settle each as it's decided.
 
 ## The code
 
