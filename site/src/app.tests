@@ -1,5 +1,5 @@
 import test_tabs { css, open_tab, wait }
-import ./tests/page/page_helpers { chamber, in_view, spans_drawn }
+import ./tests/page/page_helpers { chamber, checks_listed, in_view, open_with_notes, spans_drawn }
 
 with test_tabs
 
@@ -10,6 +10,43 @@ test "the page opens on the invented council, with a bar for each sitting" {
   expect spans_drawn(tab, ".sitting")[2..6]
     == ["18:25-19:33", "20:24-20:55", "21:03-21:15", "19:33-20:09"]
   expect spans_drawn(tab, ".recess") == ["20:09-20:24", "20:55-21:03", "22:16-22:25"]
+}
+
+test "the example in README.md gives the minutes that it shows" {
+  tab = open_with_notes("""
+    Quorum: 2
+    Members: Ann Ash (Chair), Bo Birch, Cy Cole
+    18:00 Present: all
+    18:00 Item 1: The kiosk
+    18:01 Cole stands aside: he owns it
+    18:02 Ash moves: That we paint it.
+    18:05 Birch amends: Add "green".
+    18:07 Vote: 2 for, 0 against
+    18:08 Vote: 3 for
+    18:10 Close
+    """)
+  expect checks_listed(tab) == ["3 ballots from 2 eligible members present."]
+
+  tab.click(test_tabs.role(:tab, "Minutes"))
+  tab.click("Copy the minutes")
+  paragraph = [
+    "Item 1 (The kiosk) was considered from 18:00 to 18:10, for 10 minutes. Present throughout: Ann",
+    "Ash and Bo Birch. Cy Cole stood aside (he owns it), remained in the room, and was not counted",
+    "toward the quorum. 2 members were eligible to vote, and the quorum of 2 was met throughout. The",
+    "vote at 18:08 is flagged. 3 ballots from 2 eligible members present.",
+  ].join(" ")
+  expect tab.copied() == """
+    Item 1: The kiosk
+
+    {paragraph}
+
+    Motion by Ann Ash: That we paint it.
+    Carried: 3 for, 0 against. Flagged. 3 ballots from 2 eligible members present.
+
+        Amendment by Bo Birch: Add "green".
+        Carried: 2 for, 0 against.
+
+    """
 }
 
 test "the keys go round the flagged votes, and step through the items and the notes" {
