@@ -60,7 +60,7 @@ It starts at the first flagged vote, if there is one.
 
 ## What is proved, and what is only tested
 
-In this file, a statement in bold is proved for every meeting. All the others are only tested.
+In this file, a statement in bold is proved for every meeting. Every other rule is only tested.
 These three are the ones that the page exists for:
 
 - **A member who stood aside for an item never counts toward its quorum. The eligible members are
@@ -292,7 +292,7 @@ speaking times were also measured by hand. Printing is tested at the width of A4
 
 ## Known limits
 
-These can lose notes or mislead, and nothing warns of them.
+These can lose notes or mislead.
 
 - Setting the quorum erases the rest of its line. Keep the quorum on a line of its own.
 - Ctrl+Z doesn't undo a paste that has a soft return, or any edit from before you changed screen or
@@ -357,7 +357,7 @@ It's all in site/src. The first three folders have no var and no view.
 
 Each heading under "The rules" has a file of that name in tests/, such as roll_calls.tests. Beside
 those, flags.tests follows flagged votes, and checks.tests has the list of things to check as a whole.
-tests/page/ has a file for each part of the page, including chamber_edits.tests, and app.tests tries
+tests/page/ has a file for each part of the page, so chamber_edits.tests is there, and app.tests tries
 the page as a whole. tests/models/ has the shared generators and models, which must use none of the
 page's code. Tests of a single module are beside it, as polls.tests is beside polls.stet.
 
